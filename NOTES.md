@@ -1,0 +1,25 @@
+# Notes
+
+## Open questions
+- **What should happen to the requests of a teacher who has left?** The brief says that nobody can withdraw another teacher's request, and that's taken to include the transcriber and admins. So a disabled teacher's requests stay in the line. The transcriber can work past them.
+- **May the transcriber work out of order?** She may, since a print copy can be late. The page asks her first, and says how many chapters she would pass.
+- **Who may join?** Only people who are invited, since nobody could remove what a stranger had reserved.
+- **Are a chapter's pages print pages or braille pages?** Either works, as long as the weekly pace counts the same kind.
+
+## Rules that must always hold
+Who may see and do what:
+- A visitor sees nothing but the sign-in form.
+- A teacher sees the books, the line, and how many teachers share each place. They reserve chapters, see their own dates, and withdraw their own requests.
+- A teacher never sees who else asked for a chapter, or another teacher's note or date.
+- The transcriber lists the books, sets her pace, marks chapters started and finished, and invites teachers. Nobody else can, apart from an admin, who also gives out roles.
+- The transcriber sees who is waiting for each chapter, with their notes and dates. She doesn't reserve chapters.
+
+The line:
+- A chapter has one place in the line, and takes up time once, however many teachers want it.
+- Chapters wait in the order of their earliest remaining request.
+- Each teacher keeps only the seniority that they earned. A new request is junior to every earlier one, and a request is never backdated, handed to someone else or moved to another chapter.
+- When a chapter's first requester withdraws, it falls back to the next requester's position. If there's none, it leaves the line.
+- A chapter that has been started keeps its place, whoever withdraws.
+- Nobody can make, change or withdraw another teacher's request. Nor can a chapter be removed from under one.
+- A teacher has at most one request for a chapter.
+- A chapter's estimate is the first week by whose end the transcriber can finish it and everything ahead of it. It's never in the past.
