@@ -56,3 +56,16 @@ fieldset[name=code] { display: contents }
 .cover-3 { background: #6a3a82 }
 .cover-4 { background: #8f2d4a }
 .cover-5 { background: #7a5c12 }
+.book h2 a { color: inherit; text-decoration: none }
+.book h2 a::after { content: ""; position: absolute; inset: 0 }
+.book:hover { border-color: var(--primary) }
+.book-header { flex-wrap: wrap; align-items: center; gap: 1.25rem }
+.book-header hgroup { flex: 1 1 12rem }
+td.chapter { font-weight: 500; white-space: normal }
+.new-chapter { grid-template-columns: 8rem 1fr 8rem auto; align-items: start }
+.new-chapter > button { margin-top: 1.65rem }
+
+@media (width < 44rem) {
+  .new-chapter { grid-template-columns: 1fr }
+  .new-chapter > button { margin-top: 0 }
+}

@@ -1,8 +1,9 @@
 // Who may see and do what. Queries and mutations get their rows from these functions, and don't
 // test the user themselves. An export that takes `Staff` is only for the transcriber and admins.
+import calls
 import server/backend { User }
 import ./roles { Role }
-import ./state { Book, State }
+import ./state { Book, Chapter, State }
 
 // An admin may do all that the transcriber may.
 pub fn is_transcriber(user: User) -> Bool { user.role >= Role.transcriber.rank() }
@@ -13,3 +14,16 @@ pub fn is_admin(user: User) -> Bool { user.role >= Role.admin.rank() }
 // Everyone who is signed in may read all of it.
 
 pub fn books(db: State) -> List<(Text, Book)> { db.books.all().to_list() }
+
+pub fn book(db: State, id: Str) -> Book {
+  db.books.get(id) else fail calls.not_found("That book is no longer listed.")
+}
+
+pub fn chapter(db: State, id: Str) -> Chapter {
+  db.chapters.get(id) else fail calls.not_found("That chapter is no longer listed.")
+}
+
+// A book's chapters and their ids, in the book's order.
+pub fn chapters_of(db: State, book_id: Text) -> List<(Text, Chapter)> {
+  db.chapters.all_with_key(it => it.book, book_id).to_list().sorted_by(((_, it)) => it.number)
+}

@@ -1,28 +1,75 @@
 // The textbooks that the transcriber offers.
-import calls
+import calls { Edit, Seen }
+import fields
 import unicode
 import server/backend { Staff, Tx, User }
 import ./access
+import ./chapters { ChapterDetails, ListedChapter }
 import ./state { Book, Edition, State, Title }
 
 pub data BookDetails { title: Title, edition: Edition }
 
-pub data ListedBook { key id: Text, details: BookDetails }
+pub data ListedBook { key id: Text, details: BookDetails, chapter_count: Int, pages: Int }
+
+pub data ChapterRow { chapter: ListedChapter }
+
+pub ChapterRow is fields.Fields
+
+pub data BookPage { book: ListedBook, chapters: List<ChapterRow> }
 
 fn BookDetails.new(book: Book) -> BookDetails {
   BookDetails { title: book.title, edition: book.edition }
 }
 
+fn ListedBook.new(db: State, id: Text, book: Book) -> ListedBook {
+  contents = access.chapters_of(db, id)
+  ListedBook {
+    id,
+    details: BookDetails(book),
+    chapter_count: contents.size,
+    pages: contents.sum(((_, chapter)) => Int(chapter.pages)),
+  }
+}
+
 export query list(_user: User, db: State) -> List<ListedBook> {
-  access.books(db)
-    .map(((id, book)) => ListedBook { id, details: BookDetails(book) })
-    .sorted_by(listed => unicode.name_key(listed.details.title))
+  listed = access.books(db).map(((id, book)) => ListedBook(db, id, book))
+  listed.sorted_by(book => unicode.name_key(book.details.title))
+}
+
+export query one(_user: User, db: State, id: Text) -> BookPage {
+  book = ListedBook(db, id, access.book(db, id))
+  rows = access.chapters_of(db, id).map(((chapter_id, chapter)) => ChapterRow {
+    chapter: ListedChapter { id: chapter_id, details: ChapterDetails(chapter) },
+  })
+
+  BookPage { book, chapters: rows }
 }
 
 export mutation add(_: Staff, edit db: State, edit tx: Tx, details: BookDetails) -> Text {
   id = tx.new_id()
   save(edit db, id, details)
   id
+}
+
+export mutation update(
+  _: Staff,
+  edit db: State,
+  id: Text,
+  change: Edit<BookDetails>,
+) -> BookDetails {
+  details = change.over(BookDetails(access.book(db, id)))
+  save(edit db, id, details)
+  details
+}
+
+export mutation remove(_: Staff, edit db: State, seen: Seen<ListedBook>) {
+  id = seen.value.id
+  seen.check_unchanged(ListedBook(db, id, access.book(db, id)))
+  for chapter_id in db.chapters.all_with_key(it => it.book, id).keys() {
+    db.chapters.remove(chapter_id)
+  }
+
+  db.books.remove(id)
 }
 
 fn save(edit db: State, id: Str, details: BookDetails) {

@@ -1,6 +1,7 @@
 import test_tabs { css }
 import server/scenarios { TestClient, anonymous, kill, start }
 import ./account { joined }
+import ./chapters { list_book, open_book }
 import ./main { play }
 import ./people { invited }
 
@@ -16,6 +17,7 @@ test "the transcriber lists books, and a teacher finds them by title" with test_
       desk.click("Add a book")
       desk.type("Title", title)
       desk.click("Add book")
+      desk.click("Books")
     }
 
     tab = joined("Ann").open_tab("/")
@@ -54,5 +56,30 @@ test "a book is added once, even if it's sent again after the server is killed" 
     start([])
     expect same_call.send(adding) == id
     expect tess.send(Server.books.list()).size == 1
+  })
+}
+
+test "the transcriber renames a book, and removes it with its chapters" with test_tabs {
+  play(() => {
+    tess = transcriber()
+    _ = list_book(tess, "Bilogy", [24, 18])
+    tab = open_book(tess, "Bilogy")
+    tab.click("Edit book")
+    tab.type("Title", "Biology")
+    tab.click("Save")
+    expect tab.texts(css("h1")) == ["Biology"]
+    tab.click("Remove book")
+    tab.click("Remove")
+    expect tab.is_visible("No books have been listed yet.")
+  })
+}
+
+test "a book isn't removed from a screen that hasn't shown its new chapter" {
+  play(() => {
+    tess = transcriber()
+    _ = list_book(tess, "Biology", [24])
+    seen = copy tess.send(Server.books.list())[0]
+    tess.send(Server.chapters.add(seen.id, ChapterDetails { number: 2, title: "Genes", pages: 9 }))
+    expect tess.send(Server.books.remove(Seen.of(seen))) fails e and e.code == "changed_elsewhere"
   })
 }

@@ -29,10 +29,27 @@ pub fn Book.name_key(self) -> (Text, Text) {
   (unicode.name_key(@title), unicode.name_key(@edition))
 }
 
+// Chapter 0 can hold the front matter.
+pub type ChapterNumber = Int where 0 <= it <= 999, "Enter a number from 0 to 999."
+
+pub type Pages = Int where 1 <= it <= 9_999, "Enter from 1 to 9,999 pages."
+
+pub data Chapter { book_id: Text, number: ChapterNumber, title: Title, pages: Pages }
+
+pub data ChapterIndexes { book: store.Index<Text>, number: store.Index<(Text, Int)> }
+
+pub ChapterIndexes is store.Indexes<Text, Chapter> {
+  fn add_keys(edit self, _id: Text, chapter: Chapter) {
+    @book.add(chapter.book_id)
+    @number.add_unique((chapter.book_id, chapter.number))
+  }
+}
+
 pub type State {
   // By user id. Show these to others, and not email addresses.
   pub names: store.Table<Text, UserName> = store.Table(),
   pub books: store.Table<Text, Book, store.InMemory, BookIndexes> = store.Table(),  // by id
+  pub chapters: store.Table<Text, Chapter, store.InMemory, ChapterIndexes> = store.Table(),
 }
 
 pub State is store.Tables
@@ -59,13 +76,26 @@ pub State is saved_state.Stored {
   // nothing is saved.
   fn rules(before: State, after: State, edit tx: saved_state.Tx) {
     // A new table won't compile until it's listed here.
-    State { names, books } = after
+    State { names, books, chapters } = after
     is_transcriber = tx.role >= Role.transcriber.rank()
 
     only_own_name = names.all_changes(before.names, (member_id, _, _) => member_id == tx.user_id)
     tx.guard_rule("only staff can set someone else's name", only_own_name or is_transcriber)
 
     same_catalog = books.all_changes(before.books, (_, _, _) => false)
+      and chapters.all_changes(before.chapters, (_, _, _) => false)
     tx.guard_rule("only the transcriber changes the books", same_catalog or is_transcriber)
+  }
+
+  // These are true of all the rows, and a new release tests them on the rows that it starts with.
+  fn invariants(before: State, after: State, edit checks: saved_state.Checks) {
+    State { books, chapters, .. } = after
+
+    has_book = chapters.all_new_values(before.chapters, it => it.book_id, id => books.has(id))
+      and books.all_changes(before.books, (id, _, _) => {
+        books.has(id) or chapters.count_by(it => it.book, id) == 0
+      })
+
+    checks.guard_rule("every chapter is in a book", has_book)
   }
 }

@@ -2,6 +2,7 @@
 import calls { CallError }
 import site
 import ./account_screen
+import ./book_screen
 import ./books_screen
 import ./layout { Entrance }
 import ./people_screen

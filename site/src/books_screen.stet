@@ -1,11 +1,12 @@
 // The shelf of textbooks.
 import icons { Icon }
 import text_search
-import widgets/dialog
 import ../../src/account
 import ../../src/books { ListedBook }
+import ./book_forms { NewBookDialog }
 import ./braille { Braille }
-import ./layout { Field, Shell }
+import ./layout { Shell }
+import ./words
 
 view BooksScreen(edit search: Text = "") at "/" in Shell {
   live me = await Server.account.me()
@@ -55,8 +56,9 @@ view BookCard(book: ListedBook) {
   <li class="book card">
     <Cover title={book.details.title}/>
     <div>
-      <h2>{book.details.title}</h2>
+      <h2><a href="/books/{book.id}">{book.details.title}</a></h2>
       <p class="muted">{book.details.edition}</p>
+      <small class="muted">{words.book_size(book.chapter_count, book.pages)}</small>
     </div>
   </li>
 }
@@ -66,23 +68,4 @@ pub view Cover(title: Str) {
   live shade = title.bytes.sum(byte => Int(byte)) % 6
 
   <div class="cover cover-{@shade}"><Braille text={title.trim().first_bytes(3)}/></div>
-}
-
-view NewBookDialog(on.close) {
-  <dialog.Dialog aria-label="New book" on.close={on.close()}>
-    <form
-      on.submit={
-        _ = await Server.books.add(form)
-        on.close()
-      }
-    >
-      <h2>"New book"</h2>
-      <Field label="Title" name="title" required autofocus/>
-      <Field label="Publisher and edition" name="edition"/>
-      <footer>
-        <button type="button" on.click={on.close()}>"Cancel"</button>
-        <button class="primary">"Add book"</button>
-      </footer>
-    </form>
-  </dialog.Dialog>
 }

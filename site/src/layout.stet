@@ -43,9 +43,9 @@ pub view Shell(children: view()) in Layout {
     <header>
       <a class="brand" href="/"><Braille text="op"/>"One Place"</a>
       <nav aria-label="Main">
-        <NavLink section="" icon={icons.library}>"Books"</NavLink>
+        <NavLink href="/" icon={icons.library}>"Books"</NavLink>
         if @me.is_transcriber {
-          <NavLink section="people" icon={icons.users}>"People"</NavLink>
+          <NavLink href="/people" icon={icons.users}>"People"</NavLink>
         }
       </nav>
       <div class="row">
@@ -60,10 +60,10 @@ pub view Shell(children: view()) in Layout {
   </div>
 }
 
-view NavLink(section: Str, icon: icons.Drawing, children: view()) {
-  live is_current = (router.segments().first() else "") == section
+view NavLink(href: Href, icon: icons.Drawing, children: view()) {
+  live is_current = "/{router.segments().first() else ""}" == "{href}"
 
-  <a href="/{section}" aria-current={if @is_current { "page" }}>
+  <a href={href} aria-current={if @is_current { "page" }}>
     <Icon name={icon}/>children()
   </a>
 }
@@ -71,3 +71,10 @@ view NavLink(section: Str, icon: icons.Drawing, children: view()) {
 // An input and its label. If what's typed is refused, Stet puts the reason after the label, inside
 // the div.
 pub view Field(label: Str, ...input) {<div><label>{label} <input .../></label></div>}
+
+pub view DialogButtons(accept: Str, on.cancel) {
+  <footer>
+    <button type="button" on.click={on.cancel()}>"Cancel"</button>
+    <button class="primary">{accept}</button>
+  </footer>
+}

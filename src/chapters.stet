@@ -1,0 +1,47 @@
+// A book's chapters, which the transcriber lists with their page counts.
+import calls { Edit, Seen }
+import server/backend { Staff, Tx }
+import ./access
+import ./state { Chapter, ChapterNumber, Pages, State, Title }
+
+pub data ChapterDetails { number: ChapterNumber, title: Title, pages: Pages }
+
+pub data ListedChapter { key id: Text, details: ChapterDetails }
+
+pub fn ChapterDetails.new(chapter: Chapter) -> ChapterDetails {
+  ChapterDetails { number: chapter.number, title: chapter.title, pages: chapter.pages }
+}
+
+export mutation add(_: Staff, edit db: State, edit tx: Tx, book_id: Text, details: ChapterDetails) {
+  _ = access.book(db, book_id)
+  ChapterDetails { number, title, pages } = details
+  check_number_is_free(db, book_id, number)
+  db.chapters.insert(tx.new_id(), Chapter { book_id, number, title, pages })
+}
+
+export mutation update(
+  _: Staff,
+  edit db: State,
+  id: Text,
+  change: Edit<ChapterDetails>,
+) -> ChapterDetails {
+  saved = access.chapter(db, id)
+  details = change.over(ChapterDetails(saved))
+  if details.number != saved.number { check_number_is_free(db, saved.book_id, details.number) }
+  ChapterDetails { number, title, pages } = details
+  db.chapters.put(id, Chapter { ..saved, number, title, pages })
+  details
+}
+
+export mutation remove(_: Staff, edit db: State, seen: Seen<ListedChapter>) {
+  id = seen.value.id
+  saved = access.chapter(db, id)
+  seen.check_unchanged(ListedChapter { id, details: ChapterDetails(saved) })
+  db.chapters.remove(id)
+}
+
+fn check_number_is_free(db: State, book_id: Text, number: ChapterNumber) {
+  if db.chapters.find(it => it.number, (book_id, number)) is not none {
+    fail calls.invalid("This book already has a chapter {number}.", field: "number")
+  }
+}

@@ -1,0 +1,97 @@
+import test_tabs { BrowserTab, css }
+import server/scenarios { TestClient }
+import ./account { joined }
+import ./books { BookDetails, transcriber }
+import ./main { play }
+
+with scenarios
+
+// Lists a book whose chapters have these page counts, and returns their ids. They're numbered from
+// 1, and called "Biology 1" and so on.
+pub fn list_book(tess: TestClient, title: Title, page_counts: [Int]) -> List<Text> {
+  book_id = tess.send(Server.books.add(BookDetails { title, edition: "" }))
+  for i, pages in page_counts {
+    details = ChapterDetails { number: i + 1, title: "{title} {i + 1}", pages }
+    tess.send(Server.chapters.add(book_id, details))
+  }
+
+  tess.send(Server.books.one(book_id)).chapters.map(row => row.chapter.id)
+}
+
+pub fn open_book(client: TestClient, title: Str) -> BrowserTab {
+  tab = client.open_tab("/")
+  tab.click(title)
+  tab
+}
+
+fn type_chapter(tab: BrowserTab, title: Str, pages: Str) {
+  tab.type("Chapter title", title)
+  tab.type("Page count", pages)
+  tab.click("Add chapter")
+}
+
+test "chapters are numbered as they're added, and listed in order with their pages" with test_tabs {
+  play(() => {
+    tab = transcriber().open_tab("/")
+    tab.click("Add a book")
+    tab.type("Title", "Biology")
+    tab.click("Add book")
+    expect tab.is_visible("This book has no chapters yet.")
+    type_chapter(tab, "Cells", "24")
+    tab.type("Chapter number", "10")
+    type_chapter(tab, "Ecology", "31")
+    expect tab.value("Chapter number") == "11"
+    tab.type("Chapter number", "2")
+    type_chapter(tab, "Genes", "18")
+    expect tab.texts(css("td.chapter")) == ["1. Cells", "2. Genes", "10. Ecology"]
+    expect tab.texts(css("td.pages")) == ["24", "18", "31"]
+    expect tab.is_visible("3 chapters · 73 pages")
+  })
+}
+
+test "a repeated number or an empty chapter is explained, and what was typed stays" with test_tabs {
+  play(() => {
+    tess = transcriber()
+    _ = list_book(tess, "Biology", [24])
+    tab = open_book(tess, "Biology")
+    type_chapter(tab, "Genes", "0")
+    expect tab.is_visible("Enter from 1 to 9,999 pages.")
+    tab.type("Chapter number", "1")
+    type_chapter(tab, "Genes", "18")
+    expect tab.is_visible("This book already has a chapter 1.")
+    expect tab.value("Chapter title") == "Genes" and tab.count(css("td.chapter")) == 1
+  })
+}
+
+test "the transcriber corrects one chapter and removes another" with test_tabs {
+  play(() => {
+    tess = transcriber()
+    _ = list_book(tess, "Biology", [24, 18])
+    tab = open_book(tess, "Biology")
+    tab.click("Edit chapter 1")
+    tab.type("Number", "2")
+    tab.click("Save")
+    expect tab.is_visible("This book already has a chapter 2.")
+    tab.type("Number", "1")
+    tab.type("Number of pages", "42")
+    tab.click("Save")
+    tab.click("Remove chapter 2")
+    tab.click("Remove")
+    expect tab.texts(css("td.pages")) == ["42"]
+  })
+}
+
+test "a teacher can't add, edit or remove a chapter" with test_tabs {
+  play(() => {
+    (tess, ann) = (transcriber(), joined("Ann"))
+    id = copy list_book(tess, "Biology", [24])[0]
+    book_id = copy ann.send(Server.books.list())[0].id
+    details = ChapterDetails { number: 1, title: "Biology 1", pages: 24 }
+    expect not open_book(ann, "Biology").is_visible("Edit chapter 1")
+    expect ann.send(Server.chapters.add(book_id, details)) fails e and e.kind is :forbidden
+    expect ann.send(Server.chapters.update(id, Edit.of(details, details))) fails e
+      and e.kind is :forbidden
+    expect ann.send(Server.chapters.remove(Seen.of(ListedChapter { id, details }))) fails e
+      and e.kind is :forbidden
+  })
+}
