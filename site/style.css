@@ -69,3 +69,7 @@ td.chapter { font-weight: 500; white-space: normal }
   .new-chapter { grid-template-columns: 1fr }
   .new-chapter > button { margin-top: 0 }
 }
+
+/* Reserving */
+.reserve { position: sticky; bottom: 1rem; z-index: 3; box-shadow: 0 4px 24px rgb(0 0 0 / 0.12) }
+.reserve h2 { font-size: 1.15rem }

@@ -3,7 +3,7 @@
 import calls
 import server/backend { User }
 import ./roles { Role }
-import ./state { Book, Chapter, State }
+import ./state { Book, Chapter, State, Ticket }
 
 // An admin may do all that the transcriber may.
 pub fn is_transcriber(user: User) -> Bool { user.role >= Role.transcriber.rank() }
@@ -26,4 +26,19 @@ pub fn chapter(db: State, id: Str) -> Chapter {
 // A book's chapters and their ids, in the book's order.
 pub fn chapters_of(db: State, book_id: Text) -> List<(Text, Chapter)> {
   db.chapters.all_with_key(it => it.book, book_id).to_list().sorted_by(((_, it)) => it.number)
+}
+
+// ## Requests
+// Everyone may know how many teachers want a chapter, but a teacher only gets their own requests.
+
+pub fn check_may_reserve(user: User) {
+  if is_transcriber(user) { fail calls.forbidden("Only teachers can reserve chapters.") }
+}
+
+pub fn teacher_count(db: State, chapter_id: Text) -> Int {
+  db.requests.count_by(it => it.chapter, chapter_id)
+}
+
+pub fn own_ticket(db: State, user: User, chapter_id: Text) -> Ticket? {
+  db.requests.find(it => it.chapter_and_teacher, (chapter_id, user.id))?.0
 }

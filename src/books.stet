@@ -11,7 +11,7 @@ pub data BookDetails { title: Title, edition: Edition }
 
 pub data ListedBook { key id: Text, details: BookDetails, chapter_count: Int, pages: Int }
 
-pub data ChapterRow { chapter: ListedChapter }
+pub data ChapterRow { chapter: ListedChapter, teacher_count: Int, is_mine: Bool }
 
 pub ChapterRow is fields.Fields
 
@@ -36,10 +36,12 @@ export query list(_user: User, db: State) -> List<ListedBook> {
   listed.sorted_by(book => unicode.name_key(book.details.title))
 }
 
-export query one(_user: User, db: State, id: Text) -> BookPage {
+export query one(user: User, db: State, id: Text) -> BookPage {
   book = ListedBook(db, id, access.book(db, id))
   rows = access.chapters_of(db, id).map(((chapter_id, chapter)) => ChapterRow {
     chapter: ListedChapter { id: chapter_id, details: ChapterDetails(chapter) },
+    teacher_count: access.teacher_count(db, chapter_id),
+    is_mine: access.own_ticket(db, user, chapter_id) is not none,
   })
 
   BookPage { book, chapters: rows }
@@ -66,7 +68,7 @@ export mutation remove(_: Staff, edit db: State, seen: Seen<ListedBook>) {
   id = seen.value.id
   seen.check_unchanged(ListedBook(db, id, access.book(db, id)))
   for chapter_id in db.chapters.all_with_key(it => it.book, id).keys() {
-    db.chapters.remove(chapter_id)
+    chapters.remove_unwanted(edit db, chapter_id)
   }
 
   db.books.remove(id)

@@ -37,6 +37,16 @@ export mutation remove(_: Staff, edit db: State, seen: Seen<ListedChapter>) {
   id = seen.value.id
   saved = access.chapter(db, id)
   seen.check_unchanged(ListedChapter { id, details: ChapterDetails(saved) })
+  remove_unwanted(edit db, id)
+}
+
+// Removing a chapter that's reserved would be a way to withdraw a teacher's request.
+pub fn remove_unwanted(edit db: State, id: Text) {
+  number = access.chapter(db, id).number
+  if access.teacher_count(db, id) > 0 {
+    fail calls.invalid("Chapter {number} has been reserved, so it can't be removed.")
+  }
+
   db.chapters.remove(id)
 }
 

@@ -45,11 +45,34 @@ pub ChapterIndexes is store.Indexes<Text, Chapter> {
   }
 }
 
+// Each request gets the next ticket, as at a counter, so a lower ticket is more senior. Times could
+// tie, or go backward when a clock is set.
+pub type Ticket = Int
+
+pub data Request { chapter_id: Text, teacher_id: Text, made_at: Moment }
+
+pub data RequestIndexes {
+  chapter: store.Index<Text>,
+  teacher: store.Index<Text>,
+  chapter_and_teacher: store.Index<(Text, Text)>,
+}
+
+pub RequestIndexes is store.Indexes<Ticket, Request> {
+  fn add_keys(edit self, _ticket: Ticket, request: Request) {
+    @chapter.add(request.chapter_id)
+    @teacher.add(request.teacher_id)
+    @chapter_and_teacher.add_unique((request.chapter_id, request.teacher_id))
+  }
+}
+
+// The line isn't saved. It's worked out from the requests that remain, so it can't drift from them.
 pub type State {
   // By user id. Show these to others, and not email addresses.
   pub names: store.Table<Text, UserName> = store.Table(),
   pub books: store.Table<Text, Book, store.InMemory, BookIndexes> = store.Table(),  // by id
   pub chapters: store.Table<Text, Chapter, store.InMemory, ChapterIndexes> = store.Table(),
+  pub requests: store.Table<Ticket, Request, store.InMemory, RequestIndexes> = store.Table(),
+  pub last_ticket: Ticket = 0,
 }
 
 pub State is store.Tables
@@ -76,7 +99,7 @@ pub State is saved_state.Stored {
   // nothing is saved.
   fn rules(before: State, after: State, edit tx: saved_state.Tx) {
     // A new table won't compile until it's listed here.
-    State { names, books, chapters } = after
+    State { names, books, chapters, requests, last_ticket } = after
     is_transcriber = tx.role >= Role.transcriber.rank()
 
     only_own_name = names.all_changes(before.names, (member_id, _, _) => member_id == tx.user_id)
@@ -85,11 +108,30 @@ pub State is saved_state.Stored {
     same_catalog = books.all_changes(before.books, (_, _, _) => false)
       and chapters.all_changes(before.chapters, (_, _, _) => false)
     tx.guard_rule("only the transcriber changes the books", same_catalog or is_transcriber)
+
+    only_own_requests = requests.all_old_rows(before.requests, it => it.teacher_id == tx.user_id)
+      and requests.all_new_values(before.requests, it => it.teacher_id, id => id == tx.user_id)
+    tx.guard_rule("nobody makes, changes or withdraws another's request", only_own_requests)
+
+    // A new request takes a ticket that has never been used, and an old one keeps its chapter.
+    is_earned = requests.all_changes(before.requests, (ticket, old_request, new_request) => {
+      match (old_request, new_request) {
+        (none, some(added)) =>
+          before.last_ticket < ticket <= last_ticket and added.made_at == tx.now
+        (some(was), some(now)) => now.chapter_id == was.chapter_id and now.made_at == was.made_at
+        (_, none) => true
+      }
+    })
+
+    tx.guard_rule(
+      "seniority is only earned by asking",
+      is_earned and last_ticket >= before.last_ticket,
+    )
   }
 
   // These are true of all the rows, and a new release tests them on the rows that it starts with.
   fn invariants(before: State, after: State, edit checks: saved_state.Checks) {
-    State { books, chapters, .. } = after
+    State { books, chapters, requests, .. } = after
 
     has_book = chapters.all_new_values(before.chapters, it => it.book_id, id => books.has(id))
       and books.all_changes(before.books, (id, _, _) => {
@@ -97,5 +139,16 @@ pub State is saved_state.Stored {
       })
 
     checks.guard_rule("every chapter is in a book", has_book)
+
+    has_chapter = requests.all_new_values(
+      before.requests,
+      it => it.chapter_id,
+      id => chapters.has(id),
+    )
+      and chapters.all_changes(before.chapters, (id, _, _) => {
+        chapters.has(id) or requests.count_by(it => it.chapter, id) == 0
+      })
+
+    checks.guard_rule("every request is for a listed chapter", has_chapter)
   }
 }

@@ -83,7 +83,7 @@ pub view NewChapterForm(book_id: Text, next_number: Int) {
   </form>
 }
 
-pub view ChapterButtons(chapter: ListedChapter) {
+pub view ChapterButtons(chapter: ListedChapter, is_reserved: Bool) {
   live decision = calls.deciding_on(chapter)
   live name = "chapter {chapter.details.number}"
   var is_editing = false
@@ -91,17 +91,19 @@ pub view ChapterButtons(chapter: ListedChapter) {
   <button class="ghost icon small" aria-label="Edit {@name}" on.click={@is_editing = true}>
     <Icon name={icons.pencil}/>
   </button>
-  <button
-    class="ghost icon small"
-    aria-label="Remove {@name}"
-    on.click={
-      if await dialog.confirm("Remove {@name}?", accept: "Remove", is_destructive: true) {
-        await Server.chapters.remove(@decision.seen)
+  if not is_reserved {
+    <button
+      class="ghost icon small"
+      aria-label="Remove {@name}"
+      on.click={
+        if await dialog.confirm("Remove {@name}?", accept: "Remove", is_destructive: true) {
+          await Server.chapters.remove(@decision.seen)
+        }
       }
-    }
-  >
-    <Icon name={icons.trash}/>
-  </button>
+    >
+      <Icon name={icons.trash}/>
+    </button>
+  }
   if @is_editing {
     <ChapterEditor chapter={chapter} on.close={@is_editing = false}/>
   }

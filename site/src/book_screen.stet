@@ -1,16 +1,18 @@
 // One book, with its chapters.
 import extra/data_table
 import ../../src/account
-import ../../src/books { BookPage }
+import ../../src/books { BookPage, ChapterRow }
 import ./book_forms { BookButtons, ChapterButtons, NewChapterForm }
 import ./books_screen { Cover }
 import ./layout { Shell }
+import ./reserve_form { ReserveForm }
 import ./words
 
 view BookScreen(id: Text) at "/books/{id}" in Shell {
   live me = await Server.account.me()
   live page = await Server.books.one(id)
   live details = @page.book.details
+  var ticked: List<Text> = []
 
   <title>{@details.title}</title>
   <header class="book-header">
@@ -22,16 +24,18 @@ view BookScreen(id: Text) at "/books/{id}" in Shell {
     </hgroup>
     if @me.is_transcriber { <BookButtons book={@page.book}/> }
   </header>
-  <ChapterTable page={@page} is_transcriber={@me.is_transcriber}/>
+  <ChapterTable page={@page} is_transcriber={@me.is_transcriber} ticked={edit @ticked}/>
   if @me.is_transcriber {
     <NewChapterForm
       book_id={id}
       next_number={(@page.chapters.last()?.chapter.details.number else 0) + 1}
     />
+  } else if not @page.chapters.is_empty() {
+    <ReserveForm page={@page} ticked={edit @ticked}/>
   }
 }
 
-view ChapterTable(page: BookPage, is_transcriber: Bool) {
+view ChapterTable(page: BookPage, is_transcriber: Bool, edit ticked: List<Text>) {
   live columns = chapter_columns(is_transcriber)
 
   // Every chapter fits on one page, which a screen reader can go through from end to end.
@@ -46,20 +50,42 @@ view ChapterTable(page: BookPage, is_transcriber: Bool) {
 
   <data_table.Table table={@table} label="Chapters" empty="This book has no chapters yet.">
     view cell(row, field) {
-      details = row.chapter.details
       match field {
-        "chapter.details.number" => "{details.number}. {details.title}"
-        "actions" => <ChapterButtons chapter={row.chapter}/>
+        "chapter.details.number" if is_transcriber => "{chapter_name(row)}"
+        "chapter.details.number" => <ChapterCheckbox row={row} ticked={edit @ticked}/>
+        "teacher_count" => <span class.muted={row.teacher_count == 0}>
+          {words.wanted_by(row.teacher_count, row.is_mine)}
+        </span>
+        "actions" => <ChapterButtons chapter={row.chapter} is_reserved={row.teacher_count > 0}/>
         else => "{@table.cell_text(row, field)}"
       }
     }
   </data_table.Table>
 }
 
+view ChapterCheckbox(row: ChapterRow, edit ticked: List<Text>) {
+  live id = row.chapter.id
+
+  <label>
+    <input
+      type="checkbox"
+      checked={row.is_mine or @ticked.has(@id)}
+      disabled={row.is_mine}
+      on.change={if checked { @ticked.push(@id) } else { @ticked.retain(other => other != @id) }}
+    />
+    {chapter_name(row)}
+  </label>
+}
+
+fn chapter_name(row: ChapterRow) -> Text {
+  "{row.chapter.details.number}. {row.chapter.details.title}"
+}
+
 fn chapter_columns(is_transcriber: Bool) -> List<data_table.Column> {
   var columns: List<data_table.Column> = [
     data_table.column("chapter.details.number", "Chapter", cell_class: "chapter"),
     data_table.column("chapter.details.pages", "Pages", cell_class: "pages"),
+    data_table.column("teacher_count", "Wanted by", cell_class: "wanted"),
   ]
 
   if is_transcriber {

@@ -1,0 +1,39 @@
+// A teacher's requests for chapters.
+import calls
+import server/backend { Tx, User }
+import ./access
+import ./state { Request, State }
+
+// Reserves chapters in the book's order. One that the teacher already has keeps its seniority.
+export mutation reserve(
+  user: User,
+  edit db: State,
+  edit tx: Tx,
+  book_id: Text,
+  chapter_ids: List<Text>,
+) {
+  access.check_may_reserve(user)
+  for chapter_id in in_book_order(db, book_id, chapter_ids) {
+    if access.own_ticket(db, user, chapter_id) is none { add_request(edit db, tx, chapter_id) }
+  }
+}
+
+fn in_book_order(db: State, book_id: Text, chapter_ids: [Text]) -> List<Text> {
+  if chapter_ids.is_empty() { fail calls.invalid("Tick the chapters that you need.") }
+  wanted = Set.of(chapter_ids)
+  found = access.chapters_of(db, book_id).map(((id, _)) => id).filter(id => wanted.has(id))
+  if found.size < wanted.size {
+    fail calls.not_found("One of those chapters is no longer listed, so nothing was reserved.")
+  }
+
+  found
+}
+
+fn add_request(edit db: State, tx: Tx, chapter_id: Text) {
+  db.last_ticket += 1
+  db.requests.insert(db.last_ticket, Request {
+    chapter_id,
+    teacher_id: tx.user_id,
+    made_at: tx.now,
+  })
+}

@@ -1,0 +1,92 @@
+import calls { Seen }
+import test_tabs { css }
+import server/scenarios { TestClient, wait }
+import ./account { joined }
+import ./books { transcriber }
+import ./chapters { list_book, open_book }
+import ./main { play }
+
+with scenarios
+
+// The id of the first book on the shelf, which is the only one in most scenes.
+pub fn first_book(client: TestClient) -> Text { copy client.send(Server.books.list())[0].id }
+
+pub fn ask_for(teacher: TestClient, chapter_id: Text) {
+  teacher.send(Server.requests.reserve(first_book(teacher), [chapter_id]))
+}
+
+fn teacher_counts(client: TestClient) -> List<Int> {
+  client.send(Server.books.one(first_book(client))).chapters.map(row => row.teacher_count)
+}
+
+test "a teacher reserves the ticked chapters, and sees which ones are shared" with test_tabs {
+  play(() => {
+    ids = list_book(transcriber(), "Biology", [24, 18, 31, 12])
+    bo = joined("Bo")
+    for id in ids[1..3] { ask_for(bo, id) }
+    tab = open_book(joined("Ann"), "Biology")
+    tab.click("1. Biology 1")
+    tab.click("2. Biology 2")
+    expect tab.is_visible("2 chapters · 42 pages")
+    tab.click("Reserve")
+    expect tab.texts(css("td.wanted")) == ["You", "You and 1 other", "1 teacher", "Nobody yet"]
+    expect tab.is_disabled("1. Biology 1") and tab.is_disabled("Reserve")
+    tab.click("Tick all")
+    expect tab.is_visible("2 chapters · 43 pages")
+  })
+}
+
+test "a chapter is reserved once, whatever the network does" with test_tabs {
+  play(() => {
+    _ = list_book(transcriber(), "Biology", [24])
+    ann = joined("Ann")
+    tab = open_book(ann, "Biology")
+    tab.click("1. Biology 1")
+    tab.set_network(each(:lost_request(1), :lost_reply(1), :repeat(5s)))
+    tab.click("Reserve")
+    wait(45s)
+    expect teacher_counts(ann) == [1] and tab.texts(css("td.wanted")) == ["You"]
+  })
+}
+
+test "asking twice for a chapter makes one request" {
+  play(() => {
+    (ids, ann) = (list_book(transcriber(), "Biology", [24]), joined("Ann"))
+    ann.send(Server.requests.reserve(first_book(ann), ids + ids))
+    ask_for(ann, ids[0])
+    expect teacher_counts(ann) == [1]
+  })
+}
+
+test "nothing is reserved if one of the chapters has gone, or none was ticked" {
+  play(() => {
+    (ids, ann) = (list_book(transcriber(), "Biology", [24]), joined("Ann"))
+    expect ann.send(Server.requests.reserve(first_book(ann), [ids[0], "gone"])) fails e
+      and e.message.contains("no longer listed")
+    expect ann.send(Server.requests.reserve(first_book(ann), [])) fails e
+      and e.message == "Tick the chapters that you need."
+    expect teacher_counts(ann) == [0]
+  })
+}
+
+test "the transcriber can't reserve a chapter" with test_tabs {
+  play(() => {
+    tess = transcriber()
+    ids = list_book(tess, "Biology", [24])
+    expect not open_book(tess, "Biology").is_visible("Reserve")
+    expect ask_for(tess, ids[0]) fails e and e.message == "Only teachers can reserve chapters."
+  })
+}
+
+test "a chapter or a book can't be removed from under a request" with test_tabs {
+  play(() => {
+    tess = transcriber()
+    ask_for(joined("Ann"), list_book(tess, "Biology", [24])[0])
+    expect not open_book(tess, "Biology").is_visible("Remove chapter 1")
+    page = tess.send(Server.books.one(first_book(tess)))
+    refusal = "Chapter 1 has been reserved, so it can't be removed."
+    expect tess.send(Server.chapters.remove(Seen.of(page.chapters[0].chapter))) fails e
+      and e.message == refusal
+    expect tess.send(Server.books.remove(Seen.of(page.book))) fails e and e.message == refusal
+  })
+}
