@@ -73,3 +73,16 @@ td.chapter { font-weight: 500; white-space: normal }
 /* Reserving */
 .reserve { position: sticky; bottom: 1rem; z-index: 3; box-shadow: 0 4px 24px rgb(0 0 0 / 0.12) }
 .reserve h2 { font-size: 1.15rem }
+
+/* The line */
+.places { margin: 0; padding: 0; list-style: none; border: 1px solid var(--border); border-radius: var(--radius); background: var(--card); overflow: hidden }
+.place { display: flex; flex-wrap: wrap; align-items: center; gap: 0.5rem 1rem; padding: 0.75rem 1rem }
+.place + .place { border-top: 1px solid var(--border) }
+.place.mine { background: color-mix(in srgb, var(--primary) 6%, var(--card)) }
+.place h3 { font-size: 1.05rem }
+.place .what { flex: 1 1 14rem; min-width: 0; overflow-wrap: anywhere }
+.place .what p, .place .who { font-size: 0.9rem }
+.position { display: grid; place-items: center; min-width: 2.25rem; height: 2.25rem; border-radius: 2rem; background: var(--muted); font-weight: 600; font-variant-numeric: tabular-nums }
+.mine .position { background: var(--primary); color: var(--primary-foreground) }
+.book-link { color: inherit; text-decoration: none }
+.book-link:hover { text-decoration: underline }

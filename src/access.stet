@@ -2,6 +2,7 @@
 // test the user themselves. An export that takes `Staff` is only for the transcriber and admins.
 import calls
 import server/backend { User }
+import ./account
 import ./roles { Role }
 import ./state { Book, Chapter, State, Ticket }
 
@@ -41,4 +42,18 @@ pub fn teacher_count(db: State, chapter_id: Text) -> Int {
 
 pub fn own_ticket(db: State, user: User, chapter_id: Text) -> Ticket? {
   db.requests.find(it => it.chapter_and_teacher, (chapter_id, user.id))?.0
+}
+
+// The chapter of each request, the most senior first.
+pub fn wanted_chapters(db: State) -> List<Text> {
+  db.requests.all().values().map(request => request.chapter_id)
+}
+
+pub data Requester { name: Text }
+
+// Who wants a chapter, the most senior first. Only the transcriber is told.
+pub fn requesters(db: State, user: User, chapter_id: Text) -> List<Requester> {
+  if not is_transcriber(user) { return [] }
+  requests = db.requests.all_with_key(it => it.chapter, chapter_id).values()
+  requests.map(request => Requester { name: account.name_of(db, request.teacher_id) })
 }

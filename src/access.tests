@@ -5,6 +5,7 @@ import ./account { joined, signed_in }
 import ./chapters { list_book }
 import ./main { play }
 import ./people { invited }
+import ./requests { ask_for, first_book }
 
 // This fails if a user can see or change what's another's, or use what's only for staff. It finds
 // each export by itself, so only what's meant to be shared is listed.
@@ -15,6 +16,7 @@ test "each route keeps users apart" with scenarios {
     :shared("/_calls/reset/*"),
     :shared("/_calls/books/list"),
     :shared("/_calls/books/one"),
+    :shared_reply("POST /_calls/line/whole"),
     :shared_input("POST /_calls/requests/reserve", "book_id"),
     :shared_input("POST /_calls/requests/reserve", "chapter_ids"),
   ])
@@ -31,6 +33,22 @@ test "only staff can tell what a member's email address is" with scenarios {
       outsiders: [bo, anonymous()],
       () => admin.post_call(Server.people.invite("Ann", "ann@example.com", :teacher)),
       () => admin.post_call(Server.people.invite("Ann", "amy@example.com", :teacher)),
+    )
+  })
+}
+
+test "a teacher can't tell which other teacher asked for a chapter" with scenarios {
+  set_time_limit(5m)
+  two_worlds.run(play, worlds => {
+    (admin, ann, bo, cy) = (signed_in("admin"), joined("Ann"), joined("Bo"), joined("Cy"))
+    ids = list_book(admin, "Biology", [24])
+    ask_for(cy, ids[0])
+    reserving = Server.requests.reserve(first_book(admin), ids)
+    _ = worlds.secretly_either(
+      owner: admin,
+      outsiders: [cy, anonymous()],
+      () => ann.post_call(reserving),
+      () => bo.post_call(reserving),
     )
   })
 }

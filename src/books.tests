@@ -11,7 +11,7 @@ pub fn transcriber() -> TestClient { invited("Tess", :transcriber).0 }
 
 test "the transcriber lists books, and a teacher finds them by title" with test_tabs {
   play(() => {
-    desk = transcriber().open_tab("/")
+    desk = transcriber().open_tab("/books")
     expect desk.is_visible("No books have been listed yet.")
     for title in ["World History", "algebra"] {
       desk.click("Add a book")
@@ -20,7 +20,7 @@ test "the transcriber lists books, and a teacher finds them by title" with test_
       desk.click("Books")
     }
 
-    tab = joined("Ann").open_tab("/")
+    tab = joined("Ann").open_tab("/books")
     expect tab.texts(css(".book h2")) == ["algebra", "World History"]
     expect not tab.is_visible("Add a book")
     tab.type("Search the books", "hist")

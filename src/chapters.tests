@@ -19,7 +19,7 @@ pub fn list_book(tess: TestClient, title: Title, page_counts: [Int]) -> List<Tex
 }
 
 pub fn open_book(client: TestClient, title: Str) -> BrowserTab {
-  tab = client.open_tab("/")
+  tab = client.open_tab("/books")
   tab.click(title)
   tab
 }
@@ -32,7 +32,7 @@ fn type_chapter(tab: BrowserTab, title: Str, pages: Str) {
 
 test "chapters are numbered as they're added, and listed in order with their pages" with test_tabs {
   play(() => {
-    tab = transcriber().open_tab("/")
+    tab = transcriber().open_tab("/books")
     tab.click("Add a book")
     tab.type("Title", "Biology")
     tab.click("Add book")

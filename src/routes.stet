@@ -5,6 +5,7 @@ import ./account
 import ./account_mail
 import ./books
 import ./chapters
+import ./line
 import ./people
 import ./requests
 import ./reset
@@ -22,6 +23,7 @@ pub fn add(edit router: backend.Router) {
   account.add_routes(edit router)
   books.add_routes(edit router)
   chapters.add_routes(edit router)
+  line.add_routes(edit router)
   people.add_routes(edit router)
   requests.add_routes(edit router)
   reset.add_routes(edit router)

@@ -5,6 +5,7 @@ import ./account_screen
 import ./book_screen
 import ./books_screen
 import ./layout { Entrance }
+import ./line_screen
 import ./people_screen
 import ./reset_screens
 import ./sign_in { SignInForm }
@@ -19,6 +20,6 @@ view ErrorPage(error: CallError) at else in Entrance {
     <SignInForm/>
   } else {
     <h1>{error.message}</h1>
-    <a href="/">"Go to the first page"</a>
+    <a href="/">"Go to the line"</a>
   }
 }

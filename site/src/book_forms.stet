@@ -36,7 +36,7 @@ pub view BookButtons(book: ListedBook) {
         question = "Remove {book.details.title} and its chapters?"
         if await dialog.confirm(question, accept: "Remove", is_destructive: true) {
           await Server.books.remove(@decision.seen)
-          router.replace("/")
+          router.replace("/books")
         }
       }
     >

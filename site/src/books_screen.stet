@@ -8,7 +8,7 @@ import ./braille { Braille }
 import ./layout { Shell }
 import ./words
 
-view BooksScreen(edit search: Text = "") at "/" in Shell {
+view BooksScreen(edit search: Text = "") at "/books" in Shell {
   live me = await Server.account.me()
   live all_books = await Server.books.list()
   live found = @all_books.filter(book => {

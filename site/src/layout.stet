@@ -43,7 +43,8 @@ pub view Shell(children: view()) in Layout {
     <header>
       <a class="brand" href="/"><Braille text="op"/>"One Place"</a>
       <nav aria-label="Main">
-        <NavLink href="/" icon={icons.library}>"Books"</NavLink>
+        <NavLink href="/" icon={icons.list_ordered}>"The line"</NavLink>
+        <NavLink href="/books" icon={icons.library}>"Books"</NavLink>
         if @me.is_transcriber {
           <NavLink href="/people" icon={icons.users}>"People"</NavLink>
         }

@@ -1,4 +1,5 @@
 // Phrases that several screens use.
+import ../../src/line { ChapterName }
 
 pub fn pages(count: Int) -> Text { count.with_noun("page", "pages") }
 
@@ -15,4 +16,10 @@ pub fn wanted_by(teacher_count: Int, is_mine: Bool) -> Text {
     (_, true) => "You and {(teacher_count - 1).with_noun("other", "others")}"
     (_, false) => teacher_count.with_noun("teacher", "teachers")
   }
+}
+
+pub fn chapter_title(name: ChapterName) -> Text { "{name.number}. {name.title}" }
+
+pub fn book_title(name: ChapterName) -> Text {
+  if name.edition.is_blank() { name.book } else { "{name.book} ({name.edition})" }
 }

@@ -1,0 +1,51 @@
+import test_tabs { css }
+import server/scenarios { TestClient, becomes_true }
+import ./account { joined }
+import ./books { transcriber }
+import ./chapters { list_book }
+import ./main { play }
+import ./requests { ask_for, first_book }
+
+with scenarios
+
+// The chapters' numbers, from the front of the line.
+pub fn order(client: TestClient) -> List<Int> {
+  client.send(Server.line.whole()).places.map(place => place.name.number)
+}
+
+test "teachers who want one chapter share the place of its earliest request" with test_tabs {
+  play(() => {
+    (tess, ann, bo) = (transcriber(), joined("Ann"), joined("Bo"))
+    ids = list_book(tess, "Biology", [24, 18, 31, 12])
+    ask_for(bo, ids[2])
+    ask_for(ann, ids[0])
+    ask_for(bo, ids[1])
+    ask_for(ann, ids[2])
+
+    tab = ann.open_tab("/")
+    expect tab.texts(css(".place h3")) == ["3. Biology 3", "1. Biology 1", "2. Biology 2"]
+    expect tab.texts(css(".place .position")) == ["1", "2", "3"]
+    expect tab.texts(css(".place .wanted")) == ["You and 1 other", "You", "1 teacher"]
+    expect tab.texts(css("#in-line dd")) == ["3 chapters", "73 pages to go"]
+    expect not tab.has_text(css(".line"), "Bo")
+    expect tess.open_tab("/").texts(css(".place .requester")) == ["Bo", "Ann", "Ann", "Bo"]
+  })
+}
+
+test "chapters that are reserved together line up in the book's order" {
+  play(() => {
+    (ids, ann) = (list_book(transcriber(), "Biology", [24, 18, 31]), joined("Ann"))
+    ann.send(Server.requests.reserve(first_book(ann), ids.reversed()))
+    expect order(ann) == [1, 2, 3]
+  })
+}
+
+test "an empty line says so, and fills without a reload" with test_tabs {
+  play(() => {
+    tess = transcriber()
+    (ids, tab) = (list_book(tess, "Biology", [24]), tess.open_tab("/"))
+    expect tab.has_text(css(".empty"), "Nobody is waiting.")
+    ask_for(joined("Ann"), ids[0])
+    expect becomes_true(15s, () => tab.is_visible("1. Biology 1"))
+  })
+}
