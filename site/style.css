@@ -86,3 +86,6 @@ td.chapter { font-weight: 500; white-space: normal }
 .mine .position { background: var(--primary); color: var(--primary-foreground) }
 .book-link { color: inherit; text-decoration: none }
 .book-link:hover { text-decoration: underline }
+td.chapter strong, td small { display: block }
+td.chapter strong { font-weight: 600 }
+td small { font-weight: 400 }

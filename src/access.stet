@@ -4,7 +4,7 @@ import calls
 import server/backend { User }
 import ./account
 import ./roles { Role }
-import ./state { Book, Chapter, State, Ticket }
+import ./state { Book, Chapter, Request, State, Ticket }
 
 // An admin may do all that the transcriber may.
 pub fn is_transcriber(user: User) -> Bool { user.role >= Role.transcriber.rank() }
@@ -42,6 +42,22 @@ pub fn teacher_count(db: State, chapter_id: Text) -> Int {
 
 pub fn own_ticket(db: State, user: User, chapter_id: Text) -> Ticket? {
   db.requests.find(it => it.chapter_and_teacher, (chapter_id, user.id))?.0
+}
+
+pub fn own_requests(db: State, user: User) -> List<(Ticket, Request)> {
+  db.requests.all_with_key(it => it.teacher, user.id).to_list()
+}
+
+// Someone else's request gets the same answer as one that doesn't exist.
+pub fn own_request(db: State, user: User, ticket: Ticket) -> Request {
+  claim succeeds == (db.requests.row(ticket)?.teacher_id == user.id)
+
+  if db.requests.get(ticket) is some(request) and request.teacher_id == user.id { return request }
+  fail calls.not_found("That isn't one of your requests. It may have already been withdrawn.")
+}
+
+pub fn earliest_ticket(db: State, chapter_id: Text) -> Ticket? {
+  db.requests.all_with_key(it => it.chapter, chapter_id).keys().min()
 }
 
 // The chapter of each request, the most senior first.

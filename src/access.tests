@@ -6,6 +6,7 @@ import ./chapters { list_book }
 import ./main { play }
 import ./people { invited }
 import ./requests { ask_for, first_book }
+import ./books
 
 // This fails if a user can see or change what's another's, or use what's only for staff. It finds
 // each export by itself, so only what's meant to be shared is listed.
@@ -66,7 +67,9 @@ fn set_up_users(name: Str) -> Customer {
   expect signed_out.post("/_calls/sign_out", "").status() == 204
   ((clerk, _), (leaver, leaver_id)) =
     (invited("clerk-{name}", :transcriber), invited("left-{name}", :transcriber))
-  _ = list_book(admin, "Book {name.size}", [10, 20])
+  ids = list_book(admin, "Book {name.size}", [10, 20])
+  book_id = copy (admin.send(Server.books.list()).last() else panic("it was just listed")).id
+  user.send(Server.requests.reserve(book_id, ids[..1]))
   Customer {
     people: [user],
     staff: [copy admin, copy clerk],  // They may see every user's data.

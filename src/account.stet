@@ -11,13 +11,15 @@ pub type UserName = state.UserName
 pub fn name_of(db: State, user_id: Str) -> Text { db.names.get(user_id) else "" }
 
 // Who is signed in, and what the page should offer them.
-pub data Me { name: Text, is_transcriber: Bool, is_admin: Bool }
+pub data Me { name: Text, is_transcriber: Bool, is_admin: Bool, has_own_list: Bool }
 
 export query me(user: User, db: State) -> Me {
   Me {
     name: name_of(db, user.id),
     is_transcriber: access.is_transcriber(user),
     is_admin: access.is_admin(user),
+    // A teacher who becomes a transcriber keeps their requests, and can still withdraw them.
+    has_own_list: not access.is_transcriber(user) or not access.own_requests(db, user).is_empty(),
   }
 }
 

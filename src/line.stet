@@ -31,11 +31,13 @@ pub data Place {
 
 pub data Line { places: List<Place> }
 
-export query whole(user: User, db: State) -> Line {
-  var places = List<Place>()
+export query whole(user: User, db: State) -> Line { Line { places: places(db, user) } }
+
+pub fn places(db: State, user: User) -> List<Place> {
+  var found = List<Place>()
   for i, chapter_id in merging.merge(access.wanted_chapters(db)) {
     chapter = access.chapter(db, chapter_id)
-    places.push(Place {
+    found.push(Place {
       chapter_id,
       position: i + 1,
       name: ChapterName(db, chapter),
@@ -46,5 +48,5 @@ export query whole(user: User, db: State) -> Line {
     })
   }
 
-  Line { places }
+  found
 }

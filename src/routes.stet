@@ -8,6 +8,7 @@ import ./chapters
 import ./line
 import ./people
 import ./requests
+import ./reservations
 import ./reset
 import ./state { database }
 
@@ -26,6 +27,7 @@ pub fn add(edit router: backend.Router) {
   line.add_routes(edit router)
   people.add_routes(edit router)
   requests.add_routes(edit router)
+  reservations.add_routes(edit router)
   reset.add_routes(edit router)
   backend.add_sign_out(edit router, database)
   router.background(() => account_mail.send_codes(database))

@@ -6,6 +6,7 @@ import ./book_screen
 import ./books_screen
 import ./layout { Entrance }
 import ./line_screen
+import ./mine_screen
 import ./people_screen
 import ./reset_screens
 import ./sign_in { SignInForm }

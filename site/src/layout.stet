@@ -44,6 +44,9 @@ pub view Shell(children: view()) in Layout {
       <a class="brand" href="/"><Braille text="op"/>"One Place"</a>
       <nav aria-label="Main">
         <NavLink href="/" icon={icons.list_ordered}>"The line"</NavLink>
+        if @me.has_own_list {
+          <NavLink href="/mine" icon={icons.bookmark}>"My chapters"</NavLink>
+        }
         <NavLink href="/books" icon={icons.library}>"Books"</NavLink>
         if @me.is_transcriber {
           <NavLink href="/people" icon={icons.users}>"People"</NavLink>

@@ -20,6 +20,12 @@ pub view PlaceRow(place: Place) {
   </li>
 }
 
-pub view BookLink(name: ChapterName) {
+// A chapter and its book, in a table.
+pub view ChapterCell(name: ChapterName) {
+  <strong>{words.chapter_title(name)}</strong>
+  <small class="muted"><BookLink name={name}/></small>
+}
+
+view BookLink(name: ChapterName) {
   <a class="book-link" href="/books/{name.book_id}">{words.book_title(name)}</a>
 }

@@ -23,3 +23,6 @@ pub fn chapter_title(name: ChapterName) -> Text { "{name.number}. {name.title}" 
 pub fn book_title(name: ChapterName) -> Text {
   if name.edition.is_blank() { name.book } else { "{name.book} ({name.edition})" }
 }
+
+// Names a chapter in a question, or on a button for a screen reader.
+pub fn short_name(name: ChapterName) -> Text { "{name.book}, chapter {name.number}" }

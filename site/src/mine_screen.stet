@@ -1,0 +1,79 @@
+// A teacher's own chapters.
+import calls
+import locale
+import extra/data_table
+import widgets/dialog
+import widgets/toasts
+import ../../src/reservations { Effect, Reservation }
+import ./layout { Shell }
+import ./place_row { ChapterCell }
+import ./words
+
+view MineScreen() at "/mine" in Shell {
+  live mine = await Server.reservations.mine()
+
+  <title>"My chapters"</title>
+  <header>
+    <hgroup>
+      <h1>"My chapters"</h1>
+      <p>"Other teachers can't see which requests are yours."</p>
+    </hgroup>
+    <a class="button primary" href="/books">"Reserve chapters"</a>
+  </header>
+  if @mine.is_empty() {
+    <p class="empty">"You haven't reserved any chapters yet."</p>
+  } else {
+    <ReservationTable mine={@mine}/>
+  }
+}
+
+view ReservationTable(mine: List<Reservation>) {
+  live columns = [
+    data_table.column("name.title", "Chapter", sortable: false, cell_class: "chapter"),
+    data_table.column("position", "In line", cell_class: "standing"),
+    data_table.column("teacher_count", "Wanted by", cell_class: "wanted"),
+    data_table.actions_column("Withdraw", width: 120),
+  ]
+  live table = data_table.table(mine, it => "{it.withdrawal.ticket}", @columns)
+
+  <data_table.Table table={@table} label="My chapters">
+    view cell(it, field) {
+      match field {
+        "name.title" => <ChapterCell name={it.name}/>
+        "position" => "Place {it.position else 0}"
+        "teacher_count" => "{words.wanted_by(it.teacher_count, is_mine: true)}"
+        else => <WithdrawButton reservation={it}/>
+      }
+    }
+  </data_table.Table>
+  if @table.page_count > 1 { <data_table.Footer table={@table}/> }
+}
+
+table consequence(effect: Effect) -> Str {
+  :leaves_line     => "Nobody else wants it, so it leaves the line."
+  :falls_back      => "You asked first, so it falls back to the next teacher's position."
+  :held_by_another => "Another teacher asked before you, so it keeps its place."
+}
+
+view WithdrawButton(reservation: Reservation) {
+  live decision = calls.deciding_on(reservation.withdrawal)
+  live name = words.short_name(reservation.name)
+
+  fn withdraw() {
+    is_sure = await dialog.confirm(
+      "Withdraw your request for {@name}?",
+      detail: "{consequence(reservation.withdrawal.effect)} You give up the seniority that you've had since {locale.moment_date(reservation.made_at)}.",
+      accept: "Withdraw",
+      decline: "Keep it",
+      is_destructive: true,
+    )
+
+    if not is_sure { return }
+    await Server.reservations.withdraw(@decision.seen)
+    toasts.show("Your request has been withdrawn.")
+  }
+
+  <button class="ghost small" aria-label="Withdraw {@name}" on.click={await withdraw()}>
+    "Withdraw"
+  </button>
+}

@@ -1,0 +1,113 @@
+import test_tabs { css }
+import server/scenarios { TestClient, anonymous, kill, start }
+import ./account { joined, signed_in }
+import ./books { transcriber }
+import ./chapters { list_book }
+import ./line { order }
+import ./main { play }
+import ./requests { ask_for }
+
+with scenarios
+
+pub fn reservation(teacher: TestClient, number: Int) -> Reservation {
+  found = teacher.send(Server.reservations.mine()).filter(it => it.name.number == number)
+  copy found[0]
+}
+
+pub fn give_up(teacher: TestClient, number: Int) {
+  teacher.send(Server.reservations.withdraw(Seen.of(reservation(teacher, number).withdrawal)))
+}
+
+// Ann asks for chapter 1, Bo for 2, Cy for 1, and Bo for 3. So the line is 1, 2, 3.
+pub fn three_teachers(tess: TestClient) -> (TestClient, TestClient, TestClient, List<Text>) {
+  (ann, bo, cy) = (joined("Ann"), joined("Bo"), joined("Cy"))
+  ids = list_book(tess, "Biology", [24, 18, 31])
+  ask_for(ann, ids[0])
+  ask_for(bo, ids[1])
+  ask_for(cy, ids[0])
+  ask_for(bo, ids[2])
+  (ann, bo, cy, ids)
+}
+
+test "when its first requester withdraws, a chapter falls back to the next one's position"
+    with test_tabs {
+  play(() => {
+    (ann, _, cy, _) = three_teachers(transcriber())
+    tab = ann.open_tab("/mine")
+    tab.click("Withdraw Biology, chapter 1")
+    expect tab.has_text(css("dialog"), "falls back to the next teacher's position")
+    tab.click("Keep it")
+    expect order(cy) == [1, 2, 3]
+    tab.click("Withdraw Biology, chapter 1")
+    tab.click("Withdraw")
+    expect tab.is_visible("You haven't reserved any chapters yet.")
+
+    kill()
+    start([])
+    expect order(cy) == [2, 1, 3]
+    expect cy.open_tab("/mine").texts(css("td.standing")) == ["Place 2"]
+  })
+}
+
+test "a later requester's withdrawal moves nothing, and the last one's frees the place" {
+  play(() => {
+    (ann, _, cy, _) = three_teachers(transcriber())
+    expect reservation(cy, 1).withdrawal.effect is :held_by_another
+    give_up(cy, 1)
+    expect order(ann) == [1, 2, 3] and reservation(ann, 1).withdrawal.effect is :leaves_line
+    give_up(ann, 1)
+    expect order(ann) == [2, 3]
+  })
+}
+
+test "asking again neither loses seniority nor wins back what was given up" {
+  play(() => {
+    (ann, _, cy, ids) = three_teachers(transcriber())
+    ask_for(ann, ids[0])
+    expect order(ann) == [1, 2, 3]
+    give_up(ann, 1)
+    ask_for(ann, ids[0])
+    expect order(ann) == [2, 1, 3]
+    give_up(cy, 1)
+    expect order(ann) == [2, 3, 1]
+  })
+}
+
+test "a teacher's list has just their own chapters, in the line's order" with test_tabs {
+  play(() => {
+    (_, bo, _, ids) = three_teachers(transcriber())
+    give_up(bo, 2)
+    ask_for(bo, ids[0])
+    tab = bo.open_tab("/mine")
+    expect tab.texts(css("td.chapter strong")) == ["1. Biology 1", "3. Biology 3"]
+    expect tab.texts(css("td.standing")) == ["Place 1", "Place 2"]
+    expect tab.texts(css("td.wanted")) == ["You and 2 others", "You"]
+  })
+}
+
+test "nobody can withdraw another teacher's request, not even an admin" {
+  play(() => {
+    tess = transcriber()
+    (ann, bo, cy, _) = three_teachers(tess)
+    withdrawing = Server.reservations.withdraw(Seen.of(reservation(ann, 1).withdrawal))
+    for other in [bo, cy, tess, signed_in("admin")] {
+      expect other.send(withdrawing) fails e and e.kind is :not_found
+    }
+
+    expect anonymous().send(withdrawing) fails e and e.kind is :signed_out
+    expect order(ann) == [1, 2, 3]
+  })
+}
+
+test "an old screen can't withdraw a newer request, or one whose effect has changed" {
+  play(() => {
+    (ann, _, cy, ids) = three_teachers(transcriber())
+    (anns, cys) = (reservation(ann, 1).withdrawal, reservation(cy, 1).withdrawal)
+    give_up(ann, 1)
+    ask_for(ann, ids[0])
+    expect ann.send(Server.reservations.withdraw(Seen.of(anns))) fails e
+      and e.message.contains("already been withdrawn")
+    expect cy.send(Server.reservations.withdraw(Seen.of(cys))) fails e
+      and e.code == "changed_elsewhere"
+  })
+}
