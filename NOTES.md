@@ -23,3 +23,12 @@ The line:
 - Nobody can make, change or withdraw another teacher's request. Nor can a chapter be removed from under one.
 - A teacher has at most one request for a chapter.
 - A chapter's estimate is the first week by whose end the transcriber can finish it and everything ahead of it. It's never in the past.
+
+## Other rules that a user would notice
+- Chapters that are reserved together line up in the book's order. Reserving one again keeps the first request.
+- Chapters in progress are at the front of the line, in the order that they were started. Several can be in progress at once.
+- Only a chapter that a teacher wants can be started. One that was started by mistake can be put back, and then goes where its remaining requests put it.
+- A finished chapter can still be reserved, and takes no more time.
+- A book can't be listed twice in one edition, nor a chapter's number twice in one book.
+- A chapter that's reserved or in progress can be corrected, but not removed, and nor can its book.
+- A teacher who becomes a transcriber keeps their requests, and can still withdraw them.

@@ -89,3 +89,8 @@ td.chapter { font-weight: 500; white-space: normal }
 td.chapter strong, td small { display: block }
 td.chapter strong { font-weight: 600 }
 td small { font-weight: 400 }
+.progress { display: flex; flex-wrap: wrap; align-items: center; gap: 0.25rem 0.75rem; margin-top: 0.4rem }
+.progress progress { width: 9rem }
+.work-controls { flex-basis: 100%; padding-top: 0.75rem; border-top: 1px dashed var(--border) }
+.work-controls label { display: flex; align-items: center; gap: 0.5rem; white-space: nowrap }
+.work-controls input { width: 5rem }

@@ -60,11 +60,6 @@ pub fn earliest_ticket(db: State, chapter_id: Text) -> Ticket? {
   db.requests.all_with_key(it => it.chapter, chapter_id).keys().min()
 }
 
-// The chapter of each request, the most senior first.
-pub fn wanted_chapters(db: State) -> List<Text> {
-  db.requests.all().values().map(request => request.chapter_id)
-}
-
 pub data Requester { name: Text }
 
 // Who wants a chapter, the most senior first. Only the transcriber is told.

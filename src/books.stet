@@ -5,13 +5,20 @@ import unicode
 import server/backend { Staff, Tx, User }
 import ./access
 import ./chapters { ChapterDetails, ListedChapter }
+import ./line { Schedule, Standing }
 import ./state { Book, Edition, State, Title }
 
 pub data BookDetails { title: Title, edition: Edition }
 
 pub data ListedBook { key id: Text, details: BookDetails, chapter_count: Int, pages: Int }
 
-pub data ChapterRow { chapter: ListedChapter, teacher_count: Int, is_mine: Bool }
+pub data ChapterRow {
+  chapter: ListedChapter,
+  standing: Standing,
+  teacher_count: Int,
+  is_mine: Bool,
+  may_remove: Bool,
+}
 
 pub ChapterRow is fields.Fields
 
@@ -38,10 +45,13 @@ export query list(_user: User, db: State) -> List<ListedBook> {
 
 export query one(user: User, db: State, id: Text) -> BookPage {
   book = ListedBook(db, id, access.book(db, id))
+  schedule = Schedule(db)
   rows = access.chapters_of(db, id).map(((chapter_id, chapter)) => ChapterRow {
     chapter: ListedChapter { id: chapter_id, details: ChapterDetails(chapter) },
+    standing: schedule.standing_of(chapter_id, chapter),
     teacher_count: access.teacher_count(db, chapter_id),
     is_mine: access.own_ticket(db, user, chapter_id) is not none,
+    may_remove: chapters.reason_to_keep(db, chapter_id, chapter) is none,
   })
 
   BookPage { book, chapters: rows }

@@ -29,6 +29,14 @@ export mutation update(
   details = change.over(ChapterDetails(saved))
   if details.number != saved.number { check_number_is_free(db, saved.book_id, details.number) }
   ChapterDetails { number, title, pages } = details
+  pages_done = saved.stage.pages_done()
+  if pages <= pages_done {
+    fail calls.invalid(
+      "You've already done {pages_done} pages, so enter more than that.",
+      field: "pages",
+    )
+  }
+
   db.chapters.put(id, Chapter { ..saved, number, title, pages })
   details
 }
@@ -40,14 +48,20 @@ export mutation remove(_: Staff, edit db: State, seen: Seen<ListedChapter>) {
   remove_unwanted(edit db, id)
 }
 
-// Removing a chapter that's reserved would be a way to withdraw a teacher's request.
 pub fn remove_unwanted(edit db: State, id: Text) {
-  number = access.chapter(db, id).number
-  if access.teacher_count(db, id) > 0 {
-    fail calls.invalid("Chapter {number} has been reserved, so it can't be removed.")
+  chapter = access.chapter(db, id)
+  if reason_to_keep(db, id, chapter) is some(reason) {
+    fail calls.invalid("Chapter {chapter.number} {reason}, so it can't be removed.")
   }
 
   db.chapters.remove(id)
+}
+
+// Removing a chapter that's reserved would be a way to withdraw a teacher's request.
+pub fn reason_to_keep(db: State, id: Text, chapter: Chapter) -> Literal? {
+  if access.teacher_count(db, id) > 0 { return "has been reserved" }
+  if chapter.stage is :started(_) { return "is in progress" }
+  none
 }
 
 fn check_number_is_free(db: State, book_id: Text, number: ChapterNumber) {

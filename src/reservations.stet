@@ -3,11 +3,11 @@ import calls { Seen }
 import fields
 import server/backend { User }
 import ./access
-import ./line { ChapterName, Place }
-import ./state { Request, State, Ticket }
+import ./line { ChapterName, Schedule, Standing }
+import ./state { Request, Stage, State, Ticket }
 
 // What withdrawing a request would do to its chapter.
-pub type Effect = leaves_line | falls_back | held_by_another
+pub type Effect = leaves_line | falls_back | held_by_another | work_goes_on | already_finished
 
 // A teacher is told the effect before they withdraw, so they're asked again if it has changed.
 pub data Withdrawal { key ticket: Ticket, effect: Effect }
@@ -15,28 +15,27 @@ pub data Withdrawal { key ticket: Ticket, effect: Effect }
 pub data Reservation {
   withdrawal: Withdrawal,
   name: ChapterName,
-  position: Int?,
+  standing: Standing,
   teacher_count: Int,
   made_at: Moment,
 }
 
 pub Reservation is fields.Fields
 
-// They come in the line's order.
+// They come in the line's order, and then those that are finished.
 export query mine(user: User, db: State) -> List<Reservation> {
-  places = Map.of(line.places(db, user), place => (place.chapter_id, place))
-  reservations = access.own_requests(db, user).map(((ticket, request)) => {
-    Reservation(db, ticket, request, places.get(request.chapter_id))
-  })
-
-  reservations.sorted_by(it => it.position else Int.max_value())
+  schedule = Schedule(db)
+  own = access.own_requests(db, user)
+  reservations = own.map(((ticket, request)) => Reservation(db, schedule, ticket, request))
+  reservations.sorted_by(it => it.standing.position else Int.max_value())
 }
 
-fn Reservation.new(db: State, ticket: Ticket, request: Request, place: read Place?) -> Reservation {
+fn Reservation.new(db: State, schedule: Schedule, ticket: Ticket, request: Request) -> Reservation {
+  chapter = access.chapter(db, request.chapter_id)
   Reservation {
     withdrawal: Withdrawal(db, ticket, request),
-    name: ChapterName(db, access.chapter(db, request.chapter_id)),
-    position: place?.position,
+    name: ChapterName(db, chapter),
+    standing: schedule.standing_of(request.chapter_id, chapter),
     teacher_count: access.teacher_count(db, request.chapter_id),
     made_at: request.made_at,
   }
@@ -44,6 +43,7 @@ fn Reservation.new(db: State, ticket: Ticket, request: Request, place: read Plac
 
 fn Withdrawal.new(db: State, ticket: Ticket, request: Request) -> Withdrawal {
   effect = effect_of(
+    access.chapter(db, request.chapter_id).stage,
     is_shared: access.teacher_count(db, request.chapter_id) > 1,
     is_earliest: access.earliest_ticket(db, request.chapter_id) == ticket,
   )
@@ -51,10 +51,12 @@ fn Withdrawal.new(db: State, ticket: Ticket, request: Request) -> Withdrawal {
   Withdrawal { ticket, effect }
 }
 
-table effect_of(is_shared: Bool, is_earliest: Bool) -> Effect {
-  false | _     => :leaves_line
-  true  | true  => :falls_back
-  true  | false => :held_by_another
+table effect_of(stage: Stage, is_shared: Bool, is_earliest: Bool) -> Effect {
+  :finished(_) | _     | _     => :already_finished
+  :started(_)  | _     | _     => :work_goes_on
+  :waiting     | false | _     => :leaves_line
+  :waiting     | true  | true  => :falls_back
+  :waiting     | true  | false => :held_by_another
 }
 
 // The request is all that's removed. The chapter's new place follows from those that remain.

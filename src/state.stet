@@ -34,14 +34,36 @@ pub type ChapterNumber = Int where 0 <= it <= 999, "Enter a number from 0 to 999
 
 pub type Pages = Int where 1 <= it <= 9_999, "Enter from 1 to 9,999 pages."
 
-pub data Chapter { book_id: Text, number: ChapterNumber, title: Title, pages: Pages }
+pub type PagesDone = Int where 0 <= it <= 9_999, "Enter from 0 to 9,999 pages."
 
-pub data ChapterIndexes { book: store.Index<Text>, number: store.Index<(Text, Int)> }
+pub data Work { since: Moment, pages_done: PagesDone = 0 }
+
+// A waiting chapter is only in the line while a teacher wants it.
+pub type Stage = waiting | started(Work) | finished(Moment)
+
+pub data Chapter {
+  book_id: Text,
+  number: ChapterNumber,
+  title: Title,
+  pages: Pages,
+  stage: Stage = :waiting,
+} where stage.pages_done() < pages
+
+pub fn Stage.pages_done(self) -> PagesDone {
+  if self is :started(work) { work.pages_done } else { 0 }
+}
+
+pub data ChapterIndexes {
+  book: store.Index<Text>,
+  number: store.Index<(Text, Int)>,
+  started: store.Index<Moment>,
+}
 
 pub ChapterIndexes is store.Indexes<Text, Chapter> {
   fn add_keys(edit self, _id: Text, chapter: Chapter) {
     @book.add(chapter.book_id)
     @number.add_unique((chapter.book_id, chapter.number))
+    if chapter.stage is :started(work) { @started.add(work.since) }
   }
 }
 
@@ -107,7 +129,10 @@ pub State is saved_state.Stored {
 
     same_catalog = books.all_changes(before.books, (_, _, _) => false)
       and chapters.all_changes(before.chapters, (_, _, _) => false)
-    tx.guard_rule("only the transcriber changes the books", same_catalog or is_transcriber)
+    tx.guard_rule(
+      "only the transcriber changes books and marks work",
+      same_catalog or is_transcriber,
+    )
 
     only_own_requests = requests.all_old_rows(before.requests, it => it.teacher_id == tx.user_id)
       and requests.all_new_values(before.requests, it => it.teacher_id, id => id == tx.user_id)

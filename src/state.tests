@@ -33,11 +33,13 @@ test "only staff can set someone else's name" {
   expect is_allowed("bo", Role.transcriber.rank(), current => current.names.put("ann", "Ann"))
 }
 
-test "only the transcriber changes the books" {
+test "only the transcriber changes books and marks work" {
   (id, algebra) = (each("biology", "algebra"), Book { title: "Algebra", edition: "" })
   expect is_allowed("tess", Role.transcriber.rank(), current => current.books.put(id, algebra))
   expect not is_allowed("ann", current => current.books.put(id, algebra))
   expect not is_allowed("ann", current => current.chapters.remove("genes"))
+  started = Chapter { ..cells, stage: :started(Work { since: Moment.epoch() }) }
+  expect not is_allowed("ann", current => current.chapters.put("cells", started))
 }
 
 test "every chapter is in a book" {

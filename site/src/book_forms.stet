@@ -83,7 +83,7 @@ pub view NewChapterForm(book_id: Text, next_number: Int) {
   </form>
 }
 
-pub view ChapterButtons(chapter: ListedChapter, is_reserved: Bool) {
+pub view ChapterButtons(chapter: ListedChapter, may_remove: Bool) {
   live decision = calls.deciding_on(chapter)
   live name = "chapter {chapter.details.number}"
   var is_editing = false
@@ -91,7 +91,7 @@ pub view ChapterButtons(chapter: ListedChapter, is_reserved: Bool) {
   <button class="ghost icon small" aria-label="Edit {@name}" on.click={@is_editing = true}>
     <Icon name={icons.pencil}/>
   </button>
-  if not is_reserved {
+  if may_remove {
     <button
       class="ghost icon small"
       aria-label="Remove {@name}"

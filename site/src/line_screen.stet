@@ -24,7 +24,9 @@ view LineScreen() at "/" in Shell {
     <p class="empty">"Nobody is waiting. The next chapter to be reserved goes first."</p>
   } else {
     <ol class="line places">
-      for place in @whole.places { <PlaceRow place={place}/> }
+      for place in @whole.places key place.turn.chapter_id {
+        <PlaceRow place={place} is_transcriber={@me.is_transcriber}/>
+      }
     </ol>
   }
 }
@@ -34,7 +36,7 @@ view LineFigures(whole: Line) {
     <div id="in-line">
       <dt>"In line"</dt>
       <dd>{words.chapters(whole.places.size)}</dd>
-      <dd>"{words.pages(whole.places.sum(place => place.pages))} to go"</dd>
+      <dd>"{words.pages(whole.places.sum(place => place.pages - place.pages_done))} to go"</dd>
     </div>
   </dl>
 }

@@ -6,7 +6,7 @@ import widgets/dialog
 import widgets/toasts
 import ../../src/reservations { Effect, Reservation }
 import ./layout { Shell }
-import ./place_row { ChapterCell }
+import ./place_row { ChapterCell, StandingBadge }
 import ./words
 
 view MineScreen() at "/mine" in Shell {
@@ -30,7 +30,7 @@ view MineScreen() at "/mine" in Shell {
 view ReservationTable(mine: List<Reservation>) {
   live columns = [
     data_table.column("name.title", "Chapter", sortable: false, cell_class: "chapter"),
-    data_table.column("position", "In line", cell_class: "standing"),
+    data_table.column("standing.position", "In line", cell_class: "standing"),
     data_table.column("teacher_count", "Wanted by", cell_class: "wanted"),
     data_table.actions_column("Withdraw", width: 120),
   ]
@@ -40,7 +40,7 @@ view ReservationTable(mine: List<Reservation>) {
     view cell(it, field) {
       match field {
         "name.title" => <ChapterCell name={it.name}/>
-        "position" => "Place {it.position else 0}"
+        "standing.position" => <StandingBadge standing={it.standing}/>
         "teacher_count" => "{words.wanted_by(it.teacher_count, is_mine: true)}"
         else => <WithdrawButton reservation={it}/>
       }
@@ -50,9 +50,11 @@ view ReservationTable(mine: List<Reservation>) {
 }
 
 table consequence(effect: Effect) -> Str {
-  :leaves_line     => "Nobody else wants it, so it leaves the line."
-  :falls_back      => "You asked first, so it falls back to the next teacher's position."
-  :held_by_another => "Another teacher asked before you, so it keeps its place."
+  :leaves_line      => "Nobody else wants it, so it leaves the line."
+  :falls_back       => "You asked first, so it falls back to the next teacher's position."
+  :held_by_another  => "Another teacher asked before you, so it keeps its place."
+  :work_goes_on     => "Work has started, so it keeps its place, but you won't get a copy."
+  :already_finished => "It's finished, but you won't get a copy."
 }
 
 view WithdrawButton(reservation: Reservation) {

@@ -1,13 +1,17 @@
 // One chapter's place in the line.
-import ../../src/line { ChapterName, Place }
+import ../../src/line { ChapterName, Place, Standing }
 import ./words
+import ./work_controls { StartButton, WorkControls }
 
-pub view PlaceRow(place: Place) {
+pub view PlaceRow(place: Place, is_transcriber: Bool) {
+  live is_started = place.standing.status is :started
+
   <li class="place" class.mine={place.is_mine}>
-    <span class="position">"{place.position}"</span>
+    <span class="position">"{place.standing.position else 0}"</span>
     <div class="what">
       <h3>{words.chapter_title(place.name)}</h3>
       <p class="muted"><BookLink name={place.name}/>" · {words.pages(place.pages)}"</p>
+      if @is_started { <Progress place={place}/> }
     </div>
     <div class="who">
       if place.requesters.is_empty() {
@@ -17,7 +21,33 @@ pub view PlaceRow(place: Place) {
       }
       for i, requester in place.requesters key i { <p class="requester">{requester.name}</p> }
     </div>
+    if is_transcriber {
+      if @is_started {
+        <WorkControls place={place} pages_done={place.pages_done}/>
+      } else {
+        <StartButton place={place}/>
+      }
+    }
   </li>
+}
+
+view Progress(place: Place) {
+  <p class="progress">
+    <StandingBadge standing={place.standing}/>
+    if place.pages_done > 0 {
+      <progress aria-hidden="true" value={place.pages_done} max={place.pages}></progress>
+      <span>"{place.pages_done} of {place.pages} pages done"</span>
+    }
+  </p>
+}
+
+pub view StandingBadge(standing: Standing) {
+  match standing.status {
+    :unreserved => <span class="muted">"Not in line"</span>
+    :waiting => "Place {standing.position else 0}"
+    :started => <span class="badge warning">"In progress"</span>
+    :finished => <span class="badge success">"Finished"</span>
+  }
 }
 
 // A chapter and its book, in a table.

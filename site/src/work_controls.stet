@@ -1,0 +1,74 @@
+// The transcriber's controls for a chapter in the line.
+import calls
+import editing { Draft }
+import widgets/dialog
+import widgets/toasts
+import ../../src/line { Place }
+import ../../src/work
+import ./words
+
+pub view StartButton(place: Place) {
+  live decision = calls.deciding_on(place.turn)
+  live name = words.short_name(place.name)
+  live is_next = place.turn.waiting_ahead == 0
+
+  fn start() {
+    is_sure = @is_next
+      or await dialog.confirm(
+        "Start {@name} out of turn?",
+        detail: "It would pass {words.chapters(place.turn.waiting_ahead)} that teachers asked for earlier.",
+        accept: "Start it anyway",
+      )
+
+    if is_sure { await Server.work.start(@decision.seen) }
+  }
+
+  <button
+    class="small"
+    class.primary={@is_next}
+    class.ghost={not @is_next}
+    aria-label="Start {@name}"
+    on.click={await start()}
+  >
+    "Start"
+  </button>
+}
+
+pub view WorkControls(place: Place, pages_done: work.PagesDone) {
+  live id = place.turn.chapter_id
+  live name = words.short_name(place.name)
+  var draft = Draft.of(pages_done)
+
+  fn finish() {
+    if await dialog.confirm("Is {@name} finished?", accept: "Mark finished") {
+      message = "You've finished {@name}."
+      await Server.work.finish(@id)
+      toasts.show(message, kind: :success)
+    }
+  }
+
+  fn put_back() {
+    detail = "It goes back to the place of its earliest request, and its pages done are cleared."
+    if await dialog.confirm("Put back {@name}?", detail: detail, accept: "Put it back") {
+      await Server.work.put_back(@id)
+    }
+  }
+
+  <div class="work-controls row">
+    <form
+      class="row"
+      edits={edit @draft}
+      key={@id}
+      on.submit={await Server.work.set_progress(@id, form)}
+    >
+      <label>"Pages done" <input inputmode="numeric" value={edit @draft} required/></label>
+      <button class="small">"Save progress"</button>
+    </form>
+    <button class="ghost small end" aria-label="Put back {@name}" on.click={await put_back()}>
+      "Put back"
+    </button>
+    <button class="primary small" aria-label="Finish {@name}" on.click={await finish()}>
+      "Finish"
+    </button>
+  </div>
+}

@@ -1,0 +1,61 @@
+// The transcriber's work on a chapter, from starting it to finishing it.
+import calls { Edit, Seen }
+import server/backend { Staff, Tx }
+import ./access
+import ./line { Turn }
+import ./state { Chapter, State, Work }
+
+pub type PagesDone = state.PagesDone
+
+// She may start any chapter in the line, but not from a screen that shows it in another turn. So
+// she doesn't pass other teachers unawares, if its first requester has just withdrawn.
+export mutation start(_: Staff, edit db: State, edit tx: Tx, seen: Seen<Turn>) {
+  id = seen.value.chapter_id
+  chapter = access.chapter(db, id)
+  if chapter.stage is not :waiting { fail calls.invalid("That chapter has already been started.") }
+  if access.teacher_count(db, id) == 0 {
+    fail calls.invalid("Nobody is waiting for that chapter any more.")
+  }
+
+  seen.check_unchanged(
+    line.turn_of(db, id),
+    "That chapter has moved in the line. Have another look.",
+  )
+  db.chapters.put(id, Chapter { ..chapter, stage: :started(Work { since: tx.now }) })
+}
+
+export mutation set_progress(
+  _: Staff,
+  edit db: State,
+  id: Text,
+  change: Edit<PagesDone>,
+) -> PagesDone {
+  (chapter, work) = in_progress(db, id)
+  pages_done = change.over(work.pages_done)
+  if pages_done >= chapter.pages {
+    fail calls.invalid("Enter fewer than {chapter.pages} pages, or mark the chapter finished.")
+  }
+
+  db.chapters.put(id, Chapter { ..chapter, stage: :started(Work { ..work, pages_done }) })
+  pages_done
+}
+
+export mutation finish(_: Staff, edit db: State, edit tx: Tx, id: Text) {
+  (chapter, _) = in_progress(db, id)
+  db.chapters.put(id, Chapter { ..chapter, stage: :finished(tx.now) })
+}
+
+// For a chapter that was started by mistake. It goes where its remaining requests put it.
+export mutation put_back(_: Staff, edit db: State, id: Text) {
+  (chapter, _) = in_progress(db, id)
+  db.chapters.put(id, Chapter { ..chapter, stage: :waiting })
+}
+
+fn in_progress(db: State, id: Str) -> (Chapter, Work) {
+  chapter = access.chapter(db, id)
+  match chapter.stage {
+    :started(work) => (chapter, work)
+    :waiting => fail calls.invalid("That chapter hasn't been started.")
+    :finished(_) => fail calls.invalid("That chapter has already been finished.")
+  }
+}

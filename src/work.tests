@@ -1,0 +1,167 @@
+import tasks
+import test_tabs { css }
+import server/scenarios { TestClient }
+import ./books { transcriber }
+import ./chapters { ChapterDetails, open_book }
+import ./line { order }
+import ./main { play }
+import ./requests { ask_for, first_book }
+import ./reservations { give_up, reservation, three_teachers }
+
+with scenarios
+
+fn seen_turn(client: TestClient, chapter_id: Str) -> Seen<Turn> {
+  places = client.send(Server.line.whole()).places.filter(it => it.turn.chapter_id == chapter_id)
+  Seen.of(places[0].turn)
+}
+
+pub fn begin(tess: TestClient, chapter_id: Str) {
+  tess.send(Server.work.start(seen_turn(tess, chapter_id)))
+}
+
+pub fn complete(tess: TestClient, chapter_id: Str) {
+  begin(tess, chapter_id)
+  tess.send(Server.work.finish(chapter_id))
+}
+
+test "the transcriber starts a chapter, notes her progress and finishes it" with test_tabs {
+  play(() => {
+    tess = transcriber()
+    (ann, _, _, _) = three_teachers(tess)
+    tab = tess.open_tab("/")
+    tab.click("Start Biology, chapter 1")
+    tab.type("Pages done", "24")
+    tab.click("Save progress")
+    expect tab.is_visible("Enter fewer than 24 pages, or mark the chapter finished.")
+    tab.type("Pages done", "10")
+    tab.click("Save progress")
+    expect tab.texts(css("#in-line dd")) == ["3 chapters", "63 pages to go"]
+    expect ann.open_tab("/").is_visible("10 of 24 pages done")
+    expect ann.open_tab("/mine").texts(css("td.standing")) == ["In progress"]
+
+    tab.click("Finish Biology, chapter 1")
+    tab.click("Mark finished")
+    expect tab.texts(css(".place h3")) == ["2. Biology 2", "3. Biology 3"]
+    expect ann.open_tab("/mine").texts(css("td.standing")) == ["Finished"]
+  })
+}
+
+test "a started chapter keeps its place, even if every teacher withdraws" {
+  play(() => {
+    tess = transcriber()
+    (ann, _, cy, ids) = three_teachers(tess)
+    begin(tess, ids[0])
+    expect reservation(ann, 1).withdrawal.effect is :work_goes_on
+    give_up(ann, 1)
+    expect order(ann) == [1, 2, 3]
+    give_up(cy, 1)
+    expect order(ann) == [1, 2, 3]
+  })
+}
+
+test "she's asked before she passes other chapters, and can put one back" with test_tabs {
+  play(() => {
+    tess = transcriber()
+    _ = three_teachers(tess)
+    tab = tess.open_tab("/")
+    tab.click("Start Biology, chapter 3")
+    expect tab.has_text(css("dialog"), "It would pass 2 chapters")
+    tab.click("Start it anyway")
+    expect order(tess) == [3, 1, 2]
+    tab.click("Put back Biology, chapter 3")
+    tab.click("Put it back")
+    expect order(tess) == [1, 2, 3]
+  })
+}
+
+test "a chapter isn't started from a screen that hasn't seen it fall back or leave" {
+  play(() => {
+    tess = transcriber()
+    (ann, bo, _, ids) = three_teachers(tess)
+    (first, last) = (seen_turn(tess, ids[0]), seen_turn(tess, ids[2]))
+    give_up(ann, 1)
+    give_up(bo, 3)
+    expect tess.send(Server.work.start(first)) fails e and e.message.contains("has moved")
+    expect tess.send(Server.work.start(last)) fails e and e.message.contains("Nobody is waiting")
+  })
+}
+
+test "if a start races a withdrawal, the one that's second is told" {
+  play(() => {
+    simulate(only: [], () => {
+      tess = transcriber()
+      (ann, _, _, ids) = three_teachers(tess)
+      starting = Server.work.start(seen_turn(tess, ids[0]))
+      withdrawing = Server.reservations.withdraw(Seen.of(reservation(ann, 1).withdrawal))
+      replies = tasks.map_index(2, i => {
+        if i == 0 { tess.post_call(starting) } else { ann.post_call(withdrawing) }
+      })
+
+      expect replies.count(reply => reply.status() == 200) == 1
+      expect order(ann) == if replies[0].status() == 200 { [1, 2, 3] } else { [2, 1, 3] }
+    })
+  })
+}
+
+test "a finished chapter takes no more time, whoever asks for it later" with test_tabs {
+  play(() => {
+    tess = transcriber()
+    (_, bo, _, ids) = three_teachers(tess)
+    complete(tess, ids[0])
+    ask_for(bo, ids[0])
+    expect order(bo) == [2, 3]
+    expect open_book(bo, "Biology").texts(css("td.standing")) == ["Finished", "Place 1", "Place 2"]
+  })
+}
+
+test "steps out of order are refused, and so is a page count below what's done" {
+  play(() => {
+    tess = transcriber()
+    (_, _, _, ids) = three_teachers(tess)
+    starting = Server.work.start(seen_turn(tess, ids[0]))
+    expect tess.send(Server.work.finish(ids[0])) fails e
+      and e.message.contains("hasn't been started")
+    tess.send(starting)
+    expect tess.send(starting) fails e and e.message.contains("already been started")
+
+    _ = tess.send(Server.work.set_progress(ids[0], Edit.of(0, 10)))
+    was = ChapterDetails { number: 1, title: "Biology 1", pages: 24 }
+    shortening = Server.chapters.update(ids[0], Edit.of(was, ChapterDetails { ..was, pages: 10 }))
+    expect tess.send(shortening) fails e and e.message.contains("already done 10")
+
+    tess.send(Server.work.finish(ids[0]))
+    expect tess.send(Server.work.put_back(ids[0])) fails e and e.message.contains("been finished")
+  })
+}
+
+test "a chapter in progress can't be removed, even if nobody wants it" {
+  play(() => {
+    tess = transcriber()
+    (_, bo, _, ids) = three_teachers(tess)
+    begin(tess, ids[1])
+    give_up(bo, 2)
+    row = copy tess.send(Server.books.one(first_book(tess))).chapters[1]
+    expect not row.may_remove
+    expect tess.send(Server.chapters.remove(Seen.of(row.chapter))) fails e
+      and e.message == "Chapter 2 is in progress, so it can't be removed."
+  })
+}
+
+test "a teacher can't mark any work" with test_tabs {
+  play(() => {
+    tess = transcriber()
+    (ann, _, _, ids) = three_teachers(tess)
+    begin(tess, ids[0])
+    expect ann.open_tab("/").count(css("main button")) == 0
+    for call in [
+      Server.work.start(seen_turn(ann, ids[1])),
+      Server.work.finish(ids[0]),
+      Server.work.put_back(ids[0]),
+    ] {
+      expect ann.send(call) fails e and e.kind is :forbidden
+    }
+
+    expect ann.send(Server.work.set_progress(ids[0], Edit.of(0, 5))) fails e
+      and e.kind is :forbidden
+  })
+}
