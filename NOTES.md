@@ -32,3 +32,5 @@ The line:
 - A book can't be listed twice in one edition, nor a chapter's number twice in one book.
 - A chapter that's reserved or in progress can be corrected, but not removed, and nor can its book.
 - A teacher who becomes a transcriber keeps their requests, and can still withdraw them.
+- A week is named by its Monday, in the server's time zone. The pace is spread evenly from Monday to Friday, and only the working days that are left, today included, count toward this week.
+- A chapter in progress counts in full, less the pages that the transcriber has marked done. There are no dates until she has set her pace.

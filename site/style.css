@@ -75,6 +75,10 @@ td.chapter { font-weight: 500; white-space: normal }
 .reserve h2 { font-size: 1.15rem }
 
 /* The line */
+.line { display: grid; gap: 1.25rem }
+.week { display: grid; grid-template-columns: 13rem minmax(0, 1fr); gap: 0.5rem 1rem; align-items: start }
+.week > header { padding-top: 0.8rem }
+.week h2 { font-size: 1.1rem }
 .places { margin: 0; padding: 0; list-style: none; border: 1px solid var(--border); border-radius: var(--radius); background: var(--card); overflow: hidden }
 .place { display: flex; flex-wrap: wrap; align-items: center; gap: 0.5rem 1rem; padding: 0.75rem 1rem }
 .place + .place { border-top: 1px solid var(--border) }
@@ -94,3 +98,8 @@ td small { font-weight: 400 }
 .work-controls { flex-basis: 100%; padding-top: 0.75rem; border-top: 1px dashed var(--border) }
 .work-controls label { display: flex; align-items: center; gap: 0.5rem; white-space: nowrap }
 .work-controls input { width: 5rem }
+
+@media (width < 52rem) {
+  .week { grid-template-columns: minmax(0, 1fr) }
+  .week > header { display: flex; align-items: baseline; justify-content: space-between; padding-top: 0 }
+}

@@ -2,10 +2,10 @@
 import calls { Edit, Seen }
 import fields
 import unicode
-import server/backend { Staff, Tx, User }
+import server/backend { Now, ServerZone, Staff, Tx, User }
 import ./access
 import ./chapters { ChapterDetails, ListedChapter }
-import ./line { Schedule, Standing }
+import ./schedule { Standing }
 import ./state { Book, Edition, State, Title }
 
 pub data BookDetails { title: Title, edition: Edition }
@@ -43,12 +43,12 @@ export query list(_user: User, db: State) -> List<ListedBook> {
   listed.sorted_by(book => unicode.name_key(book.details.title))
 }
 
-export query one(user: User, db: State, id: Text) -> BookPage {
+export query one(user: User, db: State, now: Now, zone: ServerZone, id: Text) -> BookPage {
   book = ListedBook(db, id, access.book(db, id))
-  schedule = Schedule(db)
+  current = schedule.current(db, now, zone)
   rows = access.chapters_of(db, id).map(((chapter_id, chapter)) => ChapterRow {
     chapter: ListedChapter { id: chapter_id, details: ChapterDetails(chapter) },
-    standing: schedule.standing_of(chapter_id, chapter),
+    standing: current.standing_of(chapter_id, chapter),
     teacher_count: access.teacher_count(db, chapter_id),
     is_mine: access.own_ticket(db, user, chapter_id) is not none,
     may_remove: chapters.reason_to_keep(db, chapter_id, chapter) is none,

@@ -1,8 +1,10 @@
 // The waiting line, as one person may see it.
-import server/backend { User }
+import time { Date }
+import server/backend { Now, ServerZone, User }
 import ./access
 import ./access { Requester }
 import ./merging
+import ./schedule { Standing }
 import ./state { Chapter, PagesDone, State }
 
 // What a chapter is called, away from its book's screen.
@@ -19,42 +21,12 @@ pub fn ChapterName.new(db: State, chapter: Chapter) -> ChapterName {
   }
 }
 
-// How far along a chapter is.
-pub type Status = unreserved | waiting | started | finished
-
-// `position` counts from 1, and is none for a chapter that isn't in the line.
-pub data Standing { status: Status, position: Int? = none }
-
-// The line at one moment. Every screen gets its positions from here, so they all agree.
-pub type Schedule { standings: Map<Text, Standing> }
-
-pub fn Schedule.new(db: State) -> Schedule {
-  var standings = Map<Text, Standing>()
-  for i, id in merging.line_up(db) {
-    is_started = access.chapter(db, id).stage is :started(_)
-    status: Status = if is_started { :started } else { :waiting }
-    standings[id] = Standing { status, position: i + 1 }
-  }
-
-  Schedule { standings }
-}
-
-pub fn Schedule.standing_of(self, id: Str, chapter: Chapter) -> Standing {
-  if chapter.stage is :finished(_) { return Standing { status: :finished } }
-  @standings.get(id) else Standing { status: :unreserved }
-}
-
 // What the transcriber goes by when she starts a chapter.
 pub data Turn { key chapter_id: Text, waiting_ahead: Int }
 
 pub fn turn_of(db: State, chapter_id: Str) -> Turn {
-  var waiting_ahead = 0
-  for id, standing in Schedule(db).standings {
-    if id == chapter_id { break }
-    if standing.status is :waiting { waiting_ahead += 1 }
-  }
-
-  Turn { chapter_id, waiting_ahead }
+  waiting = merging.line_up(db).filter(id => access.chapter(db, id).stage is :waiting)
+  Turn { chapter_id, waiting_ahead: waiting.find(chapter_id) else waiting.size }
 }
 
 pub data Place {
@@ -83,14 +55,14 @@ fn Place.new(db: State, user: User, turn: Turn, standing: Standing) -> Place {
   }
 }
 
-pub data Line { places: List<Place> }
+pub data Line { places: List<Place>, pace: Int?, this_week: Date }
 
-export query whole(user: User, db: State) -> Line {
+export query whole(user: User, db: State, now: Now, zone: ServerZone) -> Line {
   var places = List<Place>(), waiting_ahead = 0
-  for chapter_id, standing in Schedule(db).standings {
+  for chapter_id, standing in schedule.current(db, now, zone).standings {
     places.push(Place(db, user, Turn { chapter_id, waiting_ahead }, standing))
     if standing.status is :waiting { waiting_ahead += 1 }
   }
 
-  Line { places }
+  Line { places, pace: db.pace, this_week: schedule.today(now, zone).monday() }
 }

@@ -1,9 +1,10 @@
 // A teacher's own requests, and where each one stands.
 import calls { Seen }
 import fields
-import server/backend { User }
+import server/backend { Now, ServerZone, User }
 import ./access
-import ./line { ChapterName, Schedule, Standing }
+import ./line { ChapterName }
+import ./schedule { Schedule, Standing }
 import ./state { Request, Stage, State, Ticket }
 
 // What withdrawing a request would do to its chapter.
@@ -23,19 +24,19 @@ pub data Reservation {
 pub Reservation is fields.Fields
 
 // They come in the line's order, and then those that are finished.
-export query mine(user: User, db: State) -> List<Reservation> {
-  schedule = Schedule(db)
+export query mine(user: User, db: State, now: Now, zone: ServerZone) -> List<Reservation> {
+  current = schedule.current(db, now, zone)
   own = access.own_requests(db, user)
-  reservations = own.map(((ticket, request)) => Reservation(db, schedule, ticket, request))
+  reservations = own.map(((ticket, request)) => Reservation(db, current, ticket, request))
   reservations.sorted_by(it => it.standing.position else Int.max_value())
 }
 
-fn Reservation.new(db: State, schedule: Schedule, ticket: Ticket, request: Request) -> Reservation {
+fn Reservation.new(db: State, current: Schedule, ticket: Ticket, request: Request) -> Reservation {
   chapter = access.chapter(db, request.chapter_id)
   Reservation {
     withdrawal: Withdrawal(db, ticket, request),
     name: ChapterName(db, chapter),
-    standing: schedule.standing_of(request.chapter_id, chapter),
+    standing: current.standing_of(request.chapter_id, chapter),
     teacher_count: access.teacher_count(db, request.chapter_id),
     made_at: request.made_at,
   }

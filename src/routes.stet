@@ -6,6 +6,7 @@ import ./account_mail
 import ./books
 import ./chapters
 import ./line
+import ./pace
 import ./people
 import ./requests
 import ./reservations
@@ -26,6 +27,7 @@ pub fn add(edit router: backend.Router) {
   books.add_routes(edit router)
   chapters.add_routes(edit router)
   line.add_routes(edit router)
+  pace.add_routes(edit router)
   people.add_routes(edit router)
   requests.add_routes(edit router)
   reservations.add_routes(edit router)

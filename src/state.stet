@@ -49,6 +49,8 @@ pub data Chapter {
   stage: Stage = :waiting,
 } where stage.pages_done() < pages
 
+pub fn Chapter.pages_left(self) -> Pages { @pages - @stage.pages_done() }
+
 pub fn Stage.pages_done(self) -> PagesDone {
   if self is :started(work) { work.pages_done } else { 0 }
 }
@@ -87,6 +89,9 @@ pub RequestIndexes is store.Indexes<Ticket, Request> {
   }
 }
 
+// Pages in a usual week.
+pub type Pace = Pages
+
 // The line isn't saved. It's worked out from the requests that remain, so it can't drift from them.
 pub type State {
   // By user id. Show these to others, and not email addresses.
@@ -95,6 +100,7 @@ pub type State {
   pub chapters: store.Table<Text, Chapter, store.InMemory, ChapterIndexes> = store.Table(),
   pub requests: store.Table<Ticket, Request, store.InMemory, RequestIndexes> = store.Table(),
   pub last_ticket: Ticket = 0,
+  pub pace: Pace? = none,
 }
 
 pub State is store.Tables
@@ -121,7 +127,7 @@ pub State is saved_state.Stored {
   // nothing is saved.
   fn rules(before: State, after: State, edit tx: saved_state.Tx) {
     // A new table won't compile until it's listed here.
-    State { names, books, chapters, requests, last_ticket } = after
+    State { names, books, chapters, requests, last_ticket, pace } = after
     is_transcriber = tx.role >= Role.transcriber.rank()
 
     only_own_name = names.all_changes(before.names, (member_id, _, _) => member_id == tx.user_id)
@@ -133,6 +139,8 @@ pub State is saved_state.Stored {
       "only the transcriber changes books and marks work",
       same_catalog or is_transcriber,
     )
+
+    tx.guard_rule("only the transcriber sets her pace", pace == before.pace or is_transcriber)
 
     only_own_requests = requests.all_old_rows(before.requests, it => it.teacher_id == tx.user_id)
       and requests.all_new_values(before.requests, it => it.teacher_id, id => id == tx.user_id)

@@ -75,3 +75,8 @@ test "every request is for a listed chapter" {
     current => current.chapters.remove("cells"),
   )
 }
+
+test "only the transcriber sets her pace" {
+  expect is_allowed("tess", Role.transcriber.rank(), current => { current.pace = 40 })
+  expect not is_allowed("ann", current => { current.pace = 40 })
+}

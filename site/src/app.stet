@@ -7,6 +7,7 @@ import ./books_screen
 import ./layout { Entrance }
 import ./line_screen
 import ./mine_screen
+import ./pace_screen
 import ./people_screen
 import ./reset_screens
 import ./sign_in { SignInForm }

@@ -5,7 +5,7 @@ import ../../src/books { BookPage, ChapterRow }
 import ./book_forms { BookButtons, ChapterButtons, NewChapterForm }
 import ./books_screen { Cover }
 import ./layout { Shell }
-import ./place_row { StandingBadge }
+import ./place_row { ReadyWeek, StandingBadge }
 import ./reserve_form { ReserveForm }
 import ./words
 
@@ -54,6 +54,7 @@ view ChapterTable(page: BookPage, is_transcriber: Bool, edit ticked: List<Text>)
       match field {
         "chapter.details.number" if is_transcriber => "{chapter_name(row)}"
         "chapter.details.number" => <ChapterCheckbox row={row} ticked={edit @ticked}/>
+        "standing.ready_week" => <ReadyWeek standing={row.standing}/>
         "standing.position" => <StandingBadge standing={row.standing}/>
         "teacher_count" => <span class.muted={row.teacher_count == 0}>
           {words.wanted_by(row.teacher_count, row.is_mine)}
@@ -89,6 +90,7 @@ fn chapter_columns(is_transcriber: Bool) -> List<data_table.Column> {
     data_table.column("chapter.details.pages", "Pages", cell_class: "pages"),
     data_table.column("teacher_count", "Wanted by", cell_class: "wanted"),
     data_table.column("standing.position", "In line", cell_class: "standing"),
+    data_table.column("standing.ready_week", "Ready", cell_class: "ready"),
   ]
 
   if is_transcriber {

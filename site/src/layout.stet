@@ -49,6 +49,7 @@ pub view Shell(children: view()) in Layout {
         }
         <NavLink href="/books" icon={icons.library}>"Books"</NavLink>
         if @me.is_transcriber {
+          <NavLink href="/pace" icon={icons.calendar_days}>"Pace"</NavLink>
           <NavLink href="/people" icon={icons.users}>"People"</NavLink>
         }
       </nav>

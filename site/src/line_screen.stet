@@ -1,6 +1,7 @@
 // The waiting line, which is everyone's first screen.
+import time { Date }
 import ../../src/account
-import ../../src/line { Line }
+import ../../src/line { Line, Place }
 import ./layout { Shell }
 import ./place_row { PlaceRow }
 import ./words
@@ -19,15 +20,23 @@ view LineScreen() at "/" in Shell {
       <a class="button primary" href="/books">"Reserve chapters"</a>
     }
   </header>
+  if @me.is_transcriber and @whole.pace is none {
+    <p class="alert warning">
+      <span><a href="/pace">"Set your pace"</a>", so that teachers can see their dates."</span>
+    </p>
+  }
   <LineFigures whole={@whole}/>
   if @whole.places.is_empty() {
     <p class="empty">"Nobody is waiting. The next chapter to be reserved goes first."</p>
   } else {
-    <ol class="line places">
-      for place in @whole.places key place.turn.chapter_id {
-        <PlaceRow place={place} is_transcriber={@me.is_transcriber}/>
+    <div class="line">
+      for week in by_week(@whole.places) key week.monday {
+        <WeekSection week={week} this_week={@whole.this_week} is_transcriber={@me.is_transcriber}/>
       }
-    </ol>
+    </div>
+    <p class="muted">
+      "Each chapter is under the week that it should be ready. These are estimates."
+    </p>
   }
 }
 
@@ -38,5 +47,40 @@ view LineFigures(whole: Line) {
       <dd>{words.chapters(whole.places.size)}</dd>
       <dd>"{words.pages(whole.places.sum(place => place.pages - place.pages_done))} to go"</dd>
     </div>
+    <div id="pace">
+      <dt>"Usual pace"</dt>
+      <dd>{whole.pace.map(pages => "{words.pages(pages)} a week") else "Not set yet"}</dd>
+    </div>
+    if whole.places.last() is some(last) {
+      <div id="clear">
+        <dt>"All done by"</dt>
+        <dd>{words.week(last.standing.ready_week)}</dd>
+      </div>
+    }
   </dl>
+}
+
+data Week { monday: Date?, places: List<Place> }
+
+fn by_week(places: [Place]) -> List<Week> {
+  var grouped = Map<Date?, List<Place>>()
+  for place in places {
+    grouped.get_or_insert(place.standing.ready_week, []).push(place)
+  }
+
+  grouped.map((monday, in_week) => Week { monday, places: in_week })
+}
+
+view WeekSection(week: Week, this_week: Date, is_transcriber: Bool) {
+  <div class="week">
+    <header>
+      <h2>{words.week(week.monday)}</h2>
+      if week.monday is some(monday) { <p class="muted">{words.weeks_away(monday, this_week)}</p> }
+    </header>
+    <ol class="places">
+      for place in week.places key place.turn.chapter_id {
+        <PlaceRow place={place} is_transcriber={is_transcriber}/>
+      }
+    </ol>
+  </div>
 }

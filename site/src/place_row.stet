@@ -1,5 +1,6 @@
 // One chapter's place in the line.
-import ../../src/line { ChapterName, Place, Standing }
+import ../../src/line { ChapterName, Place }
+import ../../src/schedule { Standing }
 import ./words
 import ./work_controls { StartButton, WorkControls }
 
@@ -58,4 +59,12 @@ pub view ChapterCell(name: ChapterName) {
 
 view BookLink(name: ChapterName) {
   <a class="book-link" href="/books/{name.book_id}">{words.book_title(name)}</a>
+}
+
+pub view ReadyWeek(standing: Standing) {
+  match standing.status {
+    :unreserved => {}
+    :waiting | :started => "{words.week(standing.ready_week)}"
+    :finished => "Now"
+  }
 }

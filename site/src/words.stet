@@ -1,4 +1,6 @@
 // Phrases that several screens use.
+import locale
+import time { Date }
 import ../../src/line { ChapterName }
 
 pub fn pages(count: Int) -> Text { count.with_noun("page", "pages") }
@@ -26,3 +28,16 @@ pub fn book_title(name: ChapterName) -> Text {
 
 // Names a chapter in a question, or on a button for a screen reader.
 pub fn short_name(name: ChapterName) -> Text { "{name.book}, chapter {name.number}" }
+
+pub fn week(monday: Date?) -> Text {
+  monday.map(day => "Week of {locale.date(day)}") else "No date yet"
+}
+
+pub fn weeks_away(monday: Date, this_week: Date) -> Text {
+  count = (monday.day_number() - this_week.day_number()) / 7
+  match count {
+    0 => "This week"
+    1 => "Next week"
+    else => "In {count} weeks"
+  }
+}

@@ -1,0 +1,83 @@
+import test_tabs { css }
+import server/scenarios { TestClient, wait }
+import ./account { signed_in }
+import ./books { transcriber }
+import ./main { play }
+import ./reservations { give_up, three_teachers }
+import ./work { begin, complete }
+import ./line
+
+with scenarios
+
+pub fn set_pace(tess: TestClient, pages: Pace) {
+  _ = tess.send(Server.pace.set_usual(Edit.of(tess.send(Server.pace.usual()), some(pages))))
+}
+
+// The Monday of each chapter's week, from the front of the line.
+pub fn ready_weeks(client: TestClient) -> List<Text> {
+  places = client.send(Server.line.whole()).places
+  places.map(place => place.standing.ready_week.map(monday => "{monday}") else "none")
+}
+
+// In these scenes the line has 24, 18 and 31 pages, and it's Monday, March 1.
+
+test "there are no dates until the transcriber sets her pace" with test_tabs {
+  play(() => {
+    tess = transcriber()
+    (ann, bo, _, _) = three_teachers(tess)
+    expect ann.open_tab("/mine").texts(css("td.ready")) == ["No date yet"]
+    desk = tess.open_tab("/")
+    desk.click("Set your pace")
+    desk.type("Pages in a usual week", "0")
+    desk.click("Save")
+    expect desk.is_visible("Enter from 1 to 9,999 pages.")
+    desk.type("Pages in a usual week", "21")
+    desk.click("Save")
+
+    tab = bo.open_tab("/")
+    expect tab.texts(css(".week h2")) == ["Week of Mar 8, 2027", "Week of Mar 22, 2027"]
+    expect tab.texts(css(".week header p")) == ["Next week", "In 3 weeks"]
+    expect tab.texts(css(".week:first-child h3")) == ["1. Biology 1", "2. Biology 2"]
+    expect tab.texts(css("#pace dd"))[0] == "21 pages a week"
+    expect tab.texts(css("#clear dd"))[0] == "Week of Mar 22, 2027"
+    tab.click("My chapters")
+    expect tab.texts(css("td.ready")) == ["Week of Mar 8, 2027", "Week of Mar 22, 2027"]
+  })
+}
+
+test "the dates follow a withdrawal, the pages that are done, and a finished chapter" {
+  play(() => {
+    tess = transcriber()
+    (ann, _, _, ids) = three_teachers(tess)
+    set_pace(tess, 20)
+    expect ready_weeks(ann) == ["2027-03-08", "2027-03-15", "2027-03-22"]
+    give_up(ann, 1)
+    expect ready_weeks(ann) == ["2027-03-01", "2027-03-15", "2027-03-22"]
+    begin(tess, ids[1])
+    _ = tess.send(Server.work.set_progress(ids[1], Edit.of(0, 2)))
+    expect ready_weeks(ann) == ["2027-03-01", "2027-03-08", "2027-03-22"]
+    complete(tess, ids[0])
+    expect ready_weeks(ann) == ["2027-03-01", "2027-03-15"]
+  })
+}
+
+test "a week that has passed is never promised" {
+  play(() => {
+    tess = transcriber()
+    _ = three_teachers(tess)
+    set_pace(tess, 60)
+    expect ready_weeks(tess) == ["2027-03-01", "2027-03-01", "2027-03-08"]
+    wait(72h)  // By Thursday, there's time for 24 more pages.
+    expect ready_weeks(tess) == ["2027-03-01", "2027-03-08", "2027-03-08"]
+    wait(9 * 24h)  // This is the next week's Saturday.
+    expect ready_weeks(signed_in("Tess")) == ["2027-03-15", "2027-03-15", "2027-03-22"]
+  })
+}
+
+test "a teacher can't set the pace" {
+  play(() => {
+    (ann, _, _, _) = three_teachers(transcriber())
+    expect ann.send(Server.pace.set_usual(Edit.of(none, some(500)))) fails e
+      and e.kind is :forbidden
+  })
+}

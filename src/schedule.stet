@@ -1,0 +1,49 @@
+// Where each chapter stands on a given day. Every screen gets its positions and weeks from here, so
+// they all agree.
+import time { Date }
+import server/backend { Now, ServerZone }
+import ./access
+import ./estimates { Capacity }
+import ./merging
+import ./state { Chapter, State }
+
+// How far along a chapter is.
+pub type Status = unreserved | waiting | started | finished
+
+// Only a chapter that's in the line has a `position`, which counts from 1. It also has a
+// `ready_week`, which is a Monday, once the transcriber has set her pace.
+pub data Standing { status: Status, position: Int? = none, ready_week: Date? = none }
+
+pub type Schedule { pub readonly standings: Map<Text, Standing> }
+
+// The service's own date, which is the same for everyone who asks.
+pub fn today(now: Now, zone: ServerZone) -> Date { zone.to_local(now).date }
+
+pub fn Schedule.new(db: State, chapter_ids: [Text], day: Date) -> Schedule {
+  chapters = chapter_ids.map(id => access.chapter(db, id))
+  weeks = capacity(db, day)?.ready_weeks(chapters.map(chapter => chapter.pages_left()))
+  var standings = Map<Text, Standing>()
+  for i, chapter in chapters {
+    standings[chapter_ids[i]] = Standing {
+      status: if chapter.stage is :started(_) { :started } else { :waiting },
+      position: i + 1,
+      ready_week: if weeks is some(known) { estimates.monday_of(known[i], day) } else { none },
+    }
+  }
+
+  Schedule { standings }
+}
+
+pub fn current(db: State, now: Now, zone: ServerZone) -> Schedule {
+  Schedule(db, merging.line_up(db), today(now, zone))
+}
+
+fn capacity(db: State, day: Date) -> Capacity? {
+  usual = try db.pace
+  Capacity { coming_weeks: [estimates.rest_of_week(usual, day)], usual }
+}
+
+pub fn Schedule.standing_of(self, id: Str, chapter: Chapter) -> Standing {
+  if chapter.stage is :finished(_) { return Standing { status: :finished } }
+  @standings.get(id) else Standing { status: :unreserved }
+}
