@@ -58,48 +58,101 @@ fieldset[name=code] { display: contents }
 .cover-5 { background: #7a5c12 }
 .book h2 a { color: inherit; text-decoration: none }
 .book h2 a::after { content: ""; position: absolute; inset: 0 }
+.book h2, .book p { margin: 0 }
 .book:hover { border-color: var(--primary) }
 .book-header { flex-wrap: wrap; align-items: center; gap: 1.25rem }
 .book-header hgroup { flex: 1 1 12rem }
-td.chapter { font-weight: 500; white-space: normal }
-.new-chapter { grid-template-columns: 8rem 1fr 8rem auto; align-items: start }
-.new-chapter > button { margin-top: 1.65rem }
+.new-chapter { grid-template-columns: 8rem 1fr 8rem auto; align-items: start; max-width: none }
+.new-chapter > button { margin-top: 1.8rem }
 
-@media (width < 44rem) {
-  .new-chapter { grid-template-columns: 1fr }
-  .new-chapter > button { margin-top: 0 }
-}
+/* Tables of chapters */
+td.chapter { font-weight: 500; white-space: normal; overflow-wrap: anywhere }
+td.chapter label { color: inherit }
+td.chapter strong { display: block; font-weight: 600 }
+td.chapter small, td.needed small { display: block; font-weight: 400 }
+.book-link { color: inherit; text-decoration: none }
+.book-link:hover { text-decoration: underline }
 
 /* Reserving */
-.reserve { position: sticky; bottom: 1rem; z-index: 3; box-shadow: 0 4px 24px rgb(0 0 0 / 0.12) }
-.reserve h2 { font-size: 1.15rem }
+.reserve {
+  position: sticky;
+  bottom: 1rem;
+  z-index: 3;
+  display: flex;
+  flex-flow: row wrap;
+  align-items: center;
+  justify-content: space-between;
+  gap: 0.75rem 1rem;
+  max-width: none;
+  padding: 0.9rem 1.25rem;
+  box-shadow: 0 4px 24px rgb(0 0 0 / 0.12);
+}
+.reserve > [role=status] h2 { margin: 0; font-size: 1.1rem }
+.reserve > [role=status] p { margin: 0 }
+
+/* The bar mustn't cover a checkbox that the keyboard has reached. */
+:root:has(.reserve) { scroll-padding-bottom: 12rem }
 
 /* The line */
-.line { display: grid; gap: 1.25rem }
+.stats dd:first-of-type { font-size: 1.6rem }
+.line { display: grid; gap: 1.25rem; margin-top: 0.75rem }
 .week { display: grid; grid-template-columns: 13rem minmax(0, 1fr); gap: 0.5rem 1rem; align-items: start }
 .week > header { padding-top: 0.8rem }
 .week h2 { font-size: 1.1rem }
-.places { margin: 0; padding: 0; list-style: none; border: 1px solid var(--border); border-radius: var(--radius); background: var(--card); overflow: hidden }
-.place { display: flex; flex-wrap: wrap; align-items: center; gap: 0.5rem 1rem; padding: 0.75rem 1rem }
+.week h2, .week h3, .week p { margin: 0 }
+.places {
+  margin: 0;
+  padding: 0;
+  overflow: hidden;
+  border: 1px solid var(--border);
+  border-radius: var(--radius);
+  background: var(--card);
+  list-style: none;
+}
+.place {
+  display: grid;
+  grid-template-columns: auto minmax(0, 1fr) auto;
+  align-items: start;
+  gap: 0.6rem 1rem;
+  padding: 0.85rem 1rem;
+}
 .place + .place { border-top: 1px solid var(--border) }
 .place.mine { background: color-mix(in srgb, var(--primary) 6%, var(--card)) }
 .place h3 { font-size: 1.05rem }
-.place .what { flex: 1 1 14rem; min-width: 0; overflow-wrap: anywhere }
-.place .what p, .place .who { font-size: 0.9rem }
-.position { display: grid; place-items: center; min-width: 2.25rem; height: 2.25rem; border-radius: 2rem; background: var(--muted); font-weight: 600; font-variant-numeric: tabular-nums }
+.what { display: grid; gap: 0.25rem; font-size: 0.9rem; overflow-wrap: anywhere }
+.position {
+  display: grid;
+  place-items: center;
+  min-width: 2.25rem;
+  height: 2.25rem;
+  border-radius: 2rem;
+  background: var(--muted);
+  font-weight: 600;
+  font-variant-numeric: tabular-nums;
+}
 .mine .position { background: var(--primary); color: var(--primary-foreground) }
-.book-link { color: inherit; text-decoration: none }
-.book-link:hover { text-decoration: underline }
-td.chapter strong, td small { display: block }
-td.chapter strong { font-weight: 600 }
-td small { font-weight: 400 }
-.progress { display: flex; flex-wrap: wrap; align-items: center; gap: 0.25rem 0.75rem; margin-top: 0.4rem }
+.requesters { display: grid; gap: 0.2rem; margin: 0.15rem 0 0; padding: 0; list-style: none }
+.requesters li { display: flex; flex-wrap: wrap; align-items: center; gap: 0 0.5rem }
+.requesters svg { width: 1rem; height: 1rem; color: var(--muted-foreground) }
+.requester { font-weight: 500 }
+.progress { display: flex; flex-wrap: wrap; align-items: center; gap: 0.25rem 0.75rem }
 .progress progress { width: 9rem }
-.work-controls { flex-basis: 100%; padding-top: 0.75rem; border-top: 1px dashed var(--border) }
+.work-controls { grid-column: 2 / -1; padding-top: 0.75rem; border-top: 1px dashed var(--border) }
+.work-controls form { align-items: center }
 .work-controls label { display: flex; align-items: center; gap: 0.5rem; white-space: nowrap }
-.work-controls input { width: 5rem }
+.work-controls input { width: 4.5rem }
 
 @media (width < 52rem) {
   .week { grid-template-columns: minmax(0, 1fr) }
   .week > header { display: flex; align-items: baseline; justify-content: space-between; padding-top: 0 }
+  .new-chapter { grid-template-columns: 1fr }
+  .new-chapter > button { margin-top: 0 }
+  .reserve { bottom: 4.25rem }
+}
+
+@media (width < 36rem) {
+  .stats dd:first-of-type { font-size: 1.15rem }
+  .place { grid-template-columns: auto minmax(0, 1fr); column-gap: 0.75rem }
+  .place > .wanted, .place > button { grid-column: 2; justify-self: start }
+  .work-controls { grid-column: 1 / -1 }
 }

@@ -23,7 +23,8 @@ test "teachers who want one chapter share the place of its earliest request" wit
     ask_for(ann, ids[2])
 
     tab = ann.open_tab("/")
-    expect tab.texts(css(".place h3")) == ["3. Biology 3", "1. Biology 1", "2. Biology 2"]
+    expect tab.texts(css(".place h3"))
+      == ["Chapter 3: Biology 3", "Chapter 1: Biology 1", "Chapter 2: Biology 2"]
     expect tab.texts(css(".place .position")) == ["1", "2", "3"]
     expect tab.texts(css(".place .wanted")) == ["You and 1 other", "You", "1 teacher"]
     expect tab.texts(css("#in-line dd")) == ["3 chapters", "73 pages to go"]
@@ -46,6 +47,6 @@ test "an empty line says so, and fills without a reload" with test_tabs {
     (ids, tab) = (list_book(tess, "Biology", [24]), tess.open_tab("/"))
     expect tab.has_text(css(".empty"), "Nobody is waiting.")
     ask_for(joined("Ann"), ids[0])
-    expect becomes_true(15s, () => tab.is_visible("1. Biology 1"))
+    expect becomes_true(15s, () => tab.is_visible("Chapter 1: Biology 1"))
   })
 }

@@ -79,7 +79,7 @@ test "a teacher's list has just their own chapters, in the line's order" with te
     give_up(bo, 2)
     ask_for(bo, ids[0])
     tab = bo.open_tab("/mine")
-    expect tab.texts(css("td.chapter strong")) == ["1. Biology 1", "3. Biology 3"]
+    expect tab.texts(css("td.chapter strong")) == ["Chapter 1: Biology 1", "Chapter 3: Biology 3"]
     expect tab.texts(css("td.standing")) == ["Place 1", "Place 2"]
     expect tab.texts(css("td.wanted")) == ["You and 2 others", "You"]
   })

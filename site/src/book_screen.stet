@@ -5,7 +5,7 @@ import ../../src/books { BookPage, ChapterRow }
 import ./book_forms { BookButtons, ChapterButtons, NewChapterForm }
 import ./books_screen { Cover }
 import ./layout { Shell }
-import ./place_row { ReadyWeek, StandingBadge }
+import ./cells { drawn_column, ReadyWeek, StandingBadge }
 import ./reserve_form { ReserveForm }
 import ./words
 
@@ -52,11 +52,11 @@ view ChapterTable(page: BookPage, is_transcriber: Bool, edit ticked: List<Text>)
   <data_table.Table table={@table} label="Chapters" empty="This book has no chapters yet.">
     view cell(row, field) {
       match field {
-        "chapter.details.number" if is_transcriber => "{chapter_name(row)}"
-        "chapter.details.number" => <ChapterCheckbox row={row} ticked={edit @ticked}/>
-        "standing.ready_week" => <ReadyWeek standing={row.standing}/>
-        "standing.position" => <StandingBadge standing={row.standing}/>
-        "teacher_count" => <span class.muted={row.teacher_count == 0}>
+        "chapter" if is_transcriber => "{chapter_name(row)}"
+        "chapter" => <ChapterCheckbox row={row} ticked={edit @ticked}/>
+        "ready" => <ReadyWeek standing={row.standing}/>
+        "standing" => <StandingBadge standing={row.standing}/>
+        "wanted" => <span class.muted={row.teacher_count == 0}>
           {words.wanted_by(row.teacher_count, row.is_mine)}
         </span>
         "actions" => <ChapterButtons chapter={row.chapter} may_remove={row.may_remove}/>
@@ -86,11 +86,11 @@ fn chapter_name(row: ChapterRow) -> Text {
 
 fn chapter_columns(is_transcriber: Bool) -> List<data_table.Column> {
   var columns: List<data_table.Column> = [
-    data_table.column("chapter.details.number", "Chapter", cell_class: "chapter"),
-    data_table.column("chapter.details.pages", "Pages", cell_class: "pages"),
-    data_table.column("teacher_count", "Wanted by", cell_class: "wanted"),
-    data_table.column("standing.position", "In line", cell_class: "standing"),
-    data_table.column("standing.ready_week", "Ready", cell_class: "ready"),
+    drawn_column("chapter", "Chapter"),
+    data_table.column("chapter.details.pages", "Pages", sortable: false, cell_class: "pages"),
+    drawn_column("wanted", "Wanted by"),
+    drawn_column("standing", "In line"),
+    drawn_column("ready", "Ready"),
   ]
 
   if is_transcriber {

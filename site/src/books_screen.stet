@@ -65,7 +65,8 @@ view BookCard(book: ListedBook) {
 
 // A book's cover has the start of its title in braille, on a color that the title always has.
 pub view Cover(title: Str) {
+  live letters = title.lower_ascii().bytes.filter(byte => byte is 'a'..='z').utf8_lossy()
   live shade = title.bytes.sum(byte => Int(byte)) % 6
 
-  <div class="cover cover-{@shade}"><Braille text={title.trim().first_bytes(3)}/></div>
+  <div class="cover cover-{@shade}"><Braille text={@letters.first_bytes(3)}/></div>
 }

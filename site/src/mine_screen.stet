@@ -6,7 +6,7 @@ import widgets/dialog
 import widgets/toasts
 import ../../src/reservations { Effect, Reservation }
 import ./layout { Shell }
-import ./place_row { ChapterCell, ReadyWeek, StandingBadge }
+import ./cells { drawn_column, ChapterCell, ReadyWeek, StandingBadge }
 import ./words
 
 view MineScreen() at "/mine" in Shell {
@@ -29,10 +29,10 @@ view MineScreen() at "/mine" in Shell {
 
 view ReservationTable(mine: List<Reservation>) {
   live columns = [
-    data_table.column("name.title", "Chapter", sortable: false, cell_class: "chapter"),
-    data_table.column("standing.ready_week", "Ready", cell_class: "ready"),
-    data_table.column("standing.position", "In line", cell_class: "standing"),
-    data_table.column("teacher_count", "Wanted by", cell_class: "wanted"),
+    drawn_column("chapter", "Chapter"),
+    drawn_column("ready", "Ready"),
+    drawn_column("standing", "In line"),
+    drawn_column("wanted", "Wanted by"),
     data_table.actions_column("Withdraw", width: 120),
   ]
   live table = data_table.table(mine, it => "{it.withdrawal.ticket}", @columns)
@@ -40,10 +40,10 @@ view ReservationTable(mine: List<Reservation>) {
   <data_table.Table table={@table} label="My chapters">
     view cell(it, field) {
       match field {
-        "name.title" => <ChapterCell name={it.name}/>
-        "standing.ready_week" => <ReadyWeek standing={it.standing}/>
-        "standing.position" => <StandingBadge standing={it.standing}/>
-        "teacher_count" => "{words.wanted_by(it.teacher_count, is_mine: true)}"
+        "chapter" => <ChapterCell name={it.name}/>
+        "ready" => <ReadyWeek standing={it.standing}/>
+        "standing" => <StandingBadge standing={it.standing}/>
+        "wanted" => "{words.wanted_by(it.teacher_count, is_mine: true)}"
         else => <WithdrawButton reservation={it}/>
       }
     }

@@ -1,6 +1,7 @@
 // One chapter's place in the line.
-import ../../src/line { ChapterName, Place }
-import ../../src/schedule { Standing }
+import icons { Icon }
+import ../../src/line { Place }
+import ./cells { BookLink, StandingBadge }
 import ./words
 import ./work_controls { StartButton, WorkControls }
 
@@ -13,23 +14,26 @@ pub view PlaceRow(place: Place, is_transcriber: Bool) {
       <h3>{words.chapter_title(place.name)}</h3>
       <p class="muted"><BookLink name={place.name}/>" · {words.pages(place.pages)}"</p>
       if @is_started { <Progress place={place}/> }
+      if not place.requesters.is_empty() { <Requesters place={place}/> }
     </div>
-    <div class="who">
-      if place.requesters.is_empty() {
-        <span class="badge wanted" class.primary={place.is_mine}>
-          {words.wanted_by(place.teacher_count, place.is_mine)}
-        </span>
-      }
-      for i, requester in place.requesters key i { <p class="requester">{requester.name}</p> }
-    </div>
-    if is_transcriber {
-      if @is_started {
-        <WorkControls place={place} pages_done={place.pages_done}/>
-      } else {
-        <StartButton place={place}/>
-      }
+    if not is_transcriber {
+      <span class="badge wanted" class.primary={place.is_mine}>
+        {words.wanted_by(place.teacher_count, place.is_mine)}
+      </span>
+    } else if @is_started {
+      <WorkControls place={place} pages_done={place.pages_done}/>
+    } else {
+      <StartButton place={place}/>
     }
   </li>
+}
+
+view Requesters(place: Place) {
+  <ul class="requesters" aria-label="Wanted by">
+    for i, requester in place.requesters key i {
+      <li><Icon name={icons.user}/><span class="requester">{requester.name}</span></li>
+    }
+  </ul>
 }
 
 view Progress(place: Place) {
@@ -40,31 +44,4 @@ view Progress(place: Place) {
       <span>"{place.pages_done} of {place.pages} pages done"</span>
     }
   </p>
-}
-
-pub view StandingBadge(standing: Standing) {
-  match standing.status {
-    :unreserved => <span class="muted">"Not in line"</span>
-    :waiting => "Place {standing.position else 0}"
-    :started => <span class="badge warning">"In progress"</span>
-    :finished => <span class="badge success">"Finished"</span>
-  }
-}
-
-// A chapter and its book, in a table.
-pub view ChapterCell(name: ChapterName) {
-  <strong>{words.chapter_title(name)}</strong>
-  <small class="muted"><BookLink name={name}/></small>
-}
-
-view BookLink(name: ChapterName) {
-  <a class="book-link" href="/books/{name.book_id}">{words.book_title(name)}</a>
-}
-
-pub view ReadyWeek(standing: Standing) {
-  match standing.status {
-    :unreserved => {}
-    :waiting | :started => "{words.week(standing.ready_week)}"
-    :finished => "Now"
-  }
 }

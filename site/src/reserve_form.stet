@@ -29,7 +29,7 @@ pub view ReserveForm(page: BookPage, edit ticked: List<Text>) {
         <h2>{words.book_size(@chosen.size, @chosen.sum(it => Int(it.details.pages)))}</h2>
       }
     </div>
-    <footer>
+    <div class="row">
       if @chosen.size < @open_rows.size {
         <button type="button" on.click={@ticked = @open_rows.map(row => row.chapter.id)}>
           "Tick all"
@@ -38,6 +38,6 @@ pub view ReserveForm(page: BookPage, edit ticked: List<Text>) {
         <button type="button" on.click={@ticked.clear()}>"Untick all"</button>
       }
       <button class="primary" disabled={@chosen.is_empty()}>"Reserve"</button>
-    </footer>
+    </div>
   </form>
 }

@@ -20,7 +20,7 @@ pub fn wanted_by(teacher_count: Int, is_mine: Bool) -> Text {
   }
 }
 
-pub fn chapter_title(name: ChapterName) -> Text { "{name.number}. {name.title}" }
+pub fn chapter_title(name: ChapterName) -> Text { "Chapter {name.number}: {name.title}" }
 
 pub fn book_title(name: ChapterName) -> Text {
   if name.edition.is_blank() { name.book } else { "{name.book} ({name.edition})" }

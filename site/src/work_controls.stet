@@ -26,7 +26,6 @@ pub view StartButton(place: Place) {
   <button
     class="small"
     class.primary={@is_next}
-    class.ghost={not @is_next}
     aria-label="Start {@name}"
     on.click={await start()}
   >

@@ -1,0 +1,37 @@
+// What the tables and the line share, to show a chapter and where it stands.
+import extra/data_table
+import ../../src/line { ChapterName }
+import ../../src/schedule { Standing }
+import ./words
+
+// A column whose cells the screen draws itself. Its name is also their class.
+pub fn drawn_column(name: Literal, label: Str) -> data_table.Column {
+  data_table.column(name, label, cell_class: "{name}", has_data: false)
+}
+
+pub view StandingBadge(standing: Standing) {
+  match standing.status {
+    :unreserved => <span class="muted">"Not in line"</span>
+    :waiting => "Place {standing.position else 0}"
+    :started => <span class="badge warning">"In progress"</span>
+    :finished => <span class="badge success">"Finished"</span>
+  }
+}
+
+// A chapter and its book, in a table.
+pub view ChapterCell(name: ChapterName) {
+  <strong>{words.chapter_title(name)}</strong>
+  <small class="muted"><BookLink name={name}/></small>
+}
+
+pub view BookLink(name: ChapterName) {
+  <a class="book-link" href="/books/{name.book_id}">{words.book_title(name)}</a>
+}
+
+pub view ReadyWeek(standing: Standing) {
+  match standing.status {
+    :unreserved => {}
+    :waiting | :started => "{words.week(standing.ready_week)}"
+    :finished => "Now"
+  }
+}
