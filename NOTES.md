@@ -34,3 +34,5 @@ The line:
 - A teacher who becomes a transcriber keeps their requests, and can still withdraw them.
 - A week is named by its Monday, in the server's time zone. The pace is spread evenly from Monday to Friday, and only the working days that are left, today included, count toward this week.
 - A chapter in progress counts in full, less the pages that the transcriber has marked done. There are no dates until she has set her pace.
+- A request can have a needed-by date and a note. Neither moves it in the line, and editing them keeps its seniority. A new date can't be in the past.
+- A request "may be late" if its date is before the Friday of its chapter's week, or has already passed, until the chapter is finished.

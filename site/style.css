@@ -70,6 +70,8 @@ td.chapter { font-weight: 500; white-space: normal; overflow-wrap: anywhere }
 td.chapter label { color: inherit }
 td.chapter strong { display: block; font-weight: 600 }
 td.chapter small, td.needed small { display: block; font-weight: 400 }
+td.needed { max-width: 15rem; white-space: normal; overflow-wrap: anywhere }
+td.needed time { white-space: nowrap }
 .book-link { color: inherit; text-decoration: none }
 .book-link:hover { text-decoration: underline }
 
@@ -135,6 +137,7 @@ td.chapter small, td.needed small { display: block; font-weight: 400 }
 .requesters li { display: flex; flex-wrap: wrap; align-items: center; gap: 0 0.5rem }
 .requesters svg { width: 1rem; height: 1rem; color: var(--muted-foreground) }
 .requester { font-weight: 500 }
+.need { color: var(--muted-foreground) }
 .progress { display: flex; flex-wrap: wrap; align-items: center; gap: 0.25rem 0.75rem }
 .progress progress { width: 9rem }
 .work-controls { grid-column: 2 / -1; padding-top: 0.75rem; border-top: 1px dashed var(--border) }

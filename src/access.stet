@@ -2,9 +2,9 @@
 // test the user themselves. An export that takes `Staff` is only for the transcriber and admins.
 import calls
 import server/backend { User }
-import ./account
+import server/private_rows
 import ./roles { Role }
-import ./state { Book, Chapter, Request, State, Ticket }
+import ./state { Book, Chapter, Need, Request, State, Ticket }
 
 // An admin may do all that the transcriber may.
 pub fn is_transcriber(user: User) -> Bool { user.role >= Role.transcriber.rank() }
@@ -60,11 +60,15 @@ pub fn earliest_ticket(db: State, chapter_id: Text) -> Ticket? {
   db.requests.all_with_key(it => it.chapter, chapter_id).keys().min()
 }
 
-pub data Requester { name: Text }
-
-// Who wants a chapter, the most senior first. Only the transcriber is told.
-pub fn requesters(db: State, user: User, chapter_id: Text) -> List<Requester> {
+// The requests for a chapter, the most senior first. Only the transcriber gets any.
+pub fn requests_for(db: State, user: User, chapter_id: Text) -> List<(Ticket, Request)> {
   if not is_transcriber(user) { return [] }
-  requests = db.requests.all_with_key(it => it.chapter, chapter_id).values()
-  requests.map(request => Requester { name: account.name_of(db, request.teacher_id) })
+  db.requests.all_with_key(it => it.chapter, chapter_id).to_list()
+}
+
+pub fn need(user: User, request: Request) -> Need {
+  claim succeeds == (user.id == request.teacher_id or user.role >= Role.transcriber.rank())
+
+  reader = private_rows.read_as(if is_transcriber(user) { request.teacher_id } else { user.id })
+  request.need.read(reader) else fail calls.not_found()
 }

@@ -4,6 +4,8 @@ import server/two_worlds
 import ./account { joined, signed_in }
 import ./chapters { list_book }
 import ./main { play }
+import ./needs { NeedDetails, no_need, set_need }
+import ./estimates { day }
 import ./people { invited }
 import ./requests { ask_for, first_book }
 import ./books
@@ -38,18 +40,18 @@ test "only staff can tell what a member's email address is" with scenarios {
   })
 }
 
-test "a teacher can't tell which other teacher asked for a chapter" with scenarios {
+test "a teacher can't tell who else asked for a chapter, by when or with what note" with scenarios {
   set_time_limit(5m)
   two_worlds.run(play, worlds => {
     (admin, ann, bo, cy) = (signed_in("admin"), joined("Ann"), joined("Bo"), joined("Cy"))
     ids = list_book(admin, "Biology", [24])
     ask_for(cy, ids[0])
-    reserving = Server.requests.reserve(first_book(admin), ids)
+    (book_id, need) = (first_book(admin), NeedDetails { needed_by: day("2027-03-02"), note: "Mia" })
     _ = worlds.secretly_either(
       owner: admin,
       outsiders: [cy, anonymous()],
-      () => ann.post_call(reserving),
-      () => bo.post_call(reserving),
+      () => ann.post_call(Server.requests.reserve(book_id, ids, need)),
+      () => bo.post_call(Server.requests.reserve(book_id, ids, no_need)),
     )
   })
 }
@@ -69,7 +71,8 @@ fn set_up_users(name: Str) -> Customer {
     (invited("clerk-{name}", :transcriber), invited("left-{name}", :transcriber))
   ids = list_book(admin, "Book {name.size}", [10, 20])
   book_id = copy (admin.send(Server.books.list()).last() else panic("it was just listed")).id
-  user.send(Server.requests.reserve(book_id, ids[..1]))
+  user.send(Server.requests.reserve(book_id, ids, no_need))
+  set_need(user, 1, "2027-06-01", "For {name}'s student")
   Customer {
     people: [user],
     staff: [copy admin, copy clerk],  // They may see every user's data.

@@ -2,8 +2,9 @@
 import time { Date }
 import server/backend { Now, ServerZone, User }
 import ./access
-import ./access { Requester }
+import ./account
 import ./merging
+import ./needs { NeedDetails }
 import ./schedule { Standing }
 import ./state { Chapter, PagesDone, State }
 
@@ -29,6 +30,8 @@ pub fn turn_of(db: State, chapter_id: Str) -> Turn {
   Turn { chapter_id, waiting_ahead: waiting.find(chapter_id) else waiting.size }
 }
 
+pub data Requester { name: Text, need: NeedDetails, may_be_late: Bool }
+
 pub data Place {
   turn: Turn,
   standing: Standing,
@@ -40,9 +43,15 @@ pub data Place {
   requesters: List<Requester>,  // This is empty for a teacher.
 }
 
-fn Place.new(db: State, user: User, turn: Turn, standing: Standing) -> Place {
+fn Place.new(db: State, user: User, turn: Turn, standing: Standing, day: Date) -> Place {
   id = turn.chapter_id
   chapter = access.chapter(db, id)
+  requesters = access.requests_for(db, user, id).map(((_, request)) => {
+    need = NeedDetails(access.need(user, request))
+    may_be_late = standing.may_miss(need.needed_by, day)
+    Requester { name: account.name_of(db, request.teacher_id), need, may_be_late }
+  })
+
   Place {
     turn,
     standing,
@@ -51,18 +60,19 @@ fn Place.new(db: State, user: User, turn: Turn, standing: Standing) -> Place {
     pages_done: chapter.stage.pages_done(),
     teacher_count: access.teacher_count(db, id),
     is_mine: access.own_ticket(db, user, id) is not none,
-    requesters: access.requesters(db, user, id),
+    requesters,
   }
 }
 
 pub data Line { places: List<Place>, pace: Int?, this_week: Date }
 
 export query whole(user: User, db: State, now: Now, zone: ServerZone) -> Line {
+  current = schedule.current(db, now, zone)
   var places = List<Place>(), waiting_ahead = 0
-  for chapter_id, standing in schedule.current(db, now, zone).standings {
-    places.push(Place(db, user, Turn { chapter_id, waiting_ahead }, standing))
+  for chapter_id, standing in current.standings {
+    places.push(Place(db, user, Turn { chapter_id, waiting_ahead }, standing, current.day))
     if standing.status is :waiting { waiting_ahead += 1 }
   }
 
-  Line { places, pace: db.pace, this_week: schedule.today(now, zone).monday() }
+  Line { places, pace: db.pace, this_week: current.day.monday() }
 }

@@ -4,6 +4,7 @@ import ./account { joined }
 import ./books { transcriber }
 import ./chapters { list_book }
 import ./main { play }
+import ./needs { no_need }
 import ./requests { ask_for, first_book }
 
 with scenarios
@@ -36,7 +37,7 @@ test "teachers who want one chapter share the place of its earliest request" wit
 test "chapters that are reserved together line up in the book's order" {
   play(() => {
     (ids, ann) = (list_book(transcriber(), "Biology", [24, 18, 31]), joined("Ann"))
-    ann.send(Server.requests.reserve(first_book(ann), ids.reversed()))
+    ann.send(Server.requests.reserve(first_book(ann), ids.reversed(), no_need))
     expect order(ann) == [1, 2, 3]
   })
 }

@@ -1,7 +1,9 @@
 // A teacher's requests for chapters.
 import calls
-import server/backend { Tx, User }
+import server/backend { ServerZone, Tx, User }
 import ./access
+import ./needs { NeedDetails }
+import ./schedule
 import ./state { Request, State }
 
 // Reserves chapters in the book's order. One that the teacher already has keeps its seniority.
@@ -9,12 +11,17 @@ export mutation reserve(
   user: User,
   edit db: State,
   edit tx: Tx,
+  zone: ServerZone,
   book_id: Text,
   chapter_ids: List<Text>,
+  need: NeedDetails,
 ) {
   access.check_may_reserve(user)
+  need.check_date(schedule.today(tx.now, zone))
   for chapter_id in in_book_order(db, book_id, chapter_ids) {
-    if access.own_ticket(db, user, chapter_id) is none { add_request(edit db, tx, chapter_id) }
+    if access.own_ticket(db, user, chapter_id) is none {
+      add_request(edit db, tx, chapter_id, need)
+    }
   }
 }
 
@@ -29,11 +36,12 @@ fn in_book_order(db: State, book_id: Text, chapter_ids: [Text]) -> List<Text> {
   found
 }
 
-fn add_request(edit db: State, tx: Tx, chapter_id: Text) {
+fn add_request(edit db: State, tx: Tx, chapter_id: Text, need: NeedDetails) {
   db.last_ticket += 1
   db.requests.insert(db.last_ticket, Request {
     chapter_id,
     teacher_id: tx.user_id,
     made_at: tx.now,
+    need: need.private_to(tx.user_id),
   })
 }

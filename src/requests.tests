@@ -5,6 +5,7 @@ import ./account { joined }
 import ./books { transcriber }
 import ./chapters { list_book, open_book }
 import ./main { play }
+import ./needs { no_need }
 
 with scenarios
 
@@ -12,7 +13,7 @@ with scenarios
 pub fn first_book(client: TestClient) -> Text { copy client.send(Server.books.list())[0].id }
 
 pub fn ask_for(teacher: TestClient, chapter_id: Text) {
-  teacher.send(Server.requests.reserve(first_book(teacher), [chapter_id]))
+  teacher.send(Server.requests.reserve(first_book(teacher), [chapter_id], no_need))
 }
 
 fn teacher_counts(client: TestClient) -> List<Int> {
@@ -29,6 +30,7 @@ test "a teacher reserves the ticked chapters, and sees which ones are shared" wi
     tab.click("2. Biology 2")
     expect tab.is_visible("2 chapters · 42 pages")
     tab.click("Reserve")
+    tab.click("Reserve 2 chapters")
     expect tab.texts(css("td.wanted")) == ["You", "You and 1 other", "1 teacher", "Nobody yet"]
     expect tab.is_disabled("1. Biology 1") and tab.is_disabled("Reserve")
     tab.click("Tick all")
@@ -42,8 +44,9 @@ test "a chapter is reserved once, whatever the network does" with test_tabs {
     ann = joined("Ann")
     tab = open_book(ann, "Biology")
     tab.click("1. Biology 1")
-    tab.set_network(each(:lost_request(1), :lost_reply(1), :repeat(5s)))
     tab.click("Reserve")
+    tab.set_network(each(:lost_request(1), :lost_reply(1), :repeat(5s)))
+    tab.click("Reserve 1 chapter")
     wait(45s)
     expect teacher_counts(ann) == [1] and tab.texts(css("td.wanted")) == ["You"]
   })
@@ -52,7 +55,7 @@ test "a chapter is reserved once, whatever the network does" with test_tabs {
 test "asking twice for a chapter makes one request" {
   play(() => {
     (ids, ann) = (list_book(transcriber(), "Biology", [24]), joined("Ann"))
-    ann.send(Server.requests.reserve(first_book(ann), ids + ids))
+    ann.send(Server.requests.reserve(first_book(ann), ids + ids, no_need))
     ask_for(ann, ids[0])
     expect teacher_counts(ann) == [1]
   })
@@ -61,9 +64,9 @@ test "asking twice for a chapter makes one request" {
 test "nothing is reserved if one of the chapters has gone, or none was ticked" {
   play(() => {
     (ids, ann) = (list_book(transcriber(), "Biology", [24]), joined("Ann"))
-    expect ann.send(Server.requests.reserve(first_book(ann), [ids[0], "gone"])) fails e
+    expect ann.send(Server.requests.reserve(first_book(ann), [ids[0], "gone"], no_need)) fails e
       and e.message.contains("no longer listed")
-    expect ann.send(Server.requests.reserve(first_book(ann), [])) fails e
+    expect ann.send(Server.requests.reserve(first_book(ann), [], no_need)) fails e
       and e.message == "Tick the chapters that you need."
     expect teacher_counts(ann) == [0]
   })

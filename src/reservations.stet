@@ -4,6 +4,7 @@ import fields
 import server/backend { Now, ServerZone, User }
 import ./access
 import ./line { ChapterName }
+import ./needs { NeedDetails }
 import ./schedule { Schedule, Standing }
 import ./state { Request, Stage, State, Ticket }
 
@@ -19,6 +20,8 @@ pub data Reservation {
   standing: Standing,
   teacher_count: Int,
   made_at: Moment,
+  need: NeedDetails,
+  may_be_late: Bool,
 }
 
 pub Reservation is fields.Fields
@@ -27,18 +30,28 @@ pub Reservation is fields.Fields
 export query mine(user: User, db: State, now: Now, zone: ServerZone) -> List<Reservation> {
   current = schedule.current(db, now, zone)
   own = access.own_requests(db, user)
-  reservations = own.map(((ticket, request)) => Reservation(db, current, ticket, request))
+  reservations = own.map(((ticket, request)) => Reservation(db, user, current, ticket, request))
   reservations.sorted_by(it => it.standing.position else Int.max_value())
 }
 
-fn Reservation.new(db: State, current: Schedule, ticket: Ticket, request: Request) -> Reservation {
+fn Reservation.new(
+  db: State,
+  user: User,
+  current: Schedule,
+  ticket: Ticket,
+  request: Request,
+) -> Reservation {
   chapter = access.chapter(db, request.chapter_id)
+  standing = current.standing_of(request.chapter_id, chapter)
+  need = NeedDetails(access.need(user, request))
   Reservation {
     withdrawal: Withdrawal(db, ticket, request),
     name: ChapterName(db, chapter),
-    standing: current.standing_of(request.chapter_id, chapter),
+    standing,
     teacher_count: access.teacher_count(db, request.chapter_id),
     made_at: request.made_at,
+    need,
+    may_be_late: standing.may_miss(need.needed_by, current.day),
   }
 }
 

@@ -6,6 +6,7 @@ import ./account_mail
 import ./books
 import ./chapters
 import ./line
+import ./needs
 import ./pace
 import ./people
 import ./requests
@@ -27,6 +28,7 @@ pub fn add(edit router: backend.Router) {
   books.add_routes(edit router)
   chapters.add_routes(edit router)
   line.add_routes(edit router)
+  needs.add_routes(edit router)
   pace.add_routes(edit router)
   people.add_routes(edit router)
   requests.add_routes(edit router)

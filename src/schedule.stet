@@ -14,7 +14,14 @@ pub type Status = unreserved | waiting | started | finished
 // `ready_week`, which is a Monday, once the transcriber has set her pace.
 pub data Standing { status: Status, position: Int? = none, ready_week: Date? = none }
 
-pub type Schedule { pub readonly standings: Map<Text, Standing> }
+// A chapter may be ready on any working day of its week, so only the Friday is safe to count on.
+pub fn Standing.may_miss(self, needed_by: Date?, day: Date) -> Bool {
+  needed = needed_by else return false
+  if @status is :finished { return false }
+  needed < (@ready_week?.plus_days(4) else day)
+}
+
+pub type Schedule { pub readonly day: Date, pub readonly standings: Map<Text, Standing> }
 
 // The service's own date, which is the same for everyone who asks.
 pub fn today(now: Now, zone: ServerZone) -> Date { zone.to_local(now).date }
@@ -31,7 +38,7 @@ pub fn Schedule.new(db: State, chapter_ids: [Text], day: Date) -> Schedule {
     }
   }
 
-  Schedule { standings }
+  Schedule { day, standings }
 }
 
 pub fn current(db: State, now: Now, zone: ServerZone) -> Schedule {

@@ -1,7 +1,9 @@
 // What the server saves, and the rules that it follows. Rows are held in memory, and each change is
 // synced to a log on disk before the reply is sent.
+import time { Date }
 import unicode
 import server/members
+import server/private_rows { Private }
 import server/saved_state
 import server/store
 import ./roles { Role }
@@ -73,7 +75,13 @@ pub ChapterIndexes is store.Indexes<Text, Chapter> {
 // tie, or go backward when a clock is set.
 pub type Ticket = Int
 
-pub data Request { chapter_id: Text, teacher_id: Text, made_at: Moment }
+pub type Note = Text where it.char_count() <= 200, "Keep the note to 200 characters."
+
+// A note may name a student, so only access.need can look inside a saved one.
+pub data Need { needed_by: Date?, note: Note }
+
+pub data Request { chapter_id: Text, teacher_id: Text, made_at: Moment, need: Private<Need> }
+  where need.owner == teacher_id
 
 pub data RequestIndexes {
   chapter: store.Index<Text>,

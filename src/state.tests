@@ -4,7 +4,8 @@
 const cells = Chapter { book_id: "biology", number: 1, title: "Cells", pages: 20 }
 
 fn request_by(teacher_id: Str) -> Request {
-  Request { chapter_id: "cells", teacher_id, made_at: Moment.epoch() }
+  need = Private(teacher_id, Need { needed_by: none, note: "" })
+  Request { chapter_id: "cells", teacher_id, made_at: Moment.epoch(), need }
 }
 
 fn take_ticket(edit current: State, take request: Request) {

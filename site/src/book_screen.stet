@@ -6,7 +6,7 @@ import ./book_forms { BookButtons, ChapterButtons, NewChapterForm }
 import ./books_screen { Cover }
 import ./layout { Shell }
 import ./cells { drawn_column, ReadyWeek, StandingBadge }
-import ./reserve_form { ReserveForm }
+import ./reserve_form { ReserveBar }
 import ./words
 
 view BookScreen(id: Text) at "/books/{id}" in Shell {
@@ -32,7 +32,7 @@ view BookScreen(id: Text) at "/books/{id}" in Shell {
       next_number={(@page.chapters.last()?.chapter.details.number else 0) + 1}
     />
   } else if not @page.chapters.is_empty() {
-    <ReserveForm page={@page} ticked={edit @ticked}/>
+    <ReserveBar page={@page} ticked={edit @ticked}/>
   }
 }
 

@@ -7,6 +7,7 @@ import widgets/toasts
 import ../../src/reservations { Effect, Reservation }
 import ./layout { Shell }
 import ./cells { drawn_column, ChapterCell, ReadyWeek, StandingBadge }
+import ./need_forms { EditNeedButton }
 import ./words
 
 view MineScreen() at "/mine" in Shell {
@@ -23,17 +24,34 @@ view MineScreen() at "/mine" in Shell {
   if @mine.is_empty() {
     <p class="empty">"You haven't reserved any chapters yet."</p>
   } else {
+    <MyFigures mine={@mine}/>
     <ReservationTable mine={@mine}/>
   }
+}
+
+view MyFigures(mine: List<Reservation>) {
+  live in_line = mine.filter(it => it.standing.position is not none)
+  live late_count = mine.count(it => it.may_be_late)
+
+  <dl class="stats">
+    <div><dt>"Yours in line"</dt><dd>{words.chapters(@in_line.size)}</dd></div>
+    if @in_line.first() is some(first) {
+      <div><dt>"Your next one"</dt><dd>{words.week(first.standing.ready_week)}</dd></div>
+    }
+    if @late_count > 0 {
+      <div><dt>"At risk"</dt><dd class="danger">{words.chapters(@late_count)}</dd></div>
+    }
+  </dl>
 }
 
 view ReservationTable(mine: List<Reservation>) {
   live columns = [
     drawn_column("chapter", "Chapter"),
     drawn_column("ready", "Ready"),
+    drawn_column("needed", "Needed by"),
     drawn_column("standing", "In line"),
     drawn_column("wanted", "Wanted by"),
-    data_table.actions_column("Withdraw", width: 120),
+    data_table.actions_column("Change", width: 150),
   ]
   live table = data_table.table(mine, it => "{it.withdrawal.ticket}", @columns)
 
@@ -42,13 +60,23 @@ view ReservationTable(mine: List<Reservation>) {
       match field {
         "chapter" => <ChapterCell name={it.name}/>
         "ready" => <ReadyWeek standing={it.standing}/>
+        "needed" => <NeedCell reservation={it}/>
         "standing" => <StandingBadge standing={it.standing}/>
         "wanted" => "{words.wanted_by(it.teacher_count, is_mine: true)}"
-        else => <WithdrawButton reservation={it}/>
+        else => {
+          <EditNeedButton reservation={it}/>
+          <WithdrawButton reservation={it}/>
+        }
       }
     }
   </data_table.Table>
   if @table.page_count > 1 { <data_table.Footer table={@table}/> }
+}
+
+view NeedCell(reservation: Reservation) {
+  if reservation.need.needed_by is some(day) { <time datetime="{day}">{locale.date(day)}</time> }
+  if reservation.may_be_late { " " <span class="badge danger">"May be late"</span> }
+  if not reservation.need.note.is_blank() { <small class="muted">{reservation.need.note}</small> }
 }
 
 table consequence(effect: Effect) -> Str {

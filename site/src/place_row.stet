@@ -1,5 +1,6 @@
 // One chapter's place in the line.
 import icons { Icon }
+import locale
 import ../../src/line { Place }
 import ./cells { BookLink, StandingBadge }
 import ./words
@@ -31,7 +32,17 @@ pub view PlaceRow(place: Place, is_transcriber: Bool) {
 view Requesters(place: Place) {
   <ul class="requesters" aria-label="Wanted by">
     for i, requester in place.requesters key i {
-      <li><Icon name={icons.user}/><span class="requester">{requester.name}</span></li>
+      <li>
+        <Icon name={icons.user}/>
+        <span class="requester">{requester.name}</span>
+        if requester.need.needed_by is some(day) {
+          <span class="need">"by {locale.date(day)}"</span>
+        }
+        if requester.may_be_late { <span class="badge danger">"May be late"</span> }
+        if not requester.need.note.is_blank() {
+          <span class="need">"“{requester.need.note}”"</span>
+        }
+      </li>
     }
   </ul>
 }

@@ -1,26 +1,23 @@
 // Where a teacher reserves the chapters that they've ticked.
+import editing { Draft }
+import widgets/dialog
 import widgets/toasts
 import ../../src/books { BookPage }
-import ./words
+import ../../src/needs { NeedDetails }
 import ../../src/requests
+import ./layout { DialogButtons }
+import ./need_forms { NeedFields }
+import ./words
 
-pub view ReserveForm(page: BookPage, edit ticked: List<Text>) {
-  live open_rows = page.chapters.filter(row => not row.is_mine)
-  live chosen = @open_rows.map(row => row.chapter).filter(chapter => @ticked.has(chapter.id))
+pub view ReserveBar(page: BookPage, edit ticked: List<Text>) {
+  live available = page.chapters.filter(row => not row.is_mine).map(row => row.chapter)
+  live chosen = @available.filter(chapter => @ticked.has(chapter.id))
   live chosen_ids = @chosen.map(chapter => chapter.id)
+  var is_reserving = false
 
-  <form
-    class="card reserve"
-    aria-label="Reserve chapters"
-    on.submit={
-      count = @chosen.size
-      await Server.requests.reserve(page.book.id, @chosen_ids)
-      @ticked.clear()
-      toasts.show("You've reserved {words.chapters(count)}.", kind: :success)
-    }
-  >
+  <div class="card reserve">
     <div role="status">
-      if @open_rows.is_empty() {
+      if @available.is_empty() {
         <h2>"You've reserved every chapter"</h2>
       } else if @chosen.is_empty() {
         <h2>"Tick the chapters that you need"</h2>
@@ -30,14 +27,47 @@ pub view ReserveForm(page: BookPage, edit ticked: List<Text>) {
       }
     </div>
     <div class="row">
-      if @chosen.size < @open_rows.size {
-        <button type="button" on.click={@ticked = @open_rows.map(row => row.chapter.id)}>
-          "Tick all"
-        </button>
+      if @chosen.size < @available.size {
+        <button on.click={@ticked = @available.map(chapter => chapter.id)}>"Tick all"</button>
       } else if not @chosen.is_empty() {
-        <button type="button" on.click={@ticked.clear()}>"Untick all"</button>
+        <button on.click={@ticked.clear()}>"Untick all"</button>
       }
-      <button class="primary" disabled={@chosen.is_empty()}>"Reserve"</button>
+      <button class="primary" disabled={@chosen.is_empty()} on.click={@is_reserving = true}>
+        "Reserve"
+      </button>
     </div>
-  </form>
+  </div>
+  if @is_reserving {
+    <ReserveDialog
+      book_id={page.book.id}
+      chapter_ids={@chosen_ids}
+      on.close={
+        @is_reserving = false
+        if value { @ticked.clear() }
+      }
+    />
+  }
+}
+
+// `on.close` says whether the chapters were reserved.
+view ReserveDialog(book_id: Text, chapter_ids: List<Text>, on.close: Bool) {
+  // This keeps what was ticked when the dialog opened, though the rows behind it may change.
+  var wanted = chapter_ids
+  var draft = Draft<NeedDetails>.blank()
+
+  <dialog.Dialog aria-label="Reserve chapters" on.close={on.close(false)}>
+    <form
+      edits={edit @draft}
+      key={book_id}
+      on.submit={
+        await Server.requests.reserve(book_id, @wanted, form)
+        toasts.show("You've reserved {words.chapters(@wanted.size)}.", kind: :success)
+        on.close(true)
+      }
+    >
+      <h2>"Anything to add?"</h2>
+      <NeedFields need={edit @draft}/>
+      <DialogButtons accept="Reserve {words.chapters(@wanted.size)}" on.cancel={on.close(false)}/>
+    </form>
+  </dialog.Dialog>
 }

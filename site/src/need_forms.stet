@@ -1,0 +1,56 @@
+// The date and the note that a teacher can add to a request.
+import editing { Draft }
+import icons { Icon }
+import widgets/dialog
+import ../../src/needs { NeedDetails }
+import ../../src/reservations { Reservation }
+import ./layout { DialogButtons, Field }
+import ./words
+
+// A note may name a student, so it isn't left on a school's shared computer.
+pub view NeedFields(edit need: Draft<NeedDetails>) {
+  <Field label="Needed by" type="date" value={edit @need.needed_by}/>
+  <Field
+    label="Note for the transcriber"
+    value={edit @need.note}
+    autocomplete="off"
+    data-never-store=""
+  />
+  <p class="muted">
+    "Both are optional, and other teachers see neither. A date doesn't move you up, but you'll see if it's at risk."
+  </p>
+}
+
+pub view EditNeedButton(reservation: Reservation) {
+  var is_editing = false
+
+  <button
+    class="ghost icon small"
+    aria-label="Edit {words.short_name(reservation.name)}"
+    on.click={@is_editing = true}
+  >
+    <Icon name={icons.pencil}/>
+  </button>
+  if @is_editing {
+    <NeedEditor reservation={reservation} on.close={@is_editing = false}/>
+  }
+}
+
+view NeedEditor(reservation: Reservation, on.close) {
+  var draft = Draft.of(reservation.need)
+
+  <dialog.Dialog aria-label="Your date and note" on.close={on.close()}>
+    <form
+      edits={edit @draft}
+      key={reservation.withdrawal.ticket}
+      on.submit={
+        await Server.needs.update(reservation.withdrawal.ticket, form)
+        on.close()
+      }
+    >
+      <h2>{words.short_name(reservation.name)}</h2>
+      <NeedFields need={edit @draft}/>
+      <DialogButtons accept="Save" on.cancel={on.close()}/>
+    </form>
+  </dialog.Dialog>
+}

@@ -1,0 +1,88 @@
+import test_tabs { css }
+import server/scenarios { TestClient, wait }
+import ./account { joined }
+import ./books { transcriber }
+import ./chapters { list_book, open_book }
+import ./estimates { day }
+import ./line { order }
+import ./main { play }
+import ./pace { set_pace }
+import ./reservations { reservation, three_teachers }
+import ./work { complete }
+
+with scenarios
+
+pub const no_need = NeedDetails { needed_by: none, note: "" }
+
+pub fn set_need(teacher: TestClient, number: Int, needed_by: Str, note: Note = "") {
+  own = reservation(teacher, number)
+  change = Edit.of(own.need, NeedDetails { needed_by: day(needed_by), note })
+  _ = teacher.send(Server.needs.update(own.withdrawal.ticket, change))
+}
+
+test "a teacher's date and note reach the transcriber, but not another teacher" with test_tabs {
+  play(() => {
+    tess = transcriber()
+    _ = list_book(tess, "Biology", [24])
+    tab = open_book(joined("Ann"), "Biology")
+    tab.click("1. Biology 1")
+    tab.click("Reserve")
+    tab.type("Needed by", "2027-02-28")
+    tab.type("Note for the transcriber", "For Mia")
+    tab.click("Reserve 1 chapter")
+    expect tab.is_visible("That date has already passed.")
+    tab.type("Needed by", "2027-03-01")
+    tab.click("Reserve 1 chapter")
+
+    tab.click("My chapters")
+    tab.click("Edit Biology, chapter 1")
+    tab.type("Needed by", "2027-04-05")
+    tab.click("Save")
+    expect tab.texts(css("td.needed time")) == ["Apr 5, 2027"] and tab.is_visible("For Mia")
+    expect tess.open_tab("/").texts(css(".need")) == ["by Apr 5, 2027", "“For Mia”"]
+    expect not joined("Bo").open_tab("/").screen().contains("Mia")
+  })
+}
+
+test "a date is flagged if it's before the Friday of its chapter's week" with test_tabs {
+  play(() => {
+    tess = transcriber()
+    (ann, bo, cy, ids) = three_teachers(tess)
+    set_pace(tess, 21)  // Chapters 1 and 2 are then ready in the week that ends on March 12.
+    set_need(ann, 1, "2027-03-11")
+    set_need(cy, 1, "2027-03-12")
+    set_need(bo, 3, "2027-03-02")
+    expect order(ann) == [1, 2, 3]
+    expect ann.open_tab("/mine").is_visible("May be late")
+    expect not cy.open_tab("/mine").is_visible("May be late")
+    figures = bo.open_tab("/mine").texts(css(".stats dd"))
+    expect figures == ["2 chapters", "Week of Mar 8, 2027", "1 chapter"]
+    desk = tess.open_tab("/")
+    expect desk.texts(css(".requesters li:has(.danger) .requester")) == ["Ann", "Bo"]
+
+    complete(tess, ids[0])
+    expect not reservation(ann, 1).may_be_late
+  })
+}
+
+test "a date that has gone by is flagged even with no pace, and its note can still be edited" {
+  play(() => {
+    (ann, _, _, _) = three_teachers(transcriber())
+    set_need(ann, 1, "2027-03-02")
+    expect not reservation(ann, 1).may_be_late
+    wait(48h)
+    expect reservation(ann, 1).may_be_late
+    set_need(ann, 1, "2027-03-02", "Still needed")
+    expect set_need(ann, 1, "2027-03-01") fails e and e.message == "That date has already passed."
+  })
+}
+
+test "nobody can edit another teacher's date or note" {
+  play(() => {
+    tess = transcriber()
+    (ann, _, cy, _) = three_teachers(tess)
+    change = Edit.of(no_need, NeedDetails { needed_by: none, note: "No hurry" })
+    editing = Server.needs.update(reservation(ann, 1).withdrawal.ticket, change)
+    for other in [cy, tess] { expect other.send(editing) fails e and e.kind is :not_found }
+  })
+}
