@@ -19,6 +19,7 @@ test "each route keeps users apart" with scenarios {
     :shared("/_calls/reset/*"),
     :shared("/_calls/books/list"),
     :shared("/_calls/books/one"),
+    :shared("/_calls/requests/forecast"),
     :shared_reply("POST /_calls/line/whole"),
     :shared_input("POST /_calls/requests/reserve", "book_id"),
     :shared_input("POST /_calls/requests/reserve", "chapter_ids"),

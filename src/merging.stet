@@ -11,7 +11,7 @@ pub fn line_up(db: State) -> List<Text> {
 
 // `wanted` has the chapter of each remaining request, the most senior first. Returns each of those
 // chapters once, in the order of their earliest requests.
-fn merge(wanted: [Text]) -> List<Text> {
+pub fn merge(wanted: [Text]) -> List<Text> {
   claim every id: Text { result.has(id) == wanted.has(id) }
   claim every i in 0..result.size {
     every j in 0..i { result[j] != result[i] }

@@ -1,9 +1,11 @@
 // A teacher's requests for chapters.
 import calls
-import server/backend { ServerZone, Tx, User }
+import time { Date }
+import server/backend { Now, ServerZone, Tx, User }
 import ./access
+import ./merging
 import ./needs { NeedDetails }
-import ./schedule
+import ./schedule { Schedule }
 import ./state { Request, State }
 
 // Reserves chapters in the book's order. One that the teacher already has keeps its seniority.
@@ -44,4 +46,24 @@ fn add_request(edit db: State, tx: Tx, chapter_id: Text, need: NeedDetails) {
     made_at: tx.now,
     need: need.private_to(tx.user_id),
   })
+}
+
+// When some chapters would all be ready. The week is none if there's no estimate.
+pub type Forecast = already_finished | ready_in(week: Date?)
+
+// What a teacher could expect if they reserved these chapters now.
+export query forecast(
+  _user: User,
+  db: State,
+  now: Now,
+  zone: ServerZone,
+  book_id: Text,
+  chapter_ids: List<Text>,
+) -> Forecast {
+  unfinished = in_book_order(db, book_id, chapter_ids)
+    .filter(id => { access.chapter(db, id).stage is not :finished(_) })
+
+  line = merging.merge(merging.line_up(db) + unfinished)
+  last = line.last_where(id => unfinished.has(id)) else return :already_finished
+  :ready_in(Schedule(db, line, schedule.today(now, zone)).standings.get(last)?.ready_week)
 }

@@ -6,6 +6,8 @@ import ./books { transcriber }
 import ./chapters { list_book, open_book }
 import ./main { play }
 import ./needs { no_need }
+import ./pace { ready_weeks, set_pace }
+import ./work { complete }
 
 with scenarios
 
@@ -91,5 +93,29 @@ test "a chapter or a book can't be removed from under a request" with test_tabs 
     expect tess.send(Server.chapters.remove(Seen.of(page.chapters[0].chapter))) fails e
       and e.message == refusal
     expect tess.send(Server.books.remove(Seen.of(page.book))) fails e and e.message == refusal
+  })
+}
+
+test "a teacher sees the week before reserving, with a shared chapter counted once" with test_tabs {
+  play(() => {
+    (tess, bo) = (transcriber(), joined("Bo"))
+    ids = list_book(tess, "Biology", [10, 20, 20, 20, 15])
+    for id in ids[..3] { ask_for(bo, id) }
+    complete(tess, ids[0])
+    set_pace(tess, 20)
+
+    tab = open_book(joined("Ann"), "Biology")
+    tab.click("1. Biology 1")
+    expect tab.is_visible("Already finished, so there's no wait.")
+    tab.click("2. Biology 2")
+    expect tab.has_text(css(".reserve"), "week of Mar 1, 2027")
+    tab.click("5. Biology 5")
+    expect tab.has_text(css(".reserve"), "week of Mar 15, 2027")
+    expect ready_weeks(bo) == ["2027-03-01", "2027-03-08"]
+
+    tab.click("Reserve")
+    tab.click("Reserve 3 chapters")
+    expect tab.texts(css("td.ready"))
+      == ["Now", "Week of Mar 1, 2027", "Week of Mar 8, 2027", "", "Week of Mar 15, 2027"]
   })
 }

@@ -1,5 +1,6 @@
 // Where a teacher reserves the chapters that they've ticked.
 import editing { Draft }
+import locale
 import widgets/dialog
 import widgets/toasts
 import ../../src/books { BookPage }
@@ -24,6 +25,7 @@ pub view ReserveBar(page: BookPage, edit ticked: List<Text>) {
         <p class="muted">"If another teacher has asked for one, you share their place."</p>
       } else {
         <h2>{words.book_size(@chosen.size, @chosen.sum(it => Int(it.details.pages)))}</h2>
+        <ForecastLine book_id={page.book.id} chapter_ids={@chosen_ids}/>
       }
     </div>
     <div class="row">
@@ -47,6 +49,21 @@ pub view ReserveBar(page: BookPage, edit ticked: List<Text>) {
       }
     />
   }
+}
+
+view ForecastLine(book_id: Text, chapter_ids: List<Text>) {
+  live forecast = Server.requests.forecast(book_id, chapter_ids)
+
+  <p class="muted">
+    match @forecast {
+      none => "Working out the week…"
+      some(:already_finished) => "Already finished, so there's no wait."
+      some(:ready_in(none)) => "There's no date yet, but reserving now holds your place."
+      some(
+        :ready_in(some(monday))
+      ) => "Reserve now, and expect it all by the week of {locale.date(monday)}."
+    }
+  </p>
 }
 
 // `on.close` says whether the chapters were reserved.
