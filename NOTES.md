@@ -36,3 +36,4 @@ The line:
 - A chapter in progress counts in full, less the pages that the transcriber has marked done. There are no dates until she has set her pace.
 - A request can have a needed-by date and a note. Neither moves it in the line, and editing them keeps its seniority. A new date can't be in the past.
 - A request "may be late" if its date is before the Friday of its chapter's week, or has already passed, until the chapter is finished.
+- This week and the next 27 can each have a pace of their own, including 0 for a week off.

@@ -145,6 +145,28 @@ td.needed time { white-space: nowrap }
 .work-controls label { display: flex; align-items: center; gap: 0.5rem; white-space: nowrap }
 .work-controls input { width: 4.5rem }
 
+/* The pace */
+.planned-weeks {
+  display: grid;
+  grid-template-columns: repeat(auto-fill, minmax(8.75rem, 1fr));
+  gap: 0.5rem;
+  padding: 0;
+  list-style: none;
+}
+.planned-weeks li { margin: 0 }
+.planned-week {
+  display: grid;
+  width: 100%;
+  padding: 0.6rem 0.8rem;
+  border: 1px solid var(--border);
+  border-radius: var(--radius);
+  background: var(--card);
+  text-align: start;
+}
+.planned-week span { font-size: 0.9rem }
+.planned-week:hover { border-color: var(--primary) }
+.planned-week.unusual { background: var(--primary); color: var(--primary-foreground) }
+
 @media (width < 52rem) {
   .week { grid-template-columns: minmax(0, 1fr) }
   .week > header { display: flex; align-items: baseline; justify-content: space-between; padding-top: 0 }

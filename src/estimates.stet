@@ -1,12 +1,19 @@
 // When each chapter in the line will be ready. Weeks are counted from this one, which is week 0.
 import time { Date }
-import ./state { Pace, Pages }
+import ./state { Pace, Pages, PagesOrZero }
 
 // What the transcriber can still finish in each of the coming weeks, and in every week after them.
 pub data Capacity { coming_weeks: List<Size>, usual: Pace }
 
+// `whole_weeks` has the pages for each of the coming weeks, starting with all of this one.
+pub fn Capacity.new(whole_weeks: [PagesOrZero], usual: Pace, today: Date) -> Capacity {
+  var coming_weeks: List<Size> = [rest_of_week(whole_weeks.first() else usual, today)]
+  for week in 1..whole_weeks.size { coming_weeks.push(whole_weeks[week]) }
+  Capacity { coming_weeks, usual }
+}
+
 // She works from Monday to Friday, and today still counts.
-pub fn rest_of_week(pages: Pace, today: Date) -> Size { pages * max(0, 6 - today.weekday()) / 5 }
+fn rest_of_week(pages: PagesOrZero, today: Date) -> Size { pages * max(0, 6 - today.weekday()) / 5 }
 
 // The pages that she can finish between now and the end of a week.
 spec fn Capacity.through(self, week: Int) -> Int {

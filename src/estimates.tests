@@ -16,3 +16,8 @@ test "a week is named by its Monday, across a new year, until the calendar ends"
   expect monday_of(2, day("2027-01-03")) == day("2027-01-11")
   expect monday_of(9_999 * 50, day("2027-01-03")) is none
 }
+
+test "nothing is ready in a week off, and a short week is cut to the days that are left" {
+  capacity = Capacity([10, 0, 0, 30], 50, day("2027-03-04"))
+  expect capacity.ready_weeks([4, 1, 29, 1]) == [0, 3, 3, 4]
+}

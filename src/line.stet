@@ -6,7 +6,7 @@ import ./account
 import ./merging
 import ./needs { NeedDetails }
 import ./schedule { Standing }
-import ./state { Chapter, PagesDone, State }
+import ./state { Chapter, PagesOrZero, State }
 
 // What a chapter is called, away from its book's screen.
 pub data ChapterName { book_id: Text, book: Text, edition: Text, number: Int, title: Text }
@@ -37,7 +37,7 @@ pub data Place {
   standing: Standing,
   name: ChapterName,
   pages: Int,
-  pages_done: PagesDone,
+  pages_done: PagesOrZero,
   teacher_count: Int,
   is_mine: Bool,
   requesters: List<Requester>,  // This is empty for a teacher.

@@ -2,6 +2,7 @@ import test_tabs { css }
 import server/scenarios { TestClient, wait }
 import ./account { signed_in }
 import ./books { transcriber }
+import ./estimates { day }
 import ./main { play }
 import ./reservations { give_up, three_teachers }
 import ./work { begin, complete }
@@ -78,7 +79,40 @@ test "a week that has passed is never promised" {
 test "a teacher can't set the pace" {
   play(() => {
     (ann, _, _, _) = three_teachers(transcriber())
+    week_off = Server.pace.set_week(day("2027-03-08"), Edit.of(none, some(0)))
+    expect ann.send(week_off) fails e and e.kind is :forbidden
     expect ann.send(Server.pace.set_usual(Edit.of(none, some(500)))) fails e
       and e.kind is :forbidden
+  })
+}
+
+test "a week off delays what comes after it, until it's a usual week again" with test_tabs {
+  play(() => {
+    tess = transcriber()
+    _ = three_teachers(tess)
+    set_pace(tess, 25)
+    tab = tess.open_tab("/pace")
+    tab.click("Week of Mar 8, 2027: 25 pages")
+    tab.type("Pages that week", "0")
+    tab.click("Save this week")
+    expect tab.texts(css(".planned-week strong"))[..3] == ["25 pages", "Week off", "25 pages"]
+    expect ready_weeks(tess) == ["2027-03-01", "2027-03-15", "2027-03-22"]
+
+    tab.click("Week of Mar 8, 2027: Week off")
+    tab.type("Pages that week", "")
+    tab.click("Save this week")
+    expect ready_weeks(tess) == ["2027-03-01", "2027-03-08", "2027-03-15"]
+  })
+}
+
+test "a week can't be planned if it's over, is too far off or isn't named by its Monday" {
+  play(() => {
+    tess = transcriber()
+    for text in ["2027-02-22", "2027-03-02", "2027-09-13", "9999-12-27"] {
+      expect tess.send(Server.pace.set_week(day(text), Edit.of(none, some(0)))) fails e
+        and e.kind is :invalid
+    }
+
+    _ = tess.send(Server.pace.set_week(day("2027-09-06"), Edit.of(none, some(0))))
   })
 }

@@ -5,7 +5,7 @@ import server/backend { Now, ServerZone }
 import ./access
 import ./estimates { Capacity }
 import ./merging
-import ./state { Chapter, State }
+import ./state { Chapter, PagesOrZero, State }
 
 // How far along a chapter is.
 pub type Status = unreserved | waiting | started | finished
@@ -47,7 +47,14 @@ pub fn current(db: State, now: Now, zone: ServerZone) -> Schedule {
 
 fn capacity(db: State, day: Date) -> Capacity? {
   usual = try db.pace
-  Capacity { coming_weeks: [estimates.rest_of_week(usual, day)], usual }
+  whole_weeks: List<PagesOrZero> =
+    plannable_weeks(day).map(monday => db.unusual_weeks.get(monday) else usual)
+  Capacity(whole_weeks, usual, day)
+}
+
+// The Mondays of the weeks that can have a pace of their own, starting with this one.
+pub fn plannable_weeks(day: Date) -> List<Date> {
+  List.filled_by(28, week => week).filter_map(week => estimates.monday_of(week, day))
 }
 
 pub fn Schedule.standing_of(self, id: Str, chapter: Chapter) -> Standing {

@@ -36,9 +36,9 @@ pub type ChapterNumber = Int where 0 <= it <= 999, "Enter a number from 0 to 999
 
 pub type Pages = Int where 1 <= it <= 9_999, "Enter from 1 to 9,999 pages."
 
-pub type PagesDone = Int where 0 <= it <= 9_999, "Enter from 0 to 9,999 pages."
+pub type PagesOrZero = Int where 0 <= it <= 9_999, "Enter from 0 to 9,999 pages."
 
-pub data Work { since: Moment, pages_done: PagesDone = 0 }
+pub data Work { since: Moment, pages_done: PagesOrZero = 0 }
 
 // A waiting chapter is only in the line while a teacher wants it.
 pub type Stage = waiting | started(Work) | finished(Moment)
@@ -53,7 +53,7 @@ pub data Chapter {
 
 pub fn Chapter.pages_left(self) -> Pages { @pages - @stage.pages_done() }
 
-pub fn Stage.pages_done(self) -> PagesDone {
+pub fn Stage.pages_done(self) -> PagesOrZero {
   if self is :started(work) { work.pages_done } else { 0 }
 }
 
@@ -109,6 +109,8 @@ pub type State {
   pub requests: store.Table<Ticket, Request, store.InMemory, RequestIndexes> = store.Table(),
   pub last_ticket: Ticket = 0,
   pub pace: Pace? = none,
+  // The pages for each week that isn't a usual one, by its Monday.
+  pub unusual_weeks: store.Table<Date, PagesOrZero> = store.Table(),
 }
 
 pub State is store.Tables
@@ -135,7 +137,7 @@ pub State is saved_state.Stored {
   // nothing is saved.
   fn rules(before: State, after: State, edit tx: saved_state.Tx) {
     // A new table won't compile until it's listed here.
-    State { names, books, chapters, requests, last_ticket, pace } = after
+    State { names, books, chapters, requests, last_ticket, pace, unusual_weeks } = after
     is_transcriber = tx.role >= Role.transcriber.rank()
 
     only_own_name = names.all_changes(before.names, (member_id, _, _) => member_id == tx.user_id)
@@ -148,7 +150,9 @@ pub State is saved_state.Stored {
       same_catalog or is_transcriber,
     )
 
-    tx.guard_rule("only the transcriber sets her pace", pace == before.pace or is_transcriber)
+    same_pace =
+      pace == before.pace and unusual_weeks.all_changes(before.unusual_weeks, (_, _, _) => false)
+    tx.guard_rule("only the transcriber sets her pace", same_pace or is_transcriber)
 
     only_own_requests = requests.all_old_rows(before.requests, it => it.teacher_id == tx.user_id)
       and requests.all_new_values(before.requests, it => it.teacher_id, id => id == tx.user_id)

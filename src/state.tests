@@ -80,4 +80,5 @@ test "every request is for a listed chapter" {
 test "only the transcriber sets her pace" {
   expect is_allowed("tess", Role.transcriber.rank(), current => { current.pace = 40 })
   expect not is_allowed("ann", current => { current.pace = 40 })
+  expect not is_allowed("ann", current => current.unusual_weeks.put(Date.from_day_number(4), 0))
 }

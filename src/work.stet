@@ -5,7 +5,7 @@ import ./access
 import ./line { Turn }
 import ./state { Chapter, State, Work }
 
-pub type PagesDone = state.PagesDone
+pub type PagesOrZero = state.PagesOrZero
 
 // She may start any chapter in the line, but not from a screen that shows it in another turn. So
 // she doesn't pass other teachers unawares, if its first requester has just withdrawn.
@@ -28,8 +28,8 @@ export mutation set_progress(
   _: Staff,
   edit db: State,
   id: Text,
-  change: Edit<PagesDone>,
-) -> PagesDone {
+  change: Edit<PagesOrZero>,
+) -> PagesOrZero {
   (chapter, work) = in_progress(db, id)
   pages_done = change.over(work.pages_done)
   if pages_done >= chapter.pages {

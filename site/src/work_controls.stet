@@ -33,7 +33,7 @@ pub view StartButton(place: Place) {
   </button>
 }
 
-pub view WorkControls(place: Place, pages_done: work.PagesDone) {
+pub view WorkControls(place: Place, pages_done: work.PagesOrZero) {
   live id = place.turn.chapter_id
   live name = words.short_name(place.name)
   var draft = Draft.of(pages_done)
