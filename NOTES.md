@@ -28,7 +28,8 @@ The line:
 - Chapters that are reserved together line up in the book's order. Reserving one again keeps the first request.
 - Chapters in progress are at the front of the line, in the order that they were started. Several can be in progress at once.
 - Only a chapter that a teacher wants can be started. One that was started by mistake can be put back, and then goes where its remaining requests put it.
-- A finished chapter can still be reserved, and takes no more time.
+- A finished chapter can still be reserved, and takes no more time. Each request for one is a copy that the transcriber owes, until she marks it sent. A request can't be withdrawn after that.
+- A chapter that was marked finished by mistake can be reopened, unless a copy is marked sent.
 - A book can't be listed twice in one edition, nor a chapter's number twice in one book.
 - A chapter that's reserved or in progress can be corrected, but not removed, and nor can its book.
 - A teacher who becomes a transcriber keeps their requests, and can still withdraw them.

@@ -1,7 +1,7 @@
 // Who may see and do what. Queries and mutations get their rows from these functions, and don't
 // test the user themselves. An export that takes `Staff` is only for the transcriber and admins.
 import calls
-import server/backend { User }
+import server/backend { Staff, User }
 import server/private_rows
 import ./roles { Role }
 import ./state { Book, Chapter, Need, Request, State, Ticket }
@@ -10,6 +10,10 @@ import ./state { Book, Chapter, Need, Request, State, Ticket }
 pub fn is_transcriber(user: User) -> Bool { user.role >= Role.transcriber.rank() }
 
 pub fn is_admin(user: User) -> Bool { user.role >= Role.admin.rank() }
+
+pub fn check_is_transcriber(user: User) {
+  if not is_transcriber(user) { fail calls.forbidden("Only the transcriber can see that.") }
+}
 
 // ## The catalog
 // Everyone who is signed in may read all of it.
@@ -64,6 +68,22 @@ pub fn earliest_ticket(db: State, chapter_id: Text) -> Ticket? {
 pub fn requests_for(db: State, user: User, chapter_id: Text) -> List<(Ticket, Request)> {
   if not is_transcriber(user) { return [] }
   db.requests.all_with_key(it => it.chapter, chapter_id).to_list()
+}
+
+// The requests for finished chapters, the most senior first. Only the transcriber gets any.
+pub fn finished_requests(db: State, user: User) -> List<(Ticket, Request)> {
+  if not is_transcriber(user) { return [] }
+  db.requests.all().to_list().filter(((_, request)) => {
+    db.chapters.get(request.chapter_id)?.stage is some(:finished(_))
+  })
+}
+
+pub fn any_request(db: State, _: Staff, ticket: Ticket) -> Request {
+  db.requests.get(ticket) else fail calls.not_found("That request has been withdrawn.")
+}
+
+pub fn has_sent_copy(db: State, chapter_id: Text) -> Bool {
+  db.requests.all_with_key(it => it.chapter, chapter_id).keys().any(ticket => db.sent.has(ticket))
 }
 
 pub fn need(user: User, request: Request) -> Need {

@@ -78,8 +78,8 @@ fn set_up_users(name: Str) -> Customer {
     people: [user],
     staff: [copy admin, copy clerk],  // They may see every user's data.
     staff_only: [
-      "/_calls/people/*", "/_calls/chapters/*", "/_calls/work/*", "/_calls/pace/*",
-      "/_calls/books/add", "/_calls/books/update", "/_calls/books/remove",
+      "/_calls/people/*", "/_calls/chapters/*", "/_calls/work/*", "/_calls/copies/*",
+      "/_calls/pace/*", "/_calls/books/add", "/_calls/books/update", "/_calls/books/remove",
     ],
     refused: [(signed_out, "/_calls/account/me"), (clerk, only_for_admins)],
     leavers: [(leaver, admin.new_call(Server.people.set_disabled(leaver_id, true)))],

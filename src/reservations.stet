@@ -22,6 +22,7 @@ pub data Reservation {
   made_at: Moment,
   need: NeedDetails,
   may_be_late: Bool,
+  sent_at: Moment?,
 }
 
 pub Reservation is fields.Fields
@@ -52,6 +53,7 @@ fn Reservation.new(
     made_at: request.made_at,
     need,
     may_be_late: standing.may_miss(need.needed_by, current.day),
+    sent_at: db.sent.get(ticket),
   }
 }
 
@@ -76,6 +78,8 @@ table effect_of(stage: Stage, is_shared: Bool, is_earliest: Bool) -> Effect {
 // The request is all that's removed. The chapter's new place follows from those that remain.
 export mutation withdraw(user: User, edit db: State, seen: Seen<Withdrawal>) {
   ticket = seen.value.ticket
-  seen.check_unchanged(Withdrawal(db, ticket, access.own_request(db, user, ticket)))
+  request = access.own_request(db, user, ticket)
+  if db.sent.has(ticket) { fail calls.invalid("Your copy has already been sent.") }
+  seen.check_unchanged(Withdrawal(db, ticket, request))
   db.requests.remove(ticket)
 }

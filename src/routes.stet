@@ -5,6 +5,7 @@ import ./account
 import ./account_mail
 import ./books
 import ./chapters
+import ./copies
 import ./line
 import ./needs
 import ./pace
@@ -27,6 +28,7 @@ pub fn add(edit router: backend.Router) {
   account.add_routes(edit router)
   books.add_routes(edit router)
   chapters.add_routes(edit router)
+  copies.add_routes(edit router)
   line.add_routes(edit router)
   needs.add_routes(edit router)
   pace.add_routes(edit router)

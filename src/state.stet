@@ -108,6 +108,7 @@ pub type State {
   pub chapters: store.Table<Text, Chapter, store.InMemory, ChapterIndexes> = store.Table(),
   pub requests: store.Table<Ticket, Request, store.InMemory, RequestIndexes> = store.Table(),
   pub last_ticket: Ticket = 0,
+  pub sent: store.Table<Ticket, Moment> = store.Table(),  // when each request's copy went out
   pub pace: Pace? = none,
   // The pages for each week that isn't a usual one, by its Monday.
   pub unusual_weeks: store.Table<Date, PagesOrZero> = store.Table(),
@@ -137,7 +138,7 @@ pub State is saved_state.Stored {
   // nothing is saved.
   fn rules(before: State, after: State, edit tx: saved_state.Tx) {
     // A new table won't compile until it's listed here.
-    State { names, books, chapters, requests, last_ticket, pace, unusual_weeks } = after
+    State { names, books, chapters, requests, last_ticket, sent, pace, unusual_weeks } = after
     is_transcriber = tx.role >= Role.transcriber.rank()
 
     only_own_name = names.all_changes(before.names, (member_id, _, _) => member_id == tx.user_id)
@@ -145,6 +146,7 @@ pub State is saved_state.Stored {
 
     same_catalog = books.all_changes(before.books, (_, _, _) => false)
       and chapters.all_changes(before.chapters, (_, _, _) => false)
+      and sent.all_changes(before.sent, (_, _, _) => false)
     tx.guard_rule(
       "only the transcriber changes books and marks work",
       same_catalog or is_transcriber,
@@ -176,7 +178,7 @@ pub State is saved_state.Stored {
 
   // These are true of all the rows, and a new release tests them on the rows that it starts with.
   fn invariants(before: State, after: State, edit checks: saved_state.Checks) {
-    State { books, chapters, requests, .. } = after
+    State { books, chapters, requests, sent, .. } = after
 
     has_book = chapters.all_new_values(before.chapters, it => it.book_id, id => books.has(id))
       and books.all_changes(before.books, (id, _, _) => {
@@ -195,5 +197,15 @@ pub State is saved_state.Stored {
       })
 
     checks.guard_rule("every request is for a listed chapter", has_chapter)
+
+    has_request = sent.all_changes(
+      before.sent,
+      (ticket, _, at) => at is none or requests.has(ticket),
+    )
+      and requests.all_changes(
+        before.requests,
+        (ticket, _, request) => request is not none or not sent.has(ticket),
+      )
+    checks.guard_rule("every copy that's sent was asked for", has_request)
   }
 }

@@ -39,6 +39,7 @@ test "only the transcriber changes books and marks work" {
   expect is_allowed("tess", Role.transcriber.rank(), current => current.books.put(id, algebra))
   expect not is_allowed("ann", current => current.books.put(id, algebra))
   expect not is_allowed("ann", current => current.chapters.remove("genes"))
+  expect not is_allowed("ann", current => current.sent.put(2, Moment.epoch()))
   started = Chapter { ..cells, stage: :started(Work { since: Moment.epoch() }) }
   expect not is_allowed("ann", current => current.chapters.put("cells", started))
 }
@@ -81,4 +82,10 @@ test "only the transcriber sets her pace" {
   expect is_allowed("tess", Role.transcriber.rank(), current => { current.pace = 40 })
   expect not is_allowed("ann", current => { current.pace = 40 })
   expect not is_allowed("ann", current => current.unusual_weeks.put(Date.from_day_number(4), 0))
+}
+
+test "every copy that's sent was asked for" {
+  rank = Role.transcriber.rank()
+  expect is_allowed("tess", rank, current => current.sent.put(2, Moment.epoch()))
+  expect not is_allowed("tess", rank, current => current.sent.put(1, Moment.epoch()))
 }

@@ -51,6 +51,17 @@ export mutation put_back(_: Staff, edit db: State, id: Text) {
   db.chapters.put(id, Chapter { ..chapter, stage: :waiting })
 }
 
+// For a chapter that was marked finished by mistake.
+export mutation reopen(_: Staff, edit db: State, edit tx: Tx, id: Text) {
+  chapter = access.chapter(db, id)
+  if chapter.stage is not :finished(_) { fail calls.invalid("That chapter isn't finished.") }
+  if access.has_sent_copy(db, id) {
+    fail calls.invalid("A copy of that chapter has been sent. Mark it unsent first.")
+  }
+
+  db.chapters.put(id, Chapter { ..chapter, stage: :started(Work { since: tx.now }) })
+}
+
 fn in_progress(db: State, id: Str) -> (Chapter, Work) {
   chapter = access.chapter(db, id)
   match chapter.stage {

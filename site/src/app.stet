@@ -4,6 +4,7 @@ import site
 import ./account_screen
 import ./book_screen
 import ./books_screen
+import ./copies_screen
 import ./layout { Entrance }
 import ./line_screen
 import ./mine_screen

@@ -1,12 +1,13 @@
 // What the transcriber uses to list and correct a book and its chapters.
 import calls
 import editing { Draft }
-import icons { Icon }
+import icons
 import router
 import widgets/dialog
-import ../../src/books { ListedBook }
+import ../../src/books { ChapterRow, ListedBook }
 import ../../src/chapters { ListedChapter }
-import ./layout { DialogButtons, Field }
+import ../../src/work
+import ./layout { DialogButtons, Field, IconButton }
 
 pub view NewBookDialog(on.close) {
   <dialog.Dialog aria-label="New book" on.close={on.close()}>
@@ -83,29 +84,33 @@ pub view NewChapterForm(book_id: Text, next_number: Int) {
   </form>
 }
 
-pub view ChapterButtons(chapter: ListedChapter, may_remove: Bool) {
-  live decision = calls.deciding_on(chapter)
-  live name = "chapter {chapter.details.number}"
+pub view ChapterButtons(row: ChapterRow) {
+  live decision = calls.deciding_on(row.chapter)
+  live name = "chapter {row.chapter.details.number}"
   var is_editing = false
 
-  <button class="ghost icon small" aria-label="Edit {@name}" on.click={@is_editing = true}>
-    <Icon name={icons.pencil}/>
-  </button>
-  if may_remove {
-    <button
-      class="ghost icon small"
-      aria-label="Remove {@name}"
-      on.click={
-        if await dialog.confirm("Remove {@name}?", accept: "Remove", is_destructive: true) {
-          await Server.chapters.remove(@decision.seen)
-        }
-      }
-    >
-      <Icon name={icons.trash}/>
-    </button>
+  fn reopen() {
+    detail = "It goes back to being in progress, ahead of the chapters that are waiting."
+    if await dialog.confirm("Reopen {@name}?", detail: detail, accept: "Reopen") {
+      await Server.work.reopen(row.chapter.id)
+    }
   }
+
+  fn remove() {
+    if await dialog.confirm("Remove {@name}?", accept: "Remove", is_destructive: true) {
+      await Server.chapters.remove(@decision.seen)
+    }
+  }
+
+  if row.standing.status is :finished {
+    <IconButton label="Reopen {@name}" icon={icons.undo_2} on.click={await reopen()}/>
+  }
+  if row.may_remove {
+    <IconButton label="Remove {@name}" icon={icons.trash} on.click={await remove()}/>
+  }
+  <IconButton label="Edit {@name}" icon={icons.pencil} on.click={@is_editing = true}/>
   if @is_editing {
-    <ChapterEditor chapter={chapter} on.close={@is_editing = false}/>
+    <ChapterEditor chapter={row.chapter} on.close={@is_editing = false}/>
   }
 }
 

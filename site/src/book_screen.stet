@@ -59,7 +59,7 @@ view ChapterTable(page: BookPage, is_transcriber: Bool, edit ticked: List<Text>)
         "wanted" => <span class.muted={row.teacher_count == 0}>
           {words.wanted_by(row.teacher_count, row.is_mine)}
         </span>
-        "actions" => <ChapterButtons chapter={row.chapter} may_remove={row.may_remove}/>
+        "actions" => <ChapterButtons row={row}/>
         else => "{@table.cell_text(row, field)}"
       }
     }
@@ -94,7 +94,7 @@ fn chapter_columns(is_transcriber: Bool) -> List<data_table.Column> {
   ]
 
   if is_transcriber {
-    columns.push(data_table.actions_column("Change", width: 104))
+    columns.push(data_table.actions_column("Change", width: 130))
   }
 
   columns

@@ -1,6 +1,8 @@
 // What the tables and the line share, to show a chapter and where it stands.
+import locale
 import extra/data_table
 import ../../src/line { ChapterName }
+import ../../src/needs { NeedDetails }
 import ../../src/schedule { Standing }
 import ./words
 
@@ -34,4 +36,10 @@ pub view ReadyWeek(standing: Standing) {
     :waiting | :started => "{words.week(standing.ready_week)}"
     :finished => "Now"
   }
+}
+
+pub view NeedCell(need: NeedDetails, may_be_late: Bool = false) {
+  if need.needed_by is some(day) { <time datetime="{day}">{locale.date(day)}</time> }
+  if may_be_late { " " <span class="badge danger">"May be late"</span> }
+  if not need.note.is_blank() { <small class="muted">{need.note}</small> }
 }

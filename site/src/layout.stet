@@ -5,6 +5,7 @@ import router
 import widgets/dialog
 import widgets/toasts
 import ../../src/account
+import ../../src/copies
 import ./braille { Braille }
 import ./sign_in { SignInAgain }
 
@@ -49,6 +50,7 @@ pub view Shell(children: view()) in Layout {
         }
         <NavLink href="/books" icon={icons.library}>"Books"</NavLink>
         if @me.is_transcriber {
+          <NavLink href="/copies" icon={icons.send}><CopiesLabel/></NavLink>
           <NavLink href="/pace" icon={icons.calendar_days}>"Pace"</NavLink>
           <NavLink href="/people" icon={icons.users}>"People"</NavLink>
         }
@@ -73,6 +75,15 @@ view NavLink(href: Href, icon: icons.Drawing, children: view()) {
   </a>
 }
 
+view CopiesLabel() {
+  live unsent = Server.copies.unsent_count()
+
+  <span>
+    "Copies "
+    if @unsent is some(count) and count > 0 { <span class="badge primary">"{count}"</span> }
+  </span>
+}
+
 // An input and its label. If what's typed is refused, Stet puts the reason after the label, inside
 // the div.
 pub view Field(label: Str, ...input) {<div><label>{label} <input .../></label></div>}
@@ -82,4 +93,8 @@ pub view DialogButtons(accept: Str, on.cancel) {
     <button type="button" on.click={on.cancel()}>"Cancel"</button>
     <button class="primary">{accept}</button>
   </footer>
+}
+
+pub view IconButton(label: Str, icon: icons.Drawing, ...button) {
+  <button class="ghost icon small" aria-label={label} title={label} ...><Icon name={icon}/></button>
 }

@@ -6,7 +6,7 @@ import widgets/dialog
 import widgets/toasts
 import ../../src/reservations { Effect, Reservation }
 import ./layout { Shell }
-import ./cells { drawn_column, ChapterCell, ReadyWeek, StandingBadge }
+import ./cells { NeedCell, drawn_column, ChapterCell, ReadyWeek, StandingBadge }
 import ./need_forms { EditNeedButton }
 import ./words
 
@@ -59,24 +59,19 @@ view ReservationTable(mine: List<Reservation>) {
     view cell(it, field) {
       match field {
         "chapter" => <ChapterCell name={it.name}/>
+        "ready" if it.sent_at is some(moment) => "Sent {locale.moment_date(moment)}"
         "ready" => <ReadyWeek standing={it.standing}/>
-        "needed" => <NeedCell reservation={it}/>
+        "needed" => <NeedCell need={it.need} may_be_late={it.may_be_late}/>
         "standing" => <StandingBadge standing={it.standing}/>
         "wanted" => "{words.wanted_by(it.teacher_count, is_mine: true)}"
         else => {
           <EditNeedButton reservation={it}/>
-          <WithdrawButton reservation={it}/>
+          if it.sent_at is none { <WithdrawButton reservation={it}/> }
         }
       }
     }
   </data_table.Table>
   if @table.page_count > 1 { <data_table.Footer table={@table}/> }
-}
-
-view NeedCell(reservation: Reservation) {
-  if reservation.need.needed_by is some(day) { <time datetime="{day}">{locale.date(day)}</time> }
-  if reservation.may_be_late { " " <span class="badge danger">"May be late"</span> }
-  if not reservation.need.note.is_blank() { <small class="muted">{reservation.need.note}</small> }
 }
 
 table consequence(effect: Effect) -> Str {

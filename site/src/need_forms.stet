@@ -1,10 +1,10 @@
 // The date and the note that a teacher can add to a request.
 import editing { Draft }
-import icons { Icon }
+import icons
 import widgets/dialog
 import ../../src/needs { NeedDetails }
 import ../../src/reservations { Reservation }
-import ./layout { DialogButtons, Field }
+import ./layout { DialogButtons, Field, IconButton }
 import ./words
 
 // A note may name a student, so it isn't left on a school's shared computer.
@@ -24,13 +24,11 @@ pub view NeedFields(edit need: Draft<NeedDetails>) {
 pub view EditNeedButton(reservation: Reservation) {
   var is_editing = false
 
-  <button
-    class="ghost icon small"
-    aria-label="Edit {words.short_name(reservation.name)}"
+  <IconButton
+    label="Edit {words.short_name(reservation.name)}"
+    icon={icons.pencil}
     on.click={@is_editing = true}
-  >
-    <Icon name={icons.pencil}/>
-  </button>
+  />
   if @is_editing {
     <NeedEditor reservation={reservation} on.close={@is_editing = false}/>
   }

@@ -1,0 +1,88 @@
+import calls { Seen }
+import test_tabs { css }
+import server/scenarios
+import ./books { transcriber }
+import ./chapters { open_book }
+import ./line { order }
+import ./main { play }
+import ./requests { ask_for }
+import ./reservations { give_up, reservation, three_teachers }
+import ./work { complete }
+
+with scenarios
+
+test "each teacher of a finished chapter is owed a copy, even one who asks later" with test_tabs {
+  play(() => {
+    tess = transcriber()
+    (ann, bo, _, ids) = three_teachers(tess)
+    expect tess.open_tab("/copies").is_visible("Copies appear here as you finish chapters.")
+    complete(tess, ids[0])
+    ask_for(bo, ids[0])
+    tab = tess.open_tab("/copies")
+    expect tab.texts(css("td.teacher")) == ["Ann", "Cy", "Bo"]
+    expect tab.texts(css("nav .badge")) == ["3"]
+
+    tab.click("Mark sent: Biology, chapter 1, to Ann")
+    expect tab.texts(css("td.teacher")) == ["Cy", "Bo", "Ann"]
+    expect tab.texts(css("td.sent")) == ["To send", "To send", "Mar 1, 2027"]
+    expect tab.texts(css("nav .badge")) == ["2"]
+    expect ann.open_tab("/mine").texts(css("td.ready")) == ["Sent Mar 1, 2027"]
+
+    tab.click("Mark unsent: Biology, chapter 1, to Ann")
+    expect ann.open_tab("/mine").texts(css("td.ready")) == ["Now"]
+  })
+}
+
+test "a copy that's sent can't be withdrawn, and one that's withdrawn can't be sent"
+    with test_tabs {
+  play(() => {
+    tess = transcriber()
+    (ann, _, cy, ids) = three_teachers(tess)
+    complete(tess, ids[0])
+    (anns, cys) = (reservation(ann, 1).withdrawal, reservation(cy, 1).withdrawal)
+    tess.send(Server.copies.mark_sent(anns.ticket))
+    expect not ann.open_tab("/mine").is_visible("Withdraw Biology, chapter 1")
+    expect ann.send(Server.reservations.withdraw(Seen.of(anns))) fails e
+      and e.message.contains("already been sent")
+    give_up(cy, 1)
+    expect tess.send(Server.copies.mark_sent(cys.ticket)) fails e
+      and e.message == "That request has been withdrawn."
+  })
+}
+
+test "a chapter that was finished by mistake is reopened, unless a copy has gone" with test_tabs {
+  play(() => {
+    tess = transcriber()
+    (ann, _, _, ids) = three_teachers(tess)
+    sending = Server.copies.mark_sent(reservation(ann, 1).withdrawal.ticket)
+    complete(tess, ids[0])
+    tab = open_book(tess, "Biology")
+    tab.click("Reopen chapter 1")
+    tab.click("Reopen")
+    expect order(ann) == [1, 2, 3]
+    expect tess.send(sending) fails e and e.message.contains("isn't finished")
+    expect tess.send(Server.work.reopen(ids[1])) fails e and e.message.contains("isn't finished")
+
+    tess.send(Server.work.finish(ids[0]))
+    tess.send(sending)
+    expect tess.send(Server.work.reopen(ids[0])) fails e and e.message.contains("has been sent")
+  })
+}
+
+test "a teacher can't see or mark the copies, or reopen a chapter" {
+  play(() => {
+    tess = transcriber()
+    (ann, _, _, ids) = three_teachers(tess)
+    complete(tess, ids[0])
+    ticket = reservation(ann, 1).withdrawal.ticket
+    expect ann.send(Server.copies.list()) fails e and e.kind is :forbidden
+    expect ann.send(Server.copies.unsent_count()) fails e and e.kind is :forbidden
+    for call in [
+      Server.copies.mark_sent(ticket),
+      Server.copies.mark_unsent(ticket),
+      Server.work.reopen(ids[0]),
+    ] {
+      expect ann.send(call) fails e and e.kind is :forbidden
+    }
+  })
+}
