@@ -38,3 +38,4 @@ The line:
 - A request can have a needed-by date and a note. Neither moves it in the line, and editing them keeps its seniority. A new date can't be in the past.
 - A request "may be late" if its date is before the Friday of its chapter's week, or has already passed, until the chapter is finished.
 - This week and the next 27 can each have a pace of their own, including 0 for a week off.
+- When a chapter is finished, each teacher who still wants it gets an email, unless their account is disabled.

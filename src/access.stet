@@ -82,6 +82,11 @@ pub fn any_request(db: State, _: Staff, ticket: Ticket) -> Request {
   db.requests.get(ticket) else fail calls.not_found("That request has been withdrawn.")
 }
 
+// The ids of the teachers who want a chapter. This is for sending mail, and never for a reply.
+pub fn teachers_to_tell(db: State, chapter_id: Text) -> List<Text> {
+  db.requests.all_with_key(it => it.chapter, chapter_id).values().map(it => it.teacher_id)
+}
+
 pub fn has_sent_copy(db: State, chapter_id: Text) -> Bool {
   db.requests.all_with_key(it => it.chapter, chapter_id).keys().any(ticket => db.sent.has(ticket))
 }

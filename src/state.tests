@@ -3,7 +3,7 @@
 
 const cells = Chapter { book_id: "biology", number: 1, title: "Cells", pages: 20 }
 
-fn request_by(teacher_id: Str) -> Request {
+pub fn request_by(teacher_id: Str) -> Request {
   need = Private(teacher_id, Need { needed_by: none, note: "" })
   Request { chapter_id: "cells", teacher_id, made_at: Moment.epoch(), need }
 }

@@ -3,6 +3,7 @@ import calls { Edit, Seen }
 import server/backend { Staff, Tx }
 import ./access
 import ./line { Turn }
+import ./ready_mail
 import ./state { Chapter, State, Work }
 
 pub type PagesOrZero = state.PagesOrZero
@@ -43,6 +44,7 @@ export mutation set_progress(
 export mutation finish(_: Staff, edit db: State, edit tx: Tx, id: Text) {
   (chapter, _) = in_progress(db, id)
   db.chapters.put(id, Chapter { ..chapter, stage: :finished(tx.now) })
+  ready_mail.queue_for(db, edit tx, id)
 }
 
 // For a chapter that was started by mistake. It goes where its remaining requests put it.

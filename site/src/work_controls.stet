@@ -39,7 +39,11 @@ pub view WorkControls(place: Place, pages_done: work.PagesOrZero) {
   var draft = Draft.of(pages_done)
 
   fn finish() {
-    if await dialog.confirm("Is {@name} finished?", accept: "Mark finished") {
+    if await dialog.confirm(
+      "Is {@name} finished?",
+      detail: "Each teacher who reserved it gets an email.",
+      accept: "Mark finished",
+    ) {
       message = "You've finished {@name}."
       await Server.work.finish(@id)
       toasts.show(message, kind: :success)
