@@ -20,11 +20,8 @@ export mutation reserve(
 ) {
   access.check_may_reserve(user)
   need.check_date(schedule.today(tx.now, zone))
-  for chapter_id in in_book_order(db, book_id, chapter_ids) {
-    if access.own_ticket(db, user, chapter_id) is none {
-      add_request(edit db, tx, chapter_id, need)
-    }
-  }
+  wanted = in_book_order(db, book_id, chapter_ids)
+  add_requests(edit db, tx, wanted.filter(id => access.own_ticket(db, user, id) is none), need)
 }
 
 fn in_book_order(db: State, book_id: Text, chapter_ids: [Text]) -> List<Text> {
@@ -38,14 +35,29 @@ fn in_book_order(db: State, book_id: Text, chapter_ids: [Text]) -> List<Text> {
   found
 }
 
-fn add_request(edit db: State, tx: Tx, chapter_id: Text, need: NeedDetails) {
-  db.last_ticket += 1
-  db.requests.insert(db.last_ticket, Request {
-    chapter_id,
-    teacher_id: tx.user_id,
-    made_at: tx.now,
-    need: need.private_to(tx.user_id),
-  })
+fn add_requests(edit db: State, tx: Tx, chapter_ids: [Text], need: NeedDetails) {
+  for chapter_id in chapter_ids {
+    // Each row is as it was, or else is a new request of this teacher's, with a new ticket.
+    invariant db.last_ticket >= old db.last_ticket
+    invariant every ticket: Int {
+      identical(db.requests.row(ticket), (old db).requests.row(ticket))
+        or ((old db).requests.row(ticket) is none
+          and old db.last_ticket < ticket <= db.last_ticket
+          and db.requests.row(ticket) is some(added)
+          and added.teacher_id == tx.user_id
+          and added.made_at == tx.now
+          and db.chapters.row(added.chapter_id) is not none)
+    }
+
+    _ = access.chapter(db, chapter_id)
+    db.last_ticket += 1
+    db.requests.insert(db.last_ticket, Request {
+      chapter_id,
+      teacher_id: tx.user_id,
+      made_at: tx.now,
+      need: need.private_to(tx.user_id),
+    })
+  }
 }
 
 // When some chapters would all be ready. The week is none if there's no estimate.

@@ -7,6 +7,7 @@ import server/private_rows { Private }
 import server/saved_state
 import server/store
 import ./roles { Role }
+import ./rules
 
 // A form shows the message that follows each `where`.
 pub type UserName = Text
@@ -124,7 +125,7 @@ pub const store_options: saved_state.Options = saved_state.Options {
     token_transport: :cookie,
     names: :confirmed_emails,
     // So that an admin who leaves can be removed by another. Any admin can then demote or disable
-    // the rest, so say that in your README.
+    // the rest.
     top_role: Role.admin.rank(),
   },
 }
@@ -134,78 +135,54 @@ pub State is saved_state.Stored {
   keeps_jobs = true
   staff_role = Role.transcriber.rank()  // The lowest rank for an export that takes `Staff`.
 
-  // This runs after every change, whichever mutation, job or sign-up made it. If a rule is broken,
-  // nothing is saved.
+  // A change that breaks a rule saves nothing. Each `proved require` says that no change does.
   fn rules(before: State, after: State, edit tx: saved_state.Tx) {
-    // A new table won't compile until it's listed here.
-    State { names, books, chapters, requests, last_ticket, sent, pace, unusual_weeks } = after
+    // A new table won't compile until it's listed here, as a reminder to give it a rule.
+    State {
+      names: _,
+      books: _,
+      chapters: _,
+      requests: _,
+      last_ticket: _,
+      sent: _,
+      pace: _,
+      unusual_weeks: _,
+    } = after
+
     is_transcriber = tx.role >= Role.transcriber.rank()
 
-    only_own_name = names.all_changes(before.names, (member_id, _, _) => member_id == tx.user_id)
-    tx.guard_rule("only staff can set someone else's name", only_own_name or is_transcriber)
+    may_name = is_transcriber or rules.only_own_name_changed(before, after, tx.user_id)
+    tx.guard_rule("only staff can set someone else's name", may_name)
 
-    same_catalog = books.all_changes(before.books, (_, _, _) => false)
-      and chapters.all_changes(before.chapters, (_, _, _) => false)
-      and sent.all_changes(before.sent, (_, _, _) => false)
-    tx.guard_rule(
-      "only the transcriber changes books and marks work",
-      same_catalog or is_transcriber,
-    )
+    may_work = is_transcriber or rules.books_and_work_are_unchanged(before, after)
+    kept_work = tx.keeps_rule("only the transcriber changes books and marks work", may_work)
+    proved require kept_work
 
-    same_pace =
-      pace == before.pace and unusual_weeks.all_changes(before.unusual_weeks, (_, _, _) => false)
-    tx.guard_rule("only the transcriber sets her pace", same_pace or is_transcriber)
+    may_pace = is_transcriber or rules.pace_is_unchanged(before, after)
+    kept_pace = tx.keeps_rule("only the transcriber sets her pace", may_pace)
+    proved require kept_pace
 
-    only_own_requests = requests.all_old_rows(before.requests, it => it.teacher_id == tx.user_id)
-      and requests.all_new_values(before.requests, it => it.teacher_id, id => id == tx.user_id)
-    tx.guard_rule("nobody makes, changes or withdraws another's request", only_own_requests)
+    is_own = rules.only_own_requests_changed(before, after, tx.user_id)
+    kept_own = tx.keeps_rule("nobody makes, changes or withdraws another's request", is_own)
+    proved require kept_own
 
-    // A new request takes a ticket that has never been used, and an old one keeps its chapter.
-    is_earned = requests.all_changes(before.requests, (ticket, old_request, new_request) => {
-      match (old_request, new_request) {
-        (none, some(added)) =>
-          before.last_ticket < ticket <= last_ticket and added.made_at == tx.now
-        (some(was), some(now)) => now.chapter_id == was.chapter_id and now.made_at == was.made_at
-        (_, none) => true
-      }
-    })
-
-    tx.guard_rule(
-      "seniority is only earned by asking",
-      is_earned and last_ticket >= before.last_ticket,
-    )
+    is_earned = rules.seniority_is_earned(before, after, tx.now)
+    kept_earned = tx.keeps_rule("seniority is only earned by asking", is_earned)
+    proved require kept_earned
   }
 
   // These are true of all the rows, and a new release tests them on the rows that it starts with.
   fn invariants(before: State, after: State, edit checks: saved_state.Checks) {
-    State { books, chapters, requests, sent, .. } = after
+    has_book = rules.chapters_have_books(before, after)
+    kept_books = checks.keeps_rule("every chapter is in a book", has_book)
+    proved require kept_books
 
-    has_book = chapters.all_new_values(before.chapters, it => it.book_id, id => books.has(id))
-      and books.all_changes(before.books, (id, _, _) => {
-        books.has(id) or chapters.count_by(it => it.book, id) == 0
-      })
+    has_chapter = rules.requests_have_chapters(before, after)
+    kept_chapters = checks.keeps_rule("every request is for a listed chapter", has_chapter)
+    proved require kept_chapters
 
-    checks.guard_rule("every chapter is in a book", has_book)
-
-    has_chapter = requests.all_new_values(
-      before.requests,
-      it => it.chapter_id,
-      id => chapters.has(id),
-    )
-      and chapters.all_changes(before.chapters, (id, _, _) => {
-        chapters.has(id) or requests.count_by(it => it.chapter, id) == 0
-      })
-
-    checks.guard_rule("every request is for a listed chapter", has_chapter)
-
-    has_request = sent.all_changes(
-      before.sent,
-      (ticket, _, at) => at is none or requests.has(ticket),
-    )
-      and requests.all_changes(
-        before.requests,
-        (ticket, _, request) => request is not none or not sent.has(ticket),
-      )
-    checks.guard_rule("every copy that's sent was asked for", has_request)
+    has_request = rules.copies_have_requests(before, after)
+    kept_requests = checks.keeps_rule("every copy that's sent was asked for", has_request)
+    proved require kept_requests
   }
 }

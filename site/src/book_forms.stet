@@ -69,6 +69,7 @@ view BookEditor(book: ListedBook, on.close) {
 
 // The focus goes back to the title, so that a table of contents can be typed without the mouse.
 pub view NewChapterForm(book_id: Text, next_number: Int) {
+  // allow(unchecked-edit): it only suggests the next number, and replaces nothing.
   <form
     class="card new-chapter"
     on.submit={
