@@ -1,29 +1,86 @@
 // How requests become places in the line.
 import ./state { State }
 
-// The ids of the chapters in the line. Those in progress come first, in the order that they were
-// started, so no withdrawal can move them.
+// The chapter of each request that still stands, in the order of their tickets.
+spec fn requested(db: State) -> [Text] { db.requests.entries().map(entry => entry.1.chapter_id) }
+
+spec fn is_started(db: State, id: Text) -> Bool { db.chapters.row(id)?.stage is some(:started(_)) }
+
+spec fn is_waiting(db: State, id: Text) -> Bool { db.chapters.row(id)?.stage is some(:waiting) }
+
+// The ids of the chapters in the line, from its front.
 pub fn line_up(db: State) -> List<Text> {
-  started = db.chapters.all_by(it => it.started).keys()
-  wanted = db.requests.all().values().map(request => request.chapter_id)
-  merge(started + wanted.filter(id => db.chapters.get(id)?.stage is some(:waiting)))
+  // No chapter has two places.
+  claim has_no_repeats(result)
+
+  // The line has every chapter that's started, or is waiting and wanted, and no others.
+  claim every id: Text {
+    result.has(id) == (is_started(db, id) or (is_waiting(db, id) and requested(db).has(id)))
+  }
+
+  // A waiting chapter is only ahead of another if that's waiting too, and it has a request that's
+  // senior to all of that one's.
+  claim every i in 0..result.size {
+    every j in 0..i {
+      if is_waiting(db, result[j]) {
+        is_waiting(db, result[i]) and is_asked_first(requested(db), result[j], result[i])
+      }
+    }
+  }
+
+  in_progress(db) + waiting(db)
+}
+
+// These go in the order that they were started, so no withdrawal can move them.
+fn in_progress(db: State) -> List<Text> {
+  claim every id: Text { result.has(id) == is_started(db, id) }
+  claim has_no_repeats(result)
+  claim every i in 1..result.size { start_time(db, result[i - 1]) <= start_time(db, result[i]) }
+
+  started = db.chapters.all().keys().filter(id => db.chapters.get(id)?.stage is some(:started(_)))
+  started.sorted_by(id => start_time(db, id))
+}
+
+fn start_time(db: State, id: Text) -> Moment {
+  if db.chapters.get(id)?.stage is some(:started(work)) { work.since } else { Moment.epoch() }
+}
+
+fn waiting(db: State) -> List<Text> {
+  claim every id: Text {
+    result.has(id) == (is_waiting(db, id) and requested(db).has(id))
+  }
+
+  claim has_no_repeats(result)
+  claim every i in 0..result.size {
+    every j in 0..i { is_asked_first(requested(db), result[j], result[i]) }
+  }
+
+  wanted = db.requests.all().to_list().map(entry => entry.1.chapter_id)
+  prove identical(wanted[..], requested(db))
+  merge(wanted).filter(id => db.chapters.get(id)?.stage is some(:waiting))
+}
+
+spec fn has_no_repeats(ids: [Text]) -> Bool {
+  every i in 0..ids.size {
+    every j in 0..i { ids[j] != ids[i] }
+  }
+}
+
+// Whether every request for the second chapter comes after one for the first.
+spec fn is_asked_first(wanted: [Text], first: Text, second: Text) -> Bool {
+  every at in 0..wanted.size {
+    if wanted[at] == second { wanted[..at].has(first) }
+  }
 }
 
 // `wanted` has the chapter of each remaining request, the most senior first. Returns each of those
 // chapters once, in the order of their earliest requests.
 pub fn merge(wanted: [Text]) -> List<Text> {
   claim every id: Text { result.has(id) == wanted.has(id) }
-  claim every i in 0..result.size {
-    every j in 0..i { result[j] != result[i] }
-  }
+  claim has_no_repeats(result)
 
-  // A chapter is only ahead of another if it was asked for before every request for that one.
   claim every i in 0..result.size {
-    every j in 0..i {
-      every at in 0..wanted.size {
-        if wanted[at] == result[i] { wanted[..at].has(result[j]) }
-      }
-    }
+    every j in 0..i { is_asked_first(wanted, result[j], result[i]) }
   }
 
   var line = List<Text>(), placed = Set<Text>()

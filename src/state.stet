@@ -58,17 +58,12 @@ pub fn Stage.pages_done(self) -> PagesOrZero {
   if self is :started(work) { work.pages_done } else { 0 }
 }
 
-pub data ChapterIndexes {
-  book: store.Index<Text>,
-  number: store.Index<(Text, Int)>,
-  started: store.Index<Moment>,
-}
+pub data ChapterIndexes { book: store.Index<Text>, number: store.Index<(Text, Int)> }
 
 pub ChapterIndexes is store.Indexes<Text, Chapter> {
   fn add_keys(edit self, _id: Text, chapter: Chapter) {
     @book.add(chapter.book_id)
     @number.add_unique((chapter.book_id, chapter.number))
-    if chapter.stage is :started(work) { @started.add(work.since) }
   }
 }
 
