@@ -1,14 +1,20 @@
+import calls { Edit, Seen }
 import server/access_test { Customer }
-import server/scenarios { anonymous }
+import server/request_search
+import server/scenarios { TestClient, anonymous }
 import server/two_worlds
 import ./account { joined, signed_in }
-import ./chapters { list_book }
+import ./chapters { ChapterDetails, ListedChapter, list_book }
 import ./main { play }
 import ./needs { NeedDetails, no_need, set_need }
 import ./estimates { day }
+import ./pace { set_pace }
 import ./people { invited }
 import ./requests { ask_for, first_book }
+import ./reservations { give_up, reservation }
+import ./work { complete }
 import ./books
+import ./copies
 
 // This fails if a user can see or change what's another's, or use what's only for staff. It finds
 // each export by itself, so only what's meant to be shared is listed.
@@ -57,6 +63,13 @@ test "a teacher can't tell who else asked for a chapter, by when or with what no
   })
 }
 
+// This sends generated requests, moves the clock and restarts the server. It fails at a panic, a
+// 500 or a broken rule, which usually means that a mutation is missing a refusal.
+test "no request breaks a rule" (seed: request_search.Seed) with scenarios {
+  set_time_limit(10m)
+  request_search.run(play, seed, set_up_users)
+}
+
 // List what a lower role may use after `except`, so that a route that's added later is refused too.
 const only_for_admins = """
   /_calls/people/* except /_calls/people/list /_calls/people/invite /_calls/people/withdraw
@@ -70,10 +83,7 @@ fn set_up_users(name: Str) -> Customer {
   expect signed_out.post("/_calls/sign_out", "").status() == 204
   ((clerk, _), (leaver, leaver_id)) =
     (invited("clerk-{name}", :transcriber), invited("left-{name}", :transcriber))
-  ids = list_book(admin, "Book {name.size}", [10, 20])
-  book_id = copy (admin.send(Server.books.list()).last() else panic("it was just listed")).id
-  user.send(Server.requests.reserve(book_id, ids, no_need))
-  set_need(user, 1, "2027-06-01", "For {name}'s student")
+  use_every_feature(admin, user, name)
   Customer {
     people: [user],
     staff: [copy admin, copy clerk],  // They may see every user's data.
@@ -84,4 +94,27 @@ fn set_up_users(name: Str) -> Customer {
     refused: [(signed_out, "/_calls/account/me"), (clerk, only_for_admins)],
     leavers: [(leaver, admin.new_call(Server.people.set_disabled(leaver_id, true)))],
   }
+}
+
+// The generated requests are variations on these, so this takes a book through each of its stages.
+fn use_every_feature(admin: TestClient, teacher: TestClient, name: Str) {
+  ids = list_book(admin, "Book {name.size}", [10, 20, 5])
+  book_id = copy (admin.send(Server.books.list()).last() else panic("it was just listed")).id
+  teacher.send(Server.requests.reserve(book_id, ids[..2], no_need))
+  set_need(teacher, 1, "2027-06-01", "For {name}'s student")
+  set_pace(admin, 10)
+
+  spare = copy admin.send(Server.books.one(book_id)).chapters[2].chapter
+  longer = ChapterDetails { ..spare.details, pages: 6 }
+  _ = admin.send(Server.chapters.update(spare.id, Edit.of(spare.details, longer)))
+  admin.send(Server.chapters.remove(Seen.of(ListedChapter { ..spare, details: longer })))
+
+  complete(admin, ids[1])
+  ticket = reservation(teacher, 2).withdrawal.ticket
+  admin.send(Server.copies.mark_sent(ticket))
+  admin.send(Server.copies.mark_unsent(ticket))
+  admin.send(Server.work.reopen(ids[1]))
+  _ = admin.send(Server.work.set_progress(ids[1], Edit.of(0, 3)))
+  admin.send(Server.work.put_back(ids[1]))
+  give_up(teacher, 2)
 }
