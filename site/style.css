@@ -14,6 +14,7 @@
 .brand { font-family: var(--font-heading); font-size: 1.15rem }
 .brand .braille { color: var(--primary-text) }
 .account { display: flex; align-items: center; gap: 0.5rem; color: inherit; text-decoration: none }
+.problem { padding: 12vh 1rem; text-align: center }
 .short-form { width: 100%; max-width: 28rem }
 
 /* Signing in */
@@ -72,6 +73,7 @@ td.chapter strong { display: block; font-weight: 600 }
 td.chapter small, td.needed small { display: block; font-weight: 400 }
 td.needed { max-width: 15rem; white-space: normal; overflow-wrap: anywhere }
 td.needed time { white-space: nowrap }
+td dialog { text-align: start; white-space: normal }
 .book-link { color: inherit; text-decoration: none }
 .book-link:hover { text-decoration: underline }
 
@@ -96,8 +98,9 @@ td.needed time { white-space: nowrap }
 :root:has(.reserve) { scroll-padding-bottom: 12rem }
 
 /* The line */
+.stats { padding-bottom: 1rem }
 .stats dd:first-of-type { font-size: 1.6rem }
-.line { display: grid; gap: 1.25rem; margin-top: 0.75rem }
+.line { display: grid; gap: 1.25rem; outline: none }
 .week { display: grid; grid-template-columns: 13rem minmax(0, 1fr); gap: 0.5rem 1rem; align-items: start }
 .week > header { padding-top: 0.8rem }
 .week h2 { font-size: 1.1rem }
@@ -156,6 +159,8 @@ td.needed time { white-space: nowrap }
 .planned-weeks li { margin: 0 }
 .planned-week {
   display: grid;
+  justify-content: start;
+  gap: 0;
   width: 100%;
   padding: 0.6rem 0.8rem;
   border: 1px solid var(--border);

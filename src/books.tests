@@ -83,3 +83,31 @@ test "a book isn't removed from a screen that hasn't shown its new chapter" {
     expect tess.send(Server.books.remove(Seen.of(seen))) fails e and e.code == "changed_elsewhere"
   })
 }
+
+test "a teacher who opens one of the transcriber's screens is told why not" with test_tabs {
+  play(() => {
+    tab = joined("Ann").open_tab("/")
+    expect tab.texts(css("nav a")) == ["The line", "My chapters", "Books"]
+    tab.visit("/pace")
+    expect tab.texts(css("h1")) == ["You don't have permission to do that."]
+    tab.visit("/books/gone")
+    expect tab.texts(css("h1")) == ["That book is no longer listed."]
+  })
+}
+
+test "a teacher can't rename or remove a book" with test_tabs {
+  play(() => {
+    _ = list_book(transcriber(), "Biology", [24, 18])
+    ann = joined("Ann")
+    expect ann.open_tab("/books").texts(css(".book small")) == ["2 chapters · 42 pages"]
+    expect not open_book(ann, "Biology").is_visible("Edit book")
+    book = copy ann.send(Server.books.list())[0]
+    renaming = Server.books.update(book.id, Edit.of(book.details, BookDetails {
+      title: "Mine",
+      edition: "",
+    }))
+
+    expect ann.send(renaming) fails e and e.kind is :forbidden
+    expect ann.send(Server.books.remove(Seen.of(book))) fails e and e.kind is :forbidden
+  })
+}

@@ -64,7 +64,7 @@ fn Place.new(db: State, user: User, turn: Turn, standing: Standing, day: Date) -
   }
 }
 
-pub data Line { places: List<Place>, pace: Int?, this_week: Date }
+pub data Line { places: List<Place>, pace: Int?, this_week: Date, weeks_off: List<Date> }
 
 export query whole(user: User, db: State, now: Now, zone: ServerZone) -> Line {
   current = schedule.current(db, now, zone)
@@ -74,5 +74,6 @@ export query whole(user: User, db: State, now: Now, zone: ServerZone) -> Line {
     if standing.status is :waiting { waiting_ahead += 1 }
   }
 
-  Line { places, pace: db.pace, this_week: current.day.monday() }
+  weeks_off = schedule.plannable_weeks(current.day).filter(it => db.unusual_weeks.get(it) == 0)
+  Line { places, pace: db.pace, this_week: current.day.monday(), weeks_off }
 }

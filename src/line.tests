@@ -26,7 +26,7 @@ test "teachers who want one chapter share the place of its earliest request" wit
     tab = ann.open_tab("/")
     expect tab.texts(css(".place h3"))
       == ["Chapter 3: Biology 3", "Chapter 1: Biology 1", "Chapter 2: Biology 2"]
-    expect tab.texts(css(".place .position")) == ["1", "2", "3"]
+    expect tab.texts(css(".place .position")) == ["Place 1", "Place 2", "Place 3"]
     expect tab.texts(css(".place .wanted")) == ["You and 1 other", "You", "1 teacher"]
     expect tab.texts(css("#in-line dd")) == ["3 chapters", "73 pages to go"]
     expect not tab.has_text(css(".line"), "Bo")

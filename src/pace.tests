@@ -98,6 +98,9 @@ test "a week off delays what comes after it, until it's a usual week again" with
     expect tab.texts(css(".planned-week strong"))[..3] == ["25 pages", "Week off", "25 pages"]
     expect ready_weeks(tess) == ["2027-03-01", "2027-03-15", "2027-03-22"]
 
+    expect tess.open_tab("/").texts(css("#pace dd"))
+      == ["25 pages a week", "Off in the week of Mar 8"]
+
     tab.click("Week of Mar 8, 2027: Week off")
     tab.type("Pages that week", "")
     tab.click("Save this week")

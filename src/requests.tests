@@ -33,7 +33,7 @@ test "a teacher reserves the ticked chapters, and sees which ones are shared" wi
     expect tab.is_visible("2 chapters · 42 pages")
     tab.click("Reserve")
     tab.click("Reserve 2 chapters")
-    expect tab.texts(css("td.wanted")) == ["You", "You and 1 other", "1 teacher", "Nobody yet"]
+    expect tab.texts(css("td.wanted")) == ["You", "You and 1 other", "1 teacher", "Nobody"]
     expect tab.is_disabled("1. Biology 1") and tab.is_disabled("Reserve")
     tab.click("Tick all")
     expect tab.is_visible("2 chapters · 43 pages")
@@ -87,7 +87,8 @@ test "a chapter or a book can't be removed from under a request" with test_tabs 
   play(() => {
     tess = transcriber()
     ask_for(joined("Ann"), list_book(tess, "Biology", [24])[0])
-    expect not open_book(tess, "Biology").is_visible("Remove chapter 1")
+    tab = open_book(tess, "Biology")
+    expect not tab.is_visible("Remove chapter 1") and not tab.is_visible("Remove book")
     page = tess.send(Server.books.one(first_book(tess)))
     refusal = "Chapter 1 has been reserved, so it can't be removed."
     expect tess.send(Server.chapters.remove(Seen.of(page.chapters[0].chapter))) fails e

@@ -1,5 +1,5 @@
 import test_tabs { css }
-import server/scenarios { TestClient, anonymous, kill, start }
+import server/scenarios { TestClient, anonymous, kill, start, wait }
 import ./account { joined, signed_in }
 import ./books { transcriber }
 import ./chapters { list_book }
@@ -40,6 +40,7 @@ test "when its first requester withdraws, a chapter falls back to the next one's
     expect order(cy) == [1, 2, 3]
     tab.click("Withdraw Biology, chapter 1")
     tab.click("Withdraw")
+    expect tab.is_visible("Your request has been withdrawn.")
     expect tab.is_visible("You haven't reserved any chapters yet.")
 
     kill()
@@ -109,5 +110,22 @@ test "an old screen can't withdraw a newer request, or one whose effect has chan
       and e.message.contains("already been withdrawn")
     expect cy.send(Server.reservations.withdraw(Seen.of(cys))) fails e
       and e.code == "changed_elsewhere"
+  })
+}
+
+test "a teacher is asked again if the effect changes while the question is open" with test_tabs {
+  play(() => {
+    (ann, _, cy, _) = three_teachers(transcriber())
+    tab = cy.open_tab("/mine")
+    tab.click("Withdraw Biology, chapter 1")
+    expect tab.has_text(css("dialog"), "so it keeps its place")
+    give_up(ann, 1)
+    wait(30s)
+    tab.click("Withdraw")
+    expect tab.has_text(css("body"), "changed since") and order(cy) == [2, 1, 3]
+    tab.click("Withdraw Biology, chapter 1")
+    expect tab.has_text(css("dialog"), "so it leaves the line")
+    tab.click("Withdraw")
+    expect order(cy) == [2, 3]
   })
 }

@@ -41,6 +41,7 @@ test "the transcriber starts a chapter, notes her progress and finishes it" with
 
     tab.click("Finish Biology, chapter 1")
     tab.click("Mark finished")
+    expect tab.is_visible("You've finished Biology, chapter 1.")
     expect tab.texts(css(".place h3")) == ["Chapter 2: Biology 2", "Chapter 3: Biology 3"]
     expect ann.open_tab("/mine").texts(css("td.standing")) == ["Finished"]
   })

@@ -5,7 +5,7 @@ import ./account_screen
 import ./book_screen
 import ./books_screen
 import ./copies_screen
-import ./layout { Entrance }
+import ./layout { Entrance, Layout }
 import ./line_screen
 import ./mine_screen
 import ./pace_screen
@@ -17,12 +17,14 @@ const config = site.Config {}
 
 // This takes a screen's place if there's no such address, or if a query that the screen awaits is
 // refused.
-view ErrorPage(error: CallError) at else in Entrance {
+view ErrorPage(error: CallError) at else in Layout {
   // If a session has just ended, the layout is already offering a sign-in.
   if error.kind is :signed_out and not Server.session_ended {
-    <SignInForm/>
+    <Entrance><SignInForm/></Entrance>
   } else {
-    <h1>{error.message}</h1>
-    <a href="/">"Go to the line"</a>
+    <div class="stack problem">
+      <h1>{error.message}</h1>
+      <a href="/">"Go to the line"</a>
+    </div>
   }
 }

@@ -25,24 +25,23 @@ pub view NewBookDialog(on.close) {
   </dialog.Dialog>
 }
 
-pub view BookButtons(book: ListedBook) {
+pub view BookButtons(book: ListedBook, may_remove: Bool) {
   live decision = calls.deciding_on(book)
   var is_editing = false
 
+  fn remove() {
+    question = "Remove {book.details.title} and its chapters?"
+    if await dialog.confirm(question, accept: "Remove", is_destructive: true) {
+      await Server.books.remove(@decision.seen)
+      router.replace("/books")
+    }
+  }
+
   <div class="row">
     <button on.click={@is_editing = true}>"Edit book"</button>
-    <button
-      class="ghost"
-      on.click={
-        question = "Remove {book.details.title} and its chapters?"
-        if await dialog.confirm(question, accept: "Remove", is_destructive: true) {
-          await Server.books.remove(@decision.seen)
-          router.replace("/books")
-        }
-      }
-    >
-      "Remove book"
-    </button>
+    if may_remove {
+      <button class="ghost" on.click={await remove()}>"Remove book"</button>
+    }
     if @is_editing { <BookEditor book={book} on.close={@is_editing = false}/> }
   </div>
 }

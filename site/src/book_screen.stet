@@ -23,7 +23,9 @@ view BookScreen(id: Text) at "/books/{id}" in Shell {
       <p>{@details.edition}</p>
       <p>{words.book_size(@page.book.chapter_count, @page.book.pages)}</p>
     </hgroup>
-    if @me.is_transcriber { <BookButtons book={@page.book}/> }
+    if @me.is_transcriber {
+      <BookButtons book={@page.book} may_remove={@page.chapters.all(row => row.may_remove)}/>
+    }
   </header>
   <ChapterTable page={@page} is_transcriber={@me.is_transcriber} ticked={edit @ticked}/>
   if @me.is_transcriber {

@@ -25,13 +25,15 @@ pub view Layout(children: view()) {
   if Server.session_ended { <title>"Sign in again"</title> }
 }
 
-// Goes around the screens that a visitor can see.
-pub view Entrance(children: view()) in Layout {
+// The frame of a screen that a visitor can see.
+pub view Entrance(children: view()) {
   <main class="flow narrow entrance">
     <p class="wordmark"><Braille text="one place"/>"One Place per Braille Book"</p>
     children()
   </main>
 }
+
+pub view VisitorLayout(children: view()) in Layout { <Entrance>children()</Entrance> }
 
 // Goes around the screens that need an account.
 pub view Shell(children: view()) in Layout {

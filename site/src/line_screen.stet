@@ -1,4 +1,5 @@
 // The waiting line, which is everyone's first screen.
+import locale
 import time { Date }
 import ../../src/account
 import ../../src/line { Line, Place }
@@ -29,7 +30,8 @@ view LineScreen() at "/" in Shell {
   if @whole.places.is_empty() {
     <p class="empty">"Nobody is waiting. The next chapter to be reserved goes first."</p>
   } else {
-    <div class="line">
+    // When a button goes, the nearest element with a tabindex gets the focus.
+    <div class="line" tabindex="-1">
       for week in by_week(@whole.places) key week.monday {
         <WeekSection week={week} this_week={@whole.this_week} is_transcriber={@me.is_transcriber}/>
       }
@@ -50,6 +52,7 @@ view LineFigures(whole: Line) {
     <div id="pace">
       <dt>"Usual pace"</dt>
       <dd>{whole.pace.map(pages => "{words.pages(pages)} a week") else "Not set yet"}</dd>
+      if not whole.weeks_off.is_empty() { <dd>{weeks_off(whole.weeks_off)}</dd> }
     </div>
     if whole.places.last() is some(last) {
       <div id="clear">
@@ -58,6 +61,11 @@ view LineFigures(whole: Line) {
       </div>
     }
   </dl>
+}
+
+fn weeks_off(mondays: [Date]) -> Text {
+  days = locale.list(mondays.map(monday => locale.date(monday, :month_and_day)))
+  "Off in the {if mondays.size == 1 { "week" } else { "weeks" }} of {days}"
 }
 
 data Week { monday: Date?, places: List<Place> }

@@ -9,13 +9,18 @@ import ./work_controls { StartButton, WorkControls }
 pub view PlaceRow(place: Place, is_transcriber: Bool) {
   live is_started = place.standing.status is :started
 
-  <li class="place" class.mine={place.is_mine}>
-    <span class="position">"{place.standing.position else 0}"</span>
+  <li class="place" class.mine={place.is_mine} tabindex="-1">
+    <span class="position">
+      <span class="sr-only">"Place "</span>"{place.standing.position else 0}"
+    </span>
     <div class="what">
       <h3>{words.chapter_title(place.name)}</h3>
       <p class="muted"><BookLink name={place.name}/>" · {words.pages(place.pages)}"</p>
       if @is_started { <Progress place={place}/> }
       if not place.requesters.is_empty() { <Requesters place={place}/> }
+      if place.teacher_count == 0 {
+        <p class="muted">"Everyone who wanted this has withdrawn."</p>
+      }
     </div>
     if not is_transcriber {
       <span class="badge wanted" class.primary={place.is_mine}>

@@ -13,7 +13,7 @@ pub fn book_size(chapter_count: Int, page_count: Int) -> Text {
 
 pub fn wanted_by(teacher_count: Int, is_mine: Bool) -> Text {
   match (teacher_count, is_mine) {
-    (0, _) => "Nobody yet"
+    (0, _) => "Nobody"
     (1, true) => "You"
     (_, true) => "You and {(teacher_count - 1).with_noun("other", "others")}"
     (_, false) => teacher_count.with_noun("teacher", "teachers")

@@ -65,7 +65,7 @@ pub view WorkControls(place: Place, pages_done: work.PagesOrZero) {
       on.submit={await Server.work.set_progress(@id, form)}
     >
       <label>"Pages done" <input inputmode="numeric" value={edit @draft} required/></label>
-      <button class="small">"Save progress"</button>
+      <button>"Save progress"</button>
     </form>
     <button class="ghost small end" aria-label="Put back {@name}" on.click={await put_back()}>
       "Put back"
