@@ -1,8 +1,8 @@
 import test_tabs { css }
 import server/scenarios { TestClient, becomes_true }
 import ./account { joined }
-import ./books { transcriber }
-import ./chapters { list_book }
+import ./books { BookDetails, transcriber }
+import ./chapters { ChapterDetails, list_book }
 import ./main { play }
 import ./needs { no_need }
 import ./requests { ask_for, first_book }
@@ -49,5 +49,20 @@ test "an empty line says so, and fills without a reload" with test_tabs {
     expect tab.has_text(css(".empty"), "Nobody is waiting.")
     ask_for(joined("Ann"), ids[0])
     expect becomes_true(15s, () => tab.is_visible("Chapter 1: Biology 1"))
+  })
+}
+
+test "two editions of a chapter have a place each, and say which they are" with test_tabs {
+  play(() => {
+    (tess, ann) = (transcriber(), joined("Ann"))
+    for (edition, pages) in [("3rd", 24), ("", 30)] {
+      id = tess.send(Server.books.add(BookDetails { title: "Biology", edition }))
+      tess.send(Server.chapters.add(id, ChapterDetails { number: 1, title: "Cells", pages }))
+      chapter_ids = ann.send(Server.books.one(id)).chapters.map(row => row.chapter.id)
+      ann.send(Server.requests.reserve(id, chapter_ids, no_need))
+    }
+
+    expect ann.open_tab("/").texts(css(".place h3 + p"))
+      == ["Biology (3rd) · 24 pages", "Biology · 30 pages"]
   })
 }

@@ -36,14 +36,18 @@ test "the transcriber starts a chapter, notes her progress and finishes it" with
     tab.type("Pages done", "10")
     tab.click("Save progress")
     expect tab.texts(css("#in-line dd")) == ["3 chapters", "63 pages to go"]
-    expect ann.open_tab("/").is_visible("10 of 24 pages done")
+    watching = ann.open_tab("/")
+    expect watching.is_visible("10 of 24 pages done")
+    expect watching.count(css(`progress[value="10"][max="24"]`)) == 1
     expect ann.open_tab("/mine").texts(css("td.standing")) == ["In progress"]
 
     tab.click("Finish Biology, chapter 1")
     tab.click("Mark finished")
     expect tab.is_visible("You've finished Biology, chapter 1.")
     expect tab.texts(css(".place h3")) == ["Chapter 2: Biology 2", "Chapter 3: Biology 3"]
-    expect ann.open_tab("/mine").texts(css("td.standing")) == ["Finished"]
+    watching.visit("/mine")
+    expect watching.texts(css("td.standing")) == ["Finished"]
+    expect watching.texts(css(".stats dd")) == ["0 chapters"]
   })
 }
 
