@@ -87,6 +87,7 @@ export mutation remove(_: Staff, edit db: State, seen: Seen<ListedBook>) {
     chapters.remove_unwanted(edit db, chapter_id)
   }
 
+  // The proof that every chapter is in a book rests on this test.
   if db.chapters.count_by(it => it.book, id) > 0 { panic("its chapters have just been removed") }
   db.books.remove(id)
 }

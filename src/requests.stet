@@ -49,7 +49,7 @@ fn add_requests(edit db: State, tx: Tx, chapter_ids: [Text], need: NeedDetails) 
           and db.chapters.row(added.chapter_id) is not none)
     }
 
-    _ = access.chapter(db, chapter_id)
+    _ = access.chapter(db, chapter_id)  // This refuses a chapter that isn't listed.
     db.last_ticket += 1
     db.requests.insert(db.last_ticket, Request {
       chapter_id,
