@@ -39,6 +39,7 @@ pub type Pages = Int where 1 <= it <= 9_999, "Enter from 1 to 9,999 pages."
 
 pub type PagesOrZero = Int where 0 <= it <= 9_999, "Enter from 0 to 9,999 pages."
 
+// `since` puts the chapters in progress in order.
 pub data Work { since: Moment, pages_done: PagesOrZero = 0 }
 
 // A waiting chapter is only in the line while a teacher wants it.

@@ -22,7 +22,7 @@ export mutation start(_: Staff, edit db: State, edit tx: Tx, seen: Seen<Turn>) {
     line.turn_of(db, id),
     "That chapter has moved in the line. Have another look.",
   )
-  db.chapters.put(id, Chapter { ..chapter, stage: :started(Work { since: tx.now }) })
+  db.chapters.put(id, Chapter { ..chapter, stage: :started(new_work(db, tx.now)) })
 }
 
 export mutation set_progress(
@@ -61,7 +61,20 @@ export mutation reopen(_: Staff, edit db: State, edit tx: Tx, id: Text) {
     fail calls.invalid("A copy of that chapter has been sent. Mark it unsent first.")
   }
 
-  db.chapters.put(id, Chapter { ..chapter, stage: :started(Work { since: tx.now }) })
+  db.chapters.put(id, Chapter { ..chapter, stage: :started(new_work(db, tx.now)) })
+}
+
+// Chapters in progress go by their start times. Two starts can share a millisecond, and a clock can
+// be set back, so the time is moved on where that would let this chapter pass another.
+fn new_work(db: State, now: Moment) -> Work {
+  var since = now
+  for chapter in db.chapters.all().values() {
+    if chapter.stage is :started(work) and work.since >= since {
+      since = Moment.from_ms(work.since.ms() + 1)
+    }
+  }
+
+  Work { since }
 }
 
 fn in_progress(db: State, id: Str) -> (Chapter, Work) {

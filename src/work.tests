@@ -1,6 +1,6 @@
 import tasks
 import test_tabs { css }
-import server/scenarios { TestClient }
+import server/scenarios { TestClient, move_clock }
 import ./books { transcriber }
 import ./chapters { ChapterDetails, open_book }
 import ./line { order }
@@ -61,6 +61,24 @@ test "a started chapter keeps its place, even if every teacher withdraws" {
     expect order(ann) == [1, 2, 3]
     give_up(cy, 1)
     expect order(ann) == [1, 2, 3]
+  })
+}
+
+test "chapters in progress stay in the order that they were started, even if the clock is set back" {
+  step_back = each(0s, 30s, 1h)  // The store's clock stands still through a short one.
+  play(() => {
+    tess = transcriber()
+    (_, _, _, ids) = three_teachers(tess)
+    complete(tess, ids[0])
+    begin(tess, ids[2])
+    move_clock(-step_back)
+    begin(tess, ids[1])
+    expect order(tess) == [3, 2]
+    move_clock(-step_back)
+    tess.send(Server.work.reopen(ids[0]))
+    expect order(tess) == [3, 2, 1]
+    _ = tess.send(Server.work.set_progress(ids[1], Edit.of(0, 5)))
+    expect order(tess) == [3, 2, 1]
   })
 }
 
