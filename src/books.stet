@@ -78,10 +78,12 @@ export mutation remove(_: Staff, edit db: State, seen: Seen<ListedBook>) {
   id = seen.value.id
   seen.check_unchanged(ListedBook(db, id, access.book(db, id)))
   for chapter_id in db.chapters.all_with_key(it => it.book, id).keys() {
-    // Each chapter is as it was, or else has gone and had no requests.
+    // Each chapter is as it was, or else has gone, and was neither reserved nor in progress.
     invariant every other: Text {
       identical(db.chapters.row(other), (old db).chapters.row(other))
-        or (db.chapters.row(other) is none and db.requests.count_by(it => it.chapter, other) == 0)
+        or (db.chapters.row(other) is none
+          and db.requests.count_by(it => it.chapter, other) == 0
+          and (old db).chapters.row(other)?.stage is not some(:started(_)))
     }
 
     chapters.remove_unwanted(edit db, chapter_id)

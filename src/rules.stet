@@ -1,6 +1,6 @@
 // What each of the store's rules tests, given the State before a change and after it. state.stet
 // runs them on every change, whichever mutation or job made it.
-import ./state { State }
+import ./state { Stage, State }
 
 // ## How rows may change
 
@@ -35,6 +35,41 @@ pub fn seniority_is_earned(before: State, after: State, now: Moment) -> Bool {
         some(was) => request.chapter_id == was.chapter_id and request.made_at == was.made_at
       }
     })
+}
+
+// A stage is none for a chapter that isn't listed. A finished chapter never waits again, where it
+// would take up time twice, and one in progress is never removed.
+table may_follow(was: Stage?, next: Stage?, is_wanted: Bool) -> Bool {
+  none               | some(:waiting)         | _                          => true
+  some(:waiting)     | some(:waiting) or none | _                          => true
+  some(:waiting)     | some(:started(_))      | true                       => true
+  some(:started(_))  | some(_)                | _                          => true
+  some(:finished(_)) | some(:finished(_)) or some(:started(_)) or none | _ => true
+  _                  | _                      | _                          => false
+}
+
+pub fn stages_go_in_order(before: State, after: State) -> Bool {
+  after.chapters.all_changes(before.chapters, (id, old_chapter, new_chapter) => {
+    is_wanted = after.requests.count_by(it => it.chapter, id) > 0
+    may_follow(old_chapter?.stage, new_chapter?.stage, is_wanted)
+  })
+}
+
+// A chapter that's started or reopened goes behind all that are in progress, and stays there.
+pub fn work_keeps_its_turn(before: State, after: State) -> Bool {
+  after.chapters.all_changes(before.chapters, (_, old_chapter, new_chapter) => {
+    match (old_chapter?.stage, new_chapter?.stage) {
+      (some(:started(was)), some(:started(work))) => work.since == was.since
+      (_, some(:started(work))) => all_started_before(before, work.since)
+      else => true
+    }
+  })
+}
+
+fn all_started_before(db: State, moment: Moment) -> Bool {
+  db.chapters.all()
+    .values()
+    .all(it => if it.stage is :started(work) { work.since < moment } else { true })
 }
 
 // ## How rows agree with one another

@@ -165,6 +165,14 @@ pub State is saved_state.Stored {
     is_earned = rules.seniority_is_earned(before, after, tx.now)
     kept_earned = tx.keeps_rule("seniority is only earned by asking", is_earned)
     proved require kept_earned
+
+    is_in_order = rules.stages_go_in_order(before, after)
+    kept_order = tx.keeps_rule("a chapter goes through its stages in order", is_in_order)
+    proved require kept_order
+
+    is_in_turn = rules.work_keeps_its_turn(before, after)
+    kept_turn = tx.keeps_rule("no chapter passes one that's in progress", is_in_turn)
+    proved require kept_turn
   }
 
   // These are true of all the rows, and a new release tests them on the rows that it starts with.

@@ -13,15 +13,32 @@ fn take_ticket(edit current: State, take request: Request) {
   current.requests.put(current.last_ticket, request)
 }
 
-// Returns whether the rules let `user_id` make this edit, starting from a State in which Ann has
-// reserved a chapter. She has ticket 2, and ticket 1 has been withdrawn.
+fn started_at(second: u8) -> Stage { :started(Work { since: Moment.from_seconds(second) }) }
+
+const finished = Stage.finished(Moment.epoch())
+
+// Ann has reserved Cells, and nobody wants Genes. She has ticket 2, and ticket 1 has been
+// withdrawn.
+fn sample(cells_stage: Stage = :waiting, genes_stage: Stage = :waiting) -> State {
+  var db = State {}
+  db.books.insert("biology", Book { title: "Biology", edition: "" })
+  db.chapters.insert("cells", Chapter { ..cells, stage: cells_stage })
+  db.chapters.insert("genes", Chapter { ..cells, number: 2, stage: genes_stage })
+  db.requests.insert(2, request_by("ann"))
+  db.last_ticket = 2
+  db
+}
+
+// Returns whether the rules let `user_id` make this edit to the sample.
 fn is_allowed(user_id: Str, role: Int = 0, make_edit: fn(edit State)) -> Bool {
-  var before = State {}
-  before.books.insert("biology", Book { title: "Biology", edition: "" })
-  before.chapters.insert("cells", cells)
-  before.chapters.insert("genes", Chapter { ..cells, number: 2 })
-  before.requests.insert(2, request_by("ann"))
-  before.last_ticket = 2
+  is_allowed_from(sample(), user_id, role, make_edit)
+}
+
+fn transcriber_may(before: State, make_edit: fn(edit State)) -> Bool {
+  is_allowed_from(before, "tess", Role.transcriber.rank(), make_edit)
+}
+
+fn is_allowed_from(before: State, user_id: Str, role: Int, make_edit: fn(edit State)) -> Bool {
   var after = copy before, tx = saved_state.fake_tx(user_id, Moment.epoch(), role)
   make_edit(edit after)
   saved_state.run_rules(before, after, edit tx)
@@ -88,4 +105,38 @@ test "every copy that's sent was asked for" {
   rank = Role.transcriber.rank()
   expect is_allowed("tess", rank, current => current.sent.put(2, Moment.epoch()))
   expect not is_allowed("tess", rank, current => current.sent.put(1, Moment.epoch()))
+}
+
+fn may_set_stage(before: State, id: Text, stage: Stage) -> Bool {
+  transcriber_may(before, current => {
+    _ = current.chapters.update(id, it => { it.stage = stage })
+  })
+}
+
+test "a chapter goes through its stages in order" {
+  stages = [Stage.waiting, started_at(1), finished]
+  allowed = stages.map(was => stages.map(next => may_set_stage(sample(was), "cells", next)))
+  expect allowed == [[true, true, false], [true, true, true], [false, true, true]]
+  expect not may_set_stage(sample(), "genes", started_at(1))
+
+  for stage in stages {
+    added = Chapter { ..cells, number: 3, stage }
+    may_add = transcriber_may(sample(), current => current.chapters.put("plants", added))
+    expect may_add == (stage is :waiting)
+    before = sample(genes_stage: stage)
+    may_remove = transcriber_may(before, current => current.chapters.remove("genes"))
+    expect may_remove == (stage is not :started(_))
+  }
+}
+
+test "no chapter passes one that's in progress" {
+  before = sample(each(Stage.waiting, finished), genes_stage: started_at(5))
+  expect may_set_stage(before, "cells", started_at(6))
+  expect not may_set_stage(before, "cells", started_at(each(4, 5)))
+}
+
+test "a chapter in progress keeps its start time" {
+  progress = Work { since: Moment.from_seconds(5), pages_done: 3 }
+  expect may_set_stage(sample(started_at(5)), "cells", :started(progress))
+  expect not may_set_stage(sample(started_at(5)), "cells", started_at(each(4, 6)))
 }

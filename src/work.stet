@@ -67,7 +67,12 @@ export mutation reopen(_: Staff, edit db: State, edit tx: Tx, id: Text) {
 // Chapters in progress go by their start times. Two starts can share a millisecond, and a clock can
 // be set back, so the time is moved on where that would let this chapter pass another.
 fn new_work(db: State, now: Moment) -> Work {
-  var since = now
+  claim result.pages_done == 0
+  claim every id: Text {
+    if db.chapters.row(id)?.stage is some(:started(work)) { work.since < result.since }
+  }
+
+  var since: Moment = now
   for chapter in db.chapters.all().values() {
     if chapter.stage is :started(work) and work.since >= since {
       since = Moment.from_ms(work.since.ms() + 1)
