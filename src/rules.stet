@@ -24,6 +24,10 @@ pub fn only_own_requests_changed(before: State, after: State, user_id: Str) -> B
     and after.requests.all_new_values(before.requests, it => it.teacher_id, id => id == user_id)
 }
 
+pub fn no_request_is_added(before: State, after: State) -> Bool {
+  after.requests.all_changes(before.requests, (_, old_request, _) => old_request is not none)
+}
+
 // A new request takes a ticket above all that have been given out, and an old one keeps its
 // chapter.
 pub fn seniority_is_earned(before: State, after: State, now: Moment) -> Bool {
@@ -98,3 +102,17 @@ pub fn copies_have_requests(before: State, after: State) -> Bool {
       requests.has(ticket) or not sent.has(ticket)
     })
 }
+
+pub fn copies_are_of_finished_chapters(before: State, after: State) -> Bool {
+  State { chapters, requests, sent, .. } = after
+  sent.all_changes(before.sent, (ticket, _, sent_at) => {
+    sent_at is none or (requests.get(ticket) is some(it) and is_finished(after, it.chapter_id))
+  })
+    and chapters.all_changes(before.chapters, (id, _, _) => {
+      // `requests_have_chapters` covers one that's removed.
+      is_reopened = is_finished(before, id) and chapters.has(id) and not is_finished(after, id)
+      not is_reopened or requests.all_with_key(it => it.chapter, id).keys().all(ticket => not sent.has(ticket))
+    })
+}
+
+fn is_finished(db: State, id: Text) -> Bool { db.chapters.get(id)?.stage is some(:finished(_)) }

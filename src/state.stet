@@ -162,6 +162,10 @@ pub State is saved_state.Stored {
     kept_own = tx.keeps_rule("nobody makes, changes or withdraws another's request", is_own)
     proved require kept_own
 
+    may_ask = not is_transcriber or rules.no_request_is_added(before, after)
+    kept_asking = tx.keeps_rule("only a teacher reserves a chapter", may_ask)
+    proved require kept_asking
+
     is_earned = rules.seniority_is_earned(before, after, tx.now)
     kept_earned = tx.keeps_rule("seniority is only earned by asking", is_earned)
     proved require kept_earned
@@ -188,5 +192,9 @@ pub State is saved_state.Stored {
     has_request = rules.copies_have_requests(before, after)
     kept_requests = checks.keeps_rule("every copy that's sent was asked for", has_request)
     proved require kept_requests
+
+    is_finished = rules.copies_are_of_finished_chapters(before, after)
+    kept_finished = checks.keeps_rule("only a finished chapter has a sent copy", is_finished)
+    proved require kept_finished
   }
 }

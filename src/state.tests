@@ -56,7 +56,8 @@ test "only the transcriber changes books and marks work" {
   expect is_allowed("tess", Role.transcriber.rank(), current => current.books.put(id, algebra))
   expect not is_allowed("ann", current => current.books.put(id, algebra))
   expect not is_allowed("ann", current => current.chapters.remove("genes"))
-  expect not is_allowed("ann", current => current.sent.put(2, Moment.epoch()))
+  done = sample(finished)
+  expect not is_allowed_from(done, "ann", 0, current => current.sent.put(2, Moment.epoch()))
   started = Chapter { ..cells, stage: :started(Work { since: Moment.epoch() }) }
   expect not is_allowed("ann", current => current.chapters.put("cells", started))
 }
@@ -102,9 +103,32 @@ test "only the transcriber sets her pace" {
 }
 
 test "every copy that's sent was asked for" {
-  rank = Role.transcriber.rank()
-  expect is_allowed("tess", rank, current => current.sent.put(2, Moment.epoch()))
-  expect not is_allowed("tess", rank, current => current.sent.put(1, Moment.epoch()))
+  expect transcriber_may(sample(finished), current => current.sent.put(2, Moment.epoch()))
+  expect not transcriber_may(sample(finished), current => current.sent.put(1, Moment.epoch()))
+  expect not is_allowed_from(with_copy_sent(), "ann", 0, current => current.requests.remove(2))
+}
+
+fn with_copy_sent() -> State {
+  var db = sample(finished)
+  db.sent.put(2, Moment.epoch())
+  db
+}
+
+test "only a finished chapter has a sent copy" {
+  unfinished = sample(each(Stage.waiting, started_at(1)))
+  expect not transcriber_may(unfinished, current => current.sent.put(2, Moment.epoch()))
+  expect not may_set_stage(with_copy_sent(), "cells", started_at(1))
+}
+
+test "only a teacher reserves a chapter, but one who's been promoted can withdraw" {
+  rank = each(Role.transcriber, Role.admin).rank()
+  expect not is_allowed("bo", rank, current => take_ticket(edit current, request_by("bo")))
+  expect is_allowed("ann", rank, current => current.requests.remove(2))
+}
+
+test "a teacher has at most one request for a chapter" {
+  expect sample().requests.has_conflict(3, request_by("ann"))
+  expect not sample().requests.has_conflict(3, request_by("bo"))
 }
 
 fn may_set_stage(before: State, id: Text, stage: Stage) -> Bool {
