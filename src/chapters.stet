@@ -25,6 +25,9 @@ export mutation update(
   id: Text,
   change: Edit<ChapterDetails>,
 ) -> ChapterDetails {
+  // A correction never starts, finishes or puts back a chapter, or loses its progress.
+  claim every any_id: Text { db.stage_of(any_id) == (old db).stage_of(any_id) }
+
   saved = access.chapter(db, id)
   details = change.over(ChapterDetails(saved))
   if details.number != saved.number { check_number_is_free(db, saved.book_id, details.number) }

@@ -18,6 +18,14 @@ export mutation reserve(
   chapter_ids: List<Text>,
   need: NeedDetails,
 ) {
+  // Every request that there was is untouched, and any other is for a chapter that was ticked.
+  claim every ticket: Int {
+    identical(db.requests.row(ticket), (old db).requests.row(ticket))
+      or ((old db).requests.row(ticket) is none
+        and db.requests.row(ticket) is some(added)
+        and chapter_ids.has(added.chapter_id))
+  }
+
   access.check_may_reserve(user)
   need.check_date(schedule.today(tx.now, zone))
   wanted = in_book_order(db, book_id, chapter_ids)
@@ -36,6 +44,13 @@ fn in_book_order(db: State, book_id: Text, chapter_ids: [Text]) -> List<Text> {
 }
 
 fn add_requests(edit db: State, tx: Tx, chapter_ids: [Text], need: NeedDetails) {
+  // The chapters get the next tickets, in order.
+  claim if succeeds {
+    every i, id in chapter_ids {
+      db.requests.row(old db.last_ticket + 1 + i)?.chapter_id == id
+    }
+  }
+
   for chapter_id in chapter_ids {
     // Each row is as it was, or else is a new request of this teacher's, with a new ticket.
     invariant db.last_ticket >= old db.last_ticket

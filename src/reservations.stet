@@ -77,6 +77,12 @@ table effect_of(stage: Stage, is_shared: Bool, is_earliest: Bool) -> Effect {
 
 // The request is all that's removed. The chapter's new place follows from those that remain.
 export mutation withdraw(user: User, edit db: State, seen: Seen<Withdrawal>) {
+  spec was_asked = (old db).requests.row(seen.value.ticket)?.teacher_id == user.id
+  claim if succeeds { was_asked and (old db).sent.row(seen.value.ticket) is none }
+  claim if succeeds { db.requests.row(seen.value.ticket) is none }
+  claim db.requests.differs_only_at(old db.requests, seen.value.ticket)
+  claim identical(db, State { ..old db, requests: db.requests })
+
   ticket = seen.value.ticket
   request = access.own_request(db, user, ticket)
   if db.sent.has(ticket) { fail calls.invalid("Your copy has already been sent.") }

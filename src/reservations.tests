@@ -5,6 +5,7 @@ import ./books { transcriber }
 import ./chapters { list_book }
 import ./line { order }
 import ./main { play }
+import ./people { invited }
 import ./requests { ask_for }
 
 with scenarios
@@ -97,6 +98,25 @@ test "nobody can withdraw another teacher's request, not even an admin" {
 
     expect anonymous().send(withdrawing) fails e and e.kind is :signed_out
     expect order(ann) == [1, 2, 3]
+  })
+}
+
+test "a teacher who becomes a transcriber keeps their requests, and can withdraw them"
+    with test_tabs {
+  play(() => {
+    (ann, ann_id) = invited("Ann")
+    ids = list_book(transcriber(), "Biology", [24, 18])
+    ask_for(ann, ids[0])
+    signed_in("admin").send(Server.people.set_role(ann_id, :transcriber))
+    promoted = signed_in("Ann")
+    expect ask_for(promoted, ids[1]) fails e and e.kind is :forbidden
+    expect order(promoted) == [1]
+
+    tab = promoted.open_tab("/")
+    tab.click("My chapters")
+    tab.click("Withdraw Biology, chapter 1")
+    tab.click("Withdraw")
+    expect order(promoted).is_empty()
   })
 }
 

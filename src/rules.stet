@@ -111,7 +111,8 @@ pub fn copies_are_of_finished_chapters(before: State, after: State) -> Bool {
     and chapters.all_changes(before.chapters, (id, _, _) => {
       // `requests_have_chapters` covers one that's removed.
       is_reopened = is_finished(before, id) and chapters.has(id) and not is_finished(after, id)
-      not is_reopened or requests.all_with_key(it => it.chapter, id).keys().all(ticket => not sent.has(ticket))
+      not is_reopened
+        or requests.all_with_key(it => it.chapter, id).keys().all(ticket => not sent.has(ticket))
     })
 }
 

@@ -113,6 +113,9 @@ pub type State {
 
 pub State is store.Tables
 
+// This is none for a chapter that isn't listed.
+pub spec fn State.stage_of(self, id: Text) -> Stage? { @chapters.row(id)?.stage }
+
 pub const database = saved_state.Database<State>.new()
 
 // Users sign in with an email address that they've shown is theirs. Their session is in a cookie.

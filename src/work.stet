@@ -11,6 +11,12 @@ pub type PagesOrZero = state.PagesOrZero
 // She may start any chapter in the line, but not from a screen that shows it in another turn. So
 // she doesn't pass other teachers unawares, if its first requester has just withdrawn.
 export mutation start(_: Staff, edit db: State, edit tx: Tx, seen: Seen<Turn>) {
+  claim if succeeds {
+    db.stage_of(seen.value.chapter_id) is some(:started(Work { pages_done: 0, .. }))
+  }
+
+  claim only_stage_changed(old db, db, seen.value.chapter_id)
+
   id = seen.value.chapter_id
   chapter = access.chapter(db, id)
   if chapter.stage is not :waiting { fail calls.invalid("That chapter has already been started.") }
@@ -31,6 +37,12 @@ export mutation set_progress(
   id: Text,
   change: Edit<PagesOrZero>,
 ) -> PagesOrZero {
+  claim if succeeds {
+    db.stage_of(id) is some(:started(work)) and work.pages_done == result
+  }
+
+  claim only_stage_changed(old db, db, id)
+
   (chapter, work) = in_progress(db, id)
   pages_done = change.over(work.pages_done)
   if pages_done >= chapter.pages {
@@ -42,6 +54,9 @@ export mutation set_progress(
 }
 
 export mutation finish(_: Staff, edit db: State, edit tx: Tx, id: Text) {
+  claim if succeeds { db.stage_of(id) is some(:finished(_)) }
+  claim only_stage_changed(old db, db, id)
+
   (chapter, _) = in_progress(db, id)
   db.chapters.put(id, Chapter { ..chapter, stage: :finished(tx.now) })
   ready_mail.queue_for(db, edit tx, id)
@@ -49,12 +64,22 @@ export mutation finish(_: Staff, edit db: State, edit tx: Tx, id: Text) {
 
 // For a chapter that was started by mistake. It goes where its remaining requests put it.
 export mutation put_back(_: Staff, edit db: State, id: Text) {
+  claim succeeds == ((old db).stage_of(id) is some(:started(_)))
+  claim if succeeds { db.stage_of(id) is some(:waiting) }
+  claim only_stage_changed(old db, db, id)
+
   (chapter, _) = in_progress(db, id)
   db.chapters.put(id, Chapter { ..chapter, stage: :waiting })
 }
 
 // For a chapter that was marked finished by mistake.
 export mutation reopen(_: Staff, edit db: State, edit tx: Tx, id: Text) {
+  claim if succeeds {
+    db.stage_of(id) is some(:started(Work { pages_done: 0, .. }))
+  }
+
+  claim only_stage_changed(old db, db, id)
+
   chapter = access.chapter(db, id)
   if chapter.stage is not :finished(_) { fail calls.invalid("That chapter isn't finished.") }
   if access.has_sent_copy(db, id) {
@@ -62,6 +87,19 @@ export mutation reopen(_: Staff, edit db: State, edit tx: Tx, id: Text) {
   }
 
   db.chapters.put(id, Chapter { ..chapter, stage: :started(new_work(db, tx.now)) })
+}
+
+// Whether every chapter is as it was, apart from this one's stage.
+spec fn only_stage_changed(before: State, after: State, id: Text) -> Bool {
+  after.chapters.differs_only_at(before.chapters, id)
+    and match (before.chapters.row(id), after.chapters.row(id)) {
+      (some(was), some(chapter)) => chapter.book_id == was.book_id
+        and chapter.number == was.number
+        and chapter.title == was.title
+        and chapter.pages == was.pages
+      (none, none) => true
+      else => false
+    }
 }
 
 // Chapters in progress go by their start times. Two starts can share a millisecond, and a clock can

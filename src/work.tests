@@ -137,6 +137,25 @@ test "a finished chapter takes no more time, whoever asks for it later" with tes
   })
 }
 
+test "correcting a chapter leaves it finished, or in progress with its pages done" {
+  play(() => {
+    tess = transcriber()
+    (_, _, _, ids) = three_teachers(tess)
+    complete(tess, ids[0])
+    begin(tess, ids[2])
+    _ = tess.send(Server.work.set_progress(ids[2], Edit.of(0, 10)))
+    for row in tess.send(Server.books.one(first_book(tess))).chapters {
+      was = row.chapter.details
+      change = Edit.of(was, ChapterDetails { ..was, title: "Corrected", pages: 40 })
+      _ = tess.send(Server.chapters.update(row.chapter.id, change))
+    }
+
+    places = tess.send(Server.line.whole()).places
+    expect places.map(it => (it.name.number, Int(it.pages_done), it.pages))
+      == [(3, 10, 40), (2, 0, 40)]
+  })
+}
+
 test "steps out of order are refused, and so is a page count below what's done" {
   play(() => {
     tess = transcriber()
