@@ -8,6 +8,12 @@ spec fn is_started(db: State, id: Text) -> Bool { db.chapters.row(id)?.stage is 
 
 spec fn is_waiting(db: State, id: Text) -> Bool { db.chapters.row(id)?.stage is some(:waiting) }
 
+spec fn is_started_before(db: State, first: Text, second: Text) -> Bool {
+  db.stage_of(first) is some(:started(earlier))
+    and db.stage_of(second) is some(:started(later))
+    and earlier.since < later.since
+}
+
 // The ids of the chapters in the line, from its front.
 pub fn line_up(db: State) -> List<Text> {
   // No chapter has two places.
@@ -28,6 +34,11 @@ pub fn line_up(db: State) -> List<Text> {
     }
   }
 
+  // Chapters in progress go in the order that they were started.
+  claim every i in 0..result.size {
+    every j in 0..i { not is_started_before(db, result[i], result[j]) }
+  }
+
   in_progress(db) + waiting(db)
 }
 
@@ -35,7 +46,9 @@ pub fn line_up(db: State) -> List<Text> {
 fn in_progress(db: State) -> List<Text> {
   claim every id: Text { result.has(id) == is_started(db, id) }
   claim has_no_repeats(result)
-  claim every i in 1..result.size { start_time(db, result[i - 1]) <= start_time(db, result[i]) }
+  claim every i in 0..result.size {
+    every j in 0..i { not is_started_before(db, result[i], result[j]) }
+  }
 
   started = db.chapters.all().keys().filter(id => db.chapters.get(id)?.stage is some(:started(_)))
   started.sorted_by(id => start_time(db, id))
