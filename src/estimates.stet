@@ -7,6 +7,12 @@ pub data Capacity { coming_weeks: List<Size>, usual: Pace }
 
 // `whole_weeks` has the pages for each of the coming weeks, starting with all of this one.
 pub fn Capacity.new(whole_weeks: [PagesOrZero], usual: Pace, today: Date) -> Capacity {
+  claim result.usual == usual
+  claim result.in_week(0) == rest_of_week(whole_weeks.first() else usual, today)
+  claim every week: Int {
+    if week > 0 { result.in_week(week) == (whole_weeks.get(week) else usual) }
+  }
+
   var coming_weeks: List<Size> = [rest_of_week(whole_weeks.first() else usual, today)]
   for week in 1..whole_weeks.size { coming_weeks.push(whole_weeks[week]) }
   Capacity { coming_weeks, usual }
@@ -15,14 +21,18 @@ pub fn Capacity.new(whole_weeks: [PagesOrZero], usual: Pace, today: Date) -> Cap
 // She works from Monday to Friday, and today still counts.
 fn rest_of_week(pages: PagesOrZero, today: Date) -> Size { pages * max(0, 6 - today.weekday()) / 5 }
 
+pub spec fn Capacity.in_week(self, week: Int) -> Int {
+  if 0 <= week < @coming_weeks.size { @coming_weeks[week] } else { @usual }
+}
+
 // The pages that she can finish between now and the end of a week.
-spec fn Capacity.through(self, week: Int) -> Int {
+pub spec fn Capacity.through(self, week: Int) -> Int {
   planned = min(week + 1, @coming_weeks.size)
   @coming_weeks[..planned].sum() + (week + 1 - planned) * @usual
 }
 
 // Whether `week` is the first by whose end she can finish that many pages.
-spec fn Capacity.is_first_week(self, week: Int, pages: Int) -> Bool {
+pub spec fn Capacity.is_first_week(self, week: Int, pages: Int) -> Bool {
   week >= 0 and @through(week) >= pages and (week == 0 or @through(week - 1) < pages)
 }
 

@@ -73,7 +73,7 @@ fn waiting(db: State) -> List<Text> {
   merge(wanted).filter(id => db.chapters.get(id)?.stage is some(:waiting))
 }
 
-spec fn has_no_repeats(ids: [Text]) -> Bool {
+pub spec fn has_no_repeats(ids: [Text]) -> Bool {
   every i in 0..ids.size {
     every j in 0..i { ids[j] != ids[i] }
   }

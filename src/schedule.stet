@@ -5,7 +5,8 @@ import server/backend { Now, ServerZone }
 import ./access
 import ./estimates { Capacity }
 import ./merging
-import ./state { Chapter, PagesOrZero, State }
+import ./state { Chapter, Pages, PagesOrZero, State }
+import ./workload
 
 // How far along a chapter is.
 pub type Status = unreserved | waiting | started | finished
@@ -26,11 +27,23 @@ pub type Schedule { pub readonly day: Date, pub readonly standings: Map<Text, St
 // The service's own date, which is the same for everyone who asks.
 pub fn today(now: Now, zone: ServerZone) -> Date { zone.to_local(now).date }
 
+// `chapter_ids` is a line, from its front.
 pub fn Schedule.new(db: State, chapter_ids: [Text], day: Date) -> Schedule {
+  proved require merging.has_no_repeats(chapter_ids)
+  claim succeeds == every id in chapter_ids { db.stage_of(id) is not none }
+  claim if succeeds { result.is_for(db, chapter_ids, day) }
+
   chapters = chapter_ids.map(id => access.chapter(db, id))
-  weeks = capacity(db, day)?.ready_weeks(chapters.map(chapter => chapter.pages_left()))
+  pages_left = chapters.map(chapter => chapter.pages_left())
+  weeks = week_numbers(db, pages_left, day)
   var standings = Map<Text, Standing>()
   for i, chapter in chapters {
+    invariant standings.keys() == chapter_ids[..i]
+    invariant every at in 0..i {
+      standings.get(chapter_ids[at]) is some(standing) and standing.is_for(db, chapter_ids, at, day)
+    }
+
+    prove pages_left[..i + 1].sum() == chapter_ids[..i + 1].sum(id => workload.pages_left(db, id))
     standings[chapter_ids[i]] = Standing {
       status: if chapter.stage is :started(_) { :started } else { :waiting },
       position: i + 1,
@@ -41,20 +54,90 @@ pub fn Schedule.new(db: State, chapter_ids: [Text], day: Date) -> Schedule {
   Schedule { day, standings }
 }
 
+// Whether it has just this line's chapters, in order, and each has the right standing.
+spec fn Schedule.is_for(self, db: State, line: [Text], day: Date) -> Bool {
+  @day == day and @standings.keys() == line and every at, id in line {
+    @standings.get(id) is some(standing) and standing.is_for(db, line, at, day)
+  }
+}
+
+// A chapter's week is the one in which she gets through it and all that's ahead of it.
+spec fn Standing.is_for(self, db: State, line: [Text], at: Int, day: Date) -> Bool {
+  require 0 <= at < line.size
+
+  is_started = db.stage_of(line[at]) is some(:started(_))
+  pages = line[..at + 1].sum(id => workload.pages_left(db, id))
+  @position == at + 1
+    and @status == (if is_started { Status.started } else { Status.waiting })
+    and workload.is_estimate(db, day, pages, @ready_week)
+}
+
 pub fn current(db: State, now: Now, zone: ServerZone) -> Schedule {
+  claim succeeds and result.is_for(db, merging.line_up(db), today(now, zone))
+
   Schedule(db, merging.line_up(db), today(now, zone))
 }
 
+// The week in which each chapter is ready, where this one is 0.
+fn week_numbers(db: State, pages_left: [Pages], day: Date) -> List<Int>? {
+  claim (result is none) == (db.pace is none)
+  claim if result is some(weeks) {
+    weeks.size == pages_left.size
+      and every i, week in weeks { workload.ends_in(db, day, pages_left[..i + 1].sum(), week) }
+  }
+
+  room = try capacity(db, day)
+  prove every week: Int {
+    if week >= 0 {
+      room.through(week - 1) == workload.room_before(db, day, week)
+    }
+  } by {
+    rooms_agree(room, db, day, week)
+  }
+
+  room.ready_weeks(pages_left)
+}
+
+proof fn rooms_agree(room: Capacity, db: State, day: Date, weeks: Int) {
+  require every week: Int {
+    if week >= 0 { room.in_week(week) == workload.room_in(db, day, week) }
+  }
+
+  require weeks >= 0
+  claim room.through(weeks - 1) == workload.room_before(db, day, weeks)
+
+  if weeks > 0 { rooms_agree(room, db, day, weeks - 1) }
+}
+
 fn capacity(db: State, day: Date) -> Capacity? {
+  claim (result is none) == (db.pace is none)
+  claim if result is some(room) {
+    every week: Int {
+      if week >= 0 { room.in_week(week) == workload.room_in(db, day, week) }
+    }
+  }
+
   usual = try db.pace
   whole_weeks: List<PagesOrZero> =
     plannable_weeks(day).map(monday => db.unusual_weeks.get(monday) else usual)
+  prove every week: Int {
+    if week >= 0 {
+      (whole_weeks.get(week) else usual) == workload.pace_in(db, day, week)
+    }
+  }
+
+  prove [1, 2, 3, 4, 5].count(weekday => weekday >= day.weekday()) == max(0, 6 - day.weekday())
   Capacity(whole_weeks, usual, day)
 }
 
 // The Mondays of the weeks that can have a pace of their own, starting with this one.
 pub fn plannable_weeks(day: Date) -> List<Date> {
-  List.filled_by(28, week => week).filter_map(week => estimates.monday_of(week, day))
+  claim result.size <= 28
+  claim every week in 0..28 { result.get(week) == workload.monday(day, week) }
+
+  var mondays = List<Date>()
+  for week in 0..28 { mondays.push(estimates.monday_of(week, day) else break) }
+  mondays
 }
 
 pub fn Schedule.standing_of(self, id: Str, chapter: Chapter) -> Standing {
