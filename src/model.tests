@@ -1,0 +1,104 @@
+// A plain model of the service, written from NOTES.md. It has nothing in common with the code that
+// it checks. It knows teachers and chapters by their indexes, and counts days from Monday, March 1.
+
+pub data ModelChapter { book: Int, number: Int, pages: Int, pages_done: Int = 0 }
+
+pub data ModelRequest { teacher: Int, chapter: Int, needed_by: Int? = none, is_sent: Bool = false }
+
+// Where a chapter stands. `week` is the day of its Monday.
+pub data Outlook { status: Text, position: Int?, week: Int? }
+
+pub data Model {
+  chapters: List<ModelChapter>,
+  requests: List<ModelRequest> = [],  // oldest first
+  started: List<Int> = [],
+  finished: List<Int> = [],
+  pace: Int? = none,
+  planned: Map<Int, Int> = Map(),  // pages, by Monday
+  today: Int = 0,
+}
+
+pub fn Model.monday(self) -> Int { @today - @today % 7 }
+
+pub fn Model.requests_for(self, chapter: Int) -> List<ModelRequest> {
+  @requests.filter(it => it.chapter == chapter)
+}
+
+pub fn Model.has_asked(self, teacher: Int, chapter: Int) -> Bool {
+  @requests_for(chapter).any(it => it.teacher == teacher)
+}
+
+pub fn Model.ask(edit self, teacher: Int, chapters: [Int]) {
+  for chapter in chapters.sorted() {
+    if not @has_asked(teacher, chapter) { @requests.push(ModelRequest { teacher, chapter }) }
+  }
+}
+
+pub fn Model.line(self) -> List<Int> {
+  var line = copy @started
+  for request in @requests {
+    if not line.has(request.chapter) and not @finished.has(request.chapter) {
+      line.push(request.chapter)
+    }
+  }
+
+  line
+}
+
+// Works through the line a page at a time.
+fn Model.week_of(self, chapter: Int) -> Int? {
+  usual = try @pace
+  working_days_left = [0, 1, 2, 3, 4].count(weekday => weekday >= @today % 7)
+  var monday = @monday(), room = (@planned.get(@monday()) else usual) * working_days_left / 5
+  for next in @line() {
+    for _ in @chapters[next].pages_done..@chapters[next].pages {
+      while room == 0 {
+        monday += 7
+        room = @planned.get(monday) else usual
+      }
+
+      room -= 1
+    }
+
+    if next == chapter { return monday }
+  }
+
+  none
+}
+
+pub fn Model.outlook(self, chapter: Int) -> Outlook {
+  position = @line().find(chapter).map(at => Int(at) + 1)
+  status = if @finished.has(chapter) {
+    "finished"
+  } else if @started.has(chapter) {
+    "started"
+  } else if position is none {
+    "unreserved"
+  } else {
+    "waiting"
+  }
+
+  Outlook { status, position, week: @week_of(chapter) }
+}
+
+pub fn Model.may_be_late(self, request: ModelRequest) -> Bool {
+  needed_by = request.needed_by else return false
+  is_before_friday = @week_of(request.chapter) is some(monday) and needed_by < monday + 4
+  not @finished.has(request.chapter) and (needed_by < @today or is_before_friday)
+}
+
+// What a teacher is told would happen to the chapter.
+pub fn Model.effect_of_withdrawing(self, request: ModelRequest) -> Text {
+  if @finished.has(request.chapter) { return "already_finished" }
+  if @started.has(request.chapter) { return "work_goes_on" }
+  others = @requests_for(request.chapter).filter(it => it != request)
+  if others.is_empty() { return "leaves_line" }
+  if @requests_for(request.chapter)[0] == request { "falls_back" } else { "held_by_another" }
+}
+
+// The week by which these would all be ready, found by reserving them.
+pub fn Model.forecast(self, teacher: Int, chapters: [Int]) -> Int? {
+  var trial = copy self
+  trial.ask(teacher, chapters)
+  chapters.filter_map(chapter => trial.week_of(chapter)).max()
+}

@@ -1,0 +1,371 @@
+// These tests take the same steps on the real server and on the model in model.tests. After each
+// one they compare all that the transcriber and the teachers are told.
+import calls { Edit, Seen }
+import time { Date }
+import server/scenarios { TestClient, kill, start, wait }
+import ./account { joined, signed_in }
+import ./books { transcriber }
+import ./chapters { ChapterDetails, list_book }
+import ./copies
+import ./estimates { day }
+import ./line { ChapterName, Turn }
+import ./main { play }
+import ./model { Model, ModelChapter, ModelRequest, Outlook }
+import ./needs { NeedDetails, no_need }
+import ./pace { set_pace }
+import ./requests { Forecast }
+import ./reservations { Reservation }
+import ./schedule { Standing }
+import ./work
+
+with scenarios
+
+const teacher_names: [Str] = ["Ann", "Bo", "Cy"]
+const titles: [Str] = ["Biology", "Algebra"]
+
+// Both books have a chapter 1 and a chapter 2.
+const catalog: List<ModelChapter> = [
+  ModelChapter { book: 0, number: 1, pages: 24 },
+  ModelChapter { book: 0, number: 2, pages: 18 },
+  ModelChapter { book: 0, number: 3, pages: 31 },
+  ModelChapter { book: 1, number: 1, pages: 7 },
+  ModelChapter { book: 1, number: 2, pages: 12 },
+]
+
+type Teacher = Int where 0 <= it < 3
+type BookIndex = Int where 0 <= it < 2
+type ChapterIndex = Int where 0 <= it < 5
+type Amount = Int where 1 <= it <= 40  // At the low end, the line outlasts the planned weeks.
+type WeeksAhead = Int where 0 <= it <= 27
+type Days = Int where 1 <= it <= 9
+
+// A u8 picks among the requests, or among the chapters in progress. The step is skipped if there
+// are none. Any other step that the model refuses is still sent, and the server has to refuse it.
+type Step =
+  | ask(Teacher, ChapterIndex)
+  | ask_for_book(Teacher, BookIndex)
+  | withdraw(u8)
+  | need(u8, WeeksAhead, Days)
+  | begin(ChapterIndex)
+  | progress(u8, Amount)
+  | finish(u8)
+  | put_back(ChapterIndex)
+  | reopen(ChapterIndex)
+  | send_or_unsend(u8)
+  | correct(ChapterIndex, Amount)
+  | change_pace(Amount)
+  | take_week_off(WeeksAhead)
+  | plan_week(WeeksAhead, Amount?)
+  | pass_days(Days)
+  | restart
+
+type Service {
+  tess: TestClient,
+  teachers: List<TestClient>,
+  book_ids: List<Text>,
+  ids: List<Text>,  // the chapters'
+  model: Model = Model { chapters: catalog },
+}
+
+fn Service.new() -> Service {
+  tess = transcriber()
+  var ids = List<Text>()
+  for book, title in titles {
+    ids += list_book(tess, title, catalog.filter(it => it.book == book).map(it => it.pages))
+  }
+
+  book_ids = tess.send(Server.books.list()).reversed().map(it => it.id)  // They come by title.
+  Service { tess, teachers: teacher_names.map(name => joined(name)), book_ids, ids }
+}
+
+fn date_of(days: Int) -> Date {
+  day("2027-03-01").plus_days(days) else panic("it's in range")
+}
+
+fn days_to(date: Date?) -> Int? { date.map(it => time.days_between(date_of(0), it)) }
+
+fn index_of(name: ChapterName) -> Int {
+  catalog.find_where(it => titles[it.book] == name.book and it.number == name.number)
+    else panic("that chapter isn't in the catalog")
+}
+
+fn picked(pick: u8, count: Int) -> Int? {
+  if count > 0 { Int(pick) % count } else { none }
+}
+
+// Whether the server accepts a call. It may only refuse it as invalid.
+fn is_accepted(call: fn() fails calls.CallError) -> Bool {
+  call() catch e {
+    expect e.kind is :invalid
+    return false
+  }
+
+  true
+}
+
+// ## Steps
+
+fn Service.take_step(edit self, step: Step) {
+  (request_count, started) = (@model.requests.size, copy @model.started)
+  match step {
+    :ask(teacher, chapter) => @ask(teacher, [chapter])
+    :ask_for_book(teacher, book) => @ask(teacher, chapters_of(book).reversed())
+    :withdraw(pick) => if picked(pick, request_count) is some(at) { @withdraw(at) }
+    :need(pick, weeks, days) => if picked(pick, request_count) is some(at) {
+      @set_need(at, @model.today + weeks * 7 + days - 1)
+    }
+    :begin(chapter) => @begin(chapter)
+    :progress(pick, pages) => if picked(pick, started.size) is some(at) {
+      @set_progress(started[at], pages)
+    }
+    :finish(pick) => if picked(pick, started.size) is some(at) { @finish(started[at]) }
+    :put_back(chapter) => @put_back(chapter)
+    :reopen(chapter) => @reopen(chapter)
+    :send_or_unsend(pick) => if picked(pick, request_count) is some(at) { @send_or_unsend(at) }
+    :correct(chapter, pages) => @correct(chapter, pages)
+    :change_pace(pages) => {
+      set_pace(@tess, pages)
+      @model.pace = pages
+    }
+    :take_week_off(weeks) => @plan_week(weeks, 0)
+    :plan_week(weeks, pages) => @plan_week(weeks, pages.map(it => Int(it)))
+    :pass_days(days) => @pass_days(days)
+    :restart => {
+      kill()
+      start([])
+    }
+  }
+}
+
+fn chapters_of(book: Int) -> List<Int> {
+  List.filled_by(catalog.size, at => Int(at)).filter(at => catalog[at].book == book)
+}
+
+fn Service.ask(edit self, teacher: Int, chapters: [Int]) {
+  (book_id, ids) = (copy @book_ids[catalog[chapters[0]].book], chapters.map(at => @ids[at]))
+  expected: Forecast = if chapters.all(it => @model.finished.has(it)) {
+    :already_finished
+  } else {
+    :ready_in(@model.forecast(teacher, chapters).map(days => date_of(days)))
+  }
+
+  expect @teachers[teacher].send(Server.requests.forecast(book_id, ids)) == expected
+  @teachers[teacher].send(Server.requests.reserve(book_id, ids, no_need))
+  @model.ask(teacher, chapters)
+}
+
+fn Service.reservation(self, request: ModelRequest) -> Reservation {
+  mine = @teachers[request.teacher].send(Server.reservations.mine())
+  copy (mine.first_where(it => index_of(it.name) == request.chapter) else panic("it isn't listed"))
+}
+
+fn Service.withdraw(edit self, at: Int) {
+  request = copy @model.requests[at]
+  call = Server.reservations.withdraw(Seen.of(@reservation(request).withdrawal))
+  expect is_accepted(() => @teachers[request.teacher].send(call)) == not request.is_sent
+  if not request.is_sent { @model.requests.remove(at) }
+}
+
+fn Service.set_need(edit self, at: Int, needed_by: Int) {
+  own = @reservation(@model.requests[at])
+  change = Edit.of(own.need, NeedDetails { needed_by: date_of(needed_by), note: "" })
+  _ = @teachers[@model.requests[at].teacher].send(
+    Server.needs.update(own.withdrawal.ticket, change)
+  )
+  @model.requests[at].needed_by = needed_by
+}
+
+fn Service.begin(edit self, chapter: Int) {
+  at = @model.line()[@model.started.size..].find(chapter)
+  call = Server.work.start(Seen.of(Turn { chapter_id: @ids[chapter], waiting_ahead: at else 0 }))
+  expect is_accepted(() => @tess.send(call)) == (at is not none)
+  if at is not none { @model.started.push(chapter) }
+}
+
+fn Service.set_progress(edit self, chapter: Int, pages: Int) {
+  ModelChapter { pages: total, pages_done, .. } = copy @model.chapters[chapter]
+  call = Server.work.set_progress(@ids[chapter], Edit.of(pages_done, pages))
+  expect is_accepted(() => { _ = @tess.send(call) }) == (pages < total)
+  if pages < total { @model.chapters[chapter].pages_done = pages }
+}
+
+fn Service.stop_work(edit self, chapter: Int) {
+  @model.started.retain(it => it != chapter)
+  @model.chapters[chapter].pages_done = 0
+}
+
+fn Service.finish(edit self, chapter: Int) {
+  @tess.send(Server.work.finish(@ids[chapter]))
+  @stop_work(chapter)
+  @model.finished.push(chapter)
+}
+
+fn Service.put_back(edit self, chapter: Int) {
+  call = Server.work.put_back(@ids[chapter])
+  expect is_accepted(() => @tess.send(call)) == @model.started.has(chapter)
+  @stop_work(chapter)
+}
+
+fn Service.reopen(edit self, chapter: Int) {
+  may_reopen =
+    @model.finished.has(chapter) and not @model.requests_for(chapter).any(it => it.is_sent)
+  expect is_accepted(() => @tess.send(Server.work.reopen(@ids[chapter]))) == may_reopen
+  if may_reopen {
+    @model.finished.retain(it => it != chapter)
+    @model.started.push(chapter)
+  }
+}
+
+fn Service.send_or_unsend(edit self, at: Int) {
+  request = copy @model.requests[at]
+  ticket = @reservation(request).withdrawal.ticket
+  call = if request.is_sent {
+    Server.copies.mark_unsent(ticket)
+  } else {
+    Server.copies.mark_sent(ticket)
+  }
+
+  is_finished = @model.finished.has(request.chapter)
+  expect is_accepted(() => @tess.send(call)) == is_finished
+  if is_finished { @model.requests[at].is_sent = not request.is_sent }
+}
+
+fn Service.correct(edit self, chapter: Int, pages: Int) {
+  ModelChapter { book, number, pages: old_pages, pages_done } = copy @model.chapters[chapter]
+  was = ChapterDetails { number, title: "{titles[book]} {number}", pages: old_pages }
+  call = Server.chapters.update(@ids[chapter], Edit.of(was, ChapterDetails { ..was, pages }))
+  expect is_accepted(() => { _ = @tess.send(call) }) == (pages > pages_done)
+  if pages > pages_done { @model.chapters[chapter].pages = pages }
+}
+
+fn Service.plan_week(edit self, weeks: Int, pages: Int?) {
+  monday = @model.monday() + weeks * 7
+  _ = @tess.send(Server.pace.set_week(date_of(monday), Edit.of(@model.planned.get(monday), pages)))
+  if pages is some(count) {
+    @model.planned[monday] = count
+  } else {
+    _ = @model.planned.swap_remove(monday)
+  }
+}
+
+// A session doesn't last for ever, so everyone signs in again.
+fn Service.pass_days(edit self, days: Int) {
+  wait(24h * days, jumps: 2)
+  @model.today += days
+  @tess = signed_in("Tess")
+  @teachers = teacher_names.map(name => signed_in(name))
+}
+
+// ## Comparing
+
+fn outlook_of(standing: Standing) -> Outlook {
+  Standing { status, position, ready_week } = standing
+  Outlook { status: status.name, position, week: days_to(ready_week) }
+}
+
+// `teacher` is none for the transcriber.
+fn Service.compare_line(self, client: TestClient, teacher: Int?) {
+  whole = client.send(Server.line.whole())
+  expect whole.places.map(it => index_of(it.name)) == @model.line()
+  expect whole.pace == @model.pace and days_to(whole.this_week) == @model.monday()
+  weeks_off =
+    @model.planned.keys().filter(it => it >= @model.monday() and @model.planned.get(it) == 0)
+  expect whole.weeks_off == weeks_off.sorted().map(days => date_of(days))
+  for place in whole.places {
+    at = index_of(place.name)
+    (chapter, wanted) = (@model.chapters[at], @model.requests_for(at))
+    expect outlook_of(place.standing) == @model.outlook(at)
+    expect place.pages == chapter.pages and place.pages_done == chapter.pages_done
+    expect place.teacher_count == wanted.size
+    expect place.is_mine == wanted.any(it => it.teacher == teacher)
+    shown = if teacher is none { wanted } else { [] }
+    expect place.requesters.map(it => (it.name, days_to(it.need.needed_by), it.may_be_late))
+      == shown.map(it => (Text(teacher_names[it.teacher]), it.needed_by, @model.may_be_late(it)))
+  }
+}
+
+fn Service.compare_own_list(self, teacher: Int) {
+  mine = @teachers[teacher].send(Server.reservations.mine())
+  own = @model.requests
+    .filter(it => it.teacher == teacher)
+    .sorted_by(it => @model.line().find(it.chapter) else catalog.size)
+  expect mine.map(it => index_of(it.name)) == own.map(it => it.chapter)
+  for at, request in own {
+    shown = mine[at]
+    expect outlook_of(shown.standing) == @model.outlook(request.chapter)
+    expect days_to(shown.need.needed_by) == request.needed_by
+    expect shown.may_be_late == @model.may_be_late(request)
+    expect shown.teacher_count == @model.requests_for(request.chapter).size
+    expect shown.withdrawal.effect.name == @model.effect_of_withdrawing(request)
+    expect (shown.sent_at is not none) == request.is_sent
+  }
+}
+
+fn Service.compare_book(self, teacher: Int, book: Int) {
+  rows = @teachers[teacher].send(Server.books.one(@book_ids[book])).chapters
+  expect rows.map(it => (outlook_of(it.standing), it.teacher_count, it.is_mine))
+    == chapters_of(book).map(
+      at => (@model.outlook(at), Int(@model.requests_for(at).size), @model.has_asked(teacher, at))
+    )
+}
+
+fn Service.compare_copies(self) {
+  owed = @model.requests.filter(it => @model.finished.has(it.chapter))
+  expected = owed.filter(it => not it.is_sent) + owed.filter(it => it.is_sent).reversed()
+  expect @tess.send(Server.copies.list())
+      .map(it => (it.teacher, index_of(it.name), it.sent_at is not none))
+    == expected.map(it => (Text(teacher_names[it.teacher]), it.chapter, it.is_sent))
+}
+
+fn check_steps(steps: [Step]) {
+  play(() => {
+    var service = Service()
+    for count, step in steps {
+      service.take_step(step)
+      service.compare_line(service.tess, none)
+      service.compare_copies()
+      for teacher in 0..3 { service.compare_own_list(teacher) }
+
+      // To save time, the teachers take turns at the screens that they share.
+      service.compare_line(service.teachers[count % 3], count % 3)
+      service.compare_book(count % 3, count % 2)
+    }
+  })
+}
+
+// ## Tests
+
+// This leaves a chapter finished, two in progress and two waiting. From nothing, few runs get
+// there.
+const busy_opening: List<Step> = [
+  :ask_for_book(0, 1),
+  :ask(1, 2),
+  :ask_for_book(2, 0),
+  :begin(3),
+  :finish(0),
+  :begin(0),
+  :begin(4),
+]
+
+test "a new service matches a plain model" (steps: [Step; 16]) {
+  set_time_limit(10m)
+  check_steps(steps)
+}
+
+test "a busy service matches a plain model" (pace: Amount, steps: [Step; 16]) {
+  set_time_limit(10m)
+  check_steps(busy_opening + [:change_pace(pace)] + steps)
+}
+
+test "each kind of step matches the model, in a line that outlasts the planned weeks" {
+  check_steps(
+    busy_opening + [
+      :need(0, 0, 1), :need(3, 8, 5), :need(4, 11, 7), :pass_days(1), :change_pace(2),
+      :take_week_off(27), :take_week_off(13), :plan_week(0, 9), :plan_week(8, 1),
+      :plan_week(13, none), :progress(0, 5), :progress(1, 12), :correct(0, 5), :correct(0, 6),
+      :correct(3, 9), :ask(1, 3), :send_or_unsend(0), :send_or_unsend(1), :reopen(3), :withdraw(0),
+      :send_or_unsend(0), :reopen(3), :restart, :put_back(0), :withdraw(2), :pass_days(4),
+      :pass_days(9), :finish(0), :put_back(4),
+    ]
+  )
+}
