@@ -12,7 +12,7 @@ import ./pace { set_pace }
 import ./people { invited }
 import ./requests { ask_for, first_book }
 import ./reservations { give_up, reservation }
-import ./work { complete }
+import ./work { begin, complete }
 import ./books
 import ./copies
 
@@ -47,19 +47,38 @@ test "only staff can tell what a member's email address is" with scenarios {
   })
 }
 
+// Cy shares chapters at every stage with someone, who asked either before or after Cy did.
 test "a teacher can't tell who else asked for a chapter, by when or with what note" with scenarios {
-  set_time_limit(5m)
+  set_time_limit(10m)
+  is_cy_first = each(true, false)
   two_worlds.run(play, worlds => {
     (admin, ann, bo, cy) = (signed_in("admin"), joined("Ann"), joined("Bo"), joined("Cy"))
-    ids = list_book(admin, "Biology", [24])
-    ask_for(cy, ids[0])
+    ids = list_book(admin, "Biology", [24, 18, 31, 12, 7, 9, 15])
+    set_pace(admin, 10)
     (book_id, need) = (first_book(admin), NeedDetails { needed_by: day("2027-03-02"), note: "Mia" })
+    cy_asking = Server.requests.reserve(book_id, ids[..6], no_need)
+    if is_cy_first { cy.send(cy_asking) }
     _ = worlds.secretly_either(
       owner: admin,
       outsiders: [cy, anonymous()],
       () => ann.post_call(Server.requests.reserve(book_id, ids, need)),
       () => bo.post_call(Server.requests.reserve(book_id, ids, no_need)),
     )
+    if not is_cy_first { cy.send(cy_asking) }
+
+    // Chapters 1 and 7 wait. Of the finished ones, 4 is sent to Cy, 5 to the other, and 6 to both.
+    begin(admin, ids[1])
+    _ = admin.send(Server.work.set_progress(ids[1], Edit.of(0, 3)))
+    for id in ids[2..6] { complete(admin, id) }
+    for owed in admin.send(Server.copies.list()) {
+      if owed.name.number == 6 or owed.name.number == if owed.teacher == "Cy" { 4 } else { 5 } {
+        admin.send(Server.copies.mark_sent(owed.ticket))
+      }
+    }
+
+    // The test can't make up all of these by itself.
+    for id in ids { _ = cy.send(Server.requests.forecast(book_id, [id])) }
+    _ = cy.send(Server.requests.forecast(book_id, ids))
   })
 }
 
