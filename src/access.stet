@@ -28,6 +28,15 @@ pub fn chapter(db: State, id: Str) -> Chapter {
   db.chapters.get(id) else fail calls.not_found("That chapter is no longer listed.")
 }
 
+// For an id that comes from a saved row, which `State.invariants` keeps from dangling.
+pub fn known_chapter(db: State, id: Str) -> Chapter {
+  db.chapters.get(id) else panic("every request is for a listed chapter")
+}
+
+pub fn book_of(db: State, chapter: Chapter) -> Book {
+  db.books.get(chapter.book_id) else panic("every chapter is in a book")
+}
+
 // A book's chapters and their ids, in the book's order.
 pub fn chapters_of(db: State, book_id: Text) -> List<(Text, Chapter)> {
   db.chapters.all_with_key(it => it.book, book_id).to_list().sorted_by(((_, it)) => it.number)
@@ -44,12 +53,39 @@ pub fn teacher_count(db: State, chapter_id: Text) -> Int {
   db.requests.count_by(it => it.chapter, chapter_id)
 }
 
-pub fn own_ticket(db: State, user: User, chapter_id: Text) -> Ticket? {
-  db.requests.find(it => it.chapter_and_teacher, (chapter_id, user.id))?.0
+pub fn has_asked(db: State, user: User, chapter_id: Text) -> Bool {
+  claim result == requests_by(db, user.id).map(entry => entry.1.chapter_id).has(chapter_id)
+
+  db.requests.find(it => it.chapter_and_teacher, (chapter_id, user.id)) is not none
+}
+
+pub spec fn requests_by(db: State, teacher_id: Text) -> [(Ticket, Request)] {
+  db.requests.entries().filter(entry => entry.1.teacher_id == teacher_id)
 }
 
 pub fn own_requests(db: State, user: User) -> List<(Ticket, Request)> {
-  db.requests.all_with_key(it => it.teacher, user.id).to_list()
+  claim identical(result[..], requests_by(db, user.id))
+
+  found = db.requests.all_with_key(it => it.teacher, user.id).to_list()
+  spec wanted = requests_by(db, user.id)
+  prove every k in found {
+    db.requests.row(k.0) is some(r) and identical(r, k.1) and r.teacher_id == user.id
+  }
+
+  prove every k in wanted {
+    db.requests.row(k.0) is some(r) and identical(r, k.1) and r.teacher_id == user.id
+  }
+
+  prove every k in found {
+    any j in wanted { identical(k, j) }
+  }
+
+  prove every k in wanted {
+    any j in found { identical(k, j) }
+  }
+
+  proof same_members_sorted(found, wanted, (a, b) => a.0 < b.0)
+  found
 }
 
 // Someone else's request gets the same answer as one that doesn't exist.
@@ -60,8 +96,13 @@ pub fn own_request(db: State, user: User, ticket: Ticket) -> Request {
   fail calls.not_found("That isn't one of your requests. It may have already been withdrawn.")
 }
 
-pub fn earliest_ticket(db: State, chapter_id: Text) -> Ticket? {
-  db.requests.all_with_key(it => it.chapter, chapter_id).keys().min()
+// Whether no request for the chapter is senior to this ticket.
+pub fn is_earliest(db: State, chapter_id: Text, ticket: Ticket) -> Bool {
+  claim result == every other: Ticket {
+    other >= ticket or db.requests.row(other)?.chapter_id != chapter_id
+  }
+
+  db.requests.all_with_key(it => it.chapter, chapter_id).keys().all(other => other >= ticket)
 }
 
 // The requests for a chapter, the most senior first. Only the transcriber gets any.
@@ -96,4 +137,11 @@ pub fn need(user: User, request: Request) -> Need {
 
   reader = private_rows.read_as(if is_transcriber(user) { request.teacher_id } else { user.id })
   request.need.read(reader) else fail calls.not_found()
+}
+
+// For a request that this file has already handed to the user.
+pub fn known_need(user: User, request: Request) -> Need {
+  need(user, request) catch _ {
+    panic("they were handed a request that isn't theirs to read")
+  }
 }

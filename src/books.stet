@@ -50,7 +50,7 @@ export query one(user: User, db: State, now: Now, zone: ServerZone, id: Text) ->
     chapter: ListedChapter { id: chapter_id, details: ChapterDetails(chapter) },
     standing: current.standing_of(chapter_id, chapter),
     teacher_count: access.teacher_count(db, chapter_id),
-    is_mine: access.own_ticket(db, user, chapter_id) is not none,
+    is_mine: access.has_asked(db, user, chapter_id),
     may_remove: chapters.reason_to_keep(db, chapter_id, chapter) is none,
   })
 

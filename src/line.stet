@@ -5,14 +5,14 @@ import ./access
 import ./account
 import ./merging
 import ./needs { NeedDetails }
-import ./schedule { Standing }
+import ./schedule { Schedule, Standing }
 import ./state { Chapter, PagesOrZero, State }
 
 // What a chapter is called, away from its book's screen.
 pub data ChapterName { book_id: Text, book: Text, edition: Text, number: Int, title: Text }
 
 pub fn ChapterName.new(db: State, chapter: Chapter) -> ChapterName {
-  book = access.book(db, chapter.book_id)
+  book = access.book_of(db, chapter)
   ChapterName {
     book_id: chapter.book_id,
     book: book.title,
@@ -32,6 +32,22 @@ pub fn turn_of(db: State, chapter_id: Str) -> Turn {
 
 pub data Requester { name: Text, need: NeedDetails, may_be_late: Bool }
 
+fn requesters_of(
+  db: State,
+  user: User,
+  id: Text,
+  standing: Standing,
+  day: Date,
+) -> List<Requester> {
+  claim access.is_transcriber(user) or result.is_empty()
+
+  access.requests_for(db, user, id).map(((_, request)) => {
+    need = NeedDetails(access.known_need(user, request))
+    may_be_late = standing.may_miss(need.needed_by, day)
+    Requester { name: account.name_of(db, request.teacher_id), need, may_be_late }
+  })
+}
+
 pub data Place {
   turn: Turn,
   standing: Standing,
@@ -45,13 +61,7 @@ pub data Place {
 
 fn Place.new(db: State, user: User, turn: Turn, standing: Standing, day: Date) -> Place {
   id = turn.chapter_id
-  chapter = access.chapter(db, id)
-  requesters = access.requests_for(db, user, id).map(((_, request)) => {
-    need = NeedDetails(access.need(user, request))
-    may_be_late = standing.may_miss(need.needed_by, day)
-    Requester { name: account.name_of(db, request.teacher_id), need, may_be_late }
-  })
-
+  chapter = access.known_chapter(db, id)
   Place {
     turn,
     standing,
@@ -59,8 +69,8 @@ fn Place.new(db: State, user: User, turn: Turn, standing: Standing, day: Date) -
     pages: chapter.pages,
     pages_done: chapter.stage.pages_done(),
     teacher_count: access.teacher_count(db, id),
-    is_mine: access.own_ticket(db, user, id) is not none,
-    requesters,
+    is_mine: access.has_asked(db, user, id),
+    requesters: requesters_of(db, user, id, standing, day),
   }
 }
 
@@ -68,12 +78,18 @@ pub data Line { places: List<Place>, pace: Int?, this_week: Date, weeks_off: Lis
 
 export query whole(user: User, db: State, now: Now, zone: ServerZone) -> Line {
   current = schedule.current(db, now, zone)
-  var places = List<Place>(), waiting_ahead = 0
+  places = turns(current).map(((turn, standing)) => Place(db, user, turn, standing, current.day))
+  weeks_off = schedule.plannable_weeks(current.day).filter(it => db.unusual_weeks.get(it) == 0)
+  Line { places, pace: db.pace, this_week: current.day.monday(), weeks_off }
+}
+
+// Each chapter in the line, from its front.
+fn turns(current: Schedule) -> List<(Turn, Standing)> {
+  var found = List<(Turn, Standing)>(), waiting_ahead = 0
   for chapter_id, standing in current.standings {
-    places.push(Place(db, user, Turn { chapter_id, waiting_ahead }, standing, current.day))
+    found.push((Turn { chapter_id, waiting_ahead }, standing))
     if standing.status is :waiting { waiting_ahead += 1 }
   }
 
-  weeks_off = schedule.plannable_weeks(current.day).filter(it => db.unusual_weeks.get(it) == 0)
-  Line { places, pace: db.pace, this_week: current.day.monday(), weeks_off }
+  found
 }

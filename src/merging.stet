@@ -2,7 +2,9 @@
 import ./state { State }
 
 // The chapter of each request that still stands, in the order of their tickets.
-spec fn requested(db: State) -> [Text] { db.requests.entries().map(entry => entry.1.chapter_id) }
+pub spec fn requested(db: State) -> [Text] {
+  db.requests.entries().map(entry => entry.1.chapter_id)
+}
 
 spec fn is_started(db: State, id: Text) -> Bool { db.chapters.row(id)?.stage is some(:started(_)) }
 
@@ -39,7 +41,12 @@ pub fn line_up(db: State) -> List<Text> {
     every j in 0..i { not is_started_before(db, result[i], result[j]) }
   }
 
-  in_progress(db) + waiting(db)
+  // It depends on what was asked for, and not on who asked, which privacy.stet relies on.
+  claim identical(result, in_progress(db) + waiting(db, requested(db)))
+
+  wanted = db.requests.all().to_list().map(entry => entry.1.chapter_id)
+  prove identical(wanted[..], requested(db))
+  in_progress(db) + waiting(db, wanted)
 }
 
 // These go in the order that they were started, so no withdrawal can move them.
@@ -58,18 +65,13 @@ fn start_time(db: State, id: Text) -> Moment {
   if db.chapters.get(id)?.stage is some(:started(work)) { work.since } else { Moment.epoch() }
 }
 
-fn waiting(db: State) -> List<Text> {
-  claim every id: Text {
-    result.has(id) == (is_waiting(db, id) and requested(db).has(id))
-  }
-
+fn waiting(db: State, wanted: [Text]) -> List<Text> {
+  claim every id: Text { result.has(id) == (is_waiting(db, id) and wanted.has(id)) }
   claim has_no_repeats(result)
   claim every i in 0..result.size {
-    every j in 0..i { is_asked_first(requested(db), result[j], result[i]) }
+    every j in 0..i { is_asked_first(wanted, result[j], result[i]) }
   }
 
-  wanted = db.requests.all().to_list().map(entry => entry.1.chapter_id)
-  prove identical(wanted[..], requested(db))
   merge(wanted).filter(id => db.chapters.get(id)?.stage is some(:waiting))
 }
 

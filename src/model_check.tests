@@ -271,7 +271,8 @@ fn Service.compare_line(self, client: TestClient, teacher: Int?) {
   weeks_off =
     @model.planned.keys().filter(it => it >= @model.monday() and @model.planned.get(it) == 0)
   expect whole.weeks_off == weeks_off.sorted().map(days => date_of(days))
-  for place in whole.places {
+  for ahead, place in whole.places {
+    expect place.turn.waiting_ahead == max(0, ahead - @model.started.size)
     at = index_of(place.name)
     (chapter, wanted) = (@model.chapters[at], @model.requests_for(at))
     expect outlook_of(place.standing) == @model.outlook(at)

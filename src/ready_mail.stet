@@ -59,5 +59,5 @@ fn name_if_still_true(db: State, notice: Notice) -> ChapterName? {
   chapter = try db.chapters.get(notice.chapter_id)
   is_wanted = access.teachers_to_tell(db, notice.chapter_id).has(notice.teacher_id)
   if not is_wanted or chapter.stage is not :finished(_) { return none }
-  ChapterName(db, chapter) catch _ { panic("every chapter is in a book") }
+  ChapterName(db, chapter)
 }

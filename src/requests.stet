@@ -29,7 +29,7 @@ export mutation reserve(
   access.check_may_reserve(user)
   need.check_date(schedule.today(tx.now, zone))
   wanted = in_book_order(db, book_id, chapter_ids)
-  add_requests(edit db, tx, wanted.filter(id => access.own_ticket(db, user, id) is none), need)
+  add_requests(edit db, tx, wanted.filter(id => not access.has_asked(db, user, id)), need)
 }
 
 fn in_book_order(db: State, book_id: Text, chapter_ids: [Text]) -> List<Text> {
@@ -88,7 +88,7 @@ export query forecast(
   chapter_ids: List<Text>,
 ) -> Forecast {
   unfinished = in_book_order(db, book_id, chapter_ids)
-    .filter(id => { access.chapter(db, id).stage is not :finished(_) })
+    .filter(id => db.chapters.get(id)?.stage is not some(:finished(_)))
 
   line = merging.merge(merging.line_up(db) + unfinished)
   last = line.last_where(id => unfinished.has(id)) else return :already_finished

@@ -30,9 +30,10 @@ pub Reservation is fields.Fields
 // They come in the line's order, and then those that are finished.
 export query mine(user: User, db: State, now: Now, zone: ServerZone) -> List<Reservation> {
   current = schedule.current(db, now, zone)
-  own = access.own_requests(db, user)
-  reservations = own.map(((ticket, request)) => Reservation(db, user, current, ticket, request))
-  reservations.sorted_by(it => it.standing.position else Int.max_value())
+  own = access.own_requests(db, user).sorted_by(
+    ((_, request)) => current.standings.get(request.chapter_id)?.position else Int.max_value()
+  )
+  own.map(((ticket, request)) => Reservation(db, user, current, ticket, request))
 }
 
 fn Reservation.new(
@@ -42,9 +43,9 @@ fn Reservation.new(
   ticket: Ticket,
   request: Request,
 ) -> Reservation {
-  chapter = access.chapter(db, request.chapter_id)
+  chapter = access.known_chapter(db, request.chapter_id)
   standing = current.standing_of(request.chapter_id, chapter)
-  need = NeedDetails(access.need(user, request))
+  need = NeedDetails(access.known_need(user, request))
   Reservation {
     withdrawal: Withdrawal(db, ticket, request),
     name: ChapterName(db, chapter),
@@ -59,9 +60,9 @@ fn Reservation.new(
 
 fn Withdrawal.new(db: State, ticket: Ticket, request: Request) -> Withdrawal {
   effect = effect_of(
-    access.chapter(db, request.chapter_id).stage,
+    access.known_chapter(db, request.chapter_id).stage,
     is_shared: access.teacher_count(db, request.chapter_id) > 1,
-    is_earliest: access.earliest_ticket(db, request.chapter_id) == ticket,
+    is_earliest: access.is_earliest(db, request.chapter_id, ticket),
   )
 
   Withdrawal { ticket, effect }

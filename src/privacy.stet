@@ -1,0 +1,165 @@
+// Proves that nothing a teacher can read depends on who else asked for a chapter, or on another
+// teacher's name, date or note. Nothing calls this code. It has a function for each query that
+// takes a `User`, so add one for a new query.
+//
+// The prover can't compare two runs of a closure that may fail and that reads the requests. So the
+// queries' closures use `access.known_chapter` and `access.known_need`.
+import server/backend { Now, ServerZone, User }
+import ./access
+import ./account
+import ./books
+import ./copies
+import ./line
+import ./merging
+import ./requests
+import ./reservations
+import ./roles { Role }
+import ./state { Request, State, Ticket, UserName }
+
+// A name to give someone, and a request to put in place of one for the same chapter.
+pub data Secret { user_id: Text, name: UserName, ticket: Ticket, request: Request }
+
+type Outcome<T, E> = replied(T) | refused(E)
+
+fn outcome<T, E>(query: fn() -> T fails E) -> Outcome<T, E> {
+  :replied(query() catch failure { return :refused(failure) })
+}
+
+// Whether the query's reply or refusal is the same once the secret has changed.
+fn is_hidden<T: Owned, E: Owned>(
+  edit db: State,
+  user: User,
+  secret: Secret,
+  query: fn(State) -> T fails E,
+) -> ProofOnly<Bool> {
+  // This doesn't ask access.stet, or a mistake there would change the rule along with the code.
+  if user.role >= Role.transcriber.rank() { return proof_only(true) }
+  before = outcome(() => query(db))
+  change_secret(edit db, user, secret)
+  after = outcome(() => query(db))
+  proof_only(identical(before, after))
+}
+
+// This leaves the user's own name and requests alone.
+fn change_secret(edit db: State, user: User, secret: Secret) fails nothing {
+  claim identical(merging.requested(db), merging.requested(old db))
+  claim identical(access.requests_by(db, user.id), access.requests_by(old db, user.id))
+  claim every id: Text {
+    db.requests.count_by(it => it.chapter, id) == (old db).requests.count_by(it => it.chapter, id)
+  }
+
+  claim every ticket: Ticket {
+    db.requests.row(ticket)?.chapter_id == (old db).requests.row(ticket)?.chapter_id
+  }
+
+  Secret { user_id, name, ticket, request } = secret
+  if user_id != user.id { db.names.put(user_id, name) }
+  was = db.requests.get(ticket) else return
+  if was.teacher_id == user.id or request.teacher_id == user.id { return }
+  if request.chapter_id != was.chapter_id { return }
+  db.requests.put(ticket, request)
+
+  spec earlier = (old db).requests.entries()
+  spec later = db.requests.entries()
+  prove earlier.size == later.size
+  prove every i in 0..later.size { earlier[i].0 == later[i].0 }
+  prove every i in 0..later.size { earlier[i].1.chapter_id == later[i].1.chapter_id }
+  proof own_rows_agree(earlier, later, user.id)
+}
+
+proof fn own_rows_agree(a: [(Ticket, Request)], b: [(Ticket, Request)], id: Text) {
+  require a.size == b.size
+  require every i in 0..a.size {
+    identical(a[i], b[i]) or (a[i].1.teacher_id != id and b[i].1.teacher_id != id)
+  }
+
+  claim identical(
+    a.filter(entry => entry.1.teacher_id == id),
+    b.filter(entry => entry.1.teacher_id == id),
+  )
+
+  if a.size > 0 { own_rows_agree(a[..a.size - 1], b[..b.size - 1], id) }
+}
+
+// ## The queries
+
+pub fn own_list_hides(
+  edit db: State,
+  user: User,
+  secret: Secret,
+  now: Now,
+  zone: ServerZone,
+) -> ProofOnly<Bool> fails nothing {
+  claim result
+
+  is_hidden(edit db, user, secret, saved => reservations.mine(user, saved, now, zone))
+}
+
+pub fn line_hides(
+  edit db: State,
+  user: User,
+  secret: Secret,
+  now: Now,
+  zone: ServerZone,
+) -> ProofOnly<Bool> fails nothing {
+  claim result
+
+  is_hidden(edit db, user, secret, saved => line.whole(user, saved, now, zone))
+}
+
+pub fn book_hides(
+  edit db: State,
+  user: User,
+  secret: Secret,
+  now: Now,
+  zone: ServerZone,
+  id: Text,
+) -> ProofOnly<Bool> fails nothing {
+  claim result
+
+  is_hidden(edit db, user, secret, saved => books.one(user, saved, now, zone, id))
+}
+
+pub fn forecast_hides(
+  edit db: State,
+  user: User,
+  secret: Secret,
+  now: Now,
+  zone: ServerZone,
+  book_id: Text,
+  chapter_ids: List<Text>,
+) -> ProofOnly<Bool> fails nothing {
+  claim result
+
+  is_hidden(
+    edit db,
+    user,
+    secret,
+    saved => requests.forecast(user, saved, now, zone, book_id, chapter_ids),
+  )
+}
+
+pub fn shelf_hides(edit db: State, user: User, secret: Secret) -> ProofOnly<Bool> fails nothing {
+  claim result
+
+  is_hidden(edit db, user, secret, saved => books.list(user, saved))
+}
+
+pub fn account_hides(edit db: State, user: User, secret: Secret) -> ProofOnly<Bool> fails nothing {
+  claim result
+
+  is_hidden(edit db, user, secret, saved => account.me(user, saved))
+}
+
+pub fn copies_hides(edit db: State, user: User, secret: Secret) -> ProofOnly<Bool> fails nothing {
+  claim result
+
+  is_hidden(edit db, user, secret, saved => copies.list(user, saved))
+}
+
+pub fn unsent_count_hides(edit db: State, user: User, secret: Secret) -> ProofOnly<Bool>
+    fails nothing {
+  claim result
+
+  is_hidden(edit db, user, secret, saved => copies.unsent_count(user, saved))
+}
