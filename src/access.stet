@@ -67,25 +67,19 @@ pub fn own_requests(db: State, user: User) -> List<(Ticket, Request)> {
   claim identical(result[..], requests_by(db, user.id))
 
   found = db.requests.all_with_key(it => it.teacher, user.id).to_list()
-  spec wanted = requests_by(db, user.id)
-  prove every k in found {
-    db.requests.row(k.0) is some(r) and identical(r, k.1) and r.teacher_id == user.id
-  }
 
-  prove every k in wanted {
-    db.requests.row(k.0) is some(r) and identical(r, k.1) and r.teacher_id == user.id
-  }
-
-  prove every k in found {
-    any j in wanted { identical(k, j) }
-  }
-
-  prove every k in wanted {
-    any j in found { identical(k, j) }
-  }
-
-  proof same_members_sorted(found, wanted, (a, b) => a.0 < b.0)
+  // Both lists have the same rows, in the order of their tickets.
+  spec expected = requests_by(db, user.id)
+  prove every entry in found { is_request_of(db, user.id, entry) }
+  prove every entry in expected { is_request_of(db, user.id, entry) }
+  proof same_members_sorted(found, expected, (a, b) => a.0 < b.0)
   found
+}
+
+spec fn is_request_of(db: State, teacher_id: Text, entry: (Ticket, Request)) -> Bool {
+  db.requests.row(entry.0) is some(saved)
+    and identical(saved, entry.1)
+    and saved.teacher_id == teacher_id
 }
 
 // Someone else's request gets the same answer as one that doesn't exist.

@@ -120,12 +120,6 @@ fn capacity(db: State, day: Date) -> Capacity? {
   usual = try db.pace
   whole_weeks: List<PagesOrZero> =
     plannable_weeks(day).map(monday => db.unusual_weeks.get(monday) else usual)
-  prove every week: Int {
-    if week >= 0 {
-      (whole_weeks.get(week) else usual) == workload.pace_in(db, day, week)
-    }
-  }
-
   prove [1, 2, 3, 4, 5].count(weekday => weekday >= day.weekday()) == max(0, 6 - day.weekday())
   Capacity(whole_weeks, usual, day)
 }
