@@ -14,7 +14,7 @@ pub fn invited(name: Str, role: Role = :teacher) -> (TestClient, Text) {
   (signed_in(name), id_of(admin, name))
 }
 
-fn id_of(staff: TestClient, name: Str) -> Text {
+pub fn id_of(staff: TestClient, name: Str) -> Text {
   everyone = staff.send(Server.people.list())
   copy (everyone.first_where(it => it.email == "{name.lower_ascii()}@example.com")
     else panic("not listed")).id
@@ -56,5 +56,50 @@ test "an admin can disable another, even the first, but not themselves" with sce
     ann.send(Server.people.set_disabled(id_of(ann, "admin"), true))
     expect first.send(Server.people.list()) fails e and e.kind is :signed_out
     expect ann.send(Server.people.set_disabled(ann_id, true)) fails e and e.kind is :forbidden
+  })
+}
+
+test "deleting an invitation ends its link, and frees the address" with scenarios, test_tabs {
+  play(() => {
+    ((tess, _), since) = (invited("Tess", :transcriber), checkpoint())
+    tess.send(Server.people.invite("Ann", "ann@example.com", :teacher))
+    accepting = Server.reset.set_password(mailed_code("ann", since), "a-password")
+    tab = tess.open_tab("/people")
+    expect tab.is_visible("ann@example.com · teacher, invited")
+    tab.click("Delete ann@example.com")
+    expect not tab.screen().contains("ann@example.com")
+    expect tess.send(Server.people.list()).map(it => it.name).sorted() == ["Admin", "Tess"]
+    expect scenarios.stored_rows("names").size == 2
+
+    expect anonymous().send(accepting) fails e and e.kind is :invalid
+    expect invited("Ann").0.send(Server.account.me()).name == "Ann"
+  })
+}
+
+// That would leave their requests in the line under no name, with nobody who could withdraw them.
+test "an old screen can't delete someone who has accepted" with scenarios {
+  play(() => {
+    (admin, (ann, ann_id)) = (signed_in("admin"), invited("Ann"))
+    expect admin.send(Server.people.withdraw(ann_id)) fails e and e.code == "in_use"
+    expect ann.send(Server.account.me()).name == "Ann"
+  })
+}
+
+test "an invitation can't be deleted or replaced by someone of its rank or below" with scenarios {
+  play(() => {
+    (admin, (tess, _), (ann, _)) =
+      (signed_in("admin"), invited("Tess", :transcriber), invited("Ann"))
+    admin.send(Server.people.invite("Cy", "cy@example.com", :transcriber))
+    for other in [tess, ann] {
+      for call in [
+        Server.people.withdraw(id_of(admin, "cy")),
+        Server.people.invite("Si", "cy@example.com", :teacher),
+      ] {
+        expect other.send(call) fails e and e.kind is :forbidden
+      }
+    }
+
+    cy = admin.send(Server.people.list()).filter(it => it.is_invited)
+    expect cy.map(it => (it.name, it.role)) == [("Cy", Role.transcriber)]
   })
 }
