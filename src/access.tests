@@ -9,11 +9,11 @@ import ./main { play }
 import ./needs { NeedDetails, no_need, set_need }
 import ./estimates { day }
 import ./pace { set_pace }
-import ./people { invited }
+import ./people { id_of, invited }
 import ./requests { ask_for, first_book }
 import ./reservations { give_up, reservation }
 import ./work { begin, complete }
-import ./books
+import ./books { BookDetails, ListedBook }
 import ./copies
 
 // This fails if a user can see or change what's another's, or use what's only for staff. It finds
@@ -102,7 +102,9 @@ fn set_up_users(name: Str) -> Customer {
   expect signed_out.post("/_calls/sign_out", "").status() == 204
   ((clerk, _), (leaver, leaver_id)) =
     (invited("clerk-{name}", :transcriber), invited("left-{name}", :transcriber))
+  change_invitation(admin, "spare-{name}")
   use_every_feature(admin, user, name)
+  correct_and_remove_book(admin, name)
   Customer {
     people: [user],
     staff: [copy admin, copy clerk],  // They may see every user's data.
@@ -117,7 +119,7 @@ fn set_up_users(name: Str) -> Customer {
 
 // The generated requests are variations on these, so this takes a book through each of its stages.
 fn use_every_feature(admin: TestClient, teacher: TestClient, name: Str) {
-  ids = list_book(admin, "Book {name.size}", [10, 20, 5])
+  ids = list_book(admin, "Book {name.size}", [10, 20, 5, 8])
   book_id = copy (admin.send(Server.books.list()).last() else panic("it was just listed")).id
   teacher.send(Server.requests.reserve(book_id, ids[..2], no_need))
   set_need(teacher, 1, "2027-06-01", "For {name}'s student")
@@ -128,12 +130,34 @@ fn use_every_feature(admin: TestClient, teacher: TestClient, name: Str) {
   _ = admin.send(Server.chapters.update(spare.id, Edit.of(spare.details, longer)))
   admin.send(Server.chapters.remove(Seen.of(ListedChapter { ..spare, details: longer })))
 
-  complete(admin, ids[1])
-  ticket = reservation(teacher, 2).withdrawal.ticket
+  // This copy is left owing, since a replay can't follow a ticket that's been withdrawn.
+  teacher.send(Server.requests.reserve(book_id, ids[3..], no_need))
+  complete(admin, ids[3])
+  ticket = reservation(teacher, 4).withdrawal.ticket
   admin.send(Server.copies.mark_sent(ticket))
   admin.send(Server.copies.mark_unsent(ticket))
+
+  complete(admin, ids[1])
   admin.send(Server.work.reopen(ids[1]))
   _ = admin.send(Server.work.set_progress(ids[1], Edit.of(0, 3)))
   admin.send(Server.work.put_back(ids[1]))
   give_up(teacher, 2)
+}
+
+fn correct_and_remove_book(admin: TestClient, name: Str) {
+  title: state.Title = "Spare {name.size}"
+  _ = list_book(admin, title, [4, 6])
+  book = admin.send(Server.books.list()).first_where(it => it.details.title == title)
+    else panic("it was just listed")
+  details = BookDetails { title, edition: "2nd" }
+  _ = admin.send(Server.books.update(book.id, Edit.of(book.details, details)))
+  admin.send(Server.books.remove(Seen.of(ListedBook { ..book, details })))
+}
+
+fn change_invitation(admin: TestClient, name: Str) {
+  admin.send(Server.people.invite(name, "{name}@example.com", :teacher))
+  id = id_of(admin, name)
+  admin.send(Server.people.set_role(id, :transcriber))
+  admin.send(Server.people.withdraw(id))
+  admin.send(Server.people.invite(name, "{name}@example.com", :teacher))
 }

@@ -4,6 +4,8 @@ import ./account { joined }
 import ./chapters { list_book, open_book }
 import ./main { play }
 import ./people { invited }
+import ./requests { ask_for }
+import ./reservations { give_up }
 
 with scenarios
 
@@ -71,6 +73,20 @@ test "the transcriber renames a book, and removes it with its chapters" with tes
     tab.click("Remove book")
     tab.click("Remove")
     expect tab.is_visible("No books have been listed yet.")
+  })
+}
+
+test "a book keeps all of its chapters if its last is reserved, and goes once that's withdrawn" {
+  play(() => {
+    (tess, ann) = (transcriber(), joined("Ann"))
+    ask_for(ann, list_book(tess, "Biology", [24, 18, 31])[2])
+    _ = list_book(tess, "Chemistry", [9])
+    removing = Server.books.remove(Seen.of(tess.send(Server.books.list())[0]))
+    expect tess.send(removing) fails e and e.message.contains("Chapter 3 has been reserved")
+    expect tess.send(Server.books.list()).map(book => book.chapter_count) == [3, 1]
+    give_up(ann, 3)
+    tess.send(removing)
+    expect tess.send(Server.books.list()).map(book => book.pages) == [9]
   })
 }
 
