@@ -1,4 +1,5 @@
 import calls { Seen }
+import tasks
 import test_tabs { css }
 import server/scenarios
 import ./books { transcriber }
@@ -66,6 +67,33 @@ test "a chapter that was finished by mistake is reopened, unless a copy has gone
     tess.send(Server.work.finish(ids[0]))
     tess.send(sending)
     expect tess.send(Server.work.reopen(ids[0])) fails e and e.message.contains("has been sent")
+  })
+}
+
+test "if sending a copy races a reopening or a withdrawal, just one of them happens" {
+  is_reopening = each(true, false)
+  play(() => {
+    tess = transcriber()
+    (ann, _, _, ids) = three_teachers(tess)
+    complete(tess, ids[0])
+    withdrawal = reservation(ann, 1).withdrawal
+    (rival, call) = if is_reopening {
+      (copy tess, Server.work.reopen(ids[0]))
+    } else {
+      (copy ann, Server.reservations.withdraw(Seen.of(withdrawal)))
+    }
+
+    simulate(only: [], () => {
+      (sending, other) = tasks.all(
+        () => tess.post_call(Server.copies.mark_sent(withdrawal.ticket)).status(),
+        () => rival.post_call(call).status(),
+      )
+
+      expect (sending, other) is (200, 400) | (400, 200) | (404, 200)
+      sent = tess.send(Server.copies.list()).filter(it => it.sent_at is not none)
+      expect sent.size == Int(sending == 200)
+      expect order(tess).has(1) == (is_reopening and other == 200)
+    })
   })
 }
 
