@@ -40,6 +40,24 @@ test "a book can't be listed twice, but another edition can" {
   })
 }
 
+test "a book can't be corrected into another that's listed" {
+  play(() => {
+    tess = transcriber()
+    (second, third) = (
+      BookDetails { title: "Biology", edition: "2nd" },
+      BookDetails { title: "Biology", edition: "3rd" },
+    )
+    _ = tess.send(Server.books.add(second))
+    id = tess.send(Server.books.add(third))
+    expect tess.send(Server.books.update(id, Edit.of(third, second))) fails e
+      and e.message == "That book is already listed, in the same edition."
+    _ = tess.send(Server.books.update(id, Edit.of(third, BookDetails {
+      ..third,
+      title: "BIOLOGY",
+    })))
+  })
+}
+
 test "a teacher can't list a book, and a visitor can't see any" {
   play(() => {
     adding = Server.books.add(BookDetails { title: "Biology", edition: "" })

@@ -1,7 +1,7 @@
 import calls { Seen }
 import tasks
 import test_tabs { css }
-import server/scenarios
+import server/scenarios { wait }
 import ./books { transcriber }
 import ./chapters { open_book }
 import ./line { order }
@@ -31,6 +31,20 @@ test "each teacher of a finished chapter is owed a copy, even one who asks later
 
     tab.click("Mark unsent: Biology, chapter 1, to Ann")
     expect ann.open_tab("/mine").texts(css("td.ready")) == ["Now"]
+  })
+}
+
+test "marking a copy sent again, from an old screen, keeps the time that it went" {
+  play(() => {
+    tess = transcriber()
+    (ann, _, _, ids) = three_teachers(tess)
+    complete(tess, ids[0])
+    sending = Server.copies.mark_sent(reservation(ann, 1).withdrawal.ticket)
+    tess.send(sending)
+    sent_at = reservation(ann, 1).sent_at
+    wait(1m)
+    tess.send(sending)
+    expect sent_at is not none and reservation(ann, 1).sent_at == sent_at
   })
 }
 

@@ -28,9 +28,9 @@ pub fn Model.has_asked(self, teacher: Int, chapter: Int) -> Bool {
   @requests_for(chapter).any(it => it.teacher == teacher)
 }
 
-pub fn Model.ask(edit self, teacher: Int, chapters: [Int]) {
+pub fn Model.ask(edit self, teacher: Int, chapters: [Int], needed_by: Int? = none) {
   for chapter in chapters.sorted() {
-    if not @has_asked(teacher, chapter) { @requests.push(ModelRequest { teacher, chapter }) }
+    if not @has_asked(teacher, chapter) { @requests.push(ModelRequest { teacher, chapter, needed_by }) }
   }
 }
 

@@ -11,7 +11,7 @@ import ./estimates { day }
 import ./line { ChapterName, Turn }
 import ./main { play }
 import ./model { Model, ModelChapter, ModelRequest, Outlook }
-import ./needs { NeedDetails, no_need }
+import ./needs { NeedDetails }
 import ./pace { set_pace }
 import ./requests { Forecast }
 import ./reservations { Reservation }
@@ -43,7 +43,7 @@ type Days = Int where 1 <= it <= 9
 // are none. Any other step that the model refuses is still sent, and the server has to refuse it.
 type Step =
   | ask(Teacher, ChapterIndex)
-  | ask_for_book(Teacher, BookIndex)
+  | ask_for_book(Teacher, BookIndex, Days)
   | withdraw(u8)
   | need(u8, WeeksAhead, Days)
   | begin(ChapterIndex)
@@ -108,8 +108,9 @@ fn is_accepted(call: fn() fails calls.CallError) -> Bool {
 fn Service.take_step(edit self, step: Step) {
   (request_count, started) = (@model.requests.size, copy @model.started)
   match step {
-    :ask(teacher, chapter) => @ask(teacher, [chapter])
-    :ask_for_book(teacher, book) => @ask(teacher, chapters_of(book).reversed())
+    :ask(teacher, chapter) => @ask(teacher, [chapter], none)
+    :ask_for_book(teacher, book, days) =>
+      @ask(teacher, chapters_of(book).reversed(), @model.today + days)
     :withdraw(pick) => if picked(pick, request_count) is some(at) { @withdraw(at) }
     :need(pick, weeks, days) => if picked(pick, request_count) is some(at) {
       @set_need(at, @model.today + weeks * 7 + days - 1)
@@ -141,7 +142,7 @@ fn chapters_of(book: Int) -> List<Int> {
   List.filled_by(catalog.size, at => Int(at)).filter(at => catalog[at].book == book)
 }
 
-fn Service.ask(edit self, teacher: Int, chapters: [Int]) {
+fn Service.ask(edit self, teacher: Int, chapters: [Int], needed_by: Int?) {
   (book_id, ids) = (copy @book_ids[catalog[chapters[0]].book], chapters.map(at => @ids[at]))
   expected: Forecast = if chapters.all(it => @model.finished.has(it)) {
     :already_finished
@@ -150,8 +151,9 @@ fn Service.ask(edit self, teacher: Int, chapters: [Int]) {
   }
 
   expect @teachers[teacher].send(Server.requests.forecast(book_id, ids)) == expected
-  @teachers[teacher].send(Server.requests.reserve(book_id, ids, no_need))
-  @model.ask(teacher, chapters)
+  need = NeedDetails { needed_by: needed_by.map(days => date_of(days)), note: "" }
+  @teachers[teacher].send(Server.requests.reserve(book_id, ids, need))
+  @model.ask(teacher, chapters, needed_by)
 }
 
 fn Service.reservation(self, request: ModelRequest) -> Reservation {
@@ -312,6 +314,7 @@ fn Service.compare_book(self, teacher: Int, book: Int) {
 
 fn Service.compare_copies(self) {
   owed = @model.requests.filter(it => @model.finished.has(it.chapter))
+  expect @tess.send(Server.copies.unsent_count()) == owed.count(it => not it.is_sent)
   expected = owed.filter(it => not it.is_sent) + owed.filter(it => it.is_sent).reversed()
   expect @tess.send(Server.copies.list())
       .map(it => (it.teacher, index_of(it.name), it.sent_at is not none))
@@ -339,9 +342,9 @@ fn check_steps(steps: [Step]) {
 // This leaves a chapter finished, two in progress and two waiting. From nothing, few runs get
 // there.
 const busy_opening: List<Step> = [
-  :ask_for_book(0, 1),
+  :ask_for_book(0, 1, 9),
   :ask(1, 2),
-  :ask_for_book(2, 0),
+  :ask_for_book(2, 0, 4),
   :begin(3),
   :finish(0),
   :begin(0),

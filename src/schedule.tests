@@ -1,13 +1,14 @@
 // These tests try the line under races and failures. model_check.tests compares it with a model.
-import calls { Seen }
+import calls { Edit, Seen }
 import tasks
 import server/scenarios { kill, start }
 import ./account { joined }
 import ./books { transcriber }
 import ./chapters { list_book }
+import ./estimates { day }
 import ./line { order }
 import ./main { play, play_in_zone }
-import ./needs { no_need }
+import ./needs { NeedDetails, no_need, set_need }
 import ./pace { ready_weeks, set_pace }
 import ./requests { ask_for, first_book }
 import ./reservations { give_up, reservation, three_teachers }
@@ -59,9 +60,20 @@ test "seniority, work and dates last through a restart" {
   })
 }
 
-test "the week goes by the service's time zone" {
+test "the day and the week go by the service's time zone" {
   // It's still Sunday evening there, when a scene starts on Monday morning in UTC.
   play_in_zone("HST10", () => {
-    expect "{transcriber().send(Server.line.whole()).this_week}" == "2027-02-22"
+    (tess, ann) = (transcriber(), joined("Ann"))
+    expect "{tess.send(Server.line.whole()).this_week}" == "2027-02-22"
+    expect "{tess.send(Server.pace.weeks())[0].monday}" == "2027-02-22"
+    _ = tess.send(Server.pace.set_week(day("2027-02-22"), Edit.of(none, some(0))))
+
+    // So Sunday hasn't passed, for a new request or for one that's edited.
+    ids = list_book(tess, "Biology", [24, 18])
+    by_sunday = NeedDetails { needed_by: day("2027-02-28"), note: "" }
+    ann.send(Server.requests.reserve(first_book(ann), ids[..1], by_sunday))
+    ask_for(ann, ids[1])
+    set_need(ann, 2, "2027-02-28")
+    expect ann.send(Server.reservations.mine()).map(it => it.may_be_late) == [false, false]
   })
 }
