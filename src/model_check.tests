@@ -368,8 +368,8 @@ test "each kind of step matches the model, in a line that outlasts the planned w
       :take_week_off(27), :take_week_off(13), :plan_week(0, 9), :plan_week(8, 1),
       :plan_week(13, none), :progress(0, 5), :progress(1, 12), :correct(0, 5), :correct(0, 6),
       :correct(3, 9), :ask(1, 3), :send_or_unsend(0), :send_or_unsend(1), :reopen(3), :withdraw(0),
-      :send_or_unsend(0), :reopen(3), :restart, :put_back(0), :withdraw(2), :pass_days(4),
-      :pass_days(9), :finish(0), :put_back(4),
+      :send_or_unsend(6), :send_or_unsend(0), :reopen(3), :send_or_unsend(6), :reopen(3), :restart,
+      :put_back(0), :withdraw(2), :pass_days(4), :pass_days(9), :finish(0), :put_back(4),
     ]
   )
 }
