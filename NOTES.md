@@ -19,19 +19,21 @@ The line:
 - Chapters wait in the order of their earliest remaining request.
 - Each teacher keeps only the seniority that they earned. A new request is junior to every earlier one, and a request is never backdated, handed to someone else or moved to another chapter.
 - When a chapter's first requester withdraws, it falls back to the next requester's position. If there's none, it leaves the line.
-- A chapter that has been started keeps its place, whoever withdraws.
+- A chapter that has been started keeps its place, whoever withdraws. Those in progress are at the front, in the order that they were started or reopened, even if the clock is set back.
+- A chapter goes from waiting to started to finished, and back, one step at a time. Correcting it never changes its stage, and only a finished chapter has a sent copy.
 - Nobody can make, change or withdraw another teacher's request. Nor can a chapter be removed from under one.
 - A teacher has at most one request for a chapter.
 - A chapter's estimate is the first week by whose end the transcriber can finish it and everything ahead of it. It's never in the past.
 
 ## Other rules that a user would notice
 - Chapters that are reserved together line up in the book's order. Reserving one again keeps the first request.
-- Chapters in progress are at the front of the line, in the order that they were started. Several can be in progress at once.
+- Several chapters can be in progress at once.
 - Only a chapter that a teacher wants can be started. One that was started by mistake can be put back, and then goes where its remaining requests put it.
 - A finished chapter can still be reserved, and takes no more time. Each request for one is a copy that the transcriber owes, until she marks it sent. A request can't be withdrawn after that.
-- A chapter that was marked finished by mistake can be reopened, unless a copy is marked sent.
+- A chapter that was marked finished by mistake can be reopened, unless a copy is marked sent. It's then in progress, with no pages done.
 - A book can't be listed twice in one edition, nor a chapter's number twice in one book.
 - A chapter that's reserved or in progress can be corrected, but not removed, and nor can its book.
+- An invitation can be deleted until it's accepted, which ends its link. The transcriber can only delete a teacher's.
 - A teacher who becomes a transcriber keeps their requests, and can still withdraw them.
 - A week is named by its Monday, in the server's time zone. The pace is spread evenly from Monday to Friday, and only the working days that are left, today included, count toward this week.
 - A chapter in progress counts in full, less the pages that the transcriber has marked done. There are no dates until she has set her pace.

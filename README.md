@@ -18,25 +18,48 @@ Sign in at http://127.0.0.1:8081, add a book, set the pace, and invite people un
 The server is in src/, and the page is in site/. Start reading at src/state.stet for the data and its rules, src/merging.stet for the line's order, src/estimates.stet for the weeks, and src/access.stet for who may see what.
 
 ## What's proved
-For every mutation:
-- Nobody makes, changes or withdraws another teacher's request, and a chapter that has a request is never removed.
+For every mutation, including any that's added later (src/state.stet):
+- Nobody makes, changes or withdraws another teacher's request, and a chapter that has a request is never removed. Only a teacher makes one.
 - A new request gets a ticket above all that were given out before. A request never changes its teacher, its chapter or when it was made.
 - Only a transcriber or an admin changes the books, the work, the copies or the pace.
+- A new chapter is waiting. A waiting one is only started while a teacher wants it, and can't be finished without being started. One in progress isn't removed, and a finished one never goes straight back to waiting.
+- A chapter that's started or reopened goes behind all that are in progress, and never changes places with them.
+- Only a finished chapter has a sent copy, and each one was asked for.
 
-For the function that orders the line, whatever is saved:
+For particular mutations:
+- Correcting a chapter changes no chapter's stage or pages done.
+- Starting, saving progress, finishing, putting back and reopening each give that chapter the right stage, and change nothing else about any chapter.
+- Reserving leaves every earlier request alone, and only adds requests for chapters that were ticked. That each of those gets one is only tested.
+- Withdrawing removes that one request and changes nothing else. It's refused once the copy is sent.
+
+For the line's order, whatever is saved (src/merging.stet):
 - No chapter has two places. The line has just the chapters that are started, or are waiting and still wanted.
-- Started chapters come first, and the rest go by their earliest remaining request. So a withdrawal puts a waiting chapter at its next requester's position, and can't put a started one behind any that's waiting.
+- Started chapters come first, in the order that they were started, and the rest go by their earliest remaining request. So a withdrawal puts a waiting chapter at its next requester's position, and can't put a started one behind any that's waiting.
 
-For the function that estimates weeks:
-- Each chapter gets the first week by whose end it and all ahead of it fit. That's never before this week, or before the week of a chapter that's ahead. Working out the pages left, each week's room and the calendar date, which it takes for granted, is only tested.
+For the schedule that every screen reads, whatever is saved (src/schedule.stet and src/workload.stet):
+- It has just the chapters in that line, numbered from 1 in its order.
+- Once there's a pace, each gets the first week by whose end it and all ahead of it fit. That counts the pages done, the working days left this week, and each of the 28 weeks that can be planned.
+- That's never a week whose Friday has passed, or one of those weeks that she has taken off.
+- The proof stops at the schedule. Finding today's date, copying positions and weeks into each reply, showing a chapter as finished or unreserved, choosing the line for a forecast, and "may be late" are only tested.
 
-For dates and notes:
-- One function alone can look inside a saved date or note, and it does so just for that request's teacher, a transcriber or an admin. That the queries pass it the right person is only tested.
+For what a teacher can read (src/privacy.stet):
+- No reply or refusal from any of the eight queries that are open to teachers depends on who made someone else's request, on its time, date or note, or on anyone else's name. They can still tell how many others asked, and whether anyone asked before them.
+- That doesn't cover a query that's added later, how long a reply takes or a panic. The replies to mutations, and the text of mail, are only tested.
+- One function alone can look inside a saved date or note, and it does so just for that request's teacher, a transcriber or an admin.
 
-The proofs take Stet's store at its word. They say what a mutation never does, so that reserving and withdrawing work at all is tested.
+The proofs take Stet's store, sign-in and calendar at their word, and say nothing about a call that panics. They mostly say what a mutation never does, so that a valid one is accepted is tested.
+
+## What's checked as it runs
+The store refuses a change that would give a teacher two requests for a chapter, list a book twice, repeat a chapter's number in a book, or let a teacher set someone else's name. Removing a book checks that none of its chapters is left. The first list of proved rules is checked on every change too.
 
 ## What's only tested
-Everything else, including the whole page. The tests compare the real server with a plain model of the line and its weeks, read back what the screens show, and try races, stale screens, lost replies, crashes and generated requests. One checks that no reply tells a teacher who else asked for a chapter. That a teacher has one request for a chapter, and that a book is listed once, are checked by the store on every change. The page hasn't been tried with a real screen reader.
+Everything else, including accounts, mail and the whole page.
+- The real server is compared with a plain model (src/model.tests), over generated steps of every kind that touches the line. After each one, the test compares the line, each teacher's own list, a book and the copies. It also compares each forecast, and which steps are refused.
+- One test checks that no reply tells a teacher who else asked, with chapters at every stage and with copies sent.
+- Scenes read back what the screens show, and try stale screens, lost replies, crashes and a clock that's set back. Three try races, each in only about eight orders.
+- Generated requests look for a broken rule or a 500. They never get as far as setting a password, which scenes cover, or joining, which is turned off.
+
+The page hasn't been tried with a real screen reader.
 
 ## Stet's parts
 The page uses the starter's look, extra/data_table, dialogs, toasts, icons and avatars. The line isn't a data table, since its order is the point and mustn't be sorted, and its rows hold forms. A book's table has its own checkboxes in place of `selectable`, since a chapter that's already reserved can't be ticked. People keeps the starter's list.
