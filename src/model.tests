@@ -30,7 +30,9 @@ pub fn Model.has_asked(self, teacher: Int, chapter: Int) -> Bool {
 
 pub fn Model.ask(edit self, teacher: Int, chapters: [Int], needed_by: Int? = none) {
   for chapter in chapters.sorted() {
-    if not @has_asked(teacher, chapter) { @requests.push(ModelRequest { teacher, chapter, needed_by }) }
+    if not @has_asked(teacher, chapter) {
+      @requests.push(ModelRequest { teacher, chapter, needed_by })
+    }
   }
 }
 
