@@ -1,6 +1,6 @@
 import tasks
 import test_tabs { css }
-import server/scenarios { TestClient, move_clock }
+import server/scenarios { TestClient, move_clock, wait }
 import ./books { transcriber }
 import ./chapters { ChapterDetails, open_book }
 import ./line { order }
@@ -48,6 +48,20 @@ test "the transcriber starts a chapter, notes her progress and finishes it" with
     watching.visit("/mine")
     expect watching.texts(css("td.standing")) == ["Finished"]
     expect watching.texts(css(".stats dd")) == ["0 chapters"]
+  })
+}
+
+test "once she has finished a chapter, one press starts the next" with test_tabs {
+  play(() => {
+    tess = transcriber()
+    _ = three_teachers(tess)
+    tab = tess.open_tab("/")
+    tab.click("Start Biology, chapter 1")
+    tab.click("Finish Biology, chapter 1")
+    tab.click("Mark finished")
+    wait(1s)
+    tab.click("Start Biology, chapter 2")
+    expect tab.is_visible("Finish Biology, chapter 2")
   })
 }
 
