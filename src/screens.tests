@@ -1,0 +1,104 @@
+// These tests draw what people do on the page. model_check.tests only sends calls, so it can't see
+// what the page itself stops or loses.
+import test_tabs { BrowserTab, css, in_row }
+import server/scenarios { TestClient, wait }
+import ./account { joined }
+import ./books { transcriber }
+import ./chapters { list_book, open_book }
+import ./main { play }
+import ./needs { no_need }
+import ./pace { set_pace }
+import ./requests { first_book }
+import ./schedule { Status }
+import ./line
+
+with scenarios, test_tabs
+
+type Number = Int where 1 <= it <= 4
+type Pace = Int where 5 <= it <= 60
+type PagesDone = Int where 0 <= it < 12
+
+// Ann has reserved every chapter. Returns Tess, Ann and the chapters' ids.
+fn reserved_book(page_counts: [Int] = [24, 18, 31, 12]) -> (TestClient, TestClient, List<Text>) {
+  (tess, ann) = (transcriber(), joined("Ann"))
+  ids = list_book(tess, "Biology", page_counts)
+  ann.send(Server.requests.reserve(first_book(ann), ids, no_need))
+  (tess, ann, ids)
+}
+
+fn status_of(client: TestClient, number: Int) -> Status {
+  client.send(Server.books.one(first_book(client))).chapters[number - 1].standing.status
+}
+
+fn in_place(number: Int, target: Str) -> Text {
+  in_row("Chapter {number}: Biology {number}", target)
+}
+
+// ## Someone who works alone is never told to try again
+
+// What she does with a chapter if it's in progress. One that's waiting is started.
+type Press = save(PagesDone) | finish | put_back
+
+fn press_once(tess: TestClient, tab: BrowserTab, number: Int, press: Press) {
+  match (status_of(tess, number), press) {
+    (:waiting, _) => {
+      tab.click("Start Biology, chapter {number}")
+      if tab.is_visible("Start it anyway") { tab.click("Start it anyway") }
+      expect status_of(tess, number) is :started
+    }
+    (:started, :save(pages)) => {
+      tab.type(in_place(number, css("input")), "{pages}")
+      tab.click(in_place(number, css("form button")))
+      places = tess.send(Server.line.whole()).places
+      expect places.first_where(it => it.name.number == number)?.pages_done == pages
+    }
+    (:started, :finish) => {
+      tab.click("Finish Biology, chapter {number}")
+      tab.click("Mark finished")
+      expect status_of(tess, number) is :finished
+    }
+    (:started, :put_back) => {
+      tab.click("Put back Biology, chapter {number}")
+      tab.click("Put it back")
+      expect status_of(tess, number) is :waiting
+    }
+    else => {}
+  }
+}
+
+test "each of the transcriber's presses works, whatever she did before" (
+  pace: Pace?,
+  presses: [(Number, Press); 12],
+) {
+  set_time_limit(5m)
+  play(() => {
+    (tess, _, _) = reserved_book()
+    if pace is some(pages) { set_pace(tess, pages) }
+    tab = tess.open_tab("/")
+    for (number, press) in presses {
+      press_once(tess, tab, number, press)
+      wait(1s)
+    }
+  })
+}
+
+test "each withdrawal and removal works, whichever came before it" (turns: [u8; 4]) {
+  set_time_limit(5m)
+  numbers = [1, 2, 3, 4].sorted_by(number => turns[number - 1])
+  play(() => {
+    (tess, ann, _) = reserved_book()
+    (mine, book) = (ann.open_tab("/mine"), open_book(tess, "Biology"))
+    for number in numbers {
+      mine.click("Withdraw Biology, chapter {number}")
+      mine.click("Withdraw")
+      wait(3s)
+      book.click("Remove chapter {number}")
+      book.click("Remove")
+      expect not book.is_visible("{number}. Biology {number}")
+    }
+
+    book.click("Remove book")
+    book.click("Remove")
+    expect book.is_visible("No books have been listed yet.")
+  })
+}
