@@ -111,6 +111,23 @@ test "she's asked before she passes other chapters, and can put one back" with t
   })
 }
 
+test "she's asked again if a chapter falls back while the question is open" with test_tabs {
+  play(() => {
+    tess = transcriber()
+    (ann, bo, cy, ids) = three_teachers(tess)
+    ask_for(cy, ids[1])
+    tab = tess.open_tab("/")
+    tab.click("Start Biology, chapter 2")
+    expect tab.has_text(css("dialog"), "It would pass 1 chapter ")
+    give_up(bo, 2)
+    wait(5s)
+    tab.click("Start it anyway")
+    expect tab.has_text(css("body"), "has moved in the line") and order(ann) == [1, 3, 2]
+    tab.click("Start Biology, chapter 2")
+    expect tab.has_text(css("dialog"), "It would pass 2 chapters")
+  })
+}
+
 test "a chapter isn't started from a screen that hasn't seen it fall back or leave" {
   play(() => {
     tess = transcriber()

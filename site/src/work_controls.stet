@@ -1,5 +1,5 @@
 // The transcriber's controls for a chapter in the line.
-import calls
+import calls { Seen }
 import editing { Draft }
 import widgets/dialog
 import widgets/toasts
@@ -8,11 +8,14 @@ import ../../src/work
 import ./words
 
 pub view StartButton(place: Place) {
-  live decision = calls.deciding_on(place.turn)
   live name = words.short_name(place.name)
   live is_next = place.turn.waiting_ahead == 0
 
+  // Starting one chapter changes the others' turns, so `calls.deciding_on` would stop her next
+  // press.
   fn start() {
+    // allow(unchecked-edit): she passes nobody until a question has given her this turn.
+    seen = Seen.of(place.turn)
     is_sure = @is_next
       or await dialog.confirm(
         "Start {@name} out of turn?",
@@ -20,7 +23,7 @@ pub view StartButton(place: Place) {
         accept: "Start it anyway",
       )
 
-    if is_sure { await Server.work.start(@decision.seen) }
+    if is_sure { await Server.work.start(seen) }
   }
 
   <button
