@@ -7,6 +7,7 @@ import ./estimates { day }
 import ./line { order }
 import ./main { play }
 import ./pace { set_pace }
+import ./requests { first_book }
 import ./reservations { reservation, three_teachers }
 import ./work { complete }
 
@@ -74,6 +75,22 @@ test "a date that has gone by is flagged even with no pace, and its note can sti
     expect reservation(ann, 1).may_be_late
     set_need(ann, 1, "2027-03-02", "Still needed")
     expect set_need(ann, 1, "2027-03-01") fails e and e.message == "That date has already passed."
+  })
+}
+
+test "a note that's being typed stays when its chapter moves down a long list" with test_tabs {
+  play(() => {
+    (tess, ann) = (transcriber(), joined("Ann"))
+    ids = list_book(tess, "Biology", List.filled(26, 3))
+    ann.send(Server.requests.reserve(first_book(ann), ids, no_need))
+    tab = ann.open_tab("/mine")
+    tab.click("Edit Biology, chapter 1")
+    tab.type("Note for the transcriber", "For Mia")
+    complete(tess, ids[0])
+    wait(5s)
+    expect tab.count(css("dialog")) == 1
+    tab.click("Save")
+    expect reservation(ann, 1).need.note == "For Mia"
   })
 }
 

@@ -1,10 +1,11 @@
 import tasks
-import test_tabs { css }
+import test_tabs { css, in_row }
 import server/scenarios { TestClient, move_clock, wait }
 import ./books { transcriber }
 import ./chapters { ChapterDetails, open_book }
 import ./line { order }
 import ./main { play }
+import ./pace { set_pace }
 import ./requests { ask_for, first_book }
 import ./reservations { give_up, reservation, three_teachers }
 
@@ -62,6 +63,21 @@ test "once she has finished a chapter, one press starts the next" with test_tabs
     wait(1s)
     tab.click("Start Biology, chapter 2")
     expect tab.is_visible("Finish Biology, chapter 2")
+  })
+}
+
+test "pages that she has typed stay when their chapter moves to another week" with test_tabs {
+  play(() => {
+    tess = transcriber()
+    (_, _, _, ids) = three_teachers(tess)
+    set_pace(tess, 20)
+    for id in ids[..2] { begin(tess, id) }
+    tab = tess.open_tab("/")
+    field = in_row("Chapter 2: Biology 2", css("input"))
+    tab.type(field, "3")
+    tab.type(in_row("Chapter 1: Biology 1", css("input")), "10")
+    tab.press("enter")
+    expect tab.is_visible("10 of 24 pages done") and tab.value(field) == "3"
   })
 }
 
