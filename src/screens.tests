@@ -8,8 +8,10 @@ import ./chapters { list_book, open_book }
 import ./main { play }
 import ./needs { no_need }
 import ./pace { set_pace }
-import ./requests { first_book }
+import ./requests { ask_for, first_book }
+import ./reservations { give_up }
 import ./schedule { Status }
+import ./work { begin }
 import ./line
 
 with scenarios, test_tabs
@@ -100,5 +102,70 @@ test "each withdrawal and removal works, whichever came before it" (turns: [u8; 
     book.click("Remove book")
     book.click("Remove")
     expect book.is_visible("No books have been listed yet.")
+  })
+}
+
+// ## What someone is in the middle of stays, however the line moves
+
+// These are ahead of chapters 2 and 25, or behind them.
+const other_chapters = [1, 3, 26, 27]
+
+type OtherChapter = Int where 0 <= it < 4
+type Move = change_pace(Pace) | advance(OtherChapter) | withdraw(OtherChapter)
+
+fn move_line(tess: TestClient, ann: TestClient, ids: [Text], move: Move) {
+  match move {
+    :change_pace(pages) => set_pace(tess, pages)
+    :advance(other) => {
+      number = other_chapters[other]
+      match status_of(tess, number) {
+        :unreserved => ask_for(ann, ids[number - 1])
+        :waiting => begin(tess, ids[number - 1])
+        :started => tess.send(Server.work.finish(ids[number - 1]))
+        :finished => tess.send(Server.work.reopen(ids[number - 1]))
+      }
+    }
+    :withdraw(other) => {
+      number = other_chapters[other]
+      mine = ann.send(Server.reservations.mine())
+      if mine.any(it => it.name.number == number) { give_up(ann, number) }
+    }
+  }
+}
+
+fn tab_after(client: TestClient, address: Str, button: Str) -> BrowserTab {
+  tab = client.open_tab(address)
+  tab.click(button)
+  tab
+}
+
+test "typing, the focus and open questions stay, however the line moves" (moves: [Move; 6]) {
+  set_time_limit(10m)
+  play(() => {
+    (tess, ann, ids) = reserved_book(List.filled(27, 12))
+    for id in ids[..2] { begin(tess, id) }
+    (line, book) = (tess.open_tab("/"), open_book(tess, "Biology"))
+    book.click("Edit chapter 25")
+    fields = [
+      (line, in_place(2, css("input"))),
+      (book, Text("Number of pages")),
+      (tab_after(ann, "/mine", "Edit Biology, chapter 25"), Text("Note for the transcriber")),
+    ]
+    for (tab, field) in fields { tab.type(field, "7") }
+    questions = [
+      tab_after(tess, "/", "Finish Biology, chapter 2"),
+      tab_after(tess, "/", "Start Biology, chapter 25"),
+      tab_after(ann, "/mine", "Withdraw Biology, chapter 25"),
+    ]
+
+    for move in moves {
+      move_line(tess, ann, ids, move)
+      wait(3s)
+      for (tab, field) in fields {
+        expect tab.count(field) == 1 and tab.value(field) == "7" and tab.is_focused(field)
+      }
+
+      for tab in questions { expect tab.count(css("dialog")) == 1 }
+    }
   })
 }
