@@ -100,28 +100,34 @@ td dialog { text-align: start; white-space: normal }
 /* The line */
 .stats { padding-bottom: 1rem }
 .stats dd:first-of-type { font-size: 1.6rem }
-.line { display: grid; gap: 1.25rem; outline: none }
-.week { display: grid; grid-template-columns: 13rem minmax(0, 1fr); gap: 0.5rem 1rem; align-items: start }
-.week > header { padding-top: 0.8rem }
+.line { padding: 0; outline: none; list-style: none }
+.line > li { display: grid; grid-template-columns: 13rem minmax(0, 1fr); gap: 0.5rem 1rem; margin: 0 }
+.line > li + li:has(> .week) { margin-top: 1.25rem }
+.line h2, .line h3, .line p { margin: 0 }
+.week { padding-top: 0.8rem }
 .week h2 { font-size: 1.1rem }
-.week h2, .week h3, .week p { margin: 0 }
-.places {
-  margin: 0;
-  padding: 0;
-  overflow: hidden;
-  border: 1px solid var(--border);
-  border-radius: var(--radius);
-  background: var(--card);
-  list-style: none;
-}
 .place {
   display: grid;
+  grid-column: -2;
   grid-template-columns: auto minmax(0, 1fr) auto;
   align-items: start;
   gap: 0.6rem 1rem;
   padding: 0.85rem 1rem;
+  border: 1px solid var(--border);
+  border-top-width: 0;
+  background: var(--card);
 }
-.place + .place { border-top: 1px solid var(--border) }
+
+/* A week's places look like one card. */
+.week + .place {
+  border-top-width: 1px;
+  border-top-left-radius: var(--radius);
+  border-top-right-radius: var(--radius);
+}
+.line > li:is(:last-child, :has(+ li > .week)) > .place {
+  border-bottom-left-radius: var(--radius);
+  border-bottom-right-radius: var(--radius);
+}
 .place.mine { background: color-mix(in srgb, var(--primary) 6%, var(--card)) }
 .place h3 { font-size: 1.05rem }
 .what { display: grid; gap: 0.25rem; font-size: 0.9rem; overflow-wrap: anywhere }
@@ -173,8 +179,8 @@ td dialog { text-align: start; white-space: normal }
 .planned-week.unusual { background: var(--primary); color: var(--primary-foreground) }
 
 @media (width < 52rem) {
-  .week { grid-template-columns: minmax(0, 1fr) }
-  .week > header { display: flex; align-items: baseline; justify-content: space-between; padding-top: 0 }
+  .line > li { grid-template-columns: minmax(0, 1fr) }
+  .week { display: flex; align-items: baseline; justify-content: space-between; padding-top: 0 }
   .new-chapter { grid-template-columns: 1fr }
   .new-chapter > button { margin-top: 0 }
   .reserve { bottom: 4.25rem }

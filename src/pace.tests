@@ -36,10 +36,10 @@ test "there are no dates until the transcriber sets her pace" with test_tabs {
     desk.click("Save")
 
     tab = bo.open_tab("/")
-    expect tab.texts(css(".week h2")) == ["Week of Mar 8, 2027", "Week of Mar 22, 2027"]
-    expect tab.texts(css(".week header p")) == ["Next week", "In 3 weeks"]
-    expect tab.texts(css(".week:first-child h3"))
-      == ["Chapter 1: Biology 1", "Chapter 2: Biology 2"]
+    expect tab.texts(css(".week h2, .week p, .place h3")) == [
+      "Week of Mar 8, 2027", "Next week", "Chapter 1: Biology 1", "Chapter 2: Biology 2",
+      "Week of Mar 22, 2027", "In 3 weeks", "Chapter 3: Biology 3",
+    ]
     expect tab.texts(css("#pace dd"))[0] == "21 pages a week"
     expect tab.texts(css("#clear dd"))[0] == "Week of Mar 22, 2027"
     tab.click("My chapters")

@@ -2,7 +2,7 @@
 import locale
 import time { Date }
 import ../../src/account
-import ../../src/line { Line, Place }
+import ../../src/line { Line }
 import ./layout { Shell }
 import ./place_row { PlaceRow }
 import ./words
@@ -30,12 +30,7 @@ view LineScreen() at "/" in Shell {
   if @whole.places.is_empty() {
     <p class="empty">"Nobody is waiting. The next chapter to be reserved goes first."</p>
   } else {
-    // When a button goes, the nearest element with a tabindex gets the focus.
-    <div class="line" tabindex="-1">
-      for week in by_week(@whole.places) key week.monday {
-        <WeekSection week={week} this_week={@whole.this_week} is_transcriber={@me.is_transcriber}/>
-      }
-    </div>
+    <Places whole={@whole} is_transcriber={@me.is_transcriber}/>
     <p class="muted">
       "Each chapter is under the week that it should be ready. These are estimates."
     </p>
@@ -68,27 +63,26 @@ fn weeks_off(mondays: [Date]) -> Text {
   "Off in the {if mondays.size == 1 { "week" } else { "weeks" }} of {days}"
 }
 
-data Week { monday: Date?, places: List<Place> }
-
-fn by_week(places: [Place]) -> List<Week> {
-  var grouped = Map<Date?, List<Place>>()
-  for place in places {
-    grouped.get_or_insert(place.standing.ready_week, []).push(place)
-  }
-
-  grouped.map((monday, in_week) => Week { monday, places: in_week })
+// This is one list, and not one for each week, so that a row keeps its typing, its focus and any
+// open question when its week changes.
+view Places(whole: Line, is_transcriber: Bool) {
+  // When a button goes, the nearest element with a tabindex gets the focus.
+  <ol class="line" tabindex="-1">
+    for i, place in whole.places key place.turn.chapter_id {
+      week = place.standing.ready_week
+      <li>
+        if i == 0 or whole.places[i - 1].standing.ready_week != week {
+          <WeekHeader week={week} this_week={whole.this_week}/>
+        }
+        <PlaceRow place={place} is_transcriber={is_transcriber}/>
+      </li>
+    }
+  </ol>
 }
 
-view WeekSection(week: Week, this_week: Date, is_transcriber: Bool) {
-  <div class="week">
-    <header>
-      <h2>{words.week(week.monday)}</h2>
-      if week.monday is some(monday) { <p class="muted">{words.weeks_away(monday, this_week)}</p> }
-    </header>
-    <ol class="places">
-      for place in week.places key place.turn.chapter_id {
-        <PlaceRow place={place} is_transcriber={is_transcriber}/>
-      }
-    </ol>
-  </div>
+view WeekHeader(week: Date?, this_week: Date) {
+  <header class="week">
+    <h2>{words.week(week)}</h2>
+    if week is some(monday) { <p class="muted">{words.weeks_away(monday, this_week)}</p> }
+  </header>
 }

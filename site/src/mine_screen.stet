@@ -53,7 +53,16 @@ view ReservationTable(mine: List<Reservation>) {
     drawn_column("wanted", "Wanted by"),
     data_table.actions_column("Change", width: 150),
   ]
-  live table = data_table.table(mine, it => "{it.withdrawal.ticket}", @columns)
+
+  // There's one page, since a row that the line moved to another would take its open dialog along.
+  var query = data_table.Query { page_size: Int(u32.max_value()) }
+  live table = data_table.table(
+    mine,
+    it => "{it.withdrawal.ticket}",
+    @columns,
+    @query,
+    on.query: @query = value,
+  )
 
   <data_table.Table table={@table} label="My chapters">
     view cell(it, field) {
@@ -71,7 +80,6 @@ view ReservationTable(mine: List<Reservation>) {
       }
     }
   </data_table.Table>
-  if @table.page_count > 1 { <data_table.Footer table={@table}/> }
 }
 
 table consequence(effect: Effect) -> Str {

@@ -9,7 +9,7 @@ import ./work_controls { StartButton, WorkControls }
 pub view PlaceRow(place: Place, is_transcriber: Bool) {
   live is_started = place.standing.status is :started
 
-  <li class="place" class.mine={place.is_mine} tabindex="-1">
+  <div class="place" class.mine={place.is_mine} tabindex="-1">
     <span class="position">
       <span class="sr-only">"Place "</span>"{place.standing.position else 0}"
     </span>
@@ -31,7 +31,7 @@ pub view PlaceRow(place: Place, is_transcriber: Bool) {
     } else {
       <StartButton place={place}/>
     }
-  </li>
+  </div>
 }
 
 view Requesters(place: Place) {
