@@ -1,6 +1,7 @@
 import tasks
 import test_tabs { css, in_row }
 import server/scenarios { TestClient, move_clock, wait }
+import ./account { signed_in }
 import ./books { transcriber }
 import ./chapters { ChapterDetails, open_book }
 import ./line { order }
@@ -124,6 +125,34 @@ test "she's asked before she passes other chapters, and can put one back" with t
     tab.click("Put back Biology, chapter 3")
     tab.click("Put it back")
     expect order(tess) == [1, 2, 3]
+  })
+}
+
+test "putting a chapter back doesn't clear pages that were saved after she pressed" with test_tabs {
+  play(() => {
+    tess = transcriber()
+    (_, _, _, ids) = three_teachers(tess)
+    begin(tess, ids[0])
+    tab = tess.open_tab("/")
+    tab.click("Put back Biology, chapter 1")
+    _ = signed_in("admin").send(Server.work.set_progress(ids[0], Edit.of(0, 20)))
+    wait(5s)
+    tab.click("Put it back")
+    expect tess.send(Server.line.whole()).places[0].pages_done == 20
+  })
+}
+
+test "she's told that a chapter nobody wants leaves the line if it's put back" with test_tabs {
+  play(() => {
+    tess = transcriber()
+    (ann, bo, _, ids) = three_teachers(tess)
+    begin(tess, ids[1])
+    give_up(bo, 2)
+    tab = tess.open_tab("/")
+    tab.click("Put back Biology, chapter 2")
+    expect tab.has_text(css("dialog"), "it leaves the line")
+    tab.click("Put it back")
+    expect order(ann) == [1, 3]
   })
 }
 
