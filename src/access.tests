@@ -12,7 +12,7 @@ import ./pace { set_pace }
 import ./people { id_of, invited }
 import ./requests { ask_for, first_book }
 import ./reservations { give_up, reservation }
-import ./work { begin, complete }
+import ./work { begin, complete, seen_setback }
 import ./books { BookDetails, ListedBook }
 import ./copies
 
@@ -140,7 +140,7 @@ fn use_every_feature(admin: TestClient, teacher: TestClient, name: Str) {
   complete(admin, ids[1])
   admin.send(Server.work.reopen(ids[1]))
   _ = admin.send(Server.work.set_progress(ids[1], Edit.of(0, 3)))
-  admin.send(Server.work.put_back(ids[1]))
+  admin.send(Server.work.put_back(seen_setback(ids[1], pages_lost: 3)))
   give_up(teacher, 2)
 }
 

@@ -16,7 +16,7 @@ import ./pace { set_pace }
 import ./requests { Forecast }
 import ./reservations { Reservation }
 import ./schedule { Standing }
-import ./work
+import ./work { seen_setback }
 
 with scenarios
 
@@ -203,7 +203,10 @@ fn Service.finish(edit self, chapter: Int) {
 }
 
 fn Service.put_back(edit self, chapter: Int) {
-  call = Server.work.put_back(@ids[chapter])
+  (pages_done, wanted) = (@model.chapters[chapter].pages_done, @model.requests_for(chapter))
+  call = Server.work.put_back(
+    seen_setback(@ids[chapter], pages_lost: pages_done, leaves_line: wanted.is_empty())
+  )
   expect is_accepted(() => @tess.send(call)) == @model.started.has(chapter)
   @stop_work(chapter)
 }

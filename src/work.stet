@@ -3,6 +3,7 @@ import calls { Edit, Seen }
 import server/backend { Staff, Tx }
 import ./access
 import ./line { Turn }
+import ./merging
 import ./ready_mail
 import ./state { Chapter, State, Work }
 
@@ -62,14 +63,25 @@ export mutation finish(_: Staff, edit db: State, edit tx: Tx, id: Text) {
   ready_mail.queue_for(db, edit tx, id)
 }
 
-// For a chapter that was started by mistake. It goes where its remaining requests put it.
-export mutation put_back(_: Staff, edit db: State, id: Text) {
-  claim succeeds == ((old db).stage_of(id) is some(:started(_)))
-  claim if succeeds { db.stage_of(id) is some(:waiting) }
-  claim only_stage_changed(old db, db, id)
+// What putting a chapter back would do, which she's told first.
+pub data Setback { key chapter_id: Text, pages_lost: Int, leaves_line: Bool }
 
+// For a chapter that was started by mistake. It goes where its remaining requests put it.
+export mutation put_back(_: Staff, edit db: State, seen: Seen<Setback>) {
+  // It does just what she was told, or else nothing.
+  claim succeeds == is_setback(old db, seen.value)
+  claim if succeeds { db.stage_of(seen.value.chapter_id) is some(:waiting) }
+  claim only_stage_changed(old db, db, seen.value.chapter_id)
+
+  id = seen.value.chapter_id
   (chapter, _) = in_progress(db, id)
   db.chapters.put(id, Chapter { ..chapter, stage: :waiting })
+}
+
+spec fn is_setback(db: State, told: Setback) -> Bool {
+  db.stage_of(told.chapter_id) is some(:started(work))
+    and told.pages_lost == work.pages_done
+    and told.leaves_line == not merging.requested(db).has(told.chapter_id)
 }
 
 // For a chapter that was marked finished by mistake.

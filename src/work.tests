@@ -17,6 +17,14 @@ fn seen_turn(client: TestClient, chapter_id: Str) -> Seen<Turn> {
   Seen.of(places[0].turn)
 }
 
+pub fn seen_setback(
+  chapter_id: Str,
+  pages_lost: Int = 0,
+  leaves_line: Bool = false,
+) -> Seen<Setback> {
+  Seen.of(Setback { chapter_id, pages_lost, leaves_line })
+}
+
 pub fn begin(tess: TestClient, chapter_id: Str) {
   tess.send(Server.work.start(seen_turn(tess, chapter_id)))
 }
@@ -248,7 +256,8 @@ test "steps out of order are refused, and so is a page count below what's done" 
     expect tess.send(shortening) fails e and e.message.contains("already done 10")
 
     tess.send(Server.work.finish(ids[0]))
-    expect tess.send(Server.work.put_back(ids[0])) fails e and e.message.contains("been finished")
+    expect tess.send(Server.work.put_back(seen_setback(ids[0]))) fails e
+      and e.message.contains("been finished")
   })
 }
 
@@ -274,7 +283,7 @@ test "a teacher can't mark any work" with test_tabs {
     for call in [
       Server.work.start(seen_turn(ann, ids[1])),
       Server.work.finish(ids[0]),
-      Server.work.put_back(ids[0]),
+      Server.work.put_back(seen_setback(ids[0])),
     ] {
       expect ann.send(call) fails e and e.kind is :forbidden
     }

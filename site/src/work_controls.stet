@@ -4,7 +4,7 @@ import editing { Draft }
 import widgets/dialog
 import widgets/toasts
 import ../../src/line { Place }
-import ../../src/work
+import ../../src/work { Setback }
 import ./words
 
 pub view StartButton(place: Place) {
@@ -54,9 +54,16 @@ pub view WorkControls(place: Place, pages_done: work.PagesOrZero) {
   }
 
   fn put_back() {
+    setback = Setback {
+      chapter_id: @id,
+      pages_lost: pages_done,
+      leaves_line: place.teacher_count == 0,
+    }
+
     detail = "It goes back to the place of its earliest request, and its pages done are cleared."
     if await dialog.confirm("Put back {@name}?", detail: detail, accept: "Put it back") {
-      await Server.work.put_back(@id)
+      // allow(unchecked-edit): the question has just told her this.
+      await Server.work.put_back(Seen.of(setback))
     }
   }
 
