@@ -3,7 +3,6 @@ import calls { Edit, Seen }
 import server/backend { Staff, Tx }
 import ./access
 import ./line { Turn }
-import ./merging
 import ./ready_mail
 import ./state { Chapter, State, Work }
 
@@ -74,14 +73,16 @@ export mutation put_back(_: Staff, edit db: State, seen: Seen<Setback>) {
   claim only_stage_changed(old db, db, seen.value.chapter_id)
 
   id = seen.value.chapter_id
-  (chapter, _) = in_progress(db, id)
+  (chapter, work) = in_progress(db, id)
+  leaves_line = access.teacher_count(db, id) == 0
+  seen.check_unchanged(Setback { chapter_id: id, pages_lost: work.pages_done, leaves_line })
   db.chapters.put(id, Chapter { ..chapter, stage: :waiting })
 }
 
 spec fn is_setback(db: State, told: Setback) -> Bool {
   db.stage_of(told.chapter_id) is some(:started(work))
     and told.pages_lost == work.pages_done
-    and told.leaves_line == not merging.requested(db).has(told.chapter_id)
+    and told.leaves_line == (db.requests.count_by(it => it.chapter, told.chapter_id) == 0)
 }
 
 // For a chapter that was marked finished by mistake.

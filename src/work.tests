@@ -147,6 +147,12 @@ test "putting a chapter back doesn't clear pages that were saved after she press
     wait(5s)
     tab.click("Put it back")
     expect tess.send(Server.line.whole()).places[0].pages_done == 20
+    expect tab.has_text(css("body"), "changed since")
+    tab.click("Put back Biology, chapter 1")
+    expect tab.has_text(
+      css("dialog"),
+      "its earliest request. This clears the 20 pages marked done.",
+    )
   })
 }
 

@@ -60,7 +60,7 @@ pub view WorkControls(place: Place, pages_done: work.PagesOrZero) {
       leaves_line: place.teacher_count == 0,
     }
 
-    detail = "It goes back to the place of its earliest request, and its pages done are cleared."
+    detail = consequences(setback)
     if await dialog.confirm("Put back {@name}?", detail: detail, accept: "Put it back") {
       // allow(unchecked-edit): the question has just told her this.
       await Server.work.put_back(Seen.of(setback))
@@ -84,4 +84,15 @@ pub view WorkControls(place: Place, pages_done: work.PagesOrZero) {
       "Finish"
     </button>
   </div>
+}
+
+fn consequences(setback: Setback) -> Text {
+  place = if setback.leaves_line {
+    "Nobody wants it any more, so it leaves the line."
+  } else {
+    "It goes back to the place of its earliest request."
+  }
+
+  if setback.pages_lost == 0 { return place }
+  "{place} This clears the {words.pages(setback.pages_lost)} marked done."
 }
