@@ -6,6 +6,7 @@ import ./chapters { ChapterDetails, list_book }
 import ./main { play }
 import ./needs { no_need }
 import ./requests { ask_for, first_book }
+import ./state
 
 with scenarios
 
@@ -52,6 +53,15 @@ test "an empty line says so, and fills without a reload" with test_tabs {
   })
 }
 
+// Lists an edition of Biology that has one chapter, which the teacher reserves. Returns its id.
+pub fn reserved_edition(tess: TestClient, teacher: TestClient, edition: state.Edition) -> Text {
+  id = tess.send(Server.books.add(BookDetails { title: "Biology", edition }))
+  tess.send(Server.chapters.add(id, ChapterDetails { number: 1, title: "Cells", pages: 24 }))
+  chapter_ids = teacher.send(Server.books.one(id)).chapters.map(row => row.chapter.id)
+  teacher.send(Server.requests.reserve(id, chapter_ids, no_need))
+  copy chapter_ids[0]
+}
+
 test "two editions of a chapter have a place each, and say which they are" with test_tabs {
   play(() => {
     (tess, ann) = (transcriber(), joined("Ann"))
@@ -64,5 +74,15 @@ test "two editions of a chapter have a place each, and say which they are" with 
 
     expect ann.open_tab("/").texts(css(".place h3 + p"))
       == ["Biology (3rd) · 24 pages", "Biology · 30 pages"]
+  })
+}
+
+test "a teacher who wants two editions is asked which one they're withdrawing" with test_tabs {
+  play(() => {
+    (tess, ann) = (transcriber(), joined("Ann"))
+    for edition in ["3rd", "4th"] { _ = reserved_edition(tess, ann, edition) }
+    tab = ann.open_tab("/mine")
+    tab.click(css("tbody tr:last-child button", text: "Withdraw"))
+    expect tab.has_text(css("dialog"), "Withdraw your request for Biology (4th), chapter 1?")
   })
 }

@@ -1,5 +1,7 @@
 import server/scenarios { Checkpoint, checkpoint, last_as_reply, wait }
+import ./account { joined }
 import ./books { transcriber }
+import ./line { reserved_edition }
 import ./main { play }
 import ./reservations { give_up, three_teachers }
 import ./state { Book, Chapter, Need, Request }
@@ -23,6 +25,18 @@ test "each teacher who wants a chapter is told when it's finished, and no one el
       "",
       "Your chapters: https://app.example/mine",
     ]
+  })
+}
+
+test "the mail says which edition is finished" with scenarios {
+  play(() => {
+    (tess, ann) = (transcriber(), joined("Ann"))
+    (_, id) = (reserved_edition(tess, ann, "3rd"), reserved_edition(tess, ann, "4th"))
+    since = checkpoint()
+    complete(tess, id)
+    expect mail_counts(since) == [1, 0, 0]
+    expect last_as_reply(since.outgoing_calls("MAIL ann@example.com")).body.lines()[0]
+      == "Biology (4th), chapter 1 (Cells) is finished."
   })
 }
 
