@@ -1,7 +1,7 @@
 // These tests draw what people do on the page. model_check.tests only sends calls, so it can't see
 // what the page itself stops or loses.
-import test_tabs { BrowserTab, css, in_row }
-import server/scenarios { TestClient, wait }
+import test_tabs { BrowserTab, css, in_row, role }
+import server/scenarios { TestClient, checkpoint, wait }
 import ./account { joined }
 import ./books { transcriber }
 import ./chapters { list_book, open_book }
@@ -12,7 +12,8 @@ import ./requests { ask_for, first_book }
 import ./reservations { give_up }
 import ./schedule { Status }
 import ./work { begin }
-import ./line
+import ./line { reserved_edition }
+import ./copies
 
 with scenarios, test_tabs
 
@@ -167,5 +168,43 @@ test "typing, the focus and open questions stay, however the line moves" (moves:
 
       for tab in questions { expect tab.count(css("dialog")) == 1 }
     }
+  })
+}
+
+// ## Each control and each mail says which chapter it's about
+
+// What `tab.screen()` has between two marks. It shows a button as [name], and a field as
+// <name: "value">.
+fn marked(screen: Str, open: Str, close: Str) -> List<Text> {
+  screen.split_text(open).list()[1..].map(part => Text(part.cut_text(close).0))
+}
+
+fn check_names_differ(tabs: [BrowserTab]) {
+  wait(10s)
+  for tab in tabs {
+    buttons = marked(tab.screen(), "[", "]").filter(name => tab.count(role(:button, name)) > 1)
+    fields = marked(tab.screen(), "<", `: "`).filter(name => tab.count(role(:field, name)) > 1)
+    expect buttons + fields == []
+  }
+}
+
+// Two of the chapters share a book. The other two share all but their edition.
+test "no two buttons, fields or mails read the same, at any stage of the work" {
+  play(() => {
+    (tess, ann, in_one_book) = reserved_book([24, 24])
+    book = open_book(tess, "Biology")
+    ids = in_one_book + ["3rd", "4th"].map(edition => reserved_edition(tess, ann, edition))
+    tabs = [book, tess.open_tab("/"), tess.open_tab("/copies"), ann.open_tab("/mine")]
+    since = checkpoint()
+    check_names_differ(tabs)
+    for id in ids { begin(tess, id) }
+    check_names_differ(tabs)
+    for id in ids { tess.send(Server.work.finish(id)) }
+    check_names_differ(tabs)
+    for owed in tess.send(Server.copies.list()) { tess.send(Server.copies.mark_sent(owed.ticket)) }
+    check_names_differ(tabs)
+
+    mails = since.outgoing_calls("MAIL ann@example.com").map(it => it.body)
+    expect mails.size == 4 and Set.of(mails).size == 4
   })
 }
