@@ -2,9 +2,10 @@ import calls { Seen }
 import tasks
 import test_tabs { css }
 import server/scenarios { wait }
+import ./account { joined }
 import ./books { transcriber }
 import ./chapters { open_book }
-import ./line { order }
+import ./line { order, reserved_edition }
 import ./main { play }
 import ./requests { ask_for }
 import ./reservations { give_up, reservation, three_teachers }
@@ -31,6 +32,17 @@ test "each teacher of a finished chapter is owed a copy, even one who asks later
 
     tab.click("Mark unsent: Biology, chapter 1, to Ann")
     expect ann.open_tab("/mine").texts(css("td.ready")) == ["Now"]
+  })
+}
+
+test "the transcriber can search the copies by edition" with test_tabs {
+  play(() => {
+    (tess, ann) = (transcriber(), joined("Ann"))
+    for edition in ["3rd", "4th"] { complete(tess, reserved_edition(tess, ann, edition)) }
+    tab = tess.open_tab("/copies")
+    tab.type("Search", "4th")
+    wait(1s)
+    expect tab.texts(css("td.chapter small")) == ["Biology (4th)"]
   })
 }
 

@@ -5,6 +5,7 @@ import smtp
 import server/backend { Tx }
 import server/jobs
 import server/mail
+import ../share/titles
 import ./access
 import ./line { ChapterName }
 import ./mail_settings { Mailer }
@@ -43,12 +44,13 @@ fn send(mailer: Mailer, site_url: Href, notice: Notice) {
   address = smtp.Address.parse_international(teacher.name)
     else fail jobs.give_up(error.other("the teacher's address can't be read"))
 
+  book = titles.with_edition(name.book, name.edition)
   link: Href = "{site_url}/mine"
   message = smtp.Mail {
     sender: smtp.Mailbox { name: "One Place", address: mailer.sender },
     to: [smtp.Mailbox { name: "", address }],
     subject: "A chapter that you reserved is ready",
-    text: "{name.book}, chapter {name.number} ({name.title}) is finished.\n\nYour chapters: {link}\n",
+    text: "{book}, chapter {name.number} ({name.title}) is finished.\n\nYour chapters: {link}\n",
   }
 
   with mail.Transport = mailer.relay { jobs.require_sent(mail.try_send("", message)) }

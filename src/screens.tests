@@ -1,6 +1,6 @@
 // These tests draw what people do on the page. model_check.tests only sends calls, so it can't see
 // what the page itself stops or loses.
-import test_tabs { BrowserTab, css, in_row, role }
+import test_tabs { BrowserTab, css, role }
 import server/scenarios { TestClient, checkpoint, wait }
 import ./account { joined }
 import ./books { transcriber }
@@ -33,10 +33,6 @@ fn status_of(client: TestClient, number: Int) -> Status {
   client.send(Server.books.one(first_book(client))).chapters[number - 1].standing.status
 }
 
-fn in_place(number: Int, target: Str) -> Text {
-  in_row("Chapter {number}: Biology {number}", target)
-}
-
 // ## Someone who works alone is never told to try again
 
 // What she does with a chapter if it's in progress. One that's waiting is started.
@@ -50,8 +46,8 @@ fn press_once(tess: TestClient, tab: BrowserTab, number: Int, press: Press) {
       expect status_of(tess, number) is :started
     }
     (:started, :save(pages)) => {
-      tab.type(in_place(number, css("input")), "{pages}")
-      tab.click(in_place(number, css("form button")))
+      tab.type("Pages done of Biology, chapter {number}", "{pages}")
+      tab.click("Save progress on Biology, chapter {number}")
       places = tess.send(Server.line.whole()).places
       expect places.first_where(it => it.name.number == number)?.pages_done == pages
     }
@@ -148,7 +144,7 @@ test "typing, the focus and open questions stay, however the line moves" (moves:
     (line, book) = (tess.open_tab("/"), open_book(tess, "Biology"))
     book.click("Edit chapter 25")
     fields = [
-      (line, in_place(2, css("input"))),
+      (line, Text("Pages done of Biology, chapter 2")),
       (book, Text("Number of pages")),
       (tab_after(ann, "/mine", "Edit Biology, chapter 25"), Text("Note for the transcriber")),
     ]

@@ -1,5 +1,5 @@
 import tasks
-import test_tabs { css, in_row }
+import test_tabs { css }
 import server/scenarios { TestClient, move_clock, wait }
 import ./account { signed_in }
 import ./books { transcriber }
@@ -40,11 +40,11 @@ test "the transcriber starts a chapter, notes her progress and finishes it" with
     (ann, _, _, _) = three_teachers(tess)
     tab = tess.open_tab("/")
     tab.click("Start Biology, chapter 1")
-    tab.type("Pages done", "24")
-    tab.click("Save progress")
+    tab.type("Pages done of Biology, chapter 1", "24")
+    tab.click("Save progress on Biology, chapter 1")
     expect tab.is_visible("Enter fewer than 24 pages, or mark the chapter finished.")
-    tab.type("Pages done", "10")
-    tab.click("Save progress")
+    tab.type("Pages done of Biology, chapter 1", "10")
+    tab.click("Save progress on Biology, chapter 1")
     expect tab.texts(css("#in-line dd")) == ["3 chapters", "63 pages to go"]
     watching = ann.open_tab("/")
     expect watching.is_visible("10 of 24 pages done")
@@ -82,9 +82,9 @@ test "pages that she has typed stay when their chapter moves to another week" wi
     set_pace(tess, 20)
     for id in ids[..2] { begin(tess, id) }
     tab = tess.open_tab("/")
-    field = in_row("Chapter 2: Biology 2", css("input"))
+    field = "Pages done of Biology, chapter 2"
     tab.type(field, "3")
-    tab.type(in_row("Chapter 1: Biology 1", css("input")), "10")
+    tab.type("Pages done of Biology, chapter 1", "10")
     tab.press("enter")
     expect tab.is_visible("10 of 24 pages done") and tab.value(field) == "3"
   })

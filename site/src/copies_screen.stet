@@ -25,7 +25,9 @@ view CopiesScreen() at "/copies" in Shell {
 
 view CopyTable(owed: List<OwedCopy>) {
   live columns = [
-    data_table.column("name.book", "Chapter", cell_class: "chapter", also_shows: ["name.title"]),
+    data_table.column("name.book", "Chapter", cell_class: "chapter", also_shows: [
+      "name.edition", "name.title",
+    ]),
     data_table.column("teacher", "Teacher", filter: true, cell_class: "teacher"),
     drawn_column("needed", "Needed by"),
     data_table.column("sent_at", "Sent", cell_class: "sent"),

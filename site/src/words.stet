@@ -1,6 +1,7 @@
 // Phrases that several screens use.
 import locale
 import time { Date }
+import ../../share/titles
 import ../../src/line { ChapterName }
 
 pub fn pages(count: Int) -> Text { count.with_noun("page", "pages") }
@@ -22,12 +23,10 @@ pub fn wanted_by(teacher_count: Int, is_mine: Bool) -> Text {
 
 pub fn chapter_title(name: ChapterName) -> Text { "Chapter {name.number}: {name.title}" }
 
-pub fn book_title(name: ChapterName) -> Text {
-  if name.edition.is_blank() { name.book } else { "{name.book} ({name.edition})" }
-}
+pub fn book_title(name: ChapterName) -> Text { titles.with_edition(name.book, name.edition) }
 
 // Names a chapter in a question, or on a button for a screen reader.
-pub fn short_name(name: ChapterName) -> Text { "{name.book}, chapter {name.number}" }
+pub fn short_name(name: ChapterName) -> Text { "{book_title(name)}, chapter {name.number}" }
 
 pub fn week(monday: Date?) -> Text {
   monday.map(day => "Week of {locale.date(day)}") else "No date yet"

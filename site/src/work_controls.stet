@@ -74,8 +74,11 @@ pub view WorkControls(place: Place, pages_done: work.PagesOrZero) {
       key={@id}
       on.submit={await Server.work.set_progress(@id, form)}
     >
-      <label>"Pages done" <input inputmode="numeric" value={edit @draft} required/></label>
-      <button>"Save progress"</button>
+      <label>
+        "Pages done"
+        <input aria-label="Pages done of {@name}" inputmode="numeric" value={edit @draft} required/>
+      </label>
+      <button aria-label="Save progress on {@name}">"Save progress"</button>
     </form>
     <button class="ghost small end" aria-label="Put back {@name}" on.click={await put_back()}>
       "Put back"
