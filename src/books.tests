@@ -40,6 +40,16 @@ test "a book can't be listed twice, but another edition can" {
   })
 }
 
+test "a book can't be listed again with a space that doesn't show" {
+  title = each("World  History", "World\u{a0}History")
+  play(() => {
+    tess = transcriber()
+    _ = tess.send(Server.books.add(BookDetails { title: "World History", edition: "" }))
+    expect tess.send(Server.books.add(BookDetails { title, edition: "" })) fails e
+      and e.message == "That book is already listed, in the same edition."
+  })
+}
+
 test "a book can't be corrected into another that's listed" {
   play(() => {
     tess = transcriber()
