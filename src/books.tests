@@ -50,6 +50,42 @@ test "a book can't be listed again with a space that doesn't show" {
   })
 }
 
+const gaps: [Str] = [" ", "  ", "\t", "\n", "\u{a0}", " \u{2003}", "\u{200b} ", " \u{200e}"]
+
+// The ways to type a book that all read the same on the line. The plainest is first.
+fn spellings(title: Str, edition: Str) -> List<BookDetails> {
+  in_title = if edition.is_empty() { "{title}" } else { "{title} ({edition})" }
+  pairs: List<(Text, Text)> = [
+    (title, edition),
+    (in_title, ""),
+    (" {title.upper_ascii()}", "{edition.upper_ascii()} "),
+  ]
+
+  pairs.flat_map(pair => {
+    gaps.map(gap => BookDetails {
+      title: pair.0.replace(" ", gap),
+      edition: pair.1.replace(" ", gap),
+    })
+  })
+}
+
+test "a book is refused just if it reads like one that's listed" {
+  first = each(0, 4, 9, 23)  // Which spelling is listed first.
+  play(() => {
+    (tess, spare) = (transcriber(), BookDetails { title: "Spare", edition: "" })
+    spare_id = tess.send(Server.books.add(spare))
+    for (title, edition) in [("Math 1 2", ""), ("Math 12", ""), ("Math 12", "2nd ed")] {
+      alike = spellings(title, edition)
+      _ = tess.send(Server.books.add(alike[first]))
+      for details in alike {
+        adding = tess.post_call(Server.books.add(details))
+        correcting = tess.post_call(Server.books.update(spare_id, Edit.of(spare, details)))
+        expect adding.contains("already listed") and correcting.contains("already listed")
+      }
+    }
+  })
+}
+
 test "a book can't be corrected into another that's listed" {
   play(() => {
     tess = transcriber()
