@@ -3,6 +3,7 @@ import calls { Edit, Seen }
 import fields
 import unicode
 import server/backend { Now, ServerZone, Staff, Tx, User }
+import ../share/titles
 import ./access
 import ./chapters { ChapterDetails, ListedChapter }
 import ./schedule { Standing }
@@ -96,9 +97,28 @@ export mutation remove(_: Staff, edit db: State, seen: Seen<ListedBook>) {
 
 fn save(edit db: State, id: Str, details: BookDetails) {
   book = Book { title: details.title, edition: details.edition }
-  if db.books.find(it => it.name, book.name_key()) is some((other_id, _)) and other_id != id {
+  name = as_read(book)
+  if access.books(db).any(((other_id, other)) => other_id != id and as_read(other) == name) {
     fail calls.invalid("That book is already listed, in the same edition.", field: "title")
   }
 
   db.books.put(id, book)
+}
+
+// Books that look the same on the line get the same text. The store's own key can't be this strict,
+// since two such books may already be saved.
+fn as_read(book: Book) -> Text {
+  titles.with_edition(plain_words(book.title), plain_words(book.edition))
+}
+
+// In lower case, with one space between words, and without the characters that don't show.
+fn plain_words(text: Str) -> Text {
+  var plain = ""
+  for character in unicode.name_key(text).chars {
+    if not unicode.is_default_ignorable(character) {
+      plain.push_char(if character.is_space() { ' ' } else { character })
+    }
+  }
+
+  plain.words().list().join(" ")
 }
