@@ -6,7 +6,7 @@ import ./access
 import ./merging
 import ./needs { NeedDetails }
 import ./schedule { Schedule }
-import ./state { Request, State }
+import ./state { Request, State, Ticket }
 
 // Reserves chapters in the book's order. One that the teacher already has keeps its seniority.
 export mutation reserve(
@@ -26,17 +26,35 @@ export mutation reserve(
         and chapter_ids.has(added.chapter_id))
   }
 
+  // Each ticked chapter that the teacher hadn't asked for gets a new request.
+  claim if succeeds {
+    every id in chapter_ids {
+      access.has_asked(old db, user, id) or has_request_after(db, old db.last_ticket, id)
+    }
+  }
+
   access.check_may_reserve(user)
   need.check_date(schedule.today(tx.now, zone))
   wanted = in_book_order(db, book_id, chapter_ids)
   add_requests(edit db, tx, wanted.filter(id => not access.has_asked(db, user, id)), need)
 }
 
+spec fn has_request_after(db: State, last_ticket: Ticket, chapter_id: Text) -> Bool {
+  any ticket: Ticket {
+    ticket > last_ticket and db.requests.row(ticket)?.chapter_id == chapter_id
+  }
+}
+
 fn in_book_order(db: State, book_id: Text, chapter_ids: [Text]) -> List<Text> {
+  claim if succeeds {
+    every id: Text { result.has(id) == chapter_ids.has(id) }
+  }
+
   if chapter_ids.is_empty() { fail calls.invalid("Tick the chapters that you need.") }
   wanted = Set.of(chapter_ids)
   found = access.chapters_of(db, book_id).map(((id, _)) => id).filter(id => wanted.has(id))
-  if found.size < wanted.size {
+  listed = Set.of(found)
+  if not chapter_ids.all(id => listed.has(id)) {
     fail calls.not_found("One of those chapters is no longer listed, so nothing was reserved.")
   }
 
