@@ -28,6 +28,10 @@ export mutation update(
   // A correction never starts, finishes or puts back a chapter, or loses its progress.
   claim every any_id: Text { db.stage_of(any_id) == (old db).stage_of(any_id) }
 
+  // Nor does it move the chapter, and so its requests, to another book, or touch any other chapter.
+  claim db.chapters.row(id)?.book_id == (old db).chapters.row(id)?.book_id
+  claim db.chapters.differs_only_at(old db.chapters, id)
+
   saved = access.chapter(db, id)
   details = change.over(ChapterDetails(saved))
   if details.number != saved.number { check_number_is_free(db, saved.book_id, details.number) }

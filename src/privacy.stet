@@ -42,6 +42,15 @@ fn is_hidden<T: Owned, E: Owned>(
 
 // This leaves the user's own name and requests alone.
 fn change_secret(edit db: State, user: User, secret: Secret) fails nothing {
+  // If it changed nothing, every proof in this file would pass and say nothing.
+  claim if secret.user_id != user.id { db.names.row(secret.user_id) == secret.name }
+  claim if (old db).requests.row(secret.ticket) is some(was)
+      and was.chapter_id == secret.request.chapter_id
+      and was.teacher_id != user.id
+      and secret.request.teacher_id != user.id {
+    identical(db.requests.row(secret.ticket), some(secret.request))
+  }
+
   claim identical(merging.requested(db), merging.requested(old db))
   claim identical(access.requests_by(db, user.id), access.requests_by(old db, user.id))
   claim every id: Text {

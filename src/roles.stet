@@ -11,6 +11,9 @@ pub table Role.rank(self) -> Int {
   :admin       => 5
 }
 
+// Every claim about what a teacher can't do or see is about those below the transcriber's rank.
+claim Role.teacher.rank() < Role.transcriber.rank() < Role.admin.rank()
+
 pub fn with_rank(rank: Int) -> Role {
   Role.all.filter(role => role.rank() <= rank).max_by(role => role.rank()) else :teacher
 }
