@@ -1,7 +1,8 @@
 import calls { Edit, Seen }
+import test_tabs
 import server/access_test { Customer }
 import server/request_search
-import server/scenarios { TestClient, anonymous }
+import server/scenarios { TestClient, anonymous, wait }
 import server/two_worlds
 import ./account { joined, signed_in }
 import ./chapters { ChapterDetails, ListedChapter, list_book }
@@ -12,6 +13,8 @@ import ./pace { set_pace }
 import ./people { id_of, invited }
 import ./requests { ask_for, first_book }
 import ./reservations { give_up, reservation }
+import ./line
+import ./roles { Role }
 import ./work { begin, complete, seen_setback }
 import ./books { BookDetails, ListedBook }
 import ./copies
@@ -79,6 +82,61 @@ test "a teacher can't tell who else asked for a chapter, by when or with what no
     // The test can't make up all of these by itself.
     for id in ids { _ = cy.send(Server.requests.forecast(book_id, [id])) }
     _ = cy.send(Server.requests.forecast(book_id, ids))
+    _ = cy.post_call(Server.work.put_back(seen_setback(ids[1], pages_lost: 3)))
+  })
+}
+
+// Each of these has a function in privacy.stet.
+const proved_queries: [Str] = [
+  "account/me", "books/list", "books/one", "copies/list", "copies/unsent_count", "line/whole",
+  "requests/forecast", "reservations/mine",
+]
+
+const teachers_mutations: [Str] = [
+  "account/change_password", "needs/update", "requests/reserve", "reservations/withdraw",
+]
+
+const visitors_mutations: [Str] = [
+  "account/join", "account/sign_in", "reset/send_link", "reset/set_password",
+]
+
+// The exports, other than a visitor's, that don't refuse this client with this status.
+fn exports_open_to(client: TestClient, refusal: Int) -> List<Text> {
+  scenarios.served_routes()
+    .filter_map(((_, path)) => path.strip_prefix("/_calls/").map(name => Text(name)))
+    .filter(name => name.has('/') and not visitors_mutations.has(name))
+    .filter(name => client.post("/_calls/{name}", "\{}").status() != refusal)
+}
+
+test "every query that a teacher can call has a proof of what it hides" with scenarios {
+  play(() => {
+    open = exports_open_to(joined("Ann"), 403)
+    expect open.has("line/whole")
+    expect open.filter(name => not proved_queries.has(name) and not teachers_mutations.has(name))
+      == []
+  })
+}
+
+// The first test in this file can't try this, since its leaver has no request.
+test "someone who's disabled can't reach even their own request, and hears no more"
+    with scenarios, test_tabs {
+  role = each(Role.teacher, Role.transcriber)
+  play(() => {
+    (admin, (ann, ann_id), bo) = (signed_in("admin"), invited("Ann"), joined("Bo"))
+    ids = list_book(admin, "Biology", [24, 18])
+    ask_for(ann, ids[0])
+    withdrawing = Server.reservations.withdraw(Seen.of(reservation(ann, 1).withdrawal))
+    admin.send(Server.people.set_role(ann_id, role))
+    tab = ann.open_tab("/")
+    admin.send(Server.people.set_disabled(ann_id, true))
+
+    ask_for(bo, ids[1])
+    wait(1m)
+    expect tab.received_text().contains("Biology 1")
+      and not tab.received_text().contains("Biology 2")
+    expect ann.send(withdrawing) fails e and e.kind is :signed_out
+    expect exports_open_to(ann, 401) == []
+    expect line.order(bo) == [1, 2]
   })
 }
 
