@@ -1,8 +1,12 @@
 # Notes
 
 ## Open questions
-- **What should happen to the requests of a teacher who has left?** The brief says that nobody can withdraw another teacher's request, and that's taken to include the transcriber and admins. So a disabled teacher's requests stay in the line. The transcriber can work past them.
+- **What should happen to the requests of a teacher who has left?** The brief says that nobody can withdraw another teacher's request, and that's taken to include the transcriber and admins. So a disabled teacher's requests stay in the line, where they delay everyone's estimates and keep their chapters from being removed. Neither the line nor Copies shows that the teacher has left. The transcriber can work past them, but is asked each time. Disabling could instead withdraw their requests, or set them aside.
 - **May the transcriber work out of order?** She may, since a print copy can be late. The page asks her first, and says how many chapters she would pass.
+- **How much may a correction change?** Anything. So she can turn a reserved chapter into a different one, or its book into another edition. The requests keep their seniority, and their teachers aren't told. That could be refused, or mailed to them.
+- **May a finished chapter be removed?** It may, once nobody has a request for it, and the question doesn't say that it's finished. If it's listed again, it takes up time again. It could be kept instead.
+- **Should teachers be told when a chapter is reopened?** They aren't, though they've been emailed that it's ready. They get a second email when it's finished again.
+- **How does she tell two teachers of one name apart?** The line and Copies show only names, and a name can't be changed once its invitation is accepted. They could show addresses too, or she could rename people.
 - **Who may join?** Only people who are invited, since nobody could remove what a stranger had reserved.
 - **Are a chapter's pages print pages or braille pages?** Either works, as long as the weekly pace counts the same kind.
 
@@ -28,10 +32,12 @@ The line:
 ## Other rules that a user would notice
 - Chapters that are reserved together line up in the book's order. Reserving one again keeps the first request.
 - Several chapters can be in progress at once.
-- Only a chapter that a teacher wants can be started. One that was started by mistake can be put back, and then goes where its remaining requests put it.
+- Only a chapter that a teacher wants can be started. One that was started by mistake can be put back, and then goes where its remaining requests put it. She's first told how many pages that clears, and if it would leave the line. If either changes meanwhile, it's refused.
 - A finished chapter can still be reserved, and takes no more time. Each request for one is a copy that the transcriber owes, until she marks it sent. A request can't be withdrawn after that.
 - A chapter that was marked finished by mistake can be reopened, unless a copy is marked sent. It's then in progress, with no pages done.
-- A book can't be listed twice in one edition, nor a chapter's number twice in one book.
+- A book can't be listed twice in one edition, nor a chapter's number twice in one book. Two books are the same if they read alike with their editions, whatever their case, doubled spaces or hidden characters.
+- Mail, questions and buttons name a chapter's edition, if it has one.
+- Typing and open questions stay when a chapter moves in the line or changes its week.
 - A chapter that's reserved or in progress can be corrected, but not removed, and nor can its book.
 - An invitation can be deleted until it's accepted, which ends its link. The transcriber can only delete a teacher's.
 - A teacher who becomes a transcriber keeps their requests, and can still withdraw them.

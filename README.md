@@ -27,9 +27,10 @@ For every mutation, including any that's added later (src/state.stet):
 - Only a finished chapter has a sent copy, and each one was asked for.
 
 For particular mutations:
-- Correcting a chapter changes no chapter's stage or pages done.
+- Correcting a chapter changes neither its stage, its pages done nor its book, and changes no other chapter.
 - Starting, saving progress, finishing, putting back and reopening each give that chapter the right stage, and change nothing else about any chapter.
-- Reserving leaves every earlier request alone, and only adds requests for chapters that were ticked. That each of those gets one is only tested.
+- Putting a chapter back succeeds just if it's in progress, and the call is right about the pages that it clears and whether it leaves the line. That the page tells her those is only tested.
+- Reserving leaves every earlier request alone. It adds one for each ticked chapter that the teacher hadn't asked for, and for no unticked one. That they go in the book's order is only tested.
 - Withdrawing removes that one request and changes nothing else. It's refused once the copy is sent.
 
 For the line's order, whatever is saved (src/merging.stet):
@@ -44,19 +45,20 @@ For the schedule that every screen reads, whatever is saved (src/schedule.stet a
 
 For what a teacher can read (src/privacy.stet):
 - No reply or refusal from any of the eight queries that are open to teachers depends on who made someone else's request, on its time, date or note, or on anyone else's name. They can still tell how many others asked, and whether anyone asked before them.
-- That doesn't cover a query that's added later, how long a reply takes or a panic. The replies to mutations, and the text of mail, are only tested.
+- That doesn't cover how long a reply takes, a panic or a query that's added later, though a test fails until a new one is listed. The replies to mutations, and the text of mail, are only tested.
 - One function alone can look inside a saved date or note, and it does so just for that request's teacher, a transcriber or an admin.
 
 The proofs take Stet's store, sign-in and calendar at their word, and say nothing about a call that panics. They mostly say what a mutation never does, so that a valid one is accepted is tested.
 
 ## What's checked as it runs
-The store refuses a change that would give a teacher two requests for a chapter, list a book twice, repeat a chapter's number in a book, or let a teacher set someone else's name. Removing a book checks that none of its chapters is left. The first list of proved rules is checked on every change too.
+The store refuses a change that would give a teacher two requests for a chapter, list a book twice in the same spelling, repeat a chapter's number in a book, or let a teacher set someone else's name. Removing a book checks that none of its chapters is left. The first list of proved rules is checked on every change too.
 
 ## What's only tested
 Everything else, including accounts, mail and the whole page.
 - The real server is compared with a plain model (src/model.tests), over generated steps of every kind that touches the line. After each one, the test compares the line, each teacher's own list, a book and the copies. It also compares each forecast, and which steps are refused.
 - One test checks that no reply tells a teacher who else asked, with chapters at every stage and with copies sent.
 - Scenes read back what the screens show, and try stale screens, lost replies, crashes and a clock that's set back. Three try races, each in only about eight orders.
+- Generated steps on the page check that each press works the first time, and that typing and open questions stay while the line moves.
 - Generated requests look for a broken rule or a 500. They never get as far as setting a password, which scenes cover, or joining, which is turned off.
 
 The page hasn't been tried with a real screen reader.

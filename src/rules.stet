@@ -41,8 +41,8 @@ pub fn seniority_is_earned(before: State, after: State, now: Moment) -> Bool {
     })
 }
 
-// A stage is none for a chapter that isn't listed. A finished chapter never waits again, where it
-// would take up time twice, and one in progress is never removed.
+// A stage is none for a chapter that isn't listed. A finished chapter only waits again if it's
+// reopened first, and one in progress is never removed.
 table may_follow(was: Stage?, next: Stage?, is_wanted: Bool) -> Bool {
   none               | some(:waiting)         | _                          => true
   some(:waiting)     | some(:waiting) or none | _                          => true
