@@ -78,13 +78,19 @@ export mutation update(
 export mutation remove(_: Staff, edit db: State, seen: Seen<ListedBook>) {
   id = seen.value.id
   seen.check_unchanged(ListedBook(db, id, access.book(db, id)))
+
+  // A finished chapter is the reason to give first, since no withdrawal will free the book of it.
+  for (chapter_id, chapter) in access.chapters_of(db, id) {
+    if chapter.stage is :finished(_) { chapters.check_may_remove(db, chapter_id, chapter) }
+  }
+
   for chapter_id in db.chapters.all_with_key(it => it.book, id).keys() {
-    // Each chapter is as it was, or else has gone, and was neither reserved nor in progress.
+    // Each chapter is as it was, or else has gone, and was waiting and not reserved.
     invariant every other: Text {
       identical(db.chapters.row(other), (old db).chapters.row(other))
         or (db.chapters.row(other) is none
           and db.requests.count_by(it => it.chapter, other) == 0
-          and (old db).chapters.row(other)?.stage is not some(:started(_)))
+          and (old db).stage_of(other) is some(:waiting))
     }
 
     chapters.remove_unwanted(edit db, chapter_id)

@@ -1,11 +1,13 @@
 import test_tabs { css }
 import server/scenarios { TestClient, anonymous, kill, start }
 import ./account { joined }
+import ./cast { Cast }
 import ./chapters { list_book, open_book }
 import ./main { play }
 import ./people { invited }
 import ./requests { ask_for }
 import ./reservations { give_up }
+import ./work { complete, seen_setback }
 
 with scenarios
 
@@ -151,6 +153,48 @@ test "a book keeps all of its chapters if its last is reserved, and goes once th
     give_up(ann, 3)
     tess.send(removing)
     expect tess.send(Server.books.list()).map(book => book.pages) == [9]
+  })
+}
+
+test "a finished chapter and its book can't be removed, until it's reopened and put back"
+    with test_tabs {
+  is_whole_book = each(true, false)
+  play(() => {
+    Cast { tess, bo, algebra_id, algebra, .. } = Cast()
+    complete(tess, algebra[0])
+    give_up(bo, 1)
+    page = tess.send(Server.books.one(algebra_id))
+    removing = if is_whole_book {
+      Server.books.remove(Seen.of(page.book))
+    } else {
+      Server.chapters.remove(Seen.of(page.chapters[0].chapter))
+    }
+
+    expect tess.send(removing) fails e
+      and e.message == "Chapter 1 is finished, so it can't be removed."
+    tab = open_book(tess, "Algebra")
+    expect not tab.is_visible("Remove book") and not tab.is_visible("Remove chapter 1")
+
+    tess.send(Server.work.reopen(algebra[0]))
+    tess.send(Server.work.put_back(seen_setback(algebra[0], leaves_line: true)))
+    tess.send(removing)
+    chapter_counts = tess.send(Server.books.list()).map(it => it.chapter_count)
+    expect chapter_counts[..] == if is_whole_book { [4][..] } else { [0, 4][..] }
+  })
+}
+
+test "the refusal says that a chapter is finished, even if it and earlier ones are reserved" {
+  play(() => {
+    Cast { tess, biology_id, biology, .. } = Cast()
+    complete(tess, biology[2])
+    page = tess.send(Server.books.one(biology_id))
+    for call in [
+      Server.books.remove(Seen.of(page.book)),
+      Server.chapters.remove(Seen.of(page.chapters[2].chapter)),
+    ] {
+      expect tess.send(call) fails e
+        and e.message == "Chapter 3 is finished, so it can't be removed."
+    }
   })
 }
 

@@ -56,16 +56,20 @@ export mutation remove(_: Staff, edit db: State, seen: Seen<ListedChapter>) {
 }
 
 pub fn remove_unwanted(edit db: State, id: Text) {
-  chapter = access.chapter(db, id)
-  if reason_to_keep(db, id, chapter) is some(reason) {
-    fail calls.invalid("Chapter {chapter.number} {reason}, so it can't be removed.")
-  }
-
+  check_may_remove(db, id, access.chapter(db, id))
   db.chapters.remove(id)
 }
 
-// Removing a chapter that's reserved would be a way to withdraw a teacher's request.
+pub fn check_may_remove(db: State, id: Text, chapter: Chapter) {
+  if reason_to_keep(db, id, chapter) is some(reason) {
+    fail calls.invalid("Chapter {chapter.number} {reason}, so it can't be removed.")
+  }
+}
+
+// A finished chapter could be listed again, and transcribed twice. Removing one that's reserved
+// would be a way to withdraw a teacher's request.
 pub fn reason_to_keep(db: State, id: Text, chapter: Chapter) -> Literal? {
+  if chapter.stage is :finished(_) { return "is finished" }
   if access.teacher_count(db, id) > 0 { return "has been reserved" }
   if chapter.stage is :started(_) { return "is in progress" }
   none

@@ -42,13 +42,13 @@ pub fn seniority_is_earned(before: State, after: State, now: Moment) -> Bool {
 }
 
 // A stage is none for a chapter that isn't listed. A finished chapter only waits again if it's
-// reopened first, and one in progress is never removed.
+// reopened first, and only a waiting one is ever removed.
 table may_follow(was: Stage?, next: Stage?, is_wanted: Bool) -> Bool {
   none               | some(:waiting)         | _                          => true
   some(:waiting)     | some(:waiting) or none | _                          => true
   some(:waiting)     | some(:started(_))      | true                       => true
   some(:started(_))  | some(_)                | _                          => true
-  some(:finished(_)) | some(:finished(_)) or some(:started(_)) or none | _ => true
+  some(:finished(_)) | some(:finished(_)) or some(:started(_)) | _ => true
   _                  | _                      | _                          => false
 }
 

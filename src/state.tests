@@ -149,7 +149,7 @@ test "a chapter goes through its stages in order" {
     expect may_add == (stage is :waiting)
     before = sample(genes_stage: stage)
     may_remove = transcriber_may(before, current => current.chapters.remove("genes"))
-    expect may_remove == (stage is not :started(_))
+    expect may_remove == (stage is :waiting)
   }
 }
 
