@@ -44,13 +44,22 @@ pub fn chapters_of(db: State, book_id: Text) -> List<(Text, Chapter)> {
 
 // ## Requests
 // Everyone may know how many teachers want a chapter, but a teacher only gets their own requests.
+// A teacher wants a chapter while their request stands, and so not while it's set aside.
 
 pub fn check_may_reserve(user: User) {
   if is_transcriber(user) { fail calls.forbidden("Only teachers can reserve chapters.") }
 }
 
 pub fn teacher_count(db: State, chapter_id: Text) -> Int {
-  db.requests.count_by(it => it.chapter, chapter_id)
+  db.requests
+    .all_with_key(it => it.chapter, chapter_id)
+    .values()
+    .count(it => not db.is_set_aside(it))
+}
+
+// This counts the requests that are set aside too.
+pub fn is_reserved(db: State, chapter_id: Text) -> Bool {
+  db.requests.count_by(it => it.chapter, chapter_id) > 0
 }
 
 pub fn has_asked(db: State, user: User, chapter_id: Text) -> Bool {
@@ -90,13 +99,20 @@ pub fn own_request(db: State, user: User, ticket: Ticket) -> Request {
   fail calls.not_found("That isn't one of your requests. It may have already been withdrawn.")
 }
 
-// Whether no request for the chapter is senior to this ticket.
+// Whether no request that stands for the chapter is senior to this ticket.
 pub fn is_earliest(db: State, chapter_id: Text, ticket: Ticket) -> Bool {
-  claim result == every other: Ticket {
-    other >= ticket or db.requests.row(other)?.chapter_id != chapter_id
-  }
+  claim result == every other: Ticket { other >= ticket or standing_for(db, other) != chapter_id }
 
-  db.requests.all_with_key(it => it.chapter, chapter_id).keys().all(other => other >= ticket)
+  db.requests
+    .all_with_key(it => it.chapter, chapter_id)
+    .to_list()
+    .all(((other, request)) => other >= ticket or db.is_set_aside(request))
+}
+
+// The chapter that a ticket's request is for, unless that's been withdrawn or set aside.
+pub spec fn standing_for(db: State, ticket: Ticket) -> Text? {
+  request = try db.requests.row(ticket)
+  if db.leavers.row(request.teacher_id) is none { request.chapter_id } else { none }
 }
 
 // The requests for a chapter, the most senior first. Only the transcriber gets any.
@@ -119,7 +135,8 @@ pub fn any_request(db: State, _: Staff, ticket: Ticket) -> Request {
 
 // The ids of the teachers who want a chapter. This is for sending mail, and never for a reply.
 pub fn teachers_to_tell(db: State, chapter_id: Text) -> List<Text> {
-  db.requests.all_with_key(it => it.chapter, chapter_id).values().map(it => it.teacher_id)
+  requests = db.requests.all_with_key(it => it.chapter, chapter_id).values()
+  requests.filter(it => not db.is_set_aside(it)).map(it => it.teacher_id)
 }
 
 pub fn has_sent_copy(db: State, chapter_id: Text) -> Bool {

@@ -52,7 +52,9 @@ export query one(user: User, db: State, now: Now, zone: ServerZone, id: Text) ->
     standing: current.standing_of(chapter_id, chapter),
     teacher_count: access.teacher_count(db, chapter_id),
     is_mine: access.has_asked(db, user, chapter_id),
-    may_remove: chapters.reason_to_keep(db, chapter_id, chapter) is none,
+    // This would tell a teacher which chapters a leaver had asked for.
+    may_remove: access.is_transcriber(user)
+      and chapters.reason_to_keep(db, chapter_id, chapter) is none,
   })
 
   BookPage { book, chapters: rows }

@@ -70,7 +70,7 @@ pub fn check_may_remove(db: State, id: Text, chapter: Chapter) {
 // would be a way to withdraw a teacher's request.
 pub fn reason_to_keep(db: State, id: Text, chapter: Chapter) -> Literal? {
   if chapter.stage is :finished(_) { return "is finished" }
-  if access.teacher_count(db, id) > 0 { return "has been reserved" }
+  if access.is_reserved(db, id) { return "has been reserved" }
   if chapter.stage is :started(_) { return "is in progress" }
   none
 }

@@ -1,9 +1,11 @@
 // How requests become places in the line.
 import ./state { State }
 
-// The chapter of each request that still stands, in the order of their tickets.
+// The chapter of each request that stands, in the order of their tickets. A leaver's is set aside.
 pub spec fn requested(db: State) -> [Text] {
-  db.requests.entries().map(entry => entry.1.chapter_id)
+  db.requests.entries()
+    .filter(entry => db.leavers.row(entry.1.teacher_id) is none)
+    .map(entry => entry.1.chapter_id)
 }
 
 spec fn is_started(db: State, id: Text) -> Bool { db.chapters.row(id)?.stage is some(:started(_)) }
@@ -44,7 +46,8 @@ pub fn line_up(db: State) -> List<Text> {
   // It depends on what was asked for, and not on who asked, which privacy.stet relies on.
   claim identical(result, in_progress(db) + waiting(db, requested(db)))
 
-  wanted = db.requests.all().to_list().map(entry => entry.1.chapter_id)
+  standing = db.requests.all().to_list().filter(entry => not db.is_set_aside(entry.1))
+  wanted = standing.map(entry => entry.1.chapter_id)
   prove identical(wanted[..], requested(db))
   in_progress(db) + waiting(db, wanted)
 }
@@ -88,8 +91,8 @@ spec fn is_asked_first(wanted: [Text], first: Text, second: Text) -> Bool {
   }
 }
 
-// `wanted` has the chapter of each remaining request, the most senior first. Returns each of those
-// chapters once, in the order of their earliest requests.
+// `wanted` has the chapter of each request that stands, the most senior first. Returns each of
+// those chapters once, in the order of their earliest requests.
 pub fn merge(wanted: [Text]) -> List<Text> {
   claim every id: Text { result.has(id) == wanted.has(id) }
   claim has_no_repeats(result)

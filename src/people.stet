@@ -7,6 +7,7 @@
 import server/backend { After, Staff, Tx }
 import server/members
 import server/password_reset
+import server/rules
 import ./account
 import ./account { UserName }
 import ./account_mail
@@ -24,6 +25,20 @@ pub fn add_first_admin() {
     Role.admin.rank(),
     (draft, admin) => { draft.state.names.insert(admin.id, "Admin") },
   )
+}
+
+// An earlier release may have changed the accounts without telling the State.
+pub fn copy_accounts() {
+  database.change(rules.no_caller(), (db, tx) => {
+    for member in tx.members.list().items { copy_account(edit db, tx, member.id) }
+  })
+}
+
+// Call this in each change to an account.
+fn copy_account(edit db: State, tx: Tx, id: Text) {
+  is_disabled = tx.members.get(id)?.disabled else false
+  if is_disabled == db.leavers.has(id) { return }
+  if is_disabled { db.leavers.put(id, ()) } else { db.leavers.remove(id) }
 }
 
 pub data Person {
@@ -72,6 +87,7 @@ Invitation is backend.Change {
 export mutation withdraw(staff: Staff, edit db: State, edit tx: Tx, id: Text) {
   members.withdraw_invitation(edit tx, id, members.as_staff(staff), database)
   db.names.remove(id)
+  copy_account(edit db, tx, id)
 }
 
 export mutation set_role(staff: Staff, edit _db: State, edit tx: Tx, id: Text, role: Role) {
@@ -79,10 +95,10 @@ export mutation set_role(staff: Staff, edit _db: State, edit tx: Tx, id: Text, r
   members.set_role(edit tx, id, role.rank(), members.as_staff(staff), database)
 }
 
-// For someone who has left. They're signed out and can't sign in, and their rows stay.
+// For someone who has left. They're signed out and can't sign in, and their requests are set aside.
 export mutation set_disabled(
   staff: Staff,
-  edit _db: State,
+  edit db: State,
   edit tx: Tx,
   id: Text,
   is_disabled: Bool,
@@ -92,4 +108,6 @@ export mutation set_disabled(
   } else {
     members.enable(edit tx, id, members.as_staff(staff), database)
   }
+
+  copy_account(edit db, tx, id)
 }

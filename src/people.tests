@@ -20,6 +20,10 @@ pub fn id_of(staff: TestClient, name: Str) -> Text {
     else panic("not listed")).id
 }
 
+pub fn set_left(staff: TestClient, name: Str, has_left: Bool) {
+  staff.send(Server.people.set_disabled(id_of(staff, name), has_left))
+}
+
 test "an admin invites a transcriber, demotes them, and disables them" with scenarios, test_tabs {
   play(() => {
     (office, since) = (signed_in("admin").open_tab("/"), checkpoint())
@@ -73,6 +77,17 @@ test "deleting an invitation ends its link, and frees the address" with scenario
 
     expect anonymous().send(accepting) fails e and e.kind is :invalid
     expect invited("Ann").0.send(Server.account.me()).name == "Ann"
+  })
+}
+
+test "an invitation that was disabled and then deleted leaves nothing behind" with scenarios {
+  play(() => {
+    admin = signed_in("admin")
+    admin.send(Server.people.invite("Ann", "ann@example.com", :teacher))
+    set_left(admin, "Ann", true)
+    expect scenarios.stored_rows("leavers").size == 1
+    admin.send(Server.people.withdraw(id_of(admin, "Ann")))
+    expect scenarios.stored_rows("leavers") == []
   })
 }
 

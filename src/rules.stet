@@ -1,11 +1,18 @@
 // What each of the store's rules tests, given the State before a change and after it. state.stet
 // runs them on every change, whichever mutation or job made it.
+import server/members { Members }
 import ./state { Stage, State }
 
 // ## How rows may change
 
 pub fn only_own_name_changed(before: State, after: State, user_id: Str) -> Bool {
   after.names.all_changes(before.names, (id, _, _) => id == user_id)
+}
+
+pub fn leavers_follow_accounts(before: State, after: State, accounts: Members) -> Bool {
+  after.leavers.all_changes(before.leavers, (id, _, leaver) => {
+    (leaver is not none) == (accounts.get(id)?.disabled else false)
+  })
 }
 
 pub fn books_and_work_are_unchanged(before: State, after: State) -> Bool {
@@ -44,17 +51,18 @@ pub fn seniority_is_earned(before: State, after: State, now: Moment) -> Bool {
 // A stage is none for a chapter that isn't listed. A finished chapter only waits again if it's
 // reopened first, and only a waiting one is ever removed.
 table may_follow(was: Stage?, next: Stage?, is_wanted: Bool) -> Bool {
-  none               | some(:waiting)         | _                          => true
-  some(:waiting)     | some(:waiting) or none | _                          => true
-  some(:waiting)     | some(:started(_))      | true                       => true
-  some(:started(_))  | some(_)                | _                          => true
-  some(:finished(_)) | some(:finished(_)) or some(:started(_)) | _ => true
-  _                  | _                      | _                          => false
+  none               | some(:waiting)                          | _    => true
+  some(:waiting)     | some(:waiting) or none                  | _    => true
+  some(:waiting)     | some(:started(_))                       | true => true
+  some(:started(_))  | some(_)                                 | _    => true
+  some(:finished(_)) | some(:finished(_)) or some(:started(_)) | _    => true
+  _                  | _                                       | _    => false
 }
 
 pub fn stages_go_in_order(before: State, after: State) -> Bool {
   after.chapters.all_changes(before.chapters, (id, old_chapter, new_chapter) => {
-    is_wanted = after.requests.count_by(it => it.chapter, id) > 0
+    requests = after.requests.all_with_key(it => it.chapter, id).values()
+    is_wanted = requests.any(it => not after.leavers.has(it.teacher_id))
     may_follow(old_chapter?.stage, new_chapter?.stage, is_wanted)
   })
 }

@@ -101,6 +101,9 @@ pub type Pace = Pages
 pub type State {
   // By user id. Show these to others, and not email addresses.
   pub names: store.Table<Text, UserName> = store.Table(),
+  // The ids of the accounts that are disabled. A query that reads the State can't ask the accounts,
+  // so people.stet keeps this up to date.
+  pub leavers: store.Table<Text, ()> = store.Table(),
   pub books: store.Table<Text, Book, store.InMemory, BookIndexes> = store.Table(),  // by id
   pub chapters: store.Table<Text, Chapter, store.InMemory, ChapterIndexes> = store.Table(),
   pub requests: store.Table<Ticket, Request, store.InMemory, RequestIndexes> = store.Table(),
@@ -115,6 +118,13 @@ pub State is store.Tables
 
 // This is none for a chapter that isn't listed.
 pub spec fn State.stage_of(self, id: Text) -> Stage? { @chapters.row(id)?.stage }
+
+// A request that's set aside isn't touched, so it comes back just as it was.
+pub fn State.is_set_aside(self, request: Request) -> Bool {
+  claim result == (@leavers.row(request.teacher_id) is not none)
+
+  @leavers.has(request.teacher_id)
+}
 
 pub const database = saved_state.Database<State>.new()
 
@@ -139,6 +149,7 @@ pub State is saved_state.Stored {
     // A new table won't compile until it's listed here, as a reminder to give it a rule.
     State {
       names: _,
+      leavers: _,
       books: _,
       chapters: _,
       requests: _,
@@ -152,6 +163,9 @@ pub State is saved_state.Stored {
 
     may_name = is_transcriber or rules.only_own_name_changed(before, after, tx.user_id)
     tx.guard_rule("only staff can set someone else's name", may_name)
+
+    is_true = rules.leavers_follow_accounts(before, after, tx.members)
+    tx.guard_rule("someone has left only while their account is disabled", is_true)
 
     may_work = is_transcriber or rules.books_and_work_are_unchanged(before, after)
     kept_work = tx.keeps_rule("only the transcriber changes books and marks work", may_work)

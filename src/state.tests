@@ -51,6 +51,18 @@ test "only staff can set someone else's name" {
   expect is_allowed("bo", Role.transcriber.rank(), current => current.names.put("ann", "Ann"))
 }
 
+test "someone has left only while their account is disabled" {
+  rank = each(Role.teacher, Role.transcriber, Role.admin).rank()
+  expect not is_allowed("bo", rank, current => current.leavers.put("ann", ()))
+}
+
+test "a chapter isn't started for a request that's set aside" {
+  var before = sample()
+  before.leavers.put("ann", ())
+  expect not may_set_stage(before, "cells", started_at(1))
+  expect not transcriber_may(before, current => current.chapters.remove("cells"))
+}
+
 test "only the transcriber changes books and marks work" {
   (id, algebra) = (each("biology", "algebra"), Book { title: "Algebra", edition: "" })
   expect is_allowed("tess", Role.transcriber.rank(), current => current.books.put(id, algebra))

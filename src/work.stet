@@ -3,6 +3,7 @@ import calls { Edit, Seen }
 import server/backend { Staff, Tx }
 import ./access
 import ./line { Turn }
+import ./merging
 import ./ready_mail
 import ./state { Chapter, State, Work }
 
@@ -65,7 +66,7 @@ export mutation finish(_: Staff, edit db: State, edit tx: Tx, id: Text) {
 // What putting a chapter back would do, which she's told first.
 pub data Setback { key chapter_id: Text, pages_lost: Int, leaves_line: Bool }
 
-// For a chapter that was started by mistake. It goes where its remaining requests put it.
+// For a chapter that was started by mistake. It goes where the requests that stand put it.
 export mutation put_back(_: Staff, edit db: State, seen: Seen<Setback>) {
   // It does just what she was told, or else nothing.
   claim succeeds == is_setback(old db, seen.value)
@@ -82,7 +83,7 @@ export mutation put_back(_: Staff, edit db: State, seen: Seen<Setback>) {
 spec fn is_setback(db: State, told: Setback) -> Bool {
   db.stage_of(told.chapter_id) is some(:started(work))
     and told.pages_lost == work.pages_done
-    and told.leaves_line == (db.requests.count_by(it => it.chapter, told.chapter_id) == 0)
+    and told.leaves_line == not merging.requested(db).has(told.chapter_id)
 }
 
 // For a chapter that was marked finished by mistake.

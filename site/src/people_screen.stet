@@ -12,7 +12,9 @@ view PeopleScreen() at "/people" in Shell {
   <header>
     <hgroup>
       <h1>"People"</h1>
-      <p>"Disabling a teacher signs them out. Their requests stay in the line."</p>
+      <p>
+        "Disabling a teacher signs them out, and sets their requests aside until they're enabled."
+      </p>
     </hgroup>
   </header>
   <div class="columns">

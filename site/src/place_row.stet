@@ -19,7 +19,7 @@ pub view PlaceRow(place: Place, is_transcriber: Bool) {
       if @is_started { <Progress place={place}/> }
       if not place.requesters.is_empty() { <Requesters place={place}/> }
       if place.teacher_count == 0 {
-        <p class="muted">"Everyone who wanted this has withdrawn."</p>
+        <p class="muted">"Everyone who wanted this has withdrawn or left."</p>
       }
     </div>
     if not is_transcriber {

@@ -1,0 +1,2 @@
+
+2268632768 23245 42 2 4907
