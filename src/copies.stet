@@ -13,19 +13,22 @@ pub data OwedCopy {
   key ticket: Ticket,
   name: ChapterName,
   teacher: Text,
+  has_left: Bool,
   need: NeedDetails,
   sent_at: Moment?,
 }
 
 pub OwedCopy is fields.Fields
 
-// Those that are still to send come first, the most senior at the top.
+// Those that are still to send come first, the most senior at the top, and then leavers' unsent
+// ones.
 export query list(user: User, db: State) -> List<OwedCopy> {
   access.check_is_transcriber(user)
   owed = access.finished_requests(db, user)
     .map(((ticket, request)) => { OwedCopy(db, user, ticket, request) })
 
-  owed.filter(it => it.sent_at is none) + owed.filter(it => it.sent_at is not none).reversed()
+  unsent = owed.filter(it => it.sent_at is none).sorted_by(it => it.has_left)
+  unsent + owed.filter(it => it.sent_at is not none).reversed()
 }
 
 fn OwedCopy.new(db: State, user: User, ticket: Ticket, request: Request) -> OwedCopy {
@@ -33,6 +36,7 @@ fn OwedCopy.new(db: State, user: User, ticket: Ticket, request: Request) -> Owed
     ticket,
     name: ChapterName(db, access.chapter(db, request.chapter_id)),
     teacher: account.name_of(db, request.teacher_id),
+    has_left: db.is_set_aside(request),
     need: NeedDetails(access.need(user, request)),
     sent_at: db.sent.get(ticket),
   }
@@ -40,7 +44,8 @@ fn OwedCopy.new(db: State, user: User, ticket: Ticket, request: Request) -> Owed
 
 export query unsent_count(user: User, db: State) -> Int {
   access.check_is_transcriber(user)
-  access.finished_requests(db, user).count(((ticket, _)) => not db.sent.has(ticket))
+  access.finished_requests(db, user)
+    .count(((ticket, request)) => not db.sent.has(ticket) and not db.is_set_aside(request))
 }
 
 export mutation mark_sent(staff: Staff, edit db: State, edit tx: Tx, ticket: Ticket) {

@@ -1,8 +1,9 @@
 // What becomes of a teacher's requests while their account is disabled.
 import calls { Seen }
+import tasks
 import test_tabs { css }
 import time
-import server/scenarios { TestClient, kill, start }
+import server/scenarios { TestClient, checkpoint, kill, start, wait }
 import ./account { signed_in }
 import ./books { ChapterRow }
 import ./cast { Cast, anns_need }
@@ -13,8 +14,9 @@ import ./needs { no_need }
 import ./people { id_of, set_left }
 import ./reservations { give_up, reservation }
 import ./requests
-import ./work
+import ./work { begin, complete }
 import ./chapters
+import ./copies
 
 with scenarios
 
@@ -90,6 +92,77 @@ test "enabling a teacher brings each request back as it was" {
     expect signed_in("Ann").send(Server.reservations.mine()).map(it => it.need)
       == List.filled(4, anns_need())
     expect scenarios.stored_rows("requests")[..saved.size] == saved[..]
+  })
+}
+
+test "the transcriber still sees a leaver's request, which is never late" with test_tabs {
+  play(() => {
+    tess = Cast().tess
+    tab = tess.open_tab("/")
+    expect tab.texts(css(".requesters .badge")) == List.filled(4, "May be late")
+    set_left(tess, "Ann", true)
+    wait(10s)
+    expect tab.texts(css(".requester")) == ["Bo", "Ann", "Cy"]
+    expect tab.texts(css(".requesters .badge")) == ["Has left"]
+    expect tab.has_text(css(".requesters li:has(.badge)"), "Ann") and tab.is_visible("“For Mia”")
+  })
+}
+
+test "a leaver's chapter in progress keeps its place, and no copy of it is owed" with test_tabs {
+  play(() => {
+    Cast { tess, bo, biology, .. } = Cast()
+    begin(tess, biology[0])
+    set_left(tess, "Ann", true)
+    expect line_of(bo) == [("Biology 1", 0), ("Algebra 1", 0), ("Biology 2", 1)]
+
+    (tab, since) = (tess.open_tab("/"), checkpoint())
+    expect tab.is_visible("Everyone who wanted this has withdrawn or left.")
+    tab.click("Put back Biology (3rd), chapter 1")
+    expect tab.has_text(css("dialog"), "so it leaves the line")
+    tab.click("Cancel")
+    tab.click("Finish Biology (3rd), chapter 1")
+    tab.click("Mark finished")
+    tab.visit("/copies")
+    expect tab.texts(css("td.teacher .badge")) == ["Has left"]
+      and tab.has_text(css("td.teacher"), "Ann")
+    expect tab.texts(css("td.sent")) == ["Not sent"] and tab.texts(css("nav .badge")) == []
+
+    set_left(tess, "Ann", false)
+    wait(1m)
+    expect tab.texts(css("td.sent")) == ["To send"] and tab.texts(css("nav .badge")) == ["1"]
+    expect since.outgoing_calls("MAIL") == []
+  })
+}
+
+test "a leaver's copy comes after those that are owed, and can still be sent" {
+  play(() => {
+    Cast { tess, biology, algebra, .. } = Cast()
+    for id in [biology[1], algebra[0]] { complete(tess, id) }
+    tess.send(Server.copies.mark_sent(tess.send(Server.copies.list())[1].ticket))
+    set_left(tess, "Ann", true)
+    owed = tess.send(Server.copies.list())
+    expect owed.map(it => it.teacher) == ["Cy", "Ann", "Bo"]
+    expect tess.send(Server.copies.unsent_count()) == 1
+    tess.send(Server.copies.mark_sent(owed[1].ticket))
+    expect tess.send(Server.copies.list()).map(it => it.sent_at is none) == [true, false, false]
+  })
+}
+
+test "if a disabling races the start of the teacher's chapter, it's started or else out of the line" {
+  play(() => {
+    Cast { tess, bo, biology, .. } = Cast()
+    (admin, ann_id) = (signed_in("admin"), id_of(tess, "Ann"))
+    turn = Seen.of(Turn { chapter_id: biology[0], waiting_ahead: 0 })
+    simulate(only: [], () => {
+      (disabling, starting) = tasks.all(
+        () => admin.post_call(Server.people.set_disabled(ann_id, true)).status(),
+        () => tess.post_call(Server.work.start(turn)).status(),
+      )
+
+      expect (disabling, starting) is (200, 200) | (200, 400)
+      started: List<(Text, Int)> = [("Biology 1", 0), ("Algebra 1", 0), ("Biology 2", 1)]
+      expect line_of(bo) == if starting == 200 { started } else { without_ann }
+    })
   })
 }
 

@@ -30,7 +30,7 @@ pub fn turn_of(db: State, chapter_id: Str) -> Turn {
   Turn { chapter_id, waiting_ahead: waiting.find(chapter_id) else waiting.size }
 }
 
-pub data Requester { name: Text, need: NeedDetails, may_be_late: Bool }
+pub data Requester { name: Text, has_left: Bool, need: NeedDetails, may_be_late: Bool }
 
 fn requesters_of(
   db: State,
@@ -43,8 +43,9 @@ fn requesters_of(
 
   access.requests_for(db, user, id).map(((_, request)) => {
     need = NeedDetails(access.known_need(user, request))
-    may_be_late = standing.may_miss(need.needed_by, day)
-    Requester { name: account.name_of(db, request.teacher_id), need, may_be_late }
+    has_left = db.is_set_aside(request)
+    may_be_late = not has_left and standing.may_miss(need.needed_by, day)
+    Requester { name: account.name_of(db, request.teacher_id), has_left, need, may_be_late }
   })
 }
 
@@ -56,7 +57,7 @@ pub data Place {
   pages_done: PagesOrZero,
   teacher_count: Int,
   is_mine: Bool,
-  requesters: List<Requester>,  // This is empty for a teacher.
+  requesters: List<Requester>,  // This includes leavers, and is empty for a teacher.
 }
 
 fn Place.new(db: State, user: User, turn: Turn, standing: Standing, day: Date) -> Place {

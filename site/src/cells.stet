@@ -20,6 +20,8 @@ pub view StandingBadge(standing: Standing) {
   }
 }
 
+pub view LeftBadge() { <span class="badge">"Has left"</span> }
+
 // A chapter and its book, in a table.
 pub view ChapterCell(name: ChapterName) {
   <strong>{words.chapter_title(name)}</strong>

@@ -2,7 +2,7 @@
 import locale
 import extra/data_table
 import ../../src/copies { OwedCopy }
-import ./cells { ChapterCell, NeedCell, drawn_column }
+import ./cells { ChapterCell, LeftBadge, NeedCell, drawn_column }
 import ./layout { Shell }
 import ./words
 
@@ -39,18 +39,24 @@ view CopyTable(owed: List<OwedCopy>) {
     view cell(it, field) {
       match field {
         "name.book" => <ChapterCell name={it.name}/>
-        "teacher" => "{it.teacher}"
+        "teacher" => <TeacherCell owed={it}/>
         "needed" => <NeedCell need={it.need}/>
-        "sent_at" => <SentCell sent_at={it.sent_at}/>
+        "sent_at" => <SentCell owed={it}/>
         else => <SentButton owed={it}/>
       }
     }
   </data_table.DataTable>
 }
 
-view SentCell(sent_at: Moment?) {
-  match sent_at {
+view TeacherCell(owed: OwedCopy) {
+  "{owed.teacher}"
+  if owed.has_left { " " <LeftBadge/> }
+}
+
+view SentCell(owed: OwedCopy) {
+  match owed.sent_at {
     some(moment) => "{locale.moment_date(moment)}"
+    none if owed.has_left => <span class="muted">"Not sent"</span>
     none => <span class="badge warning">"To send"</span>
   }
 }

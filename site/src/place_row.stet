@@ -2,7 +2,7 @@
 import icons { Icon }
 import locale
 import ../../src/line { Place }
-import ./cells { BookLink, StandingBadge }
+import ./cells { BookLink, LeftBadge, StandingBadge }
 import ./words
 import ./work_controls { StartButton, WorkControls }
 
@@ -40,6 +40,7 @@ view Requesters(place: Place) {
       <li>
         <Icon name={icons.user}/>
         <span class="requester">{requester.name}</span>
+        if requester.has_left { <LeftBadge/> }
         if requester.need.needed_by is some(day) {
           <span class="need">"by {locale.date(day)}"</span>
         }

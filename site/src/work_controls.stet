@@ -44,7 +44,7 @@ pub view WorkControls(place: Place, pages_done: work.PagesOrZero) {
   fn finish() {
     if await dialog.confirm(
       "Is {@name} finished?",
-      detail: "Each teacher who reserved it gets an email.",
+      detail: "Each teacher who still wants it gets an email.",
       accept: "Mark finished",
     ) {
       message = "You've finished {@name}."
