@@ -11,6 +11,7 @@ pub data Outlook { status: Text, position: Int?, week: Int? }
 pub data Model {
   chapters: List<ModelChapter>,
   requests: List<ModelRequest> = [],  // oldest first
+  left: List<Int> = [],  // the teachers whose accounts are disabled
   started: List<Int> = [],
   finished: List<Int> = [],
   pace: Int? = none,
@@ -22,6 +23,10 @@ pub fn Model.monday(self) -> Int { @today - @today % 7 }
 
 pub fn Model.requests_for(self, chapter: Int) -> List<ModelRequest> {
   @requests.filter(it => it.chapter == chapter)
+}
+
+pub fn Model.wanting(self, chapter: Int) -> List<ModelRequest> {
+  @requests_for(chapter).filter(it => not @left.has(it.teacher))
 }
 
 pub fn Model.has_asked(self, teacher: Int, chapter: Int) -> Bool {
@@ -39,6 +44,7 @@ pub fn Model.ask(edit self, teacher: Int, chapters: [Int], needed_by: Int? = non
 pub fn Model.line(self) -> List<Int> {
   var line = copy @started
   for request in @requests {
+    if @left.has(request.teacher) { continue }
     if not line.has(request.chapter) and not @finished.has(request.chapter) {
       line.push(request.chapter)
     }
@@ -84,6 +90,7 @@ pub fn Model.outlook(self, chapter: Int) -> Outlook {
 }
 
 pub fn Model.may_be_late(self, request: ModelRequest) -> Bool {
+  if @left.has(request.teacher) { return false }
   needed_by = request.needed_by else return false
   is_before_friday = @week_of(request.chapter) is some(monday) and needed_by < monday + 4
   not @finished.has(request.chapter) and (needed_by < @today or is_before_friday)
@@ -93,9 +100,9 @@ pub fn Model.may_be_late(self, request: ModelRequest) -> Bool {
 pub fn Model.effect_of_withdrawing(self, request: ModelRequest) -> Text {
   if @finished.has(request.chapter) { return "already_finished" }
   if @started.has(request.chapter) { return "work_goes_on" }
-  others = @requests_for(request.chapter).filter(it => it != request)
+  others = @wanting(request.chapter).filter(it => it != request)
   if others.is_empty() { return "leaves_line" }
-  if @requests_for(request.chapter)[0] == request { "falls_back" } else { "held_by_another" }
+  if @wanting(request.chapter)[0] == request { "falls_back" } else { "held_by_another" }
 }
 
 // The week by which these would all be ready, found by reserving them.

@@ -13,6 +13,7 @@ import ./main { play }
 import ./model { Model, ModelChapter, ModelRequest, Outlook }
 import ./needs { NeedDetails }
 import ./pace { set_pace }
+import ./people { set_left }
 import ./requests { Forecast }
 import ./reservations { Reservation }
 import ./schedule { Standing }
@@ -40,12 +41,14 @@ type WeeksAhead = Int where 0 <= it <= 27
 type Days = Int where 1 <= it <= 9
 
 // A u8 picks among the requests, or among the chapters in progress. The step is skipped if there
-// are none. Any other step that the model refuses is still sent, and the server has to refuse it.
+// are none, or if it's a teacher's who has left. Any other step that the model refuses is still
+// sent, and the server has to refuse it.
 type Step =
   | ask(Teacher, ChapterIndex)
   | ask_for_book(Teacher, BookIndex, Days)
   | withdraw(u8)
   | need(u8, WeeksAhead, Days)
+  | leave_or_return(Teacher)
   | begin(ChapterIndex)
   | progress(u8, Amount)
   | finish(u8)
@@ -63,7 +66,8 @@ type Service {
   tess: TestClient,
   teachers: List<TestClient>,
   book_ids: List<Text>,
-  ids: List<Text>,  // the chapters'
+  ids: List<Text>,                        // the chapters'
+  tickets: Map<(Int, Int), Int> = Map(),  // by teacher and chapter
   model: Model = Model { chapters: catalog },
 }
 
@@ -115,6 +119,7 @@ fn Service.take_step(edit self, step: Step) {
     :need(pick, weeks, days) => if picked(pick, request_count) is some(at) {
       @set_need(at, @model.today + weeks * 7 + days - 1)
     }
+    :leave_or_return(teacher) => @leave_or_return(teacher)
     :begin(chapter) => @begin(chapter)
     :progress(pick, pages) => if picked(pick, started.size) is some(at) {
       @set_progress(started[at], pages)
@@ -143,6 +148,7 @@ fn chapters_of(book: Int) -> List<Int> {
 }
 
 fn Service.ask(edit self, teacher: Int, chapters: [Int], needed_by: Int?) {
+  if @model.left.has(teacher) { return }
   (book_id, ids) = (copy @book_ids[catalog[chapters[0]].book], chapters.map(at => @ids[at]))
   expected: Forecast = if chapters.all(it => @model.finished.has(it)) {
     :already_finished
@@ -154,6 +160,9 @@ fn Service.ask(edit self, teacher: Int, chapters: [Int], needed_by: Int?) {
   need = NeedDetails { needed_by: needed_by.map(days => date_of(days)), note: "" }
   @teachers[teacher].send(Server.requests.reserve(book_id, ids, need))
   @model.ask(teacher, chapters, needed_by)
+  for own in @teachers[teacher].send(Server.reservations.mine()) {
+    @tickets[(teacher, index_of(own.name))] = own.withdrawal.ticket
+  }
 }
 
 fn Service.reservation(self, request: ModelRequest) -> Reservation {
@@ -163,12 +172,14 @@ fn Service.reservation(self, request: ModelRequest) -> Reservation {
 
 fn Service.withdraw(edit self, at: Int) {
   request = copy @model.requests[at]
+  if @model.left.has(request.teacher) { return }
   call = Server.reservations.withdraw(Seen.of(@reservation(request).withdrawal))
   expect is_accepted(() => @teachers[request.teacher].send(call)) == not request.is_sent
   if not request.is_sent { @model.requests.remove(at) }
 }
 
 fn Service.set_need(edit self, at: Int, needed_by: Int) {
+  if @model.left.has(@model.requests[at].teacher) { return }
   own = @reservation(@model.requests[at])
   change = Edit.of(own.need, NeedDetails { needed_by: date_of(needed_by), note: "" })
   _ = @teachers[@model.requests[at].teacher].send(
@@ -176,6 +187,20 @@ fn Service.set_need(edit self, at: Int, needed_by: Int) {
   )
   @model.requests[at].needed_by = needed_by
 }
+
+fn Service.leave_or_return(edit self, teacher: Int) {
+  is_leaving = not @model.left.has(teacher)
+  set_left(@tess, teacher_names[teacher], is_leaving)
+  if is_leaving {
+    @model.left.push(teacher)
+  } else {
+    @model.left.retain(it => it != teacher)
+    @teachers[teacher] = signed_in(teacher_names[teacher])
+  }
+}
+
+// The teachers who can sign in.
+fn Service.present(self) -> List<Int> { [0, 1, 2].filter(it => not @model.left.has(it)) }
 
 fn Service.begin(edit self, chapter: Int) {
   at = @model.line()[@model.started.size..].find(chapter)
@@ -203,7 +228,7 @@ fn Service.finish(edit self, chapter: Int) {
 }
 
 fn Service.put_back(edit self, chapter: Int) {
-  (pages_done, wanted) = (@model.chapters[chapter].pages_done, @model.requests_for(chapter))
+  (pages_done, wanted) = (@model.chapters[chapter].pages_done, @model.wanting(chapter))
   call = Server.work.put_back(
     seen_setback(@ids[chapter], pages_lost: pages_done, leaves_line: wanted.is_empty())
   )
@@ -223,7 +248,7 @@ fn Service.reopen(edit self, chapter: Int) {
 
 fn Service.send_or_unsend(edit self, at: Int) {
   request = copy @model.requests[at]
-  ticket = @reservation(request).withdrawal.ticket
+  ticket = @tickets.get((request.teacher, request.chapter)) else panic("it was asked for")
   call = if request.is_sent {
     Server.copies.mark_unsent(ticket)
   } else {
@@ -258,7 +283,7 @@ fn Service.pass_days(edit self, days: Int) {
   wait(24h * days, jumps: 2)
   @model.today += days
   @tess = signed_in("Tess")
-  @teachers = teacher_names.map(name => signed_in(name))
+  for teacher in @present() { @teachers[teacher] = signed_in(teacher_names[teacher]) }
 }
 
 // ## Comparing
@@ -279,12 +304,13 @@ fn Service.compare_line(self, client: TestClient, teacher: Int?) {
   for ahead, place in whole.places {
     expect place.turn.waiting_ahead == max(0, ahead - @model.started.size)
     at = index_of(place.name)
-    (chapter, wanted) = (@model.chapters[at], @model.requests_for(at))
+    (chapter, wanted) = (@model.chapters[at], @model.wanting(at))
     expect outlook_of(place.standing) == @model.outlook(at)
     expect place.pages == chapter.pages and place.pages_done == chapter.pages_done
     expect place.teacher_count == wanted.size
     expect place.is_mine == wanted.any(it => it.teacher == teacher)
-    shown = if teacher is none { wanted } else { [] }
+    shown = if teacher is none { @model.requests_for(at) } else { [] }
+    expect place.requesters.map(it => it.has_left) == shown.map(it => @model.left.has(it.teacher))
     expect place.requesters.map(it => (it.name, days_to(it.need.needed_by), it.may_be_late))
       == shown.map(it => (Text(teacher_names[it.teacher]), it.needed_by, @model.may_be_late(it)))
   }
@@ -301,7 +327,7 @@ fn Service.compare_own_list(self, teacher: Int) {
     expect outlook_of(shown.standing) == @model.outlook(request.chapter)
     expect days_to(shown.need.needed_by) == request.needed_by
     expect shown.may_be_late == @model.may_be_late(request)
-    expect shown.teacher_count == @model.requests_for(request.chapter).size
+    expect shown.teacher_count == @model.wanting(request.chapter).size
     expect shown.withdrawal.effect.name == @model.effect_of_withdrawing(request)
     expect (shown.sent_at is not none) == request.is_sent
   }
@@ -310,18 +336,21 @@ fn Service.compare_own_list(self, teacher: Int) {
 fn Service.compare_book(self, teacher: Int, book: Int) {
   rows = @teachers[teacher].send(Server.books.one(@book_ids[book])).chapters
   expect rows.map(it => (outlook_of(it.standing), it.teacher_count, it.is_mine))
-    == chapters_of(book).map(
-      at => (@model.outlook(at), Int(@model.requests_for(at).size), @model.has_asked(teacher, at))
-    )
+    == chapters_of(book)
+      .map(at => (@model.outlook(at), Int(@model.wanting(at).size), @model.has_asked(teacher, at)))
 }
 
 fn Service.compare_copies(self) {
-  owed = @model.requests.filter(it => @model.finished.has(it.chapter))
-  expect @tess.send(Server.copies.unsent_count()) == owed.count(it => not it.is_sent)
-  expected = owed.filter(it => not it.is_sent) + owed.filter(it => it.is_sent).reversed()
+  all = @model.requests.filter(it => @model.finished.has(it.chapter))
+  owed = all.filter(it => not it.is_sent and not @model.left.has(it.teacher))
+  set_aside = all.filter(it => not it.is_sent and @model.left.has(it.teacher))
+  expect @tess.send(Server.copies.unsent_count()) == owed.size
+  expected = owed + set_aside + all.filter(it => it.is_sent).reversed()
   expect @tess.send(Server.copies.list())
-      .map(it => (it.teacher, index_of(it.name), it.sent_at is not none))
-    == expected.map(it => (Text(teacher_names[it.teacher]), it.chapter, it.is_sent))
+      .map(it => (it.teacher, index_of(it.name), it.sent_at is not none, it.has_left))
+    == expected.map(
+      it => (Text(teacher_names[it.teacher]), it.chapter, it.is_sent, @model.left.has(it.teacher))
+    )
 }
 
 fn check_steps(steps: [Step]) {
@@ -331,11 +360,14 @@ fn check_steps(steps: [Step]) {
       service.take_step(step)
       service.compare_line(service.tess, none)
       service.compare_copies()
-      for teacher in 0..3 { service.compare_own_list(teacher) }
+      present = service.present()
+      for teacher in present { service.compare_own_list(teacher) }
 
       // To save time, the teachers take turns at the screens that they share.
-      service.compare_line(service.teachers[count % 3], count % 3)
-      service.compare_book(count % 3, count % 2)
+      if present.is_empty() { continue }
+      teacher = present[count % present.size]
+      service.compare_line(service.teachers[teacher], teacher)
+      service.compare_book(teacher, count % 2)
     }
   })
 }
@@ -373,6 +405,27 @@ test "each kind of step matches the model, in a line that outlasts the planned w
       :correct(3, 9), :ask(1, 3), :send_or_unsend(0), :send_or_unsend(1), :reopen(3), :withdraw(0),
       :send_or_unsend(6), :send_or_unsend(0), :reopen(3), :send_or_unsend(6), :reopen(3), :restart,
       :put_back(0), :withdraw(2), :pass_days(4), :pass_days(9), :finish(0), :put_back(4),
+    ]
+  )
+}
+
+test "a service that a teacher has left matches a plain model" (
+  pace: Amount,
+  leaver: Teacher,
+  steps: [Step; 12],
+) {
+  set_time_limit(10m)
+  leaving: List<Step> = [:change_pace(pace), :ask(1, 3), :leave_or_return(leaver)]
+  check_steps(busy_opening + leaving + steps + [:leave_or_return(leaver)])
+}
+
+test "leaving and returning match the model, with chapters at every stage" {
+  check_steps(
+    busy_opening + [
+      :change_pace(20), :ask(0, 2), :ask(2, 3), :leave_or_return(1), :leave_or_return(0),
+      :put_back(4), :begin(4), :send_or_unsend(0), :reopen(3), :send_or_unsend(0), :pass_days(9),
+      :leave_or_return(2), :restart, :reopen(3), :finish(0), :leave_or_return(1), :ask(1, 1),
+      :leave_or_return(2), :withdraw(2), :leave_or_return(0),
     ]
   )
 }
