@@ -1,6 +1,7 @@
 // The waiting line, as one person may see it.
 import time { Date }
 import server/backend { Now, ServerZone, User }
+import ../share/titles
 import ./access
 import ./account
 import ./merging
@@ -20,6 +21,11 @@ pub fn ChapterName.new(db: State, chapter: Chapter) -> ChapterName {
     number: chapter.number,
     title: chapter.title,
   }
+}
+
+// How mail names it.
+pub fn ChapterName.in_full(self) -> Text {
+  "{titles.with_edition(@book, @edition)}, chapter {@number} ({@title})"
 }
 
 // What the transcriber goes by when she starts a chapter.

@@ -1,18 +1,15 @@
-// The email that tells a teacher that their chapter is finished.
-import error
+// The emails that tell a teacher that their chapter is finished, or that it isn't after all.
 import json { Json }
-import smtp
 import server/backend { Tx }
 import server/jobs
-import server/mail
-import ../share/titles
 import ./access
 import ./line { ChapterName }
 import ./mail_settings { Mailer }
 import ./state { database, State }
+import ./teacher_mail
 
-// A job holds only a chapter's id and a teacher's, since much can change before it's sent.
-data Notice { chapter_id: Text, teacher_id: Text }
+// A job holds ids and not names, since much can change before it's sent.
+data Notice { chapter_id: Text, teacher_id: Text, is_ready: Bool = true }
 
 Notice is Json { is_saved = true }
 
@@ -23,43 +20,48 @@ Notices is jobs.Queue {
   Value = Notice
 }
 
-// Call this in the change that finishes a chapter.
-pub fn queue_for(db: State, edit tx: Tx, chapter_id: Text) {
+// Call this in the change that finishes or reopens a chapter.
+pub fn queue_for(db: State, edit tx: Tx, chapter_id: Text, is_ready: Bool) {
   for teacher_id in access.teachers_to_tell(db, chapter_id) {
-    Notices {}.add(edit tx, teacher_id, Notice { chapter_id, teacher_id })
+    Notices {}.add(edit tx, teacher_id, Notice { chapter_id, teacher_id, is_ready })
   }
 }
 
 // Sends the mail until the server stops. account_mail.stet logs what's wrong with the settings.
 pub fn send_queued() {
   (mailer, site_url) = (mail_settings.mailer(), mail_settings.site_url()) catch _ { return }
-  Notices {}.run_calls(database, :one_peer, job => send(mailer, site_url, job.value))
+
+  // A teacher's mails go one at a time, or a slow one could arrive after the one that takes it
+  // back.
+  options = jobs.Options { max_concurrent_per_owner: 1 }
+  Notices {}.run_calls(
+    database,
+    :one_peer,
+    job => send(mailer, site_url, job.value),
+    options: options,
+  )
 }
 
 // If this fails, it's called again later.
 fn send(mailer: Mailer, site_url: Href, notice: Notice) {
   name = name_if_still_true(database.state(), notice) else return
-  teacher = database.members().get(notice.teacher_id) else return
-  if teacher.disabled { return }
-  address = smtp.Address.parse_international(teacher.name)
-    else fail jobs.give_up(error.other("the teacher's address can't be read"))
-
-  book = titles.with_edition(name.book, name.edition)
-  link: Href = "{site_url}/mine"
-  message = smtp.Mail {
-    sender: smtp.Mailbox { name: "One Place", address: mailer.sender },
-    to: [smtp.Mailbox { name: "", address }],
-    subject: "A chapter that you reserved is ready",
-    text: "{book}, chapter {name.number} ({name.title}) is finished.\n\nYour chapters: {link}\n",
+  (subject, news) = if notice.is_ready {
+    ("A chapter that you reserved is ready", "is finished.")
+  } else {
+    (
+      "A chapter that you reserved isn't ready after all",
+      "isn't ready after all. You'll get another email when it's finished.",
+    )
   }
 
-  with mail.Transport = mailer.relay { jobs.require_sent(mail.try_send("", message)) }
+  teacher_mail.send(mailer, site_url, notice.teacher_id, subject, "{name.in_full()} {news}")
 }
 
-// Returns none if the chapter has been reopened since, or the teacher has withdrawn.
+// Returns none if the chapter has been reopened or finished since, or the teacher no longer wants
+// it.
 fn name_if_still_true(db: State, notice: Notice) -> ChapterName? {
   chapter = try db.chapters.get(notice.chapter_id)
   is_wanted = access.teachers_to_tell(db, notice.chapter_id).has(notice.teacher_id)
-  if not is_wanted or chapter.stage is not :finished(_) { return none }
+  if not is_wanted or (chapter.stage is :finished(_)) != notice.is_ready { return none }
   ChapterName(db, chapter)
 }

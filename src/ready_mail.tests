@@ -1,16 +1,23 @@
-import server/scenarios { Checkpoint, checkpoint, last_as_reply, wait }
+import server/scenarios { Checkpoint, checkpoint, last_as_reply, set_peer, wait }
 import ./account { joined }
 import ./books { transcriber }
+import ./cast { Cast }
 import ./line { reserved_edition }
 import ./main { play }
-import ./reservations { give_up, three_teachers }
+import ./reservations { give_up, reservation, three_teachers }
 import ./state { Book, Chapter, Need, Request }
 import ./work { begin, complete }
-import ./people
+import ./people { set_left }
+import ./copies
 
-fn mail_counts(since: Checkpoint) -> List<Int> {
+pub fn mail_counts(since: Checkpoint) -> List<Int> {
   wait(1m)
   ["ann", "bo", "cy"].map(name => Int(since.outgoing_calls("MAIL {name}@example.com").size))
+}
+
+// The first line of each mail that a teacher has been sent.
+pub fn news_for(name: Str, since: Checkpoint) -> List<Text> {
+  since.outgoing_calls("MAIL {name}@example.com").map(it => Text(it.body.lines()[0]))
 }
 
 test "each teacher who wants a chapter is told when it's finished, and no one else" with scenarios {
@@ -54,6 +61,80 @@ test "a teacher who has withdrawn or been disabled isn't told" with scenarios {
   })
 }
 
+const cells_ready: Text = "Biology (3rd), chapter 2 (Cells) is finished."
+const cells_not_ready: Text = "Biology (3rd), chapter 2 (Cells) isn't ready after all. You'll get another email when it's finished."
+
+test "each teacher is told of a reopening, and again when it's finished" with scenarios {
+  play(() => {
+    (Cast { tess, biology, .. }, since) = (Cast(), checkpoint())
+    complete(tess, biology[1])
+    expect mail_counts(since) == [1, 0, 1]
+    tess.send(Server.work.reopen(biology[1]))
+    expect mail_counts(since) == [2, 0, 2]
+    tess.send(Server.work.finish(biology[1]))
+    expect mail_counts(since) == [3, 0, 3]
+    for (name, other) in [("ann", "Cy"), ("cy", "Ann")] {
+      expect news_for(name, since) == [cells_ready, cells_not_ready, cells_ready]
+      for sent in since.outgoing_calls("MAIL {name}@example.com") {
+        expect not sent.contains(other) and not sent.contains("{other.lower_ascii()}@")
+      }
+    }
+  })
+}
+
+test "nobody is told of a reopening that's refused, and a leaver isn't told of any" with scenarios {
+  play(() => {
+    Cast { tess, cy, biology, .. } = Cast()
+    complete(tess, biology[1])
+    wait(1m)
+    (since, ticket) = (checkpoint(), reservation(cy, 2).withdrawal.ticket)
+    tess.send(Server.copies.mark_sent(ticket))
+    for id in biology[..2] {
+      expect tess.send(Server.work.reopen(id)) fails e and e.kind is :invalid
+    }
+
+    expect mail_counts(since) == [0, 0, 0]
+
+    tess.send(Server.copies.mark_unsent(ticket))
+    set_left(tess, "Ann", true)
+    tess.send(Server.work.reopen(biology[1]))
+    set_left(tess, "Ann", false)
+    expect mail_counts(since) == [0, 0, 1]
+  })
+}
+
+test "after an outage, a teacher is only told what's still true" with scenarios {
+  is_finished = each(true, false)
+  play(() => {
+    (Cast { tess, biology, .. }, since) = (Cast(), checkpoint())
+    set_peer("smtp", :down)
+    complete(tess, biology[1])
+    tess.send(Server.work.reopen(biology[1]))
+    if is_finished { tess.send(Server.work.finish(biology[1])) }
+    wait(1s)
+    set_peer("smtp", :ok)
+    wait(1h)
+    expected: List<Text> = if is_finished { [cells_ready, cells_ready] } else { [cells_not_ready] }
+    expect news_for("cy", since) == expected
+  })
+}
+
+test "news of a reopening waits until the relay has taken the mail that it corrects"
+    with scenarios {
+  play(() => {
+    (Cast { tess, biology, .. }, since) = (Cast(), checkpoint())
+    set_peer("smtp", :slow(20s))
+    complete(tess, biology[1])
+    wait(1s)
+    set_peer("smtp", :ok)
+    tess.send(Server.work.reopen(biology[1]))
+    wait(10s)
+    expect not news_for("cy", since).has(cells_not_ready)
+    wait(1m)
+    expect news_for("cy", since) == [cells_ready, cells_not_ready]
+  })
+}
+
 test "a mail that was held up is dropped if it's no longer true" {
   var db = State {}
   cells = Chapter { book_id: "biology", number: 1, title: "Cells", pages: 20 }
@@ -62,6 +143,12 @@ test "a mail that was held up is dropped if it's no longer true" {
   db.requests.put(1, state.request_by("ann"))
   expect name_if_still_true(db, Notice { chapter_id: "cells", teacher_id: "ann" })?.title == "Cells"
   expect name_if_still_true(db, Notice { chapter_id: "cells", teacher_id: "bo" }) is none
+  reopened = Notice { chapter_id: "cells", teacher_id: "ann", is_ready: false }
+  expect name_if_still_true(db, reopened) is none
   db.chapters.put("cells", cells)
+  expect name_if_still_true(db, reopened)?.title == "Cells"
   expect name_if_still_true(db, Notice { chapter_id: "cells", teacher_id: "ann" }) is none
 }
+
+// An earlier release only queued mail for a chapter that was ready.
+expect json.decode<Notice>(`{"chapter_id": "cells", "teacher_id": "ann"}`).is_ready

@@ -60,7 +60,7 @@ export mutation finish(_: Staff, edit db: State, edit tx: Tx, id: Text) {
 
   (chapter, _) = in_progress(db, id)
   db.chapters.put(id, Chapter { ..chapter, stage: :finished(tx.now) })
-  ready_mail.queue_for(db, edit tx, id)
+  ready_mail.queue_for(db, edit tx, id, is_ready: true)
 }
 
 // What putting a chapter back would do, which she's told first.
@@ -101,6 +101,7 @@ export mutation reopen(_: Staff, edit db: State, edit tx: Tx, id: Text) {
   }
 
   db.chapters.put(id, Chapter { ..chapter, stage: :started(new_work(db, tx.now)) })
+  ready_mail.queue_for(db, edit tx, id, is_ready: false)
 }
 
 // Whether every chapter is as it was, apart from this one's stage.

@@ -90,7 +90,7 @@ pub view ChapterButtons(row: ChapterRow) {
   var is_editing = false
 
   fn reopen() {
-    detail = "It goes back to being in progress, ahead of the chapters that are waiting."
+    detail = "It goes back to being in progress, ahead of the chapters that are waiting. Each teacher who wants it gets an email."
     if await dialog.confirm("Reopen {@name}?", detail: detail, accept: "Reopen") {
       await Server.work.reopen(row.chapter.id)
     }
