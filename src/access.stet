@@ -139,6 +139,13 @@ pub fn teachers_to_tell(db: State, chapter_id: Text) -> List<Text> {
   requests.filter(it => not db.is_set_aside(it)).map(it => it.teacher_id)
 }
 
+// Those who want any of these chapters, and haven't been sent it. This is only for mail too.
+pub fn teachers_awaiting(db: State, chapter_ids: [Text]) -> Set<Text> {
+  requests = chapter_ids.flat_map(id => db.requests.all_with_key(it => it.chapter, id).to_list())
+  unsent = requests.filter(((ticket, it)) => not db.sent.has(ticket) and not db.is_set_aside(it))
+  Set.of(unsent.map(((_, it)) => it.teacher_id))
+}
+
 pub fn has_sent_copy(db: State, chapter_id: Text) -> Bool {
   db.requests.all_with_key(it => it.chapter, chapter_id).keys().any(ticket => db.sent.has(ticket))
 }

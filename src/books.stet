@@ -6,6 +6,7 @@ import server/backend { Now, ServerZone, Staff, Tx, User }
 import ../share/titles
 import ./access
 import ./chapters { ChapterDetails, ListedChapter }
+import ./correction_mail
 import ./schedule { Standing }
 import ./state { Book, Edition, State, Title }
 
@@ -28,6 +29,8 @@ pub data BookPage { book: ListedBook, chapters: List<ChapterRow> }
 fn BookDetails.new(book: Book) -> BookDetails {
   BookDetails { title: book.title, edition: book.edition }
 }
+
+fn BookDetails.in_full(self) -> Text { titles.with_edition(@title, @edition) }
 
 fn ListedBook.new(db: State, id: Text, book: Book) -> ListedBook {
   contents = access.chapters_of(db, id)
@@ -69,11 +72,18 @@ export mutation add(_: Staff, edit db: State, edit tx: Tx, details: BookDetails)
 export mutation update(
   _: Staff,
   edit db: State,
+  edit tx: Tx,
   id: Text,
   change: Edit<BookDetails>,
 ) -> BookDetails {
-  details = change.over(BookDetails(access.book(db, id)))
+  saved = BookDetails(access.book(db, id))
+  details = change.over(saved)
   save(edit db, id, details)
+  if details != saved {
+    chapter_ids = db.chapters.all_with_key(it => it.book, id).keys()
+    correction_mail.queue_for(db, edit tx, chapter_ids, saved.in_full(), details.in_full())
+  }
+
   details
 }
 

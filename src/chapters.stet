@@ -2,6 +2,8 @@
 import calls { Edit, Seen }
 import server/backend { Staff, Tx }
 import ./access
+import ./correction_mail
+import ./line { ChapterName }
 import ./state { Chapter, ChapterNumber, Pages, State, Title }
 
 pub data ChapterDetails { number: ChapterNumber, title: Title, pages: Pages }
@@ -22,6 +24,7 @@ export mutation add(_: Staff, edit db: State, edit tx: Tx, book_id: Text, detail
 export mutation update(
   _: Staff,
   edit db: State,
+  edit tx: Tx,
   id: Text,
   change: Edit<ChapterDetails>,
 ) -> ChapterDetails {
@@ -44,7 +47,13 @@ export mutation update(
     )
   }
 
-  db.chapters.put(id, Chapter { ..saved, number, title, pages })
+  corrected = Chapter { ..saved, number, title, pages }
+  if number != saved.number or title != saved.title {
+    (old_name, new_name) = (ChapterName(db, saved), ChapterName(db, corrected))
+    correction_mail.queue_for(db, edit tx, [id], old_name.in_full(), new_name.in_full())
+  }
+
+  db.chapters.put(id, corrected)
   details
 }
 

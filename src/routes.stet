@@ -6,6 +6,7 @@ import ./account_mail
 import ./books
 import ./chapters
 import ./copies
+import ./correction_mail
 import ./line
 import ./needs
 import ./pace
@@ -42,6 +43,7 @@ pub fn add(edit router: backend.Router) {
   router.background(() => account_mail.send_codes(database))
   router.background(() => account_mail.send_links(database))
   router.background(() => ready_mail.send_queued())
+  router.background(() => correction_mail.send_queued())
 }
 
 // Says who sent each request.
