@@ -70,8 +70,8 @@ fieldset[name=code] { display: contents }
 td.chapter { font-weight: 500; white-space: normal; overflow-wrap: anywhere }
 td.chapter label { color: inherit }
 td.chapter strong { display: block; font-weight: 600 }
-td.chapter small, td.needed small { display: block; font-weight: 400 }
-td.needed { max-width: 15rem; white-space: normal; overflow-wrap: anywhere }
+td.chapter small, td.needed small, td.teacher small { display: block; font-weight: 400 }
+td.needed, td.teacher { max-width: 15rem; white-space: normal; overflow-wrap: anywhere }
 td.needed time { white-space: nowrap }
 td dialog { text-align: start; white-space: normal }
 .book-link { color: inherit; text-decoration: none }
@@ -146,7 +146,7 @@ td dialog { text-align: start; white-space: normal }
 .requesters li { display: flex; flex-wrap: wrap; align-items: center; gap: 0 0.5rem }
 .requesters svg { width: 1rem; height: 1rem; color: var(--muted-foreground) }
 .requester { font-weight: 500 }
-.need { color: var(--muted-foreground) }
+.need, .email { color: var(--muted-foreground) }
 .progress { display: flex; flex-wrap: wrap; align-items: center; gap: 0.25rem 0.75rem }
 .progress progress { width: 9rem }
 .work-controls { grid-column: 2 / -1; padding-top: 0.75rem; border-top: 1px dashed var(--border) }

@@ -136,6 +136,8 @@ test "someone who's disabled can't reach even their own request, and hears no mo
       and not tab.received_text().contains("Biology 2")
     expect ann.send(withdrawing) fails e and e.kind is :signed_out
     expect exports_open_to(ann, 401) == []
+    expect line.order(bo) == [2]
+    admin.send(Server.people.set_disabled(ann_id, false))
     expect line.order(bo) == [1, 2]
   })
 }

@@ -4,11 +4,17 @@ import server/backend { Password, Session, User }
 import ../share/joining { anyone_may_join }
 import ./access
 import ./account_mail
+import ./people
 import ./state { database, State }
 
 pub type UserName = state.UserName
 
 pub fn name_of(db: State, user_id: Str) -> Text { db.names.get(user_id) else "" }
+
+// Two teachers can have one name, so the transcriber is shown this beside it.
+pub fn email_of(db: State, user_id: Str) -> Text {
+  db.emails.get(user_id) else panic("every account's address is copied")
+}
 
 // Who is signed in, and what the page should offer them.
 pub data Me { name: Text, is_transcriber: Bool, is_admin: Bool, has_own_list: Bool }
@@ -40,6 +46,7 @@ export mutation join(
   account_mail.check_can_send()
   backend.sign_up_with_code(edit session, email, password, code, database, (draft, user) => {
     draft.state.names.insert(user.id, name)
+    people.copy_account(edit draft.state, draft.tx, user.id)
   })
 }
 

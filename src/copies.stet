@@ -13,6 +13,7 @@ pub data OwedCopy {
   key ticket: Ticket,
   name: ChapterName,
   teacher: Text,
+  email: Text,
   has_left: Bool,
   need: NeedDetails,
   sent_at: Moment?,
@@ -36,6 +37,7 @@ fn OwedCopy.new(db: State, user: User, ticket: Ticket, request: Request) -> Owed
     ticket,
     name: ChapterName(db, access.chapter(db, request.chapter_id)),
     teacher: account.name_of(db, request.teacher_id),
+    email: account.email_of(db, request.teacher_id),
     has_left: db.is_set_aside(request),
     need: NeedDetails(access.need(user, request)),
     sent_at: db.sent.get(ticket),

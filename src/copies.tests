@@ -1,15 +1,17 @@
 import calls { Seen }
 import tasks
 import test_tabs { css }
-import server/scenarios { wait }
-import ./account { joined }
+import server/scenarios { TestClient, anonymous, as_user, checkpoint, last_as_reply, wait }
+import ./account { code_mailed_to, joined, signed_in }
 import ./books { transcriber }
-import ./chapters { open_book }
+import ./chapters { list_book, open_book }
 import ./line { order, reserved_edition }
 import ./main { play }
 import ./requests { ask_for }
 import ./reservations { give_up, reservation, three_teachers }
 import ./work { complete }
+import ./people
+import ./reset
 
 with scenarios
 
@@ -21,16 +23,16 @@ test "each teacher of a finished chapter is owed a copy, even one who asks later
     complete(tess, ids[0])
     ask_for(bo, ids[0])
     tab = tess.open_tab("/copies")
-    expect tab.texts(css("td.teacher")) == ["Ann", "Cy", "Bo"]
+    expect tab.texts(css("td.teacher .requester")) == ["Ann", "Cy", "Bo"]
     expect tab.texts(css("nav .badge")) == ["3"]
 
-    tab.click("Mark sent: Biology, chapter 1, to Ann")
-    expect tab.texts(css("td.teacher")) == ["Cy", "Bo", "Ann"]
+    tab.click("Mark sent: Biology, chapter 1, to Ann, ann@example.com")
+    expect tab.texts(css("td.teacher .requester")) == ["Cy", "Bo", "Ann"]
     expect tab.texts(css("td.sent")) == ["To send", "To send", "Mar 1, 2027"]
     expect tab.texts(css("nav .badge")) == ["2"]
     expect ann.open_tab("/mine").texts(css("td.ready")) == ["Sent Mar 1, 2027"]
 
-    tab.click("Mark unsent: Biology, chapter 1, to Ann")
+    tab.click("Mark unsent: Biology, chapter 1, to Ann, ann@example.com")
     expect ann.open_tab("/mine").texts(css("td.ready")) == ["Now"]
   })
 }
@@ -43,6 +45,41 @@ test "the transcriber can search the copies by edition" with test_tabs {
     tab.type("Search", "4th")
     wait(1s)
     expect tab.texts(css("td.chapter small")) == ["Biology (4th)"]
+  })
+}
+
+fn pat_lee(tess: TestClient, email: Str) -> TestClient {
+  since = checkpoint()
+  tess.send(Server.people.invite("Pat Lee", email, :teacher))
+  anonymous().send(Server.reset.set_password(code_mailed_to(email, since), "a-password"))
+  as_user(email).with_login(anonymous().post_call(Server.account.sign_in(email, "a-password")))
+}
+
+test "the transcriber tells two teachers of one name apart, and neither hears of the other"
+    with test_tabs {
+  play(() => {
+    (tess, emails) = (transcriber(), ["pat@north.example", "pat@south.example"])
+    (id, pats) = (copy list_book(tess, "Biology", [25])[0], emails.map(it => pat_lee(tess, it)))
+    for pat in pats { ask_for(pat, id) }
+    (tab, their_tabs, since) =
+      (tess.open_tab("/"), pats.map(pat => pat.open_tab("/")), checkpoint())
+    expect tab.texts(css(".requester")) == ["Pat Lee", "Pat Lee"]
+    expect tab.texts(css(".requesters .email")) == ["pat@north.example", "pat@south.example"]
+    expect signed_in("admin").open_tab("/").texts(css(".email")) == tab.texts(css(".email"))
+
+    complete(tess, id)
+    tab.visit("/copies")
+    tab.type("Search", "south")
+    wait(1m)
+    expect tab.texts(css("td.teacher .email")) == ["pat@south.example"]
+    tab.click("Mark sent: Biology, chapter 1, to Pat Lee, pat@south.example")
+    expect pats.map(pat => reservation(pat, 1).sent_at is none) == [true, false]
+
+    for i, theirs in their_tabs {
+      for link in ["My chapters", "Books", "Biology"] { theirs.click(link) }
+      expect not theirs.received_text().contains(emails[1 - i])
+      expect not last_as_reply(since.outgoing_calls("MAIL {emails[i]}")).contains(emails[1 - i])
+    }
   })
 }
 

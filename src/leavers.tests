@@ -185,7 +185,7 @@ const old_start: [u8] = embed "old_store/state.0"
 const old_log: [u8] = embed "old_store/state.1"
 const old_end: [u8] = embed "old_store/state.end"
 
-pub fn play_on_old_store(scene: fn()) {
+fn play_on_old_store(scene: fn()) {
   play_on(
     [("data/state.0", old_start), ("data/state.1", old_log), ("data/state.end", old_end)],
     scene,
@@ -201,5 +201,13 @@ test "the requests of someone whom an earlier release disabled are set aside too
     kill()
     start([])
     expect line_of(signed_in("Bo")) == at_the_start
+  })
+}
+
+test "the transcriber sees the addresses of teachers whom an earlier release invited" {
+  play_on_old_store(() => {
+    places = signed_in("Tess").send(Server.line.whole()).places
+    expect places.flat_map(place => place.requesters.map(it => (it.email, it.has_left)))
+      == [("bo@example.com", false), ("ann@example.com", true), ("cy@example.com", false)]
   })
 }

@@ -36,7 +36,7 @@ pub fn turn_of(db: State, chapter_id: Str) -> Turn {
   Turn { chapter_id, waiting_ahead: waiting.find(chapter_id) else waiting.size }
 }
 
-pub data Requester { name: Text, has_left: Bool, need: NeedDetails, may_be_late: Bool }
+pub data Requester { name: Text, email: Text, has_left: Bool, need: NeedDetails, may_be_late: Bool }
 
 fn requesters_of(
   db: State,
@@ -51,7 +51,9 @@ fn requesters_of(
     need = NeedDetails(access.known_need(user, request))
     has_left = db.is_set_aside(request)
     may_be_late = not has_left and standing.may_miss(need.needed_by, day)
-    Requester { name: account.name_of(db, request.teacher_id), has_left, need, may_be_late }
+    (name, email) =
+      (account.name_of(db, request.teacher_id), account.email_of(db, request.teacher_id))
+    Requester { name, email, has_left, need, may_be_late }
   })
 }
 

@@ -11,7 +11,7 @@ pub data Outlook { status: Text, position: Int?, week: Int? }
 pub data Model {
   chapters: List<ModelChapter>,
   requests: List<ModelRequest> = [],  // oldest first
-  left: List<Int> = [],  // the teachers whose accounts are disabled
+  left: List<Int> = [],               // the teachers whose accounts are disabled
   started: List<Int> = [],
   finished: List<Int> = [],
   pace: Int? = none,

@@ -27,18 +27,25 @@ pub fn add_first_admin() {
   )
 }
 
-// An earlier release may have changed the accounts without telling the State.
+// For each start, since an earlier release changed accounts without copying them. This also copies
+// the admin whom `add_first_admin` has just added.
 pub fn copy_accounts() {
   database.change(rules.no_caller(), (db, tx) => {
     for member in tx.members.list().items { copy_account(edit db, tx, member.id) }
   })
 }
 
-// Call this in each change to an account.
-fn copy_account(edit db: State, tx: Tx, id: Text) {
-  is_disabled = tx.members.get(id)?.disabled else false
-  if is_disabled == db.leavers.has(id) { return }
-  if is_disabled { db.leavers.put(id, ()) } else { db.leavers.remove(id) }
+// Call this in each change that adds, removes, disables or enables an account.
+pub fn copy_account(edit db: State, tx: Tx, id: Text) {
+  member = tx.members.get(id)
+  is_disabled = member?.disabled else false
+  if is_disabled != db.leavers.has(id) {
+    if is_disabled { db.leavers.put(id, ()) } else { db.leavers.remove(id) }
+  }
+
+  if member?.name != db.emails.get(id) {
+    if member is some(found) { db.emails.put(id, found.name) } else { db.emails.remove(id) }
+  }
 }
 
 pub data Person {
@@ -80,6 +87,7 @@ Invitation is backend.Change {
     member = password_reset.invite(edit tx, @email, members.as_staff(staff), database)
     members.set_role(edit tx, member.id, @role.rank(), members.as_staff(staff), database)
     db.names.put(member.id, @name)
+    copy_account(edit db, tx, member.id)
   }
 }
 

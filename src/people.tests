@@ -87,7 +87,7 @@ test "an invitation that was disabled and then deleted leaves nothing behind" wi
     set_left(admin, "Ann", true)
     expect scenarios.stored_rows("leavers").size == 1
     admin.send(Server.people.withdraw(id_of(admin, "Ann")))
-    expect scenarios.stored_rows("leavers") == []
+    expect scenarios.stored_rows("leavers") == [] and scenarios.stored_rows("emails").size == 1
   })
 }
 

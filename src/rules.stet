@@ -15,6 +15,10 @@ pub fn leavers_follow_accounts(before: State, after: State, accounts: Members) -
   })
 }
 
+pub fn emails_follow_accounts(before: State, after: State, accounts: Members) -> Bool {
+  after.emails.all_changes(before.emails, (id, _, email) => email == accounts.get(id)?.name)
+}
+
 pub fn books_and_work_are_unchanged(before: State, after: State) -> Bool {
   after.books.all_changes(before.books, (_, _, _) => false)
     and after.chapters.all_changes(before.chapters, (_, _, _) => false)

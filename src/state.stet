@@ -99,11 +99,12 @@ pub type Pace = Pages
 
 // The line isn't saved. It's worked out from the requests that remain, so it can't drift from them.
 pub type State {
-  // By user id. Show these to others, and not email addresses.
+  // By user id.
   pub names: store.Table<Text, UserName> = store.Table(),
-  // The ids of the accounts that are disabled. A query that reads the State can't ask the accounts,
-  // so people.stet keeps this up to date.
-  pub leavers: store.Table<Text, ()> = store.Table(),
+  // A query that reads the State can't ask the accounts, so people.stet copies these two from them.
+  pub leavers: store.Table<Text, ()> = store.Table(),  // the ids of those that are disabled
+  // by user id, and never for a teacher to see
+  pub emails: store.Table<Text, Text> = store.Table(),
   pub books: store.Table<Text, Book, store.InMemory, BookIndexes> = store.Table(),  // by id
   pub chapters: store.Table<Text, Chapter, store.InMemory, ChapterIndexes> = store.Table(),
   pub requests: store.Table<Ticket, Request, store.InMemory, RequestIndexes> = store.Table(),
@@ -150,6 +151,7 @@ pub State is saved_state.Stored {
     State {
       names: _,
       leavers: _,
+      emails: _,
       books: _,
       chapters: _,
       requests: _,
@@ -164,8 +166,11 @@ pub State is saved_state.Stored {
     may_name = is_transcriber or rules.only_own_name_changed(before, after, tx.user_id)
     tx.guard_rule("only staff can set someone else's name", may_name)
 
-    is_true = rules.leavers_follow_accounts(before, after, tx.members)
-    tx.guard_rule("someone has left only while their account is disabled", is_true)
+    is_leaver = rules.leavers_follow_accounts(before, after, tx.members)
+    tx.guard_rule("someone has left only while their account is disabled", is_leaver)
+
+    is_theirs = rules.emails_follow_accounts(before, after, tx.members)
+    tx.guard_rule("an email address is the one on that account", is_theirs)
 
     may_work = is_transcriber or rules.books_and_work_are_unchanged(before, after)
     kept_work = tx.keeps_rule("only the transcriber changes books and marks work", may_work)

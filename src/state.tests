@@ -56,6 +56,10 @@ test "someone has left only while their account is disabled" {
   expect not is_allowed("bo", rank, current => current.leavers.put("ann", ()))
 }
 
+test "an email address is the one on that account" {
+  expect not is_allowed("ann", current => current.emails.put("ann", "amy@example.com"))
+}
+
 test "a chapter isn't started for a request that's set aside" {
   var before = sample()
   before.leavers.put("ann", ())

@@ -28,7 +28,9 @@ view CopyTable(owed: List<OwedCopy>) {
     data_table.column("name.book", "Chapter", cell_class: "chapter", also_shows: [
       "name.edition", "name.title",
     ]),
-    data_table.column("teacher", "Teacher", filter: true, cell_class: "teacher"),
+    data_table.column("teacher", "Teacher", filter: true, cell_class: "teacher", also_shows: [
+      "email",
+    ]),
     drawn_column("needed", "Needed by"),
     data_table.column("sent_at", "Sent", cell_class: "sent"),
     data_table.actions_column("Mark", width: 140),
@@ -49,8 +51,9 @@ view CopyTable(owed: List<OwedCopy>) {
 }
 
 view TeacherCell(owed: OwedCopy) {
-  "{owed.teacher}"
+  <span class="requester">{owed.teacher}</span>
   if owed.has_left { " " <LeftBadge/> }
+  <small class="email">{owed.email}</small>
 }
 
 view SentCell(owed: OwedCopy) {
@@ -62,7 +65,7 @@ view SentCell(owed: OwedCopy) {
 }
 
 view SentButton(owed: OwedCopy) {
-  live what = "{words.short_name(owed.name)}, to {owed.teacher}"
+  live what = "{words.short_name(owed.name)}, to {owed.teacher}, {owed.email}"
 
   if owed.sent_at is none {
     <button

@@ -40,6 +40,7 @@ view Requesters(place: Place) {
       <li>
         <Icon name={icons.user}/>
         <span class="requester">{requester.name}</span>
+        <span class="email">{requester.email}</span>
         if requester.has_left { <LeftBadge/> }
         if requester.need.needed_by is some(day) {
           <span class="need">"by {locale.date(day)}"</span>
