@@ -50,11 +50,10 @@ pub fn check_may_reserve(user: User) {
   if is_transcriber(user) { fail calls.forbidden("Only teachers can reserve chapters.") }
 }
 
-pub fn teacher_count(db: State, chapter_id: Text) -> Int {
-  db.requests
-    .all_with_key(it => it.chapter, chapter_id)
-    .values()
-    .count(it => not db.is_set_aside(it))
+pub fn is_wanted(db: State, chapter_id: Text) -> Bool {
+  claim result == any ticket: Ticket { standing_for(db, ticket) == chapter_id }
+
+  tickets_for(db, chapter_id).any(ticket => stands(db, ticket))
 }
 
 // This counts the requests that are set aside too.
@@ -103,10 +102,22 @@ pub fn own_request(db: State, user: User, ticket: Ticket) -> Request {
 pub fn is_earliest(db: State, chapter_id: Text, ticket: Ticket) -> Bool {
   claim result == every other: Ticket { other >= ticket or standing_for(db, other) != chapter_id }
 
-  db.requests
-    .all_with_key(it => it.chapter, chapter_id)
-    .to_list()
-    .all(((other, request)) => other >= ticket or db.is_set_aside(request))
+  tickets_for(db, chapter_id).all(other => other >= ticket or not stands(db, other))
+}
+
+// Whether another request for the chapter stands.
+pub fn is_shared(db: State, chapter_id: Text, ticket: Ticket) -> Bool {
+  claim result == any other: Ticket { other != ticket and standing_for(db, other) == chapter_id }
+
+  tickets_for(db, chapter_id).any(other => other != ticket and stands(db, other))
+}
+
+fn tickets_for(db: State, chapter_id: Text) -> List<Ticket> {
+  db.requests.all_with_key(it => it.chapter, chapter_id).keys()
+}
+
+fn stands(db: State, ticket: Ticket) -> Bool {
+  db.requests.get(ticket) is some(request) and not db.is_set_aside(request)
 }
 
 // The chapter that a ticket's request is for, unless that's been withdrawn or set aside.
@@ -147,7 +158,7 @@ pub fn teachers_awaiting(db: State, chapter_ids: [Text]) -> Set<Text> {
 }
 
 pub fn has_sent_copy(db: State, chapter_id: Text) -> Bool {
-  db.requests.all_with_key(it => it.chapter, chapter_id).keys().any(ticket => db.sent.has(ticket))
+  tickets_for(db, chapter_id).any(ticket => db.sent.has(ticket))
 }
 
 pub fn need(user: User, request: Request) -> Need {

@@ -7,6 +7,7 @@ import ../share/titles
 import ./access
 import ./chapters { ChapterDetails, ListedChapter }
 import ./correction_mail
+import ./merging { Demand }
 import ./schedule { Standing }
 import ./state { Book, Edition, State, Title }
 
@@ -49,11 +50,11 @@ export query list(_user: User, db: State) -> List<ListedBook> {
 
 export query one(user: User, db: State, now: Now, zone: ServerZone, id: Text) -> BookPage {
   book = ListedBook(db, id, access.book(db, id))
-  current = schedule.current(db, now, zone)
+  (current, demand) = (schedule.current(db, now, zone), Demand(db))
   rows = access.chapters_of(db, id).map(((chapter_id, chapter)) => ChapterRow {
     chapter: ListedChapter { id: chapter_id, details: ChapterDetails(chapter) },
     standing: current.standing_of(chapter_id, chapter),
-    teacher_count: access.teacher_count(db, chapter_id),
+    teacher_count: demand.teacher_count(chapter_id),
     is_mine: access.has_asked(db, user, chapter_id),
     // This would tell a teacher which chapters a leaver had asked for.
     may_remove: access.is_transcriber(user)

@@ -4,7 +4,7 @@ import server/backend { Now, ServerZone, User }
 import ../share/titles
 import ./access
 import ./account
-import ./merging
+import ./merging { Demand }
 import ./needs { NeedDetails }
 import ./schedule { Schedule, Standing }
 import ./state { Chapter, PagesOrZero, State }
@@ -68,7 +68,14 @@ pub data Place {
   requesters: List<Requester>,  // This includes leavers, and is empty for a teacher.
 }
 
-fn Place.new(db: State, user: User, turn: Turn, standing: Standing, day: Date) -> Place {
+fn Place.new(
+  db: State,
+  user: User,
+  demand: Demand,
+  turn: Turn,
+  standing: Standing,
+  day: Date,
+) -> Place {
   id = turn.chapter_id
   chapter = access.known_chapter(db, id)
   Place {
@@ -77,7 +84,7 @@ fn Place.new(db: State, user: User, turn: Turn, standing: Standing, day: Date) -
     name: ChapterName(db, chapter),
     pages: chapter.pages,
     pages_done: chapter.stage.pages_done(),
-    teacher_count: access.teacher_count(db, id),
+    teacher_count: demand.teacher_count(id),
     is_mine: access.has_asked(db, user, id),
     requesters: requesters_of(db, user, id, standing, day),
   }
@@ -86,8 +93,9 @@ fn Place.new(db: State, user: User, turn: Turn, standing: Standing, day: Date) -
 pub data Line { places: List<Place>, pace: Int?, this_week: Date, weeks_off: List<Date> }
 
 export query whole(user: User, db: State, now: Now, zone: ServerZone) -> Line {
-  current = schedule.current(db, now, zone)
-  places = turns(current).map(((turn, standing)) => Place(db, user, turn, standing, current.day))
+  (current, demand) = (schedule.current(db, now, zone), Demand(db))
+  places =
+    turns(current).map(((turn, standing)) => Place(db, user, demand, turn, standing, current.day))
   weeks_off = schedule.plannable_weeks(current.day).filter(it => db.unusual_weeks.get(it) == 0)
   Line { places, pace: db.pace, this_week: current.day.monday(), weeks_off }
 }

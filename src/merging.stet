@@ -46,11 +46,34 @@ pub fn line_up(db: State) -> List<Text> {
   // It depends on what was asked for, and not on who asked, which privacy.stet relies on.
   claim identical(result, in_progress(db) + waiting(db, requested(db)))
 
-  standing = db.requests.all().to_list().filter(entry => not db.is_set_aside(entry.1))
-  wanted = standing.map(entry => entry.1.chapter_id)
-  prove identical(wanted[..], requested(db))
-  in_progress(db) + waiting(db, wanted)
+  in_progress(db) + waiting(db, wanted_chapters(db))
 }
+
+fn wanted_chapters(db: State) -> List<Text> {
+  claim identical(result[..], requested(db))
+
+  var wanted = List<Text>()
+  for row in db.requests.all() {
+    row.read(request => if not db.is_set_aside(request) { wanted.push(request.chapter_id) })
+  }
+
+  wanted
+}
+
+// How many teachers want each chapter. A query counts them all at once, in one pass.
+pub type Demand { counts: Map<Text, Int> }
+
+pub fn Demand.new(db: State) -> Demand {
+  claim every id: Text {
+    result.teacher_count(id) == requested(db).count(it => it == id)
+  }
+
+  var counts = Map<Text, Int>()
+  for id in wanted_chapters(db) { counts.get_or_insert(id, 0) += 1 }
+  Demand { counts }
+}
+
+pub fn Demand.teacher_count(self, chapter_id: Str) -> Int { @counts.get(chapter_id) else 0 }
 
 // These go in the order that they were started, so no withdrawal can move them.
 fn in_progress(db: State) -> List<Text> {

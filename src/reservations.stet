@@ -4,6 +4,7 @@ import fields
 import server/backend { Now, ServerZone, User }
 import ./access
 import ./line { ChapterName }
+import ./merging { Demand }
 import ./needs { NeedDetails }
 import ./schedule { Schedule, Standing }
 import ./state { Request, Stage, State, Ticket }
@@ -29,17 +30,18 @@ pub Reservation is fields.Fields
 
 // They come in the line's order, and then those that are finished.
 export query mine(user: User, db: State, now: Now, zone: ServerZone) -> List<Reservation> {
-  current = schedule.current(db, now, zone)
+  (current, demand) = (schedule.current(db, now, zone), Demand(db))
   own = access.own_requests(db, user).sorted_by(
     ((_, request)) => current.standings.get(request.chapter_id)?.position else Int.max_value()
   )
-  own.map(((ticket, request)) => Reservation(db, user, current, ticket, request))
+  own.map(((ticket, request)) => Reservation(db, user, current, demand, ticket, request))
 }
 
 fn Reservation.new(
   db: State,
   user: User,
   current: Schedule,
+  demand: Demand,
   ticket: Ticket,
   request: Request,
 ) -> Reservation {
@@ -50,7 +52,7 @@ fn Reservation.new(
     withdrawal: Withdrawal(db, ticket, request),
     name: ChapterName(db, chapter),
     standing,
-    teacher_count: access.teacher_count(db, request.chapter_id),
+    teacher_count: demand.teacher_count(request.chapter_id),
     made_at: request.made_at,
     need,
     may_be_late: standing.may_miss(need.needed_by, current.day),
@@ -61,7 +63,7 @@ fn Reservation.new(
 fn Withdrawal.new(db: State, ticket: Ticket, request: Request) -> Withdrawal {
   effect = effect_of(
     access.known_chapter(db, request.chapter_id).stage,
-    is_shared: access.teacher_count(db, request.chapter_id) > 1,
+    is_shared: access.is_shared(db, request.chapter_id, ticket),
     is_earliest: access.is_earliest(db, request.chapter_id, ticket),
   )
 

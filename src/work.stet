@@ -3,7 +3,6 @@ import calls { Edit, Seen }
 import server/backend { Staff, Tx }
 import ./access
 import ./line { Turn }
-import ./merging
 import ./ready_mail
 import ./state { Chapter, State, Work }
 
@@ -21,7 +20,7 @@ export mutation start(_: Staff, edit db: State, edit tx: Tx, seen: Seen<Turn>) {
   id = seen.value.chapter_id
   chapter = access.chapter(db, id)
   if chapter.stage is not :waiting { fail calls.invalid("That chapter has already been started.") }
-  if access.teacher_count(db, id) == 0 {
+  if not access.is_wanted(db, id) {
     fail calls.invalid("Nobody is waiting for that chapter any more.")
   }
 
@@ -75,7 +74,7 @@ export mutation put_back(_: Staff, edit db: State, seen: Seen<Setback>) {
 
   id = seen.value.chapter_id
   (chapter, work) = in_progress(db, id)
-  leaves_line = access.teacher_count(db, id) == 0
+  leaves_line = not access.is_wanted(db, id)
   seen.check_unchanged(Setback { chapter_id: id, pages_lost: work.pages_done, leaves_line })
   db.chapters.put(id, Chapter { ..chapter, stage: :waiting })
 }
@@ -83,7 +82,7 @@ export mutation put_back(_: Staff, edit db: State, seen: Seen<Setback>) {
 spec fn is_setback(db: State, told: Setback) -> Bool {
   db.stage_of(told.chapter_id) is some(:started(work))
     and told.pages_lost == work.pages_done
-    and told.leaves_line == not merging.requested(db).has(told.chapter_id)
+    and told.leaves_line == every ticket: Int { access.standing_for(db, ticket) != told.chapter_id }
 }
 
 // For a chapter that was marked finished by mistake.
