@@ -7,7 +7,6 @@ import ../share/titles
 import ./access
 import ./chapters { ChapterDetails, ListedChapter }
 import ./correction_mail
-import ./merging { Demand }
 import ./schedule { Standing }
 import ./state { Book, Edition, State, Title }
 
@@ -50,7 +49,7 @@ export query list(_user: User, db: State) -> List<ListedBook> {
 
 export query one(user: User, db: State, now: Now, zone: ServerZone, id: Text) -> BookPage {
   book = ListedBook(db, id, access.book(db, id))
-  (current, demand) = (schedule.current(db, now, zone), Demand(db))
+  (current, demand) = schedule.current(db, now, zone)
   rows = access.chapters_of(db, id).map(((chapter_id, chapter)) => ChapterRow {
     chapter: ListedChapter { id: chapter_id, details: ChapterDetails(chapter) },
     standing: current.standing_of(chapter_id, chapter),

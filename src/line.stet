@@ -93,7 +93,7 @@ fn Place.new(
 pub data Line { places: List<Place>, pace: Int?, this_week: Date, weeks_off: List<Date> }
 
 export query whole(user: User, db: State, now: Now, zone: ServerZone) -> Line {
-  (current, demand) = (schedule.current(db, now, zone), Demand(db))
+  (current, demand) = schedule.current(db, now, zone)
   places =
     turns(current).map(((turn, standing)) => Place(db, user, demand, turn, standing, current.day))
   weeks_off = schedule.plannable_weeks(current.day).filter(it => db.unusual_weeks.get(it) == 0)

@@ -1,9 +1,11 @@
 // How requests become places in the line.
-import ./state { State }
+import ./state { Request, State, Ticket }
 
 // The chapter of each request that stands, in the order of their tickets. A leaver's is set aside.
-pub spec fn requested(db: State) -> [Text] {
-  db.requests.entries()
+pub spec fn requested(db: State) -> [Text] { standing_among(db, db.requests.entries()) }
+
+pub spec fn standing_among(db: State, entries: [(Ticket, Request)]) -> [Text] {
+  entries
     .filter(entry => db.leavers.row(entry.1.teacher_id) is none)
     .map(entry => entry.1.chapter_id)
 }
@@ -52,24 +54,30 @@ pub fn line_up(db: State) -> List<Text> {
 fn wanted_chapters(db: State) -> List<Text> {
   claim identical(result[..], requested(db))
 
-  var wanted = List<Text>()
-  for row in db.requests.all() {
-    row.read(request => if not db.is_set_aside(request) { wanted.push(request.chapter_id) })
-  }
-
-  wanted
+  var requests = db.requests.all().to_list()
+  requests.retain(entry => not db.is_set_aside(entry.1))
+  requests.map(entry => entry.1.chapter_id)
 }
 
-// How many teachers want each chapter. A query counts them all at once, in one pass.
+// A screen needs both, and this reads the requests only once.
+pub fn line_and_demand(db: State) -> (List<Text>, Demand) {
+  claim identical(result.0, line_up(db))
+
+  // privacy.stet relies on this.
+  claim identical(result, (in_progress(db) + waiting(db, requested(db)), Demand(requested(db))))
+
+  wanted = wanted_chapters(db)
+  (in_progress(db) + waiting(db, wanted), Demand(wanted))
+}
+
+// How many teachers want each chapter.
 pub type Demand { counts: Map<Text, Int> }
 
-pub fn Demand.new(db: State) -> Demand {
-  claim every id: Text {
-    result.teacher_count(id) == requested(db).count(it => it == id)
-  }
+fn Demand.new(wanted: [Text]) -> Demand {
+  claim every id: Text { result.teacher_count(id) == wanted.count(it => it == id) }
 
   var counts = Map<Text, Int>()
-  for id in wanted_chapters(db) { counts.get_or_insert(id, 0) += 1 }
+  for id in wanted { counts.get_or_insert(id, 0) += 1 }
   Demand { counts }
 }
 

@@ -111,6 +111,10 @@ export mutation set_disabled(
   id: Text,
   is_disabled: Bool,
 ) {
+  // No request, chapter or copy is touched, and nobody else leaves or comes back.
+  claim identical(db, State { ..old db, leavers: db.leavers, emails: db.emails })
+  claim db.leavers.differs_only_at(old db.leavers, id)
+
   if is_disabled {
     members.disable(edit tx, id, members.as_staff(staff), database)
   } else {

@@ -1,6 +1,6 @@
 // Proves that nothing a teacher can read depends on who else asked for a chapter, or on another
-// teacher's name, date or note. Nothing calls this code. It has a function for each query that
-// takes a `User`, so add one for a new query.
+// teacher's name, address, date or note, or on which chapters a leaver asked for. Nothing calls
+// this code. It has a function for each query that takes a `User`, so add one for a new query.
 //
 // The prover can't compare two runs of a closure that may fail and that reads the requests. So the
 // queries' closures use `access.known_chapter` and `access.known_need`.
@@ -16,8 +16,8 @@ import ./reservations
 import ./roles { Role }
 import ./state { Request, State, Ticket, UserName }
 
-// A name to give someone, and a request to put in place of one for the same chapter.
-pub data Secret { user_id: Text, name: UserName, ticket: Ticket, request: Request }
+// A name and an address to give someone, and a request to put in place of one that counts alike.
+pub data Secret { user_id: Text, name: UserName, email: Text, ticket: Ticket, request: Request }
 
 type Outcome<T, E> = replied(T) | refused(E)
 
@@ -40,12 +40,21 @@ fn is_hidden<T: Owned, E: Owned>(
   proof_only(identical(before, after))
 }
 
-// This leaves the user's own name and requests alone.
+// Whether both requests are set aside, or else both stand and are for one chapter.
+fn count_alike(db: State, a: Request, b: Request) -> Bool {
+  has_left = db.leavers.has(a.teacher_id)
+  has_left == db.leavers.has(b.teacher_id) and (has_left or a.chapter_id == b.chapter_id)
+}
+
+// This leaves the user's own name, address and requests alone.
 fn change_secret(edit db: State, user: User, secret: Secret) fails nothing {
   // If it changed nothing, every proof in this file would pass and say nothing.
-  claim if secret.user_id != user.id { db.names.row(secret.user_id) == secret.name }
+  claim if secret.user_id != user.id {
+    db.names.row(secret.user_id) == secret.name and db.emails.row(secret.user_id) == secret.email
+  }
+
   claim if (old db).requests.row(secret.ticket) is some(was)
-      and was.chapter_id == secret.request.chapter_id
+      and count_alike(old db, was, secret.request)
       and was.teacher_id != user.id
       and secret.request.teacher_id != user.id {
     identical(db.requests.row(secret.ticket), some(secret.request))
@@ -53,27 +62,35 @@ fn change_secret(edit db: State, user: User, secret: Secret) fails nothing {
 
   claim identical(merging.requested(db), merging.requested(old db))
   claim identical(access.requests_by(db, user.id), access.requests_by(old db, user.id))
-  claim every id: Text {
-    db.requests.count_by(it => it.chapter, id) == (old db).requests.count_by(it => it.chapter, id)
-  }
-
   claim every ticket: Ticket {
-    db.requests.row(ticket)?.chapter_id == (old db).requests.row(ticket)?.chapter_id
+    access.standing_for(db, ticket) == access.standing_for(old db, ticket)
   }
 
-  Secret { user_id, name, ticket, request } = secret
-  if user_id != user.id { db.names.put(user_id, name) }
+  Secret { user_id, name, email, ticket, request } = secret
+  if user_id != user.id {
+    db.names.put(user_id, name)
+    db.emails.put(user_id, email)
+  }
+
   was = db.requests.get(ticket) else return
   if was.teacher_id == user.id or request.teacher_id == user.id { return }
-  if request.chapter_id != was.chapter_id { return }
+  if not count_alike(db, was, request) { return }
   db.requests.put(ticket, request)
 
   spec earlier = (old db).requests.entries()
   spec later = db.requests.entries()
   prove earlier.size == later.size
   prove every i in 0..later.size { earlier[i].0 == later[i].0 }
-  prove every i in 0..later.size { earlier[i].1.chapter_id == later[i].1.chapter_id }
   proof own_rows_agree(earlier, later, user.id)
+  proof standing_rows_agree(db, earlier, later)
+}
+
+proof fn standing_rows_agree(db: State, a: [(Ticket, Request)], b: [(Ticket, Request)]) {
+  require a.size == b.size
+  require every i in 0..a.size { count_alike(db, a[i].1, b[i].1) }
+  claim identical(merging.standing_among(db, a), merging.standing_among(db, b))
+
+  if a.size > 0 { standing_rows_agree(db, a[..a.size - 1], b[..b.size - 1]) }
 }
 
 proof fn own_rows_agree(a: [(Ticket, Request)], b: [(Ticket, Request)], id: Text) {

@@ -30,7 +30,7 @@ pub Reservation is fields.Fields
 
 // They come in the line's order, and then those that are finished.
 export query mine(user: User, db: State, now: Now, zone: ServerZone) -> List<Reservation> {
-  (current, demand) = (schedule.current(db, now, zone), Demand(db))
+  (current, demand) = schedule.current(db, now, zone)
   own = access.own_requests(db, user).sorted_by(
     ((_, request)) => current.standings.get(request.chapter_id)?.position else Int.max_value()
   )

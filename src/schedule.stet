@@ -4,7 +4,7 @@ import time { Date }
 import server/backend { Now, ServerZone }
 import ./access
 import ./estimates { Capacity }
-import ./merging
+import ./merging { Demand }
 import ./state { Chapter, Pages, PagesOrZero, State }
 import ./workload
 
@@ -72,10 +72,14 @@ spec fn Standing.is_for(self, db: State, line: [Text], at: Int, day: Date) -> Bo
     and workload.is_estimate(db, day, pages, @ready_week)
 }
 
-pub fn current(db: State, now: Now, zone: ServerZone) -> Schedule {
-  claim succeeds and result.is_for(db, merging.line_up(db), today(now, zone))
+pub fn current(db: State, now: Now, zone: ServerZone) -> (Schedule, Demand) {
+  claim succeeds and result.0.is_for(db, merging.line_up(db), today(now, zone))
+  claim succeeds and every id: Text {
+    result.1.teacher_count(id) == merging.requested(db).count(it => it == id)
+  }
 
-  Schedule(db, merging.line_up(db), today(now, zone))
+  (line, demand) = merging.line_and_demand(db)
+  (Schedule(db, line, today(now, zone)), demand)
 }
 
 // The week in which each chapter is ready, where this one is 0.
