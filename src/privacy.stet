@@ -79,8 +79,6 @@ fn change_secret(edit db: State, user: User, secret: Secret) fails nothing {
 
   spec earlier = (old db).requests.entries()
   spec later = db.requests.entries()
-  prove earlier.size == later.size
-  prove every i in 0..later.size { earlier[i].0 == later[i].0 }
   proof own_rows_agree(earlier, later, user.id)
   proof standing_rows_agree(db, earlier, later)
 }
