@@ -71,7 +71,8 @@ td.chapter { font-weight: 500; white-space: normal; overflow-wrap: anywhere }
 td.chapter label { color: inherit }
 td.chapter strong { display: block; font-weight: 600 }
 td.chapter small, td.needed small, td.teacher small { display: block; font-weight: 400 }
-td.needed, td.teacher { max-width: 15rem; white-space: normal; overflow-wrap: anywhere }
+td.teacher { white-space: normal; overflow-wrap: anywhere }
+td.needed { max-width: 15rem; white-space: normal; overflow-wrap: anywhere }
 td.needed time { white-space: nowrap }
 td dialog { text-align: start; white-space: normal }
 .book-link { color: inherit; text-decoration: none }
