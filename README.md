@@ -2,8 +2,8 @@
 
 A braille service's waiting line. Teachers who need the same chapter share one place, and each keeps only the seniority that they earned.
 
-- **The transcriber** lists textbooks by chapter, sets her weekly pace and holidays, marks chapters started and finished, and ticks off the copies that she sends.
-- **Teachers** see the week to expect before they reserve, follow their own dates, withdraw, and get an email when a chapter is ready. They see how many others want a chapter, but not who.
+- **The transcriber** lists textbooks by chapter, sets her weekly pace and holidays, marks chapters started and finished, and ticks off the copies that she sends. Disabling a teacher who has left sets their requests aside, and enabling them brings those back.
+- **Teachers** see the week to expect before they reserve, follow their own dates, withdraw, and get an email when a chapter is ready, reopened or renamed. They see how many others want a chapter, but not who.
 - **An admin** can do all that the transcriber can, and gives out roles. Any admin can demote or disable another.
 
 NOTES.md has the rules and the open questions.
@@ -22,7 +22,7 @@ For every mutation, including any that's added later (src/state.stet):
 - Nobody makes, changes or withdraws another teacher's request, and a chapter that has a request is never removed. Only a teacher makes one.
 - A new request gets a ticket above all that were given out before. A request never changes its teacher, its chapter or when it was made.
 - Only a transcriber or an admin changes the books, the work, the copies or the pace.
-- A new chapter is waiting. A waiting one is only started while a teacher wants it, and can't be finished without being started. One in progress isn't removed, and a finished one never goes straight back to waiting.
+- A new chapter is waiting. A waiting one is only started while it has a request that isn't set aside, and can't be finished without being started. One that's in progress or finished isn't removed, and a finished one never goes straight back to waiting.
 - A chapter that's started or reopened goes behind all that are in progress, and never changes places with them.
 - Only a finished chapter has a sent copy, and each one was asked for.
 
@@ -32,32 +32,35 @@ For particular mutations:
 - Putting a chapter back succeeds just if it's in progress, and the call is right about the pages that it clears and whether it leaves the line. That the page tells her those is only tested.
 - Reserving leaves every earlier request alone. It adds one for each ticked chapter that the teacher hadn't asked for, and for no unticked one. That they go in the book's order is only tested.
 - Withdrawing removes that one request and changes nothing else. It's refused once the copy is sent.
+- Disabling or enabling someone changes no request, chapter or copy, and sets aside or brings back nobody else's requests. These proofs go by the saved list of leavers. That every disabled account is on it, and no enabled one, is only tested.
 
 For the line's order, whatever is saved (src/merging.stet):
-- No chapter has two places. The line has just the chapters that are started, or are waiting and still wanted.
-- Started chapters come first, in the order that they were started, and the rest go by their earliest remaining request. So a withdrawal puts a waiting chapter at its next requester's position, and can't put a started one behind any that's waiting.
+- No chapter has two places. The line has just the chapters that are started, or are waiting and have a request that isn't set aside.
+- Started chapters come first, in the order that they were started, and the rest go by their earliest request that isn't set aside. So a withdrawal or a disabling puts a waiting chapter at its next requester's position, and can't put a started one behind any that's waiting.
 
 For the schedule that every screen reads, whatever is saved (src/schedule.stet and src/workload.stet):
 - It has just the chapters in that line, numbered from 1 in its order.
+- Its count of the teachers who want a chapter is the number of requests for it that aren't set aside.
 - Once there's a pace, each gets the first week by whose end it and all ahead of it fit. That counts the pages done, the working days left this week, and each of the 28 weeks that can be planned.
 - That's never a week whose Friday has passed, or one of those weeks that she has taken off.
-- The proof stops at the schedule. Finding today's date, copying positions and weeks into each reply, showing a chapter as finished or unreserved, choosing the line for a forecast, and "may be late" are only tested.
+- The proof stops at the schedule. Finding today's date, copying positions, weeks and counts into each reply, showing a chapter as finished or unreserved, choosing the line for a forecast, and "may be late" are only tested.
 
 For what a teacher can read (src/privacy.stet):
-- No reply or refusal from any of the eight queries that are open to teachers depends on who made someone else's request, on its time, date or note, or on anyone else's name. They can still tell how many others asked, and whether anyone asked before them.
+- No reply or refusal from any of the eight queries that are open to teachers depends on who made someone else's request, on its time, date or note, on anyone else's name or email address, or on which chapters a leaver asked for. They can still tell how many requests stand, and whether any came before theirs. So they can see the line move when someone is disabled or enabled.
 - That doesn't cover how long a reply takes, a panic or a query that's added later, though a test fails until a new one is listed. The replies to mutations, and the text of mail, are only tested.
 - One function alone can look inside a saved date or note, and it does so just for that request's teacher, a transcriber or an admin.
 
 The proofs take Stet's store, sign-in and calendar at their word, and say nothing about a call that panics. They mostly say what a mutation never does, so that a valid one is accepted is tested.
 
 ## What's checked as it runs
-The store refuses a change that would give a teacher two requests for a chapter, list a book twice in the same spelling, repeat a chapter's number in a book, or let a teacher set someone else's name. Removing a book checks that none of its chapters is left. The first list of proved rules is checked on every change too.
+The store refuses a change that would give a teacher two requests for a chapter, list a book twice in the same spelling, repeat a chapter's number in a book, or let a teacher set someone else's name. It also refuses to save a leaver or an email address that disagrees with the account. Removing a book checks that none of its chapters is left. The first list of proved rules is checked on every change too.
 
 ## What's only tested
 Everything else, including accounts, mail and the whole page.
-- The real server is compared with a plain model (src/model.tests), over generated steps of every kind that touches the line. After each one, the test compares the line, each teacher's own list, a book and the copies. It also compares each forecast, and which steps are refused.
+- The real server is compared with a plain model (src/model.tests), over generated steps of every kind that touches the line, including teachers who leave and come back. After each one, the test compares the line, each teacher's own list, a book and the copies. It also compares each forecast, and which steps are refused.
 - One test checks that no reply tells a teacher who else asked, with chapters at every stage and with copies sent.
-- Scenes read back what the screens show, and try stale screens, lost replies, crashes and a clock that's set back. Three try races, each in only about eight orders.
+- Scenes read back what the screens show, and try stale screens, lost replies, crashes and a clock that's set back. Four try races, each in only about eight orders.
+- Scenes check who gets each email and what it says, also when the relay is slow or down. Two start on data that the release before this one saved (src/old_store).
 - Generated steps on the page check that each press works the first time, and that typing and open questions stay while the line moves.
 - Generated requests look for a broken rule or a 500. They never get as far as setting a password, which scenes cover, or joining, which is turned off.
 
@@ -74,3 +77,5 @@ For a hosting service, run `stet release --verify --target x86_64-linux-gnu` and
 - ADMIN_EMAIL and ADMIN_PASSWORD add an admin. Use an address that's yours, since its mail can reset the password. If no admin can sign in, a new address adds another.
 - SMTP is the mail relay's HOST:PORT, and SMTP_LOGIN is user:password@HOST if it needs a login. MAIL_FROM is the sender's address, and SITE_URL is where a mail's links lead. Without these nobody can be invited. SMTP=log prints the mail instead.
 - TZ is the service's time zone, such as America/Chicago, which decides what day and week it is.
+
+Each start copies the accounts' addresses, and which are disabled, into the app's own tables. So an upgrade needs no step by hand, but a release from before those tables refuses the data afterward. Back it up first.
