@@ -75,6 +75,9 @@ td.teacher { white-space: normal; overflow-wrap: anywhere }
 td.needed { max-width: 15rem; white-space: normal; overflow-wrap: anywhere }
 td.needed time { white-space: nowrap }
 td dialog { text-align: start; white-space: normal }
+/* On a phone, the table pulls each icon button's edges in, as if it were alone in its cell. */
+.chapter-buttons { display: inline-flex; gap: 0.5rem; vertical-align: middle }
+.chapter-buttons > button { margin-inline: 0 }
 .book-link { color: inherit; text-decoration: none }
 .book-link:hover { text-decoration: underline }
 

@@ -3,6 +3,8 @@ import server/scenarios { TestClient }
 import ./account { joined }
 import ./books { BookDetails, transcriber }
 import ./main { play }
+import ./requests { ask_for }
+import ./work { complete }
 
 with scenarios
 
@@ -93,5 +95,25 @@ test "a teacher can't add, edit or remove a chapter" with test_tabs {
       and e.kind is :forbidden
     expect ann.send(Server.chapters.remove(Seen.of(ListedChapter { id, details }))) fails e
       and e.kind is :forbidden
+  })
+}
+
+test "a chapter's buttons are apart, on a phone too" with test_tabs {
+  set_time_limit(2m)
+  play(() => {
+    tess = transcriber()
+    ids = list_book(tess, "Biology", [24, 18])
+    ask_for(joined("Ann"), ids[0])
+    complete(tess, ids[0])
+    tab = open_book(tess, "Biology")
+    for width in [320, 390, 1280] {
+      tab.resize(width, 800)
+      for (number, other) in [(1, "Reopen"), (2, "Remove")] {
+        edit_button = tab.bounding_box("Edit chapter {number}")
+        expect not edit_button.overlaps(tab.bounding_box("{other} chapter {number}"))
+      }
+
+      expect not tab.overflows_horizontally(css("html"))
+    }
   })
 }

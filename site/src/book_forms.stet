@@ -102,13 +102,15 @@ pub view ChapterButtons(row: ChapterRow) {
     }
   }
 
-  if row.standing.status is :finished {
-    <IconButton label="Reopen {@name}" icon={icons.undo_2} on.click={await reopen()}/>
-  }
-  if row.may_remove {
-    <IconButton label="Remove {@name}" icon={icons.trash} on.click={await remove()}/>
-  }
-  <IconButton label="Edit {@name}" icon={icons.pencil} on.click={@is_editing = true}/>
+  <div class="chapter-buttons">
+    if row.standing.status is :finished {
+      <IconButton label="Reopen {@name}" icon={icons.undo_2} on.click={await reopen()}/>
+    }
+    if row.may_remove {
+      <IconButton label="Remove {@name}" icon={icons.trash} on.click={await remove()}/>
+    }
+    <IconButton label="Edit {@name}" icon={icons.pencil} on.click={@is_editing = true}/>
+  </div>
   if @is_editing {
     <ChapterEditor chapter={row.chapter} on.close={@is_editing = false}/>
   }
