@@ -19,6 +19,7 @@ pub data ChapterRow {
   standing: Standing,
   teacher_count: Int,
   is_mine: Bool,
+  is_only_for_leavers: Bool,
   may_remove: Bool,
 }
 
@@ -55,7 +56,10 @@ export query one(user: User, db: State, now: Now, zone: ServerZone, id: Text) ->
     standing: current.standing_of(chapter_id, chapter),
     teacher_count: demand.teacher_count(chapter_id),
     is_mine: access.has_asked(db, user, chapter_id),
-    // This would tell a teacher which chapters a leaver had asked for.
+    // These would tell a teacher which chapters a leaver had asked for.
+    is_only_for_leavers: access.is_transcriber(user)
+      and demand.teacher_count(chapter_id) == 0
+      and access.is_reserved(db, chapter_id),
     may_remove: access.is_transcriber(user)
       and chapters.reason_to_keep(db, chapter_id, chapter) is none,
   })

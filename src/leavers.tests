@@ -78,6 +78,27 @@ test "a teacher can't tell a chapter that a leaver asked for from one that nobod
   })
 }
 
+test "a book's screen tells staff, but not teachers, where only leavers reserved a chapter"
+    with test_tabs {
+  play(() => {
+    Cast { tess, ann, bo, biology_id, biology, .. } = Cast()
+    give_up(ann, 3)
+    complete(tess, biology[0])
+    set_left(tess, "Ann", true)
+    address = "/books/{biology_id}"
+    for staff in [copy tess, signed_in("admin")] {
+      expect staff.open_tab(address).texts(css("td.wanted"))
+        == ["Has left", "1 teacher", "Nobody", "Has left"]
+    }
+
+    expect bo.open_tab(address).texts(css("td.wanted"))
+      == ["Nobody", "1 teacher", "Nobody", "Nobody"]
+    set_left(tess, "Ann", false)
+    expect tess.open_tab(address).texts(css("td.wanted"))
+      == ["1 teacher", "2 teachers", "Nobody", "1 teacher"]
+  })
+}
+
 test "enabling a teacher brings each request back as it was" {
   play(() => {
     Cast { tess, bo, biology_id, biology, .. } = Cast()

@@ -5,7 +5,7 @@ import ../../src/books { BookPage, ChapterRow }
 import ./book_forms { BookButtons, ChapterButtons, NewChapterForm }
 import ./books_screen { Cover }
 import ./layout { Shell }
-import ./cells { drawn_column, ReadyWeek, StandingBadge }
+import ./cells { drawn_column, LeftBadge, ReadyWeek, StandingBadge }
 import ./reserve_form { ReserveBar }
 import ./words
 
@@ -58,6 +58,7 @@ view ChapterTable(page: BookPage, is_transcriber: Bool, edit ticked: List<Text>)
         "chapter" => <ChapterCheckbox row={row} ticked={edit @ticked}/>
         "ready" => <ReadyWeek standing={row.standing}/>
         "standing" => <StandingBadge standing={row.standing}/>
+        "wanted" if row.is_only_for_leavers => <LeftBadge/>
         "wanted" => <span class.muted={row.teacher_count == 0}>
           {words.wanted_by(row.teacher_count, row.is_mine)}
         </span>
