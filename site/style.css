@@ -70,7 +70,7 @@ fieldset[name=code] { display: contents }
 td.chapter { font-weight: 500; white-space: normal; overflow-wrap: anywhere }
 td.chapter label { color: inherit }
 td.chapter strong { display: block; font-weight: 600 }
-td.chapter small, td.needed small, td.teacher small { display: block; font-weight: 400 }
+td.chapter small, td.needed small, td.teacher small, td.standing small { display: block; font-weight: 400 }
 td.teacher { white-space: normal; overflow-wrap: anywhere }
 td.needed { max-width: 15rem; white-space: normal; overflow-wrap: anywhere }
 td.needed time { white-space: nowrap }
@@ -82,6 +82,7 @@ td dialog { text-align: start; white-space: normal }
 .book-link:hover { text-decoration: underline }
 
 /* Reserving */
+.dates { display: grid; grid-template-columns: repeat(auto-fit, minmax(9rem, 1fr)); gap: 1rem }
 .reserve {
   position: sticky;
   bottom: 1rem;

@@ -39,7 +39,7 @@ fn OwedCopy.new(db: State, user: User, ticket: Ticket, request: Request) -> Owed
     teacher: account.name_of(db, request.teacher_id),
     email: account.email_of(db, request.teacher_id),
     has_left: db.is_set_aside(request),
-    need: NeedDetails(access.need(user, request)),
+    need: NeedDetails(request, access.need(user, request)),
     sent_at: db.sent.get(ticket),
   }
 }

@@ -225,6 +225,14 @@ test "the requests of someone whom an earlier release disabled are set aside too
   })
 }
 
+test "a request that an earlier release saved has no Monday" {
+  play_on_old_store(() => {
+    places = signed_in("Tess").send(Server.line.whole()).places
+    expect places.flat_map(place => place.requesters.map(it => it.need))
+      == [no_need, anns_need(), no_need]
+  })
+}
+
 test "the transcriber sees the addresses of teachers whom an earlier release invited" {
   play_on_old_store(() => {
     places = signed_in("Tess").send(Server.line.whole()).places

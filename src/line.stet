@@ -36,7 +36,14 @@ pub fn turn_of(db: State, chapter_id: Str) -> Turn {
   Turn { chapter_id, waiting_ahead: waiting.find(chapter_id) else waiting.size }
 }
 
-pub data Requester { name: Text, email: Text, has_left: Bool, need: NeedDetails, may_be_late: Bool }
+pub data Requester {
+  name: Text,
+  email: Text,
+  has_left: Bool,
+  need: NeedDetails,
+  waits_until: Date?,
+  may_be_late: Bool,
+}
 
 fn requesters_of(
   db: State,
@@ -48,12 +55,12 @@ fn requesters_of(
   claim access.is_transcriber(user) or result.is_empty()
 
   access.requests_for(db, user, id).map(((_, request)) => {
-    need = NeedDetails(access.known_need(user, request))
+    need = NeedDetails(request, access.known_need(user, request))
     has_left = db.is_set_aside(request)
     may_be_late = not has_left and standing.may_miss(need.needed_by, day)
     (name, email) =
       (account.name_of(db, request.teacher_id), account.email_of(db, request.teacher_id))
-    Requester { name, email, has_left, need, may_be_late }
+    Requester { name, email, has_left, need, waits_until: request.waits_until(day), may_be_late }
   })
 }
 

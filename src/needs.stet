@@ -1,5 +1,5 @@
-// What a teacher adds to a request: when the student needs the chapter, and a note. Neither has any
-// bearing on the line.
+// What a teacher adds to a request: when the student needs the chapter, a note, and a Monday that
+// it can wait until. Only the Monday has any bearing on the line.
 import calls { Edit }
 import time { Date }
 import server/backend { Now, ServerZone, User }
@@ -8,20 +8,50 @@ import ./access
 import ./schedule
 import ./state { Need, Note, Request, State, Ticket }
 
-pub data NeedDetails { needed_by: Date?, note: Note }
+pub data NeedDetails { needed_by: Date?, note: Note, can_wait_until: Date? = none }
 
-pub fn NeedDetails.new(need: Need) -> NeedDetails {
-  NeedDetails { needed_by: need.needed_by, note: need.note }
+// `need` is the request's own, as access.stet gave it out.
+pub fn NeedDetails.new(request: Request, need: Need) -> NeedDetails {
+  NeedDetails { needed_by: need.needed_by, note: need.note, can_wait_until: request.can_wait_until }
 }
+
+pub const no_need = NeedDetails { needed_by: none, note: "" }
 
 pub fn NeedDetails.private_to(self, teacher_id: Str) -> Private<Need> {
   Private(teacher_id, Need { needed_by: @needed_by, note: @note })
 }
 
-pub fn NeedDetails.check_date(self, today: Date) {
-  if @needed_by is some(day) and day < today {
+// Refuses these in place of `saved`, for the chapter with this number. A date that has gone by may
+// stay, so that the rest can still be edited.
+pub fn NeedDetails.check(self, saved: NeedDetails, number: Int, today: Date) {
+  claim succeeds == @may_replace(saved, today)
+
+  if @needed_by is some(day) and day != saved.needed_by and day < today {
     fail calls.invalid("That date has already passed.", field: "needed_by")
   }
+
+  monday = @can_wait_until else return
+  if monday.weekday() != 1 {
+    fail calls.invalid("Choose a Monday.", field: "can_wait_until")
+  }
+
+  if monday != saved.can_wait_until and monday < today.monday() {
+    fail calls.invalid("Choose this week's Monday, or a later one.", field: "can_wait_until")
+  }
+
+  if @needed_by is some(day) and day < monday {
+    fail calls.invalid("Chapter {number} can't wait until after the date that it's needed by.")
+  }
+}
+
+pub spec fn NeedDetails.may_replace(self, saved: NeedDetails, today: Date) -> Bool {
+  is_date_allowed = if @needed_by is some(day) { @needed_by == saved.needed_by or day >= today }
+  is_date_allowed
+    and if @can_wait_until is some(monday) {
+      monday.weekday() == 1
+        and (@can_wait_until == saved.can_wait_until or monday >= today.monday())
+        and if @needed_by is some(day) { monday <= day }
+    }
 }
 
 // The request keeps its ticket, and so its seniority.
@@ -33,10 +63,25 @@ export mutation update(
   ticket: Ticket,
   change: Edit<NeedDetails>,
 ) -> NeedDetails {
+  claim if succeeds {
+    db.requests.row(ticket) is some(it) and it.can_wait_until == result.can_wait_until
+  }
+
+  claim db.requests.differs_only_at(old db.requests, ticket)
+
   request = access.own_request(db, user, ticket)
-  saved = NeedDetails(access.need(user, request))
+  saved = NeedDetails(request, access.need(user, request))
   details = change.over(saved)
-  if details.needed_by != saved.needed_by { details.check_date(schedule.today(now, zone)) }
-  db.requests.put(ticket, Request { ..request, need: details.private_to(user.id) })
+  details.check(
+    saved,
+    access.known_chapter(db, request.chapter_id).number,
+    schedule.today(now, zone),
+  )
+  db.requests.put(ticket, Request {
+    ..request,
+    need: details.private_to(user.id),
+    can_wait_until: details.can_wait_until,
+  })
+
   details
 }

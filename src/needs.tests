@@ -13,11 +13,9 @@ import ./work { complete }
 
 with scenarios
 
-pub const no_need = NeedDetails { needed_by: none, note: "" }
-
 pub fn set_need(teacher: TestClient, number: Int, needed_by: Str, note: Note = "") {
   own = reservation(teacher, number)
-  change = Edit.of(own.need, NeedDetails { needed_by: day(needed_by), note })
+  change = Edit.of(own.need, NeedDetails { ..own.need, needed_by: day(needed_by), note })
   _ = teacher.send(Server.needs.update(own.withdrawal.ticket, change))
 }
 

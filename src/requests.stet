@@ -4,7 +4,7 @@ import time { Date }
 import server/backend { Now, ServerZone, Tx, User }
 import ./access
 import ./merging
-import ./needs { NeedDetails }
+import ./needs { NeedDetails, no_need }
 import ./schedule { Schedule }
 import ./state { Request, State, Ticket }
 
@@ -34,8 +34,8 @@ export mutation reserve(
   }
 
   access.check_may_reserve(user)
-  need.check_date(schedule.today(tx.now, zone))
   wanted = in_book_order(db, book_id, chapter_ids)
+  need.check(no_need, access.chapter(db, wanted[0]).number, schedule.today(tx.now, zone))
   add_requests(edit db, tx, wanted.filter(id => not access.has_asked(db, user, id)), need)
 }
 
@@ -89,6 +89,7 @@ fn add_requests(edit db: State, tx: Tx, chapter_ids: [Text], need: NeedDetails) 
       teacher_id: tx.user_id,
       made_at: tx.now,
       need: need.private_to(tx.user_id),
+      can_wait_until: need.can_wait_until,
     })
   }
 }

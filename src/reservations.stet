@@ -1,6 +1,7 @@
 // A teacher's own requests, and where each one stands.
 import calls { Seen }
 import fields
+import time { Date }
 import server/backend { Now, ServerZone, User }
 import ./access
 import ./line { ChapterName }
@@ -22,6 +23,7 @@ pub data Reservation {
   teacher_count: Int,
   made_at: Moment,
   need: NeedDetails,
+  waits_until: Date?,
   may_be_late: Bool,
   sent_at: Moment?,
 }
@@ -47,7 +49,7 @@ fn Reservation.new(
 ) -> Reservation {
   chapter = access.known_chapter(db, request.chapter_id)
   standing = current.standing_of(request.chapter_id, chapter)
-  need = NeedDetails(access.known_need(user, request))
+  need = NeedDetails(request, access.known_need(user, request))
   Reservation {
     withdrawal: Withdrawal(db, ticket, request),
     name: ChapterName(db, chapter),
@@ -55,6 +57,7 @@ fn Reservation.new(
     teacher_count: demand.teacher_count(request.chapter_id),
     made_at: request.made_at,
     need,
+    waits_until: request.waits_until(current.day),
     may_be_late: standing.may_miss(need.needed_by, current.day),
     sent_at: db.sent.get(ticket),
   }

@@ -77,8 +77,19 @@ pub type Note = Text where it.char_count() <= 200, "Keep the note to 200 charact
 // A note may name a student, so only access.need can look inside a saved one.
 pub data Need { needed_by: Date?, note: Note }
 
-pub data Request { chapter_id: Text, teacher_id: Text, made_at: Moment, need: Private<Need> }
-  where need.owner == teacher_id
+pub data Request {
+  chapter_id: Text,
+  teacher_id: Text,
+  made_at: Moment,
+  need: Private<Need>,
+  // a Monday, which isn't in `need` since everyone's line depends on it
+  can_wait_until: Date? = none,
+} where need.owner == teacher_id
+
+// Its Monday, until that comes. From then on it's like a request that never had one.
+pub fn Request.waits_until(self, today: Date) -> Date? {
+  if @can_wait_until is some(monday) and monday > today { monday } else { none }
+}
 
 pub data RequestIndexes {
   chapter: store.Index<Text>,

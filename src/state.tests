@@ -93,6 +93,13 @@ test "nobody makes, changes or withdraws another's request" {
   expect not is_allowed(each("ann", "bo"), current => current.requests.put(2, request_by("bo")))
 }
 
+test "nobody makes another's request wait" {
+  rank = each(Role.teacher, Role.transcriber, Role.admin).rank()
+  waiting = Request { ..request_by("ann"), can_wait_until: Date.from_day_number(4) }
+  expect is_allowed("ann", rank, current => current.requests.put(2, waiting))
+  expect not is_allowed("bo", rank, current => current.requests.put(2, waiting))
+}
+
 test "seniority is only earned by asking" {
   backdated = Request { ..request_by("bo"), made_at: Moment.epoch() - 1h }
   moved = Request { ..request_by("ann"), chapter_id: "genes" }

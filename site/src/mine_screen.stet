@@ -71,7 +71,12 @@ view ReservationTable(mine: List<Reservation>) {
         "ready" if it.sent_at is some(moment) => "Sent {locale.moment_date(moment)}"
         "ready" => <ReadyWeek standing={it.standing}/>
         "needed" => <NeedCell need={it.need} may_be_late={it.may_be_late}/>
-        "standing" => <StandingBadge standing={it.standing}/>
+        "standing" => {
+          <StandingBadge standing={it.standing}/>
+          if it.waits_until is some(monday) {
+            <small class="muted wait">{words.can_wait(monday)}</small>
+          }
+        }
         "wanted" => "{words.wanted_by(it.teacher_count, is_mine: true)}"
         else => {
           <EditNeedButton reservation={it}/>

@@ -1,4 +1,4 @@
-// The date and the note that a teacher can add to a request.
+// The dates and the note that a teacher can add to a request.
 import editing { Draft }
 import icons
 import widgets/dialog
@@ -9,16 +9,20 @@ import ./words
 
 // A note may name a student, so it isn't left on a school's shared computer.
 pub view NeedFields(edit need: Draft<NeedDetails>) {
-  <Field label="Needed by" type="date" value={edit @need.needed_by}/>
+  <div class="dates">
+    <Field label="Needed by" type="date" value={edit @need.needed_by}/>
+    <Field label="Can wait until" type="date" value={edit @need.can_wait_until}/>
+  </div>
+  <p class="muted">
+    "A needed-by date doesn't move you up, but you'll see if it's at risk. To let others go first, give a Monday that you can wait until. You keep your seniority."
+  </p>
   <Field
     label="Note for the transcriber"
     value={edit @need.note}
     autocomplete="off"
     data-never-store=""
   />
-  <p class="muted">
-    "Both are optional, and other teachers see neither. A date doesn't move you up, but you'll see if it's at risk."
-  </p>
+  <p class="muted">"All are optional, and other teachers aren't shown them."</p>
 }
 
 pub view EditNeedButton(reservation: Reservation) {
@@ -37,7 +41,7 @@ pub view EditNeedButton(reservation: Reservation) {
 view NeedEditor(reservation: Reservation, on.close) {
   var draft = Draft.of(reservation.need)
 
-  <dialog.Dialog aria-label="Your date and note" on.close={on.close()}>
+  <dialog.Dialog aria-label="Your dates and note" on.close={on.close()}>
     <form
       edits={edit @draft}
       key={reservation.withdrawal.ticket}

@@ -32,6 +32,8 @@ pub fn week(monday: Date?) -> Text {
   monday.map(day => "Week of {locale.date(day)}") else "No date yet"
 }
 
+pub fn can_wait(monday: Date) -> Text { "Can wait until {locale.date(monday)}" }
+
 pub fn weeks_away(monday: Date, this_week: Date) -> Text {
   count = (monday.day_number() - this_week.day_number()) / 7
   match count {

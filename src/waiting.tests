@@ -1,0 +1,161 @@
+// Requests that can wait until a Monday, and what that does to the line.
+import calls { Edit }
+import test_tabs { css }
+import server/scenarios { TestClient, kill, start, wait }
+import ./account { joined, signed_in }
+import ./books { transcriber }
+import ./chapters { list_book, open_book }
+import ./estimates { day }
+import ./main { play, play_in_zone }
+import ./needs { NeedDetails, no_need, set_need }
+import ./pace { set_pace }
+import ./requests
+import ./reservations { reservation }
+
+with scenarios
+
+// It's Monday, March 1, and every chapter has 25 pages. Ann reserves Biology 1 to 4, then Bo
+// reserves Algebra 1 to 4, and then Cy reserves Biology 2. Nobody gives a date.
+pub data TwoBooks {
+  tess: TestClient,
+  ann: TestClient,
+  bo: TestClient,
+  cy: TestClient,
+  biology: List<Text>,  // the chapters' ids
+  algebra: List<Text>,
+}
+
+pub fn TwoBooks.new(has_pace: Bool = true) -> TwoBooks {
+  (tess, ann, bo, cy) = (transcriber(), joined("Ann"), joined("Bo"), joined("Cy"))
+  if has_pace { set_pace(tess, 50) }
+  biology = list_book(tess, "Biology", List.filled(4, 25))
+  algebra = list_book(tess, "Algebra", List.filled(4, 25))
+  reserve_in(ann, "Biology", biology)
+  reserve_in(bo, "Algebra", algebra)
+  reserve_in(cy, "Biology", [biology[1]])
+  TwoBooks { tess, ann, bo, cy, biology, algebra }
+}
+
+// The same, once Ann has let Biology 3 and 4 wait until March 15.
+pub fn TwoBooks.with_two_waits(has_pace: Bool = true) -> TwoBooks {
+  cast = TwoBooks(has_pace: has_pace)
+  for number in [3, 4] { let_wait(cast.ann, number, "2027-03-15") }
+  cast
+}
+
+pub fn book_named(client: TestClient, title: Str) -> Text {
+  copy (client.send(Server.books.list()).first_where(it => it.details.title == title)
+    else panic("not listed")).id
+}
+
+pub fn reserve_in(teacher: TestClient, title: Str, ids: List<Text>, need: NeedDetails = no_need) {
+  teacher.send(Server.requests.reserve(book_named(teacher, title), ids, need))
+}
+
+pub fn let_wait(teacher: TestClient, number: Int, monday: Str) {
+  own = reservation(teacher, number)
+  change = Edit.of(own.need, NeedDetails { ..own.need, can_wait_until: day(monday) })
+  _ = teacher.send(Server.needs.update(own.withdrawal.ticket, change))
+}
+
+// ## Giving a Monday
+
+test "a Monday shows to its teacher and the transcriber until it comes" with test_tabs {
+  play(() => {
+    tess = transcriber()
+    _ = list_book(tess, "Biology", [24])
+    tab = open_book(joined("Ann"), "Biology")
+    tab.click("1. Biology 1")
+    tab.click("Reserve")
+    tab.type("Can wait until", "2027-03-16")
+    tab.click("Reserve 1 chapter")
+    expect tab.texts(css(".field-error")) == ["Choose a Monday."]
+    tab.type("Can wait until", "2027-03-15")
+    tab.click("Reserve 1 chapter")
+    tab.click("My chapters")
+    expect tab.texts(css(".wait")) == ["Can wait until Mar 15, 2027"]
+    tab.click("Edit Biology, chapter 1")
+    tab.type("Can wait until", "2027-03-08")
+    tab.click("Save")
+    tab.close()
+    _ = joined("Bo")
+    kill()
+    start([])
+
+    wait(24h * 6, jumps: 2)
+    expect waits_shown("Ann", "/mine") == ["Can wait until Mar 8, 2027"]
+    expect waits_shown("Tess", "/") == ["Can wait until Mar 8, 2027"]
+    expect waits_shown("Bo", "/") == []
+    wait(24h, jumps: 2)
+    expect waits_shown("Ann", "/mine") == [] and waits_shown("Tess", "/") == []
+  })
+}
+
+// A tab that's left open makes days slow to pass.
+fn waits_shown(name: Str, address: Str) -> List<Text> {
+  tab = signed_in(name).open_tab(address)
+  shown = tab.texts(css(".wait"))
+  tab.close()
+  shown
+}
+
+const too_early = "Choose this week's Monday, or a later one."
+
+pub fn needed_sooner(number: Int) -> Text {
+  "Chapter {number} can't wait until after the date that it's needed by."
+}
+
+test "a day that isn't a Monday, is before this week or is after the needed-by date is refused" {
+  play(() => {
+    TwoBooks { ann, cy, algebra, .. } = TwoBooks.with_two_waits()
+    set_need(ann, 2, "2027-03-14")
+    saved = scenarios.stored_rows("requests")
+    expect let_wait(ann, 1, "2027-02-22") fails e and e.message == too_early
+    expect let_wait(ann, 1, "2027-03-16") fails e and e.message == "Choose a Monday."
+    expect let_wait(ann, 2, "2027-03-15") fails e and e.message == needed_sooner(2)
+    expect set_need(ann, 3, "2027-03-12") fails e and e.message == needed_sooner(3)
+    for monday in ["2027-02-22", "2027-03-02", "2027-03-15"] {
+      need = NeedDetails { needed_by: day("2027-03-14"), note: "", can_wait_until: day(monday) }
+      expect reserve_in(cy, "Algebra", algebra, need) fails e and e.kind is :invalid
+    }
+
+    expect scenarios.stored_rows("requests") == saved
+    set_need(ann, 3, "2027-03-15")
+  })
+}
+
+test "nobody else can change a teacher's Monday" {
+  play(() => {
+    TwoBooks { tess, ann, bo, .. } = TwoBooks.with_two_waits()
+    (own, saved) = (reservation(ann, 3), scenarios.stored_rows("requests"))
+    change = Edit.of(own.need, NeedDetails { ..own.need, can_wait_until: day("2027-05-03") })
+    for other in [bo, tess, signed_in("admin")] {
+      expect other.send(Server.needs.update(own.withdrawal.ticket, change)) fails e
+        and e.kind is :not_found
+    }
+
+    expect scenarios.stored_rows("requests") == saved
+  })
+}
+
+test "this week's Monday can be given all week, and one that's gone by stops no other change" {
+  play(() => {
+    _ = TwoBooks()
+    wait(24h * 6, jumps: 2)
+    let_wait(signed_in("Ann"), 1, "2027-03-01")
+    wait(24h, jumps: 2)
+    ann = signed_in("Ann")
+    set_need(ann, 1, "2027-04-02", "For Mia")
+    expect let_wait(ann, 2, "2027-03-01") fails e and e.message == too_early
+  })
+}
+
+test "a Monday comes in the service's time zone" {
+  // It's still Sunday evening there.
+  play_in_zone("HST10", () => {
+    ann = TwoBooks().ann
+    let_wait(ann, 1, "2027-02-22")
+    let_wait(ann, 2, "2027-03-01")
+    expect [1, 2].map(number => reservation(ann, number).waits_until) == [none, day("2027-03-01")]
+  })
+}
