@@ -98,13 +98,6 @@ pub fn own_request(db: State, user: User, ticket: Ticket) -> Request {
   fail calls.not_found("That isn't one of your requests. It may have already been withdrawn.")
 }
 
-// Whether no request that stands for the chapter is senior to this ticket.
-pub fn is_earliest(db: State, chapter_id: Text, ticket: Ticket) -> Bool {
-  claim result == every other: Ticket { other >= ticket or standing_for(db, other) != chapter_id }
-
-  tickets_for(db, chapter_id).all(other => other >= ticket or not stands(db, other))
-}
-
 // Whether another request for the chapter stands.
 pub fn is_shared(db: State, chapter_id: Text, ticket: Ticket) -> Bool {
   claim result == any other: Ticket { other != ticket and standing_for(db, other) == chapter_id }

@@ -36,7 +36,7 @@ pub spec fn Capacity.is_first_week(self, week: Int, pages: Int) -> Bool {
   week >= 0 and @through(week) >= pages and (week == 0 or @through(week - 1) < pages)
 }
 
-fn Capacity.week_for(self, pages: Int) -> Int {
+pub fn Capacity.week_for(self, pages: Int) -> Int {
   require pages > 0
   claim @is_first_week(result, pages)
 

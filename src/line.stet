@@ -31,8 +31,9 @@ pub fn ChapterName.in_full(self) -> Text {
 // What the transcriber goes by when she starts a chapter.
 pub data Turn { key chapter_id: Text, waiting_ahead: Int }
 
-pub fn turn_of(db: State, chapter_id: Str) -> Turn {
-  waiting = merging.line_up(db).filter(id => access.chapter(db, id).stage is :waiting)
+pub fn turn_of(db: State, chapter_id: Str, day: Date) -> Turn {
+  waiting =
+    merging.current(db, day).chapter_ids.filter(id => access.chapter(db, id).stage is :waiting)
   Turn { chapter_id, waiting_ahead: waiting.find(chapter_id) else waiting.size }
 }
 

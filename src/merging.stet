@@ -1,13 +1,28 @@
 // How requests become places in the line.
+import time { Date }
+import ./access
+import ./contenders { Ask, Contenders }
+import ./schedule
 import ./state { Request, State, Ticket }
+import ./workload
 
-// The chapter of each request that stands, in the order of their tickets. A leaver's is set aside.
-pub spec fn requested(db: State) -> [Text] { standing_among(db, db.requests.entries()) }
+// The requests that stand, in the order of their tickets. A leaver's is set aside.
+pub spec fn requested(db: State, day: Date) -> [Ask] {
+  standing_among(db, db.requests.entries(), day)
+}
 
-pub spec fn standing_among(db: State, entries: [(Ticket, Request)]) -> [Text] {
+pub spec fn standing_among(db: State, entries: [(Ticket, Request)], day: Date) -> [Ask] {
   entries
     .filter(entry => db.leavers.row(entry.1.teacher_id) is none)
-    .map(entry => entry.1.chapter_id)
+    .map(entry => Ask(entry.0, entry.1.chapter_id, entry.1.can_wait_until, day))
+}
+
+pub fn standing(db: State, day: Date) -> List<Ask> {
+  claim identical(result[..], requested(db, day))
+
+  var requests = db.requests.all().to_list()
+  requests.retain(entry => not db.is_set_aside(entry.1))
+  requests.map(entry => Ask(entry.0, entry.1.chapter_id, entry.1.can_wait_until, day))
 }
 
 spec fn is_started(db: State, id: Text) -> Bool { db.chapters.row(id)?.stage is some(:started(_)) }
@@ -20,65 +35,99 @@ spec fn is_started_before(db: State, first: Text, second: Text) -> Bool {
     and earlier.since < later.since
 }
 
-// The ids of the chapters in the line, from its front.
-pub fn line_up(db: State) -> List<Text> {
+// The ids of the chapters in the line, from its front, and the request that gave each waiting one
+// its place.
+pub data Lineup { chapter_ids: List<Text>, givers: Map<Text, Ticket> }
+
+// The line that these requests make. They needn't be saved, so a forecast uses this too.
+pub fn line_up(db: State, asks: [Ask], day: Date) -> Lineup {
+  spec line = result.chapter_ids
+
   // No chapter has two places.
-  claim has_no_repeats(result)
+  claim has_no_repeats(line)
 
   // The line has every chapter that's started, or is waiting and wanted, and no others.
   claim every id: Text {
-    result.has(id) == (is_started(db, id) or (is_waiting(db, id) and requested(db).has(id)))
+    line.has(id)
+      == (is_started(db, id) or (is_waiting(db, id) and asks.any(ask => ask.chapter_id == id)))
   }
 
-  // A waiting chapter is only ahead of another if that's waiting too, and it has a request that's
-  // senior to all of that one's.
-  claim every i in 0..result.size {
+  // Chapters in progress come first, in the order that they were started.
+  claim every i in 0..line.size {
     every j in 0..i {
-      if is_waiting(db, result[j]) {
-        is_waiting(db, result[i]) and is_asked_first(requested(db), result[j], result[i])
-      }
+      not is_started_before(db, line[i], line[j])
+        and (is_started(db, line[j]) or is_waiting(db, line[i]))
     }
   }
 
-  // Chapters in progress go in the order that they were started.
-  claim every i in 0..result.size {
-    every j in 0..i { not is_started_before(db, result[i], result[j]) }
+  // Each later place goes to the request that has the best right to it.
+  claim every i, id in line {
+    is_started(db, id) or any giver in asks {
+      giver.chapter_id == id
+        and result.givers.get(id) == giver.ticket
+        and takes_next_place(db, asks, line[..i], giver, day)
+    }
   }
 
-  // It depends on what was asked for, and not on who asked, which privacy.stet relies on.
-  claim identical(result, in_progress(db) + waiting(db, requested(db)))
+  room = schedule.capacity(db, day)
+  var chapter_ids = in_progress(db), givers = Map<Text, Ticket>(), rest = Contenders(asks)
+  var pages_ahead: Int = chapter_ids.sum(id => Int(access.known_chapter(db, id).pages_left()))
+  var week = schedule.opening_week(room, pages_ahead)
+  while rest.take_next(week) is some(ask) {
+    if givers.has(ask.chapter_id) { continue }
+    chapter = db.chapters.get(ask.chapter_id) else continue
+    if chapter.stage is not :waiting { continue }
+    chapter_ids.push(ask.chapter_id)
+    givers[ask.chapter_id] = ask.ticket
+    pages_ahead += chapter.pages
+    week = schedule.opening_week(room, pages_ahead)
+  }
 
-  in_progress(db) + waiting(db, wanted_chapters(db))
+  Lineup { chapter_ids, givers }
 }
 
-fn wanted_chapters(db: State) -> List<Text> {
-  claim identical(result[..], requested(db))
+// Whether no request for a waiting chapter that's still to be placed goes before this one, in the
+// week that the place behind `ahead` begins.
+spec fn takes_next_place(db: State, asks: [Ask], ahead: [Text], giver: Ask, day: Date) -> Bool {
+  any week: Int {
+    workload.begins_in(db, day, ahead.sum(id => workload.pages_left(db, id)), week)
+      and every ask in asks {
+        if is_waiting(db, ask.chapter_id) and not ahead.has(ask.chapter_id) {
+          not ask.goes_before(giver, week)
+        }
+      }
+  }
+}
 
-  var requests = db.requests.all().to_list()
-  requests.retain(entry => not db.is_set_aside(entry.1))
-  requests.map(entry => entry.1.chapter_id)
+// The line as it stands.
+pub fn current(db: State, day: Date) -> Lineup {
+  claim identical(result, line_up(db, requested(db, day), day))
+
+  line_up(db, standing(db, day), day)
 }
 
 // A screen needs both, and this reads the requests only once.
-pub fn line_and_demand(db: State) -> (List<Text>, Demand) {
-  claim identical(result.0, line_up(db))
+pub fn line_and_demand(db: State, day: Date) -> (List<Text>, Demand) {
+  // It depends on what was asked for, and not on who asked, which privacy.stet relies on.
+  claim identical(result.0, line_up(db, requested(db, day), day).chapter_ids)
+  claim identical(result.1, Demand(requested(db, day), line_up(db, requested(db, day), day).givers))
 
-  // privacy.stet relies on this.
-  claim identical(result, (in_progress(db) + waiting(db, requested(db)), Demand(requested(db))))
-
-  wanted = wanted_chapters(db)
-  (in_progress(db) + waiting(db, wanted), Demand(wanted))
+  asks = standing(db, day)
+  Lineup { chapter_ids, givers } = line_up(db, asks, day)
+  (chapter_ids, Demand(asks, givers))
 }
 
-// How many teachers want each chapter.
-pub type Demand { counts: Map<Text, Int> }
+// How many teachers want each chapter, and which request gave it its place.
+pub type Demand { counts: Map<Text, Int>, pub readonly givers: Map<Text, Ticket> }
 
-fn Demand.new(wanted: [Text]) -> Demand {
-  claim every id: Text { result.teacher_count(id) == wanted.count(it => it == id) }
+fn Demand.new(asks: [Ask], take givers: Map<Text, Ticket>) -> Demand {
+  claim every id: Text {
+    result.teacher_count(id) == asks.count(it => it.chapter_id == id)
+  }
 
   var counts = Map<Text, Int>()
-  for id in wanted { counts.get_or_insert(id, 0) += 1 }
-  Demand { counts }
+  for ask in asks { counts.get_or_insert(ask.chapter_id, 0) += 1 }
+  Demand { counts, givers }
 }
 
 pub fn Demand.teacher_count(self, chapter_id: Str) -> Int { @counts.get(chapter_id) else 0 }
@@ -99,46 +148,8 @@ fn start_time(db: State, id: Text) -> Moment {
   if db.chapters.get(id)?.stage is some(:started(work)) { work.since } else { Moment.epoch() }
 }
 
-fn waiting(db: State, wanted: [Text]) -> List<Text> {
-  claim every id: Text { result.has(id) == (is_waiting(db, id) and wanted.has(id)) }
-  claim has_no_repeats(result)
-  claim every i in 0..result.size {
-    every j in 0..i { is_asked_first(wanted, result[j], result[i]) }
-  }
-
-  merge(wanted).filter(id => db.chapters.get(id)?.stage is some(:waiting))
-}
-
 pub spec fn has_no_repeats(ids: [Text]) -> Bool {
   every i in 0..ids.size {
     every j in 0..i { ids[j] != ids[i] }
   }
-}
-
-// Whether every request for the second chapter comes after one for the first.
-spec fn is_asked_first(wanted: [Text], first: Text, second: Text) -> Bool {
-  every at in 0..wanted.size {
-    if wanted[at] == second { wanted[..at].has(first) }
-  }
-}
-
-// `wanted` has the chapter of each request that stands, the most senior first. Returns each of
-// those chapters once, in the order of their earliest requests.
-pub fn merge(wanted: [Text]) -> List<Text> {
-  claim every id: Text { result.has(id) == wanted.has(id) }
-  claim has_no_repeats(result)
-
-  claim every i in 0..result.size {
-    every j in 0..i { is_asked_first(wanted, result[j], result[i]) }
-  }
-
-  var line = List<Text>(), placed = Set<Text>()
-  for id in wanted {
-    if not placed.has(id) {
-      placed.add(id)
-      line.push(id)
-    }
-  }
-
-  line
 }

@@ -3,7 +3,13 @@
 
 pub data ModelChapter { book: Int, number: Int, pages: Int, pages_done: Int = 0 }
 
-pub data ModelRequest { teacher: Int, chapter: Int, needed_by: Int? = none, is_sent: Bool = false }
+pub data ModelRequest {
+  teacher: Int,
+  chapter: Int,
+  needed_by: Int? = none,
+  monday: Int? = none,
+  is_sent: Bool = false,
+}
 
 // Where a chapter stands. `week` is the day of its Monday.
 pub data Outlook { status: Text, position: Int?, week: Int? }
@@ -41,37 +47,69 @@ pub fn Model.ask(edit self, teacher: Int, chapters: [Int], needed_by: Int? = non
   }
 }
 
-pub fn Model.line(self) -> List<Int> {
-  var line = copy @started
-  for request in @requests {
-    if @left.has(request.teacher) { continue }
-    if not line.has(request.chapter) and not @finished.has(request.chapter) {
-      line.push(request.chapter)
-    }
+// The request that gives each waiting chapter its place, from the front.
+fn Model.givers(self) -> List<ModelRequest> {
+  var givers = List<ModelRequest>(), ahead = copy @started
+  loop {
+    week = @week_of_page(@pages_left(ahead) + 1) else @monday()
+    open = @requests.filter(
+      it => not @left.has(it.teacher)
+        and not @finished.has(it.chapter)
+        and not ahead.has(it.chapter)
+    )
+    soonest = open.filter_map(it => it.monday).min()
+    giver = open.first_where(it => if it.monday is some(monday) { monday <= week } else { true })
+      else open.first_where(it => it.monday == soonest)
+      else return givers
+    givers.push(giver)
+    ahead.push(giver.chapter)
   }
-
-  line
 }
 
-// Works through the line a page at a time.
-fn Model.week_of(self, chapter: Int) -> Int? {
+pub fn Model.line(self) -> List<Int> { @started + @givers().map(it => it.chapter) }
+
+fn Model.pages_left(self, chapters: [Int]) -> Int {
+  chapters.sum(at => @chapters[at].pages - @chapters[at].pages_done)
+}
+
+// Works a page at a time, until that many are done.
+fn Model.week_of_page(self, page: Int) -> Int? {
   usual = try @pace
   working_days_left = [0, 1, 2, 3, 4].count(weekday => weekday >= @today % 7)
   var monday = @monday(), room = (@planned.get(@monday()) else usual) * working_days_left / 5
-  for next in @line() {
-    for _ in @chapters[next].pages_done..@chapters[next].pages {
-      while room == 0 {
-        monday += 7
-        room = @planned.get(monday) else usual
-      }
-
-      room -= 1
+  for _ in 0..page {
+    while room == 0 {
+      monday += 7
+      room = @planned.get(monday) else usual
     }
 
-    if next == chapter { return monday }
+    room -= 1
   }
 
-  none
+  monday
+}
+
+fn Model.week_of(self, chapter: Int) -> Int? {
+  line = @line()
+  at = try line.find(chapter)
+  @week_of_page(@pages_left(line[..at + 1]))
+}
+
+// Whether a teacher may give a request these dates.
+pub fn Model.allows(self, was: ModelRequest, changed: ModelRequest) -> Bool {
+  if changed.needed_by != was.needed_by and changed.needed_by is some(day) and day < @today {
+    return false
+  }
+
+  monday = changed.monday else return true
+  monday % 7 == 0
+    and (monday >= @monday() or monday == was.monday)
+    and monday <= (changed.needed_by else monday)
+}
+
+// The Monday that the screens show.
+pub fn Model.waits_until(self, request: ModelRequest) -> Int? {
+  if request.monday is some(monday) and @today < monday { monday } else { none }
 }
 
 pub fn Model.outlook(self, chapter: Int) -> Outlook {
@@ -102,7 +140,7 @@ pub fn Model.effect_of_withdrawing(self, request: ModelRequest) -> Text {
   if @started.has(request.chapter) { return "work_goes_on" }
   others = @wanting(request.chapter).filter(it => it != request)
   if others.is_empty() { return "leaves_line" }
-  if @wanting(request.chapter)[0] == request { "falls_back" } else { "held_by_another" }
+  if @givers().has(request) { "falls_back" } else { "held_by_another" }
 }
 
 // The week by which these would all be ready, found by reserving them.

@@ -38,6 +38,7 @@ type BookIndex = Int where 0 <= it < 2
 type ChapterIndex = Int where 0 <= it < 5
 type Amount = Int where 1 <= it <= 40  // At the low end, the line outlasts the planned weeks.
 type WeeksAhead = Int where 0 <= it <= 27
+type WeeksToWait = Int where -1 <= it <= 6  // Last week's Monday is refused.
 type Days = Int where 1 <= it <= 9
 
 // A u8 picks among the requests, or among the chapters in progress. The step is skipped if there
@@ -48,6 +49,7 @@ type Step =
   | ask_for_book(Teacher, BookIndex, Days)
   | withdraw(u8)
   | need(u8, WeeksAhead, Days)
+  | let_wait(u8, WeeksToWait?)
   | leave_or_return(Teacher)
   | begin(ChapterIndex)
   | progress(u8, Amount)
@@ -117,7 +119,12 @@ fn Service.take_step(edit self, step: Step) {
       @ask(teacher, chapters_of(book).reversed(), @model.today + days)
     :withdraw(pick) => if picked(pick, request_count) is some(at) { @withdraw(at) }
     :need(pick, weeks, days) => if picked(pick, request_count) is some(at) {
-      @set_need(at, @model.today + weeks * 7 + days - 1)
+      needed_by = @model.today + weeks * 7 + days - 1
+      @set_dates(at, ModelRequest { ..@model.requests[at], needed_by })
+    }
+    :let_wait(pick, weeks) => if picked(pick, request_count) is some(at) {
+      monday = weeks.map(it => @model.monday() + it * 7)
+      @set_dates(at, ModelRequest { ..@model.requests[at], monday })
     }
     :leave_or_return(teacher) => @leave_or_return(teacher)
     :begin(chapter) => @begin(chapter)
@@ -178,14 +185,21 @@ fn Service.withdraw(edit self, at: Int) {
   if not request.is_sent { @model.requests.remove(at) }
 }
 
-fn Service.set_need(edit self, at: Int, needed_by: Int) {
-  if @model.left.has(@model.requests[at].teacher) { return }
-  own = @reservation(@model.requests[at])
-  change = Edit.of(own.need, NeedDetails { needed_by: date_of(needed_by), note: "" })
-  _ = @teachers[@model.requests[at].teacher].send(
-    Server.needs.update(own.withdrawal.ticket, change)
-  )
-  @model.requests[at].needed_by = needed_by
+fn Service.set_dates(edit self, at: Int, changed: ModelRequest) {
+  if @model.left.has(changed.teacher) { return }
+  own = @reservation(changed)
+  call = Server.needs.update(own.withdrawal.ticket, Edit.of(own.need, need_of(changed)))
+  is_allowed = @model.allows(@model.requests[at], changed)
+  expect is_accepted(() => { _ = @teachers[changed.teacher].send(call) }) == is_allowed
+  if is_allowed { @model.requests[at] = changed }
+}
+
+fn need_of(request: ModelRequest) -> NeedDetails {
+  NeedDetails {
+    needed_by: request.needed_by.map(days => date_of(days)),
+    note: "",
+    can_wait_until: request.monday.map(days => date_of(days)),
+  }
 }
 
 fn Service.leave_or_return(edit self, teacher: Int) {
@@ -310,6 +324,8 @@ fn Service.compare_line(self, client: TestClient, teacher: Int?) {
     expect place.teacher_count == wanted.size
     expect place.is_mine == wanted.any(it => it.teacher == teacher)
     shown = if teacher is none { @model.requests_for(at) } else { [] }
+    expect place.requesters.map(it => days_to(it.waits_until))
+      == shown.map(it => @model.waits_until(it))
     expect place.requesters.map(it => it.has_left) == shown.map(it => @model.left.has(it.teacher))
     expect place.requesters.map(it => (it.name, days_to(it.need.needed_by), it.may_be_late))
       == shown.map(it => (Text(teacher_names[it.teacher]), it.needed_by, @model.may_be_late(it)))
@@ -325,7 +341,8 @@ fn Service.compare_own_list(self, teacher: Int) {
   for at, request in own {
     shown = mine[at]
     expect outlook_of(shown.standing) == @model.outlook(request.chapter)
-    expect days_to(shown.need.needed_by) == request.needed_by
+    expect shown.need == need_of(request)
+    expect days_to(shown.waits_until) == @model.waits_until(request)
     expect shown.may_be_late == @model.may_be_late(request)
     expect shown.teacher_count == @model.wanting(request.chapter).size
     expect shown.withdrawal.effect.name == @model.effect_of_withdrawing(request)
@@ -426,6 +443,33 @@ test "leaving and returning match the model, with chapters at every stage" {
       :put_back(4), :begin(4), :send_or_unsend(0), :reopen(3), :send_or_unsend(0), :pass_days(9),
       :leave_or_return(2), :restart, :reopen(3), :finish(0), :leave_or_return(1), :ask(1, 1),
       :leave_or_return(2), :withdraw(2), :leave_or_return(0),
+    ]
+  )
+}
+
+// Every chapter is wanted, and two are shared. With no needed-by dates, few Mondays are refused.
+const shared_opening: List<Step> = [
+  :ask(0, 0), :ask(0, 1), :ask(1, 3), :ask(2, 0), :ask(1, 4), :ask(2, 2), :ask(0, 3),
+]
+
+test "a service whose requests can wait matches a plain model" (
+  pace: Amount,
+  waits: [WeeksToWait?; 7],
+  steps: [Step; 10],
+) {
+  set_time_limit(10m)
+  waiting: List<Step> = List.filled_by(7, at => Step.let_wait(u8(at), waits[at]))
+  check_steps(shared_opening + [:change_pace(pace)] + waiting + steps)
+}
+
+test "waiting matches the model, with no pace, over a weekend and once the Mondays have come" {
+  check_steps(
+    shared_opening + [
+      :let_wait(0, 3), :let_wait(1, 1), :let_wait(2, 1), :let_wait(3, 2), :let_wait(4, -1),
+      :change_pace(30), :let_wait(4, 6), :let_wait(6, 6), :let_wait(5, 6), :need(0, 0, 3),
+      :need(0, 3, 1), :pass_days(5), :begin(4), :ask(1, 1), :take_week_off(1), :put_back(4),
+      :leave_or_return(2), :pass_days(9), :need(1, 0, 1), :leave_or_return(2), :restart,
+      :withdraw(3), :let_wait(0, none),
     ]
   )
 }

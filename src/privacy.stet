@@ -4,6 +4,7 @@
 //
 // The prover can't compare two runs of a closure that may fail and that reads the requests. So the
 // queries' closures use `access.known_chapter` and `access.known_need`.
+import time { Date }
 import server/backend { Now, ServerZone, User }
 import ./access
 import ./account
@@ -40,10 +41,11 @@ fn is_hidden<T: Owned, E: Owned>(
   proof_only(identical(before, after))
 }
 
-// Whether both requests are set aside, or else both stand and are for one chapter.
+// Whether both requests are set aside, or else both stand, for one chapter and with one Monday.
 fn count_alike(db: State, a: Request, b: Request) -> Bool {
   has_left = db.leavers.has(a.teacher_id)
-  has_left == db.leavers.has(b.teacher_id) and (has_left or a.chapter_id == b.chapter_id)
+  has_left == db.leavers.has(b.teacher_id)
+    and (has_left or (a.chapter_id == b.chapter_id and a.can_wait_until == b.can_wait_until))
 }
 
 // This leaves the user's own name, address and requests alone.
@@ -60,7 +62,10 @@ fn change_secret(edit db: State, user: User, secret: Secret) fails nothing {
     identical(db.requests.row(secret.ticket), some(secret.request))
   }
 
-  claim identical(merging.requested(db), merging.requested(old db))
+  claim every day: Date {
+    identical(merging.requested(db, day), merging.requested(old db, day))
+  }
+
   claim identical(access.requests_by(db, user.id), access.requests_by(old db, user.id))
   claim every ticket: Ticket {
     access.standing_for(db, ticket) == access.standing_for(old db, ticket)
@@ -80,15 +85,21 @@ fn change_secret(edit db: State, user: User, secret: Secret) fails nothing {
   spec earlier = (old db).requests.entries()
   spec later = db.requests.entries()
   proof own_rows_agree(earlier, later, user.id)
-  proof standing_rows_agree(db, earlier, later)
+  prove every day: Date {
+    identical(merging.standing_among(db, earlier, day), merging.standing_among(db, later, day))
+  } by {
+    standing_rows_agree(db, earlier, later, day)
+  }
 }
 
-proof fn standing_rows_agree(db: State, a: [(Ticket, Request)], b: [(Ticket, Request)]) {
+proof fn standing_rows_agree(db: State, a: [(Ticket, Request)], b: [(Ticket, Request)], day: Date) {
   require a.size == b.size
-  require every i in 0..a.size { count_alike(db, a[i].1, b[i].1) }
-  claim identical(merging.standing_among(db, a), merging.standing_among(db, b))
+  require every i in 0..a.size { a[i].0 == b[i].0 and count_alike(db, a[i].1, b[i].1) }
+  claim identical(merging.standing_among(db, a, day), merging.standing_among(db, b, day))
 
-  if a.size > 0 { standing_rows_agree(db, a[..a.size - 1], b[..b.size - 1]) }
+  if a.size > 0 {
+    standing_rows_agree(db, a[..a.size - 1], b[..b.size - 1], day)
+  }
 }
 
 proof fn own_rows_agree(a: [(Ticket, Request)], b: [(Ticket, Request)], id: Text) {

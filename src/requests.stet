@@ -3,6 +3,7 @@ import calls
 import time { Date }
 import server/backend { Now, ServerZone, Tx, User }
 import ./access
+import ./contenders { Ask }
 import ./merging
 import ./needs { NeedDetails, no_need }
 import ./schedule { Schedule }
@@ -99,7 +100,7 @@ pub type Forecast = already_finished | ready_in(week: Date?)
 
 // What a teacher could expect if they reserved these chapters now.
 export query forecast(
-  _user: User,
+  user: User,
   db: State,
   now: Now,
   zone: ServerZone,
@@ -109,7 +110,10 @@ export query forecast(
   unfinished = in_book_order(db, book_id, chapter_ids)
     .filter(id => db.chapters.get(id)?.stage is not some(:finished(_)))
 
-  line = merging.merge(merging.line_up(db) + unfinished)
+  day = schedule.today(now, zone)
+  added = unfinished.filter(id => not access.has_asked(db, user, id))
+  asks = List.filled_by(added.size, i => Ask(db.last_ticket + 1 + i, added[i], none, day))
+  line = merging.line_up(db, merging.standing(db, day) + asks, day).chapter_ids
   last = line.last_where(id => unfinished.has(id)) else return :already_finished
-  :ready_in(Schedule(db, line, schedule.today(now, zone)).standings.get(last)?.ready_week)
+  :ready_in(Schedule(db, line, day).standings.get(last)?.ready_week)
 }

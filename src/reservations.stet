@@ -51,7 +51,7 @@ fn Reservation.new(
   standing = current.standing_of(request.chapter_id, chapter)
   need = NeedDetails(request, access.known_need(user, request))
   Reservation {
-    withdrawal: Withdrawal(db, ticket, request),
+    withdrawal: Withdrawal(db, demand.givers, ticket, request),
     name: ChapterName(db, chapter),
     standing,
     teacher_count: demand.teacher_count(request.chapter_id),
@@ -63,17 +63,22 @@ fn Reservation.new(
   }
 }
 
-fn Withdrawal.new(db: State, ticket: Ticket, request: Request) -> Withdrawal {
+fn Withdrawal.new(
+  db: State,
+  givers: Map<Text, Ticket>,
+  ticket: Ticket,
+  request: Request,
+) -> Withdrawal {
   effect = effect_of(
     access.known_chapter(db, request.chapter_id).stage,
     is_shared: access.is_shared(db, request.chapter_id, ticket),
-    is_earliest: access.is_earliest(db, request.chapter_id, ticket),
+    gave_place: givers.get(request.chapter_id) == ticket,
   )
 
   Withdrawal { ticket, effect }
 }
 
-table effect_of(stage: Stage, is_shared: Bool, is_earliest: Bool) -> Effect {
+table effect_of(stage: Stage, is_shared: Bool, gave_place: Bool) -> Effect {
   :finished(_) | _     | _     => :already_finished
   :started(_)  | _     | _     => :work_goes_on
   :waiting     | false | _     => :leaves_line
@@ -82,7 +87,13 @@ table effect_of(stage: Stage, is_shared: Bool, is_earliest: Bool) -> Effect {
 }
 
 // The request is all that's removed. The chapter's new place follows from those that remain.
-export mutation withdraw(user: User, edit db: State, seen: Seen<Withdrawal>) {
+export mutation withdraw(
+  user: User,
+  edit db: State,
+  now: Now,
+  zone: ServerZone,
+  seen: Seen<Withdrawal>,
+) {
   spec was_asked = (old db).requests.row(seen.value.ticket)?.teacher_id == user.id
   claim if succeeds { was_asked and (old db).sent.row(seen.value.ticket) is none }
   claim if succeeds { db.requests.row(seen.value.ticket) is none }
@@ -92,6 +103,7 @@ export mutation withdraw(user: User, edit db: State, seen: Seen<Withdrawal>) {
   ticket = seen.value.ticket
   request = access.own_request(db, user, ticket)
   if db.sent.has(ticket) { fail calls.invalid("Your copy has already been sent.") }
-  seen.check_unchanged(Withdrawal(db, ticket, request))
+  givers = merging.current(db, schedule.today(now, zone)).givers
+  seen.check_unchanged(Withdrawal(db, givers, ticket, request))
   db.requests.remove(ticket)
 }

@@ -36,7 +36,7 @@ test "when its first requester withdraws, a chapter falls back to the next one's
     (ann, _, cy, _) = three_teachers(transcriber())
     tab = ann.open_tab("/mine")
     tab.click("Withdraw Biology, chapter 1")
-    expect tab.has_text(css("dialog"), "falls back to the next teacher's position")
+    expect tab.has_text(css("dialog"), "Your request gave it its place, so it may fall back.")
     tab.click("Keep it")
     expect order(cy) == [1, 2, 3]
     tab.click("Withdraw Biology, chapter 1")
@@ -138,7 +138,7 @@ test "a teacher is asked again if the effect changes while the question is open"
     (ann, _, cy, _) = three_teachers(transcriber())
     tab = cy.open_tab("/mine")
     tab.click("Withdraw Biology, chapter 1")
-    expect tab.has_text(css("dialog"), "so it keeps its place")
+    expect tab.has_text(css("dialog"), "and it keeps its place")
     give_up(ann, 1)
     wait(30s)
     tab.click("Withdraw")

@@ -73,12 +73,14 @@ spec fn Standing.is_for(self, db: State, line: [Text], at: Int, day: Date) -> Bo
 }
 
 pub fn current(db: State, now: Now, zone: ServerZone) -> (Schedule, Demand) {
-  claim succeeds and result.0.is_for(db, merging.line_up(db), today(now, zone))
+  claim succeeds
+    and result.0.is_for(db, merging.current(db, today(now, zone)).chapter_ids, today(now, zone))
   claim succeeds and every id: Text {
-    result.1.teacher_count(id) == merging.requested(db).count(it => it == id)
+    result.1.teacher_count(id)
+      == merging.requested(db, today(now, zone)).count(it => it.chapter_id == id)
   }
 
-  (line, demand) = merging.line_and_demand(db)
+  (line, demand) = merging.line_and_demand(db, today(now, zone))
   (Schedule(db, line, today(now, zone)), demand)
 }
 
@@ -113,7 +115,14 @@ proof fn rooms_agree(room: Capacity, db: State, day: Date, weeks: Int) {
   if weeks > 0 { rooms_agree(room, db, day, weeks - 1) }
 }
 
-fn capacity(db: State, day: Date) -> Capacity? {
+// The week in which the first page after that many is done. With no pace, it's this one.
+pub fn opening_week(room: Capacity?, pages_ahead: Int) -> Int {
+  require pages_ahead >= 0
+
+  if room is some(known) { known.week_for(pages_ahead + 1) } else { 0 }
+}
+
+pub fn capacity(db: State, day: Date) -> Capacity? {
   claim (result is none) == (db.pace is none)
   claim if result is some(room) {
     every week: Int {

@@ -1,16 +1,20 @@
 // Requests that can wait until a Monday, and what that does to the line.
 import calls { Edit }
 import test_tabs { css }
-import server/scenarios { TestClient, kill, start, wait }
+import time
+import server/scenarios { TestClient, checkpoint, kill, start, wait }
 import ./account { joined, signed_in }
 import ./books { transcriber }
-import ./chapters { list_book, open_book }
+import ./chapters { ChapterDetails, list_book, open_book }
 import ./estimates { day }
 import ./main { play, play_in_zone }
 import ./needs { NeedDetails, no_need, set_need }
 import ./pace { set_pace }
 import ./requests
-import ./reservations { reservation }
+import ./reservations { give_up, reservation }
+import ./people { set_left }
+import ./line
+import ./work { complete }
 
 with scenarios
 
@@ -157,5 +161,119 @@ test "a Monday comes in the service's time zone" {
     let_wait(ann, 1, "2027-02-22")
     let_wait(ann, 2, "2027-03-01")
     expect [1, 2].map(number => reservation(ann, number).waits_until) == [none, day("2027-03-01")]
+  })
+}
+
+// ## The line
+
+// Each chapter's initial and number, and after each week's chapters, the day in March of its
+// Monday.
+pub fn line_of(client: TestClient) -> Text {
+  places = client.send(Server.line.whole()).places
+  var words = List<Text>()
+  for i, place in places {
+    week = place.standing.ready_week
+    words.push("{place.name.book[..1]}{place.name.number}")
+    if week is some(monday) and places.get(i + 1)?.standing.ready_week != week {
+      words.push("({time.days_between(day("2027-02-28"), monday)})")
+    }
+  }
+
+  words.join(" ")
+}
+
+const at_the_start = "B1 B2 (1) B3 B4 (8) A1 A2 (15) A3 A4 (22)"
+pub const with_two_waits = "B1 B2 (1) A1 A2 (8) B3 B4 (15) A3 A4 (22)"
+
+test "chapters that can wait let others go first until their week, or until that's cleared"
+    with test_tabs {
+  play(() => {
+    TwoBooks { tess, ann, bo, .. } = TwoBooks.with_two_waits()
+    expect line_of(bo) == with_two_waits
+    desk = tess.open_tab("/")
+    expect desk.texts(css(".requesters li:has(.wait) .requester")) == ["Ann", "Ann"]
+    expect desk.texts(css(".wait")) == List.filled(2, "Can wait until Mar 15, 2027")
+
+    tab = ann.open_tab("/mine")
+    for number in [3, 4] {
+      tab.click("Edit Biology, chapter {number}")
+      tab.type("Can wait until", "")
+      tab.click("Save")
+    }
+
+    expect line_of(bo) == at_the_start
+  })
+}
+
+test "with no pace, chapters that can wait come last" {
+  play(() => {
+    expect line_of(TwoBooks.with_two_waits(has_pace: false).bo) == "B1 B2 A1 A2 A3 A4 B3 B4"
+  })
+}
+
+test "a later request gives a shared chapter its place while the first one waits" with test_tabs {
+  play(() => {
+    TwoBooks { tess, ann, bo, cy, .. } = TwoBooks()
+    let_wait(ann, 2, "2027-03-29")
+    reserve_in(joined("Di"), "Chemistry", list_book(tess, "Chemistry", [25]))
+    expect line_of(bo) == "B1 B3 (1) B4 A1 (8) A2 A3 (15) A4 B2 (22) C1 (29)"
+    expect reservation(cy, 2).teacher_count == 2
+
+    (anns, cys) = (ann.open_tab("/mine"), cy.open_tab("/mine"))
+    for tab in [copy anns, copy cys] { tab.click("Withdraw Biology, chapter 2") }
+    expect anns.has_text(css("dialog"), "Another teacher wants it too, and it keeps its place.")
+    expect cys.has_text(css("dialog"), "Your request gave it its place, so it may fall back.")
+    cys.click("Withdraw")
+    expect line_of(bo) == "B1 B3 (1) B4 A1 (8) A2 A3 (15) A4 C1 (22) B2 (29)"
+  })
+}
+
+test "a place goes by the week of its first page" {
+  play(() => {
+    TwoBooks { tess, bo, algebra, .. } = TwoBooks.with_two_waits()
+    was = ChapterDetails { number: 2, title: "Algebra 2", pages: 25 }
+    _ = tess.send(Server.chapters.update(algebra[1], Edit.of(was, ChapterDetails {
+      ..was,
+      pages: 24,
+    })))
+
+    expect line_of(bo) == "B1 B2 (1) A1 A2 (8) A3 B3 (15) B4 A4 (22)"
+  })
+}
+
+test "no place begins in a week off" {
+  play(() => {
+    TwoBooks { tess, bo, .. } = TwoBooks.with_two_waits()
+    _ = tess.send(Server.pace.set_week(day("2027-03-08"), Edit.of(none, some(0))))
+    expect line_of(bo) == "B1 B2 (1) B3 B4 (15) A1 A2 (22) A3 A4 (29)"
+  })
+}
+
+test "a start passes what's ahead in this order, which changes as the days go by" with test_tabs {
+  play(() => {
+    TwoBooks { tess, bo, .. } = TwoBooks.with_two_waits()
+    desk = tess.open_tab("/")
+    desk.click("Start Algebra, chapter 1")
+    expect desk.has_text(css("dialog"), "It would pass 2 chapters waiting ahead of it.")
+    desk.click("Start it anyway")
+    expect line_of(bo) == "A1 B1 (1) B2 A2 (8) B3 B4 (15) A3 A4 (22)"
+    desk.close()
+    wait(24h * 14, jumps: 2)
+    expect line_of(signed_in("Bo")) == "A1 B1 (15) B2 B3 (22) B4 A2 (29) A3 A4 (36)"
+  })
+}
+
+test "a request that can wait gets its mail, and keeps its Monday while it's set aside" {
+  play(() => {
+    TwoBooks { tess, bo, biology, .. } = TwoBooks.with_two_waits()
+    set_left(tess, "Ann", true)
+    expect line_of(bo) == "A1 A2 (1) A3 A4 (8) B2 (15)"
+    set_left(tess, "Ann", false)
+    expect line_of(bo) == with_two_waits
+
+    since = checkpoint()
+    complete(tess, biology[3])
+    wait(1m)
+    expect since.outgoing_calls("MAIL ann@example.com").size == 1
   })
 }

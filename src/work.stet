@@ -1,16 +1,17 @@
 // The transcriber's work on a chapter, from starting it to finishing it.
 import calls { Edit, Seen }
-import server/backend { Staff, Tx }
+import server/backend { ServerZone, Staff, Tx }
 import ./access
 import ./line { Turn }
 import ./ready_mail
+import ./schedule
 import ./state { Chapter, State, Work }
 
 pub type PagesOrZero = state.PagesOrZero
 
 // She may start any chapter in the line, but not from a screen that shows it in another turn. So
 // she doesn't pass other teachers unawares, if its first requester has just withdrawn.
-export mutation start(_: Staff, edit db: State, edit tx: Tx, seen: Seen<Turn>) {
+export mutation start(_: Staff, edit db: State, edit tx: Tx, zone: ServerZone, seen: Seen<Turn>) {
   claim if succeeds {
     db.stage_of(seen.value.chapter_id) is some(:started(Work { pages_done: 0, .. }))
   }
@@ -25,7 +26,7 @@ export mutation start(_: Staff, edit db: State, edit tx: Tx, seen: Seen<Turn>) {
   }
 
   seen.check_unchanged(
-    line.turn_of(db, id),
+    line.turn_of(db, id, schedule.today(tx.now, zone)),
     "That chapter has moved in the line. Have another look.",
   )
   db.chapters.put(id, Chapter { ..chapter, stage: :started(new_work(db, tx.now)) })

@@ -151,7 +151,7 @@ test "putting a chapter back doesn't clear pages that were saved after she press
     tab.click("Put back Biology, chapter 1")
     expect tab.has_text(
       css("dialog"),
-      "its earliest request. This clears the 20 pages marked done.",
+      "its requests give it. This clears the 20 pages marked done.",
     )
   })
 }

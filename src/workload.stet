@@ -46,6 +46,17 @@ pub spec fn ends_in(db: State, today: Date, pages: Int, week: Int) -> Bool {
   week >= 0 and room_before(db, today, week) < pages <= room_before(db, today, week + 1)
 }
 
+// Whether the first page after that many is done in this week. With no pace, that's week 0.
+pub spec fn begins_in(db: State, today: Date, pages_ahead: Int, week: Int) -> Bool {
+  if db.pace is none { week == 0 } else { ends_in(db, today, pages_ahead + 1, week) }
+}
+
+// The days from this week's Monday to a request's, or 0 if it has none or that has come.
+pub spec fn days_to_wait(can_wait_until: Date?, today: Date) -> Int {
+  until = can_wait_until else return 0
+  max(0, until.day_number() - today.monday().day_number())
+}
+
 // There's no estimate until she has set her pace, or for a week that's past the calendar's end.
 pub spec fn is_estimate(db: State, today: Date, pages: Int, estimate: Date?) -> Bool {
   if db.pace is none { return estimate is none }

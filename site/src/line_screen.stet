@@ -15,7 +15,7 @@ view LineScreen() at "/" in Shell {
   <header>
     <hgroup>
       <h1>"The line"</h1>
-      <p>"Each chapter has one place, set by the earliest request that still stands."</p>
+      <p>"Each chapter has one place, set by its earliest request, unless that can wait."</p>
     </hgroup>
     if not @me.is_transcriber {
       <a class="button primary" href="/books">"Reserve chapters"</a>

@@ -89,8 +89,8 @@ view ReservationTable(mine: List<Reservation>) {
 
 table consequence(effect: Effect) -> Str {
   :leaves_line      => "Nobody else wants it, so it leaves the line."
-  :falls_back       => "You asked first, so it falls back to the next teacher's position."
-  :held_by_another  => "Another teacher asked before you, so it keeps its place."
+  :falls_back       => "Your request gave it its place, so it may fall back."
+  :held_by_another  => "Another teacher wants it too, and it keeps its place."
   :work_goes_on     => "Work has started, so it keeps its place, but you won't get a copy."
   :already_finished => "It's finished, but you won't get a copy."
 }

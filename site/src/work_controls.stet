@@ -19,7 +19,7 @@ pub view StartButton(place: Place) {
     is_sure = @is_next
       or await dialog.confirm(
         "Start {@name} out of turn?",
-        detail: "It would pass {words.chapters(place.turn.waiting_ahead)} that teachers asked for earlier.",
+        detail: "It would pass {words.chapters(place.turn.waiting_ahead)} waiting ahead of it.",
         accept: "Start it anyway",
       )
 
@@ -93,7 +93,7 @@ fn consequences(setback: Setback) -> Text {
   place = if setback.leaves_line {
     "Nobody wants it any more, so it leaves the line."
   } else {
-    "It goes back to the place of its earliest request."
+    "It goes back to the place that its requests give it."
   }
 
   if setback.pages_lost == 0 { return place }
