@@ -82,6 +82,9 @@ td dialog { text-align: start; white-space: normal }
 .book-link:hover { text-decoration: underline }
 
 /* Reserving */
+dialog.planning { width: 46rem; max-width: min(46rem, 100vw - 2rem) }
+.plan-summary { font-weight: 600 }
+td.planned { white-space: normal; overflow-wrap: anywhere }
 .dates { display: grid; grid-template-columns: repeat(auto-fit, minmax(9rem, 1fr)); gap: 1rem }
 .reserve {
   position: sticky;

@@ -29,6 +29,7 @@ test "each route keeps users apart" with scenarios {
     :shared("/_calls/books/list"),
     :shared("/_calls/books/one"),
     :shared("/_calls/requests/forecast"),
+    :shared("/_calls/requests/preview"),
     :shared_reply("POST /_calls/line/whole"),
     :shared_input("POST /_calls/requests/reserve", "book_id"),
     :shared_input("POST /_calls/requests/reserve", "chapter_ids"),
@@ -89,7 +90,7 @@ test "a teacher can't tell who else asked for a chapter, by when or with what no
 // Each of these has a function in privacy.stet.
 const proved_queries: [Str] = [
   "account/me", "books/list", "books/one", "copies/list", "copies/unsent_count", "line/whole",
-  "requests/forecast", "reservations/mine",
+  "requests/forecast", "requests/preview", "reservations/mine",
 ]
 
 const teachers_mutations: [Str] = [

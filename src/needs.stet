@@ -15,8 +15,6 @@ pub fn NeedDetails.new(request: Request, need: Need) -> NeedDetails {
   NeedDetails { needed_by: need.needed_by, note: need.note, can_wait_until: request.can_wait_until }
 }
 
-pub const no_need = NeedDetails { needed_by: none, note: "" }
-
 pub fn NeedDetails.private_to(self, teacher_id: Str) -> Private<Need> {
   Private(teacher_id, Need { needed_by: @needed_by, note: @note })
 }

@@ -13,6 +13,8 @@ import ./work { complete }
 
 with scenarios
 
+pub const no_need = NeedDetails { needed_by: none, note: "" }
+
 pub fn set_need(teacher: TestClient, number: Int, needed_by: Str, note: Note = "") {
   own = reservation(teacher, number)
   change = Edit.of(own.need, NeedDetails { ..own.need, needed_by: day(needed_by), note })

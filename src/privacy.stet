@@ -12,6 +12,7 @@ import ./books
 import ./copies
 import ./line
 import ./merging
+import ./plans { Plan }
 import ./requests
 import ./reservations
 import ./roles { Role }
@@ -171,6 +172,26 @@ pub fn forecast_hides(
     user,
     secret,
     saved => requests.forecast(user, saved, now, zone, book_id, chapter_ids),
+  )
+}
+
+pub fn reserving_preview_hides(
+  edit db: State,
+  user: User,
+  secret: Secret,
+  now: Now,
+  zone: ServerZone,
+  book_id: Text,
+  chapter_ids: List<Text>,
+  plan: Plan,
+) -> ProofOnly<Bool> fails nothing {
+  claim result
+
+  is_hidden(
+    edit db,
+    user,
+    secret,
+    saved => requests.preview(user, saved, now, zone, book_id, chapter_ids, plan),
   )
 }
 

@@ -3,13 +3,13 @@ import calls
 import time { Date }
 import server/backend { Now, ServerZone, Tx, User }
 import ./access
-import ./contenders { Ask }
-import ./merging
-import ./needs { NeedDetails, no_need }
-import ./schedule { Schedule }
-import ./state { Request, State, Ticket }
+import ./needs { NeedDetails }
+import ./plans { Plan, PlannedChapter, Proposal, WeeksBetween }
+import ./schedule
+import ./state { Note, Request, State, Ticket }
 
-// Reserves chapters in the book's order. One that the teacher already has keeps its seniority.
+// Reserves chapters in the book's order. One that the teacher already has keeps its request as it
+// is. The dates in `need` are the first chapter's.
 export mutation reserve(
   user: User,
   edit db: State,
@@ -18,6 +18,7 @@ export mutation reserve(
   book_id: Text,
   chapter_ids: List<Text>,
   need: NeedDetails,
+  weeks_between: WeeksBetween = 0,
 ) {
   // Every request that there was is untouched, and any other is for a chapter that was ticked.
   claim every ticket: Int {
@@ -35,9 +36,10 @@ export mutation reserve(
   }
 
   access.check_may_reserve(user)
-  wanted = in_book_order(db, book_id, chapter_ids)
-  need.check(no_need, access.chapter(db, wanted[0]).number, schedule.today(tx.now, zone))
-  add_requests(edit db, tx, wanted.filter(id => not access.has_asked(db, user, id)), need)
+  plan = Plan { needed_by: need.needed_by, can_wait_until: need.can_wait_until, weeks_between }
+  ticked = in_book_order(db, book_id, chapter_ids)
+  wanted = with_dates(db, ticked, plan, need.note, schedule.today(tx.now, zone))
+  add_requests(edit db, tx, wanted.filter(it => not access.has_asked(db, user, it.chapter_id)))
 }
 
 spec fn has_request_after(db: State, last_ticket: Ticket, chapter_id: Text) -> Bool {
@@ -62,15 +64,32 @@ fn in_book_order(db: State, book_id: Text, chapter_ids: [Text]) -> List<Text> {
   found
 }
 
-fn add_requests(edit db: State, tx: Tx, chapter_ids: [Text], need: NeedDetails) {
+data Wanted { chapter_id: Text, need: NeedDetails }
+
+fn with_dates(db: State, chapter_ids: [Text], plan: Plan, note: Note, today: Date) -> List<Wanted> {
+  claim if succeeds {
+    result.size == chapter_ids.size and every i, it in result { it.chapter_id == chapter_ids[i] }
+  }
+
+  undated = NeedDetails { needed_by: none, note }
+  var wanted = List<Wanted>()
+  for turn, chapter_id in chapter_ids {
+    number = access.chapter(db, chapter_id).number
+    wanted.push(Wanted { chapter_id, need: plan.over(undated, turn, number, today) })
+  }
+
+  wanted
+}
+
+fn add_requests(edit db: State, tx: Tx, wanted: [Wanted]) {
   // The chapters get the next tickets, in order.
   claim if succeeds {
-    every i, id in chapter_ids {
-      db.requests.row(old db.last_ticket + 1 + i)?.chapter_id == id
+    every i, it in wanted {
+      db.requests.row(old db.last_ticket + 1 + i)?.chapter_id == it.chapter_id
     }
   }
 
-  for chapter_id in chapter_ids {
+  for Wanted { chapter_id, need } in wanted {
     // Each row is as it was, or else is a new request of this teacher's, with a new ticket.
     invariant db.last_ticket >= old db.last_ticket
     invariant every ticket: Int {
@@ -107,13 +126,51 @@ export query forecast(
   book_id: Text,
   chapter_ids: List<Text>,
 ) -> Forecast {
-  unfinished = in_book_order(db, book_id, chapter_ids)
-    .filter(id => db.chapters.get(id)?.stage is not some(:finished(_)))
+  rows = preview(user, db, now, zone, book_id, chapter_ids, Plan {})
+  last = rows.max_by(it => it.standing.position else 0) else panic("a chapter is ticked")
+  if last.standing.status is :finished {
+    :already_finished
+  } else {
+    :ready_in(last.standing.ready_week)
+  }
+}
 
+// The same for each of the chapters, with a plan's dates. It's refused if reserving would be.
+export query preview(
+  user: User,
+  db: State,
+  now: Now,
+  zone: ServerZone,
+  book_id: Text,
+  chapter_ids: List<Text>,
+  plan: Plan,
+) -> List<PlannedChapter> {
   day = schedule.today(now, zone)
-  added = unfinished.filter(id => not access.has_asked(db, user, id))
-  asks = List.filled_by(added.size, i => Ask(db.last_ticket + 1 + i, added[i], none, day))
-  line = merging.line_up(db, merging.standing(db, day) + asks, day).chapter_ids
-  last = line.last_where(id => unfinished.has(id)) else return :already_finished
-  :ready_in(Schedule(db, line, day).standings.get(last)?.ready_week)
+  wanted = with_dates(db, in_book_order(db, book_id, chapter_ids), plan, "", day)
+  plans.outlook(db, as_reserved(db.last_ticket, user, access.own_requests(db, user), wanted), day)
+}
+
+// A chapter that the teacher already has keeps its request, and the rest get the next tickets.
+fn as_reserved(
+  last_ticket: Ticket,
+  user: User,
+  own: [(Ticket, Request)],
+  wanted: [Wanted],
+) -> List<Proposal> {
+  by_chapter = Map.of(own, entry => (entry.1.chapter_id, entry))
+  var proposals = List<Proposal>(), next_ticket = last_ticket
+  for Wanted { chapter_id, need } in wanted {
+    if by_chapter.get(chapter_id) is some((ticket, request)) {
+      proposals.push(Proposal {
+        ticket,
+        chapter_id,
+        need: NeedDetails(request, access.known_need(user, request)),
+      })
+    } else {
+      next_ticket += 1
+      proposals.push(Proposal { ticket: next_ticket, chapter_id, need })
+    }
+  }
+
+  proposals
 }

@@ -1,21 +1,34 @@
 // The dates and the note that a teacher can add to a request.
 import editing { Draft }
 import icons
+import time { Date }
 import widgets/dialog
 import ../../src/needs { NeedDetails }
 import ../../src/reservations { Reservation }
 import ./layout { DialogButtons, Field, IconButton }
 import ./words
 
-// A note may name a student, so it isn't left on a school's shared computer.
-pub view NeedFields(edit need: Draft<NeedDetails>) {
+// `children` goes beside the dates.
+pub view DateFields(
+  edit needed_by: Draft<Date?>,
+  edit can_wait_until: Draft<Date?>,
+  children: view(),
+) {
   <div class="dates">
-    <Field label="Needed by" type="date" value={edit @need.needed_by}/>
-    <Field label="Can wait until" type="date" value={edit @need.can_wait_until}/>
+    <Field label="Needed by" type="date" value={edit @needed_by}/>
+    <Field label="Can wait until" type="date" value={edit @can_wait_until}/>
+    children()
   </div>
   <p class="muted">
     "A needed-by date doesn't move you up, but you'll see if it's at risk. To let others go first, give a Monday that you can wait until. You keep your seniority."
   </p>
+}
+
+// A note may name a student, so it isn't left on a school's shared computer.
+pub view NeedFields(edit need: Draft<NeedDetails>, children: view()) {
+  <DateFields needed_by={edit @need.needed_by} can_wait_until={edit @need.can_wait_until}>
+    children()
+  </DateFields>
   <Field
     label="Note for the transcriber"
     value={edit @need.note}

@@ -5,9 +5,11 @@ import widgets/dialog
 import widgets/toasts
 import ../../src/books { BookPage }
 import ../../src/needs { NeedDetails }
+import ../../src/plans { Plan, WeeksBetween }
 import ../../src/requests
 import ./layout { DialogButtons }
 import ./need_forms { NeedFields }
+import ./plan_forms { PlanPreview, WeeksField }
 import ./words
 
 pub view ReserveBar(page: BookPage, edit ticked: List<Text>) {
@@ -71,8 +73,16 @@ view ReserveDialog(book_id: Text, chapter_ids: List<Text>, on.close: Bool) {
   // This keeps what was ticked when the dialog opened, though the rows behind it may change.
   var wanted = chapter_ids
   var draft = Draft<NeedDetails>.blank()
+  var weeks: WeeksBetween = 0
+  live plan = Plan {
+    needed_by: @draft.needed_by.value(),
+    can_wait_until: @draft.can_wait_until.value(),
+    weeks_between: @weeks,
+  }
 
-  <dialog.Dialog aria-label="Reserve chapters" on.close={on.close(false)}>
+  live preview = Server.requests.preview(book_id, @wanted, @plan)
+
+  <dialog.Dialog class="planning" aria-label="Reserve chapters" on.close={on.close(false)}>
     <form
       edits={edit @draft}
       key={book_id}
@@ -83,7 +93,11 @@ view ReserveDialog(book_id: Text, chapter_ids: List<Text>, on.close: Bool) {
       }
     >
       <h2>"Anything to add?"</h2>
-      <NeedFields need={edit @draft}/>
+      if @wanted.size > 1 { <p>{words.spacing}</p> }
+      <NeedFields need={edit @draft}>
+        if @wanted.size > 1 { <WeeksField weeks={edit @weeks}/> }
+      </NeedFields>
+      <PlanPreview rows={@preview} failure={@preview.failure}/>
       <DialogButtons accept="Reserve {words.chapters(@wanted.size)}" on.cancel={on.close(false)}/>
     </form>
   </dialog.Dialog>

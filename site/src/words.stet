@@ -42,3 +42,5 @@ pub fn weeks_away(monday: Date, this_week: Date) -> Text {
     else => "In {count} weeks"
   }
 }
+
+pub const spacing = "The dates are for the first chapter. Each one after it gets dates that are later by the weeks between chapters."

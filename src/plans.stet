@@ -1,0 +1,100 @@
+// Dates for several chapters at once, and the weeks that they would lead to.
+import calls
+import fields
+import time { Date }
+import ./access
+import ./contenders { Ask }
+import ./merging
+import ./needs { NeedDetails }
+import ./schedule { Schedule, Standing }
+import ./state { State, Ticket }
+
+pub type WeeksBetween = Int where 0 <= it <= 8, "Enter from 0 to 8 weeks."
+
+// The dates are the first chapter's.
+pub data Plan {
+  needed_by: Date? = none,
+  can_wait_until: Date? = none,
+  weeks_between: WeeksBetween = 0,
+}
+
+// What a request has once it's planned. `turn` is the count of ticked chapters before its own.
+pub fn Plan.over(self, saved: NeedDetails, turn: Size, number: Int, today: Date) -> NeedDetails {
+  spec days = 7 * @weeks_between * turn
+  claim if succeeds {
+    result.may_replace(saved, today) and result.note == saved.note
+  }
+
+  claim if succeeds {
+    is_planned(result.needed_by, @needed_by, days, saved.needed_by)
+  }
+
+  claim if succeeds {
+    is_planned(result.can_wait_until, @can_wait_until, days, saved.can_wait_until)
+  }
+
+  var details = copy saved
+  if @needed_by is some(first) {
+    details.needed_by = weeks_after(first, @weeks_between * turn)
+  }
+
+  if @can_wait_until is some(first) {
+    details.can_wait_until = weeks_after(first, @weeks_between * turn)
+  }
+
+  details.check(saved, number, today)
+  details
+}
+
+// A blank date leaves the request's own.
+spec fn is_planned(date: Date?, first: Date?, days: Int, saved: Date?) -> Bool {
+  given = first else return date == saved
+  date?.day_number() == given.day_number() + days
+}
+
+fn weeks_after(first: Date, weeks: Int) -> Date {
+  first.plus_days(7 * weeks)
+    else fail calls.invalid("Those dates run past the end of the calendar.")
+}
+
+// A request as it would be, once it's saved.
+pub data Proposal { ticket: Ticket, chapter_id: Text, need: NeedDetails }
+
+pub data PlannedChapter {
+  key number: Int,
+  title: Text,
+  needed_by: Date?,
+  can_wait_until: Date?,  // This leaves out one from an earlier week.
+  standing: Standing,
+  may_be_late: Bool,
+}
+
+pub PlannedChapter is fields.Fields
+
+// Where each chapter would stand, if these were saved and nothing else changed.
+pub fn outlook(db: State, proposals: [Proposal], day: Date) -> List<PlannedChapter> {
+  tickets = Set.of(proposals.map(it => it.ticket))
+  var asks = merging.standing(db, day)
+  asks.retain(ask => not tickets.has(ask.ticket))
+  asks += proposals.map(it => Ask(it.ticket, it.chapter_id, it.need.can_wait_until, day))
+  planned = Schedule(db, merging.line_up(db, asks, day).chapter_ids, day)
+  proposals.map(it => PlannedChapter(db, planned, it))
+}
+
+fn PlannedChapter.new(db: State, planned: Schedule, proposal: Proposal) -> PlannedChapter {
+  Proposal { chapter_id, need, .. } = proposal
+  chapter = access.known_chapter(db, chapter_id)
+  standing = planned.standing_of(chapter_id, chapter)
+  PlannedChapter {
+    number: chapter.number,
+    title: chapter.title,
+    needed_by: need.needed_by,
+    can_wait_until: if need.can_wait_until is some(monday) and monday >= planned.day.monday() {
+      monday
+    } else {
+      none
+    },
+    standing,
+    may_be_late: standing.may_miss(need.needed_by, planned.day),
+  }
+}
