@@ -78,12 +78,16 @@ td dialog { text-align: start; white-space: normal }
 /* On a phone, the table pulls each icon button's edges in, as if it were alone in its cell. */
 .chapter-buttons { display: inline-flex; gap: 0.5rem; vertical-align: middle }
 .chapter-buttons > button { margin-inline: 0 }
+.ticked-chapter { display: grid; grid-template-columns: 1.25rem minmax(0, 1fr); align-items: center; gap: 0.6rem }
+.ticked-chapter > div { grid-column: 2 }
 .book-link { color: inherit; text-decoration: none }
 .book-link:hover { text-decoration: underline }
 
 /* Reserving */
 dialog.planning { width: 46rem; max-width: min(46rem, 100vw - 2rem) }
+dialog.planning p { margin-block: 0 }
 .plan-summary { font-weight: 600 }
+td.planned-ready > .badge { margin-inline: 0 }
 td.planned { white-space: normal; overflow-wrap: anywhere }
 .dates { display: grid; grid-template-columns: repeat(auto-fit, minmax(9rem, 1fr)); gap: 1rem }
 .reserve {

@@ -11,6 +11,7 @@ import ./needs { NeedDetails, no_need, set_need }
 import ./estimates { day }
 import ./pace { set_pace }
 import ./people { id_of, invited }
+import ./plans { Plan }
 import ./requests { ask_for, first_book }
 import ./reservations { give_up, reservation }
 import ./line
@@ -33,6 +34,7 @@ test "each route keeps users apart" with scenarios {
     :shared_reply("POST /_calls/line/whole"),
     :shared_input("POST /_calls/requests/reserve", "book_id"),
     :shared_input("POST /_calls/requests/reserve", "chapter_ids"),
+    :shared_input("POST /_calls/plans/save", "can_wait_until"),  // Anyone may pick any Monday.
   ])
 }
 
@@ -83,6 +85,15 @@ test "a teacher can't tell who else asked for a chapter, by when or with what no
     // The test can't make up all of these by itself.
     for id in ids { _ = cy.send(Server.requests.forecast(book_id, [id])) }
     _ = cy.send(Server.requests.forecast(book_id, ids))
+    plan = Plan {
+      needed_by: day("2027-04-05"),
+      can_wait_until: day("2027-04-05"),
+      weeks_between: 1,
+    }
+
+    _ = cy.send(Server.requests.preview(book_id, ids, plan))
+    tickets = [1, 2].map(number => reservation(cy, number).withdrawal.ticket)
+    _ = cy.send(Server.plans.preview(tickets, plan))
     _ = cy.post_call(Server.work.put_back(seen_setback(ids[1], pages_lost: 3)))
   })
 }
@@ -90,11 +101,12 @@ test "a teacher can't tell who else asked for a chapter, by when or with what no
 // Each of these has a function in privacy.stet.
 const proved_queries: [Str] = [
   "account/me", "books/list", "books/one", "copies/list", "copies/unsent_count", "line/whole",
-  "requests/forecast", "requests/preview", "reservations/mine",
+  "plans/preview", "requests/forecast", "requests/preview", "reservations/mine",
 ]
 
 const teachers_mutations: [Str] = [
-  "account/change_password", "needs/update", "requests/reserve", "reservations/withdraw",
+  "account/change_password", "needs/update", "plans/save", "requests/reserve",
+  "reservations/withdraw",
 ]
 
 const visitors_mutations: [Str] = [
@@ -180,7 +192,7 @@ fn set_up_users(name: Str) -> Customer {
 
 // The generated requests are variations on these, so this takes a book through each of its stages.
 fn use_every_feature(admin: TestClient, teacher: TestClient, name: Str) {
-  ids = list_book(admin, "Book {name.size}", [10, 20, 5, 8])
+  ids = list_book(admin, "Book {name.size}", [10, 20, 5, 8, 9])
   book_id = copy (admin.send(Server.books.list()).last() else panic("it was just listed")).id
   teacher.send(Server.requests.reserve(book_id, ids[..2], no_need))
   set_need(teacher, 1, "2027-06-01", "For {name}'s student")
@@ -203,6 +215,11 @@ fn use_every_feature(admin: TestClient, teacher: TestClient, name: Str) {
   _ = admin.send(Server.work.set_progress(ids[1], Edit.of(0, 3)))
   admin.send(Server.work.put_back(seen_setback(ids[1], pages_lost: 3)))
   give_up(teacher, 2)
+
+  tickets = [1, 5].map(number => reservation(teacher, number).withdrawal.ticket)
+  plan = Plan { can_wait_until: day("2027-05-03"), weeks_between: 1 }
+  _ = teacher.send(Server.plans.preview(tickets, plan))
+  teacher.send(Server.plans.save(tickets, plan))
 }
 
 fn correct_and_remove_book(admin: TestClient, name: Str) {

@@ -75,11 +75,15 @@ export mutation update(
     access.known_chapter(db, request.chapter_id).number,
     schedule.today(now, zone),
   )
+  details.save(edit db, user, ticket)
+  details
+}
+
+pub fn NeedDetails.save(self, edit db: State, user: User, ticket: Ticket) {
+  request = access.own_request(db, user, ticket)
   db.requests.put(ticket, Request {
     ..request,
-    need: details.private_to(user.id),
-    can_wait_until: details.can_wait_until,
+    need: @private_to(user.id),
+    can_wait_until: @can_wait_until,
   })
-
-  details
 }

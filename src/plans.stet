@@ -2,12 +2,13 @@
 import calls
 import fields
 import time { Date }
+import server/backend { Now, ServerZone, User }
 import ./access
 import ./contenders { Ask }
 import ./merging
 import ./needs { NeedDetails }
 import ./schedule { Schedule, Standing }
-import ./state { State, Ticket }
+import ./state { Request, State, Ticket }
 
 pub type WeeksBetween = Int where 0 <= it <= 8, "Enter from 0 to 8 weeks."
 
@@ -97,4 +98,73 @@ fn PlannedChapter.new(db: State, planned: Schedule, proposal: Proposal) -> Plann
     standing,
     may_be_late: standing.may_miss(need.needed_by, planned.day),
   }
+}
+
+// ## Planning a teacher's own requests
+
+// What saving would give. It's refused if saving would be, unless that's for want of a date.
+export query preview(
+  user: User,
+  db: State,
+  now: Now,
+  zone: ServerZone,
+  tickets: List<Ticket>,
+  plan: Plan,
+) -> List<PlannedChapter> {
+  day = schedule.today(now, zone)
+  outlook(db, propose(db, user, access.own_requests(db, user), tickets, plan, day), day)
+}
+
+// Each request keeps its ticket, and so its seniority.
+export mutation save(
+  user: User,
+  edit db: State,
+  now: Now,
+  zone: ServerZone,
+  tickets: List<Ticket>,
+  plan: Plan,
+) {
+  if plan.needed_by is none and plan.can_wait_until is none {
+    fail calls.invalid("Give a needed-by date, a Monday or both.")
+  }
+
+  proposals =
+    propose(db, user, access.own_requests(db, user), tickets, plan, schedule.today(now, zone))
+  for proposal in proposals { proposal.need.save(edit db, user, proposal.ticket) }
+}
+
+// The ticked ones among a teacher's `own` requests, in the book's order.
+fn propose(
+  db: State,
+  user: User,
+  own: [(Ticket, Request)],
+  tickets: [Ticket],
+  plan: Plan,
+  today: Date,
+) -> List<Proposal> {
+  if tickets.is_empty() { fail calls.invalid("Tick the chapters to plan.") }
+  ticked = Set.of(tickets)
+  chosen = own
+    .filter(((ticket, _)) => ticked.has(ticket))
+    .map(((ticket, request)) => (ticket, request, access.known_chapter(db, request.chapter_id)))
+    .sorted_by(((_, _, chapter)) => chapter.number)
+  if chosen.size < ticked.size {
+    fail calls.not_found(
+      "One of those isn't among your requests. It may have been withdrawn, so tick them again."
+    )
+  }
+
+  var proposals = List<Proposal>()
+  for turn, (ticket, request, chapter) in chosen {
+    if chapter.book_id != chosen[0].2.book_id { fail calls.invalid("Plan one book at a time.") }
+    if chapter.stage is :finished(_) {
+      fail calls.invalid("Chapter {chapter.number} is finished, so it can't be planned.")
+    }
+
+    saved = NeedDetails(request, access.known_need(user, request))
+    need = plan.over(saved, turn, chapter.number, today)
+    proposals.push(Proposal { ticket, chapter_id: request.chapter_id, need })
+  }
+
+  proposals
 }

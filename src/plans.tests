@@ -1,15 +1,17 @@
 import test_tabs { BrowserTab, css }
-import server/scenarios
-import ./account { joined }
+import server/scenarios { TestClient, wait }
+import ./account { joined, signed_in }
 import ./books { transcriber }
 import ./chapters { list_book, open_book }
 import ./estimates { day }
 import ./main { play }
 import ./pace { set_pace }
 import ./requests
-import ./reservations
+import ./reservations { Reservation, give_up }
+import ./people { set_left }
+import ./needs { set_need }
 import ./waiting { TwoBooks, book_named, let_wait, line_of, reserve_in }
-import ./work { complete }
+import ./work { begin, complete }
 
 with scenarios
 
@@ -103,5 +105,164 @@ test "nothing is reserved if a later chapter's date would be past the calendar's
     expect cy.send(reserving) fails e
       and e.message == "Those dates run past the end of the calendar."
     expect cy.send(Server.reservations.mine()).size == 1
+  })
+}
+
+// ## Under My chapters
+
+fn open_plan(teacher: TestClient) -> BrowserTab {
+  tab = teacher.open_tab("/mine")
+  tab.click("Tick all")
+  tab.click("Plan dates")
+  tab
+}
+
+// In the book's order.
+fn own_list(teacher: TestClient) -> List<Reservation> {
+  teacher.send(Server.reservations.mine()).sorted_by(it => it.name.number)
+}
+
+fn tickets_of(teacher: TestClient) -> List<Int> {
+  own_list(teacher).map(it => it.withdrawal.ticket)
+}
+
+test "a teacher plans a chapter a week, and gets the weeks that she was shown" with test_tabs {
+  play(() => {
+    TwoBooks { tess, ann, bo, .. } = TwoBooks()
+    tab = ann.open_tab("/mine")
+    for number in [3, 1, 4, 2] { tab.click("Plan Biology, chapter {number}") }
+    tab.click("Plan dates")
+    fill_plan(tab, "2027-03-10", "2027-03-01", 1)
+    expect shown(tab, "date") == ["Mar 10", "Mar 17", "Mar 24", "Mar 31"]
+    for column in ["monday", "ready"] {
+      expect shown(tab, column) == ["Mar 1", "Mar 8", "Mar 15", "Mar 22"]
+    }
+
+    expect tab.texts(css(".plan-summary")) == ["This is what saving would give."]
+    expect line_of(bo) == waiting.at_the_start
+
+    tab.click("Save plan")
+    alternating = "B1 A1 (1) B2 A2 (8) B3 A3 (15) B4 A4 (22)"
+    expect line_of(bo) == alternating and not tab.is_checked("Plan Biology, chapter 1")
+    expect tab.texts(css("td.needed time")) == [10, 17, 24, 31].map(it => "Mar {it}, 2027")
+    expect tab.texts(css(".wait")) == [8, 15, 22].map(it => "Can wait until Mar {it}, 2027")
+    set_left(tess, "Ann", true)
+    expect line_of(bo) == "A1 A2 (1) A3 A4 (8) B2 (15)"
+    set_left(tess, "Ann", false)
+    expect line_of(bo) == alternating
+  })
+}
+
+test "a blank date leaves each request's own, and notes and unticked chapters are kept" {
+  play(() => {
+    ann = TwoBooks.with_two_waits().ann
+    set_need(ann, 3, "2027-06-01", "For Mia")
+    var expected = own_list(ann).map(it => it.need)
+    tickets = tickets_of(ann)
+    ann.send(Server.plans.save([tickets[2], tickets[0], tickets[2]], Plan {
+      needed_by: day("2027-03-05"),
+      weeks_between: 8,
+    }))
+
+    expected[0].needed_by = day("2027-03-05")
+    expected[2].needed_by = day("2027-04-30")
+    expect own_list(ann).map(it => it.need) == expected
+
+    ann.send(Server.plans.save(tickets[1..3], Plan { can_wait_until: day("2027-04-05") }))
+    for at in [1, 2] { expected[at].can_wait_until = day("2027-04-05") }
+    expect own_list(ann).map(it => it.need) == expected and tickets_of(ann) == tickets
+  })
+}
+
+test "if one chapter's dates are refused, she's told why, and none is saved" with test_tabs {
+  play(() => {
+    tab = open_plan(TwoBooks.with_two_waits().ann)
+    saved = scenarios.stored_rows("requests")
+    tab.click("Save plan")
+    expect tab.texts(css(".form-error")) == ["Give a needed-by date, a Monday or both."]
+    tab.type("Needed by", "2027-03-05")
+    expect tab.texts(css(".plan-summary")) == [waiting.needed_sooner(3)]
+    tab.click("Save plan")
+    expect tab.texts(css(".form-error")) == [waiting.needed_sooner(3)]
+    expect scenarios.stored_rows("requests") == saved
+  })
+}
+
+test "a plan is refused if one of its chapters was withdrawn or finished meanwhile" with test_tabs {
+  play(() => {
+    TwoBooks { tess, ann, biology, .. } = TwoBooks.with_two_waits()
+    tab = open_plan(ann)
+    fill_plan(tab, "", "2027-04-05", 1)
+    change = each("withdrawn", "reserved again", "finished")
+    if change == "finished" { complete(tess, biology[1]) } else { give_up(ann, 2) }
+    if change == "reserved again" { reserve_in(ann, "Biology", [biology[1]]) }
+    saved = scenarios.stored_rows("requests")
+    wait(each(0s, 10s))
+    tab.click("Save plan")
+    reason = if change == "finished" { "Chapter 2 is finished" } else { "may have been withdrawn" }
+    expect tab.has_text(css(".form-error"), reason) and scenarios.stored_rows("requests") == saved
+  })
+}
+
+test "nobody can plan another teacher's chapters, even along with their own" {
+  play(() => {
+    TwoBooks { tess, ann, cy, .. } = TwoBooks.with_two_waits()
+    (plan, saved) = (Plan { can_wait_until: day("2027-05-03") }, scenarios.stored_rows("requests"))
+    for other in [copy cy, tess, signed_in("admin")] {
+      tickets = tickets_of(other) + tickets_of(ann)[..1]
+      expect other.send(Server.plans.preview(tickets, plan)) fails e and e.kind is :not_found
+      expect other.send(Server.plans.save(tickets, plan)) fails e and e.kind is :not_found
+    }
+
+    expect scenarios.stored_rows("requests") == saved
+  })
+}
+
+test "only the unfinished chapters of one book can be ticked" with test_tabs {
+  play(() => {
+    TwoBooks { tess, ann, biology, algebra, .. } = TwoBooks()
+    reserve_in(ann, "Algebra", [algebra[3]])
+    complete(tess, biology[0])
+    begin(tess, biology[1])
+    tab = ann.open_tab("/mine")
+    expect tab.count(css("input[type=checkbox]")) == 4 and tab.is_disabled("Plan dates")
+    expect not tab.is_visible("Tick all")
+    tab.click("Plan Biology, chapter 3")
+    tab.click("Tick all")
+    expect tab.is_visible("3 chapters of Biology") and tab.is_disabled("Plan Algebra, chapter 4")
+    tab.click("Untick all")
+    tab.click("Plan Algebra, chapter 4")
+    expect tab.is_visible("1 chapter of Algebra")
+
+    saving = Server.plans.save(tickets_of(ann)[1..], Plan { needed_by: day("2027-05-03") })
+    expect ann.send(saving) fails e and e.message == "Plan one book at a time."
+  })
+}
+
+test "four books that were 26 chapters late are all in time, once three teachers can wait" {
+  play(() => {
+    tess = transcriber()
+    set_pace(tess, 55)
+    teachers = ["Ann", "Bo", "Cy", "Di"].map(name => joined(name))
+    for i, teacher in teachers {
+      ids = list_book(tess, "Book {i}", List.filled(18, 25))
+      need = NeedDetails { needed_by: day("2027-03-26"), note: "" }
+      teacher.send(
+        Server.requests.reserve(book_named(teacher, "Book {i}"), ids, need, weeks_between: 2)
+      )
+    }
+
+    before = teachers.flat_map(teacher => own_list(teacher))
+    expect before.size == 72 and before.count(it => it.may_be_late) == 26
+    for teacher in teachers[..3] {
+      teacher.send(Server.plans.save(tickets_of(teacher), Plan {
+        can_wait_until: day("2027-03-01"),
+        weeks_between: 2,
+      }))
+    }
+
+    after = teachers.flat_map(teacher => own_list(teacher))
+    expect after.count(it => it.may_be_late) == 0
+    expect after.map(it => it.need.needed_by) == before.map(it => it.need.needed_by)
   })
 }

@@ -195,6 +195,20 @@ pub fn reserving_preview_hides(
   )
 }
 
+pub fn plan_preview_hides(
+  edit db: State,
+  user: User,
+  secret: Secret,
+  now: Now,
+  zone: ServerZone,
+  tickets: List<Ticket>,
+  plan: Plan,
+) -> ProofOnly<Bool> fails nothing {
+  claim result
+
+  is_hidden(edit db, user, secret, saved => plans.preview(user, saved, now, zone, tickets, plan))
+}
+
 pub fn shelf_hides(edit db: State, user: User, secret: Secret) -> ProofOnly<Bool> fails nothing {
   claim result
 

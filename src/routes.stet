@@ -11,6 +11,7 @@ import ./line
 import ./needs
 import ./pace
 import ./people
+import ./plans
 import ./ready_mail
 import ./requests
 import ./reservations
@@ -35,6 +36,7 @@ pub fn add(edit router: backend.Router) {
   needs.add_routes(edit router)
   pace.add_routes(edit router)
   people.add_routes(edit router)
+  plans.add_routes(edit router)
   requests.add_routes(edit router)
   reservations.add_routes(edit router)
   reset.add_routes(edit router)

@@ -143,7 +143,13 @@ test "typing, the focus and open questions stay, however the line moves" (moves:
     for id in ids[..2] { begin(tess, id) }
     (line, book) = (tess.open_tab("/"), open_book(tess, "Biology"))
     book.click("Edit chapter 25")
+    (planning, ticking) = (
+      tab_after(ann, "/mine", "Plan Biology, chapter 25"),
+      tab_after(ann, "/mine", "Plan Biology, chapter 2"),
+    )
+    planning.click("Plan dates")
     fields = [
+      (planning, Text("Weeks between chapters")),
       (line, Text("Pages done of Biology, chapter 2")),
       (book, Text("Number of pages")),
       (tab_after(ann, "/mine", "Edit Biology, chapter 25"), Text("Note for the transcriber")),
@@ -162,6 +168,7 @@ test "typing, the focus and open questions stay, however the line moves" (moves:
         expect tab.count(field) == 1 and tab.value(field) == "7" and tab.is_focused(field)
       }
 
+      expect ticking.is_checked("Plan Biology, chapter 2")
       for tab in questions { expect tab.count(css("dialog")) == 1 }
     }
   })

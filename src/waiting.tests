@@ -182,8 +182,8 @@ pub fn line_of(client: TestClient) -> Text {
   words.join(" ")
 }
 
-const at_the_start = "B1 B2 (1) B3 B4 (8) A1 A2 (15) A3 A4 (22)"
-pub const with_two_waits = "B1 B2 (1) A1 A2 (8) B3 B4 (15) A3 A4 (22)"
+pub const at_the_start = "B1 B2 (1) B3 B4 (8) A1 A2 (15) A3 A4 (22)"
+const with_two_waits = "B1 B2 (1) A1 A2 (8) B3 B4 (15) A3 A4 (22)"
 
 test "chapters that can wait let others go first until their week, or until that's cleared"
     with test_tabs {

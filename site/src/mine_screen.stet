@@ -8,10 +8,13 @@ import ../../src/reservations { Effect, Reservation }
 import ./layout { Shell }
 import ./cells { NeedCell, drawn_column, ChapterCell, ReadyWeek, StandingBadge }
 import ./need_forms { EditNeedButton }
+import ./plan_forms { PlanBar }
 import ./words
 
 view MineScreen() at "/mine" in Shell {
   live mine = await Server.reservations.mine()
+  var ticked: List<Int> = []
+  live chosen = plan_forms.chosen_among(@mine, @ticked)
 
   <title>"My chapters"</title>
   <header>
@@ -25,8 +28,9 @@ view MineScreen() at "/mine" in Shell {
     <p class="empty">"You haven't reserved any chapters yet."</p>
   } else {
     <MyFigures mine={@mine}/>
-    <ReservationTable mine={@mine}/>
+    <ReservationTable mine={@mine} chosen={@chosen} ticked={edit @ticked}/>
   }
+  <PlanBar mine={@mine} chosen={@chosen} ticked={edit @ticked}/>
 }
 
 view MyFigures(mine: List<Reservation>) {
@@ -44,7 +48,7 @@ view MyFigures(mine: List<Reservation>) {
   </dl>
 }
 
-view ReservationTable(mine: List<Reservation>) {
+view ReservationTable(mine: List<Reservation>, chosen: List<Reservation>, edit ticked: List<Int>) {
   live columns = [
     drawn_column("chapter", "Chapter"),
     drawn_column("ready", "Ready"),
@@ -67,7 +71,7 @@ view ReservationTable(mine: List<Reservation>) {
   <data_table.Table table={@table} label="My chapters">
     view cell(it, field) {
       match field {
-        "chapter" => <ChapterCell name={it.name}/>
+        "chapter" => <TickedChapter reservation={it} chosen={chosen} ticked={edit @ticked}/>
         "ready" if it.sent_at is some(moment) => "Sent {locale.moment_date(moment)}"
         "ready" => <ReadyWeek standing={it.standing}/>
         "needed" => <NeedCell need={it.need} may_be_late={it.may_be_late}/>
@@ -85,6 +89,29 @@ view ReservationTable(mine: List<Reservation>) {
       }
     }
   </data_table.Table>
+}
+
+// Once a chapter is ticked, only the rest of its book can be.
+view TickedChapter(reservation: Reservation, chosen: List<Reservation>, edit ticked: List<Int>) {
+  live ticket = reservation.withdrawal.ticket
+
+  fn tick(is_ticked: Bool) {
+    @ticked = chosen.map(it => it.withdrawal.ticket).filter(other => other != @ticket)
+    if is_ticked { @ticked.push(@ticket) }
+  }
+
+  <div class="ticked-chapter">
+    if reservation.standing.status is not :finished {
+      <input
+        type="checkbox"
+        aria-label="Plan {words.short_name(reservation.name)}"
+        checked={@ticked.has(@ticket)}
+        disabled={chosen.first() is some(first) and first.name.book_id != reservation.name.book_id}
+        on.change={tick(checked)}
+      />
+    }
+    <div><ChapterCell name={reservation.name}/></div>
+  </div>
 }
 
 table consequence(effect: Effect) -> Str {

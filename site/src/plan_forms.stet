@@ -1,16 +1,22 @@
 // Giving several chapters their dates at once.
 import calls { CallError }
+import editing { Draft }
 import locale
 import extra/data_table
-import ../../src/plans { PlannedChapter, WeeksBetween }
+import widgets/dialog
+import widgets/toasts
+import ../../src/plans { Plan, PlannedChapter }
+import ../../src/reservations { Reservation }
 import ./cells { ReadyWeek, drawn_column }
+import ./layout { DialogButtons }
+import ./need_forms { DateFields }
 import ./words
 
-pub view WeeksField(edit weeks: WeeksBetween) {
+pub view WeeksField(...select) {
   <div>
     <label>
       "Weeks between chapters"
-      <select name="weeks_between" value={edit @weeks}>
+      <select ...>
         for count in 0..=8 { <option value="{count}">"{count}"</option> }
       </select>
     </label>
@@ -31,7 +37,14 @@ pub view PlanPreview(rows: List<PlannedChapter>?, failure: CallError?) {
 
   // The old rows stay, dimmed, so that the buttons don't jump at each change.
   live kept = calls.keep_previous(rows)
-  live table = data_table.table(@kept.value, it => "{it.number}", @columns, @query, is_loading: @kept.is_stale, on.query: @query = value)
+  live table = data_table.table(
+    @kept.value,
+    it => "{it.number}",
+    @columns,
+    @query,
+    is_loading: @kept.is_stale,
+    on.query: @query = value,
+  )
 
   <p class="plan-summary" role="status" class.danger={failure is not none}>
     if failure is some(error) {
@@ -60,5 +73,76 @@ pub view PlanPreview(rows: List<PlannedChapter>?, failure: CallError?) {
 }
 
 fn lateness(count: Int) -> Text {
-  if count == 0 { "None is at risk of being late." } else { "{words.chapters(count)} may be late." }
+  if count == 0 { "This is what saving would give." } else { "{words.chapters(count)} may be late." }
+}
+
+// `ticked` has the tickets of a teacher's requests. Any whose chapter is finished no longer counts.
+pub fn chosen_among(mine: [Reservation], ticked: [Int]) -> List<Reservation> {
+  mine.filter(it => it.standing.status is not :finished and ticked.has(it.withdrawal.ticket))
+}
+
+pub view PlanBar(mine: List<Reservation>, chosen: List<Reservation>, edit ticked: List<Int>) {
+  live unfinished = mine.filter(it => it.standing.status is not :finished)
+  live book_id = chosen.first()?.name.book_id else @unfinished.first()?.name.book_id
+  live in_book = @unfinished.filter(it => it.name.book_id == @book_id)
+  live is_book_known = not chosen.is_empty() or @in_book.size == @unfinished.size
+  var is_planning = false
+
+  if not @unfinished.is_empty() {
+    <div class="card reserve">
+      <div role="status">
+        if chosen.first() is some(first) {
+          <h2>"{words.chapters(chosen.size)} of {words.book_title(first.name)}"</h2>
+        } else {
+          <h2>"Tick chapters of one book to plan them"</h2>
+        }
+      </div>
+      <div class="row">
+        if @is_book_known and chosen.size < @in_book.size {
+          <button on.click={@ticked = @in_book.map(it => it.withdrawal.ticket)}>"Tick all"</button>
+        }
+        if not chosen.is_empty() { <button on.click={@ticked.clear()}>"Untick all"</button> }
+        <button class="primary" disabled={chosen.is_empty()} on.click={@is_planning = true}>
+          "Plan dates"
+        </button>
+      </div>
+    </div>
+  }
+  if @is_planning {
+    <PlanDialog
+      tickets={chosen.map(it => it.withdrawal.ticket)}
+      on.close={
+        @is_planning = false
+        if value { @ticked.clear() }
+      }
+    />
+  }
+}
+
+// `on.close` says whether the plan was saved.
+view PlanDialog(tickets: List<Int>, on.close: Bool) {
+  // This keeps what was ticked when the dialog opened, or a withdrawal would shift the later dates.
+  var planned = tickets
+  var draft = Draft.of(Plan {})
+  live preview = Server.plans.preview(@planned, @draft.value() else Plan {})
+
+  <dialog.Dialog class="planning" aria-label="Plan chapters" on.close={on.close(false)}>
+    <form
+      edits={edit @draft}
+      key="plan"
+      on.submit={
+        await Server.plans.save(@planned, form)
+        toasts.show("You've planned {words.chapters(@planned.size)}.", kind: :success)
+        on.close(true)
+      }
+    >
+      <h2>"Plan {words.chapters(@planned.size)}"</h2>
+      <p>"{words.spacing} A blank date leaves each chapter's own."</p>
+      <DateFields needed_by={edit @draft.needed_by} can_wait_until={edit @draft.can_wait_until}>
+        <WeeksField value={edit @draft.weeks_between}/>
+      </DateFields>
+      <PlanPreview rows={@preview} failure={@preview.failure}/>
+      <DialogButtons accept="Save plan" on.cancel={on.close(false)}/>
+    </form>
+  </dialog.Dialog>
 }
