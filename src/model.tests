@@ -39,12 +39,28 @@ pub fn Model.has_asked(self, teacher: Int, chapter: Int) -> Bool {
   @requests_for(chapter).any(it => it.teacher == teacher)
 }
 
-pub fn Model.ask(edit self, teacher: Int, chapters: [Int], needed_by: Int? = none) {
+// The first chapter's dates, and the weeks between chapters.
+pub data ModelPlan { needed_by: Int? = none, monday: Int? = none, weeks: Int = 0 }
+
+// Reserves the chapters, or else plans those that the teacher has. If that's refused, this returns
+// false and changes nothing.
+pub fn Model.plan(edit self, teacher: Int, chapters: [Int], plan: ModelPlan, is_reserving: Bool) -> Bool {
+  var requests = copy @requests, needed_by = plan.needed_by, monday = plan.monday
   for chapter in chapters.sorted() {
-    if not @has_asked(teacher, chapter) {
-      @requests.push(ModelRequest { teacher, chapter, needed_by })
+    at = @requests.find_where(it => it.teacher == teacher and it.chapter == chapter)
+    was = if at is some(own) and not is_reserving { @requests[own] } else { ModelRequest { teacher, chapter } }
+    var changed = copy was
+    if needed_by is some(day) { (changed.needed_by, needed_by) = (day, day + 7 * plan.weeks) }
+    if monday is some(day) { (changed.monday, monday) = (day, day + 7 * plan.weeks) }
+    if not @allows(was, changed) or (@finished.has(chapter) and not is_reserving) { return false }
+    match at {
+      none => requests.push(changed)
+      some(own) => if not is_reserving { requests[own] = changed }
     }
   }
+
+  @requests = requests
+  true
 }
 
 // The request that gives each waiting chapter its place, from the front.
@@ -146,6 +162,6 @@ pub fn Model.effect_of_withdrawing(self, request: ModelRequest) -> Text {
 // The week by which these would all be ready, found by reserving them.
 pub fn Model.forecast(self, teacher: Int, chapters: [Int]) -> Int? {
   var trial = copy self
-  trial.ask(teacher, chapters)
+  _ = trial.plan(teacher, chapters, ModelPlan {}, is_reserving: true)
   chapters.filter_map(chapter => trial.week_of(chapter)).max()
 }

@@ -10,10 +10,11 @@ import ./copies
 import ./estimates { day }
 import ./line { ChapterName, Turn }
 import ./main { play }
-import ./model { Model, ModelChapter, ModelRequest, Outlook }
+import ./model { Model, ModelChapter, ModelPlan, ModelRequest, Outlook }
 import ./needs { NeedDetails }
 import ./pace { set_pace }
 import ./people { set_left }
+import ./plans { Plan, PlannedChapter, WeeksBetween }
 import ./requests { Forecast }
 import ./reservations { Reservation }
 import ./schedule { Standing }
@@ -41,12 +42,16 @@ type WeeksAhead = Int where 0 <= it <= 27
 type WeeksToWait = Int where -1 <= it <= 6  // Last week's Monday is refused.
 type Days = Int where 1 <= it <= 9
 
+type Dates { needed_in: Amount?, wait: WeeksToWait?, weeks: WeeksBetween }
+
 // A u8 picks among the requests, or among the chapters in progress. The step is skipped if there
 // are none, or if it's a teacher's who has left. Any other step that the model refuses is still
 // sent, and the server has to refuse it.
 type Step =
   | ask(Teacher, ChapterIndex)
   | ask_for_book(Teacher, BookIndex, Days)
+  | ask_with_plan(Teacher, BookIndex, Dates)
+  | plan(u8, Dates)
   | withdraw(u8)
   | need(u8, WeeksAhead, Days)
   | let_wait(u8, WeeksToWait?)
@@ -114,9 +119,14 @@ fn is_accepted(call: fn() fails calls.CallError) -> Bool {
 fn Service.take_step(edit self, step: Step) {
   (request_count, started) = (@model.requests.size, copy @model.started)
   match step {
-    :ask(teacher, chapter) => @ask(teacher, [chapter], none)
+    :ask(teacher, chapter) => @ask(teacher, [chapter], ModelPlan {})
     :ask_for_book(teacher, book, days) =>
-      @ask(teacher, chapters_of(book).reversed(), @model.today + days)
+      @ask(teacher, chapters_of(book).reversed(), ModelPlan { needed_by: @model.today + days })
+    :ask_with_plan(teacher, book, dates) =>
+      @ask(teacher, chapters_of(book).reversed(), @plan_from(dates))
+    :plan(pick, dates) => if picked(pick, request_count) is some(at) {
+      @plan(at, @plan_from(dates))
+    }
     :withdraw(pick) => if picked(pick, request_count) is some(at) { @withdraw(at) }
     :need(pick, weeks, days) => if picked(pick, request_count) is some(at) {
       needed_by = @model.today + weeks * 7 + days - 1
@@ -154,7 +164,7 @@ fn chapters_of(book: Int) -> List<Int> {
   List.filled_by(catalog.size, at => Int(at)).filter(at => catalog[at].book == book)
 }
 
-fn Service.ask(edit self, teacher: Int, chapters: [Int], needed_by: Int?) {
+fn Service.ask(edit self, teacher: Int, chapters: [Int], plan: ModelPlan) {
   if @model.left.has(teacher) { return }
   (book_id, ids) = (copy @book_ids[catalog[chapters[0]].book], chapters.map(at => @ids[at]))
   expected: Forecast = if chapters.all(it => @model.finished.has(it)) {
@@ -164,12 +174,59 @@ fn Service.ask(edit self, teacher: Int, chapters: [Int], needed_by: Int?) {
   }
 
   expect @teachers[teacher].send(Server.requests.forecast(book_id, ids)) == expected
-  need = NeedDetails { needed_by: needed_by.map(days => date_of(days)), note: "" }
-  @teachers[teacher].send(Server.requests.reserve(book_id, ids, need))
-  @model.ask(teacher, chapters, needed_by)
+  sent = plan_of(plan)
+  need = NeedDetails { needed_by: sent.needed_by, note: "", can_wait_until: sent.can_wait_until }
+  is_allowed = @model.plan(teacher, chapters, plan, is_reserving: true)
+  client = @teachers[teacher]
+  expect is_allowed == is_accepted(
+    () => @compare_preview(
+      client.send(Server.requests.preview(book_id, ids, sent)),
+      teacher,
+      chapters,
+    )
+  )
+  expect is_allowed == is_accepted(
+    () => client.send(
+      Server.requests.reserve(book_id, ids, need, weeks_between: sent.weeks_between)
+    )
+  )
   for own in @teachers[teacher].send(Server.reservations.mine()) {
     @tickets[(teacher, index_of(own.name))] = own.withdrawal.ticket
   }
+}
+
+fn Service.plan_from(self, dates: Dates) -> ModelPlan {
+  ModelPlan {
+    needed_by: dates.needed_in.map(days => @model.today + days - 2),  // Yesterday is refused.
+    monday: dates.wait.map(weeks => @model.monday() + weeks * 7),
+    weeks: dates.weeks,
+  }
+}
+
+fn plan_of(plan: ModelPlan) -> Plan {
+  Plan {
+    needed_by: plan.needed_by.map(days => date_of(days)),
+    can_wait_until: plan.monday.map(days => date_of(days)),
+    weeks_between: plan.weeks,
+  }
+}
+
+// Plans this request, along with its teacher's other unfinished chapters of that book.
+fn Service.plan(edit self, at: Int, plan: ModelPlan) {
+  ModelRequest { teacher, chapter, .. } = copy @model.requests[at]
+  if @model.left.has(teacher) { return }
+  chapters = chapters_of(catalog[chapter].book)
+    .filter(it => it == chapter or (@model.has_asked(teacher, it) and not @model.finished.has(it)))
+  tickets =
+    chapters.reversed().map(it => @tickets.get((teacher, it)) else panic("it was asked for"))
+  is_allowed = @model.plan(teacher, chapters, plan, is_reserving: false)
+  (client, sent) = (@teachers[teacher], plan_of(plan))
+  expect is_allowed == is_accepted(
+    () => @compare_preview(client.send(Server.plans.preview(tickets, sent)), teacher, chapters)
+  )
+  has_date = plan.needed_by is not none or plan.monday is not none
+  expect is_accepted(() => client.send(Server.plans.save(tickets, sent)))
+    == (is_allowed and has_date)
 }
 
 fn Service.reservation(self, request: ModelRequest) -> Reservation {
@@ -305,6 +362,19 @@ fn Service.pass_days(edit self, days: Int) {
 fn outlook_of(standing: Standing) -> Outlook {
   Standing { status, position, ready_week } = standing
   Outlook { status: status.name, position, week: days_to(ready_week) }
+}
+
+// The model has already saved the plan, and the server hasn't.
+fn Service.compare_preview(self, rows: [PlannedChapter], teacher: Int, chapters: [Int]) {
+  expect rows.map(it => it.number) == chapters.sorted().map(at => catalog[at].number)
+  for i, chapter in chapters.sorted() {
+    request = @model.requests_for(chapter).filter(it => it.teacher == teacher)[0]
+    is_over = request.monday is some(monday) and monday < @model.monday()
+    expect days_to(rows[i].needed_by) == request.needed_by
+    expect days_to(rows[i].can_wait_until) == if is_over { none } else { request.monday }
+    expect outlook_of(rows[i].standing) == @model.outlook(chapter)
+    expect rows[i].may_be_late == @model.may_be_late(request)
+  }
 }
 
 // `teacher` is none for the transcriber.
@@ -470,6 +540,29 @@ test "waiting matches the model, with no pace, over a weekend and once the Monda
       :need(0, 3, 1), :pass_days(5), :begin(4), :ask(1, 1), :take_week_off(1), :put_back(4),
       :leave_or_return(2), :pass_days(9), :need(1, 0, 1), :leave_or_return(2), :restart,
       :withdraw(3), :let_wait(0, none),
+    ]
+  )
+}
+
+test "plans match the model, whether they're saved or refused, with chapters at every stage" {
+  check_steps(
+    busy_opening + [
+      :change_pace(20),
+      :put_back(4),
+      :ask_with_plan(1, 0, Dates { needed_in: 30, wait: 1, weeks: 8 }),
+      :ask_with_plan(2, 1, Dates { needed_in: 9, wait: 2, weeks: 1 }),
+      :ask_with_plan(2, 1, Dates { needed_in: none, wait: 0, weeks: 3 }),
+      :plan(0, Dates { needed_in: 40, wait: none, weeks: 0 }),
+      :plan(1, Dates { needed_in: none, wait: 2, weeks: 0 }),
+      :plan(1, Dates { needed_in: 40, wait: 5, weeks: 2 }),
+      :plan(3, Dates { needed_in: 16, wait: 2, weeks: 1 }),
+      :plan(3, Dates { needed_in: 16, wait: none, weeks: 0 }),
+      :pass_days(9),
+      :pass_days(9),
+      :pass_days(4),
+      :plan(3, Dates { needed_in: 1, wait: none, weeks: 4 }),
+      :plan(3, Dates { needed_in: 2, wait: none, weeks: 4 }),
+      :plan(3, Dates { needed_in: none, wait: none, weeks: 4 }),
     ]
   )
 }

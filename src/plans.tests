@@ -1,3 +1,5 @@
+import calls { Seen }
+import tasks
 import test_tabs { BrowserTab, css }
 import server/scenarios { TestClient, wait }
 import ./account { joined, signed_in }
@@ -264,5 +266,43 @@ test "four books that were 26 chapters late are all in time, once three teachers
     after = teachers.flat_map(teacher => own_list(teacher))
     expect after.count(it => it.may_be_late) == 0
     expect after.map(it => it.need.needed_by) == before.map(it => it.need.needed_by)
+  })
+}
+
+// ## Races and failures
+
+test "if a plan races a withdrawal and another teacher's plan, it's saved whole or not at all" {
+  play(() => {
+    TwoBooks { ann, bo, .. } = TwoBooks()
+    plan = Plan { can_wait_until: day("2027-03-08"), weeks_between: 1 }
+    (anns, bos) =
+      (Server.plans.save(tickets_of(ann), plan), Server.plans.save(tickets_of(bo), plan))
+    withdrawing = Server.reservations.withdraw(Seen.of(own_list(ann)[2].withdrawal))
+    simulate(only: [], () => {
+      statuses = tasks.all(
+        () => ann.post_call(anns).status(),
+        () => ann.post_call(withdrawing).status(),
+        () => bo.post_call(bos).status(),
+      )
+
+      expect statuses is (200, 200, 200) | (404, 200, 200)
+      mondays = ["03-08", "03-15", "03-29"].map(it => if statuses.0 == 200 {
+        some(day("2027-{it}"))
+      } else {
+        none
+      })
+
+      expect own_list(ann).map(it => it.waits_until) == mondays
+      expect own_list(bo).all(it => it.waits_until is not none)
+    })
+  })
+}
+
+test "a plan is saved whole or not at all, even if the server crashes or its disk fails" {
+  play(() => {
+    ann = TwoBooks().ann
+    saving = Server.plans.save(tickets_of(ann), Plan { can_wait_until: day("2027-04-05") })
+    _ = simulate(() => ann.post_call(saving))
+    expect own_list(ann).count(it => it.waits_until is not none) is 0 | 4
   })
 }
