@@ -44,11 +44,22 @@ pub data ModelPlan { needed_by: Int? = none, monday: Int? = none, weeks: Int = 0
 
 // Reserves the chapters, or else plans those that the teacher has. If that's refused, this returns
 // false and changes nothing.
-pub fn Model.plan(edit self, teacher: Int, chapters: [Int], plan: ModelPlan, is_reserving: Bool) -> Bool {
+pub fn Model.plan(
+  edit self,
+  teacher: Int,
+  chapters: [Int],
+  plan: ModelPlan,
+  is_reserving: Bool,
+) -> Bool {
   var requests = copy @requests, needed_by = plan.needed_by, monday = plan.monday
   for chapter in chapters.sorted() {
     at = @requests.find_where(it => it.teacher == teacher and it.chapter == chapter)
-    was = if at is some(own) and not is_reserving { @requests[own] } else { ModelRequest { teacher, chapter } }
+    was = if at is some(own) and not is_reserving {
+      @requests[own]
+    } else {
+      ModelRequest { teacher, chapter }
+    }
+
     var changed = copy was
     if needed_by is some(day) { (changed.needed_by, needed_by) = (day, day + 7 * plan.weeks) }
     if monday is some(day) { (changed.monday, monday) = (day, day + 7 * plan.weeks) }

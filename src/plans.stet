@@ -124,13 +124,32 @@ export mutation save(
   tickets: List<Ticket>,
   plan: Plan,
 ) {
+  // It changes no request but the ticked ones.
+  claim every ticket: Ticket {
+    tickets.has(ticket) or identical(db.requests.row(ticket), (old db).requests.row(ticket))
+  }
+
   if plan.needed_by is none and plan.can_wait_until is none {
     fail calls.invalid("Give a needed-by date, a Monday or both.")
   }
 
   proposals =
     propose(db, user, access.own_requests(db, user), tickets, plan, schedule.today(now, zone))
-  for proposal in proposals { proposal.need.save(edit db, user, proposal.ticket) }
+  for proposal in proposals {
+    // Each row is as it was, or else is a ticked one of this teacher's, with only new dates.
+    invariant every ticket: Ticket {
+      identical(db.requests.row(ticket), (old db).requests.row(ticket))
+        or (tickets.has(ticket)
+          and (old db).requests.row(ticket) is some(was)
+          and db.requests.row(ticket) is some(changed)
+          and was.teacher_id == user.id
+          and changed.teacher_id == user.id
+          and changed.chapter_id == was.chapter_id
+          and changed.made_at == was.made_at)
+    }
+
+    proposal.need.save(edit db, user, proposal.ticket)
+  }
 }
 
 // The ticked ones among a teacher's `own` requests, in the book's order.
@@ -142,6 +161,10 @@ fn propose(
   plan: Plan,
   today: Date,
 ) -> List<Proposal> {
+  claim if succeeds {
+    every proposal in result { tickets.has(proposal.ticket) }
+  }
+
   if tickets.is_empty() { fail calls.invalid("Tick the chapters to plan.") }
   ticked = Set.of(tickets)
   chosen = own

@@ -89,17 +89,7 @@ fn change_secret(edit db: State, user: User, secret: Secret) fails nothing {
   prove every day: Date {
     identical(merging.standing_among(db, earlier, day), merging.standing_among(db, later, day))
   } by {
-    standing_rows_agree(db, earlier, later, day)
-  }
-}
-
-proof fn standing_rows_agree(db: State, a: [(Ticket, Request)], b: [(Ticket, Request)], day: Date) {
-  require a.size == b.size
-  require every i in 0..a.size { a[i].0 == b[i].0 and count_alike(db, a[i].1, b[i].1) }
-  claim identical(merging.standing_among(db, a, day), merging.standing_among(db, b, day))
-
-  if a.size > 0 {
-    standing_rows_agree(db, a[..a.size - 1], b[..b.size - 1], day)
+    merging.standing_rows_agree(db, earlier, later, day)
   }
 }
 

@@ -93,14 +93,6 @@ fn week_numbers(db: State, pages_left: [Pages], day: Date) -> List<Int>? {
   }
 
   room = try capacity(db, day)
-  prove every week: Int {
-    if week >= 0 {
-      room.through(week - 1) == workload.room_before(db, day, week)
-    }
-  } by {
-    rooms_agree(room, db, day, week)
-  }
-
   room.ready_weeks(pages_left)
 }
 
@@ -118,11 +110,34 @@ proof fn rooms_agree(room: Capacity, db: State, day: Date, weeks: Int) {
 // The week in which the first page after that many is done. With no pace, it's this one.
 pub fn opening_week(room: Capacity?, pages_ahead: Int) -> Int {
   require pages_ahead >= 0
+  claim if room is some(known) { known.is_first_week(result, pages_ahead + 1) } else { result == 0 }
 
   if room is some(known) { known.week_for(pages_ahead + 1) } else { 0 }
 }
 
 pub fn capacity(db: State, day: Date) -> Capacity? {
+  claim (result is none) == (db.pace is none)
+  claim if result is some(room) {
+    every week: Int {
+      if week >= 0 {
+        room.through(week - 1) == workload.room_before(db, day, week)
+      }
+    }
+  }
+
+  room = try weekly_capacity(db, day)
+  prove every week: Int {
+    if week >= 0 {
+      room.through(week - 1) == workload.room_before(db, day, week)
+    }
+  } by {
+    rooms_agree(room, db, day, week)
+  }
+
+  room
+}
+
+fn weekly_capacity(db: State, day: Date) -> Capacity? {
   claim (result is none) == (db.pace is none)
   claim if result is some(room) {
     every week: Int {

@@ -51,6 +51,28 @@ pub spec fn begins_in(db: State, today: Date, pages_ahead: Int, week: Int) -> Bo
   if db.pace is none { week == 0 } else { ends_in(db, today, pages_ahead + 1, week) }
 }
 
+// A later place never begins in an earlier week.
+pub proof fn weeks_go_forward(
+  db: State,
+  today: Date,
+  pages: Int,
+  week: Int,
+  more: Int,
+  later: Int,
+) {
+  require pages <= more and begins_in(db, today, pages, week) and begins_in(db, today, more, later)
+  claim week <= later
+
+  if later < week { room_grows(db, today, later + 1, week) }
+}
+
+proof fn room_grows(db: State, today: Date, week: Int, later: Int) {
+  require 0 <= week <= later
+  claim room_before(db, today, week) <= room_before(db, today, later)
+
+  if week < later { room_grows(db, today, week, later - 1) }
+}
+
 // The days from this week's Monday to a request's, or 0 if it has none or that has come.
 pub spec fn days_to_wait(can_wait_until: Date?, today: Date) -> Int {
   until = can_wait_until else return 0

@@ -73,7 +73,11 @@ pub view PlanPreview(rows: List<PlannedChapter>?, failure: CallError?) {
 }
 
 fn lateness(count: Int) -> Text {
-  if count == 0 { "This is what saving would give." } else { "{words.chapters(count)} may be late." }
+  if count == 0 {
+    "This is what saving would give."
+  } else {
+    "{words.chapters(count)} may be late."
+  }
 }
 
 // `ticked` has the tickets of a teacher's requests. Any whose chapter is finished no longer counts.
