@@ -206,6 +206,21 @@ test "a plan is refused if one of its chapters was withdrawn or finished meanwhi
   })
 }
 
+test "chapters are from 0 to 8 weeks apart" {
+  play(() => {
+    ann = TwoBooks().ann
+    statuses = [-1, 0, 8, 9].map(weeks => {
+      plan = `{"needed_by":"2027-05-03","weeks_between":` + "{weeks}}"
+      body = `{"tickets":[1,2],"plan":` + plan + "}"
+      ann.with_header("idempotency-key", "weeks-apart-{weeks}")
+        .post("/_calls/plans/save", body)
+        .status()
+    })
+
+    expect statuses == [400, 200, 200, 400]
+  })
+}
+
 test "nobody can plan another teacher's chapters, even along with their own" {
   play(() => {
     TwoBooks { tess, ann, cy, .. } = TwoBooks.with_two_waits()
@@ -235,6 +250,8 @@ test "only the unfinished chapters of one book can be ticked" with test_tabs {
     tab.click("Untick all")
     tab.click("Plan Algebra, chapter 4")
     expect tab.is_visible("1 chapter of Algebra")
+    tab.click("Plan Algebra, chapter 4")
+    expect tab.is_disabled("Plan dates") and not tab.is_disabled("Plan Biology, chapter 3")
 
     saving = Server.plans.save(tickets_of(ann)[1..], Plan { needed_by: day("2027-05-03") })
     expect ann.send(saving) fails e and e.message == "Plan one book at a time."

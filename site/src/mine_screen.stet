@@ -28,7 +28,11 @@ view MineScreen() at "/mine" in Shell {
     <p class="empty">"You haven't reserved any chapters yet."</p>
   } else {
     <MyFigures mine={@mine}/>
-    <ReservationTable mine={@mine} chosen={@chosen} ticked={edit @ticked}/>
+    <ReservationTable
+      mine={@mine}
+      ticked_book={@chosen.first()?.name.book_id}
+      ticked={edit @ticked}
+    />
   }
   <PlanBar mine={@mine} chosen={@chosen} ticked={edit @ticked}/>
 }
@@ -48,7 +52,7 @@ view MyFigures(mine: List<Reservation>) {
   </dl>
 }
 
-view ReservationTable(mine: List<Reservation>, chosen: List<Reservation>, edit ticked: List<Int>) {
+view ReservationTable(mine: List<Reservation>, ticked_book: Text?, edit ticked: List<Int>) {
   live columns = [
     drawn_column("chapter", "Chapter"),
     drawn_column("ready", "Ready"),
@@ -71,7 +75,11 @@ view ReservationTable(mine: List<Reservation>, chosen: List<Reservation>, edit t
   <data_table.Table table={@table} label="My chapters">
     view cell(it, field) {
       match field {
-        "chapter" => <TickedChapter reservation={it} chosen={chosen} ticked={edit @ticked}/>
+        "chapter" => <TickedChapter
+          reservation={it}
+          ticked_book={ticked_book}
+          ticked={edit @ticked}
+        />
         "ready" if it.sent_at is some(moment) => "Sent {locale.moment_date(moment)}"
         "ready" => <ReadyWeek standing={it.standing}/>
         "needed" => <NeedCell need={it.need} may_be_late={it.may_be_late}/>
@@ -92,12 +100,13 @@ view ReservationTable(mine: List<Reservation>, chosen: List<Reservation>, edit t
 }
 
 // Once a chapter is ticked, only the rest of its book can be.
-view TickedChapter(reservation: Reservation, chosen: List<Reservation>, edit ticked: List<Int>) {
+view TickedChapter(reservation: Reservation, ticked_book: Text?, edit ticked: List<Int>) {
   live ticket = reservation.withdrawal.ticket
 
   fn tick(is_ticked: Bool) {
-    @ticked = chosen.map(it => it.withdrawal.ticket).filter(other => other != @ticket)
-    if is_ticked { @ticked.push(@ticket) }
+    // Any that are left are finished, and could be reopened.
+    if ticked_book is none { @ticked.clear() }
+    if is_ticked { @ticked.push(@ticket) } else { @ticked.retain(other => other != @ticket) }
   }
 
   <div class="ticked-chapter">
@@ -106,7 +115,7 @@ view TickedChapter(reservation: Reservation, chosen: List<Reservation>, edit tic
         type="checkbox"
         aria-label="Plan {words.short_name(reservation.name)}"
         checked={@ticked.has(@ticket)}
-        disabled={chosen.first() is some(first) and first.name.book_id != reservation.name.book_id}
+        disabled={ticked_book is some(id) and id != reservation.name.book_id}
         on.change={tick(checked)}
       />
     }
