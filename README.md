@@ -3,7 +3,7 @@
 A braille service's waiting line. Teachers who need the same chapter share one place, and each keeps only the seniority that they earned.
 
 - **The transcriber** lists textbooks by chapter, sets her weekly pace and holidays, marks chapters started and finished, and ticks off the copies that she sends. Disabling a teacher who has left sets their requests aside, and enabling them brings those back.
-- **Teachers** see the week to expect before they reserve, follow their own dates, withdraw, and get an email when a chapter is ready, reopened or renamed. They see how many others want a chapter, but not who.
+- **Teachers** see the week to expect before they reserve, follow their own dates, withdraw, and get an email when a chapter is ready, reopened or renamed. They can plan a book's dates at once, and let others go first until a Monday without losing their seniority. They see how many others want a chapter, but not who.
 - **An admin** can do all that the transcriber can, and gives out roles. Any admin can demote or disable another.
 
 NOTES.md has the rules and the open questions.
@@ -15,11 +15,11 @@ It's written in Stet, and needs Node 22.15 or later.
 
 Sign in at http://127.0.0.1:8081, add a book, set the pace, and invite people under People. Nobody can join uninvited, and `stet run` prints each invitation's link in place of mailing it. `stet prove` checks the proofs, and `stet test --scripts` runs the tests.
 
-The server is in src/, and the page is in site/. Start reading at src/state.stet for the data and its rules, src/merging.stet for the line's order, src/estimates.stet for the weeks, and src/access.stet for who may see what.
+The server is in src/, and the page is in site/. Start reading at src/state.stet for the data and its rules, src/merging.stet and src/contenders.stet for the line's order, src/estimates.stet for the weeks, src/plans.stet for planning, and src/access.stet for who may see what.
 
 ## What's proved
 For every mutation, including any that's added later (src/state.stet):
-- Nobody makes, changes or withdraws another teacher's request, and a chapter that has a request is never removed. Only a teacher makes one.
+- Nobody makes, changes or withdraws another teacher's request, or changes its Monday, and a chapter that has a request is never removed. Only a teacher makes one.
 - A new request gets a ticket above all that were given out before. A request never changes its teacher, its chapter or when it was made.
 - Only a transcriber or an admin changes the books, the work, the copies or the pace.
 - A new chapter is waiting. A waiting one is only started while it has a request that isn't set aside, and can't be finished without being started. One that's in progress or finished isn't removed, and a finished one never goes straight back to waiting.
@@ -31,24 +31,30 @@ For particular mutations:
 - Starting, saving progress, finishing, putting back and reopening each give that chapter the right stage, and change nothing else about any chapter.
 - Putting a chapter back succeeds just if it's in progress, and the call is right about the pages that it clears and whether it leaves the line. That the page tells her those is only tested.
 - Reserving leaves every earlier request alone. It adds one for each ticked chapter that the teacher hadn't asked for, and for no unticked one. That they go in the book's order is only tested.
+- Editing a request changes no other, and saving a plan changes none that wasn't ticked.
+- The check on new dates refuses just these: a new needed-by date in the past, a day to wait until that isn't a Monday, a new Monday before this week's, and a Monday after the needed-by date. That editing runs it is only tested.
+- The dates that a plan works out for a chapter pass that check, and are the right number of weeks after the first chapter's. A blank date leaves the request's own, and the note is kept. Counting the chapters in the book's order, and saving those dates, are only tested.
 - Withdrawing removes that one request and changes nothing else. It's refused once the copy is sent.
 - Disabling or enabling someone changes no request, chapter or copy, and sets aside or brings back nobody else's requests. These proofs go by the saved list of leavers. That every disabled account is on it, and no enabled one, is only tested.
 
 For the line's order, whatever is saved (src/merging.stet):
 - No chapter has two places. The line has just the chapters that are started, or are waiting and have a request that isn't set aside.
-- Started chapters come first, in the order that they were started, and the rest go by their earliest request that isn't set aside. So a withdrawal or a disabling puts a waiting chapter at its next requester's position, and can't put a started one behind any that's waiting.
+- Started chapters come first, in the order that they were started, so no withdrawal, disabling or Monday can put one behind any that's waiting.
+- Each later place goes to the earliest request that isn't waiting past the week of that place's first page, among those that stand for waiting chapters not yet placed. If all of them are, it goes to the soonest Monday, and the earliest among equals. With no pace, the week is this one.
+- If a request stands and isn't waiting for a later week than this one, each chapter ahead of its own is in progress or has an earlier request that stands.
+- Once a request's Monday has come, the whole line is the same as if it had none.
 
 For the schedule that every screen reads, whatever is saved (src/schedule.stet and src/workload.stet):
 - It has just the chapters in that line, numbered from 1 in its order.
 - Its count of the teachers who want a chapter is the number of requests for it that aren't set aside.
 - Once there's a pace, each gets the first week by whose end it and all ahead of it fit. That counts the pages done, the working days left this week, and each of the 28 weeks that can be planned.
 - That's never a week whose Friday has passed, or one of those weeks that she has taken off.
-- The proof stops at the schedule. Finding today's date, copying positions, weeks and counts into each reply, showing a chapter as finished or unreserved, choosing the line for a forecast, and "may be late" are only tested.
+- The proof stops at the schedule. Finding today's date, copying positions, weeks and counts into each reply, showing a chapter as finished or unreserved, what a teacher is told before withdrawing, showing a Monday until it comes, and "may be late" are only tested. So is choosing the requests for a forecast or a plan's preview, and so that saving gives the weeks that were shown.
 
 For what a teacher can read (src/privacy.stet):
-- No reply or refusal from any of the eight queries that are open to teachers depends on who made someone else's request, on its time, date or note, on anyone else's name or email address, or on which chapters a leaver asked for. They can still tell how many requests stand, and whether any came before theirs. So they can see the line move when someone is disabled or enabled.
+- No reply or refusal from any of the ten queries that are open to teachers depends on who made someone else's request, on its time, needed-by date or note, on anyone else's name or email address, or on which chapters a leaver asked for or could wait for. They can still tell how many requests stand, and whether theirs gave a chapter its place. The order may give away a Monday, but not whose it is. So they can see the line move when someone is disabled or enabled.
 - That doesn't cover how long a reply takes, a panic or a query that's added later, though a test fails until a new one is listed. The replies to mutations, and the text of mail, are only tested.
-- One function alone can look inside a saved date or note, and it does so just for that request's teacher, a transcriber or an admin.
+- One function alone can look inside a saved needed-by date or note, and it does so just for that request's teacher, a transcriber or an admin.
 
 The proofs take Stet's store, sign-in and calendar at their word, and say nothing about a call that panics. They mostly say what a mutation never does, so that a valid one is accepted is tested.
 
@@ -57,17 +63,19 @@ The store refuses a change that would give a teacher two requests for a chapter,
 
 ## What's only tested
 Everything else, including accounts, mail and the whole page.
-- The real server is compared with a plain model (src/model.tests), over generated steps of every kind that touches the line, including teachers who leave and come back. After each one, the test compares the line, each teacher's own list, a book and the copies. It also compares each forecast, and which steps are refused.
+- The real server is compared with a plain model (src/model.tests), over generated steps of every kind that touches the line, including Mondays, plans, and teachers who leave and come back. After each one, the test compares the line, each teacher's own list, a book and the copies. It also compares each forecast and preview, and which steps are refused.
 - One test checks that no reply tells a teacher who else asked, with chapters at every stage and with copies sent.
-- Scenes read back what the screens show, and try stale screens, lost replies, crashes and a clock that's set back. Four try races, each in only about eight orders.
-- Scenes check who gets each email and what it says, also when the relay is slow or down. Two start on data that the release before this one saved (src/old_store).
+- Scenes read back what the screens show, and try stale screens, lost replies, crashes and a clock that's set back. Five try races, each in only about eight orders.
+- Scenes check who gets each email and what it says, also when the relay is slow or down. Three start on data that an earlier release saved (src/old_store).
 - Generated steps on the page check that each press works the first time, and that typing and open questions stay while the line moves.
+- One scene measures a chapter's buttons at a phone's width, so the tests need Chromium.
+- test/size.py, which needs Python 3, gives the built server 4,000 chapters and 120,000 requests, half of which can wait. The line has to answer within a second, at the best of five tries.
 - Generated requests look for a broken rule or a 500. They never get as far as setting a password, which scenes cover, or joining, which is turned off.
 
 The page hasn't been tried with a real screen reader.
 
 ## Stet's parts
-The page uses the starter's look, extra/data_table, dialogs, toasts, icons and avatars. The line isn't a data table, since its order is the point and mustn't be sorted, and its rows hold forms. A book's table has its own checkboxes in place of `selectable`, since a chapter that's already reserved can't be ticked. People keeps the starter's list.
+The page uses the starter's look, extra/data_table, dialogs, toasts, icons and avatars. The line isn't a data table, since its order is the point and mustn't be sorted, and its rows hold forms. A book's table and My chapters have their own checkboxes in place of `selectable`, since some rows can't be ticked: in a book, one that's already reserved, and under My chapters, one that's finished or in another book. People keeps the starter's list.
 
 ## Putting it online
 For a hosting service, run `stet release --verify --target x86_64-linux-gnu` and then `stet deploy docker`, which adds a Dockerfile and out/backup. Ship everything in out/, and give it these settings. `stet doc DEPLOY BACKUPS` has the rest.
@@ -78,4 +86,4 @@ For a hosting service, run `stet release --verify --target x86_64-linux-gnu` and
 - SMTP is the mail relay's HOST:PORT, and SMTP_LOGIN is user:password@HOST if it needs a login. MAIL_FROM is the sender's address, and SITE_URL is where a mail's links lead. Without these nobody can be invited. SMTP=log prints the mail instead.
 - TZ is the service's time zone, such as America/Chicago, which decides what day and week it is.
 
-Each start copies the accounts' addresses, and which are disabled, into the app's own tables. So an upgrade needs no step by hand, but a release from before those tables refuses the data afterward. Back it up first.
+Each start copies the accounts' addresses, and which are disabled, into the app's own tables. So an upgrade needs no step by hand, and existing requests have no Monday. But a release from before those tables, or from before Mondays, may refuse the data afterward. Back it up first.
