@@ -42,13 +42,13 @@ view Requesters(place: Place) {
         <span class="requester">{requester.name}</span>
         <span class="email">{requester.email}</span>
         if requester.has_left { <LeftBadge/> }
-        if requester.waits_until is some(monday) {
-          <span class="need wait">{words.can_wait(monday)}</span>
-        }
         if requester.need.needed_by is some(day) {
           <span class="need">"by {locale.date(day)}"</span>
         }
         if requester.may_be_late { <span class="badge danger">"May be late"</span> }
+        if requester.waits_until is some(monday) {
+          <span class="need wait">{words.can_wait(monday)}</span>
+        }
         if not requester.need.note.is_blank() {
           <span class="need">"“{requester.need.note}”"</span>
         }
