@@ -1,8 +1,7 @@
 # Notes
 
 ## Open questions
-- **Should a plan be able to clear Mondays?** It can't, since a blank date leaves each request's own. A teacher clears them one at a time, or plans them all for this week's Monday, which counts the same.
-- **Should a Monday still show once its chapter is started or finished?** It does, until it comes, though it moves nothing unless the chapter is put back.
+- **Should a switch keep a teacher's seniority?** It doesn't. The ticket doesn't say, its cases come out the same either way, and a request is never backdated or moved to another chapter. So the new chapters are asked for at the time of the switch, and the form tells her so.
 
 ## Rules that must always hold
 Who may see and do what:
@@ -24,9 +23,10 @@ The line:
 - When the teacher whose request gave a chapter its place withdraws or is disabled, it goes where the remaining requests put it. If there are none, it leaves the line.
 - A chapter that has been started keeps its place, whoever withdraws or is disabled. Those in progress are at the front, in the order that they were started or reopened, even if the clock is set back.
 - A chapter goes from waiting to started to finished, and back, one step at a time. Correcting it never changes its stage, and only a finished chapter has a sent copy.
-- Nobody can make, change or withdraw another teacher's request, or make it wait, by disabling them or in any other way. Nor can a chapter be removed from under one, even one that's set aside.
+- Nobody can make, change, switch or withdraw another teacher's request, or make it wait, by disabling them or in any other way. Nor can a chapter be removed from under one, even one that's set aside.
 - A finished chapter is never removed, and nor is its book, or it could be listed and transcribed again.
 - A teacher has at most one request for a chapter.
+- A switch to another book changes all of the ticked chapters or none, and loses none of their dates or notes.
 - A chapter's estimate is the first week by whose end the transcriber can finish it and everything ahead of it. It's never in the past.
 
 ## Other rules that a user would notice
@@ -49,11 +49,16 @@ The line:
 - A week is named by its Monday, in the server's time zone. The pace is spread evenly from Monday to Friday, and only the working days that are left, today included, count toward this week.
 - A chapter in progress counts in full, less the pages that the transcriber has marked done. There are no dates until she has set her pace.
 - A request can have a needed-by date and a note. Neither moves it in the line, and editing them keeps its seniority. A new date can't be in the past.
-- A teacher sets, changes or clears a request's Monday when reserving or later. A new one can't be before this week's. Until it comes, it shows under My chapters, and to the transcriber on the line. After that it's only in the request's Edit form, and doesn't stop other changes.
+- A teacher sets, changes or clears a request's Monday when reserving or later. A new one can't be before this week's. Until it comes, it shows under My chapters, and to the transcriber on the line, even if the chapter is started. A preview shows it through its own week. After that, or while the chapter is finished, it's only in the request's Edit form. One that has gone by doesn't stop other changes.
 - Before withdrawing from a shared waiting chapter, a teacher is told that it may fall back if their request gave it its place, and otherwise that it keeps its place. Neither message says who asked first.
 - A teacher can plan several chapters at once, when reserving them or by ticking their own unfinished chapters of one book under My chapters. They give the first one's needed-by date, its Monday or both, and from 0 to 8 weeks between chapters. Each further ticked chapter, in the book's order, gets dates that many weeks after the one before.
 - Under My chapters, a plan's blank date leaves each request's own, notes are kept, and a plan with neither date is refused. When reserving, a ticked chapter that's finished takes its turn in the dates. So does one that the teacher has reserved meanwhile, though it keeps its own.
 - Before saving a plan, they see each chapter's dates, its week and whether it may be late. If nothing else changes, saving gives just those weeks. If any chapter is refused, or has been withdrawn or finished meanwhile under My chapters, none is saved, and they're told why.
+- A teacher can switch their ticked, unfinished chapters of one book to any other listed book. Each request is withdrawn, and that book's chapter of the same number is reserved with the same needed-by date, Monday and note, even if a date has gone by. The new requests are junior to all earlier ones, and line up in the book's order. No email is sent.
+- An old chapter that's in progress carries on without them. A new one may be at any stage, and if it's finished they're owed a copy. A teacher who has become a transcriber can't switch, since that reserves chapters.
+- Before saving a switch, they see each chapter's old and new title, its dates, the new one's week and whether it may be late. If nothing else changes, saving gives just those weeks.
+- A switch is refused if the other book has no chapter of a ticked number, if they've already reserved that one, or if a ticked chapter was withdrawn or finished meanwhile. They're told why, with the lowest number that's at fault unless one was withdrawn.
+- The buttons of the forms that reserve, plan and switch stay in view while the rest scrolls, on a phone too.
 - A request "may be late" if its date is before the Friday of its chapter's week, or has already passed, until the chapter is finished.
 - This week and the next 27 can each have a pace of their own, including 0 for a week off.
 - Each teacher who wants a chapter gets an email whenever it's finished, and one that it isn't ready after all whenever it's reopened. If either is held up until it's no longer true, it's dropped.
