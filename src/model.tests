@@ -136,6 +136,7 @@ pub fn Model.allows(self, was: ModelRequest, changed: ModelRequest) -> Bool {
 
 // The Monday that the screens show.
 pub fn Model.waits_until(self, request: ModelRequest) -> Int? {
+  if @finished.has(request.chapter) { return none }
   if request.monday is some(monday) and @today < monday { monday } else { none }
 }
 

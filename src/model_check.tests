@@ -369,7 +369,8 @@ fn Service.compare_preview(self, rows: [PlannedChapter], teacher: Int, chapters:
   expect rows.map(it => it.number) == chapters.sorted().map(at => catalog[at].number)
   for i, chapter in chapters.sorted() {
     request = @model.requests_for(chapter).filter(it => it.teacher == teacher)[0]
-    is_over = request.monday is some(monday) and monday < @model.monday()
+    is_over =
+      @model.finished.has(chapter) or (request.monday is some(monday) and monday < @model.monday())
     expect days_to(rows[i].needed_by) == request.needed_by
     expect days_to(rows[i].can_wait_until) == if is_over { none } else { request.monday }
     expect outlook_of(rows[i].standing) == @model.outlook(chapter)

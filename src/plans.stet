@@ -65,7 +65,7 @@ pub data PlannedChapter {
   key number: Int,
   title: Text,
   needed_by: Date?,
-  can_wait_until: Date?,  // This leaves out one from an earlier week.
+  can_wait_until: Date?,  // This leaves out one from an earlier week, or a finished chapter's.
   standing: Standing,
   may_be_late: Bool,
 }
@@ -86,15 +86,14 @@ fn PlannedChapter.new(db: State, planned: Schedule, proposal: Proposal) -> Plann
   Proposal { chapter_id, need, .. } = proposal
   chapter = access.known_chapter(db, chapter_id)
   standing = planned.standing_of(chapter_id, chapter)
+  shows_monday = standing.status is not :finished
+    and need.can_wait_until is some(monday)
+    and monday >= planned.day.monday()
   PlannedChapter {
     number: chapter.number,
     title: chapter.title,
     needed_by: need.needed_by,
-    can_wait_until: if need.can_wait_until is some(monday) and monday >= planned.day.monday() {
-      monday
-    } else {
-      none
-    },
+    can_wait_until: if shows_monday { need.can_wait_until } else { none },
     standing,
     may_be_late: standing.may_miss(need.needed_by, planned.day),
   }

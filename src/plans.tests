@@ -66,7 +66,7 @@ test "each ticked chapter's dates follow the one before, in the book's order" wi
     tab.type("Note for the transcriber", "For Mia")
     expect tab.texts(css("td.planned")) == ["1. Chemistry 1", "3. Chemistry 3", "4. Chemistry 4"]
     expect shown(tab, "date") == ["Mar 19", "Apr 2", "Apr 16"]
-    expect shown(tab, "monday") == ["Mar 15", "Mar 29", "Apr 12"]
+    expect shown(tab, "monday") == ["Mar 15", "", "Apr 12"]  // Chapter 3 is finished.
     expect shown(tab, "ready") == ["Mar 29 May be late", "Now", "Mar 29"]
     expect tab.texts(css(".plan-summary")) == ["1 chapter may be late."]
 

@@ -14,7 +14,7 @@ import ./requests
 import ./reservations { give_up, reservation }
 import ./people { set_left }
 import ./line
-import ./work { complete }
+import ./work { begin, complete }
 
 with scenarios
 
@@ -92,6 +92,25 @@ test "a Monday shows to its teacher and the transcriber until it comes" with tes
     expect waits_shown("Bo", "/") == []
     wait(24h, jumps: 2)
     expect waits_shown("Ann", "/mine") == [] and waits_shown("Tess", "/") == []
+  })
+}
+
+test "a Monday shows on a started chapter, but on a finished one it's only in the Edit form"
+    with test_tabs {
+  play(() => {
+    TwoBooks { tess, ann, biology, .. } = TwoBooks()
+    let_wait(ann, 3, "2027-03-15")
+    begin(tess, biology[2])
+    expect waits_shown("Ann", "/mine") == ["Can wait until Mar 15, 2027"]
+
+    tess.send(Server.work.finish(biology[2]))
+    tab = ann.open_tab("/mine")
+    expect tab.count(css(".wait")) == 0
+    tab.click("Edit Biology, chapter 3")
+    expect tab.value("Can wait until") == "2027-03-15"
+
+    tess.send(Server.work.reopen(biology[2]))
+    expect waits_shown("Ann", "/mine") == ["Can wait until Mar 15, 2027"]
   })
 }
 
