@@ -84,8 +84,22 @@ td dialog { text-align: start; white-space: normal }
 .book-link:hover { text-decoration: underline }
 
 /* Reserving */
-dialog.planning { width: 46rem; max-width: min(46rem, 100vw - 2rem) }
-dialog.planning p { margin-block: 0 }
+dialog.planning { width: 46rem; max-width: min(46rem, 100vw - 2rem); padding: 1.5rem }
+dialog.planning :is(h2, p) { margin-block: 0 }
+/* Only the body scrolls, so the buttons and a refusal stay in view. It reaches the dialog's edges. */
+dialog.planning[open], dialog.planning > form { display: flex; flex-direction: column; min-height: 0 }
+dialog.planning > form { gap: 1.25rem }
+dialog.planning > form > footer { margin-top: 0 }
+.form-body {
+  position: relative;
+  display: grid;
+  grid: auto-flow max-content / minmax(0, 1fr);
+  gap: inherit;
+  min-height: 5rem;
+  margin: -1.5rem -1.5rem -1.25rem;
+  padding: 1.5rem 1.5rem 1.25rem;
+  overflow-y: auto;
+}
 .plan-summary { font-weight: 600 }
 td.planned-ready > .badge { margin-inline: 0 }
 td.planned { white-space: normal; overflow-wrap: anywhere }

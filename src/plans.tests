@@ -1,6 +1,6 @@
 import calls { Seen }
 import tasks
-import test_tabs { BrowserTab, css }
+import test_tabs { BoundingBox, BrowserTab, css }
 import server/scenarios { TestClient, wait }
 import ./account { joined, signed_in }
 import ./books { transcriber }
@@ -283,6 +283,63 @@ test "four books that were 26 chapters late are all in time, once three teachers
     after = teachers.flat_map(teacher => own_list(teacher))
     expect after.count(it => it.may_be_late) == 0
     expect after.map(it => it.need.needed_by) == before.map(it => it.need.needed_by)
+  })
+}
+
+// ## A long preview
+
+// Whether all of it is inside the box.
+fn is_inside(tab: BrowserTab, target: Str, box: BoundingBox) -> Bool {
+  BoundingBox { x, y, width, height } = tab.bounding_box(target)
+  x >= box.x and x + width <= box.x + box.width and y >= box.y and y + height <= box.y + box.height
+}
+
+// The form has just been opened, with 18 chapters, in a window that's 800 high.
+pub fn check_buttons_stay_in_view(tab: BrowserTab, width: Int, accept: Str, fields: [Str]) {
+  (dialog, body) = (tab.bounding_box(css("dialog")), tab.bounding_box(css(".form-body")))
+  expect is_inside(tab, css("dialog"), BoundingBox { x: 0, y: 0, width: F64(width), height: 800 })
+  expect not tab.overflows_horizontally(css(".form-body")) and tab.count(css("td.planned")) == 18
+  rows = List.filled_by(18, at => css(".plan-preview tbody tr:nth-child({at + 1})"))
+  for target in fields.map(field => Text(field)) + rows {
+    for button in [accept, "Cancel"] {
+      expect is_inside(tab, button, dialog) and not tab.bounding_box(button).overlaps(body)
+    }
+
+    tab.scroll_by(css(".form-body"), 0, tab.bounding_box(target).y - body.y - 8)
+    wait(1s)
+    expect is_inside(tab, target, body)
+  }
+}
+
+test "with 18 chapters, the buttons that reserve and plan stay in view, and so does a refusal"
+    with test_tabs {
+  set_time_limit(5m)
+  width = each(1280, 390)
+  play(() => {
+    tess = transcriber()
+    set_pace(tess, 50)
+    _ = list_book(tess, "Biology", List.filled(18, 25))
+    tab = open_book(joined("Ann"), "Biology")
+    tab.resize(width, 800)
+    tab.click("Tick all")
+    tab.click("Reserve")
+    fields: List<Str> = ["Needed by", "Can wait until", "Weeks between chapters"]
+    check_buttons_stay_in_view(
+      tab,
+      width,
+      "Reserve 18 chapters",
+      fields + ["Note for the transcriber"],
+    )
+    tab.click("Reserve 18 chapters")
+
+    tab.visit("/mine")
+    tab.click("Tick all")
+    tab.click("Plan dates")
+    check_buttons_stay_in_view(tab, width, "Save plan", fields)
+    tab.click("Save plan")
+    for target in [css(".form-error"), "Save plan", "Cancel"] {
+      expect is_inside(tab, target, tab.bounding_box(css("dialog")))
+    }
   })
 }
 

@@ -56,7 +56,8 @@ pub view PlanPreview(rows: List<PlannedChapter>?, failure: CallError?) {
     }
   </p>
   if failure is none {
-    <data_table.Table table={@table} label="What saving would give" class="plan-preview">
+    // It takes the focus so that the keys can scroll it, since it has no controls.
+    <data_table.Table table={@table} label="What saving would give" class="plan-preview" tabindex="0">
       view cell(it, field) {
         match field {
           "planned" => "{it.number}. {it.title}"
@@ -140,12 +141,14 @@ view PlanDialog(tickets: List<Int>, on.close: Bool) {
         on.close(true)
       }
     >
-      <h2>"Plan {words.chapters(@planned.size)}"</h2>
-      <p>"{words.spacing} A blank date leaves each chapter's own."</p>
-      <DateFields needed_by={edit @draft.needed_by} can_wait_until={edit @draft.can_wait_until}>
-        <WeeksField value={edit @draft.weeks_between}/>
-      </DateFields>
-      <PlanPreview rows={@preview} failure={@preview.failure}/>
+      <div class="form-body">
+        <h2>"Plan {words.chapters(@planned.size)}"</h2>
+        <p>"{words.spacing} A blank date leaves each chapter's own."</p>
+        <DateFields needed_by={edit @draft.needed_by} can_wait_until={edit @draft.can_wait_until}>
+          <WeeksField value={edit @draft.weeks_between}/>
+        </DateFields>
+        <PlanPreview rows={@preview} failure={@preview.failure}/>
+      </div>
       <DialogButtons accept="Save plan" on.cancel={on.close(false)}/>
     </form>
   </dialog.Dialog>

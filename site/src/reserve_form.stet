@@ -92,12 +92,14 @@ view ReserveDialog(book_id: Text, chapter_ids: List<Text>, on.close: Bool) {
         on.close(true)
       }
     >
-      <h2>"Anything to add?"</h2>
-      if @wanted.size > 1 { <p>{words.spacing}</p> }
-      <NeedFields need={edit @draft}>
-        if @wanted.size > 1 { <WeeksField name="weeks_between" value={edit @weeks}/> }
-      </NeedFields>
-      <PlanPreview rows={@preview} failure={@preview.failure}/>
+      <div class="form-body">
+        <h2>"Anything to add?"</h2>
+        if @wanted.size > 1 { <p>{words.spacing}</p> }
+        <NeedFields need={edit @draft}>
+          if @wanted.size > 1 { <WeeksField name="weeks_between" value={edit @weeks}/> }
+        </NeedFields>
+        <PlanPreview rows={@preview} failure={@preview.failure}/>
+      </div>
       <DialogButtons accept="Reserve {words.chapters(@wanted.size)}" on.cancel={on.close(false)}/>
     </form>
   </dialog.Dialog>
