@@ -19,6 +19,9 @@ import ./roles { Role }
 import ./work { begin, complete, seen_setback }
 import ./books { BookDetails, ListedBook }
 import ./copies
+import ./state { Title }
+import ./switches { tickets_in }
+import ./waiting { book_named, reserve_in }
 
 // This fails if a user can see or change what's another's, or use what's only for staff. It finds
 // each export by itself, so only what's meant to be shared is listed.
@@ -106,7 +109,7 @@ const proved_queries: [Str] = [
 
 const teachers_mutations: [Str] = [
   "account/change_password", "needs/update", "plans/save", "requests/reserve",
-  "reservations/withdraw",
+  "reservations/withdraw", "switches/save",
 ]
 
 const visitors_mutations: [Str] = [
@@ -177,6 +180,7 @@ fn set_up_users(name: Str) -> Customer {
     (invited("clerk-{name}", :transcriber), invited("left-{name}", :transcriber))
   change_invitation(admin, "spare-{name}")
   use_every_feature(admin, user, name)
+  switch_book(admin, user, name)
   correct_and_remove_book(admin, name)
   Customer {
     people: [user],
@@ -193,7 +197,7 @@ fn set_up_users(name: Str) -> Customer {
 // The generated requests are variations on these, so this takes a book through each of its stages.
 fn use_every_feature(admin: TestClient, teacher: TestClient, name: Str) {
   ids = list_book(admin, "Book {name.size}", [10, 20, 5, 8, 9])
-  book_id = copy (admin.send(Server.books.list()).last() else panic("it was just listed")).id
+  book_id = book_named(admin, "Book {name.size}")
   teacher.send(Server.requests.reserve(book_id, ids[..2], no_need))
   set_need(teacher, 1, "2027-06-01", "For {name}'s student")
   set_pace(admin, 10)
@@ -217,13 +221,25 @@ fn use_every_feature(admin: TestClient, teacher: TestClient, name: Str) {
   give_up(teacher, 2)
 
   tickets = [1, 5].map(number => reservation(teacher, number).withdrawal.ticket)
-  plan = Plan { can_wait_until: day("2027-05-03"), weeks_between: 1 }
+
+  // The second user's Mondays are later, so that the first one's places don't depend on them.
+  plan = Plan { can_wait_until: day("2027-02-15").plus_days(14 * name.size), weeks_between: 1 }
   _ = teacher.send(Server.plans.preview(tickets, plan))
   teacher.send(Server.plans.save(tickets, plan))
 }
 
+// The chapters end up finished, since their places in the line would depend on the other user.
+fn switch_book(admin: TestClient, teacher: TestClient, name: Str) {
+  (wrong, right) = (Title("Wrong {name.size}"), Title("Right {name.size}"))
+  reserve_in(teacher, wrong, list_book(admin, wrong, [4]))
+  ids = list_book(admin, right, [6])
+  (tickets, book_id) = (tickets_in(teacher, book_named(teacher, wrong)), book_named(teacher, right))
+  teacher.send(Server.switches.save(tickets, book_id))
+  complete(admin, ids[0])
+}
+
 fn correct_and_remove_book(admin: TestClient, name: Str) {
-  title: state.Title = "Spare {name.size}"
+  title: Title = "Spare {name.size}"
   _ = list_book(admin, title, [4, 6])
   book = admin.send(Server.books.list()).first_where(it => it.details.title == title)
     else panic("it was just listed")

@@ -8,7 +8,7 @@ import ./contenders { Ask }
 import ./merging
 import ./needs { NeedDetails }
 import ./schedule { Schedule, Standing }
-import ./state { Request, State, Ticket }
+import ./state { Chapter, Request, State, Ticket }
 
 pub type WeeksBetween = Int where 0 <= it <= 8, "Enter from 0 to 8 weeks."
 
@@ -151,7 +151,6 @@ export mutation save(
   }
 }
 
-// The ticked ones among a teacher's `own` requests, in the book's order.
 fn propose(
   db: State,
   user: User,
@@ -165,17 +164,7 @@ fn propose(
   }
 
   if tickets.is_empty() { fail calls.invalid("Tick the chapters to plan.") }
-  ticked = Set.of(tickets)
-  chosen = own
-    .filter(((ticket, _)) => ticked.has(ticket))
-    .map(((ticket, request)) => (ticket, request, access.known_chapter(db, request.chapter_id)))
-    .sorted_by(((_, _, chapter)) => chapter.number)
-  if chosen.size < ticked.size {
-    fail calls.not_found(
-      "One of those isn't among your requests. It may have been withdrawn, so tick them again."
-    )
-  }
-
+  chosen = ticked_among(db, own, tickets)
   var proposals = List<Proposal>()
   for turn, (ticket, request, chapter) in chosen {
     if chapter.book_id != chosen[0].2.book_id { fail calls.invalid("Plan one book at a time.") }
@@ -189,4 +178,24 @@ fn propose(
   }
 
   proposals
+}
+
+// The ticked ones among a teacher's `own` requests, in the book's order.
+pub fn ticked_among(
+  db: State,
+  own: [(Ticket, Request)],
+  tickets: [Ticket],
+) -> List<(Ticket, Request, Chapter)> {
+  ticked = Set.of(tickets)
+  chosen = own
+    .filter(((ticket, _)) => ticked.has(ticket))
+    .map(((ticket, request)) => (ticket, request, access.known_chapter(db, request.chapter_id)))
+    .sorted_by(((_, _, chapter)) => chapter.number)
+  if chosen.size < ticked.size {
+    fail calls.not_found(
+      "One of those isn't among your requests. It may have been withdrawn, so tick them again."
+    )
+  }
+
+  chosen
 }

@@ -17,6 +17,7 @@ import ./requests
 import ./reservations
 import ./reset
 import ./state { database }
+import ./switches
 import ./work
 
 // To keep one user from filling the server, add `calls_per_tenant` (`stet doc OVERLOAD`).
@@ -40,6 +41,7 @@ pub fn add(edit router: backend.Router) {
   requests.add_routes(edit router)
   reservations.add_routes(edit router)
   reset.add_routes(edit router)
+  switches.add_routes(edit router)
   work.add_routes(edit router)
   backend.add_sign_out(edit router, database)
   router.background(() => account_mail.send_codes(database))

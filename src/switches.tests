@@ -1,0 +1,221 @@
+import server/scenarios { TestClient, checkpoint, wait }
+import ./account { joined, signed_in }
+import ./books { BookDetails, transcriber }
+import ./chapters { ChapterDetails, list_book }
+import ./copies
+import ./estimates { day }
+import ./line
+import ./main { play }
+import ./needs { NeedDetails, no_need }
+import ./pace { set_pace }
+import ./people { id_of }
+import ./ready_mail { mail_counts }
+import ./requests
+import ./reservations { give_up }
+import ./waiting { book_named, let_wait, reserve_in }
+import ./work { begin, complete }
+
+with scenarios
+
+// A listed edition of Biology, and its chapters' ids.
+data Edition { id: Text, chapters: List<Text> }
+
+// Its chapters are called "{name} 1" and so on.
+fn Edition.new(tess: TestClient, edition: state.Edition, name: Str, page_counts: [Int]) -> Edition {
+  id = tess.send(Server.books.add(BookDetails { title: "Biology", edition }))
+  for i, pages in page_counts {
+    details = ChapterDetails { number: i + 1, title: "{name} {i + 1}", pages }
+    tess.send(Server.chapters.add(id, details))
+  }
+
+  Edition { id, chapters: tess.send(Server.books.one(id)).chapters.map(row => row.chapter.id) }
+}
+
+fn Edition.reserve(self, teacher: TestClient, number: Int) {
+  teacher.send(Server.requests.reserve(@id, [@chapters[number - 1]], no_need))
+}
+
+// It's Monday, March 1, and the pace is 50. Bo reserves Algebra 1 and 2. Then Ann reserves Old 1 to
+// 4, which are the third edition's, with weekly dates and a note. New 1 to 4 are the fourth's.
+data Editions {
+  tess: TestClient,
+  ann: TestClient,
+  bo: TestClient,
+  cy: TestClient,
+  third: Edition,
+  fourth: Edition,
+}
+
+// `with_cy` has Cy reserve Old 2 and then New 1, after Bo and before Ann.
+fn Editions.new(with_cy: Bool = false) -> Editions {
+  (tess, ann, bo, cy) = (transcriber(), joined("Ann"), joined("Bo"), joined("Cy"))
+  set_pace(tess, 50)
+  reserve_in(bo, "Algebra", list_book(tess, "Algebra", [25, 25]))
+  third = Edition(tess, "3rd", "Old", [25, 25, 25, 25])
+  fourth = Edition(tess, "4th", "New", [50, 50, 50, 60])
+  if with_cy {
+    third.reserve(cy, 2)
+    fourth.reserve(cy, 1)
+  }
+
+  need = NeedDetails { needed_by: day("2027-03-12"), note: "For Mia" }
+  ann.send(Server.requests.reserve(third.id, third.chapters, need, weeks_between: 1))
+  Editions { tess, ann, bo, cy, third, fourth }
+}
+
+// In the book's order.
+pub fn tickets_in(teacher: TestClient, book_id: Text) -> List<Int> {
+  own = teacher.send(Server.reservations.mine()).filter(it => it.name.book_id == book_id)
+  own.sorted_by(it => it.name.number).map(it => it.withdrawal.ticket)
+}
+
+fn Editions.switch_all(self) {
+  @ann.send(Server.switches.save(tickets_in(@ann, @third.id), @fourth.id))
+}
+
+// Each chapter's title, and the month and day of its week.
+fn Editions.weeks(self) -> List<Text> {
+  @tess.send(Server.line.whole()).places.map(it => {
+    monday = it.standing.ready_week else panic("there's a pace")
+    "{it.name.title} {monday.month}/{monday.day}"
+  })
+}
+
+const algebra_first: List<Text> = ["Algebra 1 3/1", "Algebra 2 3/1"]
+
+// ## What a switch does
+
+test "only the ticked chapters are switched, in the book's order" {
+  play(() => {
+    cast = Editions()
+    tickets = tickets_in(cast.ann, cast.third.id)
+    cast.ann.send(Server.switches.save([tickets[3], tickets[2], tickets[3]], cast.fourth.id))
+    expect cast.weeks() == algebra_first + ["Old 1 3/8", "Old 2 3/8", "New 3 3/15", "New 4 3/29"]
+    expect tickets_in(cast.ann, cast.third.id) == tickets[..2]
+    expect not cast.ann.send(Server.reservations.mine()).any(it => it.may_be_late)
+  })
+}
+
+test "another teacher keeps an old chapter, and shares a new one" {
+  play(() => {
+    cast = Editions(with_cy: true)
+    cast.switch_all()
+    expect cast.weeks()
+      == algebra_first + ["Old 2 3/8", "New 1 3/15", "New 2 3/22", "New 3 3/29", "New 4 4/5"]
+    expect cast.bo.send(Server.line.whole()).places[2..4].map(it => it.teacher_count) == [1, 2]
+  })
+}
+
+test "she's owed a copy of a new chapter that's finished, and gets no mail" {
+  play(() => {
+    cast = Editions(with_cy: true)
+    complete(cast.tess, cast.fourth.chapters[0])
+    wait(1m)
+    since = checkpoint()
+    cast.switch_all()
+    expect cast.weeks() == algebra_first + ["Old 2 3/8", "New 2 3/15", "New 3 3/22", "New 4 3/29"]
+    owed = cast.tess.send(Server.copies.list()).map(it => "{it.name.title} for {it.teacher}")
+    expect owed == ["New 1 for Cy", "New 1 for Ann"] and mail_counts(since) == [0, 0, 0]
+  })
+}
+
+test "an old chapter that's in progress carries on without her" {
+  play(() => {
+    cast = Editions()
+    begin(cast.tess, cast.third.chapters[0])
+    since = checkpoint()
+    cast.switch_all()
+    expect cast.weeks() == [
+      "Old 1 3/1", "Algebra 1 3/1", "Algebra 2 3/8", "New 1 3/15", "New 2 3/22", "New 3 3/29",
+      "New 4 4/5",
+    ]
+    first = copy cast.tess.send(Server.line.whole()).places[0]
+    expect first.standing.status is :started and first.teacher_count == 0
+    cast.tess.send(Server.work.finish(cast.third.chapters[0]))
+    expect mail_counts(since) == [0, 0, 0] and cast.tess.send(Server.copies.list()).is_empty()
+  })
+}
+
+test "her dates and notes are kept, even those that have gone by" {
+  play(() => {
+    var cast = Editions()
+    let_wait(cast.ann, 4, "2027-03-29")
+    let_wait(cast.ann, 2, "2027-03-08")
+    needs = cast.ann.send(Server.reservations.mine()).map(it => it.need)
+    wait(24h * 14, jumps: 2)
+    (cast.tess, cast.ann) = (signed_in("Tess"), signed_in("Ann"))
+    cast.switch_all()
+    expect cast.weeks()[2..] == ["New 1 3/22", "New 2 3/29", "New 3 4/5", "New 4 4/19"]
+    mine = cast.ann.send(Server.reservations.mine())
+    expect mine.map(it => it.need) == needs and mine.all(it => it.may_be_late)
+    expect mine[0].need.needed_by == day("2027-03-12") and mine[3].waits_until == day("2027-03-29")
+  })
+}
+
+test "a switch passes nobody who asked before it" {
+  play(() => {
+    cast = Editions()
+    reserve_in(cast.cy, "Chemistry", list_book(cast.tess, "Chemistry", [50]))
+    cast.switch_all()
+    expect cast.weeks()[2..4] == ["Chemistry 1 3/8", "New 1 3/15"]
+  })
+}
+
+// ## Refusals
+
+// Why a switch is refused. It has to change nothing.
+fn refusal(client: TestClient, tickets: List<Int>, book_id: Text) -> Text {
+  saved = scenarios.stored_rows("requests")
+  client.send(Server.switches.save(tickets, book_id)) catch e {
+    expect scenarios.stored_rows("requests") == saved
+    return "{e.message}"
+  }
+
+  panic("it wasn't refused")
+}
+
+const not_hers =
+  "One of those isn't among your requests. It may have been withdrawn, so tick them again."
+
+test "a switch is refused if the book lacks a chapter, or she has it, or one has changed" {
+  play(() => {
+    Editions { tess, ann, third, fourth, .. } = Editions()
+    (tickets, algebra) = (tickets_in(ann, third.id), book_named(ann, "Algebra"))
+    expect refusal(ann, tickets, algebra) == "Algebra has no chapter 3."
+    expect refusal(ann, tickets, third.id) == "You've already reserved chapter 1 of Biology (3rd)."
+    expect refusal(ann, tickets, "gone") == "That book is no longer listed."
+    expect refusal(ann, [], fourth.id) == "Tick the chapters to switch."
+
+    complete(tess, third.chapters[2])
+    expect refusal(ann, tickets, fourth.id) == "Chapter 3 is finished, so it can't be switched."
+    fourth.reserve(ann, 2)
+    expect refusal(ann, tickets, fourth.id) == "You've already reserved chapter 2 of Biology (4th)."
+    expect refusal(ann, tickets[..2] + tickets_in(ann, fourth.id), algebra)
+      == "Switch one book at a time."
+    give_up(ann, 4)
+    expect refusal(ann, [tickets[0], tickets[3]], fourth.id) == not_hers
+  })
+}
+
+test "nobody can switch another teacher's chapters, even along with their own" {
+  play(() => {
+    Editions { tess, ann, bo, cy, third, fourth } = Editions(with_cy: true)
+    tickets = tickets_in(ann, third.id)
+    expect refusal(bo, tickets, fourth.id) == not_hers
+    expect refusal(cy, tickets_in(cy, third.id) + tickets[2..], fourth.id) == not_hers
+    for staff in [tess, signed_in("admin")] {
+      expect refusal(staff, tickets, fourth.id) == "Only teachers can reserve chapters."
+    }
+  })
+}
+
+test "a teacher who has become a transcriber can't switch" {
+  play(() => {
+    Editions { third, fourth, .. } = Editions()
+    admin = signed_in("admin")
+    admin.send(Server.people.set_role(id_of(admin, "Ann"), :transcriber))
+    ann = signed_in("Ann")
+    expect refusal(ann, tickets_in(ann, third.id), fourth.id)
+      == "Only teachers can reserve chapters."
+  })
+}
