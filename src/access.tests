@@ -97,6 +97,8 @@ test "a teacher can't tell who else asked for a chapter, by when or with what no
     _ = cy.send(Server.requests.preview(book_id, ids, plan))
     tickets = [1, 2].map(number => reservation(cy, number).withdrawal.ticket)
     _ = cy.send(Server.plans.preview(tickets, plan))
+    _ = list_book(admin, "Chemistry", [5, 5])
+    _ = cy.send(Server.switches.preview(tickets, book_named(cy, "Chemistry")))
     _ = cy.post_call(Server.work.put_back(seen_setback(ids[1], pages_lost: 3)))
   })
 }
@@ -104,7 +106,7 @@ test "a teacher can't tell who else asked for a chapter, by when or with what no
 // Each of these has a function in privacy.stet.
 const proved_queries: [Str] = [
   "account/me", "books/list", "books/one", "copies/list", "copies/unsent_count", "line/whole",
-  "plans/preview", "requests/forecast", "requests/preview", "reservations/mine",
+  "plans/preview", "requests/forecast", "requests/preview", "reservations/mine", "switches/preview",
 ]
 
 const teachers_mutations: [Str] = [
@@ -234,6 +236,7 @@ fn switch_book(admin: TestClient, teacher: TestClient, name: Str) {
   reserve_in(teacher, wrong, list_book(admin, wrong, [4]))
   ids = list_book(admin, right, [6])
   (tickets, book_id) = (tickets_in(teacher, book_named(teacher, wrong)), book_named(teacher, right))
+  _ = teacher.send(Server.switches.preview(tickets, book_id))
   teacher.send(Server.switches.save(tickets, book_id))
   complete(admin, ids[0])
 }

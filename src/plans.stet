@@ -64,6 +64,7 @@ pub data Proposal { ticket: Ticket, chapter_id: Text, need: NeedDetails }
 pub data PlannedChapter {
   key number: Int,
   title: Text,
+  old_title: Text? = none,  // that of the chapter which it replaces, in a switch
   needed_by: Date?,
   can_wait_until: Date?,  // This leaves out one from an earlier week, or a finished chapter's.
   standing: Standing,
@@ -72,9 +73,9 @@ pub data PlannedChapter {
 
 pub PlannedChapter is fields.Fields
 
-// Where each chapter would stand, if these were saved and nothing else changed.
-pub fn outlook(db: State, proposals: [Proposal], day: Date) -> List<PlannedChapter> {
-  tickets = Set.of(proposals.map(it => it.ticket))
+// Where each chapter would stand, if these were saved, `withdrawn` went, and nothing else changed.
+pub fn outlook(db: State, proposals: [Proposal], day: Date, withdrawn: [Ticket] = []) -> List<PlannedChapter> {
+  tickets = Set.of(proposals.map(it => it.ticket) + withdrawn)
   var asks = merging.standing(db, day)
   asks.retain(ask => not tickets.has(ask.ticket))
   asks += proposals.map(it => Ask(it.ticket, it.chapter_id, it.need.can_wait_until, day))

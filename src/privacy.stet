@@ -17,6 +17,7 @@ import ./requests
 import ./reservations
 import ./roles { Role }
 import ./state { Request, State, Ticket, UserName }
+import ./switches
 
 // A name and an address to give someone, and a request to put in place of one that counts alike.
 pub data Secret { user_id: Text, name: UserName, email: Text, ticket: Ticket, request: Request }
@@ -197,6 +198,20 @@ pub fn plan_preview_hides(
   claim result
 
   is_hidden(edit db, user, secret, saved => plans.preview(user, saved, now, zone, tickets, plan))
+}
+
+pub fn switch_preview_hides(
+  edit db: State,
+  user: User,
+  secret: Secret,
+  now: Now,
+  zone: ServerZone,
+  tickets: List<Ticket>,
+  book_id: Text,
+) -> ProofOnly<Bool> fails nothing {
+  claim result
+
+  is_hidden(edit db, user, secret, saved => switches.preview(user, saved, now, zone, tickets, book_id))
 }
 
 pub fn shelf_hides(edit db: State, user: User, secret: Secret) -> ProofOnly<Bool> fails nothing {

@@ -1,14 +1,41 @@
 // Switching a teacher's chapters to another book, such as a new edition. Each request is withdrawn
 // and a new one is made, since seniority is only earned for the chapter that was asked for.
 import calls
-import server/backend { Tx, User }
+import server/backend { Now, ServerZone, Tx, User }
 import ../share/titles
 import ./access
-import ./plans
+import ./needs { NeedDetails }
+import ./plans { PlannedChapter, Proposal }
+import ./schedule
 import ./state { Request, State, Ticket }
 
 // A ticked request, and the chapter that's to be asked for instead.
-data Swap { ticket: Ticket, request: Request, chapter_id: Text }
+data Swap { ticket: Ticket, request: Request, old_title: Text, chapter_id: Text }
+
+// What saving would give. It's refused if saving would be.
+export query preview(
+  user: User,
+  db: State,
+  now: Now,
+  zone: ServerZone,
+  tickets: List<Ticket>,
+  book_id: Text,
+) -> List<PlannedChapter> {
+  swaps = match_up(db, user, access.own_requests(db, user), tickets, book_id)
+  proposals = as_switched(db.last_ticket, user, swaps)
+  rows = plans.outlook(db, proposals, schedule.today(now, zone), withdrawn: tickets)
+  List.filled_by(rows.size, at => PlannedChapter { ..rows[at], old_title: swaps[at].old_title })
+}
+
+fn as_switched(last_ticket: Ticket, user: User, swaps: [Swap]) -> List<Proposal> {
+  var proposals = List<Proposal>()
+  for turn, Swap { request, chapter_id, .. } in swaps {
+    need = NeedDetails(request, access.known_need(user, request))
+    proposals.push(Proposal { ticket: last_ticket + 1 + turn, chapter_id, need })
+  }
+
+  proposals
+}
 
 export mutation save(
   user: User,
@@ -18,7 +45,7 @@ export mutation save(
   book_id: Text,
 ) {
   swaps = match_up(db, user, access.own_requests(db, user), tickets, book_id)
-  for Swap { ticket, request, chapter_id } in swaps {
+  for Swap { ticket, request, chapter_id, .. } in swaps {
     db.requests.remove(ticket)
     db.last_ticket += 1
     db.requests.insert(db.last_ticket, Request { ..request, chapter_id, made_at: tx.now })
@@ -54,7 +81,7 @@ fn match_up(
       fail calls.invalid("You've already reserved chapter {number} of {title}.")
     }
 
-    swaps.push(Swap { ticket, request, chapter_id })
+    swaps.push(Swap { ticket, request, old_title: chapter.title, chapter_id })
   }
 
   swaps

@@ -69,9 +69,21 @@ pub fn tickets_in(teacher: TestClient, book_id: Text) -> List<Int> {
   own.sorted_by(it => it.name.number).map(it => it.withdrawal.ticket)
 }
 
-fn Editions.switch_all(self) {
-  @ann.send(Server.switches.save(tickets_in(@ann, @third.id), @fourth.id))
+// Switches these to the fourth edition, which has to give what Ann was shown first.
+fn Editions.switch(self, tickets: List<Int>) {
+  shown = @ann.send(Server.switches.preview(tickets, @fourth.id))
+  @ann.send(Server.switches.save(tickets, @fourth.id))
+  saved = @ann.send(Server.reservations.mine())
+    .filter(it => it.name.book_id == @fourth.id)
+    .sorted_by(it => it.name.number)
+  expect shown.map(it => (it.title, it.needed_by, it.can_wait_until, it.standing, it.may_be_late))
+    == saved.map(
+      it => (it.name.title, it.need.needed_by, it.waits_until, it.standing, it.may_be_late)
+    )
+  expect shown.all(it => it.old_title == "Old {it.number}")
 }
+
+fn Editions.switch_all(self) { @switch(tickets_in(@ann, @third.id)) }
 
 // Each chapter's title, and the month and day of its week.
 fn Editions.weeks(self) -> List<Text> {
@@ -89,7 +101,7 @@ test "only the ticked chapters are switched, in the book's order" {
   play(() => {
     cast = Editions()
     tickets = tickets_in(cast.ann, cast.third.id)
-    cast.ann.send(Server.switches.save([tickets[3], tickets[2], tickets[3]], cast.fourth.id))
+    cast.switch([tickets[3], tickets[2], tickets[3]])
     expect cast.weeks() == algebra_first + ["Old 1 3/8", "Old 2 3/8", "New 3 3/15", "New 4 3/29"]
     expect tickets_in(cast.ann, cast.third.id) == tickets[..2]
     expect not cast.ann.send(Server.reservations.mine()).any(it => it.may_be_late)
@@ -163,11 +175,13 @@ test "a switch passes nobody who asked before it" {
 
 // ## Refusals
 
-// Why a switch is refused. It has to change nothing.
+// Why a switch is refused. It has to change nothing, and its preview has to say the same.
 fn refusal(client: TestClient, tickets: List<Int>, book_id: Text) -> Text {
   saved = scenarios.stored_rows("requests")
   client.send(Server.switches.save(tickets, book_id)) catch e {
     expect scenarios.stored_rows("requests") == saved
+    expect client.send(Server.switches.preview(tickets, book_id)) fails shown
+      and shown.message == e.message
     return "{e.message}"
   }
 
