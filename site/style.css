@@ -100,9 +100,11 @@ dialog.planning > form > footer { margin-top: 0 }
   padding: 1.5rem 1.5rem 1.25rem;
   overflow-y: auto;
 }
+.book-field input { width: 100% }
 .plan-summary { font-weight: 600 }
 td.planned-ready > .badge { margin-inline: 0 }
 td.planned { white-space: normal; overflow-wrap: anywhere }
+td.planned small { display: block; font-weight: 400 }
 .dates { display: grid; grid-template-columns: repeat(auto-fit, minmax(9rem, 1fr)); gap: 1rem }
 .reserve {
   position: sticky;
@@ -121,7 +123,7 @@ td.planned { white-space: normal; overflow-wrap: anywhere }
 .reserve > [role=status] p { margin: 0 }
 
 /* The bar mustn't cover a checkbox that the keyboard has reached. */
-:root:has(.reserve) { scroll-padding-bottom: 12rem }
+:root:has(.reserve) { scroll-padding-bottom: 15rem }
 
 /* The line */
 .stats { padding-bottom: 1rem }

@@ -74,7 +74,12 @@ pub data PlannedChapter {
 pub PlannedChapter is fields.Fields
 
 // Where each chapter would stand, if these were saved, `withdrawn` went, and nothing else changed.
-pub fn outlook(db: State, proposals: [Proposal], day: Date, withdrawn: [Ticket] = []) -> List<PlannedChapter> {
+pub fn outlook(
+  db: State,
+  proposals: [Proposal],
+  day: Date,
+  withdrawn: [Ticket] = [],
+) -> List<PlannedChapter> {
   tickets = Set.of(proposals.map(it => it.ticket) + withdrawn)
   var asks = merging.standing(db, day)
   asks.retain(ask => not tickets.has(ask.ticket))

@@ -24,7 +24,7 @@ fn fill_plan(tab: BrowserTab, needed_by: Str, monday: Str, weeks: Int) {
 }
 
 // One column of what's shown before saving.
-fn shown(tab: BrowserTab, column: Str) -> List<Text> {
+pub fn shown(tab: BrowserTab, column: Str) -> List<Text> {
   tab.texts(css("td.planned-{column}"))
     .map(text => text.replace(", 2027", "").replace("Week of ", ""))
 }

@@ -211,7 +211,12 @@ pub fn switch_preview_hides(
 ) -> ProofOnly<Bool> fails nothing {
   claim result
 
-  is_hidden(edit db, user, secret, saved => switches.preview(user, saved, now, zone, tickets, book_id))
+  is_hidden(
+    edit db,
+    user,
+    secret,
+    saved => switches.preview(user, saved, now, zone, tickets, book_id),
+  )
 }
 
 pub fn shelf_hides(edit db: State, user: User, secret: Secret) -> ProofOnly<Bool> fails nothing {

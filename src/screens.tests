@@ -148,7 +148,10 @@ test "typing, the focus and open questions stay, however the line moves" (moves:
       tab_after(ann, "/mine", "Plan Biology, chapter 2"),
     )
     planning.click("Plan dates")
+    switching = tab_after(ann, "/mine", "Plan Biology, chapter 25")
+    switching.click("Switch book")
     fields = [
+      (switching, Text("Switch to")),
       (planning, Text("Weeks between chapters")),
       (line, Text("Pages done of Biology, chapter 2")),
       (book, Text("Number of pages")),

@@ -76,9 +76,9 @@ fn match_up(
     }
 
     (chapter_id, _) = db.chapters.find(it => it.number, (book_id, number))
-      else fail calls.invalid("{title} has no chapter {number}.")
+      else fail calls.invalid("{title} has no chapter {number}.", field: "book_id")
     if reserved.has(chapter_id) {
-      fail calls.invalid("You've already reserved chapter {number} of {title}.")
+      fail calls.invalid("You've already reserved chapter {number} of {title}.", field: "book_id")
     }
 
     swaps.push(Swap { ticket, request, old_title: chapter.title, chapter_id })

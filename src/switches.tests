@@ -1,3 +1,4 @@
+import test_tabs { BrowserTab, becomes_true, css, role }
 import server/scenarios { TestClient, checkpoint, wait }
 import ./account { joined, signed_in }
 import ./books { BookDetails, transcriber }
@@ -9,6 +10,7 @@ import ./main { play }
 import ./needs { NeedDetails, no_need }
 import ./pace { set_pace }
 import ./people { id_of }
+import ./plans { check_buttons_stay_in_view, shown }
 import ./ready_mail { mail_counts }
 import ./requests
 import ./reservations { give_up }
@@ -71,16 +73,16 @@ pub fn tickets_in(teacher: TestClient, book_id: Text) -> List<Int> {
 
 // Switches these to the fourth edition, which has to give what Ann was shown first.
 fn Editions.switch(self, tickets: List<Int>) {
-  shown = @ann.send(Server.switches.preview(tickets, @fourth.id))
+  rows = @ann.send(Server.switches.preview(tickets, @fourth.id))
   @ann.send(Server.switches.save(tickets, @fourth.id))
   saved = @ann.send(Server.reservations.mine())
     .filter(it => it.name.book_id == @fourth.id)
     .sorted_by(it => it.name.number)
-  expect shown.map(it => (it.title, it.needed_by, it.can_wait_until, it.standing, it.may_be_late))
+  expect rows.map(it => (it.title, it.needed_by, it.can_wait_until, it.standing, it.may_be_late))
     == saved.map(
       it => (it.name.title, it.need.needed_by, it.waits_until, it.standing, it.may_be_late)
     )
-  expect shown.all(it => it.old_title == "Old {it.number}")
+  expect rows.all(it => it.old_title == "Old {it.number}")
 }
 
 fn Editions.switch_all(self) { @switch(tickets_in(@ann, @third.id)) }
@@ -180,8 +182,8 @@ fn refusal(client: TestClient, tickets: List<Int>, book_id: Text) -> Text {
   saved = scenarios.stored_rows("requests")
   client.send(Server.switches.save(tickets, book_id)) catch e {
     expect scenarios.stored_rows("requests") == saved
-    expect client.send(Server.switches.preview(tickets, book_id)) fails shown
-      and shown.message == e.message
+    expect client.send(Server.switches.preview(tickets, book_id)) fails early
+      and early.message == e.message
     return "{e.message}"
   }
 
@@ -223,7 +225,7 @@ test "nobody can switch another teacher's chapters, even along with their own" {
   })
 }
 
-test "a teacher who has become a transcriber can't switch" {
+test "a teacher who has become a transcriber can't switch" with test_tabs {
   play(() => {
     Editions { third, fourth, .. } = Editions()
     admin = signed_in("admin")
@@ -231,5 +233,129 @@ test "a teacher who has become a transcriber can't switch" {
     ann = signed_in("Ann")
     expect refusal(ann, tickets_in(ann, third.id), fourth.id)
       == "Only teachers can reserve chapters."
+    tab = ann.open_tab("/mine")
+    expect tab.is_visible("Plan dates") and not tab.is_visible("Switch book")
+  })
+}
+
+// ## The form
+
+fn open_switch(teacher: TestClient) -> BrowserTab {
+  tab = teacher.open_tab("/mine")
+  tab.click("Tick all")
+  tab.click("Switch book")
+  tab
+}
+
+fn choose(tab: BrowserTab, book: Str) {
+  tab.type("Switch to", book.first_bytes(3))
+  tab.click(role(:option, book))
+}
+
+test "a teacher switches to the new edition, and gets the weeks that she was shown" with test_tabs {
+  play(() => {
+    cast = Editions()
+    since = checkpoint()
+    tab = open_switch(cast.ann)
+    tab.click("Switch to")
+    expect tab.texts(css("[role=option]")) == ["Algebra", "Biology (4th)"]
+    choose(tab, "Biology (4th)")
+    expect tab.texts(css("td.planned"))
+      == [1, 2, 3, 4].map(it => "{it}. New {it} In place of “Old {it}”")
+    dates: List<Text> = ["Mar 12", "Mar 19", "Mar 26", "Apr 2"]
+    expect shown(tab, "date") == dates
+    expect shown(tab, "ready") == ["Mar 8", "Mar 15", "Mar 22", "Apr 5 May be late"]
+    expect tab.texts(css(".plan-summary")) == ["1 chapter may be late."]
+    expect cast.weeks()[2..] == ["Old 1 3/8", "Old 2 3/8", "Old 3 3/15", "Old 4 3/15"]
+
+    tab.set_network(each(:ok, :lost_reply(1)))
+    tab.click("Switch 4 chapters")
+    expect becomes_true(10s, () => tab.is_visible("You've switched 4 chapters."))
+    expect tab.count(css("dialog")) == 0 and tab.is_disabled("Switch book")
+    expect tab.texts(css("td.chapter small")) == List.filled(4, "Biology (4th)")
+    expect cast.weeks() == algebra_first + ["New 1 3/8", "New 2 3/15", "New 3 3/22", "New 4 4/5"]
+
+    desk = cast.tess.open_tab("/")
+    expect desk.texts(css(".need")) == dates.flat_map(date => ["by {date}, 2027", "“For Mia”"])
+    desk.visit("/books/{cast.third.id}")
+    desk.click("Remove book")
+    desk.click("Remove")
+    expect cast.tess.send(Server.books.list()).map(it => it.details.edition) == ["", "4th"]
+    expect mail_counts(since) == [0, 0, 0]
+  })
+}
+
+test "the form says why a book won't do, and then takes another" with test_tabs {
+  play(() => {
+    Editions { ann, .. } = Editions()
+    let_wait(ann, 4, "2027-03-29")
+    (tab, saved) = (open_switch(ann), scenarios.stored_rows("requests"))
+    tab.click("Switch 4 chapters")
+    expect tab.texts(css(".field-error")) == ["Choose the book to switch to."]
+    choose(tab, "Algebra")
+    expect tab.texts(css(".plan-summary")) == ["Algebra has no chapter 3."]
+    tab.click("Switch 4 chapters")
+    expect tab.texts(css(".field-error")) == ["Algebra has no chapter 3."]
+
+    choose(tab, "Biology (4th)")
+    expect shown(tab, "monday") == ["", "", "", "Mar 29"]
+      and not tab.screen().contains("no chapter 3")
+    tab.type("Switch to", "Chemistry")
+    tab.press("tab")
+    tab.click("Switch 4 chapters")
+    expect tab.texts(css(".field-error")) == ["Choose one of the listed books."]
+    tab.click("Cancel")
+    expect tab.is_visible("4 chapters of Biology (3rd)")
+    expect scenarios.stored_rows("requests") == saved
+  })
+}
+
+test "an open form is refused if a chapter was withdrawn, finished or reserved meanwhile"
+    with test_tabs {
+  play(() => {
+    Editions { tess, ann, third, fourth, .. } = Editions()
+    tab = open_switch(ann)
+    choose(tab, "Biology (4th)")
+    reason: Text = match each("one withdrawn", "all withdrawn", "finished", "reserved") {
+      "one withdrawn" => {
+        give_up(ann, 2)
+        not_hers
+      }
+      "all withdrawn" => {
+        for number in 1..=4 { give_up(ann, number) }
+        not_hers
+      }
+      "finished" => {
+        complete(tess, third.chapters[1])
+        "Chapter 2 is finished, so it can't be switched."
+      }
+      else => {
+        fourth.reserve(ann, 2)
+        "You've already reserved chapter 2 of Biology (4th)."
+      }
+    }
+
+    saved = scenarios.stored_rows("requests")
+    wait(each(0s, 10s))
+    tab.click("Switch 4 chapters")
+    expect tab.texts(css(".form-error, .field-error")) == [reason]
+      and scenarios.stored_rows("requests") == saved
+  })
+}
+
+test "with 18 chapters, the buttons that switch stay in view" with test_tabs {
+  set_time_limit(5m)
+  width = each(1280, 390)
+  play(() => {
+    (tess, ann) = (transcriber(), joined("Ann"))
+    set_pace(tess, 50)
+    third = Edition(tess, "3rd", "Old", List.filled(18, 25))
+    _ = Edition(tess, "4th", "New", List.filled(18, 25))
+    need = NeedDetails { needed_by: day("2027-03-08"), note: "", can_wait_until: day("2027-03-08") }
+    ann.send(Server.requests.reserve(third.id, third.chapters, need, weeks_between: 1))
+    tab = open_switch(ann)
+    tab.resize(width, 800)
+    choose(tab, "Biology (4th)")
+    check_buttons_stay_in_view(tab, width, "Switch 18 chapters", ["Switch to"])
   })
 }

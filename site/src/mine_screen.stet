@@ -4,6 +4,7 @@ import locale
 import extra/data_table
 import widgets/dialog
 import widgets/toasts
+import ../../src/account
 import ../../src/reservations { Effect, Reservation }
 import ./layout { Shell }
 import ./cells { NeedCell, drawn_column, ChapterCell, ReadyWeek, StandingBadge }
@@ -12,6 +13,7 @@ import ./plan_forms { PlanBar }
 import ./words
 
 view MineScreen() at "/mine" in Shell {
+  live me = await Server.account.me()
   live mine = await Server.reservations.mine()
   var ticked: List<Int> = []
   live chosen = plan_forms.chosen_among(@mine, @ticked)
@@ -34,7 +36,7 @@ view MineScreen() at "/mine" in Shell {
       ticked={edit @ticked}
     />
   }
-  <PlanBar mine={@mine} chosen={@chosen} ticked={edit @ticked}/>
+  <PlanBar mine={@mine} chosen={@chosen} may_switch={not @me.is_transcriber} ticked={edit @ticked}/>
 }
 
 view MyFigures(mine: List<Reservation>) {

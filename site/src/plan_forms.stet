@@ -10,6 +10,7 @@ import ../../src/reservations { Reservation }
 import ./cells { ReadyWeek, drawn_column }
 import ./layout { DialogButtons }
 import ./need_forms { DateFields }
+import ./switch_form { SwitchDialog }
 import ./words
 
 pub view WeeksField(...select) {
@@ -57,10 +58,20 @@ pub view PlanPreview(rows: List<PlannedChapter>?, failure: CallError?) {
   </p>
   if failure is none {
     // It takes the focus so that the keys can scroll it, since it has no controls.
-    <data_table.Table table={@table} label="What saving would give" class="plan-preview" tabindex="0">
+    <data_table.Table
+      table={@table}
+      label="What saving would give"
+      class="plan-preview"
+      tabindex="0"
+    >
       view cell(it, field) {
         match field {
-          "planned" => "{it.number}. {it.title}"
+          "planned" => {
+            "{it.number}. {it.title}"
+            if it.old_title is some(title) {
+              " " <small class="muted">"In place of “{title}”"</small>
+            }
+          }
           "planned-date" => if it.needed_by is some(day) { {locale.date(day)} }
           "planned-monday" => if it.can_wait_until is some(monday) { {locale.date(monday)} }
           else => {
@@ -86,12 +97,18 @@ pub fn chosen_among(mine: [Reservation], ticked: [Int]) -> List<Reservation> {
   mine.filter(it => it.standing.status is not :finished and ticked.has(it.withdrawal.ticket))
 }
 
-pub view PlanBar(mine: List<Reservation>, chosen: List<Reservation>, edit ticked: List<Int>) {
+pub view PlanBar(
+  mine: List<Reservation>,
+  chosen: List<Reservation>,
+  may_switch: Bool,
+  edit ticked: List<Int>,
+) {
   live unfinished = mine.filter(it => it.standing.status is not :finished)
   live book_id = chosen.first()?.name.book_id else @unfinished.first()?.name.book_id
   live in_book = @unfinished.filter(it => it.name.book_id == @book_id)
   live is_book_known = not chosen.is_empty() or @in_book.size == @unfinished.size
   var is_planning = false
+  var is_switching = false
 
   if not @unfinished.is_empty() {
     <div class="card reserve">
@@ -99,7 +116,9 @@ pub view PlanBar(mine: List<Reservation>, chosen: List<Reservation>, edit ticked
         if chosen.first() is some(first) {
           <h2>"{words.chapters(chosen.size)} of {words.book_title(first.name)}"</h2>
         } else {
-          <h2>"Tick chapters of one book to plan them"</h2>
+          <h2>
+            "Tick chapters of one book to {if may_switch { "plan or switch" } else { "plan" }} them"
+          </h2>
         }
       </div>
       <div class="row">
@@ -107,6 +126,11 @@ pub view PlanBar(mine: List<Reservation>, chosen: List<Reservation>, edit ticked
           <button on.click={@ticked = @in_book.map(it => it.withdrawal.ticket)}>"Tick all"</button>
         }
         if not chosen.is_empty() { <button on.click={@ticked.clear()}>"Untick all"</button> }
+        if may_switch {
+          <button disabled={chosen.is_empty()} on.click={@is_switching = true}>
+            "Switch book"
+          </button>
+        }
         <button class="primary" disabled={chosen.is_empty()} on.click={@is_planning = true}>
           "Plan dates"
         </button>
@@ -118,6 +142,15 @@ pub view PlanBar(mine: List<Reservation>, chosen: List<Reservation>, edit ticked
       tickets={chosen.map(it => it.withdrawal.ticket)}
       on.close={
         @is_planning = false
+        if value { @ticked.clear() }
+      }
+    />
+  }
+  if @is_switching {
+    <SwitchDialog
+      chosen={chosen}
+      on.close={
+        @is_switching = false
         if value { @ticked.clear() }
       }
     />
