@@ -74,6 +74,30 @@ pub fn Model.plan(
   true
 }
 
+// Withdraws these and reserves the same numbers in the other book, which it returns. If that's
+// refused, it returns none and changes nothing.
+pub fn Model.switch(edit self, teacher: Int, chapters: [Int], book: Int) -> List<Int>? {
+  var requests = copy @requests, new_chapters = List<Int>()
+  for chapter in chapters.sorted() {
+    number = @chapters[chapter].number
+    other = try @chapters.find_where(it => it.book == book and it.number == number)
+    if @finished.has(chapter) or @has_asked(teacher, other) { return none }
+    at = try requests.find_where(it => it.teacher == teacher and it.chapter == chapter)
+    was = requests.remove(at)
+    requests.push(ModelRequest {
+      teacher,
+      chapter: other,
+      needed_by: was.needed_by,
+      monday: was.monday,
+    })
+
+    new_chapters.push(other)
+  }
+
+  @requests = requests
+  new_chapters
+}
+
 // The request that gives each waiting chapter its place, from the front.
 fn Model.givers(self) -> List<ModelRequest> {
   var givers = List<ModelRequest>(), ahead = copy @started

@@ -18,6 +18,7 @@ import ./plans { Plan, PlannedChapter, WeeksBetween }
 import ./requests { Forecast }
 import ./reservations { Reservation }
 import ./schedule { Standing }
+import ./switches
 import ./work { seen_setback }
 
 with scenarios
@@ -52,6 +53,8 @@ type Step =
   | ask_for_book(Teacher, BookIndex, Days)
   | ask_with_plan(Teacher, BookIndex, Dates)
   | plan(u8, Dates)
+  | switch_one(u8)
+  | switch_book(u8)
   | withdraw(u8)
   | need(u8, WeeksAhead, Days)
   | let_wait(u8, WeeksToWait?)
@@ -127,6 +130,12 @@ fn Service.take_step(edit self, step: Step) {
     :plan(pick, dates) => if picked(pick, request_count) is some(at) {
       @plan(at, @plan_from(dates))
     }
+    :switch_one(pick) => if picked(pick, request_count) is some(at) {
+      @switch(@model.requests[at].teacher, [@model.requests[at].chapter])
+    }
+    :switch_book(pick) => if picked(pick, request_count) is some(at) {
+      @switch(@model.requests[at].teacher, @with_rest_of_book(at))
+    }
     :withdraw(pick) => if picked(pick, request_count) is some(at) { @withdraw(at) }
     :need(pick, weeks, days) => if picked(pick, request_count) is some(at) {
       needed_by = @model.today + weeks * 7 + days - 1
@@ -190,6 +199,10 @@ fn Service.ask(edit self, teacher: Int, chapters: [Int], plan: ModelPlan) {
       Server.requests.reserve(book_id, ids, need, weeks_between: sent.weeks_between)
     )
   )
+  @note_tickets(teacher)
+}
+
+fn Service.note_tickets(edit self, teacher: Int) {
   for own in @teachers[teacher].send(Server.reservations.mine()) {
     @tickets[(teacher, index_of(own.name))] = own.withdrawal.ticket
   }
@@ -211,14 +224,22 @@ fn plan_of(plan: ModelPlan) -> Plan {
   }
 }
 
-// Plans this request, along with its teacher's other unfinished chapters of that book.
-fn Service.plan(edit self, at: Int, plan: ModelPlan) {
-  ModelRequest { teacher, chapter, .. } = copy @model.requests[at]
-  if @model.left.has(teacher) { return }
-  chapters = chapters_of(catalog[chapter].book)
+// This request's chapter, along with its teacher's other unfinished chapters of that book.
+fn Service.with_rest_of_book(self, at: Int) -> List<Int> {
+  ModelRequest { teacher, chapter, .. } = @model.requests[at]
+  chapters_of(catalog[chapter].book)
     .filter(it => it == chapter or (@model.has_asked(teacher, it) and not @model.finished.has(it)))
-  tickets =
-    chapters.reversed().map(it => @tickets.get((teacher, it)) else panic("it was asked for"))
+}
+
+// These are in the wrong order, which mustn't matter.
+fn Service.tickets_for(self, teacher: Int, chapters: [Int]) -> List<Int> {
+  chapters.reversed().map(it => @tickets.get((teacher, it)) else panic("it was asked for"))
+}
+
+fn Service.plan(edit self, at: Int, plan: ModelPlan) {
+  (teacher, chapters) = (@model.requests[at].teacher, @with_rest_of_book(at))
+  if @model.left.has(teacher) { return }
+  tickets = @tickets_for(teacher, chapters)
   is_allowed = @model.plan(teacher, chapters, plan, is_reserving: false)
   (client, sent) = (@teachers[teacher], plan_of(plan))
   expect is_allowed == is_accepted(
@@ -227,6 +248,22 @@ fn Service.plan(edit self, at: Int, plan: ModelPlan) {
   has_date = plan.needed_by is not none or plan.monday is not none
   expect is_accepted(() => client.send(Server.plans.save(tickets, sent)))
     == (is_allowed and has_date)
+}
+
+fn Service.switch(edit self, teacher: Int, chapters: [Int]) {
+  if @model.left.has(teacher) { return }
+  book = 1 - catalog[chapters[0]].book
+  (tickets, book_id) = (@tickets_for(teacher, chapters), copy @book_ids[book])
+  switched = @model.switch(teacher, chapters, book)
+  client = copy @teachers[teacher]
+  expect (switched is not none) == is_accepted(() => {
+    rows = client.send(Server.switches.preview(tickets, book_id))
+    @compare_preview(rows, teacher, switched else [])
+  })
+
+  expect (switched is not none)
+    == is_accepted(() => client.send(Server.switches.save(tickets, book_id)))
+  @note_tickets(teacher)
 }
 
 fn Service.reservation(self, request: ModelRequest) -> Reservation {
@@ -566,4 +603,24 @@ test "plans match the model, whether they're saved or refused, with chapters at 
       :plan(3, Dates { needed_in: none, wait: none, weeks: 4 }),
     ]
   )
+}
+
+test "switches match the model, whether they're saved or refused, with chapters at every stage" {
+  check_steps(
+    busy_opening + [
+      :change_pace(20), :let_wait(1, 1), :switch_one(0), :switch_book(3), :switch_one(3),
+      :switch_one(1), :send_or_unsend(4), :ask(1, 1), :let_wait(6, 3), :switch_one(6),
+      :pass_days(9), :pass_days(9), :switch_book(4), :ask(0, 1), :switch_one(7),
+      :leave_or_return(2), :restart, :switch_book(5), :leave_or_return(2),
+    ]
+  )
+}
+
+test "a service whose teachers keep switching matches a plain model" (
+  pace: Amount,
+  rounds: [(u8, Step); 6],
+) {
+  set_time_limit(10m)
+  steps = rounds.flat_map(((pick, step)) => [Step.switch_book(pick), step])
+  check_steps(shared_opening + [:change_pace(pace), :let_wait(1, 2), :need(2, 1, 3)] + steps)
 }

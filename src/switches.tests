@@ -1,3 +1,5 @@
+import calls { Edit, Seen }
+import tasks
 import test_tabs { BrowserTab, becomes_true, css, role }
 import server/scenarios { TestClient, checkpoint, wait }
 import ./account { joined, signed_in }
@@ -13,7 +15,7 @@ import ./people { id_of }
 import ./plans { check_buttons_stay_in_view, shown }
 import ./ready_mail { mail_counts }
 import ./requests
-import ./reservations { give_up }
+import ./reservations { give_up, reservation }
 import ./waiting { book_named, let_wait, reserve_in }
 import ./work { begin, complete }
 
@@ -235,6 +237,61 @@ test "a teacher who has become a transcriber can't switch" with test_tabs {
       == "Only teachers can reserve chapters."
     tab = ann.open_tab("/mine")
     expect tab.is_visible("Plan dates") and not tab.is_visible("Switch book")
+  })
+}
+
+// ## Races and failures
+
+test "if a switch races itself and an edit, it happens once, and no note is lost" {
+  play(() => {
+    Editions { ann, third, fourth, .. } = Editions()
+    (tickets, need) = (tickets_in(ann, third.id), reservation(ann, 3).need)
+    switching = Server.switches.save(tickets, fourth.id)
+    editing =
+      Server.needs.update(tickets[2], Edit.of(need, NeedDetails { ..need, note: "For Leo" }))
+    simulate(only: [], () => {
+      statuses = tasks.all(
+        () => ann.post_call(switching).status(),
+        () => ann.post_call(editing).status(),
+        () => ann.post_call(switching).status(),
+      )
+
+      expect statuses is (200, 200 | 404, 404) | (404, 200 | 404, 200)
+      expect tickets_in(ann, third.id) == [] and tickets_in(ann, fourth.id).size == 4
+      expect reservation(ann, 3).need.note == if statuses.1 == 200 { "For Leo" } else { "For Mia" }
+    })
+  })
+}
+
+test "if a switch races the work on an old chapter and the new book's removal, it's all or none" {
+  play(() => {
+    Editions { tess, ann, third, fourth, .. } = Editions()
+    begin(tess, third.chapters[2])
+    switching = Server.switches.save(tickets_in(ann, third.id), fourth.id)
+    removing = Server.books.remove(Seen.of(tess.send(Server.books.one(fourth.id)).book))
+    simulate(only: [], () => {
+      statuses = tasks.all(
+        () => ann.post_call(switching).status(),
+        () => tess.post_call(Server.work.finish(third.chapters[2])).status(),
+        () => tess.post_call(removing).status(),
+      )
+
+      expect statuses is (200, 200, 400) | (400 | 404, 200, 200)
+      counts = [third.id, fourth.id].map(id => Int(tickets_in(ann, id).size))
+      expect counts == if statuses.0 == 200 { [0, 4] } else { [4, 0] }
+      expect tess.send(Server.copies.unsent_count()) == if statuses.0 == 200 { 0 } else { 1 }
+    })
+  })
+}
+
+test "a switch is saved whole or not at all, even if the server crashes or its disk fails" {
+  play(() => {
+    Editions { ann, third, fourth, .. } = Editions()
+    needs = ann.send(Server.reservations.mine()).map(it => it.need)
+    switching = Server.switches.save(tickets_in(ann, third.id), fourth.id)
+    _ = simulate(() => ann.post_call(switching))
+    expect tickets_in(ann, fourth.id).size is 0 | 4
+    expect ann.send(Server.reservations.mine()).map(it => it.need) == needs
   })
 }
 
