@@ -70,16 +70,23 @@ def monday(weeks):
     return str(today + datetime.timedelta(days=7 * weeks - today.weekday()))
 
 
+def listed(admin, title):
+    id = admin.call("books/add", details={"title": title, "edition": ""})
+    for number in range(CHAPTERS):
+        details = {"number": number, "title": f"Chapter {number}", "pages": 25}
+        admin.call("chapters/add", book_id=id, details=details)
+    return id, [row["chapter"]["id"] for row in admin.call("books/one", id=id)["chapters"]]
+
+
+def reserved_in(teacher, book_id):
+    own = [it for it in teacher.call("reservations/mine") if it["name"]["book_id"] == book_id]
+    return sorted(own, key=lambda it: it["name"]["number"])
+
+
 def check(log):
     admin = until("the server", lambda: signed_in("admin@example.com"))
     admin.call("pace/set_usual", change={"was": None, "now": 50})
-    books = {}
-    for book in range(BOOKS):
-        id = admin.call("books/add", details={"title": f"Book {book}", "edition": ""})
-        for number in range(CHAPTERS):
-            details = {"number": number, "title": f"Chapter {number}", "pages": 25}
-            admin.call("chapters/add", book_id=id, details=details)
-        books[id] = [row["chapter"]["id"] for row in admin.call("books/one", id=id)["chapters"]]
+    books = dict(listed(admin, f"Book {book}") for book in range(BOOKS))
 
     # The first half wait, each for less than the one before, so any could give a chapter its place.
     teachers = [invited(admin, log, count) for count in range(TEACHERS)]
@@ -108,9 +115,16 @@ def check(log):
     tickets = [it["withdrawal"]["ticket"] for it in own]
     shown = teacher.timed("a plan's preview", "plans/preview", tickets=tickets, plan=plan)
     teacher.timed("saving a plan", "plans/save", tries=1, tickets=tickets, plan=plan)
-    saved = [it for it in teacher.call("reservations/mine") if it["name"]["book_id"] == id]
-    saved.sort(key=lambda it: it["name"]["number"])
+    saved = reserved_in(teacher, id)
     assert [it["standing"] for it in saved] == [it["standing"] for it in shown]
+
+    other, _ = listed(admin, "Another edition")
+    shown = teacher.timed("a switch's preview", "switches/preview", tickets=tickets, book_id=other)
+    teacher.timed("switching", "switches/save", tries=1, tickets=tickets, book_id=other)
+    switched = reserved_in(teacher, other)
+    assert [it["standing"] for it in switched] == [it["standing"] for it in shown]
+    assert [it["need"] for it in switched] == [it["need"] for it in saved]
+    assert len(switched) == CHAPTERS and reserved_in(teacher, id) == []
 
 
 with tempfile.TemporaryDirectory() as folder:
