@@ -192,12 +192,25 @@ pub fn ticked_among(
   own: [(Ticket, Request)],
   tickets: [Ticket],
 ) -> List<(Ticket, Request, Chapter)> {
+  claim if succeeds {
+    every ticket in tickets { result.any(it => it.0 == ticket) }
+  }
+
+  claim if succeeds {
+    every it in result {
+      tickets.has(it.0)
+        and (any entry in own { entry.0 == it.0 and identical(entry.1, it.1) })
+        and identical(db.chapters.row(it.1.chapter_id), some(it.2))
+    }
+  }
+
   ticked = Set.of(tickets)
   chosen = own
     .filter(((ticket, _)) => ticked.has(ticket))
     .map(((ticket, request)) => (ticket, request, access.known_chapter(db, request.chapter_id)))
     .sorted_by(((_, _, chapter)) => chapter.number)
-  if chosen.size < ticked.size {
+  found = Set.of(chosen.map(it => it.0))
+  if not tickets.all(ticket => found.has(ticket)) {
     fail calls.not_found(
       "One of those isn't among your requests. It may have been withdrawn, so tick them again."
     )
