@@ -3,7 +3,7 @@
 A braille service's waiting line. Teachers who need the same chapter share one place, and each keeps only the seniority that they earned.
 
 - **The transcriber** lists textbooks by chapter, sets her weekly pace and holidays, marks chapters started and finished, and ticks off the copies that she sends. Disabling a teacher who has left sets their requests aside, and enabling them brings those back.
-- **Teachers** see the week to expect before they reserve, follow their own dates, withdraw, and get an email when a chapter is ready, reopened or renamed. They can plan a book's dates at once, and let others go first until a Monday without losing their seniority. They see how many others want a chapter, but not who.
+- **Teachers** see the week to expect before they reserve, follow their own dates, withdraw, and get an email when a chapter is ready, reopened or renamed. They can plan a book's dates at once, and let others go first until a Monday without losing their seniority. They can switch chapters to another edition, which keeps their dates and notes but not their seniority. They see how many others want a chapter, but not who.
 - **An admin** can do all that the transcriber can, and gives out roles. Any admin can demote or disable another.
 
 NOTES.md has the rules and the open questions.
@@ -15,7 +15,7 @@ It's written in Stet, and needs Node 22.15 or later.
 
 Sign in at http://127.0.0.1:8081, add a book, set the pace, and invite people under People. Nobody can join uninvited, and `stet run` prints each invitation's link in place of mailing it. `stet prove` checks the proofs, and `stet test --scripts` runs the tests.
 
-The server is in src/, and the page is in site/. Start reading at src/state.stet for the data and its rules, src/merging.stet and src/contenders.stet for the line's order, src/estimates.stet for the weeks, src/plans.stet for planning, and src/access.stet for who may see what.
+The server is in src/, and the page is in site/. Start reading at src/state.stet for the data and its rules, src/merging.stet and src/contenders.stet for the line's order, src/estimates.stet for the weeks, src/plans.stet for planning, src/switches.stet for switching books, and src/access.stet for who may see what.
 
 ## What's proved
 For every mutation, including any that's added later (src/state.stet):
@@ -34,6 +34,7 @@ For particular mutations:
 - Editing a request changes no other, and saving a plan changes none that wasn't ticked.
 - The check on new dates refuses just these: a new needed-by date in the past, a day to wait until that isn't a Monday, a new Monday before this week's, and a Monday after the needed-by date. That editing runs it is only tested.
 - The dates that a plan works out for a chapter pass that check, and are the right number of weeks after the first chapter's. A blank date leaves the request's own, and the note is kept. Counting the chapters in the book's order, and saving those dates, are only tested.
+- A switch only succeeds if every ticked request is the caller's own, for an unfinished chapter. Each is then gone, and the teacher has a new request for the chosen book's chapter of that number, with the same needed-by date, Monday and note. No other request is changed or made, and no book, chapter or copy changes. A refused switch changes nothing. That the new requests go in the book's order, that no email is sent, and what a refusal says are only tested.
 - Withdrawing removes that one request and changes nothing else. It's refused once the copy is sent.
 - Disabling or enabling someone changes no request, chapter or copy, and sets aside or brings back nobody else's requests. These proofs go by the saved list of leavers. That every disabled account is on it, and no enabled one, is only tested.
 
@@ -49,33 +50,33 @@ For the schedule that every screen reads, whatever is saved (src/schedule.stet a
 - Its count of the teachers who want a chapter is the number of requests for it that aren't set aside.
 - Once there's a pace, each gets the first week by whose end it and all ahead of it fit. That counts the pages done, the working days left this week, and each of the 28 weeks that can be planned.
 - That's never a week whose Friday has passed, or one of those weeks that she has taken off.
-- The proof stops at the schedule. Finding today's date, copying positions, weeks and counts into each reply, showing a chapter as finished or unreserved, what a teacher is told before withdrawing, showing a Monday until it comes, and "may be late" are only tested. So is choosing the requests for a forecast or a plan's preview, and so that saving gives the weeks that were shown.
+- The proof stops at the schedule. Finding today's date, copying positions, weeks and counts into each reply, showing a chapter as finished or unreserved, what a teacher is told before withdrawing, showing a Monday until it comes or its chapter is finished, and "may be late" are only tested. So is choosing the requests for a forecast or for the preview of a plan or a switch, and so that saving gives the weeks that were shown.
 
 For what a teacher can read (src/privacy.stet):
-- No reply or refusal from any of the ten queries that are open to teachers depends on who made someone else's request, on its time, needed-by date or note, on anyone else's name or email address, or on which chapters a leaver asked for or could wait for. They can still tell how many requests stand, and whether theirs gave a chapter its place. The order may give away a Monday, but not whose it is. So they can see the line move when someone is disabled or enabled.
+- No reply or refusal from any of the eleven queries that are open to teachers depends on who made someone else's request, on its time, needed-by date or note, on anyone else's name or email address, or on which chapters a leaver asked for or could wait for. They can still tell how many requests stand, and whether theirs gave a chapter its place. The order may give away a Monday, but not whose it is. So they can see the line move when someone is disabled or enabled.
 - That doesn't cover how long a reply takes, a panic or a query that's added later, though a test fails until a new one is listed. The replies to mutations, and the text of mail, are only tested.
 - One function alone can look inside a saved needed-by date or note, and it does so just for that request's teacher, a transcriber or an admin.
 
 The proofs take Stet's store, sign-in and calendar at their word, and say nothing about a call that panics. They mostly say what a mutation never does, so that a valid one is accepted is tested.
 
 ## What's checked as it runs
-The store refuses a change that would give a teacher two requests for a chapter, list a book twice in the same spelling, repeat a chapter's number in a book, or let a teacher set someone else's name. It also refuses to save a leaver or an email address that disagrees with the account. Removing a book checks that none of its chapters is left. The first list of proved rules is checked on every change too.
+The store refuses a change that would give a teacher two requests for a chapter, list a book twice in the same spelling, repeat a chapter's number in a book, or let a teacher set someone else's name. It also refuses to save a leaver or an email address that disagrees with the account. Removing a book checks that none of its chapters is left, and a switch checks that no ticked request has a sent copy or a ticket that wasn't given out. The first list of proved rules is checked on every change too.
 
 ## What's only tested
 Everything else, including accounts, mail and the whole page.
-- The real server is compared with a plain model (src/model.tests), over generated steps of every kind that touches the line, including Mondays, plans, and teachers who leave and come back. After each one, the test compares the line, each teacher's own list, a book and the copies. It also compares each forecast and preview, and which steps are refused.
+- The real server is compared with a plain model (src/model.tests), over generated steps of every kind that touches the line, including Mondays, plans, switches, and teachers who leave and come back. After each one, the test compares the line, each teacher's own list, a book and the copies. It also compares each forecast and preview, and which steps are refused.
 - One test checks that no reply tells a teacher who else asked, with chapters at every stage and with copies sent.
-- Scenes read back what the screens show, and try stale screens, lost replies, crashes and a clock that's set back. Five try races, each in only about eight orders.
+- Scenes read back what the screens show, and try stale screens, lost replies, crashes and a clock that's set back. Seven try races, each in only about eight orders.
 - Scenes check who gets each email and what it says, also when the relay is slow or down. Three start on data that an earlier release saved (src/old_store).
 - Generated steps on the page check that each press works the first time, and that typing and open questions stay while the line moves.
-- One scene measures a chapter's buttons at a phone's width, so the tests need Chromium.
-- test/size.py, which needs Python 3, gives the built server 4,000 chapters and 120,000 requests, half of which can wait. The line has to answer within a second, at the best of five tries.
-- Generated requests look for a broken rule or a 500. They never get as far as setting a password, which scenes cover, or joining, which is turned off.
+- Three scenes measure the page at a phone's width and a desktop's: a chapter's buttons, and that those which reserve, plan and switch 18 chapters stay in view. So the tests need Chromium.
+- test/size.py, which needs Python 3, gives the built server 4,000 chapters and 120,000 requests, half of which can wait. The line has to answer within a second, at the best of five tries. It also switches 1,000 chapters at once.
+- Generated requests look for a broken rule or a 500. They never get as far as setting a password, which scenes cover, or joining, which is turned off. Nor do they save a switch, which the model's steps cover.
 
 The page hasn't been tried with a real screen reader.
 
 ## Stet's parts
-The page uses the starter's look, extra/data_table, dialogs, toasts, icons and avatars. The line isn't a data table, since its order is the point and mustn't be sorted, and its rows hold forms. A book's table and My chapters have their own checkboxes in place of `selectable`, since some rows can't be ticked: in a book, one that's already reserved, and under My chapters, one that's finished or in another book. People keeps the starter's list.
+The page uses the starter's look, extra/data_table, dialogs, toasts, the combobox, icons and avatars. The line isn't a data table, since its order is the point and mustn't be sorted, and its rows hold forms. A book's table and My chapters have their own checkboxes in place of `selectable`, since some rows can't be ticked: in a book, one that's already reserved, and under My chapters, one that's finished or in another book. People keeps the starter's list.
 
 ## Putting it online
 For a hosting service, run `stet release --verify --target x86_64-linux-gnu` and then `stet deploy docker`, which adds a Dockerfile and out/backup. Ship everything in out/, and give it these settings. `stet doc DEPLOY BACKUPS` has the rest.
