@@ -148,10 +148,12 @@ test "typing, the focus and open questions stay, however the line moves" (moves:
       tab_after(ann, "/mine", "Plan Biology, chapter 2"),
     )
     planning.click("Plan dates")
-    switching = tab_after(ann, "/mine", "Plan Biology, chapter 25")
+    _ = list_book(tess, "Chemistry", [12, 12])
+    switching = tab_after(ann, "/mine", "Plan Biology, chapter 2")
     switching.click("Switch book")
+    switching.type("Switch to", "Chem")
+    switching.click(role(:option, "Chemistry"))
     fields = [
-      (switching, Text("Switch to")),
       (planning, Text("Weeks between chapters")),
       (line, Text("Pages done of Biology, chapter 2")),
       (book, Text("Number of pages")),
@@ -171,6 +173,7 @@ test "typing, the focus and open questions stay, however the line moves" (moves:
         expect tab.count(field) == 1 and tab.value(field) == "7" and tab.is_focused(field)
       }
 
+      expect switching.value("Switch to") == "Chemistry" and switching.is_focused("Switch to")
       expect ticking.is_checked("Plan Biology, chapter 2")
       for tab in questions { expect tab.count(css("dialog")) == 1 }
     }

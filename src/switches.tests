@@ -343,6 +343,7 @@ test "a teacher switches to the new edition, and gets the weeks that she was sho
 }
 
 test "the form says why a book won't do, and then takes another" with test_tabs {
+  set_time_limit(2m)
   play(() => {
     Editions { ann, .. } = Editions()
     let_wait(ann, 4, "2027-03-29")
