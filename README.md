@@ -71,7 +71,7 @@ Everything else, including accounts, mail and the whole page.
 - Generated steps on the page check that each press works the first time, and that typing and open questions stay while the line moves.
 - Three scenes measure the page at a phone's width and a desktop's: a chapter's buttons, and that those which reserve, plan and switch 18 chapters stay in view. So the tests need Chromium.
 - test/size.py, which needs Python 3, gives the built server 4,000 chapters and 120,000 requests, half of which can wait. The line has to answer within a second, at the best of five tries. It also switches 1,000 chapters at once.
-- Generated requests look for a broken rule or a 500. They never get as far as setting a password, which scenes cover, or joining, which is turned off. Nor do they save a switch, which the model's steps cover.
+- Generated requests look for a broken rule or a 500. They never get as far as setting a password, which scenes cover, or joining, which is turned off.
 
 The page hasn't been tried with a real screen reader.
 
