@@ -18,46 +18,61 @@ Sign in at http://127.0.0.1:8081, add a book, set the pace, and invite people un
 The server is in src/, and the page is in site/. Start reading at src/state.stet for the data and its rules, src/merging.stet and src/contenders.stet for the line's order, src/estimates.stet for the weeks, src/plans.stet for planning, src/switches.stet for switching books, and src/access.stet for who may see what.
 
 ## What's proved
-For every mutation, including any that's added later (src/state.stet):
-- Nobody makes, changes or withdraws another teacher's request, or changes its Monday, and a chapter that has a request is never removed. Only a teacher makes one.
-- A new request gets a ticket above all that were given out before. A request never changes its teacher, its chapter or when it was made.
+A *request* is one teacher's reservation of one chapter. It *stands* unless it's withdrawn, or is set aside because its teacher is disabled. Its *Monday*, if it has one, is the date that it can wait until.
+
+For every change, including any kind that's added later (src/state.stet):
+- Nobody makes, changes or withdraws another teacher's request, and a chapter that has a request is never removed. Only a teacher makes one.
+- A new request is junior to all earlier ones. A request never changes its teacher, its chapter or when it was made.
 - Only a transcriber or an admin changes the books, the work, the copies or the pace.
-- A new chapter is waiting. A waiting one is only started while it has a request that isn't set aside, and can't be finished without being started. One that's in progress or finished isn't removed, and a finished one never goes straight back to waiting.
+- A new chapter is waiting. It can only be started while a request for it stands, and can't be finished without being started.
+- A chapter that's in progress or finished isn't removed, and a finished one never goes straight back to waiting.
 - A chapter that's started or reopened goes behind all that are in progress, and never changes places with them.
 - Only a finished chapter has a sent copy, and each one was asked for.
 
-For particular mutations:
-- Correcting a chapter changes neither its stage, its pages done nor its book, and changes no other chapter.
+For what the transcriber does:
+- Correcting a chapter leaves its stage, its pages done and its book as they were, and changes no other chapter.
 - Starting, saving progress, finishing, putting back and reopening each give that chapter the right stage, and change nothing else about any chapter.
-- Putting a chapter back succeeds just if it's in progress, and the call is right about the pages that it clears and whether it leaves the line. That the page tells her those is only tested.
-- Reserving leaves every earlier request alone. It adds one for each ticked chapter that the teacher hadn't asked for, and for no unticked one. That they go in the book's order is only tested.
-- Editing a request changes no other, and saving a plan changes none that wasn't ticked.
-- The check on new dates refuses just these: a new needed-by date in the past, a day to wait until that isn't a Monday, a new Monday before this week's, and a Monday after the needed-by date. That editing runs it is only tested.
-- The dates that a plan works out for a chapter pass that check, and are the right number of weeks after the first chapter's. A blank date leaves the request's own, and the note is kept. Counting the chapters in the book's order, and saving those dates, are only tested.
-- A switch only succeeds if every ticked request is the caller's own, for an unfinished chapter. Each is then gone, and the teacher has a new request for the chosen book's chapter of that number, with the same needed-by date, Monday and note. No other request is changed or made, and no book, chapter or copy changes. A refused switch changes nothing. That the new requests go in the book's order, that no email is sent, and what a refusal says are only tested.
-- Withdrawing removes that one request and changes nothing else. It's refused once the copy is sent.
-- Disabling or enabling someone changes no request, chapter or copy, and sets aside or brings back nobody else's requests. These proofs go by the saved list of leavers. That every disabled account is on it, and no enabled one, is only tested.
+- A chapter in progress can always be put back, unless what she confirmed is out of date: how many pages that clears, and whether it leaves the line.
+- Disabling or enabling someone changes no request, chapter or copy, and sets aside or brings back nobody else's requests.
 
-For the line's order, whatever is saved (src/merging.stet):
-- No chapter has two places. The line has just the chapters that are started, or are waiting and have a request that isn't set aside.
-- Started chapters come first, in the order that they were started, so no withdrawal, disabling or Monday can put one behind any that's waiting.
-- Each later place goes to the earliest request that isn't waiting past the week of that place's first page, among those that stand for waiting chapters not yet placed. If all of them are, it goes to the soonest Monday, and the earliest among equals. With no pace, the week is this one.
-- If a request stands and isn't waiting for a later week than this one, each chapter ahead of its own is in progress or has an earlier request that stands.
+For what a teacher does:
+- Reserving adds a request for each ticked chapter that they hadn't asked for, and for no unticked one. It leaves every earlier request alone.
+- Editing a request changes no other, and saving a plan changes none that wasn't ticked.
+- The check on dates refuses just these: a new needed-by date in the past, a day to wait until that isn't a Monday, a new Monday before this week's, and a Monday after the needed-by date. That editing runs this check is only tested.
+- Given how many ticked chapters come before it, a plan works out a chapter's dates rightly, and they pass that check. A blank date leaves the request's own, and the note is kept. That saving a plan keeps each request's seniority is only tested.
+- A switch only takes the teacher's own requests, for unfinished chapters. It replaces each ticked one with a new request for the chosen book's chapter of that number, with the same needed-by date, Monday and note.
+- A switch changes no other request, and no book, chapter or copy. A refused one changes nothing.
+- Withdrawing removes that one request and changes nothing else. It's refused once the copy is sent.
+
+For the line's order (src/merging.stet):
+- No chapter has two places. The line has just the chapters that are in progress, or are waiting and have a request that stands.
+- Chapters in progress come first, in the order that they were started. So no withdrawal, disabling or Monday can put one behind a chapter that's waiting.
+- Each later place goes to the earliest request that stands for a waiting chapter not yet placed. A request is passed over if its Monday is after the week in which that place's first page would be done, or after this week if there's no pace.
+- If every request would be passed over, the place goes to the one with the soonest Monday, and the earliest among equals.
+- If a request stands and has no Monday still to come, each chapter ahead of its own is in progress or has an earlier request that stands.
 - Once a request's Monday has come, the whole line is the same as if it had none.
 
-For the schedule that every screen reads, whatever is saved (src/schedule.stet and src/workload.stet):
+For the schedule, from which every screen gets its places and weeks (src/schedule.stet and src/workload.stet):
 - It has just the chapters in that line, numbered from 1 in its order.
-- Its count of the teachers who want a chapter is the number of requests for it that aren't set aside.
-- Once there's a pace, each gets the first week by whose end it and all ahead of it fit. That counts the pages done, the working days left this week, and each of the 28 weeks that can be planned.
+- The number of teachers who want a chapter is the number of requests for it that stand.
+- Once there's a pace, each chapter gets the first week by whose end she can finish it and all that's ahead of it. That counts the pages done, the working days left this week, and any pace that she has set for this week or one of the next 27.
 - That's never a week whose Friday has passed, or one of those weeks that she has taken off.
-- The proof stops at the schedule. Finding today's date, copying positions, weeks and counts into each reply, showing a chapter as finished or unreserved, what a teacher is told before withdrawing, showing a Monday until it comes or its chapter is finished, and "may be late" are only tested. So is choosing the requests for a forecast or for the preview of a plan or a switch, and so that saving gives the weeks that were shown.
 
 For what a teacher can read (src/privacy.stet):
-- No reply or refusal from any of the eleven queries that are open to teachers depends on who made someone else's request, on its time, needed-by date or note, on anyone else's name or email address, or on which chapters a leaver asked for or could wait for. They can still tell how many requests stand, and whether theirs gave a chapter its place. The order may give away a Monday, but not whose it is. So they can see the line move when someone is disabled or enabled.
-- That doesn't cover how long a reply takes, a panic or a query that's added later, though a test fails until a new one is listed. The replies to mutations, and the text of mail, are only tested.
+- Nothing that they can ask the server to show, or its refusal, depends on who made someone else's request, when, or with what needed-by date or note. Nor does it depend on anyone else's name or email address.
+- While someone is disabled, it doesn't depend on which chapters they asked for, or their Mondays. But a teacher who sees the line before and after they're disabled or enabled can tell which chapters moved.
+- A teacher can still tell how many requests stand, and whether theirs gave a chapter its place. The order may give away a Monday, but not whose it is.
 - One function alone can look inside a saved needed-by date or note, and it does so just for that request's teacher, a transcriber or an admin.
+- This covers today's eleven queries, and a test fails until a new one is listed. It doesn't cover how long a reply takes. The replies to changes are only tested.
 
-The proofs take Stet's store, sign-in and calendar at their word, and say nothing about a call that panics. They mostly say what a mutation never does, so that a valid one is accepted is tested.
+The proofs take Stet's store, sign-in and calendar at their word, and say nothing about a call that panics. These parts of the rules above are only tested:
+- That a valid change is accepted, apart from putting back, and the words of a refusal.
+- That the dates, notes and pages done that someone typed are the ones saved.
+- That chapters which are reserved, planned or switched together go in the book's order.
+- That a teacher's requests are set aside just while their account is disabled. The proofs go by a saved list of those accounts.
+- Finding today's date, and getting the schedule onto the screens. That includes "may be late", when a Monday is shown, whether a chapter shows as finished or unreserved, and what someone is told before withdrawing or putting back.
+- That saving gives the weeks that a forecast or a preview showed.
+- All mail, including that a switch sends none.
 
 ## What's checked as it runs
 The store refuses a change that would give a teacher two requests for a chapter, list a book twice in the same spelling, repeat a chapter's number in a book, or let a teacher set someone else's name. It also refuses to save a leaver or an email address that disagrees with the account. Removing a book checks that none of its chapters is left, and a switch checks that no ticked request has a sent copy or a ticket that wasn't given out. The first list of proved rules is checked on every change too.
