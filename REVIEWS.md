@@ -14,7 +14,7 @@ Each was seen in a scene, from the start that TICKET.md gives (`Editions()` in s
 
 **1. Pressing Enter to search in "Switch to" can save a switch to a book that she didn't pick.**
 - Input: also list "Biology" with no edition, with chapters 1 to 4 of 25 pages. Cy then reserves a Chemistry chapter of 200 pages. Ann ticks her four chapters and presses Switch book. She wants the 4th edition, so she types `biology` in the field that says "Search the books". It offers "Biology (4th)" and "Biology", with neither highlighted. She presses Enter.
-- Right: nothing is saved. The ticket has her choose a book, see what that gives and then save, and she has only searched. Enter after `4th` does save nothing.
+- Right: nothing is saved. The ticket has her choose a book, see what that gives and then save, and she has only searched. If she types `4th` and presses Enter, she is rightly asked to choose a book.
 - Seen: the form closes, and all four are switched to the book with no edition. Its preview had appeared under the open list as she typed the last letter. Her weeks go from March 8 and 15 to April 5 and 12, all late. Switching back leaves them there, since her seniority is gone.
 
 **2. Correction emails can arrive out of order, so that the last one names the wrong edition.**
