@@ -2,10 +2,12 @@
 // 25 pages. Ann reserves Biology 1 to 4, with a date and a note. Then Bo reserves Algebra 1, and
 // then Cy reserves Biology 2.
 import server/scenarios { TestClient }
+import ../share/titles
 import ./account { joined }
 import ./books { BookDetails, transcriber }
 import ./chapters { ChapterDetails, list_book }
 import ./estimates { day }
+import ./line
 import ./needs { NeedDetails, no_need }
 import ./pace { set_pace }
 import ./requests
@@ -42,4 +44,13 @@ pub fn Cast.new() -> Cast {
   bo.send(Server.requests.reserve(algebra_id, algebra, no_need))
   cy.send(Server.requests.reserve(biology_id, [biology[1]], no_need))
   Cast { tess, ann, bo, cy, biology_id, algebra_id, biology, algebra }
+}
+
+// Each chapter's book and number, and the month and day of its week.
+pub fn Cast.line_weeks(self) -> List<Text> {
+  @tess.send(Server.line.whole()).places.map(it => {
+    monday = it.standing.ready_week else panic("there's a pace")
+    book = titles.with_edition(it.name.book, it.name.edition)
+    "{book} {it.name.number}, {monday.month}/{monday.day}"
+  })
 }

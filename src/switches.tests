@@ -4,6 +4,7 @@ import test_tabs { BrowserTab, becomes_true, css, role }
 import server/scenarios { TestClient, checkpoint, wait }
 import ./account { joined, signed_in }
 import ./books { BookDetails, transcriber }
+import ./cast { Cast }
 import ./chapters { ChapterDetails, list_book }
 import ./copies
 import ./estimates { day }
@@ -415,5 +416,49 @@ test "with 18 chapters, the buttons that switch stay in view" with test_tabs {
     tab.resize(width, 800)
     choose(tab, "Biology (4th)")
     check_buttons_stay_in_view(tab, width, "Switch 18 chapters", ["Switch to"])
+  })
+}
+
+// ## Only the Switch button saves
+
+// The whole name of one of these books is also the start of the other's.
+fn list_lookalikes(tess: TestClient) {
+  for edition in ["4th", ""] { _ = Edition(tess, edition, "New", [25, 25, 25, 25]) }
+}
+
+test "searching for a book and pressing Enter switches nothing" with test_tabs {
+  search = each("biology", "Biology (4th)", "4th")
+  play(() => {
+    cast = Cast()
+    list_lookalikes(cast.tess)
+    (tab, at_the_start) = (open_switch(cast.ann), cast.line_weeks())
+    tab.type("Switch to", search)
+    tab.press("enter")
+    tab.press("enter")
+    wait(10s)
+    expect cast.line_weeks() == at_the_start and tab.is_visible("Switch 4 chapters")
+  })
+}
+
+test "with the keyboard alone, Enter on a book chooses it, and Enter on the button switches"
+    with test_tabs {
+  play(() => {
+    cast = Cast()
+    list_lookalikes(cast.tess)
+    (tab, at_the_start) = (open_switch(cast.ann), cast.line_weeks())
+    tab.type("Switch to", "biology")
+    for key in ["down", "enter", "enter"] { tab.press(key) }
+    wait(10s)
+    expect cast.line_weeks() == at_the_start and tab.value("Switch to") == "Biology (4th)"
+    expect shown(tab, "ready")
+      == ["Mar 8", "Mar 8", "Mar 15", "Mar 15"].map(it => "{it} May be late")
+
+    for _ in 0..3 { tab.press("tab") }
+    expect tab.is_focused("Switch 4 chapters")
+    tab.press("enter")
+    expect cast.line_weeks() == [
+      "Algebra 1, 3/1", "Biology (3rd) 2, 3/1", "Biology (4th) 1, 3/8", "Biology (4th) 2, 3/8",
+      "Biology (4th) 3, 3/15", "Biology (4th) 4, 3/15",
+    ]
   })
 }
