@@ -462,3 +462,72 @@ test "with the keyboard alone, Enter on a book chooses it, and Enter on the butt
     ]
   })
 }
+
+// What she does with the first book that her search offers.
+type Choosing = nothing | highlight | click | tap
+
+fn search_and_choose(tab: BrowserTab, search: Str, choosing: Choosing) {
+  tab.type("Switch to", search)
+  offered = tab.texts(css("[role=option]"))
+  book = role(:option, offered.first() else return)
+  match choosing {
+    :nothing => {}
+    :highlight => tab.press("down")
+    :click => tab.click(book)
+    :tap => tab.tap(book)
+  }
+}
+
+test "whatever she has typed or chosen, no key in the field saves, and the button does"
+    with test_tabs {
+  set_time_limit(5m)
+  choosing = each(Choosing.all)
+  play(() => {
+    cast = Cast()
+    list_lookalikes(cast.tess)
+    (tab, saved) = (open_switch(cast.ann), scenarios.stored_rows("requests"))
+    for search in ["", "bio", "biology", "Biology (4th)", "4th", "Algebra", "Latin"] {
+      for key in ["enter", "shift+enter", "ctrl+enter", "alt+enter", "meta+enter", "tab"] {
+        search_and_choose(tab, search, choosing)
+        for _ in 0..2 {
+          tab.press_in("Switch to", key)
+          wait(1s)
+          expect scenarios.stored_rows("requests") == saved and tab.is_visible("Switch 4 chapters")
+        }
+      }
+    }
+
+    choose(tab, "Biology (4th)")
+    match choosing {
+      :nothing => tab.press_in("Switch 4 chapters", "space")
+      :highlight => tab.press_in("Switch 4 chapters", "enter")
+      :click => tab.click("Switch 4 chapters")
+      :tap => tab.tap("Switch 4 chapters")
+    }
+
+    expect tab.texts(css("td.chapter small")) == List.filled(4, "Biology (4th)")
+  })
+}
+
+test "a double click on a book doesn't press the Switch button that the list was covering"
+    with test_tabs {
+  set_time_limit(5m)
+  play(() => {
+    cast = Cast()
+    for number in 10..30 {
+      _ = Edition(cast.tess, "{number}th", "New", [25, 25, 25, 25])
+    }
+
+    (tab, at_the_start) = (open_switch(cast.ann), cast.line_weeks())
+    choose(tab, "Biology (10th)")
+    tab.type("Switch to", "Bio")
+    list = css("[role=listbox]")
+    (button, box) = (tab.bounding_box("Switch 4 chapters"), tab.bounding_box(list))
+    tab.point_at(list, button.x - box.x + 20, button.y - box.y + 16)
+    tab.double_click(list)
+    wait(10s)
+    expect cast.line_weeks() == at_the_start and tab.value("Switch to").starts_with("Biology (2")
+    tab.double_click("Switch 4 chapters")
+    expect tab.is_visible("You've switched 4 chapters.")
+  })
+}
