@@ -1,7 +1,7 @@
 # Notes
 
 ## Open questions
-- **Should a switch keep a teacher's seniority?** It doesn't. The ticket doesn't say, its cases come out the same either way, and a request is never backdated or moved to another chapter. So the new chapters are asked for at the time of the switch, and the form tells her so.
+There are none.
 
 ## Rules that must always hold
 Who may see and do what:
@@ -27,6 +27,7 @@ The line:
 - A finished chapter is never removed, and nor is its book, or it could be listed and transcribed again.
 - A teacher has at most one request for a chapter.
 - A switch to another book changes all of the ticked chapters or none, and loses none of their dates or notes.
+- Only the form's Switch button saves a switch, by mouse, touch or keyboard. Nothing that's done in "Switch to" does, and Enter on a highlighted book only chooses it.
 - A chapter's estimate is the first week by whose end the transcriber can finish it and everything ahead of it. It's never in the past.
 
 ## Other rules that a user would notice
@@ -54,7 +55,7 @@ The line:
 - A teacher can plan several chapters at once, when reserving them or by ticking their own unfinished chapters of one book under My chapters. They give the first one's needed-by date, its Monday or both, and from 0 to 8 weeks between chapters. Each further ticked chapter, in the book's order, gets dates that many weeks after the one before.
 - Under My chapters, a plan's blank date leaves each request's own, notes are kept, and a plan with neither date is refused. When reserving, a ticked chapter that's finished takes its turn in the dates. So does one that the teacher has reserved meanwhile, though it keeps its own.
 - Before saving a plan, they see each chapter's dates, its week and whether it may be late. If nothing else changes, saving gives just those weeks. If any chapter is refused, or has been withdrawn or finished meanwhile under My chapters, none is saved, and they're told why.
-- A teacher can switch their ticked, unfinished chapters of one book to any other listed book. Each request is withdrawn, and that book's chapter of the same number is reserved with the same needed-by date, Monday and note, even if a date has gone by. The new requests are junior to all earlier ones, and line up in the book's order. No email is sent.
+- A teacher can switch their ticked, unfinished chapters of one book to any other listed book. Each request is withdrawn, and that book's chapter of the same number is reserved with the same needed-by date, Monday and note, even if a date has gone by. The new requests are junior to all earlier ones, even if they switch straight back, and line up in the book's order. No email is sent.
 - An old chapter that's in progress carries on without them. A new one may be at any stage, and if it's finished they're owed a copy. A teacher who has become a transcriber can't switch, since that reserves chapters.
 - Before saving a switch, they see each chapter's old and new title, its dates, the new one's week and whether it may be late. If nothing else changes, saving gives just those weeks.
 - A switch is refused if the other book has no chapter of a ticked number, if they've already reserved that one, or if a ticked chapter was withdrawn or finished meanwhile. They're told why, with the lowest number that's at fault unless one was withdrawn.

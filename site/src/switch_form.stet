@@ -62,7 +62,9 @@ view BookField(other_than: Text, edit book_id: Draft<Text?>) {
       .filter(it => text_search.contains(it.label, @search.trim()))
   })
 
-  <div class="book-field">
+  // Enter in a field would send the form, and a switch can't be undone. This isn't
+  // on.keydown.enter, which lets Shift+Enter through.
+  <div class="book-field" on.keydown={if event.key == "Enter" { event.prevent_default() }}>
     <label>
       "Switch to"
       <combobox.SelectField
