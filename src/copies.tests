@@ -1,12 +1,14 @@
 import calls { Seen }
 import tasks
-import test_tabs { css }
+import test_tabs { BrowserTab, css, role }
 import server/scenarios { TestClient, anonymous, as_user, checkpoint, last_as_reply, wait }
 import ./account { code_mailed_to, joined, signed_in }
 import ./books { transcriber }
-import ./chapters { list_book, open_book }
+import ./cast { Cast }
+import ./chapters { ChapterDetails, list_book, open_book }
 import ./line { order, reserved_edition }
 import ./main { play }
+import ./needs { no_need }
 import ./requests { ask_for }
 import ./reservations { give_up, reservation, three_teachers }
 import ./work { complete }
@@ -175,5 +177,70 @@ test "a teacher can't see or mark the copies, or reopen a chapter" {
     ] {
       expect ann.send(call) fails e and e.kind is :forbidden
     }
+  })
+}
+
+// ## Searching and sorting
+
+fn search_for(tab: BrowserTab, words: Str) {
+  tab.type("Search", words)
+  wait(1s)
+}
+
+// Each row's chapter and teacher, as in "Chapter 2 Cy".
+fn copies_shown(tab: BrowserTab) -> List<Text> {
+  teachers = tab.texts(css("td.teacher .requester"))
+  chapters = tab.texts(css("td.chapter strong"))
+  List.filled_by(chapters.size, at => "{chapters[at].cut(':').0} {teachers[at]}")
+}
+
+// Biology 1, 2 and Bo's chapter 12 are finished, and Ann's two copies are sent.
+fn open_four_copies() -> BrowserTab {
+  Cast { tess, ann, bo, biology_id, biology, .. } = Cast()
+  tess.send(Server.chapters.add(biology_id, ChapterDetails {
+    number: 12,
+    title: "Birds",
+    pages: 25,
+  }))
+
+  birds = copy tess.send(Server.books.one(biology_id)).chapters[4].chapter.id
+  bo.send(Server.requests.reserve(biology_id, [birds], no_need))
+  for id in biology[..2] + [birds] { complete(tess, id) }
+  for number in 1..=2 {
+    tess.send(Server.copies.mark_sent(reservation(ann, number).withdrawal.ticket))
+  }
+
+  tess.open_tab("/copies")
+}
+
+test "a search by a chapter's number lists the copy that's still to send" with test_tabs {
+  play(() => {
+    tab = open_four_copies()
+    for words in ["biology 2", "Chapter 2", "2 BIOL"] {
+      search_for(tab, words)
+      expect copies_shown(tab) == ["Chapter 2 Cy", "Chapter 2 Ann"]
+      expect tab.texts(css("td.sent")) == ["To send", "Mar 1, 2027"]
+    }
+
+    others: List<(Text, List<Text>)> = [
+      ("Biology (3rd)", ["Chapter 2 Cy", "Chapter 12 Bo", "Chapter 2 Ann", "Chapter 1 Ann"]),
+      ("mia", ["Chapter 2 Ann", "Chapter 1 Ann"]),
+      ("12", ["Chapter 12 Bo"]),
+      ("cy@example.com", ["Chapter 2 Cy"]),
+      ("biology 3", []),
+      ("2027", []),
+    ]
+    for (words, expected) in others {
+      search_for(tab, words)
+      expect copies_shown(tab) == expected
+    }
+  })
+}
+
+test "sorting by Chapter brings a chapter's copies together" with test_tabs {
+  play(() => {
+    tab = open_four_copies()
+    tab.click(role(:button, "Chapter"))
+    expect copies_shown(tab) == ["Chapter 1 Ann", "Chapter 2 Cy", "Chapter 2 Ann", "Chapter 12 Bo"]
   })
 }
