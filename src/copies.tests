@@ -2,13 +2,15 @@ import calls { Seen }
 import tasks
 import test_tabs { BrowserTab, css, role }
 import server/scenarios { TestClient, anonymous, as_user, checkpoint, last_as_reply, wait }
+import ../share/titles
 import ./account { code_mailed_to, joined, signed_in }
-import ./books { transcriber }
+import ./books { BookDetails, transcriber }
 import ./cast { Cast }
 import ./chapters { ChapterDetails, list_book, open_book }
 import ./line { order, reserved_edition }
 import ./main { play }
-import ./needs { no_need }
+import ./estimates { day }
+import ./needs { NeedDetails, no_need }
 import ./requests { ask_for }
 import ./reservations { give_up, reservation, three_teachers }
 import ./work { complete }
@@ -242,5 +244,119 @@ test "sorting by Chapter brings a chapter's copies together" with test_tabs {
     tab = open_four_copies()
     tab.click(role(:button, "Chapter"))
     expect copies_shown(tab) == ["Chapter 1 Ann", "Chapter 2 Cy", "Chapter 2 Ann", "Chapter 12 Bo"]
+  })
+}
+
+// These two are in the order that sorting by Chapter should give.
+const shelf = [
+  BookDetails { title: "Algebra 2", edition: "" },
+  BookDetails { title: "Biology", edition: "" },
+  BookDetails { title: "Biology", edition: "2nd" },
+  BookDetails { title: "Biology", edition: "12th, 2027" },
+  BookDetails { title: "Biology 1", edition: "3rd" },
+]
+
+const contents = [
+  ChapterDetails { number: 1, title: "Life in 3D", pages: 25 },
+  ChapterDetails { number: 2, title: "Cells", pages: 25 },
+  ChapterDetails { number: 12, title: "Birds: 1-21", pages: 25 },
+  ChapterDetails { number: 121, title: "CO2", pages: 25 },
+]
+
+const notes: List<Text> = ["", "For Mia", "Room 12b, 100%", "Mar's set of 3"]
+
+data DrawnCopy { book: u8, chapter: u8, is_anns: Bool, note: u8, is_sent: Bool }
+
+// The whole of a word that's on the screen, or a part of it.
+data DrawnWord { which: u8, start: u8, size: u8, is_upper: Bool }
+
+fn pick<T: Copy + Owned>(choices: [T], which: u8) -> T { choices[Int(which) % choices.size] }
+
+fn open_drawn_copies(drawn: [DrawnCopy]) -> BrowserTab {
+  (tess, ann, bo) = (transcriber(), joined("Ann"), joined("Bo"))
+  book_ids = shelf.reversed().map(it => tess.send(Server.books.add(it)))
+  var chapter_ids = Map<(Text, Int), Text>()
+  for DrawnCopy { book, chapter, is_anns, note, is_sent } in drawn {
+    (book_id, details) = (pick(book_ids, book), pick(contents, chapter))
+    is_new = not chapter_ids.has((book_id, details.number))
+    if is_new { tess.send(Server.chapters.add(book_id, details)) }
+    rows = tess.send(Server.books.one(book_id)).chapters
+    id = copy rows.filter(it => it.chapter.details == details)[0].chapter.id
+    chapter_ids[(book_id, details.number)] = id
+    teacher = if is_anns { ann } else { bo }
+    need = NeedDetails { needed_by: day("2027-03-12"), note: pick(notes, note) }
+    teacher.send(Server.requests.reserve(book_id, [id], need))
+    if is_new { complete(tess, id) }
+    ticket = tess.send(Server.copies.list()).map(it => it.ticket).max() else panic("one is owed")
+    if is_sent { tess.send(Server.copies.mark_sent(ticket)) }
+  }
+
+  tess.open_tab("/copies")
+}
+
+// What each row shows, apart from its dates and its button.
+fn searchable_rows(tab: BrowserTab) -> List<Text> {
+  (chapters, teachers) = (tab.texts(css("td.chapter")), tab.texts(css("td.teacher")))
+  needs = tab.texts(css("td.needed")).map(it => it.replace("Mar 12, 2027", ""))
+  List.filled_by(chapters.size, at => "{chapters[at]} {teachers[at]} {needs[at]}")
+}
+
+// The rule in the owner's words. Everything here is ASCII.
+fn shows_word(row: Str, word: Str) -> Bool {
+  (text, wanted) = (" {row} ".lower_ascii(), word.lower_ascii())
+  is_number = wanted.bytes.all(it => it.is_digit())
+  for at in 1..text.size - wanted.size {
+    beside = [text[at - 1], text[at + wanted.size]]
+    is_alone = not beside.any(it => it is 'a'..='z' | '0'..='9')
+    if text[at..].starts_with(wanted) and (is_alone or not is_number) { return true }
+  }
+
+  false
+}
+
+test "a search lists just the copies that show each of its words" (
+  drawn: [DrawnCopy; 6],
+  searches: [([DrawnWord; 3], u8); 8],
+) with test_tabs {
+  set_time_limit(5m)
+  play(() => {
+    tab = open_drawn_copies(drawn)
+    rows = searchable_rows(tab)
+    on_screen = Set.of(tab.texts(css("tbody td")).join(" ").words().map(it => Text(it))).keys()
+    numbers: List<Text> = ["1", "2", "3", "12", "21", "100", "121", "2027"]
+    for number in numbers {
+      search_for(tab, number)
+      expect searchable_rows(tab) == rows.filter(row => shows_word(row, number))
+    }
+
+    for (choices, count) in searches {
+      words = choices[..1 + Int(count) % 3].map(it => {
+        whole = pick(on_screen, it.which)
+        part = whole[Int(it.start) % whole.size..]
+        word = part[..part.size - Int(it.size) % part.size]
+        if it.is_upper { word.upper_ascii() } else { Text(word) }
+      })
+
+      search_for(tab, words.join(" "))
+      expect searchable_rows(tab) == rows.filter(row => words.all(word => shows_word(row, word)))
+    }
+  })
+}
+
+test "sorting by Chapter goes by book, edition and number, either way" (drawn: [DrawnCopy; 8])
+    with test_tabs {
+  set_time_limit(5m)
+  in_order = shelf.flat_map(book => {
+    name = titles.with_edition(book.title, book.edition)
+    contents.map(it => "Chapter {it.number}: {it.title} {name}")
+  })
+
+  play(() => {
+    tab = open_drawn_copies(drawn)
+    expected = tab.texts(css("td.chapter")).sorted_by(it => in_order.find(it) else panic("listed"))
+    tab.click(role(:button, "Chapter"))
+    expect tab.texts(css("td.chapter")) == expected
+    tab.click(role(:button, "Chapter"))
+    expect tab.texts(css("td.chapter")) == expected.reversed()
   })
 }
