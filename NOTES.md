@@ -28,6 +28,7 @@ The line:
 - A teacher has at most one request for a chapter.
 - A switch to another book changes all of the ticked chapters or none, and loses none of their dates or notes.
 - Only the form's Switch button saves a switch, by mouse, touch or keyboard. Nothing that's done in "Switch to" does, and Enter on a highlighted book only chooses it.
+- A search of Copies lists just the copies that have every word searched for, and never hides one that does.
 - A chapter's estimate is the first week by whose end the transcriber can finish it and everything ahead of it. It's never in the past.
 
 ## Other rules that a user would notice
@@ -37,7 +38,8 @@ The line:
 - A request that's set aside doesn't count in how many teachers want a chapter, in a forecast, or in what someone is told before withdrawing or putting back. It's never "may be late".
 - The transcriber sees such a request, marked "Has left", on a chapter that's in the line and under Copies. A leaver's unsent copy comes after those that she owes, and isn't in the count of copies to send. She may still mark it sent.
 - On a book's screen, the transcriber and admins see "Has left" where only leavers reserved a chapter. Teachers see "Nobody".
-- Copies can be searched by a teacher's email address.
+- A search of Copies looks in the chapter and book as the row shows them, and in the teacher's name, address and note, but not in dates or badges. Words can be in any order, and case and accents are ignored. Part of a word is enough, except that a word of digits alone finds only that number with no letter or digit beside it.
+- Sorting Copies by Chapter goes by book, edition and then chapter number. A book with no edition comes first, and the 2nd comes before the 12th.
 - Only a chapter that a teacher wants can be started. One that was started by mistake can be put back, and then goes where its remaining requests put it. She's first told how many pages that clears, and if it would leave the line. If either changes meanwhile, it's refused.
 - A finished chapter can still be reserved, and takes no more time. Each request that stands for one is a copy that the transcriber owes, until she marks it sent. A request can't be withdrawn after that.
 - A chapter that was marked finished by mistake can be reopened, unless a copy is marked sent. It's then in progress, with no pages done.

@@ -11,7 +11,7 @@ import ./line { order, reserved_edition }
 import ./main { play }
 import ./estimates { day }
 import ./needs { NeedDetails, no_need }
-import ./requests { ask_for }
+import ./requests { ask_for, first_book }
 import ./reservations { give_up, reservation, three_teachers }
 import ./work { complete }
 import ./people
@@ -244,6 +244,37 @@ test "sorting by Chapter brings a chapter's copies together" with test_tabs {
     tab = open_four_copies()
     tab.click(role(:button, "Chapter"))
     expect copies_shown(tab) == ["Chapter 1 Ann", "Chapter 2 Cy", "Chapter 2 Ann", "Chapter 12 Bo"]
+  })
+}
+
+test "a search goes with the Teacher filter, which still offers everyone" with test_tabs {
+  play(() => {
+    tab = open_four_copies()
+    search_for(tab, "12")
+    tab.click("Filter by Teacher")
+    expect tab.count(role(:checkbox)) == 3
+    tab.click(role(:checkbox, "Ann"))
+    expect copies_shown(tab) == [] and tab.is_visible("No results")
+    search_for(tab, "2")
+    expect copies_shown(tab) == ["Chapter 2 Ann"]
+    tab.click("Reset")
+    expect copies_shown(tab).size == 4 and tab.value("Search") == ""
+  })
+}
+
+test "a search covers every page, and letters of any alphabet" with test_tabs {
+  play(() => {
+    (tess, ann) = (transcriber(), joined("Ann"))
+    ids = list_book(tess, "Géographie Ж7", List.filled(27, 25))
+    ann.send(Server.requests.reserve(first_book(ann), ids, no_need))
+    for id in ids { complete(tess, id) }
+    tab = tess.open_tab("/copies")
+    search_for(tab, "GEOGRAPHIE\u{a0}ж 27")
+    expect copies_shown(tab) == ["Chapter 27 Ann"]
+    tab.click("Reset")
+    tab.click("Next page")
+    search_for(tab, "7")
+    expect copies_shown(tab) == ["Chapter 7 Ann"]
   })
 }
 

@@ -3,6 +3,7 @@ import locale
 import extra/data_table
 import ../../src/copies { OwedCopy }
 import ./cells { ChapterCell, LeftBadge, NeedCell, drawn_column }
+import ./copy_rows
 import ./layout { Shell }
 import ./words
 
@@ -24,27 +25,31 @@ view CopiesScreen() at "/copies" in Shell {
 }
 
 view CopyTable(owed: List<OwedCopy>) {
+  live teachers = copy_rows.teacher_options(owed)
   live columns = [
-    data_table.column("name.book", "Chapter", cell_class: "chapter", also_shows: [
-      "name.edition", "name.title",
-    ]),
-    data_table.column("teacher", "Teacher", filter: true, cell_class: "teacher", also_shows: [
-      "email",
-    ]),
+    data_table.column("chapter_order", "Chapter", cell_class: "chapter", also_shows: ["shown"]),
+    data_table.column("owed.teacher", "Teacher", options: @teachers, cell_class: "teacher"),
     drawn_column("needed", "Needed by"),
-    data_table.column("sent_at", "Sent", cell_class: "sent"),
+    data_table.column("owed.sent_at", "Sent", cell_class: "sent", searchable: false),
     data_table.actions_column("Mark", width: 140),
   ]
-  live table = data_table.table(owed, it => "{it.ticket}", @columns)
+  var query = data_table.Query {}
+  live rows = copy_rows.rows_of(owed)
+  live wanted = @query.search_words()
+
+  // The table searches these again, more loosely, and `shown` makes sure that it keeps them all.
+  live found = copy_rows.matching(@rows, @wanted)
+  live table =
+    data_table.table(@found, it => "{it.owed.ticket}", @columns, @query, on.query: @query = value)
 
   <data_table.DataTable table={@table} label="Copies">
     view cell(it, field) {
       match field {
-        "name.book" => <ChapterCell name={it.name}/>
-        "teacher" => <TeacherCell owed={it}/>
-        "needed" => <NeedCell need={it.need}/>
-        "sent_at" => <SentCell owed={it}/>
-        else => <SentButton owed={it}/>
+        "chapter_order" => <ChapterCell name={it.owed.name}/>
+        "owed.teacher" => <TeacherCell owed={it.owed}/>
+        "needed" => <NeedCell need={it.owed.need}/>
+        "owed.sent_at" => <SentCell owed={it.owed}/>
+        else => <SentButton owed={it.owed}/>
       }
     }
   </data_table.DataTable>
