@@ -1,5 +1,5 @@
 // A zoomed screen is a small window. These scenes measure the page, so they run in Chromium.
-import test_tabs { BrowserTab, css, role }
+import test_tabs { BoundingBox, BrowserTab, css, role }
 import server/scenarios { TestClient, wait }
 import ./account { joined }
 import ./books { transcriber }
@@ -13,10 +13,10 @@ import ./reservations
 with scenarios, test_tabs
 
 // Ann, and the ids of the book's chapters.
-fn book_of_18() -> (TestClient, List<Text>) {
+fn book_of_18(title: Str = "Biology") -> (TestClient, List<Text>) {
   tess = transcriber()
   set_pace(tess, 50)
-  (joined("Ann"), list_book(tess, "Biology", List.filled(18, 25)))
+  (joined("Ann"), list_book(tess, title, List.filled(18, 25)))
 }
 
 fn scroll_halfway(tab: BrowserTab, height: Int) {
@@ -25,16 +25,28 @@ fn scroll_halfway(tab: BrowserTab, height: Int) {
   wait(1s)
 }
 
-// How many of the window's rows of pixels are behind the header, the links or the bar.
-fn height_behind_bars(tab: BrowserTab, height: Int) -> Int {
-  bars = tab.bounding_boxes(css(".shell > header, .shell nav, .reserve"))
-  List.filled_by(height, y => F64(y) + 0.5).count(y => bars.any(it => it.y <= y < it.y + it.height))
+// How many of the window's rows of pixels are behind any of these.
+fn height_behind(boxes: [BoundingBox], height: Int) -> Int {
+  List
+    .filled_by(height, y => F64(y) + 0.5)
+    .count(y => boxes.any(it => it.y <= y < it.y + it.height))
+}
+
+// The same for whatever doesn't move as she scrolls, halfway down the list.
+fn height_that_stays_put(tab: BrowserTab, height: Int) -> Int {
+  everything = css(".shell *:not(svg *)")
+  scroll_halfway(tab, height)
+  before = tab.bounding_boxes(everything)
+  tab.scroll_by(css(".shell"), 0, 20)
+  wait(1s)
+  after = tab.bounding_boxes(everything)
+  still = List.filled_by(before.size, at => at).filter(at => before[at] == after[at])
+  height_behind(still.map(at => before[at]), height)
 }
 
 fn tick_three(tab: BrowserTab, height: Int, labels: [Str]) {
   for label in labels {
-    scroll_halfway(tab, height)
-    expect height_behind_bars(tab, height) <= height / 2
+    expect height_that_stays_put(tab, height) <= height / 2
     tab.click(role(:checkbox, label))
     expect tab.is_checked(role(:checkbox, label))
   }
@@ -109,4 +121,56 @@ fn check_bar_is_in_view(tab: BrowserTab) {
   bar = tab.bounding_box(css(".reserve"))
   expect 400.0 < bar.y and bar.y + bar.height <= 800.0
   expect not bar.overlaps(tab.bounding_box(css(".shell nav")))
+}
+
+// ## Any window, and every control
+
+test "what stays put covers at most half of any window, however long the book's name is" {
+  set_time_limit(10m)
+  screen = each("book", "mine")
+  play(() => {
+    (ann, ids) = book_of_18("A Very Long Name ".repeat(8))
+    if screen == "mine" {
+      ann.send(Server.requests.reserve(first_book(ann), ids, no_need))
+    }
+
+    tab = ann.open_tab(if screen == "mine" { "/mine" } else { "/books/{first_book(ann)}" })
+    for is_ticked in [false, true] {
+      if is_ticked { tab.click(css("tbody tr:first-child input")) }
+      for width in [320, 427, 767, 831, 832, 1280] {
+        for height in [233, 300, 415, 416, 500, 607, 608, 700] {
+          tab.resize(width, height)
+          expect height_that_stays_put(tab, height) <= height / 2
+        }
+      }
+    }
+  })
+}
+
+test "in the smallest windows, she can reach every checkbox, button and link" {
+  set_time_limit(10m)
+  (width, height) = each((427, 233), (320, 256))
+  play(() => {
+    (ann, ids) = book_of_18()
+    ann.send(Server.requests.reserve(first_book(ann), ids[..9], no_need))
+    for address in ["/books/{first_book(ann)}", "/mine"] {
+      tab = ann.open_tab(address)
+      tab.resize(width, height)
+      tab.click("Tick all")
+      expect not tab.overflows_horizontally(css("html"))
+
+      // The keyboard goes through them all, and each has to come into view, with nothing over it.
+      tab.focus(css(".brand"))
+      controls = ".shell :is(a, button, input):not(:disabled)"
+      for _ in 1..tab.bounding_boxes(css(controls)).size {
+        tab.press("tab")
+        if tab.count(css("{controls}:focus")) == 0 { tab.press("tab") }  // That was the table.
+        box = tab.bounding_box(css(":focus"))
+        expect 0.0 <= box.y and box.y + box.height <= F64(height)
+        tab.point_at(css(":focus"), box.width / 2.0, box.height / 2.0)
+      }
+
+      expect tab.is_focused(css(".reserve .primary"))
+    }
+  })
 }
