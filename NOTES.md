@@ -62,6 +62,7 @@ The line:
 - Before saving a switch, they see each chapter's old and new title, its dates, the new one's week and whether it may be late. If nothing else changes, saving gives just those weeks.
 - A switch is refused if the other book has no chapter of a ticked number, if they've already reserved that one, or if a ticked chapter was withdrawn or finished meanwhile. They're told why, with the lowest number that's at fault unless one was withdrawn.
 - The buttons of the forms that reserve, plan and switch stay in view while the rest scrolls, on a phone too.
+- On a book's screen and under My chapters, what stays put covers at most half of the window's height, down to 427 by 233 and 320 by 256. So the bar with Reserve or Plan dates stays in view only in a window that's at least 640 high, or 832 wide and 448 high, and then shows up to three lines of its heading. Otherwise it comes after the list. On any screen under 448 high, the header scrolls away.
 - A request "may be late" if its date is before the Friday of its chapter's week, or has already passed, until the chapter is finished.
 - This week and the next 27 can each have a pace of their own, including 0 for a week off.
 - Each teacher who wants a chapter gets an email whenever it's finished, and one that it isn't ready after all whenever it's reopened. If either is held up until it's no longer true, it's dropped.

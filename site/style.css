@@ -16,6 +16,8 @@
 .account { display: flex; align-items: center; gap: 0.5rem; color: inherit; text-decoration: none }
 .problem { padding: 12vh 1rem; text-align: center }
 .short-form { width: 100%; max-width: 28rem }
+/* On a zoomed screen, the header scrolls away. */
+@media (height < 28rem) { .shell > header { position: relative } }
 
 /* Signing in */
 .entrance { max-width: 30rem; padding-top: 10vh }
@@ -107,7 +109,6 @@ td.planned { white-space: normal; overflow-wrap: anywhere }
 td.planned small { display: block; font-weight: 400 }
 .dates { display: grid; grid-template-columns: repeat(auto-fit, minmax(9rem, 1fr)); gap: 1rem }
 .reserve {
-  position: sticky;
   bottom: 1rem;
   z-index: 3;
   display: flex;
@@ -122,8 +123,16 @@ td.planned small { display: block; font-weight: 400 }
 .reserve > [role=status] h2 { margin: 0; font-size: 1.1rem }
 .reserve > [role=status] p { margin: 0 }
 
-/* The bar mustn't cover a checkbox that the keyboard has reached. */
-:root:has(.reserve) { scroll-padding-bottom: 15rem }
+/* The links at the bottom, and the bar, mustn't cover a checkbox that the keyboard has reached. */
+:root:has(.reserve) { scroll-padding-bottom: 4.25rem }
+
+/* What stays put may cover at most half of the window. So the bar only does where there's room for
+   it with three lines of heading, and otherwise follows the list. */
+@media (height >= 40rem), (width >= 52rem) and (height >= 28rem) {
+  .reserve { position: sticky }
+  .reserve > [role=status] h2 { display: -webkit-box; -webkit-box-orient: vertical; -webkit-line-clamp: 3; overflow: hidden }
+  :root:has(.reserve) { scroll-padding-bottom: 15rem }
+}
 
 /* The line */
 .stats { padding-bottom: 1rem }

@@ -1,5 +1,5 @@
 // A zoomed screen is a small window. These scenes measure the page, so they run in Chromium.
-import test_tabs { BoundingBox, BrowserTab, css, role }
+import test_tabs { BoundingBox, BrowserTab, css, open_blank_tab, role }
 import server/scenarios { TestClient, wait }
 import ./account { joined }
 import ./books { transcriber }
@@ -128,17 +128,20 @@ fn check_bar_is_in_view(tab: BrowserTab) {
 test "what stays put covers at most half of any window, however long the book's name is" {
   set_time_limit(10m)
   screen = each("book", "mine")
+  has_touch = each(false, true)  // A touch screen gets taller buttons.
   play(() => {
     (ann, ids) = book_of_18("A Very Long Name ".repeat(8))
     if screen == "mine" {
       ann.send(Server.requests.reserve(first_book(ann), ids, no_need))
     }
 
-    tab = ann.open_tab(if screen == "mine" { "/mine" } else { "/books/{first_book(ann)}" })
+    if has_touch { open_blank_tab(browser: "hers").add_touch_screen() }
+    address: Text = if screen == "mine" { "/mine" } else { "/books/{first_book(ann)}" }
+    tab = ann.open_tab(address, browser: "hers")
     for is_ticked in [false, true] {
       if is_ticked { tab.click(css("tbody tr:first-child input")) }
       for width in [320, 427, 767, 831, 832, 1280] {
-        for height in [233, 300, 415, 416, 500, 607, 608, 700] {
+        for height in [233, 300, 447, 448, 550, 639, 640, 700] {
           tab.resize(width, height)
           expect height_that_stays_put(tab, height) <= height / 2
         }
