@@ -119,3 +119,53 @@ test "mail outlasts an outage and a crash, but not for a teacher who was or is n
     expect mail_counts(since) == [0, 0, 2]
   })
 }
+
+// ## The order
+
+const fifth_edition = BookDetails { ..third_edition, edition: "5th" }
+
+const there_and_back: List<Text> = [
+  "Biology (3rd) is now listed as Biology (5th).",
+  "Biology (5th), chapter 2 (Cells) is now listed as Biology (5th), chapter 2 (The Cell).",
+  "Biology (5th) is now listed as Biology (3rd).",
+]
+
+test "corrections that were held up arrive in the order that they were made" {
+  meanwhile = each("nothing", "mail returns", "a restart")
+  play(() => {
+    (cast, since) = (Cast(), checkpoint())
+    set_peer("smtp", :down)
+    cast.correct_book(fifth_edition)
+    wait(5m)
+    if meanwhile == "mail returns" { set_peer("smtp", :ok) }
+    cast.correct_cells(ChapterDetails { ..cells, title: "The Cell" })
+    cast.correct_book(third_edition)
+    if meanwhile == "a restart" {
+      kill()
+      start([])
+    }
+
+    wait(1m)
+    set_peer("smtp", :ok)
+    wait(10m)
+    expect news_for("ann", since) == there_and_back and news_for("cy", since) == there_and_back
+    expect news_for("bo", since) == []
+  })
+}
+
+test "a correction that's refused for good doesn't hold up the next" {
+  play(() => {
+    cast = Cast()
+    set_peer("smtp", :status(550))
+    cast.correct_book(fifth_edition)
+    wait(1m)
+    set_peer("smtp", :ok)
+    since = checkpoint()
+    cast.correct_book(BookDetails { ..third_edition, edition: "6th" })
+    expect mail_counts(since) == [1, 0, 1]
+    wait(1h)
+    for name in ["ann", "cy"] {
+      expect news_for(name, since) == ["Biology (5th) is now listed as Biology (6th)."]
+    }
+  })
+}
