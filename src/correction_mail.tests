@@ -1,10 +1,11 @@
 import calls { Edit }
-import server/scenarios { checkpoint, kill, last_as_reply, set_peer, start, wait }
+import server/scenarios { checkpoint, kill, last_as_reply, move_clock, set_peer, start, wait }
+import ./account { signed_in }
 import ./books { BookDetails }
 import ./cast { Cast, third_edition }
 import ./chapters { ChapterDetails }
 import ./line { order }
-import ./main { play }
+import ./main { play, play_on }
 import ./people { set_left }
 import ./ready_mail { mail_counts, news_for }
 import ./reservations { reservation }
@@ -21,11 +22,12 @@ fn Cast.correct_book(self, details: BookDetails) {
   _ = @tess.send(Server.books.update(@biology_id, Edit.of(saved, details)))
 }
 
-fn Cast.correct_cells(self, details: ChapterDetails) {
-  rows =
-    @tess.send(Server.books.one(@biology_id)).chapters.filter(it => it.chapter.id == @biology[1])
-  _ = @tess.send(Server.chapters.update(@biology[1], Edit.of(rows[0].chapter.details, details)))
+fn Cast.correct_chapter(self, id: Text, details: ChapterDetails) {
+  rows = @tess.send(Server.books.one(@biology_id)).chapters.filter(it => it.chapter.id == id)
+  _ = @tess.send(Server.chapters.update(id, Edit.of(rows[0].chapter.details, details)))
 }
+
+fn Cast.correct_cells(self, details: ChapterDetails) { @correct_chapter(@biology[1], details) }
 
 test "each teacher gets one mail for a new edition, and one for a new title, but none for pages" {
   play(() => {
@@ -168,4 +170,122 @@ test "a correction that's refused for good doesn't hold up the next" {
       expect news_for(name, since) == ["Biology (5th) is now listed as Biology (6th)."]
     }
   })
+}
+
+type Relay = working | down | deferring | refusing | slow | cut_off
+type Minutes = Int where 0 <= it <= 9
+type Step = book | chapter_1 | chapter_2 | relay(Relay) | pass(Minutes) | restart | clock_back
+
+table response_of(relay: Relay) -> scenarios.PeerResponse {
+  :working   => :ok
+  :down      => :down
+  :deferring => :status(451)
+  :refusing  => :status(550)
+  :slow      => :slow(20s)
+  :cut_off   => :drop
+}
+
+// The number of each correction that a teacher has been sent, from a new name such as "#3#". A mail
+// that was sent again at once counts once, since the server may not have heard that it went.
+fn numbers_sent(name: Str, since: scenarios.Checkpoint) -> List<Int> {
+  var numbers = List<Int>()
+  for news in news_for(name, since) {
+    new_name = news.cut_text("is now listed as").1 else panic("it's a correction")
+    number = new_name.split('#').list().filter_map(it => it.to_int()).max() else panic("it has one")
+    if numbers.last() != number { numbers.push(number) }
+  }
+
+  numbers
+}
+
+test "whatever the relay and the server do, each teacher gets her corrections in order" (
+  steps: [Step; 12],
+) {
+  set_time_limit(5m)
+  play(() => {
+    (cast, since) = (Cast(), checkpoint())
+    var for_ann = List<Int>(), for_cy = List<Int>(), is_refusing = false, first_owed = 0
+    for number, step in steps[..] + [Step.relay(:working), Step.book] {
+      match step {
+        :book => cast.correct_book(BookDetails { ..third_edition, edition: "#{number}#" })
+        :chapter_1 => cast.correct_chapter(cast.biology[0], ChapterDetails {
+          number: 1,
+          title: "#{number}#",
+          pages: 25,
+        })
+        :chapter_2 => cast.correct_cells(ChapterDetails { ..cells, title: "#{number}#" })
+        :relay(relay) => {
+          set_peer("smtp", response_of(relay), optional: true)
+          if is_refusing { first_owed = number }
+          is_refusing = relay is :refusing
+        }
+        :pass(minutes) => wait(1m * minutes)
+        :restart => {
+          kill()
+          start([])
+        }
+        :clock_back => move_clock(-20m)
+      }
+
+      if step is :book | :chapter_1 | :chapter_2 { for_ann.push(number) }
+      if step is :book | :chapter_2 { for_cy.push(number) }
+    }
+
+    // Only those that were made before the relay stopped refusing may be missing.
+    wait(1h)
+    for (name, made) in [("ann", for_ann), ("cy", for_cy)] {
+      sent = numbers_sent(name, since)
+      expect sent == made.filter(number => number >= first_owed or sent.has(number))
+    }
+
+    expect news_for("bo", since) == []
+  })
+}
+
+test "a correction that has failed for three days is given up, and the next is still sent" {
+  play(() => {
+    (cast, since) = (Cast(), checkpoint())
+    set_peer("smtp", :down)
+    cast.correct_book(fourth_edition)
+    wait(48h)
+    Cast { ..cast, tess: signed_in("Tess") }.correct_book(fifth_edition)
+    wait(30h)
+    set_peer("smtp", :ok)
+    wait(1h)
+    expect news_for("ann", since) == ["Biology (4th) is now listed as Biology (5th)."]
+    expect since.was_logged("gave up on")
+  })
+}
+
+// The release before `State.corrections` saved these, in a scene that made the Cast. The relay
+// refused the news of a 4th edition for good. With it down, Biology then became the 5th edition,
+// and five minutes later came the rest of `there_and_back`, and Algebra 1 was finished.
+const old_start: [u8] = embed "old_mail/state.0"
+const old_log: [u8] = embed "old_mail/state.1"
+const old_end: [u8] = embed "old_mail/state.end"
+
+test "mail that an earlier release left waiting is sent once, in order, and ahead of new mail" {
+  play_on(
+    [("data/state.0", old_start), ("data/state.1", old_log), ("data/state.end", old_end)],
+    () => {
+      since = checkpoint()
+      set_peer("smtp", :down)
+
+      // Each scene numbers its keys alike, so the usual one would look like a repeat of a saved
+      // call.
+      tess = signed_in("Tess")
+      id = copy tess.send(Server.books.list())[1].id
+      correcting = Server.books.update(id, Edit.of(third_edition, fourth_edition))
+      _ = tess.with_header("idempotency-key", "correcting").send(correcting)
+      kill()
+      start([])
+      set_peer("smtp", :ok)
+      wait(1h)
+      expected = ["Biology (4th) is now listed as Biology (5th)."]
+        + there_and_back[1..]
+        + ["Biology (3rd) is now listed as Biology (4th)."]
+      expect news_for("ann", since) == expected and news_for("cy", since) == expected
+      expect news_for("bo", since) == ["Algebra, chapter 1 (Algebra 1) is finished."]
+    },
+  )
 }
