@@ -28,6 +28,7 @@ The line:
 - A teacher has at most one request for a chapter.
 - A switch to another book changes all of the ticked chapters or none, and loses none of their dates or notes.
 - Only the form's Switch button saves a switch, by mouse, touch or keyboard. Nothing that's done in "Switch to" does, and Enter on a highlighted book only chooses it.
+- Each teacher gets their corrections, of books and chapters alike, in the order that they were made, after an outage, a restart or an upgrade too. One that's given up doesn't stop those after it.
 - A search of Copies lists just the copies that have every word searched for, and never hides one that does.
 - A chapter's estimate is the first week by whose end the transcriber can finish it and everything ahead of it. It's never in the past.
 
@@ -67,4 +68,5 @@ The line:
 - This week and the next 27 can each have a pace of their own, including 0 for a week off.
 - Each teacher who wants a chapter gets an email whenever it's finished, and one that it isn't ready after all whenever it's reopened. If either is held up until it's no longer true, it's dropped.
 - When a chapter's number or title changes, or its book's title or edition, each teacher who wants it and whose copy isn't sent gets an email with the old name and the new. Correcting a book sends a teacher just one. A new page count, or saving with no change, sends none.
+- A correction's email is given up if the mail server refuses it for good, or once it has failed for three days in which that teacher had no new correction.
 - A disabled account gets none of those emails, and no summary once it's enabled again. A change that's refused sends none.

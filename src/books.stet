@@ -8,7 +8,7 @@ import ./access
 import ./chapters { ChapterDetails, ListedChapter }
 import ./correction_mail
 import ./schedule { Standing }
-import ./state { Book, Edition, State, Title }
+import ./state { Book, CorrectionNews, Edition, State, Title }
 
 pub data BookDetails { title: Title, edition: Edition }
 
@@ -85,7 +85,8 @@ export mutation update(
   save(edit db, id, details)
   if details != saved {
     chapter_ids = db.chapters.all_with_key(it => it.book, id).keys()
-    correction_mail.queue_for(db, edit tx, chapter_ids, saved.in_full(), details.in_full())
+    correction = CorrectionNews { old_name: saved.in_full(), new_name: details.in_full() }
+    correction_mail.queue_for(edit db, edit tx, chapter_ids, correction)
   }
 
   details

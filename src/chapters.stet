@@ -4,7 +4,7 @@ import server/backend { Staff, Tx }
 import ./access
 import ./correction_mail
 import ./line { ChapterName }
-import ./state { Chapter, ChapterNumber, Pages, State, Title }
+import ./state { Chapter, ChapterNumber, CorrectionNews, Pages, State, Title }
 
 pub data ChapterDetails { number: ChapterNumber, title: Title, pages: Pages }
 
@@ -49,8 +49,8 @@ export mutation update(
 
   corrected = Chapter { ..saved, number, title, pages }
   if number != saved.number or title != saved.title {
-    (old_name, new_name) = (ChapterName(db, saved), ChapterName(db, corrected))
-    correction_mail.queue_for(db, edit tx, [id], old_name.in_full(), new_name.in_full())
+    (old_name, new_name) = (ChapterName(db, saved).in_full(), ChapterName(db, corrected).in_full())
+    correction_mail.queue_for(edit db, edit tx, [id], CorrectionNews { old_name, new_name })
   }
 
   db.chapters.put(id, corrected)

@@ -243,16 +243,18 @@ test "whatever the relay and the server do, each teacher gets her corrections in
 }
 
 test "a correction that has failed for three days is given up, and the next is still sent" {
+  fault = each(scenarios.PeerResponse.down, :stall)
   play(() => {
     (cast, since) = (Cast(), checkpoint())
-    set_peer("smtp", :down)
+    set_peer("smtp", fault)
     cast.correct_book(fourth_edition)
-    wait(48h)
-    Cast { ..cast, tess: signed_in("Tess") }.correct_book(fifth_edition)
-    wait(30h)
+    wait(5m)
+    cast.correct_book(fifth_edition)
+    wait(78h)
+    later = checkpoint()
     set_peer("smtp", :ok)
     wait(1h)
-    expect news_for("ann", since) == ["Biology (4th) is now listed as Biology (5th)."]
+    expect news_for("ann", later) == ["Biology (4th) is now listed as Biology (5th)."]
     expect since.was_logged("gave up on")
   })
 }
@@ -265,27 +267,30 @@ const old_log: [u8] = embed "old_mail/state.1"
 const old_end: [u8] = embed "old_mail/state.end"
 
 test "mail that an earlier release left waiting is sent once, in order, and ahead of new mail" {
-  play_on(
-    [("data/state.0", old_start), ("data/state.1", old_log), ("data/state.end", old_end)],
-    () => {
-      since = checkpoint()
-      set_peer("smtp", :down)
+  files: [(Str, [u8])] = [
+    ("data/state.0", old_start),
+    ("data/state.1", old_log),
+    ("data/state.end", old_end),
+  ]
+  play_on(files, autostart: false, () => {
+    since = checkpoint()
+    set_peer("smtp", :down)
+    start([])
+    wait(1s)
+    tess = signed_in("Tess")
+    id = copy tess.send(Server.books.list())[1].id
+    correcting = Server.books.update(id, Edit.of(third_edition, fourth_edition))
 
-      // Each scene numbers its keys alike, so the usual one would look like a repeat of a saved
-      // call.
-      tess = signed_in("Tess")
-      id = copy tess.send(Server.books.list())[1].id
-      correcting = Server.books.update(id, Edit.of(third_edition, fourth_edition))
-      _ = tess.with_header("idempotency-key", "correcting").send(correcting)
-      kill()
-      start([])
-      set_peer("smtp", :ok)
-      wait(1h)
-      expected = ["Biology (4th) is now listed as Biology (5th)."]
-        + there_and_back[1..]
-        + ["Biology (3rd) is now listed as Biology (4th)."]
-      expect news_for("ann", since) == expected and news_for("cy", since) == expected
-      expect news_for("bo", since) == ["Algebra, chapter 1 (Algebra 1) is finished."]
-    },
-  )
+    // Each scene numbers its keys alike, so the usual one would look like a repeat of a saved call.
+    _ = tess.with_header("idempotency-key", "correcting").send(correcting)
+    kill()
+    start([])
+    set_peer("smtp", :ok)
+    wait(1h)
+    expected = ["Biology (4th) is now listed as Biology (5th)."]
+      + there_and_back[1..]
+      + ["Biology (3rd) is now listed as Biology (4th)."]
+    expect news_for("ann", since) == expected and news_for("cy", since) == expected
+    expect news_for("bo", since) == ["Algebra, chapter 1 (Algebra 1) is finished."]
+  })
 }

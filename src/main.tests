@@ -5,12 +5,14 @@ import ./account { joined }  // so that stet eval has it
 // Starts the server and runs a scene.
 pub fn play(scene: fn()) { play_in_zone("UTC0", scene) }
 
-pub fn play_in_zone(zone: Str, scene: fn()) { run(zone, [], scene) }
+pub fn play_in_zone(zone: Str, scene: fn()) { run(zone, [], true, scene) }
 
-// The server's disk starts with these files.
-pub fn play_on(files: [(Str, [u8])], scene: fn()) { run("UTC0", files, scene) }
+// The server's disk starts with these files. Without `autostart`, the scene starts the server.
+pub fn play_on(files: [(Str, [u8])], autostart: Bool = true, scene: fn()) {
+  run("UTC0", files, autostart, scene)
+}
 
-fn run(zone: Str, files: [(Str, [u8])], scene: fn()) {
+fn run(zone: Str, files: [(Str, [u8])], autostart: Bool, scene: fn()) {
   settings: [Str] = [
     "TZ={zone}",
     "ADMIN_EMAIL=admin@example.com",
@@ -20,5 +22,5 @@ fn run(zone: Str, files: [(Str, [u8])], scene: fn()) {
     "SITE_URL=https://app.example",
   ]
 
-  scenarios.run(main, settings: settings, files: files, scene)
+  scenarios.run(main, autostart: autostart, settings: settings, files: files, scene)
 }

@@ -54,7 +54,8 @@ fn send(mailer: Mailer, site_url: Href, notice: Notice) {
     )
   }
 
-  teacher_mail.send(mailer, site_url, notice.teacher_id, subject, "{name.in_full()} {news}")
+  text = "{name.in_full()} {news}"
+  jobs.require_sent(teacher_mail.try_send(mailer, site_url, notice.teacher_id, subject, text))
 }
 
 // Returns none if the chapter has been reopened or finished since, or the teacher no longer wants

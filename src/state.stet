@@ -108,6 +108,9 @@ pub RequestIndexes is store.Indexes<Ticket, Request> {
 // Pages in a usual week.
 pub type Pace = Pages
 
+// A mail that's still to be sent. It holds the names, since the old one isn't saved anywhere else.
+pub data CorrectionNews { old_name: Text, new_name: Text }
+
 // The line isn't saved. It's worked out from the requests that remain, so it can't drift from them.
 pub type State {
   // By user id.
@@ -124,6 +127,8 @@ pub type State {
   pub pace: Pace? = none,
   // The pages for each week that isn't a usual one, by its Monday.
   pub unusual_weeks: store.Table<Date, PagesOrZero> = store.Table(),
+  // By teacher's id, and then numbered in the order that they were made.
+  pub corrections: store.Table<(Text, Int), CorrectionNews> = store.Table(),
 }
 
 pub State is store.Tables
@@ -170,6 +175,7 @@ pub State is saved_state.Stored {
       sent: _,
       pace: _,
       unusual_weeks: _,
+      corrections: _,
     } = after
 
     is_transcriber = tx.role >= Role.transcriber.rank()

@@ -1,17 +1,23 @@
 // How news of their chapters is mailed to a teacher.
 import error
 import smtp
-import server/jobs
 import server/mail
 import ./mail_settings { Mailer }
 import ./state { database }
 
-// Call this from a job, which is tried again later if it fails. A disabled account gets nothing.
-pub fn send(mailer: Mailer, site_url: Href, teacher_id: Str, subject: Str, news: Str) {
-  teacher = database.members().get(teacher_id) else return
-  if teacher.disabled { return }
+// Call this from a job, and pass the result to `jobs.require_sent`. A disabled account gets
+// nothing, which counts as done.
+pub fn try_send(
+  mailer: Mailer,
+  site_url: Href,
+  teacher_id: Str,
+  subject: Str,
+  news: Str,
+) -> error.Verdict<Text> {
+  teacher = database.members().get(teacher_id) else return :done("")
+  if teacher.disabled { return :done("") }
   address = smtp.Address.parse_international(teacher.name)
-    else fail jobs.give_up(error.other("the teacher's address can't be read"))
+    else return :give_up(error.other("the teacher's address can't be read"), none)
 
   link: Href = "{site_url}/mine"
   message = smtp.Mail {
@@ -21,5 +27,5 @@ pub fn send(mailer: Mailer, site_url: Href, teacher_id: Str, subject: Str, news:
     text: "{news}\n\nYour chapters: {link}\n",
   }
 
-  with mail.Transport = mailer.relay { jobs.require_sent(mail.try_send("", message)) }
+  with mail.Transport = mailer.relay { mail.try_send("", message) }
 }
