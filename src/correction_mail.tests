@@ -50,7 +50,7 @@ test "each teacher gets one mail for a new edition, and one for a new title, but
     expect bodies[0] == bodies[1]
     expect last_as_reply(since.outgoing_calls("MAIL cy@example.com")).body.lines()[1..] == [
       "",
-      "Nothing has moved in the line. Please check that it's still what your student needs.",
+      "Please check that it's still what your student needs.",
       "",
       "Your chapters: https://app.example/mine",
     ]
@@ -119,6 +119,35 @@ test "mail outlasts an outage and a crash, but not for a teacher who was or is n
     set_peer("smtp", :ok)
     wait(1h)
     expect mail_counts(since) == [0, 0, 2]
+  })
+}
+
+// ## What it says
+
+fn bodies_for(name: Str, since: scenarios.Checkpoint) -> List<Text> {
+  wait(1m)
+  since.outgoing_calls("MAIL {name}@example.com").map(it => it.body.lines().join("\n"))
+}
+
+const closing =
+  "Please check that it's still what your student needs.\n\nYour chapters: https://app.example/mine"
+
+test "a correction that also changes the page count says so, and not that nothing has moved" {
+  play(() => {
+    (cast, since) = (Cast(), checkpoint())
+    cast.correct_cells(ChapterDetails { ..cells, title: "The Cell", pages: 125 })
+    expect cast.line_weeks() == [
+      "Biology (3rd) 1, 3/1", "Biology (3rd) 2, 3/15", "Biology (3rd) 3, 3/22",
+      "Biology (3rd) 4, 3/22", "Algebra 1, 3/29",
+    ]
+    expected = """
+      Biology (3rd), chapter 2 (Cells) is now listed as Biology (3rd), chapter 2 (The Cell).
+
+      Its page count has changed from 25 to 125, so please check your weeks.
+
+      {closing}
+      """
+    expect bodies_for("ann", since) == [expected] and bodies_for("cy", since) == [expected]
   })
 }
 
