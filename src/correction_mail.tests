@@ -151,6 +151,44 @@ test "a correction that also changes the page count says so, and not that nothin
   })
 }
 
+// What one save changes about chapter 2.
+data Save { is_renumbered: Bool, is_retitled: Bool, pages: state.Pages? }
+
+// Mail is down meanwhile, so each has to tell of its own save, and not of how things stand now.
+test "each mail says what its save changed, and nothing else" (saves: [Save; 5]) {
+  play(() => {
+    (cast, since) = (Cast(), checkpoint())
+    set_peer("smtp", :down, optional: true)
+    var was = cells, expected = List<Text>()
+    for count, Save { is_renumbered, is_retitled, pages } in saves {
+      now = ChapterDetails {
+        number: if is_renumbered { 10 + count } else { was.number },
+        title: if is_retitled { "Title {count}" } else { was.title },
+        pages: pages else was.pages,
+      }
+
+      cast.correct_cells(now)
+      names = [was, now].map(it => "Biology (3rd), chapter {it.number} ({it.title})")
+      about_pages: Text = if now.pages == was.pages {
+        ""
+      } else {
+        "Its page count has changed from {was.pages} to {now.pages}, so please check your weeks.\n\n"
+      }
+
+      if is_renumbered or is_retitled {
+        expected.push("{names[0]} is now listed as {names[1]}.\n\n{about_pages}{closing}")
+      }
+
+      was = now
+    }
+
+    cast.correct_book(fourth_edition)
+    expected.push("Biology (3rd) is now listed as Biology (4th).\n\n{closing}")
+    set_peer("smtp", :ok)
+    expect bodies_for("ann", since) == expected and bodies_for("cy", since) == expected
+  })
+}
+
 // ## The order
 
 const fifth_edition = BookDetails { ..third_edition, edition: "5th" }
@@ -320,6 +358,7 @@ test "mail that an earlier release left waiting is sent once, in order, and ahea
       + there_and_back[1..]
       + ["Biology (3rd) is now listed as Biology (4th)."]
     expect news_for("ann", since) == expected and news_for("cy", since) == expected
+    expect bodies_for("cy", since) == expected.map(it => "{it}\n\n{closing}")
     expect news_for("bo", since) == ["Algebra, chapter 1 (Algebra 1) is finished."]
   })
 }
