@@ -67,6 +67,6 @@ The line:
 - A request "may be late" if its date is before the Friday of its chapter's week, or has already passed, until the chapter is finished.
 - This week and the next 27 can each have a pace of their own, including 0 for a week off.
 - Each teacher who wants a chapter gets an email whenever it's finished, and one that it isn't ready after all whenever it's reopened. If either is held up until it's no longer true, it's dropped.
-- When a chapter's number or title changes, or its book's title or edition, each teacher who wants it and whose copy isn't sent gets an email with the old name and the new. Correcting a book sends a teacher just one. A new page count, or saving with no change, sends none.
+- When a chapter's number or title changes, or its book's title or edition, each teacher who wants it and whose copy isn't sent gets an email with the old name and the new. Correcting a book sends a teacher just one. If the same save changed the page count, it gives the old count and the new, and asks them to check their weeks. A new page count alone, or saving with no change, sends none.
 - A correction's email is given up if the mail server refuses it for good, or once it has failed for three days in which that teacher had no new correction.
 - A disabled account gets none of those emails, and no summary once it's enabled again. A change that's refused sends none.

@@ -4,7 +4,7 @@ import server/backend { Staff, Tx }
 import ./access
 import ./correction_mail
 import ./line { ChapterName }
-import ./state { Chapter, ChapterNumber, CorrectionNews, Pages, State, Title }
+import ./state { Chapter, ChapterNumber, CorrectionNews, PageChange, Pages, State, Title }
 
 pub data ChapterDetails { number: ChapterNumber, title: Title, pages: Pages }
 
@@ -50,7 +50,12 @@ export mutation update(
   corrected = Chapter { ..saved, number, title, pages }
   if number != saved.number or title != saved.title {
     (old_name, new_name) = (ChapterName(db, saved).in_full(), ChapterName(db, corrected).in_full())
-    correction_mail.queue_for(edit db, edit tx, [id], CorrectionNews { old_name, new_name })
+    var news = CorrectionNews { old_name, new_name }
+    if pages != saved.pages {
+      news.pages = PageChange { old_count: saved.pages, new_count: pages }
+    }
+
+    correction_mail.queue_for(edit db, edit tx, [id], news)
   }
 
   db.chapters.put(id, corrected)

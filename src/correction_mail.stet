@@ -65,11 +65,12 @@ fn move_on(edit db: State, edit tx: Tx, teacher_id: Text, number: Int) {
 const subject = "Something that you reserved has been corrected"
 
 fn news(correction: CorrectionNews) -> Text {
-  """
-    {correction.old_name} is now listed as {correction.new_name}.
+  var text = "{correction.old_name} is now listed as {correction.new_name}.\n\n"
+  if correction.pages is some(pages) {
+    text += "Its page count has changed from {pages.old_count} to {pages.new_count}, so please check your weeks.\n\n"
+  }
 
-    Nothing has moved in the line. Please check that it's still what your student needs.
-    """
+  text + "Please check that it's still what your student needs."
 }
 
 // ## Mail from before `State.corrections`

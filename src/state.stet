@@ -108,8 +108,10 @@ pub RequestIndexes is store.Indexes<Ticket, Request> {
 // Pages in a usual week.
 pub type Pace = Pages
 
-// A mail that's still to be sent. It holds the names, since the old one isn't saved anywhere else.
-pub data CorrectionNews { old_name: Text, new_name: Text }
+pub data PageChange { old_count: Pages, new_count: Pages }
+
+// A mail that's still to be sent. It holds what was changed, since that isn't saved anywhere else.
+pub data CorrectionNews { old_name: Text, new_name: Text, pages: PageChange? = none }
 
 // The line isn't saved. It's worked out from the requests that remain, so it can't drift from them.
 pub type State {
