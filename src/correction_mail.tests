@@ -1,4 +1,5 @@
 import calls { Edit }
+import tasks
 import server/scenarios { checkpoint, kill, last_as_reply, move_clock, set_peer, start, wait }
 import ./account { signed_in }
 import ./books { BookDetails }
@@ -236,6 +237,27 @@ test "a correction that's refused for good doesn't hold up the next" {
     for name in ["ann", "cy"] {
       expect news_for(name, since) == ["Biology (5th) is now listed as Biology (6th)."]
     }
+  })
+}
+
+test "corrections that race each other, and the sending of an earlier one, all arrive in order" {
+  play(() => {
+    (cast, since) = (Cast(), checkpoint())
+    simulate(only: [], () => {
+      cast.correct_book(fourth_edition)
+      _ = tasks.all(
+        () => cast.correct_book(fifth_edition),
+        () => cast.correct_cells(ChapterDetails { ..cells, title: "The Cell" }),
+      )
+      wait(1m)
+
+      // The chapter's mail names the edition that it had then, which shows who won.
+      first: Text = "Biology (3rd) is now listed as Biology (4th)."
+      book: Text = "Biology (4th) is now listed as Biology (5th)."
+      chapter = there_and_back[1]
+      orders = [[first, book, chapter], [first, chapter.replace("5th", "4th"), book]]
+      expect orders.any(it => news_for("ann", since) == it and news_for("cy", since) == it)
+    })
   })
 }
 

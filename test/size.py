@@ -126,6 +126,12 @@ def check(log):
     assert [it["need"] for it in switched] == [it["need"] for it in saved]
     assert len(switched) == CHAPTERS and reserved_in(teacher, id) == []
 
+    # Every teacher wants every chapter of the first book.
+    was = {"title": "Book 0", "edition": ""}
+    change = {"was": was, "now": {**was, "edition": "2nd"}}
+    admin.timed("correcting a book", "books/update", tries=1, id=next(iter(books)), change=change)
+    until("its mail", lambda: open(log).read().count("is now listed as Book 0 (2nd)") == TEACHERS)
+
 
 with tempfile.TemporaryDirectory() as folder:
     log = f"{folder}/log"
