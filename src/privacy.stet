@@ -16,11 +16,20 @@ import ./plans { Plan }
 import ./requests
 import ./reservations
 import ./roles { Role }
-import ./state { Request, State, Ticket, UserName }
+import ./state { CorrectionNews, Request, State, Ticket, UserName }
 import ./switches
 
-// A name and an address to give someone, and a request to put in place of one that counts alike.
-pub data Secret { user_id: Text, name: UserName, email: Text, ticket: Ticket, request: Request }
+// A name, an address and a waiting mail to give someone, and a request to put in place of one that
+// counts alike.
+pub data Secret {
+  user_id: Text,
+  name: UserName,
+  email: Text,
+  mail_number: Int,
+  mail: CorrectionNews,
+  ticket: Ticket,
+  request: Request,
+}
 
 type Outcome<T, E> = replied(T) | refused(E)
 
@@ -50,11 +59,13 @@ fn count_alike(db: State, a: Request, b: Request) -> Bool {
     and (has_left or (a.chapter_id == b.chapter_id and a.can_wait_until == b.can_wait_until))
 }
 
-// This leaves the user's own name, address and requests alone.
+// This leaves the user's own name, address, mail and requests alone.
 fn change_secret(edit db: State, user: User, secret: Secret) fails nothing {
   // If it changed nothing, every proof in this file would pass and say nothing.
   claim if secret.user_id != user.id {
-    db.names.row(secret.user_id) == secret.name and db.emails.row(secret.user_id) == secret.email
+    db.names.row(secret.user_id) == secret.name
+      and db.emails.row(secret.user_id) == secret.email
+      and identical(db.corrections.row((secret.user_id, secret.mail_number)), some(secret.mail))
   }
 
   claim if (old db).requests.row(secret.ticket) is some(was)
@@ -73,10 +84,11 @@ fn change_secret(edit db: State, user: User, secret: Secret) fails nothing {
     access.standing_for(db, ticket) == access.standing_for(old db, ticket)
   }
 
-  Secret { user_id, name, email, ticket, request } = secret
+  Secret { user_id, name, email, mail_number, mail, ticket, request } = secret
   if user_id != user.id {
     db.names.put(user_id, name)
     db.emails.put(user_id, email)
+    db.corrections.put((user_id, mail_number), mail)
   }
 
   was = db.requests.get(ticket) else return
