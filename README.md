@@ -59,7 +59,7 @@ For the schedule, from which every screen gets its places and weeks (src/schedul
 - That's never a week whose Friday has passed, or one of those weeks that she has taken off.
 
 For what a teacher can read (src/privacy.stet):
-- Nothing that they can ask the server to show, or its refusal, depends on who made someone else's request, when, or with what needed-by date or note. Nor does it depend on anyone else's name or email address.
+- Nothing that they can ask the server to show, or its refusal, depends on who made someone else's request, when, or with what needed-by date or note. Nor does it depend on anyone else's name or email address, or on the corrections that someone else is still to be mailed.
 - While someone is disabled, it doesn't depend on which chapters they asked for, or their Mondays. But a teacher who sees the line before and after they're disabled or enabled can tell which chapters moved.
 - A teacher can still tell how many requests stand, and whether theirs gave a chapter its place. The order may give away a Monday, but not whose it is.
 - One function alone can look inside a saved needed-by date or note, and it does so just for that request's teacher, a transcriber or an admin.
@@ -72,7 +72,8 @@ The proofs take Stet's store, sign-in and calendar at their word, and say nothin
 - That a teacher's requests are set aside just while their account is disabled. The proofs go by a saved list of those accounts.
 - Finding today's date, and getting the schedule onto the screens. That includes "may be late", when a Monday is shown, whether a chapter shows as finished or unreserved, and what someone is told before withdrawing or putting back.
 - That saving gives the weeks that a forecast or a preview showed.
-- All mail, including that a switch sends none.
+- All mail, including the order of corrections, and that a switch sends none.
+- That only the Switch button saves a switch, and what a search of Copies finds.
 
 ## What's checked as it runs
 The store refuses a change that would give a teacher two requests for a chapter, list a book twice in the same spelling, repeat a chapter's number in a book, or let a teacher set someone else's name. It also refuses to save a leaver or an email address that disagrees with the account. Removing a book checks that none of its chapters is left, and a switch checks that no ticked request has a sent copy or a ticket that wasn't given out. The first list of proved rules is checked on every change too.
@@ -81,17 +82,19 @@ The store refuses a change that would give a teacher two requests for a chapter,
 Everything else, including accounts, mail and the whole page.
 - The real server is compared with a plain model (src/model.tests), over generated steps of every kind that touches the line, including Mondays, plans, switches, and teachers who leave and come back. After each one, the test compares the line, each teacher's own list, a book and the copies. It also compares each forecast and preview, and which steps are refused.
 - One test checks that no reply tells a teacher who else asked, with chapters at every stage and with copies sent.
-- Scenes read back what the screens show, and try stale screens, lost replies, crashes and a clock that's set back. Seven try races, each in only about eight orders.
-- Scenes check who gets each email and what it says, also when the relay is slow or down. Three start on data that an earlier release saved (src/old_store).
+- Scenes read back what the screens show, and try stale screens, lost replies, crashes and a clock that's set back. Eight try races, each in only about eight orders.
+- Scenes check who gets each email and what it says, also when the relay is slow or down. Generated steps check each correction's words, and their order through outages, refusals, restarts and a clock that's set back. That's the order in which the relay is handed them, and one whose fate the server didn't hear is sent again before the next.
+- Four scenes start on data that an earlier release saved (src/old_store and src/old_mail), one of them with mail waiting.
 - Generated steps on the page check that each press works the first time, and that typing and open questions stay while the line moves.
-- Three scenes measure the page at a phone's width and a desktop's: a chapter's buttons, and that those which reserve, plan and switch 18 chapters stay in view. So the tests need Chromium.
-- test/size.py, which needs Python 3, gives the built server 4,000 chapters and 120,000 requests, half of which can wait. The line has to answer within a second, at the best of five tries. It also switches 1,000 chapters at once.
+- Generated searches and sorts of Copies are compared with what its rows show. In "Switch to", a scene tries Enter and Tab after each of several searches and ways of choosing a book.
+- Scenes measure the page at a phone's width and a desktop's: a chapter's buttons, and that those which reserve, plan and switch 18 chapters stay in view. Others measure what stays put on a book's screen and My chapters, in 48 sizes of window, and tab to every control in the smallest. So the tests need Chromium.
+- test/size.py, which needs Python 3, gives the built server 4,000 chapters and 120,000 requests, half of which can wait. The line has to answer within a second, at the best of five tries. It also switches 1,000 chapters at once, and corrects a book that 30 teachers want.
 - Generated requests look for a broken rule or a 500. They never get as far as setting a password, which scenes cover, or joining, which is turned off.
 
 The page hasn't been tried with a real screen reader.
 
 ## Stet's parts
-The page uses the starter's look, extra/data_table, dialogs, toasts, the combobox, icons and avatars. The line isn't a data table, since its order is the point and mustn't be sorted, and its rows hold forms. A book's table and My chapters have their own checkboxes in place of `selectable`, since some rows can't be ticked: in a book, one that's already reserved, and under My chapters, one that's finished or in another book. People keeps the starter's list.
+The page uses the starter's look, extra/data_table, dialogs, toasts, the combobox, icons and avatars. The line isn't a data table, since its order is the point and mustn't be sorted, and its rows hold forms. A book's table and My chapters have their own checkboxes in place of `selectable`, since some rows can't be ticked: in a book, one that's already reserved, and under My chapters, one that's finished or in another book. Copies picks the rows that match a search before its table gets them, since the table's own search can't tell 2 from 12. People keeps the starter's list.
 
 ## Putting it online
 For a hosting service, run `stet release --verify --target x86_64-linux-gnu` and then `stet deploy docker`, which adds a Dockerfile and out/backup. Ship everything in out/, and give it these settings. `stet doc DEPLOY BACKUPS` has the rest.
@@ -102,4 +105,4 @@ For a hosting service, run `stet release --verify --target x86_64-linux-gnu` and
 - SMTP is the mail relay's HOST:PORT, and SMTP_LOGIN is user:password@HOST if it needs a login. MAIL_FROM is the sender's address, and SITE_URL is where a mail's links lead. Without these nobody can be invited. SMTP=log prints the mail instead.
 - TZ is the service's time zone, such as America/Chicago, which decides what day and week it is.
 
-Each start copies the accounts' addresses, and which are disabled, into the app's own tables. So an upgrade needs no step by hand, and existing requests have no Monday. But a release from before those tables, or from before Mondays, may refuse the data afterward. Back it up first.
+Each start copies the accounts' addresses, and which are disabled, into the app's own tables. It also takes over any corrections that an earlier release hadn't yet mailed. So an upgrade needs no step by hand, and existing requests have no Monday. But a release from before those tables, from before Mondays, or from before corrections were kept in order, may refuse the data afterward. Back it up first.
