@@ -4,24 +4,27 @@ import server/access_test { Customer }
 import server/request_search
 import server/scenarios { TestClient, anonymous, wait }
 import server/two_worlds
-import ./account { joined, signed_in }
-import ./chapters { ChapterDetails, ListedChapter, list_book }
-import ./main { play }
-import ./needs { NeedDetails, no_need, set_need }
-import ./estimates { day }
-import ./pace { set_pace }
-import ./people { id_of, invited }
-import ./plans { Plan }
-import ./requests { ask_for, first_book }
-import ./reservations { give_up, reservation }
-import ./line
-import ./roles { Role }
-import ./work { begin, complete, seen_setback }
 import ./books { BookDetails, ListedBook }
+import ./chapters { ChapterDetails, ListedChapter }
 import ./copies
+import ./main { play }
+import ./needs { NeedDetails }
+import ./people
+import ./plans { Plan }
+import ./requests
+import ./reservations
+import ./roles { Role }
 import ./state { Title }
-import ./switches { tickets_in }
-import ./waiting { book_named, reserve_in }
+import ./switches
+import ./work
+import ./scenes/dates { day }
+import ./scenes/desk { begin, complete, seen_setback, set_pace }
+import ./scenes/listing { book_named, first_book, list_book }
+import ./scenes/teachers {
+  ask_for, give_up, no_need, reservation, reserve_in, set_need, tickets_in,
+}
+import ./scenes/the_line { order }
+import ./scenes/users { id_of, invited, joined, signed_in }
 
 // This fails if a user can see or change what's another's, or use what's only for staff. It finds
 // each export by itself, so only what's meant to be shared is listed.
@@ -154,9 +157,9 @@ test "someone who's disabled can't reach even their own request, and hears no mo
       and not tab.received_text().contains("Biology 2")
     expect ann.send(withdrawing) fails e and e.kind is :signed_out
     expect exports_open_to(ann, 401) == []
-    expect line.order(bo) == [2]
+    expect order(bo) == [2]
     admin.send(Server.people.set_disabled(ann_id, false))
-    expect line.order(bo) == [1, 2]
+    expect order(bo) == [1, 2]
   })
 }
 

@@ -1,17 +1,15 @@
 import test_tabs { css }
-import server/scenarios { TestClient, anonymous, kill, start }
-import ./account { joined }
-import ./cast { Cast }
-import ./chapters { list_book, open_book }
+import server/scenarios { anonymous, kill, start }
+import ./chapters
 import ./main { play }
-import ./people { invited }
-import ./requests { ask_for }
-import ./reservations { give_up }
-import ./work { complete, seen_setback }
+import ./work
+import ./scenes/desk { complete, seen_setback }
+import ./scenes/listing { list_book, open_book }
+import ./scenes/starts { Cast }
+import ./scenes/teachers { ask_for, give_up }
+import ./scenes/users { joined, transcriber }
 
 with scenarios
-
-pub fn transcriber() -> TestClient { invited("Tess", :transcriber).0 }
 
 test "the transcriber lists books, and a teacher finds them by title" with test_tabs {
   play(() => {

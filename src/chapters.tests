@@ -1,30 +1,13 @@
 import test_tabs { BrowserTab, css }
-import server/scenarios { TestClient }
-import ./account { joined }
-import ./books { BookDetails, transcriber }
+import server/scenarios
+import ./books
 import ./main { play }
-import ./requests { ask_for }
-import ./work { complete }
+import ./scenes/desk { complete }
+import ./scenes/listing { list_book, open_book }
+import ./scenes/teachers { ask_for }
+import ./scenes/users { joined, transcriber }
 
 with scenarios
-
-// Lists a book whose chapters have these page counts, and returns their ids. They're numbered from
-// 1, and called "Biology 1" and so on.
-pub fn list_book(tess: TestClient, title: Title, page_counts: [Int]) -> List<Text> {
-  book_id = tess.send(Server.books.add(BookDetails { title, edition: "" }))
-  for i, pages in page_counts {
-    details = ChapterDetails { number: i + 1, title: "{title} {i + 1}", pages }
-    tess.send(Server.chapters.add(book_id, details))
-  }
-
-  tess.send(Server.books.one(book_id)).chapters.map(row => row.chapter.id)
-}
-
-pub fn open_book(client: TestClient, title: Str) -> BrowserTab {
-  tab = client.open_tab("/books")
-  tab.click(title)
-  tab
-}
 
 fn type_chapter(tab: BrowserTab, title: Str, pages: Str) {
   tab.type("Chapter title", title)

@@ -3,19 +3,24 @@ import tasks
 import test_tabs { BrowserTab, css, role }
 import server/scenarios { TestClient, anonymous, as_user, checkpoint, last_as_reply, wait }
 import ../share/titles
-import ./account { code_mailed_to, joined, signed_in }
-import ./books { BookDetails, transcriber }
-import ./cast { Cast }
-import ./chapters { ChapterDetails, list_book, open_book }
-import ./line { order, reserved_edition }
+import ./account
+import ./books { BookDetails }
+import ./chapters { ChapterDetails }
 import ./main { play }
-import ./estimates { day }
-import ./needs { NeedDetails, no_need }
-import ./requests { ask_for, first_book }
-import ./reservations { give_up, reservation, three_teachers }
-import ./work { complete }
+import ./needs { NeedDetails }
 import ./people
+import ./requests
+import ./reservations
 import ./reset
+import ./work
+import ./scenes/dates { day }
+import ./scenes/desk { complete }
+import ./scenes/mailbox { code_mailed_to }
+import ./scenes/listing { first_book, list_book, open_book }
+import ./scenes/starts { Cast, three_teachers }
+import ./scenes/teachers { ask_for, give_up, no_need, reservation, reserved_edition }
+import ./scenes/the_line { order }
+import ./scenes/users { joined, signed_in, transcriber }
 
 with scenarios
 

@@ -1,17 +1,17 @@
 import calls { Edit }
 import tasks
 import server/scenarios { checkpoint, kill, last_as_reply, move_clock, set_peer, start, wait }
-import ./account { signed_in }
 import ./books { BookDetails }
-import ./cast { Cast, third_edition }
 import ./chapters { ChapterDetails }
-import ./line { order }
-import ./main { play, play_on }
-import ./people { set_left }
-import ./ready_mail { mail_counts, news_for }
-import ./reservations { reservation }
-import ./work { complete }
 import ./copies
+import ./main { play, play_on }
+import ./state { Title }
+import ./scenes/desk { complete }
+import ./scenes/mailbox { mail_counts, news_for }
+import ./scenes/starts { Cast, third_edition }
+import ./scenes/teachers { reservation }
+import ./scenes/the_line { order }
+import ./scenes/users { set_left, signed_in }
 
 with scenarios
 

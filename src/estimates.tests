@@ -1,4 +1,4 @@
-pub fn day(text: Str) -> Date { Date.parse(text) else panic("that isn't a date") }
+import ./scenes/dates { day }
 
 test "only the working days that are left count toward this week" {
   week = day("2027-03-01").through(day("2027-03-07"))

@@ -4,19 +4,20 @@ import tasks
 import test_tabs { css }
 import time
 import server/scenarios { TestClient, checkpoint, kill, start, wait }
-import ./account { signed_in }
 import ./books { ChapterRow }
-import ./cast { Cast, anns_need }
-import ./estimates { day }
-import ./line { Turn }
-import ./main { play, play_on }
-import ./needs { no_need }
-import ./people { id_of, set_left }
-import ./reservations { give_up, reservation }
-import ./requests
-import ./work { begin, complete }
 import ./chapters
 import ./copies
+import ./line { Turn }
+import ./main { play, play_on }
+import ./people
+import ./requests
+import ./reservations
+import ./work
+import ./scenes/dates { day }
+import ./scenes/desk { begin, complete }
+import ./scenes/starts { Cast, anns_need }
+import ./scenes/teachers { give_up, no_need, reservation }
+import ./scenes/users { id_of, set_left, signed_in }
 
 with scenarios
 

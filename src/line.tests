@@ -1,19 +1,15 @@
 import test_tabs { css }
-import server/scenarios { TestClient, becomes_true }
-import ./account { joined }
-import ./books { BookDetails, transcriber }
-import ./chapters { ChapterDetails, list_book }
+import server/scenarios { becomes_true }
+import ./books { BookDetails }
+import ./chapters { ChapterDetails }
 import ./main { play }
-import ./needs { no_need }
-import ./requests { ask_for, first_book }
-import ./state
+import ./requests
+import ./scenes/listing { first_book, list_book }
+import ./scenes/teachers { ask_for, no_need, reserved_edition }
+import ./scenes/the_line { order }
+import ./scenes/users { joined, transcriber }
 
 with scenarios
-
-// The chapters' numbers, from the front of the line.
-pub fn order(client: TestClient) -> List<Int> {
-  client.send(Server.line.whole()).places.map(place => place.name.number)
-}
 
 test "teachers who want one chapter share the place of its earliest request" with test_tabs {
   play(() => {
@@ -51,15 +47,6 @@ test "an empty line says so, and fills without a reload" with test_tabs {
     ask_for(joined("Ann"), ids[0])
     expect becomes_true(15s, () => tab.is_visible("Chapter 1: Biology 1"))
   })
-}
-
-// Lists an edition of Biology that has one chapter, which the teacher reserves. Returns its id.
-pub fn reserved_edition(tess: TestClient, teacher: TestClient, edition: state.Edition) -> Text {
-  id = tess.send(Server.books.add(BookDetails { title: "Biology", edition }))
-  tess.send(Server.chapters.add(id, ChapterDetails { number: 1, title: "Cells", pages: 24 }))
-  chapter_ids = teacher.send(Server.books.one(id)).chapters.map(row => row.chapter.id)
-  teacher.send(Server.requests.reserve(id, chapter_ids, no_need))
-  copy chapter_ids[0]
 }
 
 test "two editions of a chapter have a place each, and say which they are" with test_tabs {

@@ -1,6 +1,7 @@
-// Scenes run the real main on a simulated network, disk and clock. books.tests has examples.
+// Scenes run the real main on a simulated network, disk and clock. Their shared helpers are
+// in scenes/.
 import server/scenarios
-import ./account { joined }  // so that stet eval has it
+import ./scenes/users { joined }  // so that stet eval has it
 
 // Starts the server and runs a scene.
 pub fn play(scene: fn()) { play_in_zone("UTC0", scene) }

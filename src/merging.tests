@@ -1,5 +1,5 @@
-import ./estimates { day }
 import ./state { Chapter }
+import ./scenes/dates { day }
 
 // Few chapters and weeks, so that generated requests often share one.
 type Wanted = a | b | c | d

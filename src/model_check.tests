@@ -3,23 +3,24 @@
 import calls { Edit, Seen }
 import time { Date }
 import server/scenarios { TestClient, kill, start, wait }
-import ./account { joined, signed_in }
-import ./books { transcriber }
-import ./chapters { ChapterDetails, list_book }
+import ./books
+import ./chapters { ChapterDetails }
 import ./copies
-import ./estimates { day }
 import ./line { ChapterName, Turn }
 import ./main { play }
 import ./model { Model, ModelChapter, ModelPlan, ModelRequest, Outlook }
 import ./needs { NeedDetails }
-import ./pace { set_pace }
-import ./people { set_left }
+import ./pace
 import ./plans { Plan, PlannedChapter, WeeksBetween }
 import ./requests { Forecast }
 import ./reservations { Reservation }
 import ./schedule { Standing }
 import ./switches
-import ./work { seen_setback }
+import ./work
+import ./scenes/dates { day }
+import ./scenes/desk { begin, seen_setback, set_pace }
+import ./scenes/listing { list_book }
+import ./scenes/users { joined, set_left, signed_in, transcriber }
 
 with scenarios
 

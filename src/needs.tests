@@ -1,25 +1,15 @@
 import test_tabs { css }
-import server/scenarios { TestClient, wait }
-import ./account { joined }
-import ./books { transcriber }
-import ./chapters { list_book, open_book }
-import ./estimates { day }
-import ./line { order }
+import server/scenarios { wait }
 import ./main { play }
-import ./pace { set_pace }
-import ./requests { first_book }
-import ./reservations { reservation, three_teachers }
-import ./work { complete }
+import ./requests
+import ./scenes/desk { complete, set_pace }
+import ./scenes/listing { first_book, list_book, open_book }
+import ./scenes/starts { three_teachers }
+import ./scenes/teachers { no_need, reservation, set_need }
+import ./scenes/the_line { order }
+import ./scenes/users { joined, transcriber }
 
 with scenarios
-
-pub const no_need = NeedDetails { needed_by: none, note: "" }
-
-pub fn set_need(teacher: TestClient, number: Int, needed_by: Str, note: Note = "") {
-  own = reservation(teacher, number)
-  change = Edit.of(own.need, NeedDetails { ..own.need, needed_by: day(needed_by), note })
-  _ = teacher.send(Server.needs.update(own.withdrawal.ticket, change))
-}
 
 test "a teacher's date and note reach the transcriber, but not another teacher" with test_tabs {
   play(() => {

@@ -1,24 +1,15 @@
 import test_tabs { css }
-import server/scenarios { TestClient, wait }
-import ./account { signed_in }
-import ./books { transcriber }
-import ./estimates { day }
+import server/scenarios { wait }
 import ./main { play }
-import ./reservations { give_up, three_teachers }
-import ./work { begin, complete }
-import ./line
+import ./work
+import ./scenes/dates { day }
+import ./scenes/desk { begin, complete, set_pace }
+import ./scenes/starts { three_teachers }
+import ./scenes/teachers { give_up }
+import ./scenes/the_line { ready_weeks }
+import ./scenes/users { signed_in, transcriber }
 
 with scenarios
-
-pub fn set_pace(tess: TestClient, pages: Pace) {
-  _ = tess.send(Server.pace.set_usual(Edit.of(tess.send(Server.pace.usual()), some(pages))))
-}
-
-// The Monday of each chapter's week, from the front of the line.
-pub fn ready_weeks(client: TestClient) -> List<Text> {
-  places = client.send(Server.line.whole()).places
-  places.map(place => place.standing.ready_week.map(monday => "{monday}") else "none")
-}
 
 // In these scenes the line has 24, 18 and 31 pages, and it's Monday, March 1.
 

@@ -1,19 +1,18 @@
 import calls { Seen }
 import tasks
-import test_tabs { BoundingBox, BrowserTab, css }
+import test_tabs { BrowserTab, css }
 import server/scenarios { TestClient, wait }
-import ./account { joined, signed_in }
-import ./books { transcriber }
-import ./chapters { list_book, open_book }
-import ./estimates { day }
 import ./main { play }
-import ./pace { set_pace }
 import ./requests
-import ./reservations { Reservation, give_up }
-import ./people { set_left }
-import ./needs { set_need }
-import ./waiting { TwoBooks, book_named, let_wait, line_of, reserve_in }
-import ./work { begin, complete }
+import ./reservations { Reservation }
+import ./scenes/dates { day }
+import ./scenes/desk { begin, complete, set_pace }
+import ./scenes/forms { check_buttons_stay_in_view, is_inside, shown }
+import ./scenes/listing { book_named, list_book, open_book }
+import ./scenes/starts { TwoBooks }
+import ./scenes/teachers { give_up, let_wait, needed_sooner, reserve_in, set_need }
+import ./scenes/the_line { line_of }
+import ./scenes/users { joined, set_left, signed_in, transcriber }
 
 with scenarios
 
@@ -21,12 +20,6 @@ fn fill_plan(tab: BrowserTab, needed_by: Str, monday: Str, weeks: Int) {
   tab.type("Needed by", needed_by)
   tab.type("Can wait until", monday)
   tab.type("Weeks between chapters", "{weeks}")
-}
-
-// One column of what's shown before saving.
-pub fn shown(tab: BrowserTab, column: Str) -> List<Text> {
-  tab.texts(css("td.planned-{column}"))
-    .map(text => text.replace(", 2027", "").replace("Week of ", ""))
 }
 
 // ## When reserving
@@ -61,7 +54,7 @@ test "each ticked chapter's dates follow the one before, in the book's order" wi
     for number in [4, 1, 3] { tab.click("{number}. Chemistry {number}") }
     tab.click("Reserve")
     fill_plan(tab, "2027-03-19", "2027-03-22", 2)
-    expect tab.texts(css(".plan-summary")) == [waiting.needed_sooner(1)]
+    expect tab.texts(css(".plan-summary")) == [needed_sooner(1)]
     tab.type("Can wait until", "2027-03-15")
     tab.type("Note for the transcriber", "For Mia")
     expect tab.texts(css("td.planned")) == ["1. Chemistry 1", "3. Chemistry 3", "4. Chemistry 4"]
@@ -141,7 +134,7 @@ test "a teacher plans a chapter a week, and gets the weeks that she was shown" w
     }
 
     expect tab.texts(css(".plan-summary")) == ["This is what saving would give."]
-    expect line_of(bo) == waiting.at_the_start
+    expect line_of(bo) == "B1 B2 (1) B3 B4 (8) A1 A2 (15) A3 A4 (22)"
 
     tab.click("Save plan")
     alternating = "B1 A1 (1) B2 A2 (8) B3 A3 (15) B4 A4 (22)"
@@ -183,9 +176,9 @@ test "if one chapter's dates are refused, she's told why, and none is saved" wit
     tab.click("Save plan")
     expect tab.texts(css(".form-error")) == ["Give a needed-by date, a Monday or both."]
     tab.type("Needed by", "2027-03-05")
-    expect tab.texts(css(".plan-summary")) == [waiting.needed_sooner(3)]
+    expect tab.texts(css(".plan-summary")) == [needed_sooner(3)]
     tab.click("Save plan")
-    expect tab.texts(css(".form-error")) == [waiting.needed_sooner(3)]
+    expect tab.texts(css(".form-error")) == [needed_sooner(3)]
     expect scenarios.stored_rows("requests") == saved
   })
 }
@@ -287,29 +280,6 @@ test "four books that were 26 chapters late are all in time, once three teachers
 }
 
 // ## A long preview
-
-// Whether all of it is inside the box.
-fn is_inside(tab: BrowserTab, target: Str, box: BoundingBox) -> Bool {
-  BoundingBox { x, y, width, height } = tab.bounding_box(target)
-  x >= box.x and x + width <= box.x + box.width and y >= box.y and y + height <= box.y + box.height
-}
-
-// The form has just been opened, with 18 chapters, in a window that's 800 high.
-pub fn check_buttons_stay_in_view(tab: BrowserTab, width: Int, accept: Str, fields: [Str]) {
-  (dialog, body) = (tab.bounding_box(css("dialog")), tab.bounding_box(css(".form-body")))
-  expect is_inside(tab, css("dialog"), BoundingBox { x: 0, y: 0, width: F64(width), height: 800 })
-  expect not tab.overflows_horizontally(css(".form-body")) and tab.count(css("td.planned")) == 18
-  rows = List.filled_by(18, at => css(".plan-preview tbody tr:nth-child({at + 1})"))
-  for target in fields.map(field => Text(field)) + rows {
-    for button in [accept, "Cancel"] {
-      expect is_inside(tab, button, dialog) and not tab.bounding_box(button).overlaps(body)
-    }
-
-    tab.scroll_by(css(".form-body"), 0, tab.bounding_box(target).y - body.y - 8)
-    wait(1s)
-    expect is_inside(tab, target, body)
-  }
-}
 
 test "with 18 chapters, the buttons that reserve and plan stay in view, and so does a refusal"
     with test_tabs {

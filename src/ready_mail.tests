@@ -1,24 +1,14 @@
-import server/scenarios { Checkpoint, checkpoint, last_as_reply, set_peer, wait }
-import ./account { joined }
-import ./books { transcriber }
-import ./cast { Cast }
-import ./line { reserved_edition }
-import ./main { play }
-import ./reservations { give_up, reservation, three_teachers }
-import ./state { Book, Chapter, Need, Request }
-import ./work { begin, complete }
-import ./people { set_left }
+import server/scenarios { checkpoint, last_as_reply, set_peer, wait }
 import ./copies
-
-pub fn mail_counts(since: Checkpoint) -> List<Int> {
-  wait(1m)
-  ["ann", "bo", "cy"].map(name => Int(since.outgoing_calls("MAIL {name}@example.com").size))
-}
-
-// The first line of each mail that a teacher has been sent.
-pub fn news_for(name: Str, since: Checkpoint) -> List<Text> {
-  since.outgoing_calls("MAIL {name}@example.com").map(it => Text(it.body.lines()[0]))
-}
+import ./main { play }
+import ./people
+import ./state { Book, Chapter }
+import ./work
+import ./scenes/desk { begin, complete }
+import ./scenes/mailbox { mail_counts, news_for }
+import ./scenes/starts { Cast, three_teachers }
+import ./scenes/teachers { give_up, reservation, reserved_edition }
+import ./scenes/users { joined, set_left, transcriber }
 
 test "each teacher who wants a chapter is told when it's finished, and no one else" with scenarios {
   play(() => {

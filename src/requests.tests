@@ -1,22 +1,16 @@
 import calls { Seen }
 import test_tabs { css }
 import server/scenarios { TestClient, wait }
-import ./account { joined }
-import ./books { transcriber }
-import ./chapters { list_book, open_book }
+import ./books
+import ./chapters
 import ./main { play }
-import ./needs { no_need }
-import ./pace { ready_weeks, set_pace }
-import ./work { complete }
+import ./scenes/desk { complete, set_pace }
+import ./scenes/listing { first_book, list_book, open_book }
+import ./scenes/teachers { ask_for, no_need }
+import ./scenes/the_line { ready_weeks }
+import ./scenes/users { joined, transcriber }
 
 with scenarios
-
-// The id of the first book on the shelf, which is the only one in most scenes.
-pub fn first_book(client: TestClient) -> Text { copy client.send(Server.books.list())[0].id }
-
-pub fn ask_for(teacher: TestClient, chapter_id: Text) {
-  teacher.send(Server.requests.reserve(first_book(teacher), [chapter_id], no_need))
-}
 
 fn teacher_counts(client: TestClient) -> List<Int> {
   client.send(Server.books.one(first_book(client))).chapters.map(row => row.teacher_count)

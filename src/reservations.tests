@@ -1,34 +1,14 @@
 import test_tabs { css }
-import server/scenarios { TestClient, anonymous, kill, start, wait }
-import ./account { joined, signed_in }
-import ./books { transcriber }
-import ./chapters { list_book }
-import ./line { order }
+import server/scenarios { anonymous, kill, start, wait }
 import ./main { play }
-import ./people { invited }
-import ./requests { ask_for }
+import ./people
+import ./scenes/listing { list_book }
+import ./scenes/starts { three_teachers }
+import ./scenes/teachers { ask_for, give_up, reservation }
+import ./scenes/the_line { order }
+import ./scenes/users { invited, signed_in, transcriber }
 
 with scenarios
-
-pub fn reservation(teacher: TestClient, number: Int) -> Reservation {
-  found = teacher.send(Server.reservations.mine()).filter(it => it.name.number == number)
-  copy found[0]
-}
-
-pub fn give_up(teacher: TestClient, number: Int) {
-  teacher.send(Server.reservations.withdraw(Seen.of(reservation(teacher, number).withdrawal)))
-}
-
-// Ann asks for chapter 1, Bo for 2, Cy for 1, and Bo for 3. So the line is 1, 2, 3.
-pub fn three_teachers(tess: TestClient) -> (TestClient, TestClient, TestClient, List<Text>) {
-  (ann, bo, cy) = (joined("Ann"), joined("Bo"), joined("Cy"))
-  ids = list_book(tess, "Biology", [24, 18, 31])
-  ask_for(ann, ids[0])
-  ask_for(bo, ids[1])
-  ask_for(cy, ids[0])
-  ask_for(bo, ids[2])
-  (ann, bo, cy, ids)
-}
 
 test "when its first requester withdraws, a chapter falls back to the next one's position"
     with test_tabs {

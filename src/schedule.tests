@@ -2,17 +2,19 @@
 import calls { Edit, Seen }
 import tasks
 import server/scenarios { kill, start }
-import ./account { joined }
-import ./books { transcriber }
-import ./chapters { list_book }
-import ./estimates { day }
-import ./line { order }
+import ./line
 import ./main { play, play_in_zone }
-import ./needs { NeedDetails, no_need, set_need }
-import ./pace { ready_weeks, set_pace }
-import ./requests { ask_for, first_book }
-import ./reservations { give_up, reservation, three_teachers }
-import ./work { begin }
+import ./needs { NeedDetails }
+import ./pace
+import ./requests
+import ./reservations
+import ./scenes/dates { day }
+import ./scenes/desk { begin, set_pace }
+import ./scenes/listing { first_book, list_book }
+import ./scenes/starts { three_teachers }
+import ./scenes/teachers { ask_for, give_up, no_need, reservation, set_need }
+import ./scenes/the_line { order, ready_weeks }
+import ./scenes/users { joined, transcriber }
 
 with scenarios
 

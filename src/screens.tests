@@ -2,18 +2,18 @@
 // what the page itself stops or loses.
 import test_tabs { BrowserTab, css, role }
 import server/scenarios { TestClient, checkpoint, wait }
-import ./account { joined }
-import ./books { transcriber }
-import ./chapters { list_book, open_book }
-import ./main { play }
-import ./needs { no_need }
-import ./pace { set_pace }
-import ./requests { ask_for, first_book }
-import ./reservations { give_up }
-import ./schedule { Status }
-import ./work { begin }
-import ./line { reserved_edition }
+import ./books
 import ./copies
+import ./line
+import ./main { play }
+import ./requests
+import ./reservations
+import ./schedule { Status }
+import ./work
+import ./scenes/desk { begin, set_pace }
+import ./scenes/listing { first_book, list_book, open_book }
+import ./scenes/teachers { ask_for, give_up, no_need, reserved_edition }
+import ./scenes/users { joined, transcriber }
 
 with scenarios, test_tabs
 

@@ -1,14 +1,13 @@
 // A zoomed screen is a small window. These scenes measure the page, so they run in Chromium.
 import test_tabs { BoundingBox, BrowserTab, css, open_blank_tab, role }
 import server/scenarios { TestClient, wait }
-import ./account { joined }
-import ./books { transcriber }
-import ./chapters { list_book, open_book }
 import ./main { play }
-import ./needs { no_need }
-import ./pace { set_pace }
-import ./requests { first_book }
+import ./requests
 import ./reservations
+import ./scenes/desk { set_pace }
+import ./scenes/listing { first_book, list_book, open_book }
+import ./scenes/teachers { no_need }
+import ./scenes/users { joined, signed_in, transcriber }
 
 with scenarios, test_tabs
 
@@ -75,7 +74,7 @@ test "at 300% zoom, a teacher can read her own chapters, and plan or switch them
   play(() => {
     (ann, ids) = book_of_18()
     ann.send(Server.requests.reserve(first_book(ann), ids, no_need))
-    _ = list_book(account.signed_in("Tess"), "Botany", List.filled(18, 25))
+    _ = list_book(signed_in("Tess"), "Botany", List.filled(18, 25))
     tab = ann.open_tab("/mine")
     tab.resize(width, height)
     tick_three(tab, height, [

@@ -2,23 +2,24 @@ import calls { Edit, Seen }
 import tasks
 import test_tabs { BrowserTab, becomes_true, css, role }
 import server/scenarios { TestClient, checkpoint, wait }
-import ./account { joined, signed_in }
-import ./books { BookDetails, transcriber }
-import ./cast { Cast }
-import ./chapters { ChapterDetails, list_book }
+import ./books { BookDetails }
+import ./chapters { ChapterDetails }
 import ./copies
-import ./estimates { day }
 import ./line
 import ./main { play }
-import ./needs { NeedDetails, no_need }
-import ./pace { set_pace }
-import ./people { id_of }
-import ./plans { check_buttons_stay_in_view, shown }
-import ./ready_mail { mail_counts }
+import ./needs { NeedDetails }
+import ./people
 import ./requests
-import ./reservations { give_up, reservation }
-import ./waiting { book_named, let_wait, reserve_in }
-import ./work { begin, complete }
+import ./reservations
+import ./work
+import ./scenes/dates { day }
+import ./scenes/desk { begin, complete, set_pace }
+import ./scenes/forms { check_buttons_stay_in_view, shown }
+import ./scenes/mailbox { mail_counts }
+import ./scenes/listing { book_named, list_book }
+import ./scenes/starts { Cast }
+import ./scenes/teachers { give_up, let_wait, no_need, reservation, reserve_in, tickets_in }
+import ./scenes/users { id_of, joined, signed_in, transcriber }
 
 with scenarios
 
@@ -66,12 +67,6 @@ fn Editions.new(with_cy: Bool = false) -> Editions {
   need = NeedDetails { needed_by: day("2027-03-12"), note: "For Mia" }
   ann.send(Server.requests.reserve(third.id, third.chapters, need, weeks_between: 1))
   Editions { tess, ann, bo, cy, third, fourth }
-}
-
-// In the book's order.
-pub fn tickets_in(teacher: TestClient, book_id: Text) -> List<Int> {
-  own = teacher.send(Server.reservations.mine()).filter(it => it.name.book_id == book_id)
-  own.sorted_by(it => it.name.number).map(it => it.withdrawal.ticket)
 }
 
 // Switches these to the fourth edition, which has to give what Ann was shown first.

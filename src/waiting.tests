@@ -1,66 +1,21 @@
 // Requests that can wait until a Monday, and what that does to the line.
 import calls { Edit }
 import test_tabs { css }
-import time
-import server/scenarios { TestClient, checkpoint, kill, start, wait }
-import ./account { joined, signed_in }
-import ./books { transcriber }
-import ./chapters { ChapterDetails, list_book, open_book }
-import ./estimates { day }
+import server/scenarios { checkpoint, kill, start, wait }
+import ./chapters { ChapterDetails }
 import ./main { play, play_in_zone }
-import ./needs { NeedDetails, no_need, set_need }
-import ./pace { set_pace }
-import ./requests
-import ./reservations { give_up, reservation }
-import ./people { set_left }
-import ./line
-import ./work { begin, complete }
+import ./needs { NeedDetails }
+import ./pace
+import ./work
+import ./scenes/dates { day }
+import ./scenes/desk { begin, complete }
+import ./scenes/listing { list_book, open_book }
+import ./scenes/starts { TwoBooks }
+import ./scenes/teachers { let_wait, needed_sooner, reservation, reserve_in, set_need }
+import ./scenes/the_line { line_of }
+import ./scenes/users { joined, set_left, signed_in, transcriber }
 
 with scenarios
-
-// It's Monday, March 1, and every chapter has 25 pages. Ann reserves Biology 1 to 4, then Bo
-// reserves Algebra 1 to 4, and then Cy reserves Biology 2. Nobody gives a date.
-pub data TwoBooks {
-  tess: TestClient,
-  ann: TestClient,
-  bo: TestClient,
-  cy: TestClient,
-  biology: List<Text>,  // the chapters' ids
-  algebra: List<Text>,
-}
-
-pub fn TwoBooks.new(has_pace: Bool = true) -> TwoBooks {
-  (tess, ann, bo, cy) = (transcriber(), joined("Ann"), joined("Bo"), joined("Cy"))
-  if has_pace { set_pace(tess, 50) }
-  biology = list_book(tess, "Biology", List.filled(4, 25))
-  algebra = list_book(tess, "Algebra", List.filled(4, 25))
-  reserve_in(ann, "Biology", biology)
-  reserve_in(bo, "Algebra", algebra)
-  reserve_in(cy, "Biology", [biology[1]])
-  TwoBooks { tess, ann, bo, cy, biology, algebra }
-}
-
-// The same, once Ann has let Biology 3 and 4 wait until March 15.
-pub fn TwoBooks.with_two_waits(has_pace: Bool = true) -> TwoBooks {
-  cast = TwoBooks(has_pace: has_pace)
-  for number in [3, 4] { let_wait(cast.ann, number, "2027-03-15") }
-  cast
-}
-
-pub fn book_named(client: TestClient, title: Str) -> Text {
-  copy (client.send(Server.books.list()).first_where(it => it.details.title == title)
-    else panic("not listed")).id
-}
-
-pub fn reserve_in(teacher: TestClient, title: Str, ids: List<Text>, need: NeedDetails = no_need) {
-  teacher.send(Server.requests.reserve(book_named(teacher, title), ids, need))
-}
-
-pub fn let_wait(teacher: TestClient, number: Int, monday: Str) {
-  own = reservation(teacher, number)
-  change = Edit.of(own.need, NeedDetails { ..own.need, can_wait_until: day(monday) })
-  _ = teacher.send(Server.needs.update(own.withdrawal.ticket, change))
-}
 
 // ## Giving a Monday
 
@@ -124,10 +79,6 @@ fn waits_shown(name: Str, address: Str) -> List<Text> {
 
 const too_early = "Choose this week's Monday, or a later one."
 
-pub fn needed_sooner(number: Int) -> Text {
-  "Chapter {number} can't wait until after the date that it's needed by."
-}
-
 test "a day that isn't a Monday, is before this week or is after the needed-by date is refused" {
   play(() => {
     TwoBooks { ann, cy, algebra, .. } = TwoBooks.with_two_waits()
@@ -185,23 +136,7 @@ test "a Monday comes in the service's time zone" {
 
 // ## The line
 
-// Each chapter's initial and number, and after each week's chapters, the day in March of its
-// Monday.
-pub fn line_of(client: TestClient) -> Text {
-  places = client.send(Server.line.whole()).places
-  var words = List<Text>()
-  for i, place in places {
-    week = place.standing.ready_week
-    words.push("{place.name.book[..1]}{place.name.number}")
-    if week is some(monday) and places.get(i + 1)?.standing.ready_week != week {
-      words.push("({time.days_between(day("2027-02-28"), monday)})")
-    }
-  }
-
-  words.join(" ")
-}
-
-pub const at_the_start = "B1 B2 (1) B3 B4 (8) A1 A2 (15) A3 A4 (22)"
+const at_the_start = "B1 B2 (1) B3 B4 (8) A1 A2 (15) A3 A4 (22)"
 const with_two_waits = "B1 B2 (1) A1 A2 (8) B3 B4 (15) A3 A4 (22)"
 
 test "chapters that can wait let others go first until their week, or until that's cleared"

@@ -1,38 +1,19 @@
 import tasks
 import test_tabs { css }
-import server/scenarios { TestClient, move_clock, wait }
-import ./account { signed_in }
-import ./books { transcriber }
-import ./chapters { ChapterDetails, open_book }
-import ./line { order }
+import server/scenarios { move_clock, wait }
+import ./books
+import ./chapters { ChapterDetails }
+import ./line
 import ./main { play }
-import ./pace { set_pace }
-import ./requests { ask_for, first_book }
-import ./reservations { give_up, reservation, three_teachers }
+import ./reservations
+import ./scenes/desk { begin, complete, seen_setback, seen_turn, set_pace }
+import ./scenes/listing { first_book, open_book }
+import ./scenes/starts { three_teachers }
+import ./scenes/teachers { ask_for, give_up, reservation }
+import ./scenes/the_line { order }
+import ./scenes/users { signed_in, transcriber }
 
 with scenarios
-
-fn seen_turn(client: TestClient, chapter_id: Str) -> Seen<Turn> {
-  places = client.send(Server.line.whole()).places.filter(it => it.turn.chapter_id == chapter_id)
-  Seen.of(places[0].turn)
-}
-
-pub fn seen_setback(
-  chapter_id: Str,
-  pages_lost: Int = 0,
-  leaves_line: Bool = false,
-) -> Seen<Setback> {
-  Seen.of(Setback { chapter_id, pages_lost, leaves_line })
-}
-
-pub fn begin(tess: TestClient, chapter_id: Str) {
-  tess.send(Server.work.start(seen_turn(tess, chapter_id)))
-}
-
-pub fn complete(tess: TestClient, chapter_id: Str) {
-  begin(tess, chapter_id)
-  tess.send(Server.work.finish(chapter_id))
-}
 
 test "the transcriber starts a chapter, notes her progress and finishes it" with test_tabs {
   play(() => {
