@@ -23,7 +23,7 @@ import ./scenes/listing { book_named, first_book, list_book }
 import ./scenes/teachers {
   ask_for, give_up, no_need, reservation, reserve_in, set_need, tickets_in,
 }
-import ./scenes/the_line { order }
+import ./scenes/the_line { line_of }
 import ./scenes/users { id_of, invited, joined, signed_in }
 
 // This fails if a user can see or change what's another's, or use what's only for staff. It finds
@@ -157,9 +157,9 @@ test "someone who's disabled can't reach even their own request, and hears no mo
       and not tab.received_text().contains("Biology 2")
     expect ann.send(withdrawing) fails e and e.kind is :signed_out
     expect exports_open_to(ann, 401) == []
-    expect order(bo) == [2]
+    expect line_of(bo) == ["Biology 2"]
     admin.send(Server.people.set_disabled(ann_id, false))
-    expect order(bo) == [1, 2]
+    expect line_of(bo) == ["Biology 1, 2"]
   })
 }
 

@@ -15,11 +15,11 @@ import ./reset
 import ./work
 import ./scenes/dates { day }
 import ./scenes/desk { complete }
-import ./scenes/mailbox { code_mailed_to }
 import ./scenes/listing { first_book, list_book, open_book }
+import ./scenes/mailbox { code_mailed_to }
 import ./scenes/starts { Cast, three_teachers }
 import ./scenes/teachers { ask_for, give_up, no_need, reservation, reserved_edition }
-import ./scenes/the_line { order }
+import ./scenes/the_line { line_of }
 import ./scenes/users { joined, signed_in, transcriber }
 
 with scenarios
@@ -132,7 +132,7 @@ test "a chapter that was finished by mistake is reopened, unless a copy has gone
     tab = open_book(tess, "Biology")
     tab.click("Reopen chapter 1")
     tab.click("Reopen")
-    expect order(ann) == [1, 2, 3]
+    expect line_of(ann) == ["Biology 1, 2, 3"]
     expect tess.send(sending) fails e and e.message.contains("isn't finished")
     expect tess.send(Server.work.reopen(ids[1])) fails e and e.message.contains("isn't finished")
 
@@ -164,7 +164,8 @@ test "if sending a copy races a reopening or a withdrawal, just one of them happ
       expect (sending, other) is (200, 400) | (400, 200) | (404, 200)
       sent = tess.send(Server.copies.list()).filter(it => it.sent_at is not none)
       expect sent.size == Int(sending == 200)
-      expect order(tess).has(1) == (is_reopening and other == 200)
+      is_reopened = is_reopening and other == 200
+      expect line_of(tess) == [if is_reopened { "Biology 1, 2, 3" } else { "Biology 2, 3" }]
     })
   })
 }

@@ -10,7 +10,7 @@ import ./scenes/desk { complete }
 import ./scenes/mailbox { mail_counts, news_for }
 import ./scenes/starts { Cast, third_edition }
 import ./scenes/teachers { reservation }
-import ./scenes/the_line { order }
+import ./scenes/the_line { line_of }
 import ./scenes/users { set_left, signed_in }
 
 with scenarios
@@ -33,12 +33,22 @@ fn Cast.correct_cells(self, details: ChapterDetails) { @correct_chapter(@biology
 test "each teacher gets one mail for a new edition, and one for a new title, but none for pages" {
   play(() => {
     (cast, since) = (Cast(), checkpoint())
+    unmoved: List<Text> = [
+      "03-01: Biology (4th) 1, 2",
+      "03-08: Biology (4th) 3, 4",
+      "03-15: Algebra 1",
+    ]
     cast.correct_book(fourth_edition)
-    expect mail_counts(since) == [1, 0, 1] and order(cast.bo) == [1, 2, 3, 4, 1]
+    expect mail_counts(since) == [1, 0, 1] and line_of(cast.bo) == unmoved
     cast.correct_cells(ChapterDetails { ..cells, title: "The Cell" })
-    expect mail_counts(since) == [2, 0, 2] and order(cast.bo) == [1, 2, 3, 4, 1]
+    expect mail_counts(since) == [2, 0, 2] and line_of(cast.bo) == unmoved
     cast.correct_cells(ChapterDetails { ..cells, title: "The Cell", pages: 30 })
-    expect mail_counts(since) == [2, 0, 2] and order(cast.bo) == [1, 2, 3, 4, 1]
+    expect mail_counts(since) == [2, 0, 2]
+    expect line_of(cast.bo) == [
+      "03-01: Biology (4th) 1",
+      "03-08: Biology (4th) 2, 3",
+      "03-15: Biology (4th) 4, Algebra 1",
+    ]
 
     expect news_for("ann", since) == [
       "Biology (3rd) is now listed as Biology (4th).",
@@ -137,9 +147,11 @@ test "a correction that also changes the page count says so, and not that nothin
   play(() => {
     (cast, since) = (Cast(), checkpoint())
     cast.correct_cells(ChapterDetails { ..cells, title: "The Cell", pages: 125 })
-    expect cast.line_weeks() == [
-      "Biology (3rd) 1, 3/1", "Biology (3rd) 2, 3/15", "Biology (3rd) 3, 3/22",
-      "Biology (3rd) 4, 3/22", "Algebra 1, 3/29",
+    expect line_of(cast.tess) == [
+      "03-01: Biology (3rd) 1",
+      "03-15: Biology (3rd) 2",
+      "03-22: Biology (3rd) 3, 4",
+      "03-29: Algebra 1",
     ]
     expected = """
       Biology (3rd), chapter 2 (Cells) is now listed as Biology (3rd), chapter 2 (The Cell).

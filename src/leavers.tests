@@ -2,8 +2,7 @@
 import calls { Seen }
 import tasks
 import test_tabs { css }
-import time
-import server/scenarios { TestClient, checkpoint, kill, start, wait }
+import server/scenarios { checkpoint, kill, start, wait }
 import ./books { ChapterRow }
 import ./chapters
 import ./copies
@@ -17,24 +16,18 @@ import ./scenes/dates { day }
 import ./scenes/desk { begin, complete }
 import ./scenes/starts { Cast, anns_need }
 import ./scenes/teachers { give_up, no_need, reservation }
+import ./scenes/the_line { line_of }
 import ./scenes/users { id_of, set_left, signed_in }
 
 with scenarios
 
-// Each chapter in the line, and how many weeks away it is.
-fn line_of(client: TestClient) -> List<(Text, Int)> {
-  whole = client.send(Server.line.whole())
-  whole.places.map(place => {
-    monday = place.standing.ready_week else panic("the pace is set")
-    ("{place.name.book} {place.name.number}", time.days_between(whole.this_week, monday) / 7)
-  })
-}
-
-const at_the_start: List<(Text, Int)> = [
-  ("Biology 1", 0), ("Biology 2", 0), ("Biology 3", 1), ("Biology 4", 1), ("Algebra 1", 2),
+const at_the_start: List<Text> = [
+  "03-01: Biology (3rd) 1, 2",
+  "03-08: Biology (3rd) 3, 4",
+  "03-15: Algebra 1",
 ]
 
-const without_ann: List<(Text, Int)> = [("Algebra 1", 0), ("Biology 2", 0)]
+const without_ann: List<Text> = ["03-01: Algebra 1, Biology (3rd) 2"]
 
 test "a leaver's requests hold no place, take no time and aren't counted" with test_tabs {
   play(() => {
@@ -106,7 +99,7 @@ test "enabling a teacher brings each request back as it was" {
     saved = scenarios.stored_rows("requests")
     set_left(tess, "Ann", true)
     bo.send(Server.requests.reserve(biology_id, [biology[3]], no_need))
-    expect line_of(bo) == without_ann + [("Biology 4", 1)]
+    expect line_of(bo) == ["03-01: Algebra 1, Biology (3rd) 2", "03-08: Biology (3rd) 4"]
 
     set_left(tess, "Ann", false)
     expect line_of(bo) == at_the_start
@@ -135,7 +128,7 @@ test "a leaver's chapter in progress keeps its place, and no copy of it is owed"
     Cast { tess, bo, biology, .. } = Cast()
     begin(tess, biology[0])
     set_left(tess, "Ann", true)
-    expect line_of(bo) == [("Biology 1", 0), ("Algebra 1", 0), ("Biology 2", 1)]
+    expect line_of(bo) == ["03-01: Biology (3rd) 1, Algebra 1", "03-08: Biology (3rd) 2"]
 
     (tab, since) = (tess.open_tab("/"), checkpoint())
     expect tab.is_visible("Everyone who wanted this has withdrawn or left.")
@@ -182,7 +175,7 @@ test "if a disabling races the start of the teacher's chapter, it's started or e
       )
 
       expect (disabling, starting) is (200, 200) | (200, 400)
-      started: List<(Text, Int)> = [("Biology 1", 0), ("Algebra 1", 0), ("Biology 2", 1)]
+      started: List<Text> = ["03-01: Biology (3rd) 1, Algebra 1", "03-08: Biology (3rd) 2"]
       expect line_of(bo) == if starting == 200 { started } else { without_ann }
     })
   })

@@ -6,7 +6,7 @@ import ./main { play }
 import ./requests
 import ./scenes/listing { first_book, list_book }
 import ./scenes/teachers { ask_for, no_need, reserved_edition }
-import ./scenes/the_line { order }
+import ./scenes/the_line { line_of }
 import ./scenes/users { joined, transcriber }
 
 with scenarios
@@ -35,7 +35,7 @@ test "chapters that are reserved together line up in the book's order" {
   play(() => {
     (ids, ann) = (list_book(transcriber(), "Biology", [24, 18, 31]), joined("Ann"))
     ann.send(Server.requests.reserve(first_book(ann), ids.reversed(), no_need))
-    expect order(ann) == [1, 2, 3]
+    expect line_of(ann) == ["Biology 1, 2, 3"]
   })
 }
 

@@ -6,7 +6,7 @@ import ./scenes/desk { complete, set_pace }
 import ./scenes/listing { first_book, list_book, open_book }
 import ./scenes/starts { three_teachers }
 import ./scenes/teachers { no_need, reservation, set_need }
-import ./scenes/the_line { order }
+import ./scenes/the_line { line_of }
 import ./scenes/users { joined, transcriber }
 
 with scenarios
@@ -43,7 +43,7 @@ test "a date is flagged if it's before the Friday of its chapter's week" with te
     set_need(ann, 1, "2027-03-11")
     set_need(cy, 1, "2027-03-12")
     set_need(bo, 3, "2027-03-02")
-    expect order(ann) == [1, 2, 3]
+    expect line_of(ann) == ["03-08: Biology 1, 2", "03-22: Biology 3"]
     expect ann.open_tab("/mine").is_visible("May be late")
     expect not cy.open_tab("/mine").is_visible("May be late")
     figures = bo.open_tab("/mine").texts(css(".stats dd"))

@@ -6,7 +6,7 @@ import ./scenes/dates { day }
 import ./scenes/desk { begin, complete, set_pace }
 import ./scenes/starts { three_teachers }
 import ./scenes/teachers { give_up }
-import ./scenes/the_line { ready_weeks }
+import ./scenes/the_line { line_of }
 import ./scenes/users { signed_in, transcriber }
 
 with scenarios
@@ -43,14 +43,14 @@ test "the dates follow a withdrawal, the pages that are done, and a finished cha
     tess = transcriber()
     (ann, _, _, ids) = three_teachers(tess)
     set_pace(tess, 20)
-    expect ready_weeks(ann) == ["2027-03-08", "2027-03-15", "2027-03-22"]
+    expect line_of(ann) == ["03-08: Biology 1", "03-15: Biology 2", "03-22: Biology 3"]
     give_up(ann, 1)
-    expect ready_weeks(ann) == ["2027-03-01", "2027-03-15", "2027-03-22"]
+    expect line_of(ann) == ["03-01: Biology 2", "03-15: Biology 1", "03-22: Biology 3"]
     begin(tess, ids[1])
     _ = tess.send(Server.work.set_progress(ids[1], Edit.of(0, 2)))
-    expect ready_weeks(ann) == ["2027-03-01", "2027-03-08", "2027-03-22"]
+    expect line_of(ann) == ["03-01: Biology 2", "03-08: Biology 1", "03-22: Biology 3"]
     complete(tess, ids[0])
-    expect ready_weeks(ann) == ["2027-03-01", "2027-03-15"]
+    expect line_of(ann) == ["03-01: Biology 2", "03-15: Biology 3"]
   })
 }
 
@@ -59,11 +59,11 @@ test "a week that has passed is never promised" {
     tess = transcriber()
     _ = three_teachers(tess)
     set_pace(tess, 60)
-    expect ready_weeks(tess) == ["2027-03-01", "2027-03-01", "2027-03-08"]
+    expect line_of(tess) == ["03-01: Biology 1, 2", "03-08: Biology 3"]
     wait(72h)  // By Thursday, there's time for 24 more pages.
-    expect ready_weeks(tess) == ["2027-03-01", "2027-03-08", "2027-03-08"]
+    expect line_of(tess) == ["03-01: Biology 1", "03-08: Biology 2, 3"]
     wait(9 * 24h)  // This is the next week's Saturday.
-    expect ready_weeks(signed_in("Tess")) == ["2027-03-15", "2027-03-15", "2027-03-22"]
+    expect line_of(signed_in("Tess")) == ["03-15: Biology 1, 2", "03-22: Biology 3"]
   })
 }
 
@@ -87,7 +87,7 @@ test "a week off delays what comes after it, until it's a usual week again" with
     tab.type("Pages that week", "0")
     tab.click("Save this week")
     expect tab.texts(css(".planned-week strong"))[..3] == ["25 pages", "Week off", "25 pages"]
-    expect ready_weeks(tess) == ["2027-03-01", "2027-03-15", "2027-03-22"]
+    expect line_of(tess) == ["03-01: Biology 1", "03-15: Biology 2", "03-22: Biology 3"]
 
     expect tess.open_tab("/").texts(css("#pace dd"))
       == ["25 pages a week", "Off in the week of Mar 8"]
@@ -95,7 +95,7 @@ test "a week off delays what comes after it, until it's a usual week again" with
     tab.click("Week of Mar 8, 2027: Week off")
     tab.type("Pages that week", "")
     tab.click("Save this week")
-    expect ready_weeks(tess) == ["2027-03-01", "2027-03-08", "2027-03-15"]
+    expect line_of(tess) == ["03-01: Biology 1", "03-08: Biology 2", "03-15: Biology 3"]
   })
 }
 

@@ -39,7 +39,7 @@ test "she's never idle: if all can wait, the soonest Monday goes first, as the t
     tab.type("Can wait until", "2027-04-05")
     expect shown(tab, "monday") == ["Apr 5", "Apr 5"] and shown(tab, "ready") == ["Mar 1", "Mar 1"]
     tab.click("Reserve 2 chapters")
-    expect line_of(bo) == "A1 A2 (1) B1 (8)"
+    expect line_of(bo) == ["03-01: Algebra 1, 2", "03-08: Biology 1"]
   })
 }
 
@@ -134,15 +134,25 @@ test "a teacher plans a chapter a week, and gets the weeks that she was shown" w
     }
 
     expect tab.texts(css(".plan-summary")) == ["This is what saving would give."]
-    expect line_of(bo) == "B1 B2 (1) B3 B4 (8) A1 A2 (15) A3 A4 (22)"
+    expect line_of(bo) == [
+      "03-01: Biology 1, 2",
+      "03-08: Biology 3, 4",
+      "03-15: Algebra 1, 2",
+      "03-22: Algebra 3, 4",
+    ]
 
     tab.click("Save plan")
-    alternating = "B1 A1 (1) B2 A2 (8) B3 A3 (15) B4 A4 (22)"
+    alternating: List<Text> = [
+      "03-01: Biology 1, Algebra 1",
+      "03-08: Biology 2, Algebra 2",
+      "03-15: Biology 3, Algebra 3",
+      "03-22: Biology 4, Algebra 4",
+    ]
     expect line_of(bo) == alternating and not tab.is_checked("Plan Biology, chapter 1")
     expect tab.texts(css("td.needed time")) == [10, 17, 24, 31].map(it => "Mar {it}, 2027")
     expect tab.texts(css(".wait")) == [8, 15, 22].map(it => "Can wait until Mar {it}, 2027")
     set_left(tess, "Ann", true)
-    expect line_of(bo) == "A1 A2 (1) A3 A4 (8) B2 (15)"
+    expect line_of(bo) == ["03-01: Algebra 1, 2", "03-08: Algebra 3, 4", "03-15: Biology 2"]
     set_left(tess, "Ann", false)
     expect line_of(bo) == alternating
   })

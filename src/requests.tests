@@ -7,7 +7,7 @@ import ./main { play }
 import ./scenes/desk { complete, set_pace }
 import ./scenes/listing { first_book, list_book, open_book }
 import ./scenes/teachers { ask_for, no_need }
-import ./scenes/the_line { ready_weeks }
+import ./scenes/the_line { line_of }
 import ./scenes/users { joined, transcriber }
 
 with scenarios
@@ -106,7 +106,7 @@ test "a teacher sees the week before reserving, with a shared chapter counted on
     expect tab.has_text(css(".reserve"), "week of Mar 1, 2027")
     tab.click("5. Biology 5")
     expect tab.has_text(css(".reserve"), "week of Mar 15, 2027")
-    expect ready_weeks(bo) == ["2027-03-01", "2027-03-08"]
+    expect line_of(bo) == ["03-01: Biology 2", "03-08: Biology 3"]
 
     tab.click("Reserve")
     tab.click("Reserve 3 chapters")

@@ -5,7 +5,7 @@ import ./people
 import ./scenes/listing { list_book }
 import ./scenes/starts { three_teachers }
 import ./scenes/teachers { ask_for, give_up, reservation }
-import ./scenes/the_line { order }
+import ./scenes/the_line { line_of }
 import ./scenes/users { invited, signed_in, transcriber }
 
 with scenarios
@@ -18,7 +18,7 @@ test "when its first requester withdraws, a chapter falls back to the next one's
     tab.click("Withdraw Biology, chapter 1")
     expect tab.has_text(css("dialog"), "Your request gave it its place, so it may fall back.")
     tab.click("Keep it")
-    expect order(cy) == [1, 2, 3]
+    expect line_of(cy) == ["Biology 1, 2, 3"]
     tab.click("Withdraw Biology, chapter 1")
     tab.click("Withdraw")
     expect tab.is_visible("Your request has been withdrawn.")
@@ -26,7 +26,7 @@ test "when its first requester withdraws, a chapter falls back to the next one's
 
     kill()
     start([])
-    expect order(cy) == [2, 1, 3]
+    expect line_of(cy) == ["Biology 2, 1, 3"]
     expect cy.open_tab("/mine").texts(css("td.standing")) == ["Place 2"]
   })
 }
@@ -36,9 +36,10 @@ test "a later requester's withdrawal moves nothing, and the last one's frees the
     (ann, _, cy, _) = three_teachers(transcriber())
     expect reservation(cy, 1).withdrawal.effect is :held_by_another
     give_up(cy, 1)
-    expect order(ann) == [1, 2, 3] and reservation(ann, 1).withdrawal.effect is :leaves_line
+    expect line_of(ann) == ["Biology 1, 2, 3"]
+      and reservation(ann, 1).withdrawal.effect is :leaves_line
     give_up(ann, 1)
-    expect order(ann) == [2, 3]
+    expect line_of(ann) == ["Biology 2, 3"]
   })
 }
 
@@ -46,12 +47,12 @@ test "asking again neither loses seniority nor wins back what was given up" {
   play(() => {
     (ann, _, cy, ids) = three_teachers(transcriber())
     ask_for(ann, ids[0])
-    expect order(ann) == [1, 2, 3]
+    expect line_of(ann) == ["Biology 1, 2, 3"]
     give_up(ann, 1)
     ask_for(ann, ids[0])
-    expect order(ann) == [2, 1, 3]
+    expect line_of(ann) == ["Biology 2, 1, 3"]
     give_up(cy, 1)
-    expect order(ann) == [2, 3, 1]
+    expect line_of(ann) == ["Biology 2, 3, 1"]
   })
 }
 
@@ -77,7 +78,7 @@ test "nobody can withdraw another teacher's request, not even an admin" {
     }
 
     expect anonymous().send(withdrawing) fails e and e.kind is :signed_out
-    expect order(ann) == [1, 2, 3]
+    expect line_of(ann) == ["Biology 1, 2, 3"]
   })
 }
 
@@ -90,13 +91,13 @@ test "a teacher who becomes a transcriber keeps their requests, and can withdraw
     signed_in("admin").send(Server.people.set_role(ann_id, :transcriber))
     promoted = signed_in("Ann")
     expect ask_for(promoted, ids[1]) fails e and e.kind is :forbidden
-    expect order(promoted) == [1]
+    expect line_of(promoted) == ["Biology 1"]
 
     tab = promoted.open_tab("/")
     tab.click("My chapters")
     tab.click("Withdraw Biology, chapter 1")
     tab.click("Withdraw")
-    expect order(promoted).is_empty()
+    expect line_of(promoted).is_empty()
   })
 }
 
@@ -122,10 +123,10 @@ test "a teacher is asked again if the effect changes while the question is open"
     give_up(ann, 1)
     wait(30s)
     tab.click("Withdraw")
-    expect tab.has_text(css("body"), "changed since") and order(cy) == [2, 1, 3]
+    expect tab.has_text(css("body"), "changed since") and line_of(cy) == ["Biology 2, 1, 3"]
     tab.click("Withdraw Biology, chapter 1")
     expect tab.has_text(css("dialog"), "so it leaves the line")
     tab.click("Withdraw")
-    expect order(cy) == [2, 3]
+    expect line_of(cy) == ["Biology 2, 3"]
   })
 }

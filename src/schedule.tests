@@ -13,7 +13,7 @@ import ./scenes/desk { begin, set_pace }
 import ./scenes/listing { first_book, list_book }
 import ./scenes/starts { three_teachers }
 import ./scenes/teachers { ask_for, give_up, no_need, reservation, set_need }
-import ./scenes/the_line { order, ready_weeks }
+import ./scenes/the_line { line_of }
 import ./scenes/users { joined, transcriber }
 
 with scenarios
@@ -42,7 +42,7 @@ test "a withdrawal is saved once, even if the server crashes or its disk fails" 
     withdrawing = Server.reservations.withdraw(Seen.of(reservation(ann, 1).withdrawal))
     _ = simulate(() => same_call.post_call(withdrawing))
     same_call.send(withdrawing)
-    expect order(cy) == [2, 1, 3]
+    expect line_of(cy) == ["Biology 2, 1, 3"]
   })
 }
 
@@ -57,8 +57,7 @@ test "seniority, work and dates last through a restart" {
     kill()
     start([])
     ask_for(ann, ids[0])
-    expect order(ann) == [3, 2, 1]
-    expect ready_weeks(ann) == ["2027-03-01", "2027-03-08", "2027-03-15"]
+    expect line_of(ann) == ["03-01: Biology 3", "03-08: Biology 2", "03-15: Biology 1"]
   })
 }
 

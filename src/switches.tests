@@ -15,10 +15,11 @@ import ./work
 import ./scenes/dates { day }
 import ./scenes/desk { begin, complete, set_pace }
 import ./scenes/forms { check_buttons_stay_in_view, shown }
-import ./scenes/mailbox { mail_counts }
 import ./scenes/listing { book_named, list_book }
+import ./scenes/mailbox { mail_counts }
 import ./scenes/starts { Cast }
 import ./scenes/teachers { give_up, let_wait, no_need, reservation, reserve_in, tickets_in }
+import ./scenes/the_line { line_of }
 import ./scenes/users { id_of, joined, signed_in, transcriber }
 
 with scenarios
@@ -85,16 +86,6 @@ fn Editions.switch(self, tickets: List<Int>) {
 
 fn Editions.switch_all(self) { @switch(tickets_in(@ann, @third.id)) }
 
-// Each chapter's title, and the month and day of its week.
-fn Editions.weeks(self) -> List<Text> {
-  @tess.send(Server.line.whole()).places.map(it => {
-    monday = it.standing.ready_week else panic("there's a pace")
-    "{it.name.title} {monday.month}/{monday.day}"
-  })
-}
-
-const algebra_first: List<Text> = ["Algebra 1 3/1", "Algebra 2 3/1"]
-
 // ## What a switch does
 
 test "only the ticked chapters are switched, in the book's order" {
@@ -102,7 +93,12 @@ test "only the ticked chapters are switched, in the book's order" {
     cast = Editions()
     tickets = tickets_in(cast.ann, cast.third.id)
     cast.switch([tickets[3], tickets[2], tickets[3]])
-    expect cast.weeks() == algebra_first + ["Old 1 3/8", "Old 2 3/8", "New 3 3/15", "New 4 3/29"]
+    expect line_of(cast.tess) == [
+      "03-01: Algebra 1, 2",
+      "03-08: Biology (3rd) 1, 2",
+      "03-15: Biology (4th) 3",
+      "03-29: Biology (4th) 4",
+    ]
     expect tickets_in(cast.ann, cast.third.id) == tickets[..2]
     expect not cast.ann.send(Server.reservations.mine()).any(it => it.may_be_late)
   })
@@ -112,8 +108,14 @@ test "another teacher keeps an old chapter, and shares a new one" {
   play(() => {
     cast = Editions(with_cy: true)
     cast.switch_all()
-    expect cast.weeks()
-      == algebra_first + ["Old 2 3/8", "New 1 3/15", "New 2 3/22", "New 3 3/29", "New 4 4/5"]
+    expect line_of(cast.tess) == [
+      "03-01: Algebra 1, 2",
+      "03-08: Biology (3rd) 2",
+      "03-15: Biology (4th) 1",
+      "03-22: Biology (4th) 2",
+      "03-29: Biology (4th) 3",
+      "04-05: Biology (4th) 4",
+    ]
     expect cast.bo.send(Server.line.whole()).places[2..4].map(it => it.teacher_count) == [1, 2]
   })
 }
@@ -125,7 +127,13 @@ test "she's owed a copy of a new chapter that's finished, and gets no mail" {
     wait(1m)
     since = checkpoint()
     cast.switch_all()
-    expect cast.weeks() == algebra_first + ["Old 2 3/8", "New 2 3/15", "New 3 3/22", "New 4 3/29"]
+    expect line_of(cast.tess) == [
+      "03-01: Algebra 1, 2",
+      "03-08: Biology (3rd) 2",
+      "03-15: Biology (4th) 2",
+      "03-22: Biology (4th) 3",
+      "03-29: Biology (4th) 4",
+    ]
     owed = cast.tess.send(Server.copies.list()).map(it => "{it.name.title} for {it.teacher}")
     expect owed == ["New 1 for Cy", "New 1 for Ann"] and mail_counts(since) == [0, 0, 0]
   })
@@ -137,9 +145,13 @@ test "an old chapter that's in progress carries on without her" {
     begin(cast.tess, cast.third.chapters[0])
     since = checkpoint()
     cast.switch_all()
-    expect cast.weeks() == [
-      "Old 1 3/1", "Algebra 1 3/1", "Algebra 2 3/8", "New 1 3/15", "New 2 3/22", "New 3 3/29",
-      "New 4 4/5",
+    expect line_of(cast.tess) == [
+      "03-01: Biology (3rd) 1, Algebra 1",
+      "03-08: Algebra 2",
+      "03-15: Biology (4th) 1",
+      "03-22: Biology (4th) 2",
+      "03-29: Biology (4th) 3",
+      "04-05: Biology (4th) 4",
     ]
     first = copy cast.tess.send(Server.line.whole()).places[0]
     expect first.standing.status is :started and first.teacher_count == 0
@@ -157,7 +169,13 @@ test "her dates and notes are kept, even those that have gone by" {
     wait(24h * 14, jumps: 2)
     (cast.tess, cast.ann) = (signed_in("Tess"), signed_in("Ann"))
     cast.switch_all()
-    expect cast.weeks()[2..] == ["New 1 3/22", "New 2 3/29", "New 3 4/5", "New 4 4/19"]
+    expect line_of(cast.tess) == [
+      "03-15: Algebra 1, 2",
+      "03-22: Biology (4th) 1",
+      "03-29: Biology (4th) 2",
+      "04-05: Biology (4th) 3",
+      "04-19: Biology (4th) 4",
+    ]
     mine = cast.ann.send(Server.reservations.mine())
     expect mine.map(it => it.need) == needs and mine.all(it => it.may_be_late)
     expect mine[0].need.needed_by == day("2027-03-12") and mine[3].waits_until == day("2027-03-29")
@@ -169,7 +187,14 @@ test "a switch passes nobody who asked before it" {
     cast = Editions()
     reserve_in(cast.cy, "Chemistry", list_book(cast.tess, "Chemistry", [50]))
     cast.switch_all()
-    expect cast.weeks()[2..4] == ["Chemistry 1 3/8", "New 1 3/15"]
+    expect line_of(cast.tess) == [
+      "03-01: Algebra 1, 2",
+      "03-08: Chemistry 1",
+      "03-15: Biology (4th) 1",
+      "03-22: Biology (4th) 2",
+      "03-29: Biology (4th) 3",
+      "04-12: Biology (4th) 4",
+    ]
   })
 }
 
@@ -319,14 +344,21 @@ test "a teacher switches to the new edition, and gets the weeks that she was sho
     expect shown(tab, "date") == dates
     expect shown(tab, "ready") == ["Mar 8", "Mar 15", "Mar 22", "Apr 5 May be late"]
     expect tab.texts(css(".plan-summary")) == ["1 chapter may be late."]
-    expect cast.weeks()[2..] == ["Old 1 3/8", "Old 2 3/8", "Old 3 3/15", "Old 4 3/15"]
+    expect line_of(cast.tess)
+      == ["03-01: Algebra 1, 2", "03-08: Biology (3rd) 1, 2", "03-15: Biology (3rd) 3, 4"]
 
     tab.set_network(each(:ok, :lost_reply(1)))
     tab.click("Switch 4 chapters")
     expect becomes_true(10s, () => tab.is_visible("You've switched 4 chapters."))
     expect tab.count(css("dialog")) == 0 and tab.is_disabled("Switch book")
     expect tab.texts(css("td.chapter small")) == List.filled(4, "Biology (4th)")
-    expect cast.weeks() == algebra_first + ["New 1 3/8", "New 2 3/15", "New 3 3/22", "New 4 4/5"]
+    expect line_of(cast.tess) == [
+      "03-01: Algebra 1, 2",
+      "03-08: Biology (4th) 1",
+      "03-15: Biology (4th) 2",
+      "03-22: Biology (4th) 3",
+      "04-05: Biology (4th) 4",
+    ]
 
     desk = cast.tess.open_tab("/")
     expect desk.texts(css(".need")) == dates.flat_map(date => ["by {date}, 2027", "“For Mia”"])
@@ -426,12 +458,12 @@ test "searching for a book and pressing Enter switches nothing" with test_tabs {
   play(() => {
     cast = Cast()
     list_lookalikes(cast.tess)
-    (tab, at_the_start) = (open_switch(cast.ann), cast.line_weeks())
+    (tab, at_the_start) = (open_switch(cast.ann), line_of(cast.tess))
     tab.type("Switch to", search)
     tab.press("enter")
     tab.press("enter")
     wait(10s)
-    expect cast.line_weeks() == at_the_start and tab.is_visible("Switch 4 chapters")
+    expect line_of(cast.tess) == at_the_start and tab.is_visible("Switch 4 chapters")
   })
 }
 
@@ -440,20 +472,21 @@ test "with the keyboard alone, Enter on a book chooses it, and Enter on the butt
   play(() => {
     cast = Cast()
     list_lookalikes(cast.tess)
-    (tab, at_the_start) = (open_switch(cast.ann), cast.line_weeks())
+    (tab, at_the_start) = (open_switch(cast.ann), line_of(cast.tess))
     tab.type("Switch to", "biology")
     for key in ["down", "enter", "enter"] { tab.press(key) }
     wait(10s)
-    expect cast.line_weeks() == at_the_start and tab.value("Switch to") == "Biology (4th)"
+    expect line_of(cast.tess) == at_the_start and tab.value("Switch to") == "Biology (4th)"
     expect shown(tab, "ready")
       == ["Mar 8", "Mar 8", "Mar 15", "Mar 15"].map(it => "{it} May be late")
 
     for _ in 0..3 { tab.press("tab") }
     expect tab.is_focused("Switch 4 chapters")
     tab.press("enter")
-    expect cast.line_weeks() == [
-      "Algebra 1, 3/1", "Biology (3rd) 2, 3/1", "Biology (4th) 1, 3/8", "Biology (4th) 2, 3/8",
-      "Biology (4th) 3, 3/15", "Biology (4th) 4, 3/15",
+    expect line_of(cast.tess) == [
+      "03-01: Algebra 1, Biology (3rd) 2",
+      "03-08: Biology (4th) 1, 2",
+      "03-15: Biology (4th) 3, 4",
     ]
   })
 }
@@ -513,7 +546,7 @@ test "a double click on a book doesn't press the Switch button that the list was
       _ = Edition(cast.tess, "{number}th", "New", [25, 25, 25, 25])
     }
 
-    (tab, at_the_start) = (open_switch(cast.ann), cast.line_weeks())
+    (tab, at_the_start) = (open_switch(cast.ann), line_of(cast.tess))
     choose(tab, "Biology (10th)")
     tab.type("Switch to", "Bio")
     list = css("[role=listbox]")
@@ -521,7 +554,7 @@ test "a double click on a book doesn't press the Switch button that the list was
     tab.point_at(list, button.x - box.x + 20, button.y - box.y + 16)
     tab.double_click(list)
     wait(10s)
-    expect cast.line_weeks() == at_the_start and tab.value("Switch to").starts_with("Biology (2")
+    expect line_of(cast.tess) == at_the_start and tab.value("Switch to").starts_with("Biology (2")
     tab.double_click("Switch 4 chapters")
     expect tab.is_visible("You've switched 4 chapters.")
   })

@@ -136,8 +136,19 @@ test "a Monday comes in the service's time zone" {
 
 // ## The line
 
-const at_the_start = "B1 B2 (1) B3 B4 (8) A1 A2 (15) A3 A4 (22)"
-const with_two_waits = "B1 B2 (1) A1 A2 (8) B3 B4 (15) A3 A4 (22)"
+const at_the_start: List<Text> = [
+  "03-01: Biology 1, 2",
+  "03-08: Biology 3, 4",
+  "03-15: Algebra 1, 2",
+  "03-22: Algebra 3, 4",
+]
+
+const with_two_waits: List<Text> = [
+  "03-01: Biology 1, 2",
+  "03-08: Algebra 1, 2",
+  "03-15: Biology 3, 4",
+  "03-22: Algebra 3, 4",
+]
 
 test "chapters that can wait let others go first until their week, or until that's cleared"
     with test_tabs {
@@ -161,7 +172,8 @@ test "chapters that can wait let others go first until their week, or until that
 
 test "with no pace, chapters that can wait come last" {
   play(() => {
-    expect line_of(TwoBooks.with_two_waits(has_pace: false).bo) == "B1 B2 A1 A2 A3 A4 B3 B4"
+    expect line_of(TwoBooks.with_two_waits(has_pace: false).bo)
+      == ["Biology 1, 2, Algebra 1, 2, 3, 4, Biology 3, 4"]
   })
 }
 
@@ -170,7 +182,13 @@ test "a later request gives a shared chapter its place while the first one waits
     TwoBooks { tess, ann, bo, cy, .. } = TwoBooks()
     let_wait(ann, 2, "2027-03-29")
     reserve_in(joined("Di"), "Chemistry", list_book(tess, "Chemistry", [25]))
-    expect line_of(bo) == "B1 B3 (1) B4 A1 (8) A2 A3 (15) A4 B2 (22) C1 (29)"
+    expect line_of(bo) == [
+      "03-01: Biology 1, 3",
+      "03-08: Biology 4, Algebra 1",
+      "03-15: Algebra 2, 3",
+      "03-22: Algebra 4, Biology 2",
+      "03-29: Chemistry 1",
+    ]
     expect reservation(cy, 2).teacher_count == 2
 
     (anns, cys) = (ann.open_tab("/mine"), cy.open_tab("/mine"))
@@ -178,7 +196,13 @@ test "a later request gives a shared chapter its place while the first one waits
     expect anns.has_text(css("dialog"), "Another teacher wants it too, and it keeps its place.")
     expect cys.has_text(css("dialog"), "Your request gave it its place, so it may fall back.")
     cys.click("Withdraw")
-    expect line_of(bo) == "B1 B3 (1) B4 A1 (8) A2 A3 (15) A4 C1 (22) B2 (29)"
+    expect line_of(bo) == [
+      "03-01: Biology 1, 3",
+      "03-08: Biology 4, Algebra 1",
+      "03-15: Algebra 2, 3",
+      "03-22: Algebra 4, Chemistry 1",
+      "03-29: Biology 2",
+    ]
   })
 }
 
@@ -191,7 +215,12 @@ test "a place goes by the week of its first page" {
       pages: 24,
     })))
 
-    expect line_of(bo) == "B1 B2 (1) A1 A2 (8) A3 B3 (15) B4 A4 (22)"
+    expect line_of(bo) == [
+      "03-01: Biology 1, 2",
+      "03-08: Algebra 1, 2",
+      "03-15: Algebra 3, Biology 3",
+      "03-22: Biology 4, Algebra 4",
+    ]
   })
 }
 
@@ -199,7 +228,12 @@ test "no place begins in a week off" {
   play(() => {
     TwoBooks { tess, bo, .. } = TwoBooks.with_two_waits()
     _ = tess.send(Server.pace.set_week(day("2027-03-08"), Edit.of(none, some(0))))
-    expect line_of(bo) == "B1 B2 (1) B3 B4 (15) A1 A2 (22) A3 A4 (29)"
+    expect line_of(bo) == [
+      "03-01: Biology 1, 2",
+      "03-15: Biology 3, 4",
+      "03-22: Algebra 1, 2",
+      "03-29: Algebra 3, 4",
+    ]
   })
 }
 
@@ -210,10 +244,20 @@ test "a start passes what's ahead in this order, which changes as the days go by
     desk.click("Start Algebra, chapter 1")
     expect desk.has_text(css("dialog"), "It would pass 2 chapters waiting ahead of it.")
     desk.click("Start it anyway")
-    expect line_of(bo) == "A1 B1 (1) B2 A2 (8) B3 B4 (15) A3 A4 (22)"
+    expect line_of(bo) == [
+      "03-01: Algebra 1, Biology 1",
+      "03-08: Biology 2, Algebra 2",
+      "03-15: Biology 3, 4",
+      "03-22: Algebra 3, 4",
+    ]
     desk.close()
     wait(24h * 14, jumps: 2)
-    expect line_of(signed_in("Bo")) == "A1 B1 (15) B2 B3 (22) B4 A2 (29) A3 A4 (36)"
+    expect line_of(signed_in("Bo")) == [
+      "03-15: Algebra 1, Biology 1",
+      "03-22: Biology 2, 3",
+      "03-29: Biology 4, Algebra 2",
+      "04-05: Algebra 3, 4",
+    ]
   })
 }
 
@@ -221,7 +265,7 @@ test "a request that can wait gets its mail, and keeps its Monday while it's set
   play(() => {
     TwoBooks { tess, bo, biology, .. } = TwoBooks.with_two_waits()
     set_left(tess, "Ann", true)
-    expect line_of(bo) == "A1 A2 (1) A3 A4 (8) B2 (15)"
+    expect line_of(bo) == ["03-01: Algebra 1, 2", "03-08: Algebra 3, 4", "03-15: Biology 2"]
     set_left(tess, "Ann", false)
     expect line_of(bo) == with_two_waits
 

@@ -10,7 +10,7 @@ import ./scenes/desk { begin, complete, seen_setback, seen_turn, set_pace }
 import ./scenes/listing { first_book, open_book }
 import ./scenes/starts { three_teachers }
 import ./scenes/teachers { ask_for, give_up, reservation }
-import ./scenes/the_line { order }
+import ./scenes/the_line { line_of }
 import ./scenes/users { signed_in, transcriber }
 
 with scenarios
@@ -78,9 +78,9 @@ test "a started chapter keeps its place, even if every teacher withdraws" {
     begin(tess, ids[0])
     expect reservation(ann, 1).withdrawal.effect is :work_goes_on
     give_up(ann, 1)
-    expect order(ann) == [1, 2, 3]
+    expect line_of(ann) == ["Biology 1, 2, 3"]
     give_up(cy, 1)
-    expect order(ann) == [1, 2, 3]
+    expect line_of(ann) == ["Biology 1, 2, 3"]
   })
 }
 
@@ -93,12 +93,12 @@ test "chapters in progress stay in the order that they were started, even if the
     begin(tess, ids[2])
     move_clock(-step_back)
     begin(tess, ids[1])
-    expect order(tess) == [3, 2]
+    expect line_of(tess) == ["Biology 3, 2"]
     move_clock(-step_back)
     tess.send(Server.work.reopen(ids[0]))
-    expect order(tess) == [3, 2, 1]
+    expect line_of(tess) == ["Biology 3, 2, 1"]
     _ = tess.send(Server.work.set_progress(ids[1], Edit.of(0, 5)))
-    expect order(tess) == [3, 2, 1]
+    expect line_of(tess) == ["Biology 3, 2, 1"]
   })
 }
 
@@ -110,10 +110,10 @@ test "she's asked before she passes other chapters, and can put one back" with t
     tab.click("Start Biology, chapter 3")
     expect tab.has_text(css("dialog"), "It would pass 2 chapters")
     tab.click("Start it anyway")
-    expect order(tess) == [3, 1, 2]
+    expect line_of(tess) == ["Biology 3, 1, 2"]
     tab.click("Put back Biology, chapter 3")
     tab.click("Put it back")
-    expect order(tess) == [1, 2, 3]
+    expect line_of(tess) == ["Biology 1, 2, 3"]
   })
 }
 
@@ -147,7 +147,7 @@ test "she's told that a chapter nobody wants leaves the line if it's put back" w
     tab.click("Put back Biology, chapter 2")
     expect tab.has_text(css("dialog"), "it leaves the line")
     tab.click("Put it back")
-    expect order(ann) == [1, 3]
+    expect line_of(ann) == ["Biology 1, 3"]
   })
 }
 
@@ -162,7 +162,8 @@ test "she's asked again if a chapter falls back while the question is open" with
     give_up(bo, 2)
     wait(5s)
     tab.click("Start it anyway")
-    expect tab.has_text(css("body"), "has moved in the line") and order(ann) == [1, 3, 2]
+    expect tab.has_text(css("body"), "has moved in the line")
+      and line_of(ann) == ["Biology 1, 3, 2"]
     tab.click("Start Biology, chapter 2")
     expect tab.has_text(css("dialog"), "It would pass 2 chapters")
   })
@@ -192,7 +193,8 @@ test "if a start races a withdrawal, the one that's second is told" {
       })
 
       expect replies.count(reply => reply.status() == 200) == 1
-      expect order(ann) == if replies[0].status() == 200 { [1, 2, 3] } else { [2, 1, 3] }
+      is_started = replies[0].status() == 200
+      expect line_of(ann) == [if is_started { "Biology 1, 2, 3" } else { "Biology 2, 1, 3" }]
     })
   })
 }
@@ -203,7 +205,7 @@ test "a finished chapter takes no more time, whoever asks for it later" with tes
     (_, bo, _, ids) = three_teachers(tess)
     complete(tess, ids[0])
     ask_for(bo, ids[0])
-    expect order(bo) == [2, 3]
+    expect line_of(bo) == ["Biology 2, 3"]
     expect open_book(bo, "Biology").texts(css("td.standing")) == ["Finished", "Place 1", "Place 2"]
   })
 }

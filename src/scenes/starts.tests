@@ -1,9 +1,7 @@
 // The starts that several files' scenes share.
 import server/scenarios { TestClient }
-import ../../share/titles
 import ../books { BookDetails }
 import ../chapters { ChapterDetails }
-import ../line
 import ../needs { NeedDetails }
 import ../requests
 import ./dates { day }
@@ -57,15 +55,6 @@ pub fn Cast.new() -> Cast {
   bo.send(Server.requests.reserve(algebra_id, algebra, no_need))
   cy.send(Server.requests.reserve(biology_id, [biology[1]], no_need))
   Cast { tess, ann, bo, cy, biology_id, algebra_id, biology, algebra }
-}
-
-// Each chapter's book and number, and the month and day of its week.
-pub fn Cast.line_weeks(self) -> List<Text> {
-  @tess.send(Server.line.whole()).places.map(it => {
-    monday = it.standing.ready_week else panic("there's a pace")
-    book = titles.with_edition(it.name.book, it.name.edition)
-    "{book} {it.name.number}, {monday.month}/{monday.day}"
-  })
 }
 
 // It's Monday, March 1, and every chapter has 25 pages. Ann reserves Biology 1 to 4, then Bo

@@ -1,32 +1,26 @@
 // Reading the line back.
-import time
 import server/scenarios { TestClient }
+import ../../share/titles
 import ../line
-import ./dates { day }
 
-// The chapters' numbers, from the front of the line.
-pub fn order(client: TestClient) -> List<Int> {
-  client.send(Server.line.whole()).places.map(place => place.name.number)
-}
-
-// The Monday of each chapter's week, from the front of the line.
-pub fn ready_weeks(client: TestClient) -> List<Text> {
+// The line from its front, with an item for each week, as in "03-08: Biology (3rd) 3, 4, Algebra
+// 1". A week is named by its Monday, and 2027 is left out. With no pace, there's one item and no
+// week.
+pub fn line_of(client: TestClient) -> List<Text> {
   places = client.send(Server.line.whole()).places
-  places.map(place => place.standing.ready_week.map(monday => "{monday}") else "none")
-}
-
-// Each chapter's initial and number, and after each week's chapters, the day in March of its
-// Monday.
-pub fn line_of(client: TestClient) -> Text {
-  places = client.send(Server.line.whole()).places
-  var words = List<Text>()
+  var weeks = List<Text>()
   for i, place in places {
-    week = place.standing.ready_week
-    words.push("{place.name.book[..1]}{place.name.number}")
-    if week is some(monday) and places.get(i + 1)?.standing.ready_week != week {
-      words.push("({time.days_between(day("2027-02-28"), monday)})")
+    (name, week) = (place.name, place.standing.ready_week)
+    chapter = "{titles.with_edition(name.book, name.edition)} {name.number}"
+    if i == 0 or places[i - 1].standing.ready_week != week {
+      heading = week.map(monday => "{monday}: ".replace("2027-", "")) else ""
+      weeks.push(heading + chapter)
+    } else if places[i - 1].name.book_id == name.book_id {
+      weeks[weeks.size - 1] += ", {name.number}"
+    } else {
+      weeks[weeks.size - 1] += ", {chapter}"
     }
   }
 
-  words.join(" ")
+  weeks
 }
