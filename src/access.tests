@@ -19,10 +19,8 @@ import ./switches
 import ./work
 import ./scenes/dates { day }
 import ./scenes/desk { begin, complete, seen_setback, set_pace }
-import ./scenes/listing { book_named, first_book, list_book }
-import ./scenes/teachers {
-  ask_for, give_up, no_need, reservation, reserve_in, set_need, tickets_in,
-}
+import ./scenes/listing { list_book }
+import ./scenes/teachers { ask_for, give_up, no_need, reservation, set_need, tickets_of }
 import ./scenes/the_line { line_of }
 import ./scenes/users { id_of, invited, joined, signed_in }
 
@@ -65,9 +63,10 @@ test "a teacher can't tell who else asked for a chapter, by when or with what no
   is_cy_first = each(true, false)
   two_worlds.run(play, worlds => {
     (admin, ann, bo, cy) = (signed_in("admin"), joined("Ann"), joined("Bo"), joined("Cy"))
-    ids = list_book(admin, "Biology", [24, 18, 31, 12, 7, 9, 15])
+    biology = list_book(admin, "Biology", [24, 18, 31, 12, 7, 9, 15])
     set_pace(admin, 10)
-    (book_id, need) = (first_book(admin), NeedDetails { needed_by: day("2027-03-02"), note: "Mia" })
+    (book_id, ids) = (biology.id, biology.chapter_ids)
+    need = NeedDetails { needed_by: day("2027-03-02"), note: "Mia" }
     cy_asking = Server.requests.reserve(book_id, ids[..6], no_need)
     if is_cy_first { cy.send(cy_asking) }
     _ = worlds.secretly_either(
@@ -79,8 +78,8 @@ test "a teacher can't tell who else asked for a chapter, by when or with what no
     if not is_cy_first { cy.send(cy_asking) }
 
     // Chapters 1 and 7 wait. Of the finished ones, 4 is sent to Cy, 5 to the other, and 6 to both.
-    begin(admin, ids[1])
-    _ = admin.send(Server.work.set_progress(ids[1], Edit.of(0, 3)))
+    begin(admin, biology.chapter(2))
+    _ = admin.send(Server.work.set_progress(biology.chapter(2), Edit.of(0, 3)))
     for id in ids[2..6] { complete(admin, id) }
     for owed in admin.send(Server.copies.list()) {
       if owed.name.number == 6 or owed.name.number == if owed.teacher == "Cy" { 4 } else { 5 } {
@@ -100,9 +99,10 @@ test "a teacher can't tell who else asked for a chapter, by when or with what no
     _ = cy.send(Server.requests.preview(book_id, ids, plan))
     tickets = [1, 2].map(number => reservation(cy, number).withdrawal.ticket)
     _ = cy.send(Server.plans.preview(tickets, plan))
-    _ = list_book(admin, "Chemistry", [5, 5])
-    _ = cy.send(Server.switches.preview(tickets, book_named(cy, "Chemistry")))
-    _ = cy.post_call(Server.work.put_back(seen_setback(ids[1], pages_lost: 3)))
+    chemistry = list_book(admin, "Chemistry", [5, 5])
+    _ = cy.send(Server.books.list())
+    _ = cy.send(Server.switches.preview(tickets, chemistry.id))
+    _ = cy.post_call(Server.work.put_back(seen_setback(biology.chapter(2), pages_lost: 3)))
   })
 }
 
@@ -144,14 +144,14 @@ test "someone who's disabled can't reach even their own request, and hears no mo
   role = each(Role.teacher, Role.transcriber)
   play(() => {
     (admin, (ann, ann_id), bo) = (signed_in("admin"), invited("Ann"), joined("Bo"))
-    ids = list_book(admin, "Biology", [24, 18])
-    ask_for(ann, ids[0])
+    biology = list_book(admin, "Biology", [24, 18])
+    ask_for(ann, biology, [1])
     withdrawing = Server.reservations.withdraw(Seen.of(reservation(ann, 1).withdrawal))
     admin.send(Server.people.set_role(ann_id, role))
     tab = ann.open_tab("/")
     admin.send(Server.people.set_disabled(ann_id, true))
 
-    ask_for(bo, ids[1])
+    ask_for(bo, biology, [2])
     wait(1m)
     expect tab.received_text().contains("Biology 1")
       and not tab.received_text().contains("Biology 2")
@@ -201,28 +201,28 @@ fn set_up_users(name: Str) -> Customer {
 
 // The generated requests are variations on these, so this takes a book through each of its stages.
 fn use_every_feature(admin: TestClient, teacher: TestClient, name: Str) {
-  ids = list_book(admin, "Book {name.size}", [10, 20, 5, 8, 9])
-  book_id = book_named(admin, "Book {name.size}")
-  teacher.send(Server.requests.reserve(book_id, ids[..2], no_need))
+  book = list_book(admin, "Book {name.size}", [10, 20, 5, 8, 9])
+  _ = teacher.send(Server.books.list())
+  ask_for(teacher, book, [1, 2])
   set_need(teacher, 1, "2027-06-01", "For {name}'s student")
   set_pace(admin, 10)
 
-  spare = copy admin.send(Server.books.one(book_id)).chapters[2].chapter
+  spare = copy admin.send(Server.books.one(book.id)).chapters[2].chapter
   longer = ChapterDetails { ..spare.details, pages: 6 }
   _ = admin.send(Server.chapters.update(spare.id, Edit.of(spare.details, longer)))
   admin.send(Server.chapters.remove(Seen.of(ListedChapter { ..spare, details: longer })))
 
   // This copy is left owing, since a replay can't follow a ticket that's been withdrawn.
-  teacher.send(Server.requests.reserve(book_id, ids[3..], no_need))
-  complete(admin, ids[3])
+  ask_for(teacher, book, [4, 5])
+  complete(admin, book.chapter(4))
   ticket = reservation(teacher, 4).withdrawal.ticket
   admin.send(Server.copies.mark_sent(ticket))
   admin.send(Server.copies.mark_unsent(ticket))
 
-  complete(admin, ids[1])
-  admin.send(Server.work.reopen(ids[1]))
-  _ = admin.send(Server.work.set_progress(ids[1], Edit.of(0, 3)))
-  admin.send(Server.work.put_back(seen_setback(ids[1], pages_lost: 3)))
+  complete(admin, book.chapter(2))
+  admin.send(Server.work.reopen(book.chapter(2)))
+  _ = admin.send(Server.work.set_progress(book.chapter(2), Edit.of(0, 3)))
+  admin.send(Server.work.put_back(seen_setback(book.chapter(2), pages_lost: 3)))
   give_up(teacher, 2)
 
   tickets = [1, 5].map(number => reservation(teacher, number).withdrawal.ticket)
@@ -235,13 +235,12 @@ fn use_every_feature(admin: TestClient, teacher: TestClient, name: Str) {
 
 // The chapters end up finished, since their places in the line would depend on the other user.
 fn switch_book(admin: TestClient, teacher: TestClient, name: Str) {
-  (wrong, right) = (Title("Wrong {name.size}"), Title("Right {name.size}"))
-  reserve_in(teacher, wrong, list_book(admin, wrong, [4]))
-  ids = list_book(admin, right, [6])
-  (tickets, book_id) = (tickets_in(teacher, book_named(teacher, wrong)), book_named(teacher, right))
-  _ = teacher.send(Server.switches.preview(tickets, book_id))
-  teacher.send(Server.switches.save(tickets, book_id))
-  complete(admin, ids[0])
+  wrong = list_book(admin, "Wrong {name.size}", [4])
+  ask_for(teacher, wrong)
+  (tickets, right) = (tickets_of(teacher, wrong), list_book(admin, "Right {name.size}", [6]))
+  _ = teacher.send(Server.switches.preview(tickets, right.id))
+  teacher.send(Server.switches.save(tickets, right.id))
+  complete(admin, right.chapter(1))
 }
 
 fn correct_and_remove_book(admin: TestClient, name: Str) {

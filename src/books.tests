@@ -143,7 +143,7 @@ test "the transcriber renames a book, and removes it with its chapters" with tes
 test "a book keeps all of its chapters if its last is reserved, and goes once that's withdrawn" {
   play(() => {
     (tess, ann) = (transcriber(), joined("Ann"))
-    ask_for(ann, list_book(tess, "Biology", [24, 18, 31])[2])
+    ask_for(ann, list_book(tess, "Biology", [24, 18, 31]), [3])
     _ = list_book(tess, "Chemistry", [9])
     removing = Server.books.remove(Seen.of(tess.send(Server.books.list())[0]))
     expect tess.send(removing) fails e and e.message.contains("Chapter 3 has been reserved")
@@ -158,10 +158,10 @@ test "a finished chapter and its book can't be removed, until it's reopened and 
     with test_tabs {
   is_whole_book = each(true, false)
   play(() => {
-    Cast { tess, bo, algebra_id, algebra, .. } = Cast()
-    complete(tess, algebra[0])
+    Cast { tess, bo, algebra, .. } = Cast()
+    complete(tess, algebra.chapter(1))
     give_up(bo, 1)
-    page = tess.send(Server.books.one(algebra_id))
+    page = tess.send(Server.books.one(algebra.id))
     removing = if is_whole_book {
       Server.books.remove(Seen.of(page.book))
     } else {
@@ -173,8 +173,8 @@ test "a finished chapter and its book can't be removed, until it's reopened and 
     tab = open_book(tess, "Algebra")
     expect not tab.is_visible("Remove book") and not tab.is_visible("Remove chapter 1")
 
-    tess.send(Server.work.reopen(algebra[0]))
-    tess.send(Server.work.put_back(seen_setback(algebra[0], leaves_line: true)))
+    tess.send(Server.work.reopen(algebra.chapter(1)))
+    tess.send(Server.work.put_back(seen_setback(algebra.chapter(1), leaves_line: true)))
     tess.send(removing)
     chapter_counts = tess.send(Server.books.list()).map(it => it.chapter_count)
     expect chapter_counts[..] == if is_whole_book { [4][..] } else { [0, 4][..] }
@@ -183,9 +183,9 @@ test "a finished chapter and its book can't be removed, until it's reopened and 
 
 test "the refusal says that a chapter is finished, even if it and earlier ones are reserved" {
   play(() => {
-    Cast { tess, biology_id, biology, .. } = Cast()
-    complete(tess, biology[2])
-    page = tess.send(Server.books.one(biology_id))
+    Cast { tess, biology, .. } = Cast()
+    complete(tess, biology.chapter(3))
+    page = tess.send(Server.books.one(biology.id))
     for call in [
       Server.books.remove(Seen.of(page.book)),
       Server.chapters.remove(Seen.of(page.chapters[2].chapter)),

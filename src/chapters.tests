@@ -1,6 +1,5 @@
 import test_tabs { BrowserTab, css }
 import server/scenarios
-import ./books
 import ./main { play }
 import ./scenes/desk { complete }
 import ./scenes/listing { list_book, open_book }
@@ -69,11 +68,11 @@ test "the transcriber corrects one chapter and removes another" with test_tabs {
 test "a teacher can't add, edit or remove a chapter" with test_tabs {
   play(() => {
     (tess, ann) = (transcriber(), joined("Ann"))
-    id = copy list_book(tess, "Biology", [24])[0]
-    book_id = copy ann.send(Server.books.list())[0].id
+    biology = list_book(tess, "Biology", [24])
+    id = biology.chapter(1)
     details = ChapterDetails { number: 1, title: "Biology 1", pages: 24 }
     expect not open_book(ann, "Biology").is_visible("Edit chapter 1")
-    expect ann.send(Server.chapters.add(book_id, details)) fails e and e.kind is :forbidden
+    expect ann.send(Server.chapters.add(biology.id, details)) fails e and e.kind is :forbidden
     expect ann.send(Server.chapters.update(id, Edit.of(details, details))) fails e
       and e.kind is :forbidden
     expect ann.send(Server.chapters.remove(Seen.of(ListedChapter { id, details }))) fails e
@@ -85,9 +84,9 @@ test "a chapter's buttons are apart, on a phone too" with test_tabs {
   set_time_limit(2m)
   play(() => {
     tess = transcriber()
-    ids = list_book(tess, "Biology", [24, 18])
-    ask_for(joined("Ann"), ids[0])
-    complete(tess, ids[0])
+    biology = list_book(tess, "Biology", [24, 18])
+    ask_for(joined("Ann"), biology, [1])
+    complete(tess, biology.chapter(1))
     tab = open_book(tess, "Biology")
     for width in [320, 390, 1280] {
       tab.resize(width, 800)

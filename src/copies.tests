@@ -15,10 +15,10 @@ import ./reset
 import ./work
 import ./scenes/dates { day }
 import ./scenes/desk { complete }
-import ./scenes/listing { first_book, list_book, open_book }
+import ./scenes/listing { list_book, open_book }
 import ./scenes/mailbox { code_mailed_to }
 import ./scenes/starts { Cast, three_teachers }
-import ./scenes/teachers { ask_for, give_up, no_need, reservation, reserved_edition }
+import ./scenes/teachers { ask_for, give_up, no_need, reservation }
 import ./scenes/the_line { line_of }
 import ./scenes/users { joined, signed_in, transcriber }
 
@@ -27,10 +27,10 @@ with scenarios
 test "each teacher of a finished chapter is owed a copy, even one who asks later" with test_tabs {
   play(() => {
     tess = transcriber()
-    (ann, bo, _, ids) = three_teachers(tess)
+    (ann, bo, _, biology) = three_teachers(tess)
     expect tess.open_tab("/copies").is_visible("Copies appear here as you finish chapters.")
-    complete(tess, ids[0])
-    ask_for(bo, ids[0])
+    complete(tess, biology.chapter(1))
+    ask_for(bo, biology, [1])
     tab = tess.open_tab("/copies")
     expect tab.texts(css("td.teacher .requester")) == ["Ann", "Cy", "Bo"]
     expect tab.texts(css("nav .badge")) == ["3"]
@@ -49,7 +49,12 @@ test "each teacher of a finished chapter is owed a copy, even one who asks later
 test "the transcriber can search the copies by edition" with test_tabs {
   play(() => {
     (tess, ann) = (transcriber(), joined("Ann"))
-    for edition in ["3rd", "4th"] { complete(tess, reserved_edition(tess, ann, edition)) }
+    for edition in ["3rd", "4th"] {
+      biology = list_book(tess, "Biology", [24], edition: edition, titles: ["Cells"])
+      ask_for(ann, biology)
+      complete(tess, biology.chapter(1))
+    }
+
     tab = tess.open_tab("/copies")
     tab.type("Search", "4th")
     wait(1s)
@@ -68,15 +73,15 @@ test "the transcriber tells two teachers of one name apart, and neither hears of
     with test_tabs {
   play(() => {
     (tess, emails) = (transcriber(), ["pat@north.example", "pat@south.example"])
-    (id, pats) = (copy list_book(tess, "Biology", [25])[0], emails.map(it => pat_lee(tess, it)))
-    for pat in pats { ask_for(pat, id) }
+    (biology, pats) = (list_book(tess, "Biology", [25]), emails.map(it => pat_lee(tess, it)))
+    for pat in pats { ask_for(pat, biology) }
     (tab, their_tabs, since) =
       (tess.open_tab("/"), pats.map(pat => pat.open_tab("/")), checkpoint())
     expect tab.texts(css(".requester")) == ["Pat Lee", "Pat Lee"]
     expect tab.texts(css(".requesters .email")) == ["pat@north.example", "pat@south.example"]
     expect signed_in("admin").open_tab("/").texts(css(".email")) == tab.texts(css(".email"))
 
-    complete(tess, id)
+    complete(tess, biology.chapter(1))
     tab.visit("/copies")
     tab.type("Search", "south")
     wait(1m)
@@ -95,8 +100,8 @@ test "the transcriber tells two teachers of one name apart, and neither hears of
 test "marking a copy sent again, from an old screen, keeps the time that it went" {
   play(() => {
     tess = transcriber()
-    (ann, _, _, ids) = three_teachers(tess)
-    complete(tess, ids[0])
+    (ann, _, _, biology) = three_teachers(tess)
+    complete(tess, biology.chapter(1))
     sending = Server.copies.mark_sent(reservation(ann, 1).withdrawal.ticket)
     tess.send(sending)
     sent_at = reservation(ann, 1).sent_at
@@ -110,8 +115,8 @@ test "a copy that's sent can't be withdrawn, and one that's withdrawn can't be s
     with test_tabs {
   play(() => {
     tess = transcriber()
-    (ann, _, cy, ids) = three_teachers(tess)
-    complete(tess, ids[0])
+    (ann, _, cy, biology) = three_teachers(tess)
+    complete(tess, biology.chapter(1))
     (anns, cys) = (reservation(ann, 1).withdrawal, reservation(cy, 1).withdrawal)
     tess.send(Server.copies.mark_sent(anns.ticket))
     expect not ann.open_tab("/mine").is_visible("Withdraw Biology, chapter 1")
@@ -126,19 +131,21 @@ test "a copy that's sent can't be withdrawn, and one that's withdrawn can't be s
 test "a chapter that was finished by mistake is reopened, unless a copy has gone" with test_tabs {
   play(() => {
     tess = transcriber()
-    (ann, _, _, ids) = three_teachers(tess)
+    (ann, _, _, biology) = three_teachers(tess)
     sending = Server.copies.mark_sent(reservation(ann, 1).withdrawal.ticket)
-    complete(tess, ids[0])
+    complete(tess, biology.chapter(1))
     tab = open_book(tess, "Biology")
     tab.click("Reopen chapter 1")
     tab.click("Reopen")
     expect line_of(ann) == ["Biology 1, 2, 3"]
     expect tess.send(sending) fails e and e.message.contains("isn't finished")
-    expect tess.send(Server.work.reopen(ids[1])) fails e and e.message.contains("isn't finished")
+    expect tess.send(Server.work.reopen(biology.chapter(2))) fails e
+      and e.message.contains("isn't finished")
 
-    tess.send(Server.work.finish(ids[0]))
+    tess.send(Server.work.finish(biology.chapter(1)))
     tess.send(sending)
-    expect tess.send(Server.work.reopen(ids[0])) fails e and e.message.contains("has been sent")
+    expect tess.send(Server.work.reopen(biology.chapter(1))) fails e
+      and e.message.contains("has been sent")
   })
 }
 
@@ -146,11 +153,11 @@ test "if sending a copy races a reopening or a withdrawal, just one of them happ
   is_reopening = each(true, false)
   play(() => {
     tess = transcriber()
-    (ann, _, _, ids) = three_teachers(tess)
-    complete(tess, ids[0])
+    (ann, _, _, biology) = three_teachers(tess)
+    complete(tess, biology.chapter(1))
     withdrawal = reservation(ann, 1).withdrawal
     (rival, call) = if is_reopening {
-      (copy tess, Server.work.reopen(ids[0]))
+      (copy tess, Server.work.reopen(biology.chapter(1)))
     } else {
       (copy ann, Server.reservations.withdraw(Seen.of(withdrawal)))
     }
@@ -173,15 +180,15 @@ test "if sending a copy races a reopening or a withdrawal, just one of them happ
 test "a teacher can't see or mark the copies, or reopen a chapter" {
   play(() => {
     tess = transcriber()
-    (ann, _, _, ids) = three_teachers(tess)
-    complete(tess, ids[0])
+    (ann, _, _, biology) = three_teachers(tess)
+    complete(tess, biology.chapter(1))
     ticket = reservation(ann, 1).withdrawal.ticket
     expect ann.send(Server.copies.list()) fails e and e.kind is :forbidden
     expect ann.send(Server.copies.unsent_count()) fails e and e.kind is :forbidden
     for call in [
       Server.copies.mark_sent(ticket),
       Server.copies.mark_unsent(ticket),
-      Server.work.reopen(ids[0]),
+      Server.work.reopen(biology.chapter(1)),
     ] {
       expect ann.send(call) fails e and e.kind is :forbidden
     }
@@ -204,16 +211,16 @@ fn copies_shown(tab: BrowserTab) -> List<Text> {
 
 // Biology 1, 2 and Bo's chapter 12 are finished, and Ann's two copies are sent.
 fn open_four_copies() -> BrowserTab {
-  Cast { tess, ann, bo, biology_id, biology, .. } = Cast()
-  tess.send(Server.chapters.add(biology_id, ChapterDetails {
+  Cast { tess, ann, bo, biology, .. } = Cast()
+  tess.send(Server.chapters.add(biology.id, ChapterDetails {
     number: 12,
     title: "Birds",
     pages: 25,
   }))
 
-  birds = copy tess.send(Server.books.one(biology_id)).chapters[4].chapter.id
-  bo.send(Server.requests.reserve(biology_id, [birds], no_need))
-  for id in biology[..2] + [birds] { complete(tess, id) }
+  birds = copy tess.send(Server.books.one(biology.id)).chapters[4].chapter.id
+  bo.send(Server.requests.reserve(biology.id, [birds], no_need))
+  for id in biology.chapter_ids[..2] + [birds] { complete(tess, id) }
   for number in 1..=2 {
     tess.send(Server.copies.mark_sent(reservation(ann, number).withdrawal.ticket))
   }
@@ -271,9 +278,9 @@ test "a search goes with the Teacher filter, which still offers everyone" with t
 test "a search covers every page, and letters of any alphabet" with test_tabs {
   play(() => {
     (tess, ann) = (transcriber(), joined("Ann"))
-    ids = list_book(tess, "Géographie Ж7", List.filled(27, 25))
-    ann.send(Server.requests.reserve(first_book(ann), ids, no_need))
-    for id in ids { complete(tess, id) }
+    geography = list_book(tess, "Géographie Ж7", List.filled(27, 25))
+    ask_for(ann, geography)
+    for id in geography.chapter_ids { complete(tess, id) }
     tab = tess.open_tab("/copies")
     search_for(tab, "GEOGRAPHIE\u{a0}ж 27")
     expect copies_shown(tab) == ["Chapter 27 Ann"]

@@ -8,27 +8,30 @@ import ./main { play, play_on }
 import ./state { Title }
 import ./scenes/desk { complete }
 import ./scenes/mailbox { mail_counts, news_for }
-import ./scenes/starts { Cast, third_edition }
+import ./scenes/starts { Cast }
 import ./scenes/teachers { reservation }
 import ./scenes/the_line { line_of }
 import ./scenes/users { set_left, signed_in }
 
 with scenarios
 
+const third_edition = BookDetails { title: "Biology", edition: "3rd" }
 const cells = ChapterDetails { number: 2, title: "Cells", pages: 25 }
 const fourth_edition = BookDetails { ..third_edition, edition: "4th" }
 
 fn Cast.correct_book(self, details: BookDetails) {
-  saved = @tess.send(Server.books.one(@biology_id)).book.details
-  _ = @tess.send(Server.books.update(@biology_id, Edit.of(saved, details)))
+  saved = @tess.send(Server.books.one(@biology.id)).book.details
+  _ = @tess.send(Server.books.update(@biology.id, Edit.of(saved, details)))
 }
 
 fn Cast.correct_chapter(self, id: Text, details: ChapterDetails) {
-  rows = @tess.send(Server.books.one(@biology_id)).chapters.filter(it => it.chapter.id == id)
+  rows = @tess.send(Server.books.one(@biology.id)).chapters.filter(it => it.chapter.id == id)
   _ = @tess.send(Server.chapters.update(id, Edit.of(rows[0].chapter.details, details)))
 }
 
-fn Cast.correct_cells(self, details: ChapterDetails) { @correct_chapter(@biology[1], details) }
+fn Cast.correct_cells(self, details: ChapterDetails) {
+  @correct_chapter(@biology.chapter(2), details)
+}
 
 test "each teacher gets one mail for a new edition, and one for a new title, but none for pages" {
   play(() => {
@@ -92,7 +95,7 @@ test "a save that changes nothing, or is refused, mails nobody" {
     expect cast.correct_cells(ChapterDetails { ..cells, number: 1 }) fails e and e.kind is :invalid
     stale =
       Edit.of(ChapterDetails { ..cells, title: "Sells" }, ChapterDetails { ..cells, title: "Cell" })
-    expect cast.tess.send(Server.chapters.update(cast.biology[1], stale)) fails e
+    expect cast.tess.send(Server.chapters.update(cast.biology.chapter(2), stale)) fails e
       and e.code == "changed_elsewhere"
     expect mail_counts(since) == [0, 0, 0]
   })
@@ -101,7 +104,7 @@ test "a save that changes nothing, or is refused, mails nobody" {
 test "a teacher is told of a correction until their copy is sent" {
   play(() => {
     cast = Cast()
-    complete(cast.tess, cast.biology[1])
+    complete(cast.tess, cast.biology.chapter(2))
     wait(1m)
     since = checkpoint()
     cast.tess.send(Server.copies.mark_sent(reservation(cast.ann, 2).withdrawal.ticket))
@@ -309,7 +312,7 @@ test "whatever the relay and the server do, each teacher gets her corrections in
     for number, step in steps[..] + [Step.relay(:working), Step.book] {
       match step {
         :book => cast.correct_book(BookDetails { ..third_edition, edition: "#{number}#" })
-        :chapter_1 => cast.correct_chapter(cast.biology[0], ChapterDetails {
+        :chapter_1 => cast.correct_chapter(cast.biology.chapter(1), ChapterDetails {
           number: 1,
           title: "#{number}#",
           pages: 25,

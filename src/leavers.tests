@@ -15,7 +15,7 @@ import ./work
 import ./scenes/dates { day }
 import ./scenes/desk { begin, complete }
 import ./scenes/starts { Cast, anns_need }
-import ./scenes/teachers { give_up, no_need, reservation }
+import ./scenes/teachers { ask_for, give_up, no_need, reservation }
 import ./scenes/the_line { line_of }
 import ./scenes/users { id_of, set_left, signed_in }
 
@@ -31,7 +31,7 @@ const without_ann: List<Text> = ["03-01: Algebra 1, Biology (3rd) 2"]
 
 test "a leaver's requests hold no place, take no time and aren't counted" with test_tabs {
   play(() => {
-    Cast { tess, bo, cy, biology_id, biology, .. } = Cast()
+    Cast { tess, bo, cy, biology, .. } = Cast()
     expect line_of(bo) == at_the_start
     tess.open_tab("/people").click("Disable ann@example.com")
     expect line_of(bo) == without_ann
@@ -40,20 +40,20 @@ test "a leaver's requests hold no place, take no time and aren't counted" with t
     expect tab.texts(css("td.wanted")) == ["You"]
     tab.click("Withdraw Biology (3rd), chapter 2")
     expect tab.has_text(css("dialog"), "Nobody else wants it, so it leaves the line.")
-    forecast = bo.send(Server.requests.forecast(biology_id, [biology[3]]))
+    forecast = bo.send(Server.requests.forecast(biology.id, [biology.chapter(4)]))
     expect forecast == :ready_in(day("2027-03-08"))
   })
 }
 
 test "a chapter that only a leaver asked for can't be started or removed" {
   play(() => {
-    Cast { tess, biology_id, biology, .. } = Cast()
+    Cast { tess, biology, .. } = Cast()
     set_left(tess, "Ann", true)
-    starting = Server.work.start(Seen.of(Turn { chapter_id: biology[2], waiting_ahead: 2 }))
+    starting = Server.work.start(Seen.of(Turn { chapter_id: biology.chapter(3), waiting_ahead: 2 }))
     expect tess.send(starting) fails e
       and e.message == "Nobody is waiting for that chapter any more."
 
-    page = tess.send(Server.books.one(biology_id))
+    page = tess.send(Server.books.one(biology.id))
     expect page.chapters.all(row => not row.may_remove)
     expect tess.send(Server.chapters.remove(Seen.of(page.chapters[2].chapter))) fails e
       and e.message == "Chapter 3 has been reserved, so it can't be removed."
@@ -64,10 +64,10 @@ test "a chapter that only a leaver asked for can't be started or removed" {
 
 test "a teacher can't tell a chapter that a leaver asked for from one that nobody did" {
   play(() => {
-    Cast { tess, ann, bo, biology_id, .. } = Cast()
+    Cast { tess, ann, bo, biology, .. } = Cast()
     give_up(ann, 3)
     set_left(tess, "Ann", true)
-    rows = bo.send(Server.books.one(biology_id)).chapters
+    rows = bo.send(Server.books.one(biology.id)).chapters
     expect ChapterRow { ..rows[2], chapter: rows[3].chapter } == rows[3]
   })
 }
@@ -75,11 +75,11 @@ test "a teacher can't tell a chapter that a leaver asked for from one that nobod
 test "a book's screen tells staff, but not teachers, where only leavers reserved a chapter"
     with test_tabs {
   play(() => {
-    Cast { tess, ann, bo, biology_id, biology, .. } = Cast()
+    Cast { tess, ann, bo, biology, .. } = Cast()
     give_up(ann, 3)
-    complete(tess, biology[0])
+    complete(tess, biology.chapter(1))
     set_left(tess, "Ann", true)
-    address = "/books/{biology_id}"
+    address = "/books/{biology.id}"
     for staff in [copy tess, signed_in("admin")] {
       expect staff.open_tab(address).texts(css("td.wanted"))
         == ["Has left", "1 teacher", "Nobody", "Has left"]
@@ -95,10 +95,10 @@ test "a book's screen tells staff, but not teachers, where only leavers reserved
 
 test "enabling a teacher brings each request back as it was" {
   play(() => {
-    Cast { tess, bo, biology_id, biology, .. } = Cast()
+    Cast { tess, bo, biology, .. } = Cast()
     saved = scenarios.stored_rows("requests")
     set_left(tess, "Ann", true)
-    bo.send(Server.requests.reserve(biology_id, [biology[3]], no_need))
+    ask_for(bo, biology, [4])
     expect line_of(bo) == ["03-01: Algebra 1, Biology (3rd) 2", "03-08: Biology (3rd) 4"]
 
     set_left(tess, "Ann", false)
@@ -126,7 +126,7 @@ test "the transcriber still sees a leaver's request, which is never late" with t
 test "a leaver's chapter in progress keeps its place, and no copy of it is owed" with test_tabs {
   play(() => {
     Cast { tess, bo, biology, .. } = Cast()
-    begin(tess, biology[0])
+    begin(tess, biology.chapter(1))
     set_left(tess, "Ann", true)
     expect line_of(bo) == ["03-01: Biology (3rd) 1, Algebra 1", "03-08: Biology (3rd) 2"]
 
@@ -152,7 +152,7 @@ test "a leaver's chapter in progress keeps its place, and no copy of it is owed"
 test "a leaver's copy comes after those that are owed, and can still be sent" {
   play(() => {
     Cast { tess, biology, algebra, .. } = Cast()
-    for id in [biology[1], algebra[0]] { complete(tess, id) }
+    for id in [biology.chapter(2), algebra.chapter(1)] { complete(tess, id) }
     tess.send(Server.copies.mark_sent(tess.send(Server.copies.list())[1].ticket))
     set_left(tess, "Ann", true)
     owed = tess.send(Server.copies.list())
@@ -167,7 +167,7 @@ test "if a disabling races the start of the teacher's chapter, it's started or e
   play(() => {
     Cast { tess, bo, biology, .. } = Cast()
     (admin, ann_id) = (signed_in("admin"), id_of(tess, "Ann"))
-    turn = Seen.of(Turn { chapter_id: biology[0], waiting_ahead: 0 })
+    turn = Seen.of(Turn { chapter_id: biology.chapter(1), waiting_ahead: 0 })
     simulate(only: [], () => {
       (disabling, starting) = tasks.all(
         () => admin.post_call(Server.people.set_disabled(ann_id, true)).status(),

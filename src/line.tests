@@ -1,11 +1,8 @@
 import test_tabs { css }
 import server/scenarios { becomes_true }
-import ./books { BookDetails }
-import ./chapters { ChapterDetails }
 import ./main { play }
-import ./requests
-import ./scenes/listing { first_book, list_book }
-import ./scenes/teachers { ask_for, no_need, reserved_edition }
+import ./scenes/listing { list_book }
+import ./scenes/teachers { ask_for }
 import ./scenes/the_line { line_of }
 import ./scenes/users { joined, transcriber }
 
@@ -14,11 +11,11 @@ with scenarios
 test "teachers who want one chapter share the place of its earliest request" with test_tabs {
   play(() => {
     (tess, ann, bo) = (transcriber(), joined("Ann"), joined("Bo"))
-    ids = list_book(tess, "Biology", [24, 18, 31, 12])
-    ask_for(bo, ids[2])
-    ask_for(ann, ids[0])
-    ask_for(bo, ids[1])
-    ask_for(ann, ids[2])
+    biology = list_book(tess, "Biology", [24, 18, 31, 12])
+    ask_for(bo, biology, [3])
+    ask_for(ann, biology, [1])
+    ask_for(bo, biology, [2])
+    ask_for(ann, biology, [3])
 
     tab = ann.open_tab("/")
     expect tab.texts(css(".place h3"))
@@ -33,8 +30,8 @@ test "teachers who want one chapter share the place of its earliest request" wit
 
 test "chapters that are reserved together line up in the book's order" {
   play(() => {
-    (ids, ann) = (list_book(transcriber(), "Biology", [24, 18, 31]), joined("Ann"))
-    ann.send(Server.requests.reserve(first_book(ann), ids.reversed(), no_need))
+    (biology, ann) = (list_book(transcriber(), "Biology", [24, 18, 31]), joined("Ann"))
+    ask_for(ann, biology, [3, 2, 1])
     expect line_of(ann) == ["Biology 1, 2, 3"]
   })
 }
@@ -42,9 +39,9 @@ test "chapters that are reserved together line up in the book's order" {
 test "an empty line says so, and fills without a reload" with test_tabs {
   play(() => {
     tess = transcriber()
-    (ids, tab) = (list_book(tess, "Biology", [24]), tess.open_tab("/"))
+    (biology, tab) = (list_book(tess, "Biology", [24]), tess.open_tab("/"))
     expect tab.has_text(css(".empty"), "Nobody is waiting.")
-    ask_for(joined("Ann"), ids[0])
+    ask_for(joined("Ann"), biology, [1])
     expect becomes_true(15s, () => tab.is_visible("Chapter 1: Biology 1"))
   })
 }
@@ -53,10 +50,7 @@ test "two editions of a chapter have a place each, and say which they are" with 
   play(() => {
     (tess, ann) = (transcriber(), joined("Ann"))
     for (edition, pages) in [("3rd", 24), ("", 30)] {
-      id = tess.send(Server.books.add(BookDetails { title: "Biology", edition }))
-      tess.send(Server.chapters.add(id, ChapterDetails { number: 1, title: "Cells", pages }))
-      chapter_ids = ann.send(Server.books.one(id)).chapters.map(row => row.chapter.id)
-      ann.send(Server.requests.reserve(id, chapter_ids, no_need))
+      ask_for(ann, list_book(tess, "Biology", [pages], edition: edition))
     }
 
     expect ann.open_tab("/").texts(css(".place h3 + p"))
@@ -67,7 +61,10 @@ test "two editions of a chapter have a place each, and say which they are" with 
 test "a teacher who wants two editions is asked which one they're withdrawing" with test_tabs {
   play(() => {
     (tess, ann) = (transcriber(), joined("Ann"))
-    for edition in ["3rd", "4th"] { _ = reserved_edition(tess, ann, edition) }
+    for edition in ["3rd", "4th"] {
+      ask_for(ann, list_book(tess, "Biology", [24], edition: edition))
+    }
+
     tab = ann.open_tab("/mine")
     tab.click(css("tbody tr:last-child button", text: "Withdraw"))
     expect tab.has_text(css("dialog"), "Withdraw your request for Biology (4th), chapter 1?")

@@ -84,12 +84,13 @@ type Service {
 
 fn Service.new() -> Service {
   tess = transcriber()
-  var ids = List<Text>()
+  var book_ids = List<Text>(), ids = List<Text>()
   for book, title in titles {
-    ids += list_book(tess, title, catalog.filter(it => it.book == book).map(it => it.pages))
+    listed = list_book(tess, title, catalog.filter(it => it.book == book).map(it => it.pages))
+    book_ids.push(listed.id)
+    ids += listed.chapter_ids
   }
 
-  book_ids = tess.send(Server.books.list()).reversed().map(it => it.id)  // They come by title.
   Service { tess, teachers: teacher_names.map(name => joined(name)), book_ids, ids }
 }
 

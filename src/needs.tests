@@ -1,11 +1,10 @@
 import test_tabs { css }
 import server/scenarios { wait }
 import ./main { play }
-import ./requests
 import ./scenes/desk { complete, set_pace }
-import ./scenes/listing { first_book, list_book, open_book }
+import ./scenes/listing { list_book, open_book }
 import ./scenes/starts { three_teachers }
-import ./scenes/teachers { no_need, reservation, set_need }
+import ./scenes/teachers { ask_for, no_need, reservation, set_need }
 import ./scenes/the_line { line_of }
 import ./scenes/users { joined, transcriber }
 
@@ -38,7 +37,7 @@ test "a teacher's date and note reach the transcriber, but not another teacher" 
 test "a date is flagged if it's before the Friday of its chapter's week" with test_tabs {
   play(() => {
     tess = transcriber()
-    (ann, bo, cy, ids) = three_teachers(tess)
+    (ann, bo, cy, biology) = three_teachers(tess)
     set_pace(tess, 21)  // Chapters 1 and 2 are then ready in the week that ends on March 12.
     set_need(ann, 1, "2027-03-11")
     set_need(cy, 1, "2027-03-12")
@@ -51,7 +50,7 @@ test "a date is flagged if it's before the Friday of its chapter's week" with te
     desk = tess.open_tab("/")
     expect desk.texts(css(".requesters li:has(.danger) .requester")) == ["Ann", "Bo"]
 
-    complete(tess, ids[0])
+    complete(tess, biology.chapter(1))
     expect not reservation(ann, 1).may_be_late
   })
 }
@@ -71,12 +70,12 @@ test "a date that has gone by is flagged even with no pace, and its note can sti
 test "a note that's being typed stays when its chapter moves down a long list" with test_tabs {
   play(() => {
     (tess, ann) = (transcriber(), joined("Ann"))
-    ids = list_book(tess, "Biology", List.filled(26, 3))
-    ann.send(Server.requests.reserve(first_book(ann), ids, no_need))
+    biology = list_book(tess, "Biology", List.filled(26, 3))
+    ask_for(ann, biology)
     tab = ann.open_tab("/mine")
     tab.click("Edit Biology, chapter 1")
     tab.type("Note for the transcriber", "For Mia")
-    complete(tess, ids[0])
+    complete(tess, biology.chapter(1))
     wait(5s)
     expect tab.count(css("dialog")) == 1
     tab.click("Save")

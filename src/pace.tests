@@ -41,15 +41,15 @@ test "there are no dates until the transcriber sets her pace" with test_tabs {
 test "the dates follow a withdrawal, the pages that are done, and a finished chapter" {
   play(() => {
     tess = transcriber()
-    (ann, _, _, ids) = three_teachers(tess)
+    (ann, _, _, biology) = three_teachers(tess)
     set_pace(tess, 20)
     expect line_of(ann) == ["03-08: Biology 1", "03-15: Biology 2", "03-22: Biology 3"]
     give_up(ann, 1)
     expect line_of(ann) == ["03-01: Biology 2", "03-15: Biology 1", "03-22: Biology 3"]
-    begin(tess, ids[1])
-    _ = tess.send(Server.work.set_progress(ids[1], Edit.of(0, 2)))
+    begin(tess, biology.chapter(2))
+    _ = tess.send(Server.work.set_progress(biology.chapter(2), Edit.of(0, 2)))
     expect line_of(ann) == ["03-01: Biology 2", "03-08: Biology 1", "03-22: Biology 3"]
-    complete(tess, ids[0])
+    complete(tess, biology.chapter(1))
     expect line_of(ann) == ["03-01: Biology 2", "03-15: Biology 3"]
   })
 }

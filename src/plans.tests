@@ -4,13 +4,15 @@ import test_tabs { BrowserTab, css }
 import server/scenarios { TestClient, wait }
 import ./main { play }
 import ./requests
-import ./reservations { Reservation }
+import ./reservations
 import ./scenes/dates { day }
 import ./scenes/desk { begin, complete, set_pace }
 import ./scenes/forms { check_buttons_stay_in_view, is_inside, shown }
-import ./scenes/listing { book_named, list_book, open_book }
+import ./scenes/listing { list_book, open_book }
 import ./scenes/starts { TwoBooks }
-import ./scenes/teachers { give_up, let_wait, needed_sooner, reserve_in, set_need }
+import ./scenes/teachers {
+  ask_for, give_up, let_wait, needed_sooner, own_list, set_need, tickets_of,
+}
 import ./scenes/the_line { line_of }
 import ./scenes/users { joined, set_left, signed_in, transcriber }
 
@@ -30,7 +32,7 @@ test "she's never idle: if all can wait, the soonest Monday goes first, as the t
     (tess, ann, bo) = (transcriber(), joined("Ann"), joined("Bo"))
     set_pace(tess, 50)
     until_may = NeedDetails { needed_by: none, note: "", can_wait_until: day("2027-05-03") }
-    reserve_in(ann, "Biology", list_book(tess, "Biology", [25]), until_may)
+    ask_for(ann, list_book(tess, "Biology", [25]), need: until_may)
     _ = list_book(tess, "Algebra", [25, 25])
     tab = open_book(bo, "Algebra")
     tab.click("Tick all")
@@ -46,9 +48,9 @@ test "she's never idle: if all can wait, the soonest Monday goes first, as the t
 test "each ticked chapter's dates follow the one before, in the book's order" with test_tabs {
   play(() => {
     TwoBooks { tess, cy, .. } = TwoBooks()
-    ids = list_book(tess, "Chemistry", [25, 25, 25, 25])
-    reserve_in(cy, "Chemistry", [ids[2]])
-    complete(tess, ids[2])
+    chemistry = list_book(tess, "Chemistry", [25, 25, 25, 25])
+    ask_for(cy, chemistry, [3])
+    complete(tess, chemistry.chapter(3))
     di = joined("Di")
     tab = open_book(di, "Chemistry")
     for number in [4, 1, 3] { tab.click("{number}. Chemistry {number}") }
@@ -64,8 +66,7 @@ test "each ticked chapter's dates follow the one before, in the book's order" wi
     expect tab.texts(css(".plan-summary")) == ["1 chapter may be late."]
 
     tab.click("Reserve 3 chapters")
-    saved = di.send(Server.reservations.mine()).sorted_by(it => it.name.number)
-    expect saved.map(it => it.need)
+    expect own_list(di).map(it => it.need)
       == [("03-19", "03-15"), ("04-02", "03-29"), ("04-16", "04-12")].map(
         ((date, monday)) => NeedDetails {
           needed_by: day("2027-{date}"),
@@ -80,13 +81,13 @@ test "a chapter that's reserved again keeps its own dates, and is shown with the
   play(() => {
     TwoBooks { cy, biology, .. } = TwoBooks()
     let_wait(cy, 2, "2027-05-03")
-    (book_id, first) = (book_named(cy, "Biology"), day("2027-03-08"))
+    first = day("2027-03-08")
     plan = Plan { can_wait_until: first, weeks_between: 1 }
-    rows = cy.send(Server.requests.preview(book_id, biology[..3], plan))
+    rows = cy.send(Server.requests.preview(biology.id, biology.chapter_ids[..3], plan))
     expected = [first, day("2027-05-03"), day("2027-03-22")]
     expect rows.map(it => it.can_wait_until else panic("it has one")) == expected[..]
     need = NeedDetails { needed_by: none, note: "", can_wait_until: first }
-    cy.send(Server.requests.reserve(book_id, biology[..3], need, weeks_between: 1))
+    ask_for(cy, biology, [1, 2, 3], need, weeks_between: 1)
     expect cy.send(Server.reservations.mine()).map(it => it.waits_until)
       == rows.map(it => it.can_wait_until)
   })
@@ -96,8 +97,7 @@ test "nothing is reserved if a later chapter's date would be past the calendar's
   play(() => {
     TwoBooks { cy, algebra, .. } = TwoBooks()
     need = NeedDetails { needed_by: day("9999-12-01"), note: "" }
-    reserving = Server.requests.reserve(book_named(cy, "Algebra"), algebra, need, weeks_between: 2)
-    expect cy.send(reserving) fails e
+    expect ask_for(cy, algebra, need: need, weeks_between: 2) fails e
       and e.message == "Those dates run past the end of the calendar."
     expect cy.send(Server.reservations.mine()).size == 1
   })
@@ -110,15 +110,6 @@ fn open_plan(teacher: TestClient) -> BrowserTab {
   tab.click("Tick all")
   tab.click("Plan dates")
   tab
-}
-
-// In the book's order.
-fn own_list(teacher: TestClient) -> List<Reservation> {
-  teacher.send(Server.reservations.mine()).sorted_by(it => it.name.number)
-}
-
-fn tickets_of(teacher: TestClient) -> List<Int> {
-  own_list(teacher).map(it => it.withdrawal.ticket)
 }
 
 test "a teacher plans a chapter a week, and gets the weeks that she was shown" with test_tabs {
@@ -199,8 +190,8 @@ test "a plan is refused if one of its chapters was withdrawn or finished meanwhi
     tab = open_plan(ann)
     fill_plan(tab, "", "2027-04-05", 1)
     change = each("withdrawn", "reserved again", "finished")
-    if change == "finished" { complete(tess, biology[1]) } else { give_up(ann, 2) }
-    if change == "reserved again" { reserve_in(ann, "Biology", [biology[1]]) }
+    if change == "finished" { complete(tess, biology.chapter(2)) } else { give_up(ann, 2) }
+    if change == "reserved again" { ask_for(ann, biology, [2]) }
     saved = scenarios.stored_rows("requests")
     wait(each(0s, 10s))
     tab.click("Save plan")
@@ -241,9 +232,9 @@ test "nobody can plan another teacher's chapters, even along with their own" {
 test "only the unfinished chapters of one book can be ticked" with test_tabs {
   play(() => {
     TwoBooks { tess, ann, biology, algebra, .. } = TwoBooks()
-    reserve_in(ann, "Algebra", [algebra[3]])
-    complete(tess, biology[0])
-    begin(tess, biology[1])
+    ask_for(ann, algebra, [4])
+    complete(tess, biology.chapter(1))
+    begin(tess, biology.chapter(2))
     tab = ann.open_tab("/mine")
     expect tab.count(css("input[type=checkbox]")) == 4 and tab.is_disabled("Plan dates")
     expect not tab.is_visible("Tick all")
@@ -267,11 +258,9 @@ test "four books that were 26 chapters late are all in time, once three teachers
     set_pace(tess, 55)
     teachers = ["Ann", "Bo", "Cy", "Di"].map(name => joined(name))
     for i, teacher in teachers {
-      ids = list_book(tess, "Book {i}", List.filled(18, 25))
+      book = list_book(tess, "Book {i}", List.filled(18, 25))
       need = NeedDetails { needed_by: day("2027-03-26"), note: "" }
-      teacher.send(
-        Server.requests.reserve(book_named(teacher, "Book {i}"), ids, need, weeks_between: 2)
-      )
+      ask_for(teacher, book, need: need, weeks_between: 2)
     }
 
     before = teachers.flat_map(teacher => own_list(teacher))

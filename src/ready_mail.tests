@@ -5,17 +5,18 @@ import ./people
 import ./state { Book, Chapter }
 import ./work
 import ./scenes/desk { begin, complete }
+import ./scenes/listing { list_book }
 import ./scenes/mailbox { mail_counts, news_for }
 import ./scenes/starts { Cast, three_teachers }
-import ./scenes/teachers { give_up, reservation, reserved_edition }
+import ./scenes/teachers { ask_for, give_up, reservation }
 import ./scenes/users { joined, set_left, transcriber }
 
 test "each teacher who wants a chapter is told when it's finished, and no one else" with scenarios {
   play(() => {
     tess = transcriber()
-    (_, _, _, ids) = three_teachers(tess)
+    (_, _, _, biology) = three_teachers(tess)
     since = checkpoint()
-    complete(tess, ids[0])
+    complete(tess, biology.chapter(1))
     expect mail_counts(since) == [1, 0, 1]
     expect last_as_reply(since.outgoing_calls("MAIL cy@example.com")).body.lines() == [
       "Biology, chapter 1 (Biology 1) is finished.",
@@ -28,9 +29,11 @@ test "each teacher who wants a chapter is told when it's finished, and no one el
 test "the mail says which edition is finished" with scenarios {
   play(() => {
     (tess, ann) = (transcriber(), joined("Ann"))
-    (_, id) = (reserved_edition(tess, ann, "3rd"), reserved_edition(tess, ann, "4th"))
+    editions =
+      ["3rd", "4th"].map(it => list_book(tess, "Biology", [24], edition: it, titles: ["Cells"]))
+    for book in editions { ask_for(ann, book) }
     since = checkpoint()
-    complete(tess, id)
+    complete(tess, editions[1].chapter(1))
     expect mail_counts(since) == [1, 0, 0]
     expect last_as_reply(since.outgoing_calls("MAIL ann@example.com")).body.lines()[0]
       == "Biology (4th), chapter 1 (Cells) is finished."
@@ -40,13 +43,13 @@ test "the mail says which edition is finished" with scenarios {
 test "a teacher who has withdrawn or been disabled isn't told" with scenarios {
   play(() => {
     tess = transcriber()
-    (ann, _, _, ids) = three_teachers(tess)
-    begin(tess, ids[0])
+    (ann, _, _, biology) = three_teachers(tess)
+    begin(tess, biology.chapter(1))
     give_up(ann, 1)
     cy = tess.send(Server.people.list()).first_where(it => it.name == "Cy") else panic("not listed")
     tess.send(Server.people.set_disabled(cy.id, true))
     since = checkpoint()
-    tess.send(Server.work.finish(ids[0]))
+    tess.send(Server.work.finish(biology.chapter(1)))
     expect mail_counts(since) == [0, 0, 0]
   })
 }
@@ -57,11 +60,11 @@ const cells_not_ready: Text = "Biology (3rd), chapter 2 (Cells) isn't ready afte
 test "each teacher is told of a reopening, and again when it's finished" with scenarios {
   play(() => {
     (Cast { tess, biology, .. }, since) = (Cast(), checkpoint())
-    complete(tess, biology[1])
+    complete(tess, biology.chapter(2))
     expect mail_counts(since) == [1, 0, 1]
-    tess.send(Server.work.reopen(biology[1]))
+    tess.send(Server.work.reopen(biology.chapter(2)))
     expect mail_counts(since) == [2, 0, 2]
-    tess.send(Server.work.finish(biology[1]))
+    tess.send(Server.work.finish(biology.chapter(2)))
     expect mail_counts(since) == [3, 0, 3]
     for (name, other) in [("ann", "Cy"), ("cy", "Ann")] {
       expect news_for(name, since) == [cells_ready, cells_not_ready, cells_ready]
@@ -75,11 +78,11 @@ test "each teacher is told of a reopening, and again when it's finished" with sc
 test "nobody is told of a reopening that's refused, and a leaver isn't told of any" with scenarios {
   play(() => {
     Cast { tess, cy, biology, .. } = Cast()
-    complete(tess, biology[1])
+    complete(tess, biology.chapter(2))
     wait(1m)
     (since, ticket) = (checkpoint(), reservation(cy, 2).withdrawal.ticket)
     tess.send(Server.copies.mark_sent(ticket))
-    for id in biology[..2] {
+    for id in biology.chapter_ids[..2] {
       expect tess.send(Server.work.reopen(id)) fails e and e.kind is :invalid
     }
 
@@ -87,7 +90,7 @@ test "nobody is told of a reopening that's refused, and a leaver isn't told of a
 
     tess.send(Server.copies.mark_unsent(ticket))
     set_left(tess, "Ann", true)
-    tess.send(Server.work.reopen(biology[1]))
+    tess.send(Server.work.reopen(biology.chapter(2)))
     set_left(tess, "Ann", false)
     expect mail_counts(since) == [0, 0, 1]
   })
@@ -98,9 +101,9 @@ test "after an outage, a teacher is only told what's still true" with scenarios 
   play(() => {
     (Cast { tess, biology, .. }, since) = (Cast(), checkpoint())
     set_peer("smtp", :down)
-    complete(tess, biology[1])
-    tess.send(Server.work.reopen(biology[1]))
-    if is_finished { tess.send(Server.work.finish(biology[1])) }
+    complete(tess, biology.chapter(2))
+    tess.send(Server.work.reopen(biology.chapter(2)))
+    if is_finished { tess.send(Server.work.finish(biology.chapter(2))) }
     wait(1s)
     set_peer("smtp", :ok)
     wait(1h)
@@ -114,10 +117,10 @@ test "news of a reopening waits until the relay has taken the mail that it corre
   play(() => {
     (Cast { tess, biology, .. }, since) = (Cast(), checkpoint())
     set_peer("smtp", :slow(20s))
-    complete(tess, biology[1])
+    complete(tess, biology.chapter(2))
     wait(1s)
     set_peer("smtp", :ok)
-    tess.send(Server.work.reopen(biology[1]))
+    tess.send(Server.work.reopen(biology.chapter(2)))
     wait(10s)
     expect not news_for("cy", since).has(cells_not_ready)
     wait(1m)

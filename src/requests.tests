@@ -5,22 +5,22 @@ import ./books
 import ./chapters
 import ./main { play }
 import ./scenes/desk { complete, set_pace }
-import ./scenes/listing { first_book, list_book, open_book }
+import ./scenes/listing { SceneBook, list_book, open_book }
 import ./scenes/teachers { ask_for, no_need }
 import ./scenes/the_line { line_of }
 import ./scenes/users { joined, transcriber }
 
 with scenarios
 
-fn teacher_counts(client: TestClient) -> List<Int> {
-  client.send(Server.books.one(first_book(client))).chapters.map(row => row.teacher_count)
+fn teacher_counts(client: TestClient, book: SceneBook) -> List<Int> {
+  client.send(Server.books.one(book.id)).chapters.map(row => row.teacher_count)
 }
 
 test "a teacher reserves the ticked chapters, and sees which ones are shared" with test_tabs {
   play(() => {
-    ids = list_book(transcriber(), "Biology", [24, 18, 31, 12])
+    biology = list_book(transcriber(), "Biology", [24, 18, 31, 12])
     bo = joined("Bo")
-    for id in ids[1..3] { ask_for(bo, id) }
+    ask_for(bo, biology, [2, 3])
     tab = open_book(joined("Ann"), "Biology")
     tab.click("1. Biology 1")
     tab.click("2. Biology 2")
@@ -36,7 +36,7 @@ test "a teacher reserves the ticked chapters, and sees which ones are shared" wi
 
 test "a chapter is reserved once, whatever the network does" with test_tabs {
   play(() => {
-    _ = list_book(transcriber(), "Biology", [24])
+    biology = list_book(transcriber(), "Biology", [24])
     ann = joined("Ann")
     tab = open_book(ann, "Biology")
     tab.click("1. Biology 1")
@@ -44,46 +44,49 @@ test "a chapter is reserved once, whatever the network does" with test_tabs {
     tab.set_network(each(:lost_request(1), :lost_reply(1), :repeat(5s)))
     tab.click("Reserve 1 chapter")
     wait(45s)
-    expect teacher_counts(ann) == [1] and tab.texts(css("td.wanted")) == ["You"]
+    expect teacher_counts(ann, biology) == [1] and tab.texts(css("td.wanted")) == ["You"]
   })
 }
 
 test "asking twice for a chapter makes one request" {
   play(() => {
-    (ids, ann) = (list_book(transcriber(), "Biology", [24]), joined("Ann"))
-    ann.send(Server.requests.reserve(first_book(ann), ids + ids, no_need))
-    ask_for(ann, ids[0])
-    expect teacher_counts(ann) == [1]
+    (biology, ann) = (list_book(transcriber(), "Biology", [24]), joined("Ann"))
+    ask_for(ann, biology, [1, 1])
+    ask_for(ann, biology, [1])
+    expect teacher_counts(ann, biology) == [1]
   })
 }
 
 test "nothing is reserved if one of the chapters has gone, or none was ticked" {
   play(() => {
-    (ids, ann) = (list_book(transcriber(), "Biology", [24]), joined("Ann"))
-    expect ann.send(Server.requests.reserve(first_book(ann), [ids[0], "gone"], no_need)) fails e
-      and e.message.contains("no longer listed")
-    expect ann.send(Server.requests.reserve(first_book(ann), [], no_need)) fails e
+    (biology, ann) = (list_book(transcriber(), "Biology", [24]), joined("Ann"))
+    expect ann.send(
+      Server.requests.reserve(biology.id, [biology.chapter(1), "gone"], no_need)
+    ) fails e and e.message.contains("no longer listed")
+    expect ann.send(Server.requests.reserve(biology.id, [], no_need)) fails e
       and e.message == "Tick the chapters that you need."
-    expect teacher_counts(ann) == [0]
+    expect teacher_counts(ann, biology) == [0]
   })
 }
 
 test "the transcriber can't reserve a chapter" with test_tabs {
   play(() => {
     tess = transcriber()
-    ids = list_book(tess, "Biology", [24])
+    biology = list_book(tess, "Biology", [24])
     expect not open_book(tess, "Biology").is_visible("Reserve")
-    expect ask_for(tess, ids[0]) fails e and e.message == "Only teachers can reserve chapters."
+    expect ask_for(tess, biology, [1]) fails e
+      and e.message == "Only teachers can reserve chapters."
   })
 }
 
 test "a chapter or a book can't be removed from under a request" with test_tabs {
   play(() => {
     tess = transcriber()
-    ask_for(joined("Ann"), list_book(tess, "Biology", [24])[0])
+    biology = list_book(tess, "Biology", [24])
+    ask_for(joined("Ann"), biology)
     tab = open_book(tess, "Biology")
     expect not tab.is_visible("Remove chapter 1") and not tab.is_visible("Remove book")
-    page = tess.send(Server.books.one(first_book(tess)))
+    page = tess.send(Server.books.one(biology.id))
     refusal = "Chapter 1 has been reserved, so it can't be removed."
     expect tess.send(Server.chapters.remove(Seen.of(page.chapters[0].chapter))) fails e
       and e.message == refusal
@@ -94,9 +97,9 @@ test "a chapter or a book can't be removed from under a request" with test_tabs 
 test "a teacher sees the week before reserving, with a shared chapter counted once" with test_tabs {
   play(() => {
     (tess, bo) = (transcriber(), joined("Bo"))
-    ids = list_book(tess, "Biology", [10, 20, 20, 20, 15])
-    for id in ids[..3] { ask_for(bo, id) }
-    complete(tess, ids[0])
+    biology = list_book(tess, "Biology", [10, 20, 20, 20, 15])
+    ask_for(bo, biology, [1, 2, 3])
+    complete(tess, biology.chapter(1))
     set_pace(tess, 20)
 
     tab = open_book(joined("Ann"), "Biology")

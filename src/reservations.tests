@@ -45,11 +45,11 @@ test "a later requester's withdrawal moves nothing, and the last one's frees the
 
 test "asking again neither loses seniority nor wins back what was given up" {
   play(() => {
-    (ann, _, cy, ids) = three_teachers(transcriber())
-    ask_for(ann, ids[0])
+    (ann, _, cy, biology) = three_teachers(transcriber())
+    ask_for(ann, biology, [1])
     expect line_of(ann) == ["Biology 1, 2, 3"]
     give_up(ann, 1)
-    ask_for(ann, ids[0])
+    ask_for(ann, biology, [1])
     expect line_of(ann) == ["Biology 2, 1, 3"]
     give_up(cy, 1)
     expect line_of(ann) == ["Biology 2, 3, 1"]
@@ -58,9 +58,9 @@ test "asking again neither loses seniority nor wins back what was given up" {
 
 test "a teacher's list has just their own chapters, in the line's order" with test_tabs {
   play(() => {
-    (_, bo, _, ids) = three_teachers(transcriber())
+    (_, bo, _, biology) = three_teachers(transcriber())
     give_up(bo, 2)
-    ask_for(bo, ids[0])
+    ask_for(bo, biology, [1])
     tab = bo.open_tab("/mine")
     expect tab.texts(css("td.chapter strong")) == ["Chapter 1: Biology 1", "Chapter 3: Biology 3"]
     expect tab.texts(css("td.standing")) == ["Place 1", "Place 2"]
@@ -86,11 +86,11 @@ test "a teacher who becomes a transcriber keeps their requests, and can withdraw
     with test_tabs {
   play(() => {
     (ann, ann_id) = invited("Ann")
-    ids = list_book(transcriber(), "Biology", [24, 18])
-    ask_for(ann, ids[0])
+    biology = list_book(transcriber(), "Biology", [24, 18])
+    ask_for(ann, biology, [1])
     signed_in("admin").send(Server.people.set_role(ann_id, :transcriber))
     promoted = signed_in("Ann")
-    expect ask_for(promoted, ids[1]) fails e and e.kind is :forbidden
+    expect ask_for(promoted, biology, [2]) fails e and e.kind is :forbidden
     expect line_of(promoted) == ["Biology 1"]
 
     tab = promoted.open_tab("/")
@@ -103,10 +103,10 @@ test "a teacher who becomes a transcriber keeps their requests, and can withdraw
 
 test "an old screen can't withdraw a newer request, or one whose effect has changed" {
   play(() => {
-    (ann, _, cy, ids) = three_teachers(transcriber())
+    (ann, _, cy, biology) = three_teachers(transcriber())
     (anns, cys) = (reservation(ann, 1).withdrawal, reservation(cy, 1).withdrawal)
     give_up(ann, 1)
-    ask_for(ann, ids[0])
+    ask_for(ann, biology, [1])
     expect ann.send(Server.reservations.withdraw(Seen.of(anns))) fails e
       and e.message.contains("already been withdrawn")
     expect cy.send(Server.reservations.withdraw(Seen.of(cys))) fails e

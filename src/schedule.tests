@@ -10,7 +10,7 @@ import ./requests
 import ./reservations
 import ./scenes/dates { day }
 import ./scenes/desk { begin, set_pace }
-import ./scenes/listing { first_book, list_book }
+import ./scenes/listing { list_book }
 import ./scenes/starts { three_teachers }
 import ./scenes/teachers { ask_for, give_up, no_need, reservation, set_need }
 import ./scenes/the_line { line_of }
@@ -22,9 +22,9 @@ test "teachers who reserve at the same moment get one place for each chapter" {
   play(() => {
     simulate(only: [], () => {
       tess = transcriber()
-      ids = list_book(tess, "Biology", [24, 18])
+      biology = list_book(tess, "Biology", [24, 18])
       teachers = ["Ann", "Bo", "Cy"].map(name => joined(name))
-      reserving = Server.requests.reserve(first_book(tess), ids, no_need)
+      reserving = Server.requests.reserve(biology.id, biology.chapter_ids, no_need)
 
       // Each of them also presses twice, as from two devices.
       replies = tasks.map_index(6, i => teachers[i % 3].post_call(reserving))
@@ -49,14 +49,14 @@ test "a withdrawal is saved once, even if the server crashes or its disk fails" 
 test "seniority, work and dates last through a restart" {
   play(() => {
     tess = transcriber()
-    (ann, _, cy, ids) = three_teachers(tess)
+    (ann, _, cy, biology) = three_teachers(tess)
     set_pace(tess, 31)
-    begin(tess, ids[2])
+    begin(tess, biology.chapter(3))
     give_up(ann, 1)
     give_up(cy, 1)
     kill()
     start([])
-    ask_for(ann, ids[0])
+    ask_for(ann, biology, [1])
     expect line_of(ann) == ["03-01: Biology 3", "03-08: Biology 2", "03-15: Biology 1"]
   })
 }
@@ -70,10 +70,10 @@ test "the day and the week go by the service's time zone" {
     _ = tess.send(Server.pace.set_week(day("2027-02-22"), Edit.of(none, some(0))))
 
     // So Sunday hasn't passed, for a new request or for one that's edited.
-    ids = list_book(tess, "Biology", [24, 18])
+    biology = list_book(tess, "Biology", [24, 18])
     by_sunday = NeedDetails { needed_by: day("2027-02-28"), note: "" }
-    ann.send(Server.requests.reserve(first_book(ann), ids[..1], by_sunday))
-    ask_for(ann, ids[1])
+    ask_for(ann, biology, [1], by_sunday)
+    ask_for(ann, biology, [2])
     set_need(ann, 2, "2027-02-28")
     expect ann.send(Server.reservations.mine()).map(it => it.may_be_late) == [false, false]
   })

@@ -6,13 +6,12 @@ import ./books
 import ./copies
 import ./line
 import ./main { play }
-import ./requests
 import ./reservations
 import ./schedule { Status }
 import ./work
 import ./scenes/desk { begin, set_pace }
-import ./scenes/listing { first_book, list_book, open_book }
-import ./scenes/teachers { ask_for, give_up, no_need, reserved_edition }
+import ./scenes/listing { SceneBook, list_book, open_book }
+import ./scenes/teachers { ask_for, give_up }
 import ./scenes/users { joined, transcriber }
 
 with scenarios, test_tabs
@@ -21,16 +20,16 @@ type Number = Int where 1 <= it <= 4
 type Pace = Int where 5 <= it <= 60
 type PagesDone = Int where 0 <= it < 12
 
-// Ann has reserved every chapter. Returns Tess, Ann and the chapters' ids.
-fn reserved_book(page_counts: [Int] = [24, 18, 31, 12]) -> (TestClient, TestClient, List<Text>) {
+// Ann has reserved every chapter. Returns Tess, Ann and the book.
+fn reserved_book(page_counts: [Int] = [24, 18, 31, 12]) -> (TestClient, TestClient, SceneBook) {
   (tess, ann) = (transcriber(), joined("Ann"))
-  ids = list_book(tess, "Biology", page_counts)
-  ann.send(Server.requests.reserve(first_book(ann), ids, no_need))
-  (tess, ann, ids)
+  biology = list_book(tess, "Biology", page_counts)
+  ask_for(ann, biology)
+  (tess, ann, biology)
 }
 
-fn status_of(client: TestClient, number: Int) -> Status {
-  client.send(Server.books.one(first_book(client))).chapters[number - 1].standing.status
+fn status_of(client: TestClient, book: SceneBook, number: Int) -> Status {
+  client.send(Server.books.one(book.id)).chapters[number - 1].standing.status
 }
 
 // ## Someone who works alone is never told to try again
@@ -38,12 +37,12 @@ fn status_of(client: TestClient, number: Int) -> Status {
 // What she does with a chapter if it's in progress. One that's waiting is started.
 type Press = save(PagesDone) | finish | put_back
 
-fn press_once(tess: TestClient, tab: BrowserTab, number: Int, press: Press) {
-  match (status_of(tess, number), press) {
+fn press_once(tess: TestClient, tab: BrowserTab, biology: SceneBook, number: Int, press: Press) {
+  match (status_of(tess, biology, number), press) {
     (:waiting, _) => {
       tab.click("Start Biology, chapter {number}")
       if tab.is_visible("Start it anyway") { tab.click("Start it anyway") }
-      expect status_of(tess, number) is :started
+      expect status_of(tess, biology, number) is :started
     }
     (:started, :save(pages)) => {
       tab.type("Pages done of Biology, chapter {number}", "{pages}")
@@ -54,12 +53,12 @@ fn press_once(tess: TestClient, tab: BrowserTab, number: Int, press: Press) {
     (:started, :finish) => {
       tab.click("Finish Biology, chapter {number}")
       tab.click("Mark finished")
-      expect status_of(tess, number) is :finished
+      expect status_of(tess, biology, number) is :finished
     }
     (:started, :put_back) => {
       tab.click("Put back Biology, chapter {number}")
       tab.click("Put it back")
-      expect status_of(tess, number) is :waiting
+      expect status_of(tess, biology, number) is :waiting
     }
     else => {}
   }
@@ -71,11 +70,11 @@ test "each of the transcriber's presses works, whatever she did before" (
 ) {
   set_time_limit(5m)
   play(() => {
-    (tess, _, _) = reserved_book()
+    (tess, _, biology) = reserved_book()
     if pace is some(pages) { set_pace(tess, pages) }
     tab = tess.open_tab("/")
     for (number, press) in presses {
-      press_once(tess, tab, number, press)
+      press_once(tess, tab, biology, number, press)
       wait(1s)
     }
   })
@@ -110,16 +109,16 @@ const other_chapters = [1, 3, 26, 27]
 type OtherChapter = Int where 0 <= it < 4
 type Move = change_pace(Pace) | advance(OtherChapter) | withdraw(OtherChapter)
 
-fn move_line(tess: TestClient, ann: TestClient, ids: [Text], move: Move) {
+fn move_line(tess: TestClient, ann: TestClient, biology: SceneBook, move: Move) {
   match move {
     :change_pace(pages) => set_pace(tess, pages)
     :advance(other) => {
       number = other_chapters[other]
-      match status_of(tess, number) {
-        :unreserved => ask_for(ann, ids[number - 1])
-        :waiting => begin(tess, ids[number - 1])
-        :started => tess.send(Server.work.finish(ids[number - 1]))
-        :finished => tess.send(Server.work.reopen(ids[number - 1]))
+      match status_of(tess, biology, number) {
+        :unreserved => ask_for(ann, biology, [number])
+        :waiting => begin(tess, biology.chapter(number))
+        :started => tess.send(Server.work.finish(biology.chapter(number)))
+        :finished => tess.send(Server.work.reopen(biology.chapter(number)))
       }
     }
     :withdraw(other) => {
@@ -139,8 +138,8 @@ fn tab_after(client: TestClient, address: Str, button: Str) -> BrowserTab {
 test "typing, the focus and open questions stay, however the line moves" (moves: [Move; 6]) {
   set_time_limit(10m)
   play(() => {
-    (tess, ann, ids) = reserved_book(List.filled(27, 12))
-    for id in ids[..2] { begin(tess, id) }
+    (tess, ann, biology) = reserved_book(List.filled(27, 12))
+    for id in biology.chapter_ids[..2] { begin(tess, id) }
     (line, book) = (tess.open_tab("/"), open_book(tess, "Biology"))
     book.click("Edit chapter 25")
     (planning, ticking) = (
@@ -167,7 +166,7 @@ test "typing, the focus and open questions stay, however the line moves" (moves:
     ]
 
     for move in moves {
-      move_line(tess, ann, ids, move)
+      move_line(tess, ann, biology, move)
       wait(3s)
       for (tab, field) in fields {
         expect tab.count(field) == 1 and tab.value(field) == "7" and tab.is_focused(field)
@@ -200,9 +199,12 @@ fn check_names_differ(tabs: [BrowserTab]) {
 // Two of the chapters share a book. The other two share all but their edition.
 test "no two buttons, fields or mails read the same, at any stage of the work" {
   play(() => {
-    (tess, ann, in_one_book) = reserved_book([24, 24])
+    (tess, ann, biology) = reserved_book([24, 24])
     book = open_book(tess, "Biology")
-    ids = in_one_book + ["3rd", "4th"].map(edition => reserved_edition(tess, ann, edition))
+    editions =
+      ["3rd", "4th"].map(it => list_book(tess, "Biology", [24], edition: it, titles: ["Cells"]))
+    for edition in editions { ask_for(ann, edition) }
+    ids = biology.chapter_ids + editions.map(it => it.chapter(1))
     tabs = [book, tess.open_tab("/"), tess.open_tab("/copies"), ann.open_tab("/mine")]
     since = checkpoint()
     check_names_differ(tabs)

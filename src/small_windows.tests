@@ -2,17 +2,16 @@
 import test_tabs { BoundingBox, BrowserTab, css, open_blank_tab, role }
 import server/scenarios { TestClient, wait }
 import ./main { play }
-import ./requests
 import ./reservations
 import ./scenes/desk { set_pace }
-import ./scenes/listing { first_book, list_book, open_book }
-import ./scenes/teachers { no_need }
+import ./scenes/listing { SceneBook, list_book, open_book }
+import ./scenes/teachers { ask_for }
 import ./scenes/users { joined, signed_in, transcriber }
 
 with scenarios, test_tabs
 
-// Ann, and the ids of the book's chapters.
-fn book_of_18(title: Str = "Biology") -> (TestClient, List<Text>) {
+// Ann, and the book.
+fn book_of_18(title: Str = "Biology") -> (TestClient, SceneBook) {
   tess = transcriber()
   set_pace(tess, 50)
   (joined("Ann"), list_book(tess, title, List.filled(18, 25)))
@@ -72,8 +71,8 @@ test "at 300% zoom, a teacher can read her own chapters, and plan or switch them
   set_time_limit(5m)
   (width, height) = each((427, 233), (320, 256), (640, 350))
   play(() => {
-    (ann, ids) = book_of_18()
-    ann.send(Server.requests.reserve(first_book(ann), ids, no_need))
+    (ann, biology) = book_of_18()
+    ask_for(ann, biology)
     _ = list_book(signed_in("Tess"), "Botany", List.filled(18, 25))
     tab = ann.open_tab("/mine")
     tab.resize(width, height)
@@ -129,13 +128,11 @@ test "what stays put covers at most half of any window, however long the book's 
   screen = each("book", "mine")
   has_touch = each(false, true)  // A touch screen gets taller buttons.
   play(() => {
-    (ann, ids) = book_of_18("A Very Long Name ".repeat(8))
-    if screen == "mine" {
-      ann.send(Server.requests.reserve(first_book(ann), ids, no_need))
-    }
+    (ann, biology) = book_of_18("A Very Long Name ".repeat(8))
+    if screen == "mine" { ask_for(ann, biology) }
 
     if has_touch { open_blank_tab(browser: "hers").add_touch_screen() }
-    address: Text = if screen == "mine" { "/mine" } else { "/books/{first_book(ann)}" }
+    address: Text = if screen == "mine" { "/mine" } else { "/books/{biology.id}" }
     tab = ann.open_tab(address, browser: "hers")
     for is_ticked in [false, true] {
       if is_ticked { tab.click(css("tbody tr:first-child input")) }
@@ -153,9 +150,9 @@ test "in the smallest windows, she can reach every checkbox, button and link" {
   set_time_limit(10m)
   (width, height) = each((427, 233), (320, 256))
   play(() => {
-    (ann, ids) = book_of_18()
-    ann.send(Server.requests.reserve(first_book(ann), ids[..9], no_need))
-    for address in ["/books/{first_book(ann)}", "/mine"] {
+    (ann, biology) = book_of_18()
+    ask_for(ann, biology, [1, 2, 3, 4, 5, 6, 7, 8, 9])
+    for address in ["/books/{biology.id}", "/mine"] {
       tab = ann.open_tab(address)
       tab.resize(width, height)
       tab.click("Tick all")

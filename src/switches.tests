@@ -2,45 +2,28 @@ import calls { Edit, Seen }
 import tasks
 import test_tabs { BrowserTab, becomes_true, css, role }
 import server/scenarios { TestClient, checkpoint, wait }
-import ./books { BookDetails }
-import ./chapters { ChapterDetails }
+import ./books
 import ./copies
 import ./line
 import ./main { play }
 import ./needs { NeedDetails }
 import ./people
-import ./requests
 import ./reservations
 import ./work
 import ./scenes/dates { day }
 import ./scenes/desk { begin, complete, set_pace }
 import ./scenes/forms { check_buttons_stay_in_view, shown }
-import ./scenes/listing { book_named, list_book }
+import ./scenes/listing { SceneBook, list_book }
 import ./scenes/mailbox { mail_counts }
 import ./scenes/starts { Cast }
-import ./scenes/teachers { give_up, let_wait, no_need, reservation, reserve_in, tickets_in }
+import ./scenes/teachers { ask_for, give_up, let_wait, own_list, reservation, tickets_of }
 import ./scenes/the_line { line_of }
 import ./scenes/users { id_of, joined, signed_in, transcriber }
 
 with scenarios
 
-// A listed edition of Biology, and its chapters' ids.
-data Edition { id: Text, chapters: List<Text> }
-
-// Its chapters are called "{name} 1" and so on.
-fn Edition.new(tess: TestClient, edition: state.Edition, name: Str, page_counts: [Int]) -> Edition {
-  id = tess.send(Server.books.add(BookDetails { title: "Biology", edition }))
-  for i, pages in page_counts {
-    details = ChapterDetails { number: i + 1, title: "{name} {i + 1}", pages }
-    tess.send(Server.chapters.add(id, details))
-  }
-
-  Edition { id, chapters: tess.send(Server.books.one(id)).chapters.map(row => row.chapter.id) }
-}
-
-fn Edition.reserve(self, teacher: TestClient, number: Int) {
-  teacher.send(Server.requests.reserve(@id, [@chapters[number - 1]], no_need))
-}
+const old_titles: [Str] = ["Old 1", "Old 2", "Old 3", "Old 4"]
+const new_titles: [Str] = ["New 1", "New 2", "New 3", "New 4"]
 
 // It's Monday, March 1, and the pace is 50. Bo reserves Algebra 1 and 2. Then Ann reserves Old 1 to
 // 4, which are the third edition's, with weekly dates and a note. New 1 to 4 are the fourth's.
@@ -49,34 +32,34 @@ data Editions {
   ann: TestClient,
   bo: TestClient,
   cy: TestClient,
-  third: Edition,
-  fourth: Edition,
+  algebra: SceneBook,
+  third: SceneBook,
+  fourth: SceneBook,
 }
 
 // `with_cy` has Cy reserve Old 2 and then New 1, after Bo and before Ann.
 fn Editions.new(with_cy: Bool = false) -> Editions {
   (tess, ann, bo, cy) = (transcriber(), joined("Ann"), joined("Bo"), joined("Cy"))
   set_pace(tess, 50)
-  reserve_in(bo, "Algebra", list_book(tess, "Algebra", [25, 25]))
-  third = Edition(tess, "3rd", "Old", [25, 25, 25, 25])
-  fourth = Edition(tess, "4th", "New", [50, 50, 50, 60])
+  algebra = list_book(tess, "Algebra", [25, 25])
+  third = list_book(tess, "Biology", [25, 25, 25, 25], edition: "3rd", titles: old_titles)
+  fourth = list_book(tess, "Biology", [50, 50, 50, 60], edition: "4th", titles: new_titles)
+  ask_for(bo, algebra)
   if with_cy {
-    third.reserve(cy, 2)
-    fourth.reserve(cy, 1)
+    ask_for(cy, third, [2])
+    ask_for(cy, fourth, [1])
   }
 
   need = NeedDetails { needed_by: day("2027-03-12"), note: "For Mia" }
-  ann.send(Server.requests.reserve(third.id, third.chapters, need, weeks_between: 1))
-  Editions { tess, ann, bo, cy, third, fourth }
+  ask_for(ann, third, need: need, weeks_between: 1)
+  Editions { tess, ann, bo, cy, algebra, third, fourth }
 }
 
 // Switches these to the fourth edition, which has to give what Ann was shown first.
 fn Editions.switch(self, tickets: List<Int>) {
   rows = @ann.send(Server.switches.preview(tickets, @fourth.id))
   @ann.send(Server.switches.save(tickets, @fourth.id))
-  saved = @ann.send(Server.reservations.mine())
-    .filter(it => it.name.book_id == @fourth.id)
-    .sorted_by(it => it.name.number)
+  saved = own_list(@ann, @fourth)
   expect rows.map(it => (it.title, it.needed_by, it.can_wait_until, it.standing, it.may_be_late))
     == saved.map(
       it => (it.name.title, it.need.needed_by, it.waits_until, it.standing, it.may_be_late)
@@ -84,14 +67,14 @@ fn Editions.switch(self, tickets: List<Int>) {
   expect rows.all(it => it.old_title == "Old {it.number}")
 }
 
-fn Editions.switch_all(self) { @switch(tickets_in(@ann, @third.id)) }
+fn Editions.switch_all(self) { @switch(tickets_of(@ann, @third)) }
 
 // ## What a switch does
 
 test "only the ticked chapters are switched, in the book's order" {
   play(() => {
     cast = Editions()
-    tickets = tickets_in(cast.ann, cast.third.id)
+    tickets = tickets_of(cast.ann, cast.third)
     cast.switch([tickets[3], tickets[2], tickets[3]])
     expect line_of(cast.tess) == [
       "03-01: Algebra 1, 2",
@@ -99,7 +82,7 @@ test "only the ticked chapters are switched, in the book's order" {
       "03-15: Biology (4th) 3",
       "03-29: Biology (4th) 4",
     ]
-    expect tickets_in(cast.ann, cast.third.id) == tickets[..2]
+    expect tickets_of(cast.ann, cast.third) == tickets[..2]
     expect not cast.ann.send(Server.reservations.mine()).any(it => it.may_be_late)
   })
 }
@@ -123,7 +106,7 @@ test "another teacher keeps an old chapter, and shares a new one" {
 test "she's owed a copy of a new chapter that's finished, and gets no mail" {
   play(() => {
     cast = Editions(with_cy: true)
-    complete(cast.tess, cast.fourth.chapters[0])
+    complete(cast.tess, cast.fourth.chapter(1))
     wait(1m)
     since = checkpoint()
     cast.switch_all()
@@ -142,7 +125,7 @@ test "she's owed a copy of a new chapter that's finished, and gets no mail" {
 test "an old chapter that's in progress carries on without her" {
   play(() => {
     cast = Editions()
-    begin(cast.tess, cast.third.chapters[0])
+    begin(cast.tess, cast.third.chapter(1))
     since = checkpoint()
     cast.switch_all()
     expect line_of(cast.tess) == [
@@ -155,7 +138,7 @@ test "an old chapter that's in progress carries on without her" {
     ]
     first = copy cast.tess.send(Server.line.whole()).places[0]
     expect first.standing.status is :started and first.teacher_count == 0
-    cast.tess.send(Server.work.finish(cast.third.chapters[0]))
+    cast.tess.send(Server.work.finish(cast.third.chapter(1)))
     expect mail_counts(since) == [0, 0, 0] and cast.tess.send(Server.copies.list()).is_empty()
   })
 }
@@ -185,7 +168,7 @@ test "her dates and notes are kept, even those that have gone by" {
 test "a switch passes nobody who asked before it" {
   play(() => {
     cast = Editions()
-    reserve_in(cast.cy, "Chemistry", list_book(cast.tess, "Chemistry", [50]))
+    ask_for(cast.cy, list_book(cast.tess, "Chemistry", [50]))
     cast.switch_all()
     expect line_of(cast.tess) == [
       "03-01: Algebra 1, 2",
@@ -218,18 +201,18 @@ const not_hers =
 
 test "a switch is refused if the book lacks a chapter, or she has it, or one has changed" {
   play(() => {
-    Editions { tess, ann, third, fourth, .. } = Editions()
-    (tickets, algebra) = (tickets_in(ann, third.id), book_named(ann, "Algebra"))
-    expect refusal(ann, tickets, algebra) == "Algebra has no chapter 3."
+    Editions { tess, ann, algebra, third, fourth, .. } = Editions()
+    tickets = tickets_of(ann, third)
+    expect refusal(ann, tickets, algebra.id) == "Algebra has no chapter 3."
     expect refusal(ann, tickets, third.id) == "You've already reserved chapter 1 of Biology (3rd)."
     expect refusal(ann, tickets, "gone") == "That book is no longer listed."
     expect refusal(ann, [], fourth.id) == "Tick the chapters to switch."
 
-    complete(tess, third.chapters[2])
+    complete(tess, third.chapter(3))
     expect refusal(ann, tickets, fourth.id) == "Chapter 3 is finished, so it can't be switched."
-    fourth.reserve(ann, 2)
+    ask_for(ann, fourth, [2])
     expect refusal(ann, tickets, fourth.id) == "You've already reserved chapter 2 of Biology (4th)."
-    expect refusal(ann, tickets[..2] + tickets_in(ann, fourth.id), algebra)
+    expect refusal(ann, tickets[..2] + tickets_of(ann, fourth), algebra.id)
       == "Switch one book at a time."
     give_up(ann, 4)
     expect refusal(ann, [tickets[0], tickets[3]], fourth.id) == not_hers
@@ -238,10 +221,10 @@ test "a switch is refused if the book lacks a chapter, or she has it, or one has
 
 test "nobody can switch another teacher's chapters, even along with their own" {
   play(() => {
-    Editions { tess, ann, bo, cy, third, fourth } = Editions(with_cy: true)
-    tickets = tickets_in(ann, third.id)
+    Editions { tess, ann, bo, cy, third, fourth, .. } = Editions(with_cy: true)
+    tickets = tickets_of(ann, third)
     expect refusal(bo, tickets, fourth.id) == not_hers
-    expect refusal(cy, tickets_in(cy, third.id) + tickets[2..], fourth.id) == not_hers
+    expect refusal(cy, tickets_of(cy, third) + tickets[2..], fourth.id) == not_hers
     for staff in [tess, signed_in("admin")] {
       expect refusal(staff, tickets, fourth.id) == "Only teachers can reserve chapters."
     }
@@ -254,8 +237,7 @@ test "a teacher who has become a transcriber can't switch" with test_tabs {
     admin = signed_in("admin")
     admin.send(Server.people.set_role(id_of(admin, "Ann"), :transcriber))
     ann = signed_in("Ann")
-    expect refusal(ann, tickets_in(ann, third.id), fourth.id)
-      == "Only teachers can reserve chapters."
+    expect refusal(ann, tickets_of(ann, third), fourth.id) == "Only teachers can reserve chapters."
     tab = ann.open_tab("/mine")
     expect tab.is_visible("Plan dates") and not tab.is_visible("Switch book")
   })
@@ -266,7 +248,7 @@ test "a teacher who has become a transcriber can't switch" with test_tabs {
 test "if a switch races itself and an edit, it happens once, and no note is lost" {
   play(() => {
     Editions { ann, third, fourth, .. } = Editions()
-    (tickets, need) = (tickets_in(ann, third.id), reservation(ann, 3).need)
+    (tickets, need) = (tickets_of(ann, third), reservation(ann, 3).need)
     switching = Server.switches.save(tickets, fourth.id)
     editing =
       Server.needs.update(tickets[2], Edit.of(need, NeedDetails { ..need, note: "For Leo" }))
@@ -278,7 +260,7 @@ test "if a switch races itself and an edit, it happens once, and no note is lost
       )
 
       expect statuses is (200, 200 | 404, 404) | (404, 200 | 404, 200)
-      expect tickets_in(ann, third.id) == [] and tickets_in(ann, fourth.id).size == 4
+      expect tickets_of(ann, third) == [] and tickets_of(ann, fourth).size == 4
       expect reservation(ann, 3).need.note == if statuses.1 == 200 { "For Leo" } else { "For Mia" }
     })
   })
@@ -287,18 +269,18 @@ test "if a switch races itself and an edit, it happens once, and no note is lost
 test "if a switch races the work on an old chapter and the new book's removal, it's all or none" {
   play(() => {
     Editions { tess, ann, third, fourth, .. } = Editions()
-    begin(tess, third.chapters[2])
-    switching = Server.switches.save(tickets_in(ann, third.id), fourth.id)
+    begin(tess, third.chapter(3))
+    switching = Server.switches.save(tickets_of(ann, third), fourth.id)
     removing = Server.books.remove(Seen.of(tess.send(Server.books.one(fourth.id)).book))
     simulate(only: [], () => {
       statuses = tasks.all(
         () => ann.post_call(switching).status(),
-        () => tess.post_call(Server.work.finish(third.chapters[2])).status(),
+        () => tess.post_call(Server.work.finish(third.chapter(3))).status(),
         () => tess.post_call(removing).status(),
       )
 
       expect statuses is (200, 200, 400) | (400 | 404, 200, 200)
-      counts = [third.id, fourth.id].map(id => Int(tickets_in(ann, id).size))
+      counts = [third, fourth].map(book => Int(tickets_of(ann, book).size))
       expect counts == if statuses.0 == 200 { [0, 4] } else { [4, 0] }
       expect tess.send(Server.copies.unsent_count()) == if statuses.0 == 200 { 0 } else { 1 }
     })
@@ -309,9 +291,9 @@ test "a switch is saved whole or not at all, even if the server crashes or its d
   play(() => {
     Editions { ann, third, fourth, .. } = Editions()
     needs = ann.send(Server.reservations.mine()).map(it => it.need)
-    switching = Server.switches.save(tickets_in(ann, third.id), fourth.id)
+    switching = Server.switches.save(tickets_of(ann, third), fourth.id)
     _ = simulate(() => ann.post_call(switching))
-    expect tickets_in(ann, fourth.id).size is 0 | 4
+    expect tickets_of(ann, fourth).size is 0 | 4
     expect ann.send(Server.reservations.mine()).map(it => it.need) == needs
   })
 }
@@ -412,11 +394,11 @@ test "an open form is refused if a chapter was withdrawn, finished or reserved m
         not_hers
       }
       "finished" => {
-        complete(tess, third.chapters[1])
+        complete(tess, third.chapter(2))
         "Chapter 2 is finished, so it can't be switched."
       }
       else => {
-        fourth.reserve(ann, 2)
+        ask_for(ann, fourth, [2])
         "You've already reserved chapter 2 of Biology (4th)."
       }
     }
@@ -435,10 +417,10 @@ test "with 18 chapters, the buttons that switch stay in view" with test_tabs {
   play(() => {
     (tess, ann) = (transcriber(), joined("Ann"))
     set_pace(tess, 50)
-    third = Edition(tess, "3rd", "Old", List.filled(18, 25))
-    _ = Edition(tess, "4th", "New", List.filled(18, 25))
+    third = list_book(tess, "Biology", List.filled(18, 25), edition: "3rd")
+    _ = list_book(tess, "Biology", List.filled(18, 25), edition: "4th")
     need = NeedDetails { needed_by: day("2027-03-08"), note: "", can_wait_until: day("2027-03-08") }
-    ann.send(Server.requests.reserve(third.id, third.chapters, need, weeks_between: 1))
+    ask_for(ann, third, need: need, weeks_between: 1)
     tab = open_switch(ann)
     tab.resize(width, 800)
     choose(tab, "Biology (4th)")
@@ -450,7 +432,9 @@ test "with 18 chapters, the buttons that switch stay in view" with test_tabs {
 
 // The whole name of one of these books is also the start of the other's.
 fn list_lookalikes(tess: TestClient) {
-  for edition in ["4th", ""] { _ = Edition(tess, edition, "New", [25, 25, 25, 25]) }
+  for edition in ["4th", ""] {
+    _ = list_book(tess, "Biology", [25, 25, 25, 25], edition: edition)
+  }
 }
 
 test "searching for a book and pressing Enter switches nothing" with test_tabs {
@@ -543,7 +527,7 @@ test "a double click on a book doesn't press the Switch button that the list was
   play(() => {
     cast = Cast()
     for number in 10..30 {
-      _ = Edition(cast.tess, "{number}th", "New", [25, 25, 25, 25])
+      _ = list_book(cast.tess, "Biology", [25, 25, 25, 25], edition: "{number}th")
     }
 
     (tab, at_the_start) = (open_switch(cast.ann), line_of(cast.tess))

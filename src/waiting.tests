@@ -11,7 +11,7 @@ import ./scenes/dates { day }
 import ./scenes/desk { begin, complete }
 import ./scenes/listing { list_book, open_book }
 import ./scenes/starts { TwoBooks }
-import ./scenes/teachers { let_wait, needed_sooner, reservation, reserve_in, set_need }
+import ./scenes/teachers { ask_for, let_wait, needed_sooner, reservation, set_need }
 import ./scenes/the_line { line_of }
 import ./scenes/users { joined, set_left, signed_in, transcriber }
 
@@ -55,16 +55,16 @@ test "a Monday shows on a started chapter, but on a finished one it's only in th
   play(() => {
     TwoBooks { tess, ann, biology, .. } = TwoBooks()
     let_wait(ann, 3, "2027-03-15")
-    begin(tess, biology[2])
+    begin(tess, biology.chapter(3))
     expect waits_shown("Ann", "/mine") == ["Can wait until Mar 15, 2027"]
 
-    tess.send(Server.work.finish(biology[2]))
+    tess.send(Server.work.finish(biology.chapter(3)))
     tab = ann.open_tab("/mine")
     expect tab.count(css(".wait")) == 0
     tab.click("Edit Biology, chapter 3")
     expect tab.value("Can wait until") == "2027-03-15"
 
-    tess.send(Server.work.reopen(biology[2]))
+    tess.send(Server.work.reopen(biology.chapter(3)))
     expect waits_shown("Ann", "/mine") == ["Can wait until Mar 15, 2027"]
   })
 }
@@ -90,7 +90,7 @@ test "a day that isn't a Monday, is before this week or is after the needed-by d
     expect set_need(ann, 3, "2027-03-12") fails e and e.message == needed_sooner(3)
     for monday in ["2027-02-22", "2027-03-02", "2027-03-15"] {
       need = NeedDetails { needed_by: day("2027-03-14"), note: "", can_wait_until: day(monday) }
-      expect reserve_in(cy, "Algebra", algebra, need) fails e and e.kind is :invalid
+      expect ask_for(cy, algebra, need: need) fails e and e.kind is :invalid
     }
 
     expect scenarios.stored_rows("requests") == saved
@@ -181,7 +181,7 @@ test "a later request gives a shared chapter its place while the first one waits
   play(() => {
     TwoBooks { tess, ann, bo, cy, .. } = TwoBooks()
     let_wait(ann, 2, "2027-03-29")
-    reserve_in(joined("Di"), "Chemistry", list_book(tess, "Chemistry", [25]))
+    ask_for(joined("Di"), list_book(tess, "Chemistry", [25]))
     expect line_of(bo) == [
       "03-01: Biology 1, 3",
       "03-08: Biology 4, Algebra 1",
@@ -210,10 +210,9 @@ test "a place goes by the week of its first page" {
   play(() => {
     TwoBooks { tess, bo, algebra, .. } = TwoBooks.with_two_waits()
     was = ChapterDetails { number: 2, title: "Algebra 2", pages: 25 }
-    _ = tess.send(Server.chapters.update(algebra[1], Edit.of(was, ChapterDetails {
-      ..was,
-      pages: 24,
-    })))
+    _ = tess.send(
+      Server.chapters.update(algebra.chapter(2), Edit.of(was, ChapterDetails { ..was, pages: 24 }))
+    )
 
     expect line_of(bo) == [
       "03-01: Biology 1, 2",
@@ -270,7 +269,7 @@ test "a request that can wait gets its mail, and keeps its Monday while it's set
     expect line_of(bo) == with_two_waits
 
     since = checkpoint()
-    complete(tess, biology[3])
+    complete(tess, biology.chapter(4))
     wait(1m)
     expect since.outgoing_calls("MAIL ann@example.com").size == 1
   })

@@ -7,7 +7,7 @@ import ./line
 import ./main { play }
 import ./reservations
 import ./scenes/desk { begin, complete, seen_setback, seen_turn, set_pace }
-import ./scenes/listing { first_book, open_book }
+import ./scenes/listing { open_book }
 import ./scenes/starts { three_teachers }
 import ./scenes/teachers { ask_for, give_up, reservation }
 import ./scenes/the_line { line_of }
@@ -59,9 +59,9 @@ test "once she has finished a chapter, one press starts the next" with test_tabs
 test "pages that she has typed stay when their chapter moves to another week" with test_tabs {
   play(() => {
     tess = transcriber()
-    (_, _, _, ids) = three_teachers(tess)
+    (_, _, _, biology) = three_teachers(tess)
     set_pace(tess, 20)
-    for id in ids[..2] { begin(tess, id) }
+    for id in biology.chapter_ids[..2] { begin(tess, id) }
     tab = tess.open_tab("/")
     field = "Pages done of Biology, chapter 2"
     tab.type(field, "3")
@@ -74,8 +74,8 @@ test "pages that she has typed stay when their chapter moves to another week" wi
 test "a started chapter keeps its place, even if every teacher withdraws" {
   play(() => {
     tess = transcriber()
-    (ann, _, cy, ids) = three_teachers(tess)
-    begin(tess, ids[0])
+    (ann, _, cy, biology) = three_teachers(tess)
+    begin(tess, biology.chapter(1))
     expect reservation(ann, 1).withdrawal.effect is :work_goes_on
     give_up(ann, 1)
     expect line_of(ann) == ["Biology 1, 2, 3"]
@@ -88,16 +88,16 @@ test "chapters in progress stay in the order that they were started, even if the
   step_back = each(0s, 30s, 1h)  // The store's clock stands still through a short one.
   play(() => {
     tess = transcriber()
-    (_, _, _, ids) = three_teachers(tess)
-    complete(tess, ids[0])
-    begin(tess, ids[2])
+    (_, _, _, biology) = three_teachers(tess)
+    complete(tess, biology.chapter(1))
+    begin(tess, biology.chapter(3))
     move_clock(-step_back)
-    begin(tess, ids[1])
+    begin(tess, biology.chapter(2))
     expect line_of(tess) == ["Biology 3, 2"]
     move_clock(-step_back)
-    tess.send(Server.work.reopen(ids[0]))
+    tess.send(Server.work.reopen(biology.chapter(1)))
     expect line_of(tess) == ["Biology 3, 2, 1"]
-    _ = tess.send(Server.work.set_progress(ids[1], Edit.of(0, 5)))
+    _ = tess.send(Server.work.set_progress(biology.chapter(2), Edit.of(0, 5)))
     expect line_of(tess) == ["Biology 3, 2, 1"]
   })
 }
@@ -120,11 +120,11 @@ test "she's asked before she passes other chapters, and can put one back" with t
 test "putting a chapter back doesn't clear pages that were saved after she pressed" with test_tabs {
   play(() => {
     tess = transcriber()
-    (_, _, _, ids) = three_teachers(tess)
-    begin(tess, ids[0])
+    (_, _, _, biology) = three_teachers(tess)
+    begin(tess, biology.chapter(1))
     tab = tess.open_tab("/")
     tab.click("Put back Biology, chapter 1")
-    _ = signed_in("admin").send(Server.work.set_progress(ids[0], Edit.of(0, 20)))
+    _ = signed_in("admin").send(Server.work.set_progress(biology.chapter(1), Edit.of(0, 20)))
     wait(5s)
     tab.click("Put it back")
     expect tess.send(Server.line.whole()).places[0].pages_done == 20
@@ -140,8 +140,8 @@ test "putting a chapter back doesn't clear pages that were saved after she press
 test "she's told that a chapter nobody wants leaves the line if it's put back" with test_tabs {
   play(() => {
     tess = transcriber()
-    (ann, bo, _, ids) = three_teachers(tess)
-    begin(tess, ids[1])
+    (ann, bo, _, biology) = three_teachers(tess)
+    begin(tess, biology.chapter(2))
     give_up(bo, 2)
     tab = tess.open_tab("/")
     tab.click("Put back Biology, chapter 2")
@@ -154,8 +154,8 @@ test "she's told that a chapter nobody wants leaves the line if it's put back" w
 test "she's asked again if a chapter falls back while the question is open" with test_tabs {
   play(() => {
     tess = transcriber()
-    (ann, bo, cy, ids) = three_teachers(tess)
-    ask_for(cy, ids[1])
+    (ann, bo, cy, biology) = three_teachers(tess)
+    ask_for(cy, biology, [2])
     tab = tess.open_tab("/")
     tab.click("Start Biology, chapter 2")
     expect tab.has_text(css("dialog"), "It would pass 1 chapter ")
@@ -172,8 +172,8 @@ test "she's asked again if a chapter falls back while the question is open" with
 test "a chapter isn't started from a screen that hasn't seen it fall back or leave" {
   play(() => {
     tess = transcriber()
-    (ann, bo, _, ids) = three_teachers(tess)
-    (first, last) = (seen_turn(tess, ids[0]), seen_turn(tess, ids[2]))
+    (ann, bo, _, biology) = three_teachers(tess)
+    (first, last) = (seen_turn(tess, biology.chapter(1)), seen_turn(tess, biology.chapter(3)))
     give_up(ann, 1)
     give_up(bo, 3)
     expect tess.send(Server.work.start(first)) fails e and e.message.contains("has moved")
@@ -185,8 +185,8 @@ test "if a start races a withdrawal, the one that's second is told" {
   play(() => {
     simulate(only: [], () => {
       tess = transcriber()
-      (ann, _, _, ids) = three_teachers(tess)
-      starting = Server.work.start(seen_turn(tess, ids[0]))
+      (ann, _, _, biology) = three_teachers(tess)
+      starting = Server.work.start(seen_turn(tess, biology.chapter(1)))
       withdrawing = Server.reservations.withdraw(Seen.of(reservation(ann, 1).withdrawal))
       replies = tasks.map_index(2, i => {
         if i == 0 { tess.post_call(starting) } else { ann.post_call(withdrawing) }
@@ -202,9 +202,9 @@ test "if a start races a withdrawal, the one that's second is told" {
 test "a finished chapter takes no more time, whoever asks for it later" with test_tabs {
   play(() => {
     tess = transcriber()
-    (_, bo, _, ids) = three_teachers(tess)
-    complete(tess, ids[0])
-    ask_for(bo, ids[0])
+    (_, bo, _, biology) = three_teachers(tess)
+    complete(tess, biology.chapter(1))
+    ask_for(bo, biology, [1])
     expect line_of(bo) == ["Biology 2, 3"]
     expect open_book(bo, "Biology").texts(css("td.standing")) == ["Finished", "Place 1", "Place 2"]
   })
@@ -213,11 +213,11 @@ test "a finished chapter takes no more time, whoever asks for it later" with tes
 test "correcting a chapter leaves it finished, or in progress with its pages done" {
   play(() => {
     tess = transcriber()
-    (_, _, _, ids) = three_teachers(tess)
-    complete(tess, ids[0])
-    begin(tess, ids[2])
-    _ = tess.send(Server.work.set_progress(ids[2], Edit.of(0, 10)))
-    for row in tess.send(Server.books.one(first_book(tess))).chapters {
+    (_, _, _, biology) = three_teachers(tess)
+    complete(tess, biology.chapter(1))
+    begin(tess, biology.chapter(3))
+    _ = tess.send(Server.work.set_progress(biology.chapter(3), Edit.of(0, 10)))
+    for row in tess.send(Server.books.one(biology.id)).chapters {
       was = row.chapter.details
       change = Edit.of(was, ChapterDetails { ..was, title: "Corrected", pages: 40 })
       _ = tess.send(Server.chapters.update(row.chapter.id, change))
@@ -232,20 +232,21 @@ test "correcting a chapter leaves it finished, or in progress with its pages don
 test "steps out of order are refused, and so is a page count below what's done" {
   play(() => {
     tess = transcriber()
-    (_, _, _, ids) = three_teachers(tess)
-    starting = Server.work.start(seen_turn(tess, ids[0]))
-    expect tess.send(Server.work.finish(ids[0])) fails e
+    (_, _, _, biology) = three_teachers(tess)
+    starting = Server.work.start(seen_turn(tess, biology.chapter(1)))
+    expect tess.send(Server.work.finish(biology.chapter(1))) fails e
       and e.message.contains("hasn't been started")
     tess.send(starting)
     expect tess.send(starting) fails e and e.message.contains("already been started")
 
-    _ = tess.send(Server.work.set_progress(ids[0], Edit.of(0, 10)))
+    _ = tess.send(Server.work.set_progress(biology.chapter(1), Edit.of(0, 10)))
     was = ChapterDetails { number: 1, title: "Biology 1", pages: 24 }
-    shortening = Server.chapters.update(ids[0], Edit.of(was, ChapterDetails { ..was, pages: 10 }))
+    shortening =
+      Server.chapters.update(biology.chapter(1), Edit.of(was, ChapterDetails { ..was, pages: 10 }))
     expect tess.send(shortening) fails e and e.message.contains("already done 10")
 
-    tess.send(Server.work.finish(ids[0]))
-    expect tess.send(Server.work.put_back(seen_setback(ids[0]))) fails e
+    tess.send(Server.work.finish(biology.chapter(1)))
+    expect tess.send(Server.work.put_back(seen_setback(biology.chapter(1)))) fails e
       and e.message.contains("been finished")
   })
 }
@@ -253,10 +254,10 @@ test "steps out of order are refused, and so is a page count below what's done" 
 test "a chapter in progress can't be removed, even if nobody wants it" {
   play(() => {
     tess = transcriber()
-    (_, bo, _, ids) = three_teachers(tess)
-    begin(tess, ids[1])
+    (_, bo, _, biology) = three_teachers(tess)
+    begin(tess, biology.chapter(2))
     give_up(bo, 2)
-    row = copy tess.send(Server.books.one(first_book(tess))).chapters[1]
+    row = copy tess.send(Server.books.one(biology.id)).chapters[1]
     expect not row.may_remove
     expect tess.send(Server.chapters.remove(Seen.of(row.chapter))) fails e
       and e.message == "Chapter 2 is in progress, so it can't be removed."
@@ -266,18 +267,18 @@ test "a chapter in progress can't be removed, even if nobody wants it" {
 test "a teacher can't mark any work" with test_tabs {
   play(() => {
     tess = transcriber()
-    (ann, _, _, ids) = three_teachers(tess)
-    begin(tess, ids[0])
+    (ann, _, _, biology) = three_teachers(tess)
+    begin(tess, biology.chapter(1))
     expect ann.open_tab("/").count(css("main button")) == 0
     for call in [
-      Server.work.start(seen_turn(ann, ids[1])),
-      Server.work.finish(ids[0]),
-      Server.work.put_back(seen_setback(ids[0])),
+      Server.work.start(seen_turn(ann, biology.chapter(2))),
+      Server.work.finish(biology.chapter(1)),
+      Server.work.put_back(seen_setback(biology.chapter(1))),
     ] {
       expect ann.send(call) fails e and e.kind is :forbidden
     }
 
-    expect ann.send(Server.work.set_progress(ids[0], Edit.of(0, 5))) fails e
+    expect ann.send(Server.work.set_progress(biology.chapter(1), Edit.of(0, 5))) fails e
       and e.kind is :forbidden
   })
 }

@@ -1,32 +1,35 @@
-// Listing books, and finding them again.
+// Listing a book, and opening its screen.
 import test_tabs { BrowserTab }
 import server/scenarios { TestClient }
-import ../state { Title }
+import ../state { Edition, Title }
 import ../books { BookDetails }
 import ../chapters { ChapterDetails }
 
-// Lists a book whose chapters have these page counts, and returns their ids. They're numbered from
-// 1, and called "Biology 1" and so on.
-pub fn list_book(tess: TestClient, title: Title, page_counts: [Int]) -> List<Text> {
-  book_id = tess.send(Server.books.add(BookDetails { title, edition: "" }))
+pub data SceneBook { id: Text, chapter_ids: List<Text> }
+
+// The chapters have these page counts, and are numbered from 1. Without `titles`, they're called
+// "Biology 1" and so on.
+pub fn list_book(
+  tess: TestClient,
+  title: Title,
+  page_counts: [Int],
+  edition: Edition = "",
+  titles: [Str] = [],
+) -> SceneBook {
+  id = tess.send(Server.books.add(BookDetails { title, edition }))
   for i, pages in page_counts {
-    details = ChapterDetails { number: i + 1, title: "{title} {i + 1}", pages }
-    tess.send(Server.chapters.add(book_id, details))
+    name: Text = if titles.is_empty() { "{title} {i + 1}" } else { titles[i] }
+    tess.send(Server.chapters.add(id, ChapterDetails { number: i + 1, title: name, pages }))
   }
 
-  tess.send(Server.books.one(book_id)).chapters.map(row => row.chapter.id)
+  SceneBook { id, chapter_ids: tess.send(Server.books.one(id)).chapters.map(row => row.chapter.id) }
 }
+
+// The id of the chapter with this number.
+pub fn SceneBook.chapter(self, number: Int) -> Text { @chapter_ids[number - 1] }
 
 pub fn open_book(client: TestClient, title: Str) -> BrowserTab {
   tab = client.open_tab("/books")
   tab.click(title)
   tab
-}
-
-// The id of the first book on the shelf, which is the only one in most scenes.
-pub fn first_book(client: TestClient) -> Text { copy client.send(Server.books.list())[0].id }
-
-pub fn book_named(client: TestClient, title: Str) -> Text {
-  copy (client.send(Server.books.list()).first_where(it => it.details.title == title)
-    else panic("not listed")).id
 }

@@ -2,31 +2,25 @@
 import calls { Edit, Seen }
 import server/scenarios { TestClient }
 import ../state { Note }
-import ../books { BookDetails }
-import ../chapters { ChapterDetails }
 import ../needs { NeedDetails }
+import ../plans { WeeksBetween }
 import ../requests
 import ../reservations { Reservation }
 import ./dates { day }
-import ./listing { book_named, first_book }
+import ./listing { SceneBook }
 
 pub const no_need = NeedDetails { needed_by: none, note: "" }
 
-pub fn ask_for(teacher: TestClient, chapter_id: Text) {
-  teacher.send(Server.requests.reserve(first_book(teacher), [chapter_id], no_need))
-}
-
-pub fn reserve_in(teacher: TestClient, title: Str, ids: List<Text>, need: NeedDetails = no_need) {
-  teacher.send(Server.requests.reserve(book_named(teacher, title), ids, need))
-}
-
-// Lists an edition of Biology that has one chapter, which the teacher reserves. Returns its id.
-pub fn reserved_edition(tess: TestClient, teacher: TestClient, edition: Str) -> Text {
-  id = tess.send(Server.books.add(BookDetails { title: "Biology", edition }))
-  tess.send(Server.chapters.add(id, ChapterDetails { number: 1, title: "Cells", pages: 24 }))
-  chapter_ids = teacher.send(Server.books.one(id)).chapters.map(row => row.chapter.id)
-  teacher.send(Server.requests.reserve(id, chapter_ids, no_need))
-  copy chapter_ids[0]
+// Reserves the chapters with these numbers, or else the whole book.
+pub fn ask_for(
+  teacher: TestClient,
+  book: SceneBook,
+  numbers: [Int]? = none,
+  need: NeedDetails = no_need,
+  weeks_between: WeeksBetween = 0,
+) {
+  ids = if numbers is some(ticked) { ticked.map(it => book.chapter(it)) } else { book.chapter_ids }
+  teacher.send(Server.requests.reserve(book.id, ids, need, weeks_between: weeks_between))
 }
 
 pub fn reservation(teacher: TestClient, number: Int) -> Reservation {
@@ -38,10 +32,14 @@ pub fn give_up(teacher: TestClient, number: Int) {
   teacher.send(Server.reservations.withdraw(Seen.of(reservation(teacher, number).withdrawal)))
 }
 
-// In the book's order.
-pub fn tickets_in(teacher: TestClient, book_id: Text) -> List<Int> {
-  own = teacher.send(Server.reservations.mine()).filter(it => it.name.book_id == book_id)
-  own.sorted_by(it => it.name.number).map(it => it.withdrawal.ticket)
+// The teacher's requests by chapter number, in one book or else in all.
+pub fn own_list(teacher: TestClient, book: SceneBook? = none) -> List<Reservation> {
+  mine = teacher.send(Server.reservations.mine())
+  mine.filter(it => book is none or it.name.book_id == book?.id).sorted_by(it => it.name.number)
+}
+
+pub fn tickets_of(teacher: TestClient, book: SceneBook? = none) -> List<Int> {
+  own_list(teacher, book).map(it => it.withdrawal.ticket)
 }
 
 pub fn set_need(teacher: TestClient, number: Int, needed_by: Str, note: Note = "") {
