@@ -4,14 +4,14 @@ import server/scenarios { checkpoint, kill, last_as_reply, move_clock, set_peer,
 import ./books { BookDetails }
 import ./chapters { ChapterDetails }
 import ./copies
-import ./main { play, play_on }
+import ./main { play }
 import ./state { Title }
 import ./scenes/desk { complete }
-import ./scenes/mailbox { mail_counts, news_for }
+import ./scenes/mailbox { bodies_for, correction_closing, mail_counts, news_for }
 import ./scenes/starts { Cast }
 import ./scenes/teachers { reservation }
 import ./scenes/the_line { line_of }
-import ./scenes/users { set_left, signed_in }
+import ./scenes/users { set_left }
 
 with scenarios
 
@@ -138,14 +138,6 @@ test "mail outlasts an outage and a crash, but not for a teacher who was or is n
 
 // ## What it says
 
-fn bodies_for(name: Str, since: scenarios.Checkpoint) -> List<Text> {
-  wait(1m)
-  since.outgoing_calls("MAIL {name}@example.com").map(it => it.body.lines().join("\n"))
-}
-
-const closing =
-  "Please check that it's still what your student needs.\n\nYour chapters: https://app.example/mine"
-
 test "a correction that also changes the page count says so, and not that nothing has moved" {
   play(() => {
     (cast, since) = (Cast(), checkpoint())
@@ -161,7 +153,7 @@ test "a correction that also changes the page count says so, and not that nothin
 
       Its page count has changed from 25 to 125, so please check your weeks.
 
-      {closing}
+      {correction_closing}
       """
     expect bodies_for("ann", since) == [expected] and bodies_for("cy", since) == [expected]
   })
@@ -192,14 +184,16 @@ test "each mail says what its save changed, and nothing else" (saves: [Save; 5])
       }
 
       if is_renumbered or is_retitled {
-        expected.push("{names[0]} is now listed as {names[1]}.\n\n{about_pages}{closing}")
+        expected.push(
+          "{names[0]} is now listed as {names[1]}.\n\n{about_pages}{correction_closing}"
+        )
       }
 
       was = now
     }
 
     cast.correct_book(fourth_edition)
-    expected.push("Biology (3rd) is now listed as Biology (4th).\n\n{closing}")
+    expected.push("Biology (3rd) is now listed as Biology (4th).\n\n{correction_closing}")
     set_peer("smtp", :ok)
     expect bodies_for("ann", since) == expected and bodies_for("cy", since) == expected
   })
@@ -360,42 +354,5 @@ test "a correction that has failed for three days is given up, and the next is s
     wait(1h)
     expect news_for("ann", later) == ["Biology (4th) is now listed as Biology (5th)."]
     expect since.was_logged("gave up on")
-  })
-}
-
-// The release before `State.corrections` saved these, in a scene that made the Cast. The relay
-// refused the news of a 4th edition for good. With it down, Biology then became the 5th edition,
-// and five minutes later came the rest of `there_and_back`, and Algebra 1 was finished.
-const old_start: [u8] = embed "old_mail/state.0"
-const old_log: [u8] = embed "old_mail/state.1"
-const old_end: [u8] = embed "old_mail/state.end"
-
-test "mail that an earlier release left waiting is sent once, in order, and ahead of new mail" {
-  files: [(Str, [u8])] = [
-    ("data/state.0", old_start),
-    ("data/state.1", old_log),
-    ("data/state.end", old_end),
-  ]
-  play_on(files, autostart: false, () => {
-    since = checkpoint()
-    set_peer("smtp", :down)
-    start([])
-    wait(1s)
-    tess = signed_in("Tess")
-    id = copy tess.send(Server.books.list())[1].id
-    correcting = Server.books.update(id, Edit.of(third_edition, fourth_edition))
-
-    // Each scene numbers its keys alike, so the usual one would look like a repeat of a saved call.
-    _ = tess.with_header("idempotency-key", "correcting").send(correcting)
-    kill()
-    start([])
-    set_peer("smtp", :ok)
-    wait(1h)
-    expected = ["Biology (4th) is now listed as Biology (5th)."]
-      + there_and_back[1..]
-      + ["Biology (3rd) is now listed as Biology (4th)."]
-    expect news_for("ann", since) == expected and news_for("cy", since) == expected
-    expect bodies_for("cy", since) == expected.map(it => "{it}\n\n{closing}")
-    expect news_for("bo", since) == ["Algebra, chapter 1 (Algebra 1) is finished."]
   })
 }

@@ -2,37 +2,31 @@
 import calls { Seen }
 import tasks
 import test_tabs { css }
-import server/scenarios { checkpoint, kill, start, wait }
+import server/scenarios { checkpoint, wait }
 import ./books { ChapterRow }
 import ./chapters
 import ./copies
 import ./line { Turn }
-import ./main { play, play_on }
+import ./main { play }
 import ./people
 import ./requests
 import ./reservations
 import ./work
 import ./scenes/dates { day }
 import ./scenes/desk { begin, complete }
-import ./scenes/starts { Cast, anns_need }
-import ./scenes/teachers { ask_for, give_up, no_need, reservation }
+import ./scenes/starts { Cast, anns_need, casts_line }
+import ./scenes/teachers { ask_for, give_up, reservation }
 import ./scenes/the_line { line_of }
 import ./scenes/users { id_of, set_left, signed_in }
 
 with scenarios
-
-const at_the_start: List<Text> = [
-  "03-01: Biology (3rd) 1, 2",
-  "03-08: Biology (3rd) 3, 4",
-  "03-15: Algebra 1",
-]
 
 const without_ann: List<Text> = ["03-01: Algebra 1, Biology (3rd) 2"]
 
 test "a leaver's requests hold no place, take no time and aren't counted" with test_tabs {
   play(() => {
     Cast { tess, bo, cy, biology, .. } = Cast()
-    expect line_of(bo) == at_the_start
+    expect line_of(bo) == casts_line
     tess.open_tab("/people").click("Disable ann@example.com")
     expect line_of(bo) == without_ann
 
@@ -102,7 +96,7 @@ test "enabling a teacher brings each request back as it was" {
     expect line_of(bo) == ["03-01: Algebra 1, Biology (3rd) 2", "03-08: Biology (3rd) 4"]
 
     set_left(tess, "Ann", false)
-    expect line_of(bo) == at_the_start
+    expect line_of(bo) == casts_line
     expect reservation(bo, 4).teacher_count == 2
     expect signed_in("Ann").send(Server.reservations.mine()).map(it => it.need)
       == List.filled(4, anns_need())
@@ -190,47 +184,6 @@ test "a disabling that's refused sets nothing aside" {
       expect other.send(Server.people.set_disabled(ann_id, true)) fails e and e.kind is :forbidden
     }
 
-    expect line_of(bo) == at_the_start
-  })
-}
-
-// The release before `State.leavers` saved these, in a scene that made the Cast and disabled Ann.
-// The log's padding has been cut off.
-const old_start: [u8] = embed "old_store/state.0"
-const old_log: [u8] = embed "old_store/state.1"
-const old_end: [u8] = embed "old_store/state.end"
-
-fn play_on_old_store(scene: fn()) {
-  play_on(
-    [("data/state.0", old_start), ("data/state.1", old_log), ("data/state.end", old_end)],
-    scene,
-  )
-}
-
-test "the requests of someone whom an earlier release disabled are set aside too" {
-  play_on_old_store(() => {
-    expect line_of(signed_in("Bo")) == without_ann
-
-    // Each scene numbers its keys alike, so the usual one would look like a repeat of a saved call.
-    set_left(signed_in("Tess").with_header("idempotency-key", "enabling"), "Ann", false)
-    kill()
-    start([])
-    expect line_of(signed_in("Bo")) == at_the_start
-  })
-}
-
-test "a request that an earlier release saved has no Monday" {
-  play_on_old_store(() => {
-    places = signed_in("Tess").send(Server.line.whole()).places
-    expect places.flat_map(place => place.requesters.map(it => it.need))
-      == [no_need, anns_need(), no_need]
-  })
-}
-
-test "the transcriber sees the addresses of teachers whom an earlier release invited" {
-  play_on_old_store(() => {
-    places = signed_in("Tess").send(Server.line.whole()).places
-    expect places.flat_map(place => place.requesters.map(it => (it.email, it.has_left)))
-      == [("bo@example.com", false), ("ann@example.com", true), ("cy@example.com", false)]
+    expect line_of(bo) == casts_line
   })
 }

@@ -10,9 +10,7 @@ import ./scenes/desk { begin, complete, set_pace }
 import ./scenes/forms { check_buttons_stay_in_view, is_inside, shown }
 import ./scenes/listing { list_book, open_book }
 import ./scenes/starts { TwoBooks }
-import ./scenes/teachers {
-  ask_for, give_up, let_wait, needed_sooner, own_list, set_need, tickets_of,
-}
+import ./scenes/teachers { ask_for, give_up, let_wait, needed_sooner, own_list, set_need, tickets_of }
 import ./scenes/the_line { line_of }
 import ./scenes/users { joined, set_left, signed_in, transcriber }
 

@@ -23,3 +23,12 @@ pub fn mail_counts(since: Checkpoint) -> List<Int> {
 pub fn news_for(name: Str, since: Checkpoint) -> List<Text> {
   since.outgoing_calls("MAIL {name}@example.com").map(it => Text(it.body.lines()[0]))
 }
+
+// The whole of each one.
+pub fn bodies_for(name: Str, since: Checkpoint) -> List<Text> {
+  wait(1m)
+  since.outgoing_calls("MAIL {name}@example.com").map(it => it.body.lines().join("\n"))
+}
+
+pub const correction_closing =
+  "Please check that it's still what your student needs.\n\nYour chapters: https://app.example/mine"

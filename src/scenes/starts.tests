@@ -33,6 +33,12 @@ pub fn anns_need() -> NeedDetails {
   NeedDetails { needed_by: day("2027-03-03"), note: "For Mia" }
 }
 
+pub const casts_line: List<Text> = [
+  "03-01: Biology (3rd) 1, 2",
+  "03-08: Biology (3rd) 3, 4",
+  "03-15: Algebra 1",
+]
+
 pub fn Cast.new() -> Cast {
   (tess, ann, bo, cy) = (transcriber(), joined("Ann"), joined("Bo"), joined("Cy"))
   set_pace(tess, 50)
