@@ -30,6 +30,16 @@ test "the transcriber lists books, and a teacher finds them by title" with test_
   })
 }
 
+test "a search of the books looks in their editions too, and says if none matches" with test_tabs {
+  play(() => {
+    tab = Cast().bo.open_tab("/books")
+    tab.type("Search the books", "3RD")
+    expect tab.texts(css(".book h2")) == ["Biology"]
+    tab.type("Search the books", "Latin")
+    expect tab.count(css(".book")) == 0 and tab.is_visible("No book matches that.")
+  })
+}
+
 test "a book can't be listed twice, but another edition can" {
   play(() => {
     tess = transcriber()
@@ -212,6 +222,8 @@ test "a teacher who opens one of the transcriber's screens is told why not" with
     expect tab.texts(css("nav a")) == ["The line", "My chapters", "Books"]
     tab.visit("/pace")
     expect tab.texts(css("h1")) == ["You don't have permission to do that."]
+    tab.visit("/copies")
+    expect tab.texts(css("h1")) == ["Only the transcriber can see that."]
     tab.visit("/books/gone")
     expect tab.texts(css("h1")) == ["That book is no longer listed."]
   })

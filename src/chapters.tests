@@ -3,7 +3,9 @@ import server/scenarios
 import ./main { play }
 import ./scenes/desk { complete }
 import ./scenes/listing { list_book, open_book }
+import ./scenes/starts { Cast }
 import ./scenes/teachers { ask_for }
+import ./scenes/the_line { line_of }
 import ./scenes/users { joined, transcriber }
 
 with scenarios
@@ -44,6 +46,33 @@ test "a repeated number or an empty chapter is explained, and what was typed sta
     type_chapter(tab, "Genes", "18")
     expect tab.is_visible("This book already has a chapter 1.")
     expect tab.value("Chapter title") == "Genes" and tab.count(css("td.chapter")) == 1
+  })
+}
+
+test "a number, a title and a note can reach their limits, but not pass them" with test_tabs {
+  play(() => {
+    Cast { tess, cy, .. } = Cast()
+    desk = open_book(tess, "Algebra")
+    desk.type("Chapter number", "1000")
+    type_chapter(desk, "Index", "25")
+    expect desk.texts(css(".field-error")) == ["Enter a number from 0 to 999."]
+    desk.type("Chapter number", "999")
+    type_chapter(desk, "x".repeat(151), "25")
+    expect desk.texts(css(".field-error")) == ["Enter a title of up to 150 characters."]
+    type_chapter(desk, "Index", "25")
+    desk.type("Chapter number", "0")
+    type_chapter(desk, "Preface", "25")
+    expect desk.texts(css("td.chapter")) == ["0. Preface", "1. Algebra 1", "999. Index"]
+
+    tab = open_book(cy, "Algebra")
+    for label in ["999. Index", "0. Preface", "Reserve"] { tab.click(label) }
+    tab.type("Note for the transcriber", "x".repeat(201))
+    tab.click("Reserve 2 chapters")
+    expect tab.texts(css(".field-error")) == ["Keep the note to 200 characters."]
+    tab.type("Note for the transcriber", "x".repeat(200))
+    tab.click("Reserve 2 chapters")
+    expect tab.is_visible("You've reserved 2 chapters.")
+    expect line_of(cy)[2..] == ["03-15: Algebra 1, 0", "03-22: Algebra 999"]
   })
 }
 

@@ -4,7 +4,7 @@ import ./main { play }
 import ./work
 import ./scenes/dates { day }
 import ./scenes/desk { begin, complete, set_pace }
-import ./scenes/starts { three_teachers }
+import ./scenes/starts { Cast, three_teachers }
 import ./scenes/teachers { give_up }
 import ./scenes/the_line { line_of }
 import ./scenes/users { signed_in, transcriber }
@@ -96,6 +96,22 @@ test "a week off delays what comes after it, until it's a usual week again" with
     tab.type("Pages that week", "")
     tab.click("Save this week")
     expect line_of(tess) == ["03-01: Biology 1", "03-08: Biology 2", "03-15: Biology 3"]
+  })
+}
+
+test "a teacher sees two weeks off, and how far away each week then is" with test_tabs {
+  play(() => {
+    Cast { tess, bo, .. } = Cast()
+    for monday in ["2027-03-08", "2027-03-15"] {
+      _ = tess.send(Server.pace.set_week(day(monday), Edit.of(none, some(0))))
+    }
+
+    expect line_of(bo)
+      == ["03-01: Biology (3rd) 1, 2", "03-22: Biology (3rd) 3, 4", "03-29: Algebra 1"]
+    tab = bo.open_tab("/")
+    expect tab.texts(css(".week p")) == ["This week", "In 3 weeks", "In 4 weeks"]
+    expect tab.texts(css("#pace dd")) == ["50 pages a week", "Off in the weeks of Mar 8 and Mar 15"]
+    expect tab.texts(css("#clear dd")) == ["Week of Mar 29, 2027"]
   })
 }
 

@@ -9,8 +9,10 @@ import ./scenes/dates { day }
 import ./scenes/desk { begin, complete, set_pace }
 import ./scenes/forms { check_buttons_stay_in_view, is_inside, shown }
 import ./scenes/listing { list_book, open_book }
-import ./scenes/starts { TwoBooks }
-import ./scenes/teachers { ask_for, give_up, let_wait, needed_sooner, own_list, set_need, tickets_of }
+import ./scenes/starts { Cast, TwoBooks }
+import ./scenes/teachers {
+  ask_for, give_up, let_wait, needed_sooner, own_list, set_need, tickets_of,
+}
 import ./scenes/the_line { line_of }
 import ./scenes/users { joined, set_left, signed_in, transcriber }
 
@@ -195,6 +197,24 @@ test "a plan is refused if one of its chapters was withdrawn or finished meanwhi
     tab.click("Save plan")
     reason = if change == "finished" { "Chapter 2 is finished" } else { "may have been withdrawn" }
     expect tab.has_text(css(".form-error"), reason) and scenarios.stored_rows("requests") == saved
+  })
+}
+
+test "she's told of the first chapter that's at fault, whether for its dates or its stage"
+    with test_tabs {
+  play(() => {
+    Cast { tess, ann, biology, .. } = Cast()
+    (tab, saved) = (open_plan(ann), scenarios.stored_rows("requests"))
+    tab.type("Can wait until", "2027-03-08")
+    complete(tess, biology.chapter(3))
+    tab.click("Save plan")
+    expect tab.texts(css(".form-error")) == [needed_sooner(1)]
+    tab.type("Needed by", "2027-04-02")
+    tab.click("Save plan")
+    expect tab.texts(css(".form-error")) == ["Chapter 3 is finished, so it can't be planned."]
+    expect ann.send(Server.plans.save([], Plan { needed_by: day("2027-04-02") })) fails e
+      and e.message == "Tick the chapters to plan."
+    expect scenarios.stored_rows("requests") == saved
   })
 }
 

@@ -1,4 +1,6 @@
+import calls { Edit }
 import server/scenarios { checkpoint, last_as_reply, set_peer, wait }
+import ./books { BookDetails }
 import ./copies
 import ./main { play }
 import ./people
@@ -72,6 +74,29 @@ test "each teacher is told of a reopening, and again when it's finished" with sc
         expect not sent.contains(other) and not sent.contains("{other.lower_ascii()}@")
       }
     }
+  })
+}
+
+test "finishing, reopening and correcting each have a subject of their own" with scenarios {
+  play(() => {
+    (Cast { tess, algebra, .. }, since) = (Cast(), checkpoint())
+    complete(tess, algebra.chapter(1))
+    wait(1m)
+    tess.send(Server.work.reopen(algebra.chapter(1)))
+    wait(1m)
+    was = BookDetails { title: "Algebra", edition: "" }
+    _ = tess.send(Server.books.update(algebra.id, Edit.of(was, BookDetails {
+      ..was,
+      edition: "2nd",
+    })))
+
+    wait(1m)
+    expect since.outgoing_calls("MAIL bo@example.com").map(it => it.header("subject")) == [
+      "A chapter that you reserved is ready",
+      "A chapter that you reserved isn't ready after all",
+      "Something that you reserved has been corrected",
+    ]
+    expect news_for("bo", since)[2] == "Algebra is now listed as Algebra (2nd)."
   })
 }
 

@@ -1,9 +1,11 @@
 import test_tabs { css }
 import server/scenarios { anonymous, kill, start, wait }
+import ./copies
 import ./main { play }
 import ./people
+import ./scenes/desk { begin, complete }
 import ./scenes/listing { list_book }
-import ./scenes/starts { three_teachers }
+import ./scenes/starts { Cast, three_teachers }
 import ./scenes/teachers { ask_for, give_up, reservation }
 import ./scenes/the_line { line_of }
 import ./scenes/users { invited, signed_in, transcriber }
@@ -40,6 +42,27 @@ test "a later requester's withdrawal moves nothing, and the last one's frees the
       and reservation(ann, 1).withdrawal.effect is :leaves_line
     give_up(ann, 1)
     expect line_of(ann) == ["Biology 2, 3"]
+  })
+}
+
+test "a teacher who withdraws from a finished or a started chapter is told that she gets no copy"
+    with test_tabs {
+  play(() => {
+    Cast { tess, ann, biology, .. } = Cast()
+    complete(tess, biology.chapter(1))
+    begin(tess, biology.chapter(2))
+    tab = ann.open_tab("/mine")
+    for (number, effect) in [
+      (1, "It's finished, but you won't get a copy."),
+      (2, "Work has started, so it keeps its place, but you won't get a copy."),
+    ] {
+      tab.click("Withdraw Biology (3rd), chapter {number}")
+      expect tab.is_visible("{effect} You give up the seniority that you've had since Mar 1, 2027.")
+      tab.click("Withdraw")
+    }
+
+    expect line_of(ann) == ["03-01: Biology (3rd) 2, 3", "03-08: Biology (3rd) 4, Algebra 1"]
+    expect tess.send(Server.copies.list()).is_empty()
   })
 }
 

@@ -378,6 +378,14 @@ test "the form says why a book won't do, and then takes another" with test_tabs 
   })
 }
 
+test "the book that she's switching from isn't offered" with test_tabs {
+  play(() => {
+    tab = open_switch(Cast().ann)
+    tab.type("Switch to", "Biology")
+    expect tab.is_visible("No other book matches that.")
+  })
+}
+
 test "an open form is refused if a chapter was withdrawn, finished or reserved meanwhile"
     with test_tabs {
   play(() => {
