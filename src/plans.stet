@@ -8,7 +8,8 @@ import ./contenders { Ask }
 import ./merging
 import ./needs { NeedDetails }
 import ./schedule { Schedule, Standing }
-import ./state { Chapter, Request, State, Ticket }
+import ./state { Request, State, Ticket }
+import ./ticks { Ticked }
 
 pub type WeeksBetween = Int where 0 <= it <= 8, "Enter from 0 to 8 weeks."
 
@@ -169,52 +170,15 @@ fn propose(
     every proposal in result { tickets.has(proposal.ticket) }
   }
 
-  if tickets.is_empty() { fail calls.invalid("Tick the chapters to plan.") }
-  chosen = ticked_among(db, own, tickets)
+  chosen = ticks.among(db, own, tickets, :plan)
   var proposals = List<Proposal>()
-  for turn, (ticket, request, chapter) in chosen {
-    if chapter.book_id != chosen[0].2.book_id { fail calls.invalid("Plan one book at a time.") }
-    if chapter.stage is :finished(_) {
-      fail calls.invalid("Chapter {chapter.number} is finished, so it can't be planned.")
-    }
-
+  for turn, ticked in chosen {
+    ticked.check(chosen[0], :plan)
+    Ticked { ticket, request, chapter } = ticked
     saved = NeedDetails(request, access.known_need(user, request))
     need = plan.over(saved, turn, chapter.number, today)
     proposals.push(Proposal { ticket, chapter_id: request.chapter_id, need })
   }
 
   proposals
-}
-
-// The ticked ones among a teacher's `own` requests, in the book's order.
-pub fn ticked_among(
-  db: State,
-  own: [(Ticket, Request)],
-  tickets: [Ticket],
-) -> List<(Ticket, Request, Chapter)> {
-  claim if succeeds {
-    every ticket in tickets { result.any(it => it.0 == ticket) }
-  }
-
-  claim if succeeds {
-    every it in result {
-      tickets.has(it.0)
-        and (any entry in own { entry.0 == it.0 and identical(entry.1, it.1) })
-        and identical(db.chapters.row(it.1.chapter_id), some(it.2))
-    }
-  }
-
-  ticked = Set.of(tickets)
-  chosen = own
-    .filter(((ticket, _)) => ticked.has(ticket))
-    .map(((ticket, request)) => (ticket, request, access.known_chapter(db, request.chapter_id)))
-    .sorted_by(((_, _, chapter)) => chapter.number)
-  found = Set.of(chosen.map(it => it.0))
-  if not tickets.all(ticket => found.has(ticket)) {
-    fail calls.not_found(
-      "One of those isn't among your requests. It may have been withdrawn, so tick them again."
-    )
-  }
-
-  chosen
 }

@@ -8,6 +8,7 @@ import ./needs { NeedDetails }
 import ./plans { PlannedChapter, Proposal }
 import ./schedule
 import ./state { Request, State, Ticket }
+import ./ticks { Ticked }
 
 // A ticked request, and the chapter that's to be asked for instead.
 data Swap { ticket: Ticket, request: Request, old_title: Text, chapter_id: Text }
@@ -159,19 +160,15 @@ fn match_up(
   }
 
   access.check_may_reserve(user)
-  if tickets.is_empty() { fail calls.invalid("Tick the chapters to switch.") }
-  chosen = plans.ticked_among(db, own, tickets)
+  chosen = ticks.among(db, own, tickets, :switch)
   book = access.book(db, book_id)
   title = titles.with_edition(book.title, book.edition)
   reserved = Set.of(own.map(((_, request)) => request.chapter_id))
   var swaps = List<Swap>()
-  for (ticket, request, chapter) in chosen {
+  for ticked in chosen {
+    ticked.check(chosen[0], :switch)
+    Ticked { ticket, request, chapter } = ticked
     number = chapter.number
-    if chapter.book_id != chosen[0].2.book_id { fail calls.invalid("Switch one book at a time.") }
-    if chapter.stage is :finished(_) {
-      fail calls.invalid("Chapter {number} is finished, so it can't be switched.")
-    }
-
     (chapter_id, _) = db.chapters.find(it => it.number, (book_id, number))
       else fail calls.invalid("{title} has no chapter {number}.", field: "book_id")
     if reserved.has(chapter_id) {
