@@ -11,7 +11,8 @@ import ./main { play }
 import ./model { Model, ModelChapter, ModelPlan, ModelRequest, Outlook }
 import ./needs { NeedDetails }
 import ./pace
-import ./plans { Plan, PlannedChapter, WeeksBetween }
+import ./plans { Plan, WeeksBetween }
+import ./previews { PreviewRow }
 import ./requests { Forecast }
 import ./reservations { Reservation }
 import ./schedule { Standing }
@@ -406,7 +407,7 @@ fn outlook_of(standing: Standing) -> Outlook {
 }
 
 // The model has already saved the plan, and the server hasn't.
-fn Service.compare_preview(self, rows: [PlannedChapter], teacher: Int, chapters: [Int]) {
+fn Service.compare_preview(self, rows: [PreviewRow], teacher: Int, chapters: [Int]) {
   expect rows.map(it => it.number) == chapters.sorted().map(at => catalog[at].number)
   for i, chapter in chapters.sorted() {
     request = @model.requests_for(chapter).filter(it => it.teacher == teacher)[0]

@@ -1,13 +1,11 @@
-// Dates for several chapters at once, and the weeks that they would lead to.
+// Dates for several chapters at once.
 import calls
-import fields
 import time { Date }
 import server/backend { Now, ServerZone, User }
 import ./access
-import ./contenders { Ask }
-import ./merging
 import ./needs { NeedDetails }
-import ./schedule { Schedule, Standing }
+import ./previews { PreviewRow, Proposal }
+import ./schedule
 import ./state { Request, State, Ticket }
 import ./ticks { Ticked }
 
@@ -59,53 +57,6 @@ fn weeks_after(first: Date, weeks: Int) -> Date {
     else fail calls.invalid("Those dates run past the end of the calendar.")
 }
 
-// A request as it would be, once it's saved.
-pub data Proposal { ticket: Ticket, chapter_id: Text, need: NeedDetails }
-
-pub data PlannedChapter {
-  key number: Int,
-  title: Text,
-  old_title: Text? = none,  // that of the chapter which it replaces, in a switch
-  needed_by: Date?,
-  can_wait_until: Date?,  // This leaves out one from an earlier week, or a finished chapter's.
-  standing: Standing,
-  may_be_late: Bool,
-}
-
-pub PlannedChapter is fields.Fields
-
-// Where each chapter would stand, if these were saved, `withdrawn` went, and nothing else changed.
-pub fn outlook(
-  db: State,
-  proposals: [Proposal],
-  day: Date,
-  withdrawn: [Ticket] = [],
-) -> List<PlannedChapter> {
-  tickets = Set.of(proposals.map(it => it.ticket) + withdrawn)
-  var asks = merging.standing(db, day)
-  asks.retain(ask => not tickets.has(ask.ticket))
-  asks += proposals.map(it => Ask(it.ticket, it.chapter_id, it.need.can_wait_until, day))
-  planned = Schedule(db, merging.line_up(db, asks, day).chapter_ids, day)
-  proposals.map(it => PlannedChapter(db, planned, it))
-}
-
-fn PlannedChapter.new(db: State, planned: Schedule, proposal: Proposal) -> PlannedChapter {
-  Proposal { chapter_id, need, .. } = proposal
-  chapter = access.known_chapter(db, chapter_id)
-  standing = planned.standing_of(chapter_id, chapter)
-  shows_monday = standing.status is not :finished
-    and need.can_wait_until is some(monday)
-    and monday >= planned.day.monday()
-  PlannedChapter {
-    number: chapter.number,
-    title: chapter.title,
-    needed_by: need.needed_by,
-    can_wait_until: if shows_monday { need.can_wait_until } else { none },
-    standing,
-    may_be_late: standing.may_miss(need.needed_by, planned.day),
-  }
-}
-
 // ## Planning a teacher's own requests
 
 // What saving would give. It's refused if saving would be, unless that's for want of a date.
@@ -116,9 +67,9 @@ export query preview(
   zone: ServerZone,
   tickets: List<Ticket>,
   plan: Plan,
-) -> List<PlannedChapter> {
+) -> List<PreviewRow> {
   day = schedule.today(now, zone)
-  outlook(db, propose(db, user, access.own_requests(db, user), tickets, plan, day), day)
+  previews.rows(db, propose(db, user, access.own_requests(db, user), tickets, plan, day), day)
 }
 
 // Each request keeps its ticket, and so its seniority.

@@ -4,7 +4,8 @@ import time { Date }
 import server/backend { Now, ServerZone, Tx, User }
 import ./access
 import ./needs { NeedDetails }
-import ./plans { Plan, PlannedChapter, Proposal, WeeksBetween }
+import ./plans { Plan, WeeksBetween }
+import ./previews { PreviewRow, Proposal }
 import ./schedule
 import ./state { Note, Request, State, Ticket }
 
@@ -144,10 +145,10 @@ export query preview(
   book_id: Text,
   chapter_ids: List<Text>,
   plan: Plan,
-) -> List<PlannedChapter> {
+) -> List<PreviewRow> {
   day = schedule.today(now, zone)
   wanted = with_dates(db, in_book_order(db, book_id, chapter_ids), plan, "", day)
-  plans.outlook(db, as_reserved(db.last_ticket, user, access.own_requests(db, user), wanted), day)
+  previews.rows(db, as_reserved(db.last_ticket, user, access.own_requests(db, user), wanted), day)
 }
 
 // A chapter that the teacher already has keeps its request, and the rest get the next tickets.

@@ -5,7 +5,7 @@ import server/backend { Now, ServerZone, Tx, User }
 import ../share/titles
 import ./access
 import ./needs { NeedDetails }
-import ./plans { PlannedChapter, Proposal }
+import ./previews { PreviewRow, Proposal }
 import ./schedule
 import ./state { Request, State, Ticket }
 import ./ticks { Ticked }
@@ -21,18 +21,17 @@ export query preview(
   zone: ServerZone,
   tickets: List<Ticket>,
   book_id: Text,
-) -> List<PlannedChapter> {
+) -> List<PreviewRow> {
   swaps = match_up(db, user, access.own_requests(db, user), tickets, book_id)
   proposals = as_switched(db.last_ticket, user, swaps)
-  rows = plans.outlook(db, proposals, schedule.today(now, zone), withdrawn: tickets)
-  List.filled_by(rows.size, at => PlannedChapter { ..rows[at], old_title: swaps[at].old_title })
+  previews.rows(db, proposals, schedule.today(now, zone), withdrawn: tickets)
 }
 
 fn as_switched(last_ticket: Ticket, user: User, swaps: [Swap]) -> List<Proposal> {
   var proposals = List<Proposal>()
-  for turn, Swap { request, chapter_id, .. } in swaps {
+  for turn, Swap { request, old_title, chapter_id, .. } in swaps {
     need = NeedDetails(request, access.known_need(user, request))
-    proposals.push(Proposal { ticket: last_ticket + 1 + turn, chapter_id, need })
+    proposals.push(Proposal { ticket: last_ticket + 1 + turn, chapter_id, need, old_title })
   }
 
   proposals

@@ -5,7 +5,8 @@ import locale
 import extra/data_table
 import widgets/dialog
 import widgets/toasts
-import ../../src/plans { Plan, PlannedChapter }
+import ../../src/plans { Plan }
+import ../../src/previews { PreviewRow }
 import ../../src/reservations { Reservation }
 import ./cells { ReadyWeek, drawn_column }
 import ./layout { DialogButtons }
@@ -25,7 +26,7 @@ pub view WeeksField(...select) {
 }
 
 // What saving would give, or why it would be refused.
-pub view PlanPreview(rows: List<PlannedChapter>?, failure: CallError?) {
+pub view PlanPreview(rows: List<PreviewRow>?, failure: CallError?) {
   live columns = [
     drawn_column("planned", "Chapter"),
     drawn_column("planned-date", "Needed by"),
