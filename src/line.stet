@@ -59,9 +59,10 @@ fn requesters_of(
     need = NeedDetails(request, access.known_need(user, request))
     has_left = db.is_set_aside(request)
     may_be_late = not has_left and standing.may_miss(need.needed_by, day)
+    waits_until = need.shown_monday(standing, day)
     (name, email) =
       (account.name_of(db, request.teacher_id), account.email_of(db, request.teacher_id))
-    Requester { name, email, has_left, need, waits_until: request.waits_until(day), may_be_late }
+    Requester { name, email, has_left, need, waits_until, may_be_late }
   })
 }
 

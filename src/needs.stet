@@ -5,7 +5,7 @@ import time { Date }
 import server/backend { Now, ServerZone, User }
 import server/private_rows { Private }
 import ./access
-import ./schedule
+import ./schedule { Standing }
 import ./state { Need, Note, Request, State, Ticket }
 
 pub data NeedDetails { needed_by: Date?, note: Note, can_wait_until: Date? = none }
@@ -17,6 +17,21 @@ pub fn NeedDetails.new(request: Request, need: Need) -> NeedDetails {
 
 pub fn NeedDetails.private_to(self, teacher_id: Str) -> Private<Need> {
   Private(teacher_id, Need { needed_by: @needed_by, note: @note })
+}
+
+// The Monday, if it's to be shown. A finished chapter has nothing left to wait for. Otherwise the
+// line and My chapters show it until it comes, since from then on it changes nothing. A preview
+// shows it for a week more, since this week's Monday can still be given, and a blank would look as
+// if it had been ignored.
+pub fn NeedDetails.shown_monday(
+  self,
+  standing: Standing,
+  today: Date,
+  is_preview: Bool = false,
+) -> Date? {
+  monday = try @can_wait_until
+  is_current = if is_preview { monday >= today.monday() } else { monday > today }
+  if is_current and standing.status is not :finished { monday } else { none }
 }
 
 // Refuses these in place of `saved`, for the chapter with this number. A date that has gone by may

@@ -21,7 +21,7 @@ pub data PreviewRow {
   title: Text,
   old_title: Text? = none,
   needed_by: Date?,
-  can_wait_until: Date?,  // This leaves out one from an earlier week, or a finished chapter's.
+  can_wait_until: Date?,
   standing: Standing,
   may_be_late: Bool,
 }
@@ -47,15 +47,12 @@ fn PreviewRow.new(db: State, planned: Schedule, proposal: Proposal) -> PreviewRo
   Proposal { chapter_id, need, old_title, .. } = proposal
   chapter = access.known_chapter(db, chapter_id)
   standing = planned.standing_of(chapter_id, chapter)
-  shows_monday = standing.status is not :finished
-    and need.can_wait_until is some(monday)
-    and monday >= planned.day.monday()
   PreviewRow {
     number: chapter.number,
     title: chapter.title,
     old_title,
     needed_by: need.needed_by,
-    can_wait_until: if shows_monday { need.can_wait_until } else { none },
+    can_wait_until: need.shown_monday(standing, planned.day, is_preview: true),
     standing,
     may_be_late: standing.may_miss(need.needed_by, planned.day),
   }

@@ -57,7 +57,7 @@ fn Reservation.new(
     teacher_count: demand.teacher_count(request.chapter_id),
     made_at: request.made_at,
     need,
-    waits_until: if standing.status is :finished { none } else { request.waits_until(current.day) },
+    waits_until: need.shown_monday(standing, current.day),
     may_be_late: standing.may_miss(need.needed_by, current.day),
     sent_at: db.sent.get(ticket),
   }

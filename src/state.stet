@@ -86,11 +86,6 @@ pub data Request {
   can_wait_until: Date? = none,
 } where need.owner == teacher_id
 
-// Its Monday, until that comes. From then on it's like a request that never had one.
-pub fn Request.waits_until(self, today: Date) -> Date? {
-  if @can_wait_until is some(monday) and monday > today { monday } else { none }
-}
-
 pub data RequestIndexes {
   chapter: store.Index<Text>,
   teacher: store.Index<Text>,
