@@ -51,7 +51,7 @@ pub fn check_may_reserve(user: User) {
 }
 
 pub fn is_wanted(db: State, chapter_id: Text) -> Bool {
-  claim result == any ticket: Ticket { standing_for(db, ticket) == chapter_id }
+  claim result == any ticket: Ticket { wanted_chapter(db, ticket) == chapter_id }
 
   tickets_for(db, chapter_id).any(ticket => stands(db, ticket))
 }
@@ -100,7 +100,7 @@ pub fn own_request(db: State, user: User, ticket: Ticket) -> Request {
 
 // Whether another request for the chapter stands.
 pub fn is_shared(db: State, chapter_id: Text, ticket: Ticket) -> Bool {
-  claim result == any other: Ticket { other != ticket and standing_for(db, other) == chapter_id }
+  claim result == any other: Ticket { other != ticket and wanted_chapter(db, other) == chapter_id }
 
   tickets_for(db, chapter_id).any(other => other != ticket and stands(db, other))
 }
@@ -114,7 +114,7 @@ fn stands(db: State, ticket: Ticket) -> Bool {
 }
 
 // The chapter that a ticket's request is for, unless that's been withdrawn or set aside.
-pub spec fn standing_for(db: State, ticket: Ticket) -> Text? {
+pub spec fn wanted_chapter(db: State, ticket: Ticket) -> Text? {
   request = try db.requests.row(ticket)
   if db.leavers.row(request.teacher_id) is none { request.chapter_id } else { none }
 }

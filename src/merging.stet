@@ -7,18 +7,17 @@ import ./state { Request, State, Ticket }
 import ./workload
 
 // The requests that stand, in the order of their tickets. A leaver's is set aside.
-pub spec fn requested(db: State, day: Date) -> [Ask] {
-  standing_among(db, db.requests.entries(), day)
-}
+pub spec fn asks_in(db: State, day: Date) -> [Ask] { asks_among(db, db.requests.entries(), day) }
 
-pub spec fn standing_among(db: State, entries: [(Ticket, Request)], day: Date) -> [Ask] {
+pub spec fn asks_among(db: State, entries: [(Ticket, Request)], day: Date) -> [Ask] {
   entries
     .filter(entry => db.leavers.row(entry.1.teacher_id) is none)
     .map(entry => Ask(entry.0, entry.1.chapter_id, entry.1.can_wait_until, day))
 }
 
-pub fn standing(db: State, day: Date) -> List<Ask> {
-  claim identical(result[..], requested(db, day))
+// How the code gets them. Claims speak of `asks_in`.
+pub fn gather_asks(db: State, day: Date) -> List<Ask> {
+  claim identical(result[..], asks_in(db, day))
 
   var requests = db.requests.all().to_list()
   requests.retain(entry => not db.is_set_aside(entry.1))
@@ -154,12 +153,12 @@ spec fn takes_next_place(db: State, asks: [Ask], ahead: [Text], giver: Ask, day:
 
 // The line as it stands.
 pub fn current(db: State, day: Date) -> Lineup {
-  claim identical(result, line_up(db, requested(db, day), day))
+  claim identical(result, line_up(db, asks_in(db, day), day))
 
   // Whatever others can wait for, a request that isn't waiting for a later week is never passed.
   claim every ticket: Ticket { is_never_passed(db, result.chapter_ids, ticket, day) }
 
-  lineup = line_up(db, standing(db, day), day)
+  lineup = line_up(db, gather_asks(db, day), day)
   prove every ticket: Ticket { is_never_passed(db, lineup.chapter_ids, ticket, day) } by {
     nobody_is_passed(db, lineup, ticket, day)
   }
@@ -170,10 +169,10 @@ pub fn current(db: State, day: Date) -> Lineup {
 // A screen needs both, and this reads the requests only once.
 pub fn line_and_demand(db: State, day: Date) -> (List<Text>, Demand) {
   // It depends on what was asked for, and not on who asked, which privacy.stet relies on.
-  claim identical(result.0, line_up(db, requested(db, day), day).chapter_ids)
-  claim identical(result.1, Demand(requested(db, day), line_up(db, requested(db, day), day).givers))
+  claim identical(result.0, line_up(db, asks_in(db, day), day).chapter_ids)
+  claim identical(result.1, Demand(asks_in(db, day), line_up(db, asks_in(db, day), day).givers))
 
-  asks = standing(db, day)
+  asks = gather_asks(db, day)
   Lineup { chapter_ids, givers } = line_up(db, asks, day)
   (chapter_ids, Demand(asks, givers))
 }
@@ -230,23 +229,25 @@ spec fn is_never_passed(db: State, line: [Text], ticket: Ticket, day: Date) -> B
 
 // Whether this ticket's request stands for the chapter, and isn't waiting for a later week.
 spec fn is_due(db: State, ticket: Ticket, id: Text, day: Date) -> Bool {
-  access.standing_for(db, ticket) == id
+  access.wanted_chapter(db, ticket) == id
     and if db.requests.row(ticket)?.can_wait_until is some(monday) { monday <= day.monday() }
 }
 
 spec fn is_asked_before(db: State, id: Text, ticket: Ticket) -> Bool {
-  any earlier: Ticket { earlier < ticket and access.standing_for(db, earlier) == id }
+  any earlier: Ticket {
+    earlier < ticket and access.wanted_chapter(db, earlier) == id
+  }
 }
 
 proof fn nobody_is_passed(db: State, lineup: Lineup, ticket: Ticket, day: Date) {
-  spec (asks, line) = (requested(db, day), lineup.chapter_ids)
+  spec (asks, line) = (asks_in(db, day), lineup.chapter_ids)
 
   require has_no_repeats(line) and has_started_first(db, line)
   require is_filled_in_turn(db, asks, line, lineup.givers, day)
 
   claim is_never_passed(db, line, ticket, day)
 
-  prove every ask in asks { access.standing_for(db, ask.ticket) == ask.chapter_id }
+  prove every ask in asks { access.wanted_chapter(db, ask.ticket) == ask.chapter_id }
   prove every id: Text {
     if is_due(db, ticket, id, day) {
       any ask in asks {
@@ -278,25 +279,18 @@ pub fn waiting_leaves_no_trace(edit db: State, ticket: Ticket, day: Date) -> Pro
   if monday > day.monday() { return proof_only(true) }
   before = current(db, day)
   db.requests.put(ticket, Request { ..request, can_wait_until: none })
-  proof standing_rows_agree(db, (old db).requests.entries(), db.requests.entries(), day)
+  proof asks_agree(db, (old db).requests.entries(), db.requests.entries(), day)
   after = current(db, day)
   proof_only(identical(before, after))
 }
 
 // Rows that ask for the same, or are both set aside, are the same to the line.
-pub proof fn standing_rows_agree(
-  db: State,
-  a: [(Ticket, Request)],
-  b: [(Ticket, Request)],
-  day: Date,
-) {
+pub proof fn asks_agree(db: State, a: [(Ticket, Request)], b: [(Ticket, Request)], day: Date) {
   require a.size == b.size
   require every i in 0..a.size { identical(ask_of(db, a[i], day), ask_of(db, b[i], day)) }
-  claim identical(standing_among(db, a, day), standing_among(db, b, day))
+  claim identical(asks_among(db, a, day), asks_among(db, b, day))
 
-  if a.size > 0 {
-    standing_rows_agree(db, a[..a.size - 1], b[..b.size - 1], day)
-  }
+  if a.size > 0 { asks_agree(db, a[..a.size - 1], b[..b.size - 1], day) }
 }
 
 pub spec fn ask_of(db: State, entry: (Ticket, Request), day: Date) -> Ask? {

@@ -36,7 +36,7 @@ pub fn rows(
   withdrawn: [Ticket] = [],
 ) -> List<PreviewRow> {
   tickets = Set.of(proposals.map(it => it.ticket) + withdrawn)
-  var asks = merging.standing(db, day)
+  var asks = merging.gather_asks(db, day)
   asks.retain(ask => not tickets.has(ask.ticket))
   asks += proposals.map(it => Ask(it.ticket, it.chapter_id, it.need.can_wait_until, day))
   planned = Schedule(db, merging.line_up(db, asks, day).chapter_ids, day)

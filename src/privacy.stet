@@ -76,12 +76,12 @@ fn change_secret(edit db: State, user: User, secret: Secret) fails nothing {
   }
 
   claim every day: Date {
-    identical(merging.requested(db, day), merging.requested(old db, day))
+    identical(merging.asks_in(db, day), merging.asks_in(old db, day))
   }
 
   claim identical(access.requests_by(db, user.id), access.requests_by(old db, user.id))
   claim every ticket: Ticket {
-    access.standing_for(db, ticket) == access.standing_for(old db, ticket)
+    access.wanted_chapter(db, ticket) == access.wanted_chapter(old db, ticket)
   }
 
   Secret { user_id, name, email, mail_number, mail, ticket, request } = secret
@@ -100,9 +100,9 @@ fn change_secret(edit db: State, user: User, secret: Secret) fails nothing {
   spec later = db.requests.entries()
   proof own_rows_agree(earlier, later, user.id)
   prove every day: Date {
-    identical(merging.standing_among(db, earlier, day), merging.standing_among(db, later, day))
+    identical(merging.asks_among(db, earlier, day), merging.asks_among(db, later, day))
   } by {
-    merging.standing_rows_agree(db, earlier, later, day)
+    merging.asks_agree(db, earlier, later, day)
   }
 }
 

@@ -77,7 +77,7 @@ pub fn current(db: State, now: Now, zone: ServerZone) -> (Schedule, Demand) {
     and result.0.is_for(db, merging.current(db, today(now, zone)).chapter_ids, today(now, zone))
   claim succeeds and every id: Text {
     result.1.teacher_count(id)
-      == merging.requested(db, today(now, zone)).count(it => it.chapter_id == id)
+      == merging.asks_in(db, today(now, zone)).count(it => it.chapter_id == id)
   }
 
   (line, demand) = merging.line_and_demand(db, today(now, zone))

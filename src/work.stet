@@ -83,7 +83,8 @@ export mutation put_back(_: Staff, edit db: State, seen: Seen<Setback>) {
 spec fn is_setback(db: State, told: Setback) -> Bool {
   db.stage_of(told.chapter_id) is some(:started(work))
     and told.pages_lost == work.pages_done
-    and told.leaves_line == every ticket: Int { access.standing_for(db, ticket) != told.chapter_id }
+    and told.leaves_line
+      == every ticket: Int { access.wanted_chapter(db, ticket) != told.chapter_id }
 }
 
 // For a chapter that was marked finished by mistake.
