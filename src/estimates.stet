@@ -1,6 +1,8 @@
-// When each chapter in the line will be ready. Weeks are counted from this one, which is week 0.
+// How much the transcriber can do each week, and so when each chapter in the line will be ready.
+// Weeks are counted from this one, which is week 0.
 import time { Date }
-import ./state { Pace, Pages, PagesOrZero }
+import ./state { Pace, Pages, PagesOrZero, State }
+import ./workload
 
 // What the transcriber can still finish in each of the coming weeks, and in every week after them.
 pub data Capacity { coming_weeks: List<Size>, usual: Pace }
@@ -69,3 +71,72 @@ pub fn Capacity.ready_weeks(self, pages_left: [Pages]) -> List<Int> {
 
 // The Monday of a week, or none if that's past the end of the calendar.
 pub fn monday_of(week: Int, today: Date) -> Date? { today.monday().plus_days(week * 7) }
+
+// ## From the saved pace
+
+// This is none until she has set her pace.
+pub fn capacity(db: State, day: Date) -> Capacity? {
+  claim (result is none) == (db.pace is none)
+  claim if result is some(room) {
+    every week: Int {
+      if week >= 0 {
+        room.through(week - 1) == workload.room_before(db, day, week)
+      }
+    }
+  }
+
+  room = try weekly_capacity(db, day)
+  prove every week: Int {
+    if week >= 0 {
+      room.through(week - 1) == workload.room_before(db, day, week)
+    }
+  } by {
+    rooms_agree(room, db, day, week)
+  }
+
+  room
+}
+
+fn weekly_capacity(db: State, day: Date) -> Capacity? {
+  claim (result is none) == (db.pace is none)
+  claim if result is some(room) {
+    every week: Int {
+      if week >= 0 { room.in_week(week) == workload.room_in(db, day, week) }
+    }
+  }
+
+  usual = try db.pace
+  whole_weeks: List<PagesOrZero> =
+    plannable_weeks(day).map(monday => db.unusual_weeks.get(monday) else usual)
+  prove [1, 2, 3, 4, 5].count(weekday => weekday >= day.weekday()) == max(0, 6 - day.weekday())
+  Capacity(whole_weeks, usual, day)
+}
+
+proof fn rooms_agree(room: Capacity, db: State, day: Date, weeks: Int) {
+  require every week: Int {
+    if week >= 0 { room.in_week(week) == workload.room_in(db, day, week) }
+  }
+
+  require weeks >= 0
+  claim room.through(weeks - 1) == workload.room_before(db, day, weeks)
+
+  if weeks > 0 { rooms_agree(room, db, day, weeks - 1) }
+}
+
+// The week in which the first page after that many is done. With no pace, it's this one.
+pub fn opening_week(room: Capacity?, pages_ahead: Int) -> Int {
+  require pages_ahead >= 0
+  claim if room is some(known) { known.is_first_week(result, pages_ahead + 1) } else { result == 0 }
+
+  if room is some(known) { known.week_for(pages_ahead + 1) } else { 0 }
+}
+
+// The Mondays of the weeks that can have a pace of their own, starting with this one.
+pub fn plannable_weeks(day: Date) -> List<Date> {
+  claim result.size <= 28
+  claim every week in 0..28 { result.get(week) == workload.monday(day, week) }
+
+  var mondays = List<Date>()
+  for week in 0..28 { mondays.push(monday_of(week, day) else break) }
+  mondays
+}

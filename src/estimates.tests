@@ -6,9 +6,9 @@ test "only the working days that are left count toward this week" {
 }
 
 test "a chapter that exactly fills a week is ready in it, and one more page is not" {
-  capacity = Capacity { coming_weeks: [30], usual: 50 }
-  expect capacity.ready_weeks([30, 1, 49, 1, 149]) == [0, 1, 1, 2, 4]
-  expect capacity.ready_weeks([]).is_empty()
+  room = Capacity { coming_weeks: [30], usual: 50 }
+  expect room.ready_weeks([30, 1, 49, 1, 149]) == [0, 1, 1, 2, 4]
+  expect room.ready_weeks([]).is_empty()
 }
 
 test "a week is named by its Monday, across a new year, until the calendar ends" {
@@ -18,6 +18,6 @@ test "a week is named by its Monday, across a new year, until the calendar ends"
 }
 
 test "nothing is ready in a week off, and a short week is cut to the days that are left" {
-  capacity = Capacity([10, 0, 0, 30], 50, day("2027-03-04"))
-  expect capacity.ready_weeks([4, 1, 29, 1]) == [0, 3, 3, 4]
+  room = Capacity([10, 0, 0, 30], 50, day("2027-03-04"))
+  expect room.ready_weeks([4, 1, 29, 1]) == [0, 3, 3, 4]
 }

@@ -4,6 +4,7 @@ import server/backend { Now, ServerZone, User }
 import ../share/titles
 import ./access
 import ./account
+import ./estimates
 import ./merging { Demand }
 import ./needs { NeedDetails }
 import ./schedule { Schedule, Standing }
@@ -105,7 +106,7 @@ export query whole(user: User, db: State, now: Now, zone: ServerZone) -> Line {
   (current, demand) = schedule.current(db, now, zone)
   places =
     turns(current).map(((turn, standing)) => Place(db, user, demand, turn, standing, current.day))
-  weeks_off = schedule.plannable_weeks(current.day).filter(it => db.unusual_weeks.get(it) == 0)
+  weeks_off = estimates.plannable_weeks(current.day).filter(it => db.unusual_weeks.get(it) == 0)
   Line { places, pace: db.pace, this_week: current.day.monday(), weeks_off }
 }
 

@@ -2,7 +2,7 @@
 import time { Date }
 import ./access
 import ./contenders { Ask, Contenders }
-import ./schedule
+import ./estimates
 import ./state { Request, State, Ticket }
 import ./workload
 
@@ -57,7 +57,7 @@ pub fn line_up(db: State, asks: [Ask], day: Date) -> Lineup {
   // Each later place goes to the request that has the best right to it.
   claim is_filled_in_turn(db, asks, line, result.givers, day)
 
-  room = schedule.capacity(db, day)
+  room = estimates.capacity(db, day)
   var chapter_ids = in_progress(db), givers = Map<Text, Ticket>(), rest = Contenders(asks)
   var pages_ahead = 0
   for i, id in chapter_ids {
@@ -67,7 +67,7 @@ pub fn line_up(db: State, asks: [Ask], day: Date) -> Lineup {
     pages_ahead += access.known_chapter(db, id).pages_left()
   }
 
-  var week = schedule.opening_week(room, pages_ahead)
+  var week = estimates.opening_week(room, pages_ahead)
   while rest.take_next(week) is some(ask) {
     invariant has_no_repeats(chapter_ids) and has_started_first(db, chapter_ids)
     invariant every id: Text {
@@ -99,7 +99,7 @@ pub fn line_up(db: State, asks: [Ask], day: Date) -> Lineup {
     chapter_ids.push(ask.chapter_id)
     givers[ask.chapter_id] = ask.ticket
     pages_ahead += chapter.pages
-    week = schedule.opening_week(room, pages_ahead)
+    week = estimates.opening_week(room, pages_ahead)
     proof workload.weeks_go_forward(
       db,
       day,

@@ -2,6 +2,7 @@
 import calls { Edit }
 import time { Date }
 import server/backend { Now, ServerZone, Staff }
+import ./estimates
 import ./schedule
 import ./state { State }
 
@@ -20,7 +21,7 @@ export mutation set_usual(_: Staff, edit db: State, change: Edit<Pace?>) -> Pace
 pub data PlannedWeek { key monday: Date, pages: PagesOrZero? }
 
 export query weeks(_: Staff, db: State, now: Now, zone: ServerZone) -> List<PlannedWeek> {
-  mondays = schedule.plannable_weeks(schedule.today(now, zone))
+  mondays = estimates.plannable_weeks(schedule.today(now, zone))
   mondays.map(monday => PlannedWeek { monday, pages: db.unusual_weeks.get(monday) })
 }
 
@@ -32,7 +33,7 @@ export mutation set_week(
   monday: Date,
   change: Edit<PagesOrZero?>,
 ) -> PagesOrZero? {
-  if not schedule.plannable_weeks(schedule.today(now, zone)).has(monday) {
+  if not estimates.plannable_weeks(schedule.today(now, zone)).has(monday) {
     fail calls.invalid("That week is over, or is too far off to plan. Choose one that's shown.")
   }
 
