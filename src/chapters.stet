@@ -2,8 +2,8 @@
 import calls { Edit, Seen }
 import server/backend { Staff, Tx }
 import ./access
+import ./chapter_names { ChapterName }
 import ./correction_mail
-import ./line { ChapterName }
 import ./state { Chapter, ChapterNumber, CorrectionNews, PageChange, Pages, State, Title }
 
 pub data ChapterDetails { number: ChapterNumber, title: Title, pages: Pages }

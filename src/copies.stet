@@ -5,7 +5,7 @@ import fields
 import server/backend { Staff, Tx, User }
 import ./access
 import ./account
-import ./line { ChapterName }
+import ./chapter_names { ChapterName }
 import ./needs { NeedDetails }
 import ./state { Request, State, Ticket }
 

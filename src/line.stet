@@ -1,33 +1,14 @@
 // The waiting line, as one person may see it.
 import time { Date }
 import server/backend { Now, ServerZone, User }
-import ../share/titles
 import ./access
 import ./account
+import ./chapter_names { ChapterName }
 import ./estimates
 import ./merging { Demand }
 import ./needs { NeedDetails }
 import ./schedule { Schedule, Standing }
-import ./state { Chapter, PagesOrZero, State }
-
-// What a chapter is called, away from its book's screen.
-pub data ChapterName { book_id: Text, book: Text, edition: Text, number: Int, title: Text }
-
-pub fn ChapterName.new(db: State, chapter: Chapter) -> ChapterName {
-  book = access.book_of(db, chapter)
-  ChapterName {
-    book_id: chapter.book_id,
-    book: book.title,
-    edition: book.edition,
-    number: chapter.number,
-    title: chapter.title,
-  }
-}
-
-// How mail names it.
-pub fn ChapterName.in_full(self) -> Text {
-  "{titles.with_edition(@book, @edition)}, chapter {@number} ({@title})"
-}
+import ./state { PagesOrZero, State }
 
 // What the transcriber goes by when she starts a chapter.
 pub data Turn { key chapter_id: Text, waiting_ahead: Int }

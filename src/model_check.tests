@@ -4,9 +4,10 @@ import calls { Edit, Seen }
 import time { Date }
 import server/scenarios { TestClient, kill, start, wait }
 import ./books
+import ./chapter_names { ChapterName }
 import ./chapters { ChapterDetails }
 import ./copies
-import ./line { ChapterName, Turn }
+import ./line { Turn }
 import ./main { play }
 import ./model { Model, ModelChapter, ModelPlan, ModelRequest, Outlook }
 import ./needs { NeedDetails }

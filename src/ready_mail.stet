@@ -3,7 +3,7 @@ import json { Json }
 import server/backend { Tx }
 import server/jobs
 import ./access
-import ./line { ChapterName }
+import ./chapter_names { ChapterName }
 import ./mail_settings { Mailer }
 import ./state { database, State }
 import ./teacher_mail

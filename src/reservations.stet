@@ -4,7 +4,7 @@ import fields
 import time { Date }
 import server/backend { Now, ServerZone, User }
 import ./access
-import ./line { ChapterName }
+import ./chapter_names { ChapterName }
 import ./merging { Demand }
 import ./needs { NeedDetails }
 import ./schedule { Schedule, Standing }

@@ -1,7 +1,7 @@
 // What the tables and the line share, to show a chapter and where it stands.
 import locale
 import extra/data_table
-import ../../src/line { ChapterName }
+import ../../src/chapter_names { ChapterName }
 import ../../src/needs { NeedDetails }
 import ../../src/schedule { Standing }
 import ./words

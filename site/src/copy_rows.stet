@@ -5,8 +5,8 @@ import text_search
 import unicode
 import extra/data_table { FilterOption }
 import extra/text_order
+import ../../src/chapter_names { ChapterName }
 import ../../src/copies { OwedCopy }
-import ../../src/line { ChapterName }
 import ./words
 
 pub data CopyRow {

@@ -2,7 +2,7 @@
 import locale
 import time { Date }
 import ../../share/titles
-import ../../src/line { ChapterName }
+import ../../src/chapter_names { ChapterName }
 
 pub fn pages(count: Int) -> Text { count.with_noun("page", "pages") }
 
