@@ -3,11 +3,9 @@
 //
 // A queue tries its jobs in any order, so the mail waits in `State.corrections`. A teacher who has
 // any there has one job, which sends the first, and is followed by another if there are more.
-import json { Json }
 import logging
 import server/backend { Tx }
 import server/jobs
-import server/rules
 import ./access
 import ./mail_settings { Mailer }
 import ./state { CorrectionNews, database, State }
@@ -25,7 +23,7 @@ pub fn queue_for(edit db: State, edit tx: Tx, chapter_ids: [Text], correction: C
   }
 }
 
-fn queue(edit db: State, edit tx: Tx, teacher_id: Text, correction: CorrectionNews) {
+pub fn queue(edit db: State, edit tx: Tx, teacher_id: Text, correction: CorrectionNews) {
   last = db.corrections.all().under(teacher_id).reversed().limit(1).keys().first()?.1 else 0
   db.corrections.insert((teacher_id, last + 1), correction)
 
@@ -71,39 +69,4 @@ fn news(correction: CorrectionNews) -> Text {
   }
 
   text + "Please check that it's still what your student needs."
-}
-
-// ## Mail from before `State.corrections`
-// Earlier releases had a job for each mail.
-
-data Correction { teacher_id: Text, old_name: Text, new_name: Text }
-
-Correction is Json { is_saved = true }
-
-data OldJobs {}
-
-OldJobs is jobs.Queue {
-  name = "correction_mail"
-  Value = Correction
-}
-
-// For each start, before any new correction can be made.
-pub fn take_over_old_jobs() {
-  database.change(rules.no_caller(), (db, tx) => {
-    for member in tx.members.list().items {
-      // These come in the order of their next tries.
-      var waiting = List<jobs.Job<Correction>>()
-      while OldJobs {}.first_for(tx, member.id) is some(job) {
-        OldJobs {}.cancel(edit tx, job)
-        waiting.push(job)
-      }
-
-      for job in waiting.sorted_by(it => it.added_at) {
-        Correction { teacher_id, old_name, new_name } = job.value
-        queue(edit db, edit tx, teacher_id, CorrectionNews { old_name, new_name })
-      }
-
-      OldJobs {}.remove_for(edit tx, member.id)  // Any that are left had been given up.
-    }
-  })
 }

@@ -13,7 +13,7 @@ import server/http
 import server/private_rows
 import server/saved_state
 import ./access
-import ./correction_mail
+import ./old_corrections
 import ./people
 import ./privacy  // so that a release proves it
 import ./routes
@@ -33,7 +33,7 @@ fn main() {
     earlier_pages.remember(edit page, database.upload_folder().path)
     people.add_first_admin()
     people.copy_accounts()
-    correction_mail.take_over_old_jobs()
+    old_corrections.take_over()
 
     // Up to four cores serve requests. They share what's provided above, and each has its own
     // copy of anything that's created inside this call (stet doc SERVICE.cores).

@@ -21,9 +21,7 @@ import ./switches
 import ./work
 import ./scenes/dates { day }
 import ./scenes/desk { begin, seen_setback, set_pace }
-import ./scenes/forms { shown }
 import ./scenes/listing { list_book }
-import ./scenes/teachers { let_wait, reservation }
 import ./scenes/users { joined, set_left, signed_in, transcriber }
 
 with scenarios

@@ -58,6 +58,8 @@ pub fn Ticked.check(self, first: Ticked, purpose: Purpose) {
   }
 
   if @chapter.stage is :finished(_) {
-    fail calls.invalid("Chapter {@chapter.number} is finished, so it can't be {purpose.participle}.")
+    fail calls.invalid(
+      "Chapter {@chapter.number} is finished, so it can't be {purpose.participle}."
+    )
   }
 }

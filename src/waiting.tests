@@ -9,7 +9,6 @@ import ./pace
 import ./work
 import ./scenes/dates { day }
 import ./scenes/desk { begin, complete }
-import ./scenes/forms { shown }
 import ./scenes/listing { list_book, open_book }
 import ./scenes/starts { TwoBooks }
 import ./scenes/teachers { ask_for, let_wait, needed_sooner, reservation, set_need }

@@ -1,6 +1,6 @@
-// What NOTES.md says about pages and weeks, in terms of the saved rows. The claims in estimates.stet,
-// merging.stet and schedule.stet hold the code to this, so it mustn't call that code or share its
-// constants.
+// What NOTES.md says about pages and weeks, in terms of the saved rows. The claims in
+// estimates.stet, merging.stet and schedule.stet hold the code to this, so it mustn't call that
+// code or share its constants.
 import time { Date }
 import ./state { State }
 
