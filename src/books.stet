@@ -8,7 +8,7 @@ import ./access
 import ./chapters { ChapterDetails, ListedChapter }
 import ./correction_mail
 import ./schedule { Standing }
-import ./state { Book, CorrectionNews, Edition, State, Title }
+import ./state { Book, Edition, State, Title }
 
 pub data BookDetails { title: Title, edition: Edition }
 
@@ -30,8 +30,6 @@ pub data BookPage { book: ListedBook, chapters: List<ChapterRow> }
 fn BookDetails.new(book: Book) -> BookDetails {
   BookDetails { title: book.title, edition: book.edition }
 }
-
-fn BookDetails.in_full(self) -> Text { titles.with_edition(@title, @edition) }
 
 fn ListedBook.new(db: State, id: Text, book: Book) -> ListedBook {
   contents = access.chapters_of(db, id)
@@ -80,15 +78,10 @@ export mutation update(
   id: Text,
   change: Edit<BookDetails>,
 ) -> BookDetails {
-  saved = BookDetails(access.book(db, id))
-  details = change.over(saved)
+  saved = access.book(db, id)
+  details = change.over(BookDetails(saved))
   save(edit db, id, details)
-  if details != saved {
-    chapter_ids = db.chapters.all_with_key(it => it.book, id).keys()
-    correction = CorrectionNews { old_name: saved.in_full(), new_name: details.in_full() }
-    correction_mail.queue_for(edit db, edit tx, chapter_ids, correction)
-  }
-
+  correction_mail.queue_for_book(edit db, edit tx, id, saved, access.book(db, id))
   details
 }
 

@@ -2,9 +2,8 @@
 import calls { Edit, Seen }
 import server/backend { Staff, Tx }
 import ./access
-import ./chapter_names { ChapterName }
 import ./correction_mail
-import ./state { Chapter, ChapterNumber, CorrectionNews, PageChange, Pages, State, Title }
+import ./state { Chapter, ChapterNumber, Pages, State, Title }
 
 pub data ChapterDetails { number: ChapterNumber, title: Title, pages: Pages }
 
@@ -48,17 +47,8 @@ export mutation update(
   }
 
   corrected = Chapter { ..saved, number, title, pages }
-  if number != saved.number or title != saved.title {
-    (old_name, new_name) = (ChapterName(db, saved).in_full(), ChapterName(db, corrected).in_full())
-    var news = CorrectionNews { old_name, new_name }
-    if pages != saved.pages {
-      news.pages = PageChange { old_count: saved.pages, new_count: pages }
-    }
-
-    correction_mail.queue_for(edit db, edit tx, [id], news)
-  }
-
   db.chapters.put(id, corrected)
+  correction_mail.queue_for_chapter(edit db, edit tx, id, saved, corrected)
   details
 }
 

@@ -6,18 +6,45 @@
 import logging
 import server/backend { Tx }
 import server/jobs
+import ../share/titles
 import ./access
+import ./chapter_names { ChapterName }
 import ./mail_settings { Mailer }
-import ./state { CorrectionNews, database, State }
+import ./state { Book, Chapter, CorrectionNews, database, PageChange, State }
 import ./teacher_mail
 
-// A job holds a teacher's id.
-data Turns {}
+// The teachers who have mail waiting. A job holds one's id, and is saved under this queue's name.
+data Recipients {}
 
-Turns is jobs.Queue { name = "correction_turns" }
+Recipients is jobs.Queue { name = "correction_turns" }
 
-// Call this in the change that renames a chapter, or a book with all of its chapters.
-pub fn queue_for(edit db: State, edit tx: Tx, chapter_ids: [Text], correction: CorrectionNews) {
+// Call this in the change that corrects a book.
+pub fn queue_for_book(edit db: State, edit tx: Tx, id: Text, was: Book, corrected: Book) {
+  if corrected == was { return }
+  correction = CorrectionNews {
+    old_name: titles.with_edition(was.title, was.edition),
+    new_name: titles.with_edition(corrected.title, corrected.edition),
+  }
+
+  queue_for(edit db, edit tx, db.chapters.all_with_key(it => it.book, id).keys(), correction)
+}
+
+// The same for a chapter. A new page count alone isn't mailed.
+pub fn queue_for_chapter(edit db: State, edit tx: Tx, id: Text, was: Chapter, corrected: Chapter) {
+  if corrected.number == was.number and corrected.title == was.title { return }
+  var correction = CorrectionNews {
+    old_name: ChapterName(db, was).in_full(),
+    new_name: ChapterName(db, corrected).in_full(),
+  }
+
+  if corrected.pages != was.pages {
+    correction.pages = PageChange { old_count: was.pages, new_count: corrected.pages }
+  }
+
+  queue_for(edit db, edit tx, [id], correction)
+}
+
+fn queue_for(edit db: State, edit tx: Tx, chapter_ids: [Text], correction: CorrectionNews) {
   for teacher_id in access.teachers_awaiting(db, chapter_ids) {
     queue(edit db, edit tx, teacher_id, correction)
   }
@@ -29,14 +56,16 @@ pub fn queue(edit db: State, edit tx: Tx, teacher_id: Text, correction: Correcti
 
   // If mail has come back, this one needn't wait for the next try of an earlier one. If it hasn't,
   // that one's three days start again.
-  Turns {}.retry_now_for(edit tx, teacher_id)
-  if Turns {}.count_for(tx, teacher_id) == 0 { Turns {}.add(edit tx, teacher_id, teacher_id) }
+  Recipients {}.retry_now_for(edit tx, teacher_id)
+  if Recipients {}.count_for(tx, teacher_id) == 0 {
+    Recipients {}.add(edit tx, teacher_id, teacher_id)
+  }
 }
 
 // Sends the mail until the server stops. account_mail.stet logs what's wrong with the settings.
 pub fn send_queued() {
   (mailer, site_url) = (mail_settings.mailer(), mail_settings.site_url()) catch _ { return }
-  Turns {}.run(database, :one_peer, job => send_first(mailer, site_url, job), move_on)
+  Recipients {}.run(database, :one_peer, job => send_first(mailer, site_url, job), move_on)
 }
 
 // Returns the mail's number once it's sent or given up. If this fails, it's called again later.
@@ -57,7 +86,9 @@ fn send_first(mailer: Mailer, site_url: Href, job: jobs.Job<Text>) -> Int {
 
 fn move_on(edit db: State, edit tx: Tx, teacher_id: Text, number: Int) {
   db.corrections.remove((teacher_id, number))
-  if db.corrections.has((teacher_id, number + 1)) { Turns {}.add(edit tx, teacher_id, teacher_id) }
+  if db.corrections.has((teacher_id, number + 1)) {
+    Recipients {}.add(edit tx, teacher_id, teacher_id)
+  }
 }
 
 const subject = "Something that you reserved has been corrected"
