@@ -138,13 +138,13 @@ pub fn any_request(db: State, _: Staff, ticket: Ticket) -> Request {
 }
 
 // The ids of the teachers who want a chapter. This is for sending mail, and never for a reply.
-pub fn teachers_to_tell(db: State, chapter_id: Text) -> List<Text> {
+pub fn teachers_who_want(db: State, chapter_id: Text) -> List<Text> {
   requests = db.requests.all_with_key(it => it.chapter, chapter_id).values()
   requests.filter(it => not db.is_set_aside(it)).map(it => it.teacher_id)
 }
 
 // Those who want any of these chapters, and haven't been sent it. This is only for mail too.
-pub fn teachers_awaiting(db: State, chapter_ids: [Text]) -> Set<Text> {
+pub fn teachers_not_yet_sent(db: State, chapter_ids: [Text]) -> Set<Text> {
   requests = chapter_ids.flat_map(id => db.requests.all_with_key(it => it.chapter, id).to_list())
   unsent = requests.filter(((ticket, it)) => not db.sent.has(ticket) and not db.is_set_aside(it))
   Set.of(unsent.map(((_, it)) => it.teacher_id))

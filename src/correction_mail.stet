@@ -45,7 +45,7 @@ pub fn queue_for_chapter(edit db: State, edit tx: Tx, id: Text, was: Chapter, co
 }
 
 fn queue_for(edit db: State, edit tx: Tx, chapter_ids: [Text], correction: CorrectionNews) {
-  for teacher_id in access.teachers_awaiting(db, chapter_ids) {
+  for teacher_id in access.teachers_not_yet_sent(db, chapter_ids) {
     queue(edit db, edit tx, teacher_id, correction)
   }
 }
@@ -64,15 +64,15 @@ pub fn queue(edit db: State, edit tx: Tx, teacher_id: Text, correction: Correcti
 
 // Sends the mail until the server stops. account_mail.stet logs what's wrong with the settings.
 pub fn send_queued() {
-  (mailer, site_url) = (mail_settings.mailer(), mail_settings.site_url()) catch _ { return }
-  Recipients {}.run(database, :one_peer, job => send_first(mailer, site_url, job), move_on)
+  mailer = mail_settings.mailer() catch _ { return }
+  Recipients {}.run(database, :one_peer, job => send_first(mailer, job), move_on)
 }
 
 // Returns the mail's number once it's sent or given up. If this fails, it's called again later.
-fn send_first(mailer: Mailer, site_url: Href, job: jobs.Job<Text>) -> Int {
+fn send_first(mailer: Mailer, job: jobs.Job<Text>) -> Int {
   ((teacher_id, number), correction) =
     copy database.state().corrections.all().under(job.value).limit(1).to_list()[0]
-  verdict = teacher_mail.try_send(mailer, site_url, teacher_id, subject, news(correction))
+  verdict = teacher_mail.try_send(mailer, teacher_id, subject, news(correction))
 
   // If the queue gave up on the job, nothing would send the mail that's behind this one.
   is_last_try = job.is_last_try or verdict is :give_up(_, _)

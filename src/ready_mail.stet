@@ -22,28 +22,23 @@ Notices is jobs.Queue {
 
 // Call this in the change that finishes or reopens a chapter.
 pub fn queue_for(db: State, edit tx: Tx, chapter_id: Text, is_ready: Bool) {
-  for teacher_id in access.teachers_to_tell(db, chapter_id) {
+  for teacher_id in access.teachers_who_want(db, chapter_id) {
     Notices {}.add(edit tx, teacher_id, Notice { chapter_id, teacher_id, is_ready })
   }
 }
 
 // Sends the mail until the server stops. account_mail.stet logs what's wrong with the settings.
 pub fn send_queued() {
-  (mailer, site_url) = (mail_settings.mailer(), mail_settings.site_url()) catch _ { return }
+  mailer = mail_settings.mailer() catch _ { return }
 
   // A teacher's mails go one at a time, or a slow one could arrive after the one that takes it
   // back.
   options = jobs.Options { max_concurrent_per_owner: 1 }
-  Notices {}.run_calls(
-    database,
-    :one_peer,
-    job => send(mailer, site_url, job.value),
-    options: options,
-  )
+  Notices {}.run_calls(database, :one_peer, job => send(mailer, job.value), options: options)
 }
 
 // If this fails, it's called again later.
-fn send(mailer: Mailer, site_url: Href, notice: Notice) {
+fn send(mailer: Mailer, notice: Notice) {
   name = name_if_still_true(database.state(), notice) else return
   (subject, news) = if notice.is_ready {
     ("A chapter that you reserved is ready", "is finished.")
@@ -55,14 +50,14 @@ fn send(mailer: Mailer, site_url: Href, notice: Notice) {
   }
 
   text = "{name.in_full()} {news}"
-  jobs.require_sent(teacher_mail.try_send(mailer, site_url, notice.teacher_id, subject, text))
+  jobs.require_sent(teacher_mail.try_send(mailer, notice.teacher_id, subject, text))
 }
 
 // Returns none if the chapter has been reopened or finished since, or the teacher no longer wants
 // it.
 fn name_if_still_true(db: State, notice: Notice) -> ChapterName? {
   chapter = try db.chapters.get(notice.chapter_id)
-  is_wanted = access.teachers_to_tell(db, notice.chapter_id).has(notice.teacher_id)
+  is_wanted = access.teachers_who_want(db, notice.chapter_id).has(notice.teacher_id)
   if not is_wanted or (chapter.stage is :finished(_)) != notice.is_ready { return none }
   ChapterName(db, chapter)
 }
