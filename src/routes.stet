@@ -20,7 +20,6 @@ import ./state { database }
 import ./switches
 import ./work
 
-// To keep one user from filling the server, add `calls_per_tenant` (`stet doc OVERLOAD`).
 pub fn config() -> http.Config {
   http.Config {
     logged_params: ["id"],  // The log shows each mutation's id, so it mustn't be a secret.
@@ -44,7 +43,6 @@ pub fn add(edit router: backend.Router) {
   switches.add_routes(edit router)
   work.add_routes(edit router)
   backend.add_sign_out(edit router, database)
-  router.background(() => account_mail.send_codes(database))
   router.background(() => account_mail.send_links(database))
   router.background(() => ready_mail.send_queued())
   router.background(() => correction_mail.send_queued())
