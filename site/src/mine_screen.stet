@@ -8,15 +8,15 @@ import ../../src/account
 import ../../src/reservations { Effect, Reservation }
 import ./layout { Shell }
 import ./cells { NeedCell, drawn_column, ChapterCell, ReadyWeek, StandingBadge }
+import ./mine_bar { MineBar }
 import ./need_forms { EditNeedButton }
-import ./plan_forms { PlanBar }
 import ./words
 
 view MineScreen() at "/mine" in Shell {
   live me = await Server.account.me()
   live mine = await Server.reservations.mine()
   var ticked: List<Int> = []
-  live chosen = plan_forms.chosen_among(@mine, @ticked)
+  live chosen = mine_bar.chosen_among(@mine, @ticked)
 
   <title>"My chapters"</title>
   <header>
@@ -36,7 +36,7 @@ view MineScreen() at "/mine" in Shell {
       ticked={edit @ticked}
     />
   }
-  <PlanBar mine={@mine} chosen={@chosen} may_switch={not @me.is_transcriber} ticked={edit @ticked}/>
+  <MineBar mine={@mine} chosen={@chosen} may_switch={not @me.is_transcriber} ticked={edit @ticked}/>
 }
 
 view MyFigures(mine: List<Reservation>) {

@@ -24,6 +24,17 @@ pub view DateFields(
   </p>
 }
 
+pub view WeeksField(...select) {
+  <div>
+    <label>
+      "Weeks between chapters"
+      <select ...>
+        for count in 0..=8 { <option value="{count}">"{count}"</option> }
+      </select>
+    </label>
+  </div>
+}
+
 // A note may name a student, so it isn't left on a school's shared computer.
 pub view NeedFields(edit need: Draft<NeedDetails>, children: view()) {
   <DateFields needed_by={edit @need.needed_by} can_wait_until={edit @need.can_wait_until}>

@@ -8,8 +8,8 @@ import ../../src/needs { NeedDetails }
 import ../../src/plans { Plan, WeeksBetween }
 import ../../src/requests
 import ./layout { DialogButtons }
-import ./need_forms { NeedFields }
-import ./plan_forms { PlanPreview, WeeksField }
+import ./need_forms { NeedFields, WeeksField }
+import ./preview_dialog { Preview }
 import ./words
 
 pub view ReserveBar(page: BookPage, edit ticked: List<Text>) {
@@ -98,7 +98,7 @@ view ReserveDialog(book_id: Text, chapter_ids: List<Text>, on.close: Bool) {
         <NeedFields need={edit @draft}>
           if @wanted.size > 1 { <WeeksField name="weeks_between" value={edit @weeks}/> }
         </NeedFields>
-        <PlanPreview rows={@preview} failure={@preview.failure}/>
+        <Preview rows={@preview} failure={@preview.failure}/>
       </div>
       <DialogButtons accept="Reserve {words.chapters(@wanted.size)}" on.cancel={on.close(false)}/>
     </form>

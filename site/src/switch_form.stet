@@ -10,7 +10,7 @@ import ../../src/books
 import ../../src/reservations { Reservation }
 import ../../src/switches
 import ./layout { DialogButtons }
-import ./plan_forms { PlanPreview }
+import ./preview_dialog { Preview }
 import ./words
 
 data Choice { book_id: Text? }
@@ -82,5 +82,5 @@ view BookField(other_than: Text, edit book_id: Draft<Text?>) {
 view SwitchPreview(tickets: List<Int>, book_id: Text) {
   live preview = Server.switches.preview(tickets, book_id)
 
-  <PlanPreview rows={@preview} failure={@preview.failure}/>
+  <Preview rows={@preview} failure={@preview.failure}/>
 }
