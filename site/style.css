@@ -84,7 +84,7 @@ td dialog { text-align: start; white-space: normal }
 .book-link { color: inherit; text-decoration: none }
 .book-link:hover { text-decoration: underline }
 
-/* Reserving */
+/* Reserving, planning and switching */
 dialog.planning { width: 46rem; max-width: min(46rem, 100vw - 2rem); padding: 1.5rem }
 dialog.planning :is(h2, p) { margin-block: 0 }
 /* Only the body scrolls, so the buttons and a refusal stay in view. It reaches the dialog's edges. */
@@ -107,7 +107,7 @@ td.planned-ready > .badge { margin-inline: 0 }
 td.planned { white-space: normal; overflow-wrap: anywhere }
 td.planned small { display: block; font-weight: 400 }
 .dates { display: grid; grid-template-columns: repeat(auto-fit, minmax(9rem, 1fr)); gap: 1rem }
-.reserve {
+.tick-bar {
   bottom: 1rem;
   z-index: 3;
   display: flex;
@@ -119,18 +119,18 @@ td.planned small { display: block; font-weight: 400 }
   padding: 0.9rem 1.25rem;
   box-shadow: 0 4px 24px rgb(0 0 0 / 0.12);
 }
-.reserve > [role=status] h2 { margin: 0; font-size: 1.1rem }
-.reserve > [role=status] p { margin: 0 }
+.tick-bar > [role=status] h2 { margin: 0; font-size: 1.1rem }
+.tick-bar > [role=status] p { margin: 0 }
 
 /* The links at the bottom, and the bar, mustn't cover a checkbox that the keyboard has reached. */
-:root:has(.reserve) { scroll-padding-bottom: 4.25rem }
+:root:has(.tick-bar) { scroll-padding-bottom: 4.25rem }
 
 /* What stays put may cover at most half of the window. So the bar only does where there's room for
    it with three lines of heading, and otherwise follows the list. */
 @media (height >= 40rem), (width >= 52rem) and (height >= 28rem) {
-  .reserve { position: sticky }
-  .reserve > [role=status] h2 { display: -webkit-box; -webkit-box-orient: vertical; -webkit-line-clamp: 3; overflow: hidden }
-  :root:has(.reserve) { scroll-padding-bottom: 15rem }
+  .tick-bar { position: sticky }
+  .tick-bar > [role=status] h2 { display: -webkit-box; -webkit-box-orient: vertical; -webkit-line-clamp: 3; overflow: hidden }
+  :root:has(.tick-bar) { scroll-padding-bottom: 15rem }
 }
 
 /* The line */
@@ -219,7 +219,7 @@ td.planned small { display: block; font-weight: 400 }
   .week { display: flex; align-items: baseline; justify-content: space-between; padding-top: 0 }
   .new-chapter { grid-template-columns: 1fr }
   .new-chapter > button { margin-top: 0 }
-  .reserve { bottom: 4.25rem }
+  .tick-bar { bottom: 4.25rem }
 }
 
 @media (width < 36rem) {

@@ -7,9 +7,9 @@ import ./scenes/starts { Cast }
 
 with scenarios, test_tabs
 
-fn words_on_bar(tab: BrowserTab) -> List<Text> { tab.texts(css(".reserve :is(h2, p)")) }
+fn words_on_bar(tab: BrowserTab) -> List<Text> { tab.texts(css(".tick-bar :is(h2, p)")) }
 
-fn buttons_on_bar(tab: BrowserTab) -> List<Text> { tab.texts(css(".reserve button")) }
+fn buttons_on_bar(tab: BrowserTab) -> List<Text> { tab.texts(css(".tick-bar button")) }
 
 test "a teacher who has reserved the whole book has nothing to press" {
   play(() => {

@@ -106,9 +106,9 @@ test "a teacher sees the week before reserving, with a shared chapter counted on
     tab.click("1. Biology 1")
     expect tab.is_visible("Already finished, so there's no wait.")
     tab.click("2. Biology 2")
-    expect tab.has_text(css(".reserve"), "week of Mar 1, 2027")
+    expect tab.has_text(css(".tick-bar"), "week of Mar 1, 2027")
     tab.click("5. Biology 5")
-    expect tab.has_text(css(".reserve"), "week of Mar 15, 2027")
+    expect tab.has_text(css(".tick-bar"), "week of Mar 15, 2027")
     expect line_of(bo) == ["03-01: Biology 2", "03-08: Biology 3"]
 
     tab.click("Reserve")

@@ -116,7 +116,7 @@ test "on a desktop and a phone, both screens' bars are in view halfway down the 
 
 fn check_bar_is_in_view(tab: BrowserTab) {
   scroll_halfway(tab, 800)
-  bar = tab.bounding_box(css(".reserve"))
+  bar = tab.bounding_box(css(".tick-bar"))
   expect 400.0 < bar.y and bar.y + bar.height <= 800.0
   expect not bar.overlaps(tab.bounding_box(css(".shell nav")))
 }
@@ -169,7 +169,7 @@ test "in the smallest windows, she can reach every checkbox, button and link" {
         tab.point_at(css(":focus"), box.width / 2.0, box.height / 2.0)
       }
 
-      expect tab.is_focused(css(".reserve .primary"))
+      expect tab.is_focused(css(".tick-bar .primary"))
     }
   })
 }

@@ -2,6 +2,7 @@
 import ../../src/reservations { Reservation }
 import ./plan_form { PlanDialog }
 import ./switch_form { SwitchDialog }
+import ./tick_bar { TickBar }
 import ./words
 
 // `ticked` has the tickets of a teacher's requests. Any whose chapter is finished no longer counts.
@@ -23,8 +24,13 @@ pub view MineBar(
   var is_switching = false
 
   if not @unfinished.is_empty() {
-    <div class="card reserve">
-      <div role="status">
+    <TickBar
+      offers_tick_all={@is_book_known and chosen.size < @in_book.size}
+      offers_untick_all={not chosen.is_empty()}
+      on.tick_all={@ticked = @in_book.map(it => it.withdrawal.ticket)}
+      on.untick_all={@ticked.clear()}
+    >
+      view summary() {
         if chosen.first() is some(first) {
           <h2>"{words.chapters(chosen.size)} of {words.book_title(first.name)}"</h2>
         } else {
@@ -32,22 +38,14 @@ pub view MineBar(
             "Tick chapters of one book to {if may_switch { "plan or switch" } else { "plan" }} them"
           </h2>
         }
-      </div>
-      <div class="row">
-        if @is_book_known and chosen.size < @in_book.size {
-          <button on.click={@ticked = @in_book.map(it => it.withdrawal.ticket)}>"Tick all"</button>
-        }
-        if not chosen.is_empty() { <button on.click={@ticked.clear()}>"Untick all"</button> }
-        if may_switch {
-          <button disabled={chosen.is_empty()} on.click={@is_switching = true}>
-            "Switch book"
-          </button>
-        }
-        <button class="primary" disabled={chosen.is_empty()} on.click={@is_planning = true}>
-          "Plan dates"
-        </button>
-      </div>
-    </div>
+      }
+      if may_switch {
+        <button disabled={chosen.is_empty()} on.click={@is_switching = true}>"Switch book"</button>
+      }
+      <button class="primary" disabled={chosen.is_empty()} on.click={@is_planning = true}>
+        "Plan dates"
+      </button>
+    </TickBar>
   }
   if @is_planning {
     <PlanDialog

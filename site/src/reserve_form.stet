@@ -10,6 +10,7 @@ import ../../src/requests
 import ./layout { DialogButtons }
 import ./need_forms { NeedFields, WeeksField }
 import ./preview_dialog { Preview }
+import ./tick_bar { TickBar }
 import ./words
 
 pub view ReserveBar(page: BookPage, edit ticked: List<Text>) {
@@ -18,8 +19,13 @@ pub view ReserveBar(page: BookPage, edit ticked: List<Text>) {
   live chosen_ids = @chosen.map(chapter => chapter.id)
   var is_reserving = false
 
-  <div class="card reserve">
-    <div role="status">
+  <TickBar
+    offers_tick_all={@chosen.size < @available.size}
+    offers_untick_all={not @chosen.is_empty() and @chosen.size == @available.size}
+    on.tick_all={@ticked = @available.map(chapter => chapter.id)}
+    on.untick_all={@ticked.clear()}
+  >
+    view summary() {
       if @available.is_empty() {
         <h2>"You've reserved every chapter"</h2>
       } else if @chosen.is_empty() {
@@ -29,18 +35,11 @@ pub view ReserveBar(page: BookPage, edit ticked: List<Text>) {
         <h2>{words.book_size(@chosen.size, @chosen.sum(it => Int(it.details.pages)))}</h2>
         <ForecastLine book_id={page.book.id} chapter_ids={@chosen_ids}/>
       }
-    </div>
-    <div class="row">
-      if @chosen.size < @available.size {
-        <button on.click={@ticked = @available.map(chapter => chapter.id)}>"Tick all"</button>
-      } else if not @chosen.is_empty() {
-        <button on.click={@ticked.clear()}>"Untick all"</button>
-      }
-      <button class="primary" disabled={@chosen.is_empty()} on.click={@is_reserving = true}>
-        "Reserve"
-      </button>
-    </div>
-  </div>
+    }
+    <button class="primary" disabled={@chosen.is_empty()} on.click={@is_reserving = true}>
+      "Reserve"
+    </button>
+  </TickBar>
   if @is_reserving {
     <ReserveDialog
       book_id={page.book.id}
