@@ -1,11 +1,9 @@
 // Where a teacher gives several of their chapters dates at once.
 import editing { Draft }
-import widgets/dialog
 import widgets/toasts
 import ../../src/plans { Plan }
-import ./layout { DialogButtons }
 import ./need_forms { DateFields, WeeksField }
-import ./preview_dialog { Preview }
+import ./preview_dialog { Preview, PreviewDialog }
 import ./words
 
 // `on.close` says whether the plan was saved.
@@ -15,25 +13,23 @@ pub view PlanDialog(tickets: List<Int>, on.close: Bool) {
   var draft = Draft.of(Plan {})
   live preview = Server.plans.preview(@planned, @draft.value() else Plan {})
 
-  <dialog.Dialog class="planning" aria-label="Plan chapters" on.close={on.close(false)}>
-    <form
-      edits={edit @draft}
-      key="plan"
-      on.submit={
-        await Server.plans.save(@planned, form)
-        toasts.show("You've planned {words.chapters(@planned.size)}.", kind: :success)
-        on.close(true)
-      }
-    >
-      <div class="form-body">
-        <h2>"Plan {words.chapters(@planned.size)}"</h2>
-        <p>"{words.spacing} A blank date leaves each chapter's own."</p>
-        <DateFields needed_by={edit @draft.needed_by} can_wait_until={edit @draft.can_wait_until}>
-          <WeeksField value={edit @draft.weeks_between}/>
-        </DateFields>
-        <Preview rows={@preview} failure={@preview.failure}/>
-      </div>
-      <DialogButtons accept="Save plan" on.cancel={on.close(false)}/>
-    </form>
-  </dialog.Dialog>
+  <PreviewDialog
+    label="Plan chapters"
+    accept="Save plan"
+    on.cancel={on.close(false)}
+    edits={edit @draft}
+    key="plan"
+    on.submit={
+      await Server.plans.save(@planned, form)
+      toasts.show("You've planned {words.chapters(@planned.size)}.", kind: :success)
+      on.close(true)
+    }
+  >
+    <h2>"Plan {words.chapters(@planned.size)}"</h2>
+    <p>"{words.spacing} A blank date leaves each chapter's own."</p>
+    <DateFields needed_by={edit @draft.needed_by} can_wait_until={edit @draft.can_wait_until}>
+      <WeeksField value={edit @draft.weeks_between}/>
+    </DateFields>
+    <Preview rows={@preview} failure={@preview.failure}/>
+  </PreviewDialog>
 }

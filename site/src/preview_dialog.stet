@@ -2,9 +2,21 @@
 import calls { CallError }
 import locale
 import extra/data_table
+import widgets/dialog
 import ../../src/previews { PreviewRow }
 import ./cells { ReadyWeek, drawn_column }
+import ./layout { DialogButtons }
 import ./words
+
+// A preview can be long, so `children` scroll, while the buttons stay in view.
+pub view PreviewDialog(label: Str, accept: Str, on.cancel, children: view(), ...form) {
+  <dialog.Dialog class="planning" aria-label={label} on.close={on.cancel()}>
+    <form ...>
+      <div class="form-body">children()</div>
+      <DialogButtons accept={accept} on.cancel={on.cancel()}/>
+    </form>
+  </dialog.Dialog>
+}
 
 // What saving would give, or why it would be refused.
 pub view Preview(rows: List<PreviewRow>?, failure: CallError?) {

@@ -1,15 +1,13 @@
 // Where a teacher reserves the chapters that they've ticked.
 import editing { Draft }
 import locale
-import widgets/dialog
 import widgets/toasts
 import ../../src/books { BookPage }
 import ../../src/needs { NeedDetails }
 import ../../src/plans { Plan, WeeksBetween }
 import ../../src/requests
-import ./layout { DialogButtons }
 import ./need_forms { NeedFields, WeeksField }
-import ./preview_dialog { Preview }
+import ./preview_dialog { Preview, PreviewDialog }
 import ./tick_bar { TickBar }
 import ./words
 
@@ -81,25 +79,23 @@ view ReserveDialog(book_id: Text, chapter_ids: List<Text>, on.close: Bool) {
 
   live preview = Server.requests.preview(book_id, @wanted, @plan)
 
-  <dialog.Dialog class="planning" aria-label="Reserve chapters" on.close={on.close(false)}>
-    <form
-      edits={edit @draft}
-      key={book_id}
-      on.submit={
-        await Server.requests.reserve(book_id, @wanted, form)
-        toasts.show("You've reserved {words.chapters(@wanted.size)}.", kind: :success)
-        on.close(true)
-      }
-    >
-      <div class="form-body">
-        <h2>"Anything to add?"</h2>
-        if @wanted.size > 1 { <p>{words.spacing}</p> }
-        <NeedFields need={edit @draft}>
-          if @wanted.size > 1 { <WeeksField name="weeks_between" value={edit @weeks}/> }
-        </NeedFields>
-        <Preview rows={@preview} failure={@preview.failure}/>
-      </div>
-      <DialogButtons accept="Reserve {words.chapters(@wanted.size)}" on.cancel={on.close(false)}/>
-    </form>
-  </dialog.Dialog>
+  <PreviewDialog
+    label="Reserve chapters"
+    accept="Reserve {words.chapters(@wanted.size)}"
+    on.cancel={on.close(false)}
+    edits={edit @draft}
+    key={book_id}
+    on.submit={
+      await Server.requests.reserve(book_id, @wanted, form)
+      toasts.show("You've reserved {words.chapters(@wanted.size)}.", kind: :success)
+      on.close(true)
+    }
+  >
+    <h2>"Anything to add?"</h2>
+    if @wanted.size > 1 { <p>{words.spacing}</p> }
+    <NeedFields need={edit @draft}>
+      if @wanted.size > 1 { <WeeksField name="weeks_between" value={edit @weeks}/> }
+    </NeedFields>
+    <Preview rows={@preview} failure={@preview.failure}/>
+  </PreviewDialog>
 }

@@ -3,14 +3,12 @@ import calls
 import editing { Draft }
 import text_search
 import widgets/combobox
-import widgets/dialog
 import widgets/toasts
 import ../../share/titles
 import ../../src/books
 import ../../src/reservations { Reservation }
 import ../../src/switches
-import ./layout { DialogButtons }
-import ./preview_dialog { Preview }
+import ./preview_dialog { Preview, PreviewDialog }
 import ./words
 
 data Choice { book_id: Text? }
@@ -31,22 +29,25 @@ pub view SwitchDialog(chosen: List<Reservation>, on.close: Bool) {
     await on.close(true)
   }
 
-  <dialog.Dialog class="planning" aria-label="Switch book" on.close={on.close(false)}>
-    // A half-typed search isn't worth quoting back after a reload.
-    <form edits={edit @draft} key={@name.book_id} data-never-store="" on.submit={await save(form)}>
-      <div class="form-body">
-        <h2>"Switch {words.chapters(@tickets.size)} of {words.book_title(@name)}"</h2>
-        <p>
-          "You get the other book's chapters with the same numbers, and keep your dates and notes. It counts as a new reservation, so you give up the seniority that you had."
-        </p>
-        <BookField other_than={@name.book_id} book_id={edit @draft.book_id}/>
-        if @draft.book_id.value() is some(book_id) {
-          <SwitchPreview tickets={@tickets} book_id={book_id}/>
-        }
-      </div>
-      <DialogButtons accept="Switch {words.chapters(@tickets.size)}" on.cancel={on.close(false)}/>
-    </form>
-  </dialog.Dialog>
+  // A half-typed search isn't worth quoting back after a reload.
+  <PreviewDialog
+    label="Switch book"
+    accept="Switch {words.chapters(@tickets.size)}"
+    on.cancel={on.close(false)}
+    edits={edit @draft}
+    key={@name.book_id}
+    data-never-store=""
+    on.submit={await save(form)}
+  >
+    <h2>"Switch {words.chapters(@tickets.size)} of {words.book_title(@name)}"</h2>
+    <p>
+      "You get the other book's chapters with the same numbers, and keep your dates and notes. It counts as a new reservation, so you give up the seniority that you had."
+    </p>
+    <BookField other_than={@name.book_id} book_id={edit @draft.book_id}/>
+    if @draft.book_id.value() is some(book_id) {
+      <SwitchPreview tickets={@tickets} book_id={book_id}/>
+    }
+  </PreviewDialog>
 }
 
 view BookField(other_than: Text, edit book_id: Draft<Text?>) {
