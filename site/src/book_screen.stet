@@ -40,9 +40,7 @@ view BookScreen(id: Text) at "/books/{id}" in Shell {
 
 view ChapterTable(page: BookPage, is_transcriber: Bool, edit ticked: List<Text>) {
   live columns = chapter_columns(is_transcriber)
-
-  // Every chapter fits on one page, which a screen reader can go through from end to end.
-  var query = data_table.Query { page_size: 1_000 }
+  var query = cells.all_on_one_page
   live table = data_table.table(
     page.chapters,
     row => row.chapter.id,

@@ -11,6 +11,11 @@ pub fn drawn_column(name: Literal, label: Str) -> data_table.Column {
   data_table.column(name, label, cell_class: "{name}", has_data: false)
 }
 
+// The largest page that a table can have, so that all its rows are on one. A screen reader can then
+// go through them from end to end, and a row that moves keeps its open dialog. `is_paged: false`
+// won't do, since it only draws the rows that are in view.
+pub const all_on_one_page = data_table.Query { page_size: Int(u32.max_value()) }
+
 pub view StandingBadge(standing: Standing) {
   match standing.status {
     :unreserved => <span class="muted">"Not in line"</span>

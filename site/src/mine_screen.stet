@@ -64,8 +64,7 @@ view ReservationTable(mine: List<Reservation>, ticked_book: Text?, edit ticked: 
     data_table.actions_column("Change", width: 150),
   ]
 
-  // There's one page, since a row that the line moved to another would take its open dialog along.
-  var query = data_table.Query { page_size: Int(u32.max_value()) }
+  var query = cells.all_on_one_page
   live table = data_table.table(
     mine,
     it => "{it.withdrawal.ticket}",

@@ -27,8 +27,7 @@ pub view Preview(rows: List<PreviewRow>?, failure: CallError?) {
     drawn_column("planned-ready", "Ready"),
   ]
 
-  // Every chapter of a book fits on one page.
-  var query = data_table.Query { page_size: 1_000 }
+  var query = cells.all_on_one_page
 
   // The old rows stay, dimmed, so that the buttons don't jump at each change.
   live kept = calls.keep_previous(rows)
