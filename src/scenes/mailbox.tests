@@ -1,8 +1,7 @@
 // The mail that the server has sent since a checkpoint.
 import server/scenarios { Checkpoint, becomes_true, last_as_reply, wait }
 
-// Returns the code in the newest mail to them, which starts with that or with a link that ends in
-// it.
+// The newest mail to them starts with a link. This returns the code that it ends in.
 pub fn mailed_code(name: Str, since: Checkpoint) -> Text {
   code_mailed_to("{name.lower_ascii()}@example.com", since)
 }
@@ -11,9 +10,10 @@ pub fn code_mailed_to(email: Str, since: Checkpoint) -> Text {
   to_them: Text = "MAIL {email}"
   expect becomes_true(20s, () => not since.outgoing_calls(to_them).is_empty())
   line = copy last_as_reply(since.outgoing_calls(to_them)).body.lines()[0]
-  Text(line.cut('#').1 else line)
+  Text(line.cut('#').1 else panic("that mail has no link"))
 }
 
+// How many mails Ann, Bo and Cy have each been sent, once any that are on their way have gone.
 pub fn mail_counts(since: Checkpoint) -> List<Int> {
   wait(1m)
   ["ann", "bo", "cy"].map(name => Int(since.outgoing_calls("MAIL {name}@example.com").size))
